@@ -1,0 +1,42 @@
+// How much a drive may advertise, and how large its fast area may be as it fills.
+
+import ./chip { Geometry }
+
+// These blocks are never counted on to hold data. Two may be open for fast writes, one is kept free
+// for a fold to copy into, and the last is the room that compacting wins back for new writes.
+pub const working_blocks = 4
+
+pub type Percent = Int where 0 <= it <= 100
+
+// The most sectors that a chip can advertise. It isn't positive if the chip has too few blocks.
+pub fn max_capacity(geometry: Geometry) -> Int {
+  claim result == (geometry.blocks - working_blocks) * 3 * geometry.fast_pages
+
+  (geometry.blocks - working_blocks) * geometry.dense_pages()
+}
+
+// The most blocks that may be in the fast mode while `used` sectors hold data. That's a share of
+// the blocks that would be spare if all the data were dense.
+pub fn fast_limit(geometry: Geometry, share: Percent, used: Int) -> Int {
+  require 0 <= used <= max_capacity(geometry)
+
+  spec spare = geometry.blocks - working_blocks - used.ceil_div(3 * geometry.fast_pages)
+
+  // The fast area gets its whole share, rounded down.
+  claim result * 100 <= spare * share < (result + 1) * 100
+
+  // It never takes a block that the data will need, even if none of that data is dense yet.
+  claim result >= 0
+  claim (geometry.blocks - working_blocks - result) * 3 * geometry.fast_pages >= used
+
+  spare_blocks = (max_capacity(geometry) - used) / geometry.dense_pages()
+  spare_blocks * share / 100
+}
+
+// The fast area's limit never rises as the drive fills, and is 0 when every block is needed.
+pub proof fn fast_limit_shrinks(geometry: Geometry, share: Percent, less: Int, more: Int) {
+  require 0 <= less <= more <= max_capacity(geometry)
+
+  claim fast_limit(geometry, share, more) <= fast_limit(geometry, share, less)
+  claim fast_limit(geometry, share, max_capacity(geometry)) == 0
+}
