@@ -1,0 +1,109 @@
+// The chip, with the tables that say what's on it. It has no policy: its callers choose which block
+// to write and when to fold.
+//
+// A block is erased, then opened and written, and then closed. Once no sector's newest data is in
+// it, it's stale and waits to be erased. It's in no queue while it's open or a fold is reading it.
+
+import ./chip { Chip, Mode }
+import ./mapping { SectorMap }
+import ./queues { Queues }
+
+// Free blocks are used in the order that they were freed, which spreads their wear.
+const erased_queue: u32 = 0
+const stale_queue: u32 = 1
+
+// Closed fast blocks, in the order that they should be folded.
+const cold_queue: u32 = 2
+
+// A closed dense block with n live pages is in the queue dense_queues + n.
+const dense_queues: u32 = 3
+
+pub type Store {
+  pub readonly chip: Chip,
+  pub readonly map: SectorMap,
+  // The number of sectors that hold data.
+  pub readonly used: Int = 0,
+  // The number of blocks that are open, closed or being folded in the fast mode.
+  pub readonly fast_blocks: Int = 0,
+  live_pages: List<u32>,
+  queues: Queues,
+}
+
+pub fn Store.new(take chip: Chip, capacity: u32) -> Store {
+  blocks = u32(chip.geometry.blocks)
+  dense_pages = u32(chip.geometry.dense_pages())
+  var queues = Queues(blocks, dense_queues + dense_pages + 1)
+  for block in 0..blocks { queues.push_back(erased_queue, block) }
+  Store {
+    chip,
+    map: SectorMap(capacity, blocks * dense_pages),
+    live_pages: List.filled(blocks, u32(0)),
+    queues,
+  }
+}
+
+pub fn Store.erased_blocks(self) -> Int { @queues.size_of(erased_queue) }
+pub fn Store.stale_blocks(self) -> Int { @queues.size_of(stale_queue) }
+pub fn Store.cold_blocks(self) -> Int { @queues.size_of(cold_queue) }
+
+// Opens a free block, and first erases one if none is ready.
+pub fn Store.open(edit self, mode: Mode) -> u32 {
+  if @erased_blocks() == 0 { @erase_stale(@chip.timing.erase) }
+  block = @queues.pop(erased_queue) else panic("a block has just been erased")
+  @chip.open(block, mode)
+  if mode is :fast { @fast_blocks += 1 }
+  block
+}
+
+// Puts a block that was open in its queue.
+pub fn Store.close(edit self, block: u32) {
+  if @live_pages[block] == 0 { return @release(block) }
+  match @chip.mode(block) {
+    :fast => @queues.push_back(cold_queue, block)
+    :dense => @queues.push_back(dense_queues + @live_pages[block], block)
+  }
+}
+
+// Works on erasing the next stale block, for no longer than the limit.
+pub fn Store.erase_stale(edit self, limit: Duration) {
+  block = @queues.first(stale_queue) else panic("there's no stale block to erase")
+  if @live_pages[block] > 0 { panic("a block with live data was about to be erased") }
+  if @chip.erase(block, limit) {
+    @queues.remove(block)
+    @queues.push_back(erased_queue, block)
+  }
+}
+
+pub fn Store.read(edit self, sector: u32, edit bytes: [u8]) {
+  page = @map.page_of(sector) else return bytes.fill(0)
+  @chip.read(page, edit bytes)
+}
+
+// Writes a sector to an open block.
+pub fn Store.write(edit self, block: u32, sector: u32, bytes: [u8]) {
+  page = @chip.program(block, bytes)
+  @live_pages[block] += 1
+  if @map.bind(sector, page) is some(replaced) { @retire(replaced) } else { @used += 1 }
+}
+
+pub fn Store.trim(edit self, sector: u32) {
+  page = @map.unbind(sector) else return
+  @retire(page)
+  @used -= 1
+}
+
+// Accounts for a page that no longer has its sector's newest data.
+fn Store.retire(edit self, page: u32) {
+  block = @chip.block_of(page)
+  @live_pages[block] -= 1
+  queue = @queues.queue_of(block) else return
+  if queue >= dense_queues or @live_pages[block] == 0 {
+    @queues.remove(block)
+    @close(block)
+  }
+}
+
+fn Store.release(edit self, block: u32) {
+  if @chip.mode(block) is :fast { @fast_blocks -= 1 }
+  @queues.push_back(stale_queue, block)
+}

@@ -1,0 +1,53 @@
+import ./chip { Geometry, Timing }
+
+// A store whose sectors are one byte, and whose blocks hold two of them, or six if they're dense.
+pub fn small_store(blocks: u8) -> Store {
+  require blocks > 0
+
+  Store(Chip(Geometry { blocks, fast_pages: 2, sector_size: 1 }, Timing {}), 32)
+}
+
+// Writes one value to some sectors, in a new block that's then closed.
+pub fn write_block(edit store: Store, mode: Mode, sectors: [u32], value: u8) -> ignorable u32 {
+  block = store.open(mode)
+  for sector in sectors { store.write(block, sector, [value]) }
+  store.close(block)
+  block
+}
+
+pub fn value_of(edit store: Store, sector: u32) -> u8 {
+  var bytes = [u8(99)]
+  store.read(sector, edit bytes)
+  bytes[0]
+}
+
+test "a block goes stale when its last live sector is overwritten or trimmed" {
+  var store = small_store(3)
+  mode = each(Mode.all)
+  write_block(edit store, mode, [0, 1], 7)
+  write_block(edit store, :dense, [0], 8)
+  expect store.used == 2 and store.stale_blocks() == 0
+  expect store.fast_blocks == Int(mode is :fast) and store.cold_blocks() == store.fast_blocks
+  store.trim(1)
+  store.trim(1)
+  expect store.used == 1 and store.stale_blocks() == 1 and store.fast_blocks == 0
+  expect value_of(edit store, 0) == 8 and value_of(edit store, 1) == 0
+}
+
+test "an open block isn't freed, even if nothing in it is live" {
+  var store = small_store(1)
+  block = store.open(:fast)
+  store.write(block, 0, [1])
+  store.trim(0)
+  expect store.stale_blocks() == 0
+  store.close(block)
+  expect store.stale_blocks() == 1
+}
+
+test "a stale block is erased on demand, and can change its mode" {
+  var store = small_store(2)
+  first = write_block(edit store, :fast, [0], 1)
+  write_block(edit store, :fast, [0], 2)
+  expect write_block(edit store, :dense, [1, 2, 3, 4, 5, 6], 3) == first
+  expect store.chip.usage.erases == 1
+}
