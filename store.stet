@@ -92,6 +92,39 @@ pub fn Store.trim(edit self, sector: u32) {
   @used -= 1
 }
 
+// Takes the next block to fold out of its queue: the oldest fast one, or the dense one with the
+// fewest live pages. A dense block that's all live is never taken, since moving it gains nothing.
+pub fn Store.take_source(edit self, mode: Mode) -> u32? {
+  if mode is :fast { return @queues.pop(cold_queue) }
+
+  // This passes one empty queue for each page that will then be copied, so it adds little.
+  for live in 1..u32(@chip.geometry.dense_pages()) {
+    if @queues.pop(dense_queues + live) is some(block) { return block }
+  }
+
+  none
+}
+
+// Gives back a block that a fold has finished with. If it still has live pages, it keeps its turn.
+pub fn Store.return_source(edit self, block: u32) {
+  if @chip.mode(block) is :fast and @live_pages[block] > 0 {
+    @queues.push_front(cold_queue, block)
+  } else {
+    @close(block)
+  }
+}
+
+// Copies a page to an open block. Reads still go to the original until `switch_to_copy`.
+pub fn Store.copy_page(edit self, from: u32, block: u32) { _ = @chip.copy_page(from, block) }
+
+// Sends a sector's reads to its copy, unless it has been overwritten or trimmed since it was
+// copied.
+pub fn Store.switch_to_copy(edit self, from: u32, to: u32) {
+  if not @map.relocate(from, to) { return }
+  @live_pages[@chip.block_of(to)] += 1
+  @retire(from)
+}
+
 // Accounts for a page that no longer has its sector's newest data.
 fn Store.retire(edit self, page: u32) {
   block = @chip.block_of(page)

@@ -1,0 +1,80 @@
+import ./store { small_store, value_of, write_block }
+
+// Sectors 0 to 5 hold 1, in the fast blocks 0 to 2.
+fn three_fast_blocks() -> Store {
+  var store = small_store(8)
+  for first in [u32(0), 2, 4] { write_block(edit store, :fast, [first, first + 1], 1) }
+  store
+}
+
+fn block_of(store: Store, sector: u32) -> u32? {
+  store.chip.block_of(try store.map.page_of(sector))
+}
+
+fn Fold.run(edit self, edit store: Store) {
+  while not @step(edit store) {}
+}
+
+test "three fast blocks fold into one, and are read until the last page is copied" {
+  var store = three_fast_blocks()
+  var fold = Fold.start(edit store, :fast)
+  for _ in 0..5 {
+    expect not fold.step(edit store)
+    expect store.stale_blocks() == 0
+    for sector in u32(0)..6 {
+      expect block_of(store, sector) == sector / 2 and value_of(edit store, sector) == 1
+    }
+  }
+
+  expect fold.step(edit store)
+  expect store.stale_blocks() == 3 and store.fast_blocks == 0
+  for sector in u32(0)..6 {
+    expect block_of(store, sector) == fold.target and value_of(edit store, sector) == 1
+  }
+}
+
+test "any sector that's overwritten or trimmed at any point of a fold stays that way" {
+  var store = three_fast_blocks()
+  var fold = Fold.start(edit store, :fast)
+  for _ in 0..each(0..6) { expect not fold.step(edit store) }
+
+  changed = u32(each(0..6))
+  is_trimmed = each(false, true)
+  if is_trimmed { store.trim(changed) } else { write_block(edit store, :dense, [changed], 2) }
+  fold.run(edit store)
+
+  expect store.stale_blocks() == 3
+  for sector in u32(0)..6 {
+    expect value_of(edit store, sector)
+      == if sector != changed { 1 } else if is_trimmed { 0 } else { 2 }
+  }
+}
+
+test "a source whose sectors are all overwritten is still kept until the fold ends" {
+  var store = three_fast_blocks()
+  var fold = Fold.start(edit store, :fast)
+  expect not fold.step(edit store)
+  write_block(edit store, :dense, [0, 1], 2)
+  expect store.stale_blocks() == 0
+}
+
+test "thinned blocks are topped up from the next, which keeps its turn for the rest" {
+  var store = three_fast_blocks()
+  fourth = write_block(edit store, :fast, [6, 7], 1)
+  write_block(edit store, :fast, [8, 9], 1)
+  store.trim(0)
+  var fold = Fold.start(edit store, :fast)
+  fold.run(edit store)
+  expect block_of(store, 6) == fold.target and block_of(store, 7) == fourth
+  expect store.take_source(:fast) == fourth
+}
+
+test "compacting takes the emptiest dense blocks, and never a full one" {
+  var store = small_store(8)
+  write_block(edit store, :dense, [0, 1, 2, 3, 4, 5], 1)
+  fuller = write_block(edit store, :dense, [6, 7, 8], 1)
+  emptier = write_block(edit store, :dense, [9, 10], 1)
+  var fold = Fold.start(edit store, :dense)
+  fold.run(edit store)
+  expect fold.sources == [emptier, fuller] and store.stale_blocks() == 2
+}
