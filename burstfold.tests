@@ -1,0 +1,49 @@
+// 20 blocks of 4 or 12 one-byte sectors, of which 16 blocks can be advertised.
+const small = Config {
+  geometry: Geometry { blocks: 20, fast_pages: 4, sector_size: 1 },
+  capacity: 192,
+}
+
+fn Drive.bytes_at(edit self, first: Int, count: Size) -> List<u8> {
+  var bytes = List.filled(count * @sector_size, u8(99))
+  @read(first, edit bytes)
+  bytes
+}
+
+test "sectors read back as written, and as zeros if they're unwritten or trimmed" {
+  var drive = Drive(Config { geometry: Geometry { blocks: 8, fast_pages: 2, sector_size: 2 } })
+  drive.write(1, "aabbcc")
+  drive.write(2, "dd")
+  drive.trim(3, 1)
+  expect drive.bytes_at(0, 4) == [0, 0, 'a', 'a', 'd', 'd', 0, 0]
+  expect drive.used() == 2 and drive.locate(3) is none
+}
+
+test "a bad request is refused before any of it is done" {
+  var drive = Drive(Config { geometry: Geometry { blocks: 5, fast_pages: 1, sector_size: 2 } })
+  var buffer = [u8(9); 4]
+  expect drive.capacity == 3
+  expect drive.write(0, "abc") fails :partial_sector
+  expect drive.read(0, edit buffer[..3]) fails :partial_sector
+  for first in [-1, 2, Int.min_value(), Int.max_value()] {
+    expect drive.write(first, "abcd") fails :out_of_range
+    expect drive.read(first, edit buffer) fails :out_of_range
+    expect drive.trim(first, 2) fails :out_of_range
+  }
+
+  expect drive.trim(1, -1) fails :out_of_range
+  expect drive.trim(1, Int.max_value()) fails :out_of_range
+  expect drive.locate(3) fails :out_of_range
+  expect drive.write(3, "") succeeds
+  expect drive.usage() == Usage {} and buffer == [9; 4]
+}
+
+test "a drive that couldn't keep its promises isn't made" {
+  expect Drive(Config { geometry: Geometry { blocks: 4, fast_pages: 8 } }) fails :too_few_blocks
+  expect Drive(Config {
+    geometry: Geometry { blocks: 1 << 24, fast_pages: 256 },
+  }) fails :chip_too_large
+
+  expect Drive(Config { ..small, capacity: each(-1, 0, 193) }) fails :capacity_not_within(192)
+  expect Drive(Config { ..small, capacity: none }).capacity == 179
+}

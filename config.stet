@@ -1,0 +1,40 @@
+// What a drive is made from, and which combinations can work.
+
+import ./chip { Geometry, Timing, max_pages }
+import ./sizing { max_capacity, working_blocks }
+
+// The share of the largest possible capacity that a drive holds back by default. With none held
+// back, overwriting a full drive still works, but is very slow.
+const default_spare_percent = 7
+
+pub data Config {
+  geometry: Geometry,
+  timing: Timing = Timing {},
+  // The number of sectors to advertise. The default is 7% under the most that the chip allows.
+  capacity: Int? = none,
+}
+
+pub type ConfigError = too_few_blocks | chip_too_large | capacity_not_within(Int)
+
+pub ConfigError is Shown {
+  fn text(self) -> Text {
+    match self {
+      :too_few_blocks => "a chip needs more than {working_blocks} blocks"
+      :chip_too_large => "a chip can have at most {max_pages} dense pages, and 2^48 bytes"
+      :capacity_not_within(most) => "this chip's capacity has to be from 1 to {most} sectors"
+    }
+  }
+}
+
+// The number of sectors that a drive with this configuration advertises.
+pub fn advertised_capacity(config: Config) -> Int fails ConfigError {
+  claim if succeeds { 1 <= result <= max_capacity(config.geometry) }
+  claim if succeeds and config.capacity is some(asked) { result == asked }
+
+  if config.geometry.blocks <= working_blocks { fail :too_few_blocks }
+  if not config.geometry.is_addressable() { fail :chip_too_large }
+  most = max_capacity(config.geometry)
+  capacity = config.capacity else (most - most * default_spare_percent / 100)
+  if not 1 <= capacity <= most { fail :capacity_not_within(most) }
+  capacity
+}

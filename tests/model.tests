@@ -1,0 +1,78 @@
+// Runs the drive beside the plainest version of one, which is a list of sectors.
+
+import burstfold { Config, Drive, Geometry }
+import random
+
+type Blocks = Int where 5 <= it <= 24
+type FastPages = Int where 1 <= it <= 4
+type HeldBack = Int where 0 <= it <= 60
+
+// Small drives, down to the least that's allowed, often with no capacity held back.
+type Shape { blocks: Blocks, fast_pages: FastPages, held_back: HeldBack }
+
+// Each write of a sector stores a new number there, so no old copy can pass for the newest.
+type Pair { drive: Drive, sectors: List<u32>, written: u32 = 0 }
+
+fn Pair.new(shape: Shape) -> Pair {
+  most = (shape.blocks - 4) * 3 * shape.fast_pages
+  capacity = most - most * shape.held_back / 100
+  geometry = Geometry { blocks: shape.blocks, fast_pages: shape.fast_pages, sector_size: 4 }
+  Pair { drive: Drive(Config { geometry, capacity }), sectors: List.filled(capacity, u32(0)) }
+}
+
+fn Pair.write(edit self, first: Int, count: Int) {
+  var bytes = List<u8>()
+  for sector in first..first + count {
+    @written += 1
+    @sectors[sector] = @written
+    bytes.put_le32(@written)
+  }
+
+  @drive.write(first, bytes)
+}
+
+fn Pair.trim(edit self, first: Int, count: Int) {
+  @sectors[first..first + count].fill(0)
+  @drive.trim(first, count)
+}
+
+fn Pair.take_random_step(edit self, edit rng: random.Rng) {
+  first = rng.below(@sectors.size)
+  count = 1 + rng.below(min(@sectors.size - first, 12))
+  match rng.below(10) {
+    0 => @trim(first, count)
+    1..=2 => @write(first, count)
+    3..=5 => @write(first % 5, 1)
+    else => @write(first, 1)
+  }
+}
+
+fn Pair.check(edit self) {
+  var bytes = List.filled(4 * @sectors.size, u8(255))
+  @drive.read(0, edit bytes)
+  expect List.filled_by(@sectors.size, sector => bytes.load_le32(4 * sector)) == @sectors
+  expect @drive.used() == @sectors.count(value => value != 0)
+}
+
+test "the drive agrees with a plain list after every step" (shape: Shape, seed: u32) {
+  var pair = Pair(shape), rng = random.new(seed)
+  for _ in 0..300 {
+    pair.take_random_step(edit rng)
+    pair.check()
+  }
+}
+
+test "after any history, the whole capacity can be written twice with no rest" (
+  shape: Shape,
+  seed: u32,
+) {
+  var pair = Pair(Shape { ..shape, held_back: each(0, shape.held_back) }), rng = random.new(seed)
+  for _ in 0..rng.below(200) { pair.take_random_step(edit rng) }
+
+  var order = List.filled_by(pair.drive.capacity, sector => sector)
+  for _ in 0..2 {
+    rng.shuffle(edit order)
+    for sector in order { pair.write(sector, 1) }
+    pair.check()
+  }
+}
