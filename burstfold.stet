@@ -9,6 +9,7 @@ import cost
 import ./chip
 import ./config { advertised_capacity }
 import ./controller { Controller }
+import ./sizing
 
 pub type Config = config.Config
 pub type ConfigError = config.ConfigError
@@ -16,6 +17,7 @@ pub type Count = chip.Count
 pub type Delay = chip.Delay
 pub type Geometry = chip.Geometry
 pub type Mode = chip.Mode
+pub type Percent = sizing.Percent
 pub type Timing = chip.Timing
 pub type Usage = chip.Usage
 
@@ -102,6 +104,12 @@ pub fn Drive.locate(self, sector: Int) -> Location? fails RequestError {
 
 // The number of sectors that hold data.
 pub fn Drive.used(self) -> Int { @controller.store.used }
+
+// The number of blocks that are in the fast mode and in use.
+pub fn Drive.fast_blocks(self) -> Int { @controller.store.fast_blocks }
+
+// The most blocks that may be fast. It falls as the drive fills, and rises again after a trim.
+pub fn Drive.fast_limit(self) -> Int { @controller.fast_limit() }
 
 // What the chip has done so far, for the caller and for the drive's own housekeeping.
 pub fn Drive.usage(self) -> Usage { @controller.store.chip.usage }

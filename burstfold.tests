@@ -47,3 +47,32 @@ test "a drive that couldn't keep its promises isn't made" {
   expect Drive(Config { ..small, capacity: each(-1, 0, 193) }) fails :capacity_not_within(192)
   expect Drive(Config { ..small, capacity: none }).capacity == 179
 }
+
+fn Drive.mode_of(self, sector: Int) -> Mode? { @locate(sector)?.mode }
+
+// Writes some sectors one at a time, from the last to the first.
+fn Drive.write_backward(edit self, first: Int, count: Int) {
+  for sector in reverse first..first + count { @write(sector, [1]) }
+}
+
+test "a burst lands in fast blocks, and goes on in dense ones when they run out" {
+  var drive = Drive(small)
+  expect drive.fast_limit() == 8
+
+  // Seven blocks hold 28 sectors, which would need three dense blocks, so the limit would be 6.
+  for sector in reverse 0..24 { expect drive.write(sector, [1]) == 50us }
+  expect drive.fast_blocks() == 6 and drive.mode_of(0) == :fast
+  expect drive.write(100, [1]) == 200us
+  expect drive.mode_of(100) == :dense
+}
+
+test "the fast area shrinks to nothing as the drive fills, and comes back after a trim" {
+  var drive = Drive(Config { ..small, fast_share: each(50, 100) })
+  drive.write_backward(0, 192)
+  expect drive.fast_limit() == 0 and drive.fast_blocks() == 0
+  expect drive.bytes_at(0, 192) == List.filled(192, u8(1))
+
+  drive.trim(0, 192)
+  drive.write(0, [2])
+  expect drive.mode_of(0) == :fast
+}

@@ -1,7 +1,7 @@
 // What a drive is made from, and which combinations can work.
 
 import ./chip { Geometry, Timing, max_pages }
-import ./sizing { max_capacity, working_blocks }
+import ./sizing { Percent, max_capacity, working_blocks }
 
 // The share of the largest possible capacity that a drive holds back by default. With none held
 // back, overwriting a full drive still works, but is very slow.
@@ -12,6 +12,9 @@ pub data Config {
   timing: Timing = Timing {},
   // The number of sectors to advertise. The default is 7% under the most that the chip allows.
   capacity: Int? = none,
+  // The percentage of the blocks that the data doesn't need yet which may be fast. The rest is the
+  // slack that keeps compacting cheap. With 0, every write goes to a dense block.
+  fast_share: Percent = 50,
 }
 
 pub type ConfigError = too_few_blocks | chip_too_large | capacity_not_within(Int)

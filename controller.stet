@@ -3,22 +3,72 @@
 import ./chip { Chip, Mode }
 import ./config { Config }
 import ./fold { Fold }
+import ./sizing { Percent }
 import ./store { Store }
+
+// The number of full fast blocks that fill a dense one.
+const blocks_per_fold = 3
 
 pub type Controller {
   pub readonly store: Store,
   pub readonly fold: Fold? = none,
+  fast_share: Percent,
+  // The blocks that are open for writes.
+  fast_block: u32? = none,
   dense_block: u32? = none,
 }
 
 pub fn Controller.new(config: Config, capacity: u32) -> Controller {
-  Controller { store: Store(Chip(config.geometry, config.timing), capacity) }
+  Controller {
+    store: Store(Chip(config.geometry, config.timing), capacity),
+    fast_share: config.fast_share,
+  }
 }
 
 pub fn Controller.read(edit self, sector: u32, edit bytes: [u8]) { @store.read(sector, edit bytes) }
 pub fn Controller.trim(edit self, sector: u32) { @store.trim(sector) }
 
-pub fn Controller.write(edit self, sector: u32, bytes: [u8]) { @write_dense(sector, bytes) }
+pub fn Controller.write(edit self, sector: u32, bytes: [u8]) {
+  // The fast area is back within its limit before the write returns.
+  claim @store.fast_blocks <= @fast_limit()
+
+  if not @write_fast(sector, bytes) { @write_dense(sector, bytes) }
+  while @store.fast_blocks > @fast_limit() { @shrink_fast_area() }
+}
+
+// The most blocks that may be fast now.
+pub fn Controller.fast_limit(self) -> Int { @fast_limit_after(0) }
+
+// The limit once `count` more sectors hold data, or all of them do.
+fn Controller.fast_limit_after(self, count: Int) -> Int {
+  used = min(@store.used + count, @store.map.sector_count())
+  sizing.fast_limit(@store.chip.geometry, @fast_share, used)
+}
+
+// Returns false if the fast area has no room.
+fn Controller.write_fast(edit self, sector: u32, bytes: [u8]) -> Bool {
+  block = @fast_block else {
+    if @spare_blocks() == 0 or not @may_grow_by(1) { return false }
+    @store.open(:fast)
+  }
+
+  @store.write(block, sector, bytes)
+  @fast_block = @close_if_full(block)
+  true
+}
+
+// Whether the fast area would be within its limit with some more blocks, even once they're full of
+// new data. Otherwise, filling them would only force a fold.
+fn Controller.may_grow_by(self, blocks: Int) -> Bool {
+  room = @open_fast_room() + blocks * @store.chip.geometry.fast_pages
+  @store.fast_blocks + blocks <= @fast_limit_after(room)
+}
+
+fn Controller.open_fast_room(self) -> Int { @room_in(@fast_block) }
+
+fn Controller.room_in(self, open: u32?) -> Int {
+  if open is some(block) { @store.chip.room(block) } else { 0 }
+}
 
 fn Controller.write_dense(edit self, sector: u32, bytes: [u8]) {
   block = @dense_block else {
@@ -45,11 +95,26 @@ fn Controller.spare_blocks(self) -> Int {
 
 // Folds until there's a spare block.
 //
-// This ends because the capacity leaves at least a block's worth of dead pages in the closed blocks
-// (see `working_blocks`). A compaction either empties two blocks for the one that it takes, or
-// leaves a block with fewer live pages than any had before.
+// Fast blocks go first, since they free the most for each page that's copied. Once they're gone,
+// the capacity leaves at least a block's worth of dead pages in the closed dense ones (see
+// `working_blocks`). So this ends, because a compaction either empties two blocks for the one that
+// it takes, or leaves a block with fewer live pages than any had before.
 fn Controller.free_a_block(edit self) {
-  while @spare_blocks() == 0 { @run_fold(:dense) }
+  while @spare_blocks() == 0 {
+    @run_fold(if @store.cold_blocks() > 0 { :fast } else { :dense })
+  }
+}
+
+// Finishes the fold that's under way, or else frees at least one fast block.
+fn Controller.shrink_fast_area(edit self) {
+  if @fold is none and @store.cold_blocks() < blocks_per_fold {
+    if @fast_block.take() is some(block) { @store.close(block) }
+
+    // Closing a block with nothing live in it frees it.
+    if @store.cold_blocks() == 0 { return }
+  }
+
+  @run_fold(:fast)
 }
 
 // Finishes the fold that's under way, or else does a whole new one.

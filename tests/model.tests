@@ -1,6 +1,6 @@
 // Runs the drive beside the plainest version of one, which is a list of sectors.
 
-import burstfold { Config, Drive, Geometry }
+import burstfold { Config, Drive, Geometry, Percent }
 import random
 
 type Blocks = Int where 5 <= it <= 24
@@ -8,7 +8,7 @@ type FastPages = Int where 1 <= it <= 4
 type HeldBack = Int where 0 <= it <= 60
 
 // Small drives, down to the least that's allowed, often with no capacity held back.
-type Shape { blocks: Blocks, fast_pages: FastPages, held_back: HeldBack }
+type Shape { blocks: Blocks, fast_pages: FastPages, held_back: HeldBack, fast_share: Percent }
 
 // Each write of a sector stores a new number there, so no old copy can pass for the newest.
 type Pair { drive: Drive, sectors: List<u32>, written: u32 = 0 }
@@ -17,7 +17,8 @@ fn Pair.new(shape: Shape) -> Pair {
   most = (shape.blocks - 4) * 3 * shape.fast_pages
   capacity = most - most * shape.held_back / 100
   geometry = Geometry { blocks: shape.blocks, fast_pages: shape.fast_pages, sector_size: 4 }
-  Pair { drive: Drive(Config { geometry, capacity }), sectors: List.filled(capacity, u32(0)) }
+  config = Config { geometry, capacity, fast_share: shape.fast_share }
+  Pair { drive: Drive(config), sectors: List.filled(capacity, u32(0)) }
 }
 
 fn Pair.write(edit self, first: Int, count: Int) {
@@ -52,6 +53,13 @@ fn Pair.check(edit self) {
   @drive.read(0, edit bytes)
   expect List.filled_by(@sectors.size, sector => bytes.load_le32(4 * sector)) == @sectors
   expect @drive.used() == @sectors.count(value => value != 0)
+
+  var fast_blocks = Set<Int>()
+  for sector in 0..@sectors.size {
+    if @drive.locate(sector) is some(place) and place.mode is :fast { fast_blocks.add(place.block) }
+  }
+
+  expect fast_blocks.size <= @drive.fast_blocks() <= @drive.fast_limit()
 }
 
 test "the drive agrees with a plain list after every step" (shape: Shape, seed: u32) {
