@@ -91,6 +91,10 @@ pub fn Drive.trim(edit self, first: Int, count: Int) fails RequestError {
   for sector in first..first + count { @controller.trim(u32(sector)) }
 }
 
+// Gives the drive a quiet spell, in which it erases, folds and compacts. Returns the time that it
+// used, which is never more than the budget. Unfinished work carries on in the next spell.
+pub fn Drive.idle(edit self, budget: Duration) -> ignorable Duration { @controller.idle(budget) }
+
 // Finds a sector on the chip, in constant time. It's none if the sector has no data.
 pub fn Drive.locate(self, sector: Int) -> Location? fails RequestError {
   claim cost.steps() == 0
@@ -110,6 +114,9 @@ pub fn Drive.fast_blocks(self) -> Int { @controller.store.fast_blocks }
 
 // The most blocks that may be fast. It falls as the drive fills, and rises again after a trim.
 pub fn Drive.fast_limit(self) -> Int { @controller.fast_limit() }
+
+// Whether a fold or a compaction has begun and isn't complete.
+pub fn Drive.is_folding(self) -> Bool { @controller.fold is not none }
 
 // What the chip has done so far, for the caller and for the drive's own housekeeping.
 pub fn Drive.usage(self) -> Usage { @controller.store.chip.usage }

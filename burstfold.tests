@@ -76,3 +76,55 @@ test "the fast area shrinks to nothing as the drive fills, and comes back after 
   drive.write(0, [2])
   expect drive.mode_of(0) == :fast
 }
+
+test "a quiet spell folds three fast blocks into one, and erases them" {
+  var drive = Drive(small)
+  drive.write_backward(0, 11)
+  expect drive.idle(1s) == 0us
+
+  drive.write(11, [1])
+  expect drive.idle(1s) == 210us * 12 + 3ms * 3
+  expect drive.fast_blocks() == 0
+  for sector in 0..12 {
+    expect drive.locate(sector) is some(Location { block: 3, mode: :dense, .. })
+  }
+}
+
+test "a fold carries on across short spells, and keeps a write that comes in between" {
+  var drive = Drive(small)
+  drive.write_backward(0, 12)
+  expect drive.idle(1ms) == 840us
+  expect drive.is_folding() and drive.mode_of(11) == :fast
+
+  // Sector 11 has been copied, and sector 0 hasn't.
+  drive.write(11, [2])
+  drive.write(0, [3])
+  while drive.idle(1ms) > 0us {}
+  expect not drive.is_folding() and drive.usage().erases == 3
+  expect drive.bytes_at(0, 12) == [3, 1, 1, 1, 1, 1, 1, 1, 1, 1, 1, 2]
+}
+
+test "a spell that's too short to copy a page does nothing" {
+  var drive = Drive(small)
+  drive.write_backward(0, 12)
+  expect drive.idle(each(-1s, 0us, 209us)) == 0us
+  expect not drive.is_folding()
+}
+
+test "a fast area of fewer than three blocks is still folded when it's full" {
+  var drive = Drive(Config { ..small, fast_share: 15 })
+  drive.write_backward(0, 8)
+  expect drive.fast_blocks() == 2 and drive.fast_limit() == 2
+  drive.idle(1s)
+  expect drive.fast_blocks() == 0
+}
+
+test "a quiet spell compacts dense blocks to make room for the fast area" {
+  var drive = Drive(small)
+  drive.write_backward(0, 192)
+
+  // No block is freed, since one sector in four is left.
+  for first in 0..192 by 4 { drive.trim(first, 3) }
+  drive.idle(1s)
+  for sector in reverse 0..20 { expect drive.write(sector * 4, [2]) == 50us }
+}

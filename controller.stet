@@ -36,6 +36,40 @@ pub fn Controller.write(edit self, sector: u32, bytes: [u8]) {
   while @store.fast_blocks > @fast_limit() { @shrink_fast_area() }
 }
 
+// Gets ready for the next burst, for no longer than the budget. Returns the time that it used.
+pub fn Controller.idle(edit self, budget: Duration) -> Duration {
+  start = @store.chip.usage.busy
+  loop {
+    spent = @store.chip.usage.busy - start
+    if spent >= budget or not @do_chore(budget - spent) { return spent }
+  }
+}
+
+// Does a little housekeeping. Returns false if there's none, or it wouldn't fit in the time left.
+fn Controller.do_chore(edit self, left: Duration) -> Bool {
+  // Erasing comes first, so that starting a fold below never has to wait for it.
+  if @store.stale_blocks() > 0 {
+    @store.erase_stale(left)
+    return true
+  }
+
+  source_mode = @fold?.source_mode else @due_fold() else return false
+  timing = @store.chip.timing
+  if timing.read(source_mode) + timing.program(:dense) > left { return false }
+  _ = @step_fold(source_mode)
+  true
+}
+
+// The kind of block that's worth folding while the drive is idle, if any is.
+fn Controller.due_fold(self) -> Mode? {
+  cold = @store.cold_blocks()
+  if cold >= blocks_per_fold or (cold > 0 and not @may_grow_by(1)) { return :fast }
+
+  // Dead pages in dense blocks are taking up room that the fast area is entitled to.
+  if @store.fast_blocks + @spare_blocks() < @fast_limit() { return :dense }
+  none
+}
+
 // The most blocks that may be fast now.
 pub fn Controller.fast_limit(self) -> Int { @fast_limit_after(0) }
 

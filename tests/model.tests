@@ -37,6 +37,12 @@ fn Pair.trim(edit self, first: Int, count: Int) {
   @drive.trim(first, count)
 }
 
+fn Pair.idle(edit self, budget: Duration) {
+  start = @drive.usage().busy
+  spent = @drive.idle(budget)
+  expect spent <= budget and spent == @drive.usage().busy - start
+}
+
 fn Pair.take_random_step(edit self, edit rng: random.Rng) {
   first = rng.below(@sectors.size)
   count = 1 + rng.below(min(@sectors.size - first, 12))
@@ -44,6 +50,7 @@ fn Pair.take_random_step(edit self, edit rng: random.Rng) {
     0 => @trim(first, count)
     1..=2 => @write(first, count)
     3..=5 => @write(first % 5, 1)
+    6 => @idle(1us * rng.below(if rng.chance(0.8) { 1500 } else { 50_000 }))
     else => @write(first, 1)
   }
 }
@@ -83,4 +90,12 @@ test "after any history, the whole capacity can be written twice with no rest" (
     for sector in order { pair.write(sector, 1) }
     pair.check()
   }
+}
+
+test "an idle drive runs out of work, and doesn't wear itself out" (shape: Shape, seed: u32) {
+  var pair = Pair(shape), rng = random.new(seed)
+  for _ in 0..rng.below(600) { pair.take_random_step(edit rng) }
+  expect pair.drive.idle(10s) < 5s
+  expect not pair.drive.is_folding() and pair.drive.idle(10s) == 0us
+  pair.check()
 }
