@@ -10,6 +10,7 @@ import ./chip
 import ./config { advertised_capacity }
 import ./controller { Controller }
 import ./sizing
+import ./streams { Streams }
 
 pub type Config = config.Config
 pub type ConfigError = config.ConfigError
@@ -39,6 +40,8 @@ pub type Drive {
   // The number of sectors that the drive advertises. All of them can always be written.
   pub readonly capacity: Int,
   pub readonly sector_size: Count,
+  stream_sectors: Size,
+  streams: Streams,
   controller: Controller,
 }
 
@@ -48,6 +51,8 @@ pub fn Drive.new(settings: Config) -> Drive fails ConfigError {
   Drive {
     capacity,
     sector_size: settings.geometry.sector_size,
+    stream_sectors: settings.stream_sectors,
+    streams: Streams(),
     controller: Controller(settings, u32(capacity)),
   }
 }
@@ -58,9 +63,12 @@ pub fn Drive.write(edit self, first: Int, bytes: [u8]) -> ignorable Duration fai
   claim if fails { identical(self, old self) }
 
   count = @sectors_in(first, bytes.size)
+  if count == 0 { return 0us }
+
+  is_stream = @streams.note_write(u32(first), u32(count)) >= @stream_sectors
   start = @usage().busy
   for at in 0..count {
-    @controller.write(u32(first + at), bytes[at * @sector_size..][..@sector_size])
+    @controller.write(u32(first + at), bytes[at * @sector_size..][..@sector_size], is_stream)
   }
 
   @usage().busy - start

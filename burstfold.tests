@@ -128,3 +128,29 @@ test "a quiet spell compacts dense blocks to make room for the fast area" {
   drive.idle(1s)
   for sector in reverse 0..20 { expect drive.write(sector * 4, [2]) == 50us }
 }
+
+test "a long write goes straight to dense blocks, and a shorter one doesn't" {
+  var drive = Drive(Config { ..small, stream_sectors: 8 })
+  drive.write(0, "12345678")
+  expect drive.usage() == Usage { busy: 1600us, dense_programs: 8 }
+  drive.write(100, "1234567")
+  expect drive.usage().fast_programs == 7
+}
+
+test "a stream of small writes leaves the fast area to the writes between them" {
+  var drive = Drive(Config { ..small, stream_sectors: 4 })
+  for at in 0..12 {
+    drive.write(at * 2, "ab")
+    drive.write(190 - at * 2, "c")
+    expect drive.mode_of(at * 2) == if at == 0 { Mode.fast } else { :dense }
+    expect drive.mode_of(190 - at * 2) == :fast
+  }
+}
+
+test "a stream that fills the drive pushes earlier writes out of the fast area in time" {
+  var drive = Drive(Config { ..small, fast_share: 100, stream_sectors: 8 })
+  drive.write_backward(0, 42)
+  expect drive.fast_blocks() == 11
+  drive.write(42, List.filled(150, u8(1)))
+  expect drive.fast_blocks() == 0 and drive.bytes_at(0, 192) == List.filled(192, u8(1))
+}

@@ -15,6 +15,8 @@ pub data Config {
   // The percentage of the blocks that the data doesn't need yet which may be fast. The rest is the
   // slack that keeps compacting cheap. With 0, every write goes to a dense block.
   fast_share: Percent = 50,
+  // A run of sequential writes is a stream once it has this many sectors, and skips the fast area.
+  stream_sectors: Size = 1024,
 }
 
 pub type ConfigError = too_few_blocks | chip_too_large | capacity_not_within(Int)

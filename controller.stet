@@ -28,11 +28,11 @@ pub fn Controller.new(config: Config, capacity: u32) -> Controller {
 pub fn Controller.read(edit self, sector: u32, edit bytes: [u8]) { @store.read(sector, edit bytes) }
 pub fn Controller.trim(edit self, sector: u32) { @store.trim(sector) }
 
-pub fn Controller.write(edit self, sector: u32, bytes: [u8]) {
+pub fn Controller.write(edit self, sector: u32, bytes: [u8], is_stream: Bool) {
   // The fast area is back within its limit before the write returns.
   claim @store.fast_blocks <= @fast_limit()
 
-  if not @write_fast(sector, bytes) { @write_dense(sector, bytes) }
+  if is_stream or not @write_fast(sector, bytes) { @write_dense(sector, bytes) }
   while @store.fast_blocks > @fast_limit() { @shrink_fast_area() }
 }
 

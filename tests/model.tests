@@ -6,9 +6,16 @@ import random
 type Blocks = Int where 5 <= it <= 24
 type FastPages = Int where 1 <= it <= 4
 type HeldBack = Int where 0 <= it <= 60
+type Sectors = Int where 0 <= it <= 40
 
 // Small drives, down to the least that's allowed, often with no capacity held back.
-type Shape { blocks: Blocks, fast_pages: FastPages, held_back: HeldBack, fast_share: Percent }
+type Shape {
+  blocks: Blocks,
+  fast_pages: FastPages,
+  held_back: HeldBack,
+  fast_share: Percent,
+  stream_sectors: Sectors,
+}
 
 // Each write of a sector stores a new number there, so no old copy can pass for the newest.
 type Pair { drive: Drive, sectors: List<u32>, written: u32 = 0 }
@@ -17,7 +24,13 @@ fn Pair.new(shape: Shape) -> Pair {
   most = (shape.blocks - 4) * 3 * shape.fast_pages
   capacity = most - most * shape.held_back / 100
   geometry = Geometry { blocks: shape.blocks, fast_pages: shape.fast_pages, sector_size: 4 }
-  config = Config { geometry, capacity, fast_share: shape.fast_share }
+  config = Config {
+    geometry,
+    capacity,
+    fast_share: shape.fast_share,
+    stream_sectors: shape.stream_sectors,
+  }
+
   Pair { drive: Drive(config), sectors: List.filled(capacity, u32(0)) }
 }
 
