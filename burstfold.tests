@@ -154,3 +154,54 @@ test "a stream that fills the drive pushes earlier writes out of the fast area i
   drive.write(42, List.filled(150, u8(1)))
   expect drive.fast_blocks() == 0 and drive.bytes_at(0, 192) == List.filled(192, u8(1))
 }
+
+// 104 blocks, of which nearly 50 may be fast.
+const roomy = Config { geometry: Geometry { blocks: 104, fast_pages: 4, sector_size: 1 } }
+
+test "rewritten sectors stay fast while the ones written between them are folded" {
+  var drive = Drive(Config { ..roomy, hot_window: 100 })
+  drive.write_backward(0, 12)
+  drive.idle(1s)
+  for at in 0..12 {
+    drive.write(at, [2])
+    drive.write(500 - at, [3])
+  }
+
+  drive.idle(1s)
+  for at in 0..12 {
+    expect drive.mode_of(at) == :fast and drive.mode_of(500 - at) == :dense
+  }
+}
+
+test "hot data that isn't overwritten again is folded once the window has passed" {
+  var drive = Drive(Config { ..roomy, hot_window: 24 })
+  for _ in 0..2 { drive.write_backward(0, 12) }
+  drive.write_backward(100, 12)
+  drive.idle(1s)
+  expect drive.mode_of(0) == :fast
+  drive.write_backward(200, 12)
+  drive.idle(1s)
+  for at in 0..12 { expect drive.mode_of(at) == :dense }
+}
+
+test "hot data isn't left to crowd bursts out of the fast area" {
+  var drive = Drive(roomy)
+  for _ in 0..2 { drive.write_backward(0, 144) }
+  drive.idle(1s)
+  expect drive.fast_limit() == 44 and 20 <= drive.fast_blocks() <= 24
+}
+
+fn dense_programs_for_rewrites(hot_window: u32) -> Int {
+  var drive = Drive(Config { ..roomy, hot_window })
+  for _ in 0..50 {
+    drive.write_backward(0, 24)
+    drive.idle(1s)
+  }
+
+  drive.usage().dense_programs
+}
+
+test "data that keeps being rewritten is folded once, and not after every burst" {
+  expect dense_programs_for_rewrites(100) == 24
+  expect dense_programs_for_rewrites(0) == 24 * 50
+}

@@ -17,6 +17,9 @@ pub data Config {
   fast_share: Percent = 50,
   // A run of sequential writes is a stream once it has this many sectors, and skips the fast area.
   stream_sectors: Size = 1024,
+  // A sector that's rewritten within this many sector writes is hot, and its folding is put off.
+  // Streams aren't counted. With 0, nothing is hot.
+  hot_window: u32 = 16_384,
 }
 
 pub type ConfigError = too_few_blocks | chip_too_large | capacity_not_within(Int)

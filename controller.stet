@@ -3,6 +3,7 @@
 import ./chip { Chip, Mode }
 import ./config { Config }
 import ./fold { Fold }
+import ./heat { Heat }
 import ./sizing { Percent }
 import ./store { Store }
 
@@ -13,15 +14,21 @@ pub type Controller {
   pub readonly store: Store,
   pub readonly fold: Fold? = none,
   fast_share: Percent,
-  // The blocks that are open for writes.
-  fast_block: u32? = none,
-  dense_block: u32? = none,
+  heat: Heat,
+  // For each hot block, the heat's time when it was closed.
+  closed_at: List<Int>,
+  // The fast blocks that are open for cold and for hot data, in that order. They're kept apart so
+  // that whole blocks of hot data go stale without being copied.
+  open_fast: [u32?; 2] = [none, none],
+  open_dense: u32? = none,
 }
 
 pub fn Controller.new(config: Config, capacity: u32) -> Controller {
   Controller {
     store: Store(Chip(config.geometry, config.timing), capacity),
     fast_share: config.fast_share,
+    heat: Heat(capacity, config.hot_window),
+    closed_at: List.filled(config.geometry.blocks, 0),
   }
 }
 
@@ -38,10 +45,23 @@ pub fn Controller.write(edit self, sector: u32, bytes: [u8], is_stream: Bool) {
 
 // Gets ready for the next burst, for no longer than the budget. Returns the time that it used.
 pub fn Controller.idle(edit self, budget: Duration) -> Duration {
+  @cool_hot_blocks()
   start = @store.chip.usage.busy
   loop {
     spent = @store.chip.usage.busy - start
     if spent >= budget or not @do_chore(budget - spent) { return spent }
+  }
+}
+
+// Stops putting off the hot blocks whose data wasn't overwritten after all. Hot blocks also get no
+// more than half of the fast area, so that a burst still finds room.
+fn Controller.cool_hot_blocks(edit self) {
+  while @store.oldest_hot_block() is some(block) {
+    if not @heat.has_cooled(@closed_at[block]) and @store.hot_blocks() <= @fast_limit() / 2 {
+      break
+    }
+
+    @store.cool_oldest()
   }
 }
 
@@ -81,13 +101,24 @@ fn Controller.fast_limit_after(self, count: Int) -> Int {
 
 // Returns false if the fast area has no room.
 fn Controller.write_fast(edit self, sector: u32, bytes: [u8]) -> Bool {
-  block = @fast_block else {
-    if @spare_blocks() == 0 or not @may_grow_by(1) { return false }
-    @store.open(:fast)
+  var is_hot = @heat.note_write(sector)
+  if @open_fast[Int(is_hot)] is none {
+    if @spare_blocks() > 0 and @may_grow_by(1) {
+      @open_fast[Int(is_hot)] = @store.open(:fast)
+    } else {
+      // Sharing a block with the other kind of data is better than slowing down.
+      is_hot = not is_hot
+    }
   }
 
+  block = @open_fast[Int(is_hot)] else return false
   @store.write(block, sector, bytes)
-  @fast_block = @close_if_full(block)
+  if @store.chip.room(block) == 0 {
+    @open_fast[Int(is_hot)] = none
+    @closed_at[block] = @heat.now
+    if is_hot { @store.close_as_hot(block) } else { @store.close(block) }
+  }
+
   true
 }
 
@@ -98,27 +129,22 @@ fn Controller.may_grow_by(self, blocks: Int) -> Bool {
   @store.fast_blocks + blocks <= @fast_limit_after(room)
 }
 
-fn Controller.open_fast_room(self) -> Int { @room_in(@fast_block) }
-
-fn Controller.room_in(self, open: u32?) -> Int {
-  if open is some(block) { @store.chip.room(block) } else { 0 }
+fn Controller.open_fast_room(self) -> Int {
+  @open_fast.sum(open => if open is some(block) { Int(@store.chip.room(block)) } else { 0 })
 }
 
 fn Controller.write_dense(edit self, sector: u32, bytes: [u8]) {
-  block = @dense_block else {
+  block = @open_dense else {
     @free_a_block()
     @store.open(:dense)
   }
 
   @store.write(block, sector, bytes)
-  @dense_block = @close_if_full(block)
-}
-
-// Returns the block if it's still open.
-fn Controller.close_if_full(edit self, block: u32) -> u32? {
-  if @store.chip.room(block) > 0 { return block }
-  @store.close(block)
-  none
+  @open_dense = block
+  if @store.chip.room(block) == 0 {
+    @open_dense = none
+    @store.close(block)
+  }
 }
 
 // The free blocks that writes may take. One is kept back so that a fold can always start. A fold
@@ -135,20 +161,30 @@ fn Controller.spare_blocks(self) -> Int {
 // it takes, or leaves a block with fewer live pages than any had before.
 fn Controller.free_a_block(edit self) {
   while @spare_blocks() == 0 {
+    @line_up_fast_blocks()
     @run_fold(if @store.cold_blocks() > 0 { :fast } else { :dense })
   }
 }
 
 // Finishes the fold that's under way, or else frees at least one fast block.
 fn Controller.shrink_fast_area(edit self) {
+  @line_up_fast_blocks()
   if @fold is none and @store.cold_blocks() < blocks_per_fold {
-    if @fast_block.take() is some(block) { @store.close(block) }
+    for edit open in @open_fast {
+      if open.take() is some(block) { @store.close(block) }
+    }
 
     // Closing a block with nothing live in it frees it.
     if @store.cold_blocks() == 0 { return }
   }
 
   @run_fold(:fast)
+}
+
+// When a new fold can't wait, makes up its three blocks with hot ones if there aren't enough cold.
+fn Controller.line_up_fast_blocks(edit self) {
+  if @fold is not none { return }
+  while @store.cold_blocks() < blocks_per_fold and @store.hot_blocks() > 0 { @store.cool_oldest() }
 }
 
 // Finishes the fold that's under way, or else does a whole new one.

@@ -15,8 +15,11 @@ const stale_queue: u32 = 1
 // Closed fast blocks, in the order that they should be folded.
 const cold_queue: u32 = 2
 
+// Closed fast blocks whose data is likely to be overwritten, oldest first. Folds don't take these.
+const hot_queue: u32 = 3
+
 // A closed dense block with n live pages is in the queue dense_queues + n.
-const dense_queues: u32 = 3
+const dense_queues: u32 = 4
 
 pub type Store {
   pub readonly chip: Chip,
@@ -45,6 +48,8 @@ pub fn Store.new(take chip: Chip, capacity: u32) -> Store {
 pub fn Store.erased_blocks(self) -> Int { @queues.size_of(erased_queue) }
 pub fn Store.stale_blocks(self) -> Int { @queues.size_of(stale_queue) }
 pub fn Store.cold_blocks(self) -> Int { @queues.size_of(cold_queue) }
+pub fn Store.hot_blocks(self) -> Int { @queues.size_of(hot_queue) }
+pub fn Store.oldest_hot_block(self) -> u32? { @queues.first(hot_queue) }
 
 // Opens a free block, and first erases one if none is ready.
 pub fn Store.open(edit self, mode: Mode) -> u32 {
@@ -62,6 +67,15 @@ pub fn Store.close(edit self, block: u32) {
     :fast => @queues.push_back(cold_queue, block)
     :dense => @queues.push_back(dense_queues + @live_pages[block], block)
   }
+}
+
+// Closes a fast block that has live pages, and keeps it from being folded until it's cooled.
+pub fn Store.close_as_hot(edit self, block: u32) { @queues.push_back(hot_queue, block) }
+
+// Puts the oldest hot block in line to be folded.
+pub fn Store.cool_oldest(edit self) {
+  block = @queues.pop(hot_queue) else panic("there's no hot block to cool")
+  @queues.push_back(cold_queue, block)
 }
 
 // Works on erasing the next stale block, for no longer than the limit.

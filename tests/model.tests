@@ -15,6 +15,7 @@ type Shape {
   held_back: HeldBack,
   fast_share: Percent,
   stream_sectors: Sectors,
+  hot_window: Sectors,
 }
 
 // Each write of a sector stores a new number there, so no old copy can pass for the newest.
@@ -29,6 +30,7 @@ fn Pair.new(shape: Shape) -> Pair {
     capacity,
     fast_share: shape.fast_share,
     stream_sectors: shape.stream_sectors,
+    hot_window: u32(shape.hot_window),
   }
 
   Pair { drive: Drive(config), sectors: List.filled(capacity, u32(0)) }

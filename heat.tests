@@ -1,0 +1,21 @@
+type Sector = u32 where it < 6
+type Window = u32 where it < 8
+
+test "a write is hot just if its sector is among the last few" (
+  window: Window,
+  sectors: List<Sector>,
+) {
+  var heat = Heat(6, window)
+  for at, sector in sectors {
+    expect heat.note_write(sector) == sectors[..at].last_items(window).has(sector)
+  }
+}
+
+test "data has cooled just when rewriting it would no longer be hot" {
+  var heat = Heat(2, 3)
+  _ = heat.note_write(0)
+  written_at = heat.now
+  for _ in 0..each(0..6) { _ = heat.note_write(1) }
+  has_cooled = heat.has_cooled(written_at)
+  expect heat.note_write(0) != has_cooled
+}
