@@ -10,6 +10,7 @@ import ./chip
 import ./config { advertised_capacity }
 import ./controller { Controller }
 import ./sizing
+import ./speed
 import ./streams { Streams }
 
 pub type Config = config.Config
@@ -18,7 +19,10 @@ pub type Count = chip.Count
 pub type Delay = chip.Delay
 pub type Geometry = chip.Geometry
 pub type Mode = chip.Mode
+pub type Pace = speed.Pace
 pub type Percent = sizing.Percent
+pub type SpeedReport = speed.SpeedReport
+pub type Stretch = speed.Stretch
 pub type Timing = chip.Timing
 pub type Usage = chip.Usage
 
@@ -36,10 +40,15 @@ pub RequestError is Shown {
 // Where a sector's newest data is on the chip. Pages are counted from the start of their block.
 pub data Location { block: Int, page: Int, mode: Mode }
 
+// How long a write took, and the slowest pace of any of its sectors.
+pub data Receipt { time: Duration, pace: Pace }
+
 pub type Drive {
   // The number of sectors that the drive advertises. All of them can always be written.
   pub readonly capacity: Int,
   pub readonly sector_size: Count,
+  // Where the write speed has changed, since the drive was made or `restart_report` was called.
+  pub readonly report: SpeedReport,
   stream_sectors: Size,
   streams: Streams,
   controller: Controller,
@@ -51,27 +60,34 @@ pub fn Drive.new(settings: Config) -> Drive fails ConfigError {
   Drive {
     capacity,
     sector_size: settings.geometry.sector_size,
+    report: speed.new_report(settings.geometry.sector_size),
     stream_sectors: settings.stream_sectors,
     streams: Streams(),
     controller: Controller(settings, u32(capacity)),
   }
 }
 
-// Writes whole sectors, starting at the sector `first`, and returns the time that it took.
-pub fn Drive.write(edit self, first: Int, bytes: [u8]) -> ignorable Duration fails RequestError {
+// Writes whole sectors, starting at the sector `first`.
+pub fn Drive.write(edit self, first: Int, bytes: [u8]) -> ignorable Receipt fails RequestError {
   claim fails == not @is_valid_request(first, bytes.size)
   claim if fails { identical(self, old self) }
 
   count = @sectors_in(first, bytes.size)
-  if count == 0 { return 0us }
+  var receipt = Receipt { time: 0us, pace: :fast }
+  if count == 0 { return receipt }
 
   is_stream = @streams.note_write(u32(first), u32(count)) >= @stream_sectors
-  start = @usage().busy
   for at in 0..count {
+    (before, used) = (@usage(), @used())
     @controller.write(u32(first + at), bytes[at * @sector_size..][..@sector_size], is_stream)
+
+    time = @usage().busy - before.busy
+    pace = speed.pace_of(before, @usage(), is_stream)
+    speed.record(edit @report, pace, time, used)
+    receipt = Receipt { time: receipt.time + time, pace: speed.slower_of(receipt.pace, pace) }
   }
 
-  @usage().busy - start
+  receipt
 }
 
 // Fills a buffer with whole sectors, starting at `first`, and returns the time that it took. A
@@ -102,6 +118,9 @@ pub fn Drive.trim(edit self, first: Int, count: Int) fails RequestError {
 // Gives the drive a quiet spell, in which it erases, folds and compacts. Returns the time that it
 // used, which is never more than the budget. Unfinished work carries on in the next spell.
 pub fn Drive.idle(edit self, budget: Duration) -> ignorable Duration { @controller.idle(budget) }
+
+// Starts a new speed report, as before a burst that's to be measured by itself.
+pub fn Drive.restart_report(edit self) { @report = speed.new_report(@sector_size) }
 
 // Finds a sector on the chip, in constant time. It's none if the sector has no data.
 pub fn Drive.locate(self, sector: Int) -> Location? fails RequestError {

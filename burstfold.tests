@@ -60,9 +60,9 @@ test "a burst lands in fast blocks, and goes on in dense ones when they run out"
   expect drive.fast_limit() == 8
 
   // Seven blocks hold 28 sectors, which would need three dense blocks, so the limit would be 6.
-  for sector in reverse 0..24 { expect drive.write(sector, [1]) == 50us }
+  for sector in reverse 0..24 { expect drive.write(sector, [1]).time == 50us }
   expect drive.fast_blocks() == 6 and drive.mode_of(0) == :fast
-  expect drive.write(100, [1]) == 200us
+  expect drive.write(100, [1]).time == 200us
   expect drive.mode_of(100) == :dense
 }
 
@@ -126,7 +126,7 @@ test "a quiet spell compacts dense blocks to make room for the fast area" {
   // No block is freed, since one sector in four is left.
   for first in 0..192 by 4 { drive.trim(first, 3) }
   drive.idle(1s)
-  for sector in reverse 0..20 { expect drive.write(sector * 4, [2]) == 50us }
+  for sector in reverse 0..20 { expect drive.write(sector * 4, [2]).time == 50us }
 }
 
 test "a long write goes straight to dense blocks, and a shorter one doesn't" {
@@ -204,4 +204,36 @@ fn dense_programs_for_rewrites(hot_window: u32) -> Int {
 test "data that keeps being rewritten is folded once, and not after every burst" {
   expect dense_programs_for_rewrites(100) == 24
   expect dense_programs_for_rewrites(0) == 24 * 50
+}
+
+test "the report says where a burst overflowed, and where it began to wait for folds" {
+  var drive = Drive(small)
+  drive.write_backward(0, 49)
+
+  // With 49 sectors the data needs five blocks, so only five of the six fast ones may stay.
+  expect drive.report.stretches == [
+    Stretch { pace: :fast, start: 0, used: 0, sectors: 24, time: 50us * 24 },
+    Stretch { pace: :overflow, start: 24, used: 24, sectors: 24, time: 200us * 24 },
+    Stretch { pace: :folding, start: 48, used: 48, sectors: 1, time: 200us + 210us * 12 },
+  ]
+
+  expect drive.report.first_falloff()?.start == 24
+  drive.restart_report()
+  expect drive.report.stretches == [] and drive.report.first_falloff() is none
+}
+
+test "a receipt gives the whole write's time, and its slowest pace" {
+  var drive = Drive(Config { ..small, stream_sectors: 30 })
+  expect drive.write(0, List.filled(26, u8(1))) == Receipt { time: 1600us, pace: :overflow }
+  expect drive.write(26, "1234") == Receipt { time: 800us, pace: :streaming }
+}
+
+test "rewriting with no rest comes to wait for erases, and on a full drive for compacting" {
+  var drive = Drive(small)
+  for _ in 0..81 { drive.write(0, [1]) }
+  expect drive.report.first_falloff() is some(Stretch { pace: :erasing, .. })
+
+  drive.write_backward(0, 192)
+  for sector in 0..192 by 2 { drive.write(sector, [2]) }
+  expect drive.report.stretches.last()?.pace == :compacting
 }

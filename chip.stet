@@ -57,7 +57,8 @@ pub fn Timing.program(self, mode: Mode) -> Duration {
 // What a chip has done since it was made. `busy` is the simulated time that all of it took.
 pub data Usage {
   busy: Duration = 0us,
-  reads: Int = 0,
+  fast_reads: Int = 0,
+  dense_reads: Int = 0,
   fast_programs: Int = 0,
   dense_programs: Int = 0,
   erases: Int = 0,
@@ -154,8 +155,11 @@ pub fn Chip.erase(edit self, block: u32, limit: Duration) -> Bool {
 fn Chip.begin_read(edit self, page: u32) {
   block = @block_of(page)
   if page >= @end_page(block) { panic("a page was read that isn't programmed") }
-  @usage.reads += 1
   @usage.busy += @timing.read(@mode(block))
+  match @mode(block) {
+    :fast => @usage.fast_reads += 1
+    :dense => @usage.dense_reads += 1
+  }
 }
 
 fn Chip.begin_program(edit self, block: u32) -> u32 {

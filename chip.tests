@@ -29,7 +29,8 @@ test "a page and its copy read back, and each operation takes its mode's time" {
   expect chip.copy_page(1, 1) == 6
   expect chip.usage.busy == 310us
   expect chip.bytes_at(0) == ['a', 'b'] and chip.bytes_at(6) == ['c', 'd']
-  expect chip.usage == Usage { busy: 340us, reads: 3, fast_programs: 2, dense_programs: 1 }
+  expect chip.usage
+    == Usage { busy: 340us, fast_reads: 2, dense_reads: 1, fast_programs: 2, dense_programs: 1 }
 }
 
 test "a suspended erase resumes where it stopped" {

@@ -44,7 +44,10 @@ fn Pair.write(edit self, first: Int, count: Int) {
     bytes.put_le32(@written)
   }
 
-  @drive.write(first, bytes)
+  start = @drive.usage().busy
+  receipt = @drive.write(first, bytes)
+  expect receipt.time == @drive.usage().busy - start
+  expect (receipt.pace == :fast) == (receipt.time == 50us * count)
 }
 
 fn Pair.trim(edit self, first: Int, count: Int) {
