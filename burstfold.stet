@@ -142,6 +142,11 @@ pub fn Drive.fast_blocks(self) -> Int { @controller.store.fast_blocks }
 // The most blocks that may be fast. It falls as the drive fills, and rises again after a trim.
 pub fn Drive.fast_limit(self) -> Int { @controller.fast_limit() }
 
+// The number of sectors that can be written now, with no quiet spell, before one overflows to a
+// dense block or waits for a fold. It's exact for new data, and overwrites may go further. Streams
+// aren't covered, and a sector may still wait for an erase.
+pub fn Drive.burst_room(self) -> Int { @controller.burst_room() }
+
 // Whether a fold or a compaction has begun and isn't complete.
 pub fn Drive.is_folding(self) -> Bool { @controller.fold is not none }
 

@@ -237,3 +237,20 @@ test "rewriting with no rest comes to wait for erases, and on a full drive for c
   for sector in 0..192 by 2 { drive.write(sector, [2]) }
   expect drive.report.stretches.last()?.pace == :compacting
 }
+
+test "the room for a burst is used up by writes, and a quiet spell brings it back" {
+  var drive = Drive(small)
+  expect drive.burst_room() == 24
+  drive.write_backward(0, 24)
+  expect drive.burst_room() == 0
+  drive.idle(1s)
+  expect drive.burst_room() == 24
+}
+
+test "a stream can leave less room for a burst than the open block has" {
+  var drive = Drive(Config { ..small, stream_sectors: 8 })
+  drive.write(0, [1])
+  drive.write(10, List.filled(166, u8(1)))
+  expect drive.burst_room() == 1
+  expect drive.write(2, [1]).pace == :fast and drive.write(4, [1]).pace == :folding
+}

@@ -93,6 +93,18 @@ fn Controller.due_fold(self) -> Mode? {
 // The most blocks that may be fast now.
 pub fn Controller.fast_limit(self) -> Int { @fast_limit_after(0) }
 
+// The number of sectors of new data that would land in fast blocks with no wait for a fold.
+pub fn Controller.burst_room(self) -> Int {
+  open_room = @open_fast_room()
+  if not @may_grow_by(0) {
+    // Dense writes have lowered the limit, so that filling the open blocks would force a fold.
+    return last_passing(open_room, count => @store.fast_blocks <= @fast_limit_after(count))
+  }
+
+  blocks = last_passing(@spare_blocks(), count => @may_grow_by(count))
+  open_room + blocks * @store.chip.geometry.fast_pages
+}
+
 // The limit once `count` more sectors hold data, or all of them do.
 fn Controller.fast_limit_after(self, count: Int) -> Int {
   used = min(@store.used + count, @store.map.sector_count())
@@ -199,4 +211,16 @@ fn Controller.step_fold(edit self, source_mode: Mode) -> Bool {
   is_done = fold.step(edit @store)
   if is_done { @fold = none }
   is_done
+}
+
+// The largest number from 0 to `most` that passes a test. 0 has to pass, and so does every number
+// below one that does.
+fn last_passing(most: Int, passes: fn(Int) -> Bool) -> Int {
+  var low = 0, high = most
+  while low < high {
+    middle = high - (high - low) / 2
+    if passes(middle) { low = middle } else { high = middle - 1 }
+  }
+
+  low
 }

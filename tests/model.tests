@@ -117,3 +117,36 @@ test "an idle drive runs out of work, and doesn't wear itself out" (shape: Shape
   expect not pair.drive.is_folding() and pair.drive.idle(10s) == 0us
   pair.check()
 }
+
+// A drive with some history, on which a burst that's written backward or to even sectors is no
+// stream.
+fn ready_for_burst(shape: Shape, edit rng: random.Rng) -> Pair {
+  var pair = Pair(Shape { ..shape, stream_sectors: 8 })
+  for _ in 0..rng.below(150) { pair.take_random_step(edit rng) }
+
+  // This makes the drive forget the runs that it was following.
+  for _ in 0..64 { pair.write(0, 1) }
+  pair.idle(1us * rng.below(30_000))
+  pair.drive.restart_report()
+  pair
+}
+
+test "a burst of new data slows down just where the drive said" (shape: Shape, seed: u32) {
+  var rng = random.new(seed)
+  var pair = ready_for_burst(shape, edit rng)
+  room = pair.drive.burst_room()
+  unwritten = pair.drive.capacity - pair.drive.used()
+  for sector in reverse 0..pair.drive.capacity {
+    if pair.sectors[sector] == 0 { pair.write(sector, 1) }
+  }
+
+  slow = pair.drive.report.stretches.first_where(stretch => stretch.pace is not :fast | :erasing)
+  expect slow?.start == if room < unwritten { some(room) } else { none }
+}
+
+test "a burst that the drive had room for fits, even with overwrites" (shape: Shape, seed: u32) {
+  var rng = random.new(seed)
+  var pair = ready_for_burst(shape, edit rng)
+  for _ in 0..pair.drive.burst_room() { pair.write(rng.below(pair.drive.capacity) / 2 * 2, 1) }
+  expect pair.drive.report.stretches.all(stretch => stretch.pace is :fast | :erasing)
+}
