@@ -12,4 +12,4 @@
 4. I can always write the whole advertised capacity, in any order and with no quiet spell, because the fast area shrinks in time.
 5. Finding a sector takes the same few steps, however large or full the drive is.
 6. A request that's refused changes nothing.
-7. The speed report tells the truth: a slowdown is reported at the sector where it first happened, and a burst that I was told would fit does fit.
+7. The speed report tells the truth: each fall to a slower pace is reported at the sector where it happened, and a burst that I was told would fit does fit.

@@ -47,7 +47,7 @@ pub type Drive {
   // The number of sectors that the drive advertises. All of them can always be written.
   pub readonly capacity: Int,
   pub readonly sector_size: Count,
-  // Where the write speed has changed, since the drive was made or `restart_report` was called.
+  // Where the write speed has fallen off, since the drive was made or `restart_report` was called.
   pub readonly report: SpeedReport,
   stream_sectors: Size,
   streams: Streams,

@@ -1,9 +1,10 @@
-// Works out what set the pace of each written sector, and reports where the speed changed.
+// Works out what set the pace of each written sector, and reports where the speed fell.
 
 import unicode
 import ./chip { Usage }
 
-// What a written sector had to wait for. If it's several of these, the last of them counts.
+// What a written sector had to wait for, from the quickest to the slowest. If it's several of
+// these, the slowest counts.
 pub table Pace | description: Str {
   fast         | "landing in fast blocks"
   erasing      | "waiting for a fast block to be erased"
@@ -29,8 +30,8 @@ pub fn slower_of(a: Pace, b: Pace) -> Pace {
   if Int(a) > Int(b) { a } else { b }
 }
 
-// The writes from the first sector that had some pace, up to the first that had a new one. Paces
-// that have been seen before may come back within it, and its time includes theirs.
+// The writes from a sector whose pace was slower than any before it, up to the next such sector.
+// Quicker paces may come back within it, and it counts those sectors too.
 pub data Stretch {
   pace: Pace,
   // The number of sectors that the report had counted before this stretch.
@@ -48,7 +49,8 @@ pub fn new_report(sector_size: Int) -> SpeedReport { SpeedReport { sector_size }
 
 // Counts one written sector. `used` is the number of sectors that held data before it.
 pub fn record(edit report: SpeedReport, pace: Pace, time: Duration, used: Int) {
-  if not report.stretches.any(stretch => stretch.pace == pace) {
+  is_known = report.stretches.last() is some(last) and Int(pace) <= Int(last.pace)
+  if not is_known {
     start = report.stretches.sum(stretch => stretch.sectors)
     report.stretches.push(Stretch { pace, start, used })
   }
@@ -70,7 +72,7 @@ pub fn SpeedReport.megabytes_per_second(self, stretch: Stretch) -> F64 {
 
 pub SpeedReport is Shown {
   fn text(self) -> Text {
-    var rows: List<List<Text>> = [["from sector", "in use", "MB/s", "first seen there"]]
+    var rows: List<List<Text>> = [["from sector", "in use", "MB/s", "slowest pace"]]
     for stretch in @stretches {
       rows.push([
         stretch.start.with_commas(),
