@@ -1,0 +1,11 @@
+import system { FakeLog, FakeStdout }
+
+test "the demo's burst ends where the drive expected" {
+  set_time_limit(120s)
+  var stdout = FakeStdout.new()
+  code = with Console = edit stdout, Log = FakeLog.new() { main() }
+  expect code == 0
+  printed = stdout.out.utf8_lossy()
+  expect printed.contains("expects the first 6,992 sectors to be fast")
+  expect printed.contains("6,992  20.5  the fast area is full")
+}
