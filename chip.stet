@@ -113,6 +113,8 @@ pub fn Chip.open(edit self, block: u32, mode: Mode) {
 
 // Programs a block's next page, and returns that page's number.
 pub fn Chip.program(edit self, block: u32, bytes: [u8]) -> u32 {
+  require bytes.size == @geometry.sector_size
+
   page = @begin_program(block)
   size = @geometry.sector_size
   @cells[page * size..][..size].copy_from(bytes)
@@ -120,6 +122,8 @@ pub fn Chip.program(edit self, block: u32, bytes: [u8]) -> u32 {
 }
 
 pub fn Chip.read(edit self, page: u32, edit bytes: [u8]) {
+  require bytes.size == @geometry.sector_size
+
   @begin_read(page)
   size = @geometry.sector_size
   bytes.copy_from(@cells[page * size..][..size])

@@ -95,6 +95,8 @@ pub fn Store.read(edit self, sector: u32, edit bytes: [u8]) {
 
 // Writes a sector to an open block.
 pub fn Store.write(edit self, block: u32, sector: u32, bytes: [u8]) {
+  require bytes.size == @chip.geometry.sector_size
+
   page = @chip.program(block, bytes)
   @live_pages[block] += 1
   if @map.bind(sector, page) is some(replaced) { @retire(replaced) } else { @used += 1 }
