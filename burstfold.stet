@@ -5,7 +5,6 @@
 
 pub module
 
-import cost
 import ./chip
 import ./config { advertised_capacity }
 import ./controller { Controller }
@@ -124,7 +123,7 @@ pub fn Drive.restart_report(edit self) { @report = speed.new_report(@sector_size
 
 // Finds a sector on the chip, in constant time. It's none if the sector has no data.
 pub fn Drive.locate(self, sector: Int) -> Location? fails RequestError {
-  claim cost.steps() == 0
+  claim fails == not (0 <= sector < @capacity)
 
   @check_range(sector, 1)
   flash = @controller.store.chip

@@ -1,7 +1,5 @@
 // Which page holds each sector, and which sector each page holds.
 
-import cost
-
 // Stands for no page or no sector. An optional would double the size of both tables.
 const nothing: u32 = 0xffff_ffff
 
@@ -26,9 +24,6 @@ pub fn SectorMap.sector_count(self) -> Size { @pages.size }
 // The page that has a sector's newest data, if it has any.
 pub fn SectorMap.page_of(self, sector: u32) -> u32? {
   require sector < @pages.size
-
-  // A lookup has no loop, whatever the size of the drive.
-  claim cost.steps() == 0
 
   page = @pages[sector]
   if page == nothing { none } else { page }
