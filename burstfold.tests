@@ -254,3 +254,11 @@ test "a stream can leave less room for a burst than the open block has" {
   expect drive.burst_room() == 1
   expect drive.write(2, [1]).pace == :fast and drive.write(4, [1]).pace == :folding
 }
+
+test "a refusal says what's wrong" {
+  expect "{RequestError.out_of_range}" == "the request isn't within the drive's capacity"
+  expect "{RequestError.partial_sector}" == "the request isn't a whole number of sectors"
+  expect "{ConfigError.too_few_blocks}" == "a chip needs more than 4 blocks"
+  expect "{ConfigError.chip_too_large}".contains("at most 4294967295 dense pages")
+  expect "{ConfigError.capacity_not_within(9)}".ends_with("from 1 to 9 sectors")
+}
