@@ -13,3 +13,17 @@
 5. Finding a sector takes the same few steps, however large or full the drive is.
 6. A request that's refused changes nothing.
 7. The speed report tells the truth: each fall to a slower pace is reported at the sector where it happened, and a burst that I was told would fit does fit.
+
+## Other rules
+- A write continues a run if it starts where one of the last 64 writes ended. The write that brings a run to `stream_sectors` goes dense as a whole, and the run's earlier writes stay where they landed.
+- Streamed sectors don't count toward `hot_window`, and don't make a sector hot.
+- A hot block is put off until `hot_window` sectors have been written since it filled. Time alone doesn't cool it. It's folded sooner if hot blocks have over half of the fast limit, or a write needs the room.
+- Hot and cold data share a fast block only when the fast area can't open another.
+- A quiet spell leaves one or two full fast blocks unfolded, as long as the fast area can still grow.
+- A quiet spell compacts dense blocks only until the fast area has the free blocks to reach its limit.
+- An erase can be split over quiet spells, but a page's copy can't. A spell that's shorter than one read and one dense program folds nothing.
+- A write that takes the fast area over its limit waits for a fold. A trim and a lookup take no simulated time, and nor does reading a sector with no data.
+- A report has at most one stretch for each pace, and shows no recovery. To measure each burst, restart it, or read the receipts.
+- With no capacity held back, overwriting a full drive at random works, but may copy much of the drive for each block that it frees.
+- A chip has at most 2^32 - 1 dense pages.
+- Free blocks are reused oldest first. Data that's never rewritten isn't moved to level wear.
