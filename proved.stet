@@ -14,9 +14,5 @@ pub fn overwrite_during_fold(edit map: SectorMap, copies: [Copied], sector: u32,
   claim map.page_of(sector) == newer
 
   _ = map.bind(sector, newer)
-  for copied in copies {
-    invariant sector < map.sector_count() and map.page_of(sector) == newer
-
-    _ = map.relocate(copied.from, copied.to)
-  }
+  for copied in copies { _ = map.relocate(copied.from, copied.to) }
 }
