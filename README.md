@@ -25,9 +25,9 @@ fn main() {
 ```
 ```text
 1728 of 11250 sectors can be written at full speed
-from sector  in use  MB/s  slowest pace
-          0       0  81.9  landing in fast blocks
-      1,728   1,728  15.9  waiting for fast blocks to be folded
+from sector  in use  µs each  MB/s  slowest pace
+          0       0     50.0  81.9  landing in fast blocks
+      1,728   1,728    258.2  15.9  waiting for fast blocks to be folded
 
 sector 0 holds 7, and there's room for 1440 again
 ```

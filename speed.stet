@@ -72,16 +72,17 @@ pub fn SpeedReport.megabytes_per_second(self, stretch: Stretch) -> F64 {
 
 pub SpeedReport is Shown {
   fn text(self) -> Text {
-    var rows: List<List<Text>> = [["from sector", "in use", "MB/s", "slowest pace"]]
+    var rows: List<List<Text>> = [["from sector", "in use", "µs each", "MB/s", "slowest pace"]]
     for stretch in @stretches {
       rows.push([
         stretch.start.with_commas(),
         stretch.used.with_commas(),
+        (F64(stretch.time.micros()) / F64(stretch.sectors)).to_fixed(1),
         @megabytes_per_second(stretch).to_fixed(1),
         stretch.pace.description,
       ])
     }
 
-    unicode.format_table(rows, [:right, :right, :right])
+    unicode.format_table(rows, [:right, :right, :right, :right])
   }
 }

@@ -24,8 +24,8 @@ test "a report prints as a table" {
   for used in 0..1000 { record(edit report, :fast, 50us, used) }
   record(edit report, :overflow, 200us, 1000)
   expect "{report}".lines() == [
-    "from sector  in use  MB/s  slowest pace",
-    "          0       0  81.9  landing in fast blocks",
-    "      1,000   1,000  20.5  the fast area is full",
+    "from sector  in use  µs each  MB/s  slowest pace",
+    "          0       0     50.0  81.9  landing in fast blocks",
+    "      1,000   1,000    200.0  20.5  the fast area is full",
   ]
 }
