@@ -25,5 +25,6 @@
 - A write that takes the fast area over its limit waits for a fold. A trim and a lookup take no simulated time, and nor does reading a sector with no data.
 - A report has at most one stretch for each pace, and shows no recovery. To measure each burst, restart it, or read the receipts.
 - With no capacity held back, overwriting a full drive at random works, but may copy much of the drive for each block that it frees.
+- The simulated clock stops at 2^60 µs, about 36,000 years. From then on, reads and writes take no time, and a quiet spell does nothing.
 - A chip has at most 2^32 - 1 dense pages.
 - Free blocks are reused oldest first. Data that's never rewritten isn't moved to level wear.

@@ -111,6 +111,13 @@ test "a spell that's too short to copy a page does nothing" {
   expect not drive.is_folding()
 }
 
+test "a spell ends when the chip's clock does" {
+  var drive = Drive(Config { ..small, timing: Timing { erase: chip.end_of_clock } })
+  drive.write_backward(0, 12)
+  expect drive.idle(chip.end_of_clock) == chip.end_of_clock - 50us * 12
+  expect drive.idle(1ms) == 0us and drive.usage().erases == 0
+}
+
 test "a fast area of fewer than three blocks is still folded when it's full" {
   var drive = Drive(Config { ..small, fast_share: 15 })
   drive.write_backward(0, 8)

@@ -54,6 +54,9 @@ pub fn Timing.program(self, mode: Mode) -> Duration {
   }
 }
 
+// The chip's clock stops here, at the end of a Duration's range, which is about 36,000 years.
+pub const end_of_clock = 1us * (1 << 60)
+
 // What a chip has done since it was made. `busy` is the simulated time that all of it took.
 pub data Usage {
   busy: Duration = 0us,

@@ -1,6 +1,6 @@
 // Decides where each sector is written, and when blocks are folded.
 
-import ./chip { Chip, Mode }
+import ./chip { Chip, Mode, end_of_clock }
 import ./config { Config }
 import ./fold { Fold }
 import ./heat { Heat }
@@ -47,9 +47,12 @@ pub fn Controller.write(edit self, sector: u32, bytes: [u8], is_stream: Bool) {
 pub fn Controller.idle(edit self, budget: Duration) -> Duration {
   @cool_hot_blocks()
   start = @store.chip.usage.busy
+
+  // A clock that has stopped would never use up the budget.
+  spell = min(budget, end_of_clock - start)
   loop {
     spent = @store.chip.usage.busy - start
-    if spent >= budget or not @do_chore(budget - spent) { return spent }
+    if spent >= spell or not @do_chore(spell - spent) { return spent }
   }
 }
 
