@@ -4,6 +4,8 @@
 // one of flash's rules: a block is programmed in order and in one mode, it's erased before it's
 // used again, and only a programmed page can be read.
 
+import ./cells { Cells }
+
 // A cell holds one bit in the fast mode, and three in the dense mode.
 pub table Mode | bits: Int {
   fast         | 1
@@ -83,7 +85,7 @@ pub type Chip {
   pub readonly timing: Timing,
   pub readonly usage: Usage,
   blocks: List<Block>,
-  cells: List<u8>,
+  cells: Cells,
 }
 
 pub fn Chip.new(geometry: Geometry, timing: Timing) -> Chip {
@@ -94,7 +96,7 @@ pub fn Chip.new(geometry: Geometry, timing: Timing) -> Chip {
     timing,
     usage: Usage {},
     blocks: List.filled(geometry.blocks, Block {}),
-    cells: List.filled(geometry.blocks * geometry.dense_pages() * geometry.sector_size, u8(0)),
+    cells: Cells(geometry.blocks * geometry.dense_pages(), u32(geometry.sector_size)),
   }
 }
 
@@ -119,8 +121,7 @@ pub fn Chip.program(edit self, block: u32, bytes: [u8]) -> u32 {
   require bytes.size == @geometry.sector_size
 
   page = @begin_program(block)
-  size = @geometry.sector_size
-  @cells[page * size..][..size].copy_from(bytes)
+  @cells.write(page, bytes)
   page
 }
 
@@ -128,18 +129,20 @@ pub fn Chip.read(edit self, page: u32, edit bytes: [u8]) {
   require bytes.size == @geometry.sector_size
 
   @begin_read(page)
-  size = @geometry.sector_size
-  bytes.copy_from(@cells[page * size..][..size])
+  @cells.read(page, edit bytes)
 }
 
 // Reads a page and programs it as a block's next one, without its leaving the chip.
 pub fn Chip.copy_page(edit self, from: u32, block: u32) -> u32 {
   @begin_read(from)
   to = @begin_program(block)
-  size = @geometry.sector_size
-  @cells.copy_items(from * size, to * size, size)
+  @cells.copy_page(from, to)
   to
 }
+
+// Tells the simulator that a page and its copies won't be read again, so that it can reuse their
+// memory. It has to be called once for each page that's programmed, before the last copy is erased.
+pub fn Chip.discard(edit self, page: u32) { @cells.discard(page) }
 
 // Erases a block for no longer than the limit, and returns whether that finished it. As on a real
 // chip, an erase can be suspended and resumed, but the data is gone as soon as it starts.

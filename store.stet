@@ -99,12 +99,12 @@ pub fn Store.write(edit self, block: u32, sector: u32, bytes: [u8]) {
 
   page = @chip.program(block, bytes)
   @live_pages[block] += 1
-  if @map.bind(sector, page) is some(replaced) { @retire(replaced) } else { @used += 1 }
+  if @map.bind(sector, page) is some(replaced) { @discard(replaced) } else { @used += 1 }
 }
 
 pub fn Store.trim(edit self, sector: u32) {
   page = @map.unbind(sector) else return
-  @retire(page)
+  @discard(page)
   @used -= 1
 }
 
@@ -139,6 +139,11 @@ pub fn Store.switch_to_copy(edit self, from: u32, to: u32) {
   if not @map.relocate(from, to) { return }
   @live_pages[@chip.block_of(to)] += 1
   @retire(from)
+}
+
+fn Store.discard(edit self, page: u32) {
+  @chip.discard(page)
+  @retire(page)
 }
 
 // Accounts for a page that no longer has its sector's newest data.

@@ -77,7 +77,7 @@ fn any_config(edit rng: random.Rng) -> Config {
     geometry: Geometry {
       blocks,
       fast_pages,
-      sector_size: one_of([1, 3, 4, 4, 4, 5, 8, 40], edit rng),
+      sector_size: one_of([1, 3, 4, 4, 4, 8, 65, 100], edit rng),
     },
     timing: Timing {
       fast_read: delays[0],

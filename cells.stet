@@ -1,0 +1,76 @@
+// Holds the bytes of a chip's pages, in the way that's quickest for their size.
+
+pub const word_size = 4
+
+// Up to this size, copying a page's bytes is quicker than looking up its buffer.
+const most_packed = 64
+
+// - `word`: a page's four bytes are its item of `words`.
+// - `packed`: the pages are side by side in `bytes`.
+// - `pooled`: `bytes` is a pool of buffers, and a page's item of `words` is its buffer's number. A
+//   copy shares the original's buffer, so memory is only touched for data that's live.
+type Layout = word | packed | pooled
+
+pub type Cells {
+  size: u32,
+  layout: Layout,
+  words: List<u32>,
+  bytes: List<u8>,
+  // The buffers that have been given back, and the first that has never been used.
+  free: List<u32> = [],
+  unused: u32 = 0,
+}
+
+pub fn Cells.new(pages: Size, size: u32) -> Cells {
+  layout: Layout = if size == word_size {
+    :word
+  } else if size <= most_packed {
+    :packed
+  } else {
+    :pooled
+  }
+
+  Cells {
+    size,
+    layout,
+    words: List.filled(if layout is :packed { 0 } else { pages }, u32(0)),
+    bytes: List.filled(if layout is :word { 0 } else { pages * size }, u8(0)),
+  }
+}
+
+pub inline fn Cells.write(edit self, page: u32, bytes: [u8]) {
+  match @layout {
+    :word => @words[page] = bytes.load_le32(0)
+    :packed => @bytes.chunk(page, @size).copy_from(bytes)
+    :pooled => {
+      @words[page] = @take_buffer()
+      @bytes.chunk(@words[page], @size).copy_from(bytes)
+    }
+  }
+}
+
+pub inline fn Cells.read(self, page: u32, edit bytes: [u8]) {
+  match @layout {
+    :word => bytes.store_le32(0, @words[page])
+    :packed => bytes.copy_from(@bytes.chunk(page, @size))
+    :pooled => bytes.copy_from(@bytes.chunk(@words[page], @size))
+  }
+}
+
+pub fn Cells.copy_page(edit self, from: u32, to: u32) {
+  match @layout {
+    :word | :pooled => @words[to] = @words[from]
+    :packed => @bytes.copy_items(Int(from) * @size, Int(to) * @size, @size)
+  }
+}
+
+// Lets go of a page's bytes. Neither it nor any copy of it may be read or discarded afterward.
+pub fn Cells.discard(edit self, page: u32) {
+  if @layout is :pooled { @free.push(@words[page]) }
+}
+
+fn Cells.take_buffer(edit self) -> u32 {
+  if @free.pop() is some(buffer) { return buffer }
+  @unused += 1
+  @unused - 1
+}
