@@ -3,23 +3,67 @@
 //
 // Time here is the number of sectors written, so a guess doesn't depend on how fast the host is.
 
+// With this many buckets for each write in the window, most writes find theirs empty.
+const buckets_per_write = 4
+
+// `gap` is the number of writes between this one and the last one before it in the same bucket.
+type Write { sector: u32 = 0xffff_ffff, gap: u32 = 0xffff_ffff }
+
+// If the window is much smaller than the drive, its writes are kept in a hash table that stays in
+// the processor's cache. Otherwise there's a time for each sector. The unused lists are empty.
 pub type Heat {
   window: u32,
   pub readonly now: Int = 0,
+  // The latest writes, each at its time modulo the list's size.
+  writes: List<Write> = [],
+  // The low 32 bits of the time of each bucket's latest write. One that's so old that it has
+  // wrapped can only lead to a search of recent writes that finds nothing.
+  buckets: List<u32> = [],
   // For each sector, the last time at which another write of it would count as hot.
-  hot_until: List<Int>,
+  hot_until: List<Int> = [],
 }
 
 pub fn Heat.new(sector_count: u32, window: u32) -> Heat {
-  Heat { window, hot_until: List.filled(sector_count, 0) }
+  size = 1 << (max(window, 1) - 1).bit_width()
+  if size * buckets_per_write > sector_count {
+    return Heat { window, hot_until: List.filled(sector_count, 0) }
+  }
+
+  Heat {
+    window,
+    writes: List.filled(size, Write {}),
+    buckets: List.filled(size * buckets_per_write, u32(0)),
+  }
 }
 
 // Records a write, and returns whether the same sector was among the last `window` written.
-pub fn Heat.note_write(edit self, sector: u32) -> Bool {
+pub inline fn Heat.note_write(edit self, sector: u32) -> Bool {
   @now += 1
+  if not @buckets.is_empty() { return @note_in_table(sector) }
+
   is_hot = @now <= @hot_until[sector]
   @hot_until[sector] = @now + @window
   is_hot
+}
+
+inline fn Heat.note_in_table(edit self, sector: u32) -> Bool {
+  now = u32.wrap(@now)
+  gap = now -% replace(edit @buckets[hash(sector) & (@buckets.size - 1)], now) -% 1
+
+  var between = Int(gap)
+  while between < @window {
+    earlier = @writes[(Int(now) - between - 1) & (@writes.size - 1)]
+    if earlier.sector == sector { break }
+    between += Int(earlier.gap) + 1
+  }
+
+  @writes[Int(now) & (@writes.size - 1)] = Write { sector, gap }
+  between < @window
+}
+
+// Neighboring sectors get neighboring buckets, so a write of several touches few cache lines.
+fn hash(sector: u32) -> Int {
+  Int((u64(sector >> 4) *% 0x9e37_79b9_7f4a_7c15) >> 32) + sector
 }
 
 // Whether data that was written at this time has outlived the window.

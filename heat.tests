@@ -5,7 +5,9 @@ test "a write is hot just if its sector is among the last few" (
   window: Window,
   sectors: List<Sector>,
 ) {
-  var heat = Heat(6, window)
+  // The larger drive uses the hash table, whose times wrap at 2^32.
+  var heat = Heat(u32(each(6, 100)), window)
+  heat.now = each(0, (1 << 32) - 5)
   for at, sector in sectors {
     expect heat.note_write(sector) == sectors[..at].last_items(window).has(sector)
   }
