@@ -2,8 +2,10 @@
 // to write and when to fold.
 //
 // A block is erased, then opened and written, and then closed. Once no sector's newest data is in
-// it, it's stale and waits to be erased. It's in no queue while it's open or a fold is reading it.
+// it, it's stale and waits to be erased. It's in no queue or ranking while it's open or a fold is
+// reading it.
 
+import ./census { Census }
 import ./chip { Chip, Mode }
 import ./mapping { SectorMap }
 import ./queues { Queues }
@@ -18,8 +20,7 @@ const cold_queue: u32 = 2
 // Closed fast blocks whose data is likely to be overwritten, oldest first. Folds don't take these.
 const hot_queue: u32 = 3
 
-// A closed dense block with n live pages is in the queue dense_queues + n.
-const dense_queues: u32 = 4
+const queue_count: u32 = 4
 
 pub type Store {
   pub readonly chip: Chip,
@@ -28,21 +29,16 @@ pub type Store {
   pub readonly used: Int = 0,
   // The number of blocks that are open, closed or being folded in the fast mode.
   pub readonly fast_blocks: Int = 0,
-  live_pages: List<u32>,
+  census: Census,
   queues: Queues,
 }
 
 pub fn Store.new(take chip: Chip, capacity: u32) -> Store {
   blocks = u32(chip.geometry.blocks)
   dense_pages = u32(chip.geometry.dense_pages())
-  var queues = Queues(blocks, dense_queues + dense_pages + 1)
+  var queues = Queues(blocks, queue_count)
   for block in 0..blocks { queues.push_back(erased_queue, block) }
-  Store {
-    chip,
-    map: SectorMap(capacity, blocks * dense_pages),
-    live_pages: List.filled(blocks, u32(0)),
-    queues,
-  }
+  Store { chip, map: SectorMap(capacity, blocks * dense_pages), census: Census(blocks), queues }
 }
 
 pub fn Store.erased_blocks(self) -> Int { @queues.size_of(erased_queue) }
@@ -60,17 +56,18 @@ pub fn Store.open(edit self, mode: Mode) -> u32 {
   block
 }
 
-// Puts a block that was open in its queue.
+// Puts a block that was open in line to be folded.
 pub fn Store.close(edit self, block: u32) {
-  if @live_pages[block] == 0 { return @release(block) }
-  match @chip.mode(block) {
-    :fast => @queues.push_back(cold_queue, block)
-    :dense => @queues.push_back(dense_queues + @live_pages[block], block)
-  }
+  if @census.live(block) == 0 { return @release(block) }
+  @census.rank(block, @chip.mode(block))
+  if @chip.mode(block) is :fast { @queues.push_back(cold_queue, block) }
 }
 
 // Closes a fast block that has live pages, and keeps it from being folded until it's cooled.
-pub fn Store.close_as_hot(edit self, block: u32) { @queues.push_back(hot_queue, block) }
+pub fn Store.close_as_hot(edit self, block: u32) {
+  @census.rank(block, :fast)
+  @queues.push_back(hot_queue, block)
+}
 
 // Puts the oldest hot block in line to be folded.
 pub fn Store.cool_oldest(edit self) {
@@ -81,7 +78,7 @@ pub fn Store.cool_oldest(edit self) {
 // Works on erasing the next stale block, for no longer than the limit.
 pub fn Store.erase_stale(edit self, limit: Duration) {
   block = @queues.first(stale_queue) else panic("there's no stale block to erase")
-  if @live_pages[block] > 0 { panic("a block with live data was about to be erased") }
+  if @census.live(block) > 0 { panic("a block with live data was about to be erased") }
   if @chip.erase(block, limit) {
     @queues.remove(block)
     @queues.push_back(erased_queue, block)
@@ -98,7 +95,7 @@ pub fn Store.write(edit self, block: u32, sector: u32, bytes: [u8]) {
   require bytes.size == @chip.geometry.sector_size
 
   page = @chip.program(block, bytes)
-  @live_pages[block] += 1
+  @census.gain(block, 1)
   if @map.bind(sector, page) is some(replaced) { @discard(replaced) } else { @used += 1 }
 }
 
@@ -111,19 +108,16 @@ pub fn Store.trim(edit self, sector: u32) {
 // Takes the next block to fold out of its queue: the oldest fast one, or the dense one with the
 // fewest live pages. A dense block that's all live is never taken, since moving it gains nothing.
 pub fn Store.take_source(edit self, mode: Mode) -> u32? {
-  if mode is :fast { return @queues.pop(cold_queue) }
-
-  // This passes one empty queue for each page that will then be copied, so it adds little.
-  for live in 1..u32(@chip.geometry.dense_pages()) {
-    if @queues.pop(dense_queues + live) is some(block) { return block }
-  }
-
-  none
+  block = try if mode is :fast { @queues.pop(cold_queue) } else { @census.emptiest(:dense) }
+  if @census.live(block) == @chip.geometry.dense_pages() { return none }
+  @census.unrank(block)
+  block
 }
 
 // Gives back a block that a fold has finished with. If it still has live pages, it keeps its turn.
 pub fn Store.return_source(edit self, block: u32) {
-  if @chip.mode(block) is :fast and @live_pages[block] > 0 {
+  if @chip.mode(block) is :fast and @census.live(block) > 0 {
+    @census.rank(block, :fast)
     @queues.push_front(cold_queue, block)
   } else {
     @close(block)
@@ -137,7 +131,7 @@ pub fn Store.copy_page(edit self, from: u32, block: u32) { _ = @chip.copy_page(f
 // copied.
 pub fn Store.switch_to_copy(edit self, from: u32, to: u32) {
   if not @map.relocate(from, to) { return }
-  @live_pages[@chip.block_of(to)] += 1
+  @census.gain(@chip.block_of(to), 1)
   @retire(from)
 }
 
@@ -149,12 +143,10 @@ fn Store.discard(edit self, page: u32) {
 // Accounts for a page that no longer has its sector's newest data.
 fn Store.retire(edit self, page: u32) {
   block = @chip.block_of(page)
-  @live_pages[block] -= 1
-  queue = @queues.queue_of(block) else return
-  if queue >= dense_queues or @live_pages[block] == 0 {
-    @queues.remove(block)
-    @close(block)
-  }
+  if not @census.lose(block, 1) { return }
+  @census.unrank(block)
+  if @chip.mode(block) is :fast { @queues.remove(block) }
+  @release(block)
 }
 
 fn Store.release(edit self, block: u32) {
