@@ -57,10 +57,14 @@ pub inline fn Cells.read(self, page: u32, edit bytes: [u8]) {
   }
 }
 
-pub fn Cells.copy_page(edit self, from: u32, to: u32) {
-  match @layout {
-    :word | :pooled => @words[to] = @words[from]
-    :packed => @bytes.copy_items(Int(from) * @size, Int(to) * @size, @size)
+pub fn Cells.copy_pages(edit self, originals: [u32], first_copy: u32) {
+  if @layout is :packed {
+    for at, from in originals {
+      @bytes.copy_items(Int(from) * @size, (first_copy + at) * @size, @size)
+    }
+  } else {
+    edit words = @words[..]
+    for at, from in originals { words[first_copy + at] = words[from] }
   }
 }
 

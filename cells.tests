@@ -8,7 +8,7 @@ test "a copy keeps its bytes when the original's page is used again" {
   size = u32(each(1, 3, 4, 5, most_packed, most_packed + 1))
   var cells = Cells(3, size)
   cells.write(0, List.filled(size, u8(1)))
-  cells.copy_page(0, 2)
+  cells.copy_pages([0], 2)
   expect cells.holds(0, 1) and cells.holds(2, 1)
   cells.write(0, List.filled(size, u8(2)))
   expect cells.holds(0, 2) and cells.holds(2, 1)

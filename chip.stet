@@ -120,7 +120,7 @@ pub fn Chip.open(edit self, block: u32, mode: Mode) {
 pub fn Chip.program(edit self, block: u32, bytes: [u8]) -> u32 {
   require bytes.size == @geometry.sector_size
 
-  page = @begin_program(block)
+  page = @begin_program(block, 1)
   @cells.write(page, bytes)
   page
 }
@@ -132,12 +132,17 @@ pub fn Chip.read(edit self, page: u32, edit bytes: [u8]) {
   @cells.read(page, edit bytes)
 }
 
-// Reads a page and programs it as a block's next one, without its leaving the chip.
-pub fn Chip.copy_page(edit self, from: u32, block: u32) -> u32 {
-  @begin_read(from)
-  to = @begin_program(block)
-  @cells.copy_page(from, to)
-  to
+// Reads some of one block's pages and programs them as another's next ones, without their leaving
+// the chip.
+pub simd fn Chip.copy_pages(edit self, source: u32, originals: [u32], target: u32) {
+  var lowest: u32 = max_pages, highest: u32 = 0
+  for page in originals { (lowest, highest) = (min(lowest, page), max(highest, page)) }
+  if not originals.is_empty() and (lowest < @first_page(source) or highest >= @end_page(source)) {
+    panic("a page was copied that isn't programmed")
+  }
+
+  @count_reads(@mode(source), originals.size)
+  @cells.copy_pages(originals, @begin_program(target, u32(originals.size)))
 }
 
 // Tells the simulator that a page and its copies won't be read again, so that it can reuse their
@@ -165,21 +170,26 @@ pub fn Chip.erase(edit self, block: u32, limit: Duration) -> Bool {
 fn Chip.begin_read(edit self, page: u32) {
   block = @block_of(page)
   if page >= @end_page(block) { panic("a page was read that isn't programmed") }
-  @usage.busy += @timing.read(@mode(block))
-  match @mode(block) {
-    :fast => @usage.fast_reads += 1
-    :dense => @usage.dense_reads += 1
+  @count_reads(@mode(block), 1)
+}
+
+inline fn Chip.count_reads(edit self, mode: Mode, count: Int) {
+  @usage.busy += @timing.read(mode) * count
+  match mode {
+    :fast => @usage.fast_reads += count
+    :dense => @usage.dense_reads += count
   }
 }
 
-fn Chip.begin_program(edit self, block: u32) -> u32 {
-  if @room(block) == 0 { panic("a block was programmed that's full or isn't open") }
+// Takes a block's next pages, and returns the first.
+inline fn Chip.begin_program(edit self, block: u32, count: u32) -> u32 {
+  if @room(block) < count { panic("a block was programmed that's full or isn't open") }
   page = @end_page(block)
-  @blocks[block].programmed += 1
-  @usage.busy += @timing.program(@mode(block))
+  @blocks[block].programmed += count
+  @usage.busy += @timing.program(@mode(block)) * count
   match @mode(block) {
-    :fast => @usage.fast_programs += 1
-    :dense => @usage.dense_programs += 1
+    :fast => @usage.fast_programs += count
+    :dense => @usage.dense_programs += count
   }
 
   page

@@ -26,7 +26,8 @@ test "a page and its copy read back, and each operation takes its mode's time" {
   chip.open(1, :dense)
   expect chip.program(0, "ab") == 0 and chip.program(0, "cd") == 1
   expect chip.usage.busy == 100us
-  expect chip.copy_page(1, 1) == 6
+  chip.copy_pages(0, [1], 1)
+  expect chip.end_page(1) == 7
   expect chip.usage.busy == 310us
   expect chip.bytes_at(0) == ['a', 'b'] and chip.bytes_at(6) == ['c', 'd']
   expect chip.usage
@@ -44,6 +45,7 @@ test "a suspended erase resumes where it stopped" {
 type Misuse =
   | reopen
   | read_blank_page
+  | copy_blank_page
   | program_unopened
   | program_past_end
   | read_while_erasing
@@ -57,6 +59,7 @@ fn commit(misuse: Misuse) {
   match misuse {
     :reopen | :open_while_erasing => chip.open(0, :dense)
     :read_blank_page => _ = chip.bytes_at(1)
+    :copy_blank_page => chip.copy_pages(0, [1], 0)
     :read_while_erasing => _ = chip.bytes_at(0)
     :program_unopened => _ = chip.program(1, "ab")
     :program_past_end => for _ in 0..2 { _ = chip.program(0, "cd") }

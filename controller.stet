@@ -78,8 +78,9 @@ fn Controller.do_chore(edit self, left: Duration) -> Bool {
 
   source_mode = @fold?.source_mode else @due_fold() else return false
   timing = @store.chip.timing
-  if timing.read(source_mode) + timing.program(:dense) > left { return false }
-  _ = @step_fold(source_mode)
+  pages = left / (timing.read(source_mode) + timing.program(:dense))
+  if pages == 0 { return false }
+  @step_fold(source_mode, pages)
   true
 }
 
@@ -204,16 +205,14 @@ fn Controller.line_up_fast_blocks(edit self) {
 
 // Finishes the fold that's under way, or else does a whole new one.
 fn Controller.run_fold(edit self, source_mode: Mode) {
-  while not @step_fold(source_mode) {}
+  @step_fold(source_mode, @store.chip.geometry.dense_pages())
 }
 
-// Takes one step of the fold that's under way, or of a new one, and returns true if that ended it.
-fn Controller.step_fold(edit self, source_mode: Mode) -> Bool {
+// Copies at most that many pages for the fold that's under way, or for a new one.
+fn Controller.step_fold(edit self, source_mode: Mode, pages: Int) {
   if @fold is none { @fold = Fold.start(edit @store, source_mode) }
   edit fold = @fold else panic("a fold has been started")
-  is_done = fold.step(edit @store)
-  if is_done { @fold = none }
-  is_done
+  if fold.step(edit @store, pages) { @fold = none }
 }
 
 // The largest number from 0 to `most` that passes a test. 0 has to pass, and so does every number

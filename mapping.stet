@@ -1,22 +1,28 @@
 // Which page holds each sector, and which sector each page holds.
 
-// Stands for no page or no sector. An optional would double the size of both tables.
+// Stands for no page. An optional would double the size of the table.
 const nothing: u32 = 0xffff_ffff
 
+// How many pages ahead a search for live ones asks for their sectors' entries.
+const lookahead = 128
+
+// `sectors` has the sector that each page was last written for. It isn't cleared when the page
+// dies, which would cost a cache miss, so a page is live just if that sector still points to it.
 pub type SectorMap { pages: List<u32>, sectors: List<u32> }
   claim @pages.size <= nothing and @sectors.size <= nothing
-  // The two tables agree, so no two sectors ever share a page.
-  claim every sector, page in @pages {
+
+// The two tables agree, so no two sectors share a page.
+pub spec fn SectorMap.is_consistent(self) -> Bool {
+  every sector, page in @pages {
     page == nothing or (page < @sectors.size and @sectors[page] == sector)
   }
-  claim every page, sector in @sectors {
-    sector == nothing or (sector < @pages.size and @pages[sector] == page)
-  }
+}
 
 pub fn SectorMap.new(sector_count: u32, page_count: u32) -> SectorMap {
   claim every sector in 0..sector_count { result.page_of(sector) is none }
+  claim result.is_consistent()
 
-  SectorMap { pages: List.filled(sector_count, nothing), sectors: List.filled(page_count, nothing) }
+  SectorMap { pages: List.filled(sector_count, nothing), sectors: List.filled(page_count, u32(0)) }
 }
 
 pub fn SectorMap.sector_count(self) -> Size { @pages.size }
@@ -30,14 +36,30 @@ pub fn SectorMap.page_of(self, sector: u32) -> u32? {
 }
 
 // Whether a page has the newest data of some sector.
-pub fn SectorMap.is_live(self, page: u32) -> Bool { @sectors[page] != nothing }
+pub fn SectorMap.is_live(self, page: u32) -> Bool { @pages[@sectors[page]] == page }
+
+// Fills `found` with the first live pages from `first` up to `end`, and returns how many it found.
+pub fn SectorMap.find_live(self, first: u32, end: u32, edit found: [u32]) -> Size {
+  (pages, sectors) = (@pages[..], @sectors[..end])
+  for sector in sectors[first..].first_items(lookahead) { pages.prefetch(sector) }
+  var count: Size = 0
+  for page in first..end {
+    if count >= found.size { break }
+    if sectors.get(Int(page) + lookahead) is some(sector) { pages.prefetch(sector) }
+    found[count] = page
+    count += Int(pages[sectors[page]] == page)
+  }
+
+  count
+}
 
 // Points a sector at a newly written page, and returns the page that it had.
 pub fn SectorMap.bind(edit self, sector: u32, page: u32) -> u32? {
-  require sector < @pages.size, page < @sectors.size, not @is_live(page)
+  require sector < @pages.size, page < @sectors.size
 
   claim result == (old self).page_of(sector)
   claim @page_of(sector) == page
+  claim if (old self).is_consistent() and not (old self).is_live(page) { @is_consistent() }
   claim only_changed(old self, self, sector)
 
   replaced = @unbind(sector)
@@ -52,37 +74,44 @@ pub fn SectorMap.unbind(edit self, sector: u32) -> u32? {
 
   claim result == (old self).page_of(sector)
   claim @page_of(sector) is none
+  claim if (old self).is_consistent() { @is_consistent() }
   claim only_changed(old self, self, sector)
 
   page = try @page_of(sector)
   @pages[sector] = nothing
-  @sectors[page] = nothing
   page
 }
 
 // Switches from a page to its copy, and returns true, unless the page's sector has been overwritten
 // or trimmed since.
 pub fn SectorMap.relocate(edit self, from: u32, to: u32) -> Bool {
-  require from < @sectors.size, to < @sectors.size, not @is_live(to)
+  require from < @sectors.size, to < @sectors.size
 
   claim result == (old self).is_live(from)
   claim @pages.size == old @pages.size
+  claim if (old self).is_consistent() and not (old self).is_live(to) { @is_consistent() }
 
   // Only a sector whose newest data is still in the copied page moves.
   claim every sector in 0..u32(@pages.size) {
     if (old self).page_of(sector) == from {
-      @page_of(sector) == to
+      @page_of(sector) == to or not (old self).is_consistent()
     } else {
       @page_of(sector) == (old self).page_of(sector)
     }
   }
 
   sector = @sectors[from]
-  if sector == nothing { return false }
-  @sectors[from] = nothing
+  if @pages[sector] != from { return false }
   @sectors[to] = sector
   @pages[sector] = to
   true
+}
+
+// Switches from some pages to their copies, which are in a row. Returns how many were still live.
+pub fn SectorMap.relocate_all(edit self, originals: [u32], first_copy: u32) -> Int {
+  var moved = 0
+  for at, from in originals { moved += Int(@relocate(from, u32(first_copy + at))) }
+  moved
 }
 
 spec fn only_changed(before: SectorMap, after: SectorMap, sector: u32) -> Bool {

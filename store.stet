@@ -96,12 +96,12 @@ pub fn Store.write(edit self, block: u32, sector: u32, bytes: [u8]) {
 
   page = @chip.program(block, bytes)
   @census.gain(block, 1)
-  if @map.bind(sector, page) is some(replaced) { @discard(replaced) } else { @used += 1 }
+  if @map.bind(sector, page) is some(replaced) { @retire(replaced) } else { @used += 1 }
 }
 
 pub fn Store.trim(edit self, sector: u32) {
   page = @map.unbind(sector) else return
-  @discard(page)
+  @retire(page)
   @used -= 1
 }
 
@@ -124,24 +124,23 @@ pub fn Store.return_source(edit self, block: u32) {
   }
 }
 
-// Copies a page to an open block. Reads still go to the original until `switch_to_copy`.
-pub fn Store.copy_page(edit self, from: u32, block: u32) { _ = @chip.copy_page(from, block) }
+// Copies some of a fold's source's pages to an open block. Reads still go to the originals until
+// `switch_to_copies`.
+pub fn Store.copy_pages(edit self, source: u32, originals: [u32], target: u32) {
+  @chip.copy_pages(source, originals, target)
+}
 
-// Sends a sector's reads to its copy, unless it has been overwritten or trimmed since it was
+// Sends each sector's reads to its copy, unless it has been overwritten or trimmed since it was
 // copied.
-pub fn Store.switch_to_copy(edit self, from: u32, to: u32) {
-  if not @map.relocate(from, to) { return }
-  @census.gain(@chip.block_of(to), 1)
-  @retire(from)
+pub fn Store.switch_to_copies(edit self, source: u32, originals: [u32], first_copy: u32) {
+  moved = u32(@map.relocate_all(originals, first_copy))
+  @census.gain(@chip.block_of(first_copy), moved)
+  _ = @census.lose(source, moved)
 }
 
-fn Store.discard(edit self, page: u32) {
-  @chip.discard(page)
-  @retire(page)
-}
-
-// Accounts for a page that no longer has its sector's newest data.
+// Accounts for a page whose sector has been overwritten or trimmed.
 fn Store.retire(edit self, page: u32) {
+  @chip.discard(page)
   block = @chip.block_of(page)
   if not @census.lose(block, 1) { return }
   @census.unrank(block)
