@@ -5,6 +5,7 @@
 
 pub module
 
+import hint
 import ./chip
 import ./config { advertised_capacity }
 import ./controller { Controller }
@@ -52,6 +53,7 @@ pub type Drive {
   streams: Streams,
   controller: Controller,
 }
+  claim @capacity == @controller.store.map.sector_count()
 
 // Makes a blank drive. Its chip is held in memory.
 pub fn Drive.new(settings: Config) -> Drive fails ConfigError {
@@ -96,13 +98,19 @@ pub fn Drive.read(edit self, first: Int, edit bytes: [u8]) -> ignorable Duration
   claim fails == not @is_valid_request(first, bytes.size)
   claim if fails { identical(self, old self) and bytes == old bytes }
 
-  count = @sectors_in(first, bytes.size)
-  start = @usage().busy
-  for at in 0..count {
-    @controller.read(u32(first + at), edit bytes[at * @sector_size..][..@sector_size])
+  hint.no_inline()
+
+  // The fewer instructions a random read has, the more of them can wait for memory at once.
+  if bytes.size == @sector_size and @has_sector(first) {
+    return @controller.read(first, edit bytes)
   }
 
-  @usage().busy - start
+  @read_all(first, edit bytes)
+}
+
+fn Drive.read_all(edit self, first: Int, edit bytes: [u8]) -> Duration fails RequestError {
+  hint.no_inline()
+  @controller.read_all(first, @sectors_in(first, bytes.size), edit bytes)
 }
 
 // Discards some sectors' data, which gives their space back to the drive.
@@ -122,14 +130,14 @@ pub fn Drive.idle(edit self, budget: Duration) -> ignorable Duration { @controll
 pub fn Drive.restart_report(edit self) { @report = speed.new_report(@sector_size) }
 
 // Finds a sector on the chip, in constant time. It's none if the sector has no data.
-pub fn Drive.locate(self, sector: Int) -> Location? fails RequestError {
+pub inline fn Drive.locate(self, sector: Int) -> Location? fails RequestError {
   claim fails == not (0 <= sector < @capacity)
 
-  @check_range(sector, 1)
+  if not @has_sector(sector) { fail :out_of_range }
   flash = @controller.store.chip
-  page = try @controller.store.map.page_of(u32(sector))
+  page = try @controller.store.map.page_of(sector)
   block = flash.block_of(page)
-  Location { block, page: page - flash.first_page(block), mode: flash.mode(block) }
+  Location { block, page: flash.place_in_block(page), mode: flash.mode(block) }
 }
 
 // The number of sectors that hold data.
@@ -150,7 +158,12 @@ pub fn Drive.burst_room(self) -> Int { @controller.burst_room() }
 pub fn Drive.is_folding(self) -> Bool { @controller.fold is not none }
 
 // What the chip has done so far, for the caller and for the drive's own housekeeping.
-pub fn Drive.usage(self) -> Usage { @controller.store.chip.usage }
+pub fn Drive.usage(self) -> Usage { @controller.store.chip.usage() }
+
+// This asks the map, and not `capacity`, so that the map's own test of the index drops out.
+inline fn Drive.has_sector(self, sector: Int) -> Bool {
+  0 <= sector < @controller.store.map.sector_count()
+}
 
 fn Drive.sectors_in(self, first: Int, size: Size) -> Int fails RequestError {
   if size % @sector_size != 0 { fail :partial_sector }

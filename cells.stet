@@ -1,5 +1,7 @@
 // Holds the bytes of a chip's pages, in the way that's quickest for their size.
 
+import hint
+
 pub const word_size = 4
 
 // Up to this size, copying a page's bytes is quicker than looking up its buffer.
@@ -16,9 +18,10 @@ pub type Cells {
   layout: Layout,
   words: List<u32>,
   bytes: List<u8>,
-  // The buffers that have been given back, and the first that has never been used.
+  // The buffers that have been given back, and the first that has never been used. Buffer 0 is
+  // never written, so that a page that hasn't been either reads as zeros.
   free: List<u32> = [],
-  unused: u32 = 0,
+  unused: u32 = 1,
 }
 
 pub fn Cells.new(pages: Size, size: u32) -> Cells {
@@ -39,21 +42,41 @@ pub fn Cells.new(pages: Size, size: u32) -> Cells {
 }
 
 pub inline fn Cells.write(edit self, page: u32, bytes: [u8]) {
-  match @layout {
-    :word => @words[page] = bytes.load_le32(0)
-    :packed => @bytes.chunk(page, @size).copy_from(bytes)
-    :pooled => {
-      @words[page] = @take_buffer()
-      @bytes.chunk(@words[page], @size).copy_from(bytes)
-    }
+  if bytes.size == word_size and @layout is :word {
+    @words[page] = bytes.load_le32(0)
+  } else {
+    @write_bytes(page, bytes)
   }
 }
 
+fn Cells.write_bytes(edit self, page: u32, bytes: [u8]) {
+  hint.no_inline()
+  if @layout is :pooled { @words[page] = @take_buffer() }
+  @bytes.chunk(@buffer_of(page), @size).copy_from(bytes)
+}
+
 pub inline fn Cells.read(self, page: u32, edit bytes: [u8]) {
-  match @layout {
-    :word => bytes.store_le32(0, @words[page])
-    :packed => bytes.copy_from(@bytes.chunk(page, @size))
-    :pooled => bytes.copy_from(@bytes.chunk(@words[page], @size))
+  if bytes.size == word_size and @layout is :word {
+    bytes.store_le32(0, @words[page])
+  } else {
+    @read_bytes(page, edit bytes)
+  }
+}
+
+fn Cells.read_bytes(self, page: u32, edit bytes: [u8]) {
+  hint.no_inline()
+  bytes.copy_from(@bytes.chunk(@buffer_of(page), @size))
+}
+
+fn Cells.buffer_of(self, page: u32) -> u32 {
+  if @layout is :pooled { @words[page] } else { page }
+}
+
+pub fn Cells.read_all(self, pages: [u32], edit bytes: [u8]) {
+  if @layout is :word {
+    for at, page in pages { bytes.store_le32(at * word_size, @words[page]) }
+  } else {
+    for at, page in pages { @read(page, edit bytes.chunk(at, @size)) }
   }
 }
 

@@ -4,6 +4,7 @@
 // one of flash's rules: a block is programmed in order and in one mode, it's erased before it's
 // used again, and only a programmed page can be read.
 
+import hint
 import ./cells { Cells }
 
 // A cell holds one bit in the fast mode, and three in the dense mode.
@@ -69,51 +70,99 @@ pub data Usage {
   erases: Int = 0,
 }
 
-// `size` is the number of pages in the block's mode. It's 0 from the start of an erase until the
-// block is opened again.
+type Cost = Duration where it >= 0us
+type Micros = Int where 0 <= it <= 1 << 60
+
+// Reads of the blank page go to a counter that isn't reported.
+const uncounted: u8 = 2
+
+// The pages before `end_page` are programmed, and those from there up to `limit` can be. There are
+// none of either from the start of an erase until the block is opened again.
+//
+// The block also has what a read of it adds to the usage, so that a read needs no branch that would
+// have to wait for memory.
 type Block {
+  end_page: Int where 0 <= it <= max_pages + 1,
+  limit: u32,
   mode: Mode = :dense,
   is_erased: Bool = true,
-  size: u32 = 0,
-  programmed: u32 = 0,
+  counter: u8 where it <= uncounted = uncounted,
+  read_time: Cost = 0us,
   erased_for: Duration = 0us,
 }
 
-// Block b's pages are numbered from b * dense_pages, whichever mode it's in.
+fn erased_block(first_page: u32) -> Block { Block { end_page: first_page, limit: first_page } }
+
+// Block b's pages are numbered from b * dense_pages, whichever mode it's in. After the last of them
+// comes the blank page, in a block of its own. It stands for no page, and reads as zeros at no
+// cost.
 pub type Chip {
   pub readonly geometry: Geometry,
   pub readonly timing: Timing,
-  pub readonly usage: Usage,
+  pub readonly blank_page: u32,
+  dense_pages: u32 where it > 0,
   blocks: List<Block>,
   cells: Cells,
+  // The time until the clock stops. Counting down takes fewer instructions than adding Durations.
+  time_left: Micros = end_of_clock.micros(),
+  // These are counted by mode.
+  reads: [Int; 3] = [0; 3],
+  programs: [Int; 2] = [0; 2],
+  erases: Int = 0,
 }
 
 pub fn Chip.new(geometry: Geometry, timing: Timing) -> Chip {
   require geometry.is_addressable()
 
+  dense_pages = u32(geometry.dense_pages())
+  blank_page = u32(geometry.blocks) * dense_pages
+  var blocks = List.filled_by(geometry.blocks + 1, block => erased_block(u32(block) * dense_pages))
+  blocks[geometry.blocks].end_page += 1
   Chip {
     geometry,
     timing,
-    usage: Usage {},
-    blocks: List.filled(geometry.blocks, Block {}),
-    cells: Cells(geometry.blocks * geometry.dense_pages(), u32(geometry.sector_size)),
+    blank_page,
+    dense_pages,
+    blocks,
+    cells: Cells(Int(blank_page) + 1, u32(geometry.sector_size)),
   }
 }
 
-pub fn Chip.first_page(self, block: u32) -> u32 { block * u32(@geometry.dense_pages()) }
-pub fn Chip.block_of(self, page: u32) -> u32 { page / u32(@geometry.dense_pages()) }
+pub fn Chip.busy(self) -> Duration { 1us * (end_of_clock.micros() - @time_left) }
+
+pub fn Chip.usage(self) -> Usage {
+  Usage {
+    busy: @busy(),
+    fast_reads: @reads[Int(Mode.fast)],
+    dense_reads: @reads[Int(Mode.dense)],
+    fast_programs: @programs[Int(Mode.fast)],
+    dense_programs: @programs[Int(Mode.dense)],
+    erases: @erases,
+  }
+}
+
+pub fn Chip.first_page(self, block: u32) -> u32 { block * @dense_pages }
+pub fn Chip.block_of(self, page: u32) -> u32 { page / @dense_pages }
+pub fn Chip.place_in_block(self, page: u32) -> u32 { page % @dense_pages }
 pub fn Chip.mode(self, block: u32) -> Mode { @blocks[block].mode }
 
 // The page after the block's last programmed one.
-pub fn Chip.end_page(self, block: u32) -> u32 { @first_page(block) + @blocks[block].programmed }
+pub fn Chip.end_page(self, block: u32) -> u32 { u32(@blocks[block].end_page) }
 
 // The number of pages that can still be programmed in a block.
-pub fn Chip.room(self, block: u32) -> u32 { @blocks[block].size - @blocks[block].programmed }
+pub fn Chip.room(self, block: u32) -> Int { @blocks[block].limit - @blocks[block].end_page }
 
 // Chooses the mode of an erased block, which it keeps until it's erased again.
 pub fn Chip.open(edit self, block: u32, mode: Mode) {
   if not @blocks[block].is_erased { panic("a block was opened before it was erased") }
-  @blocks[block] = Block { mode, is_erased: false, size: u32(mode.bits * @geometry.fast_pages) }
+  @blocks[block] = Block {
+    end_page: @first_page(block),
+    limit: @first_page(block) + u32(mode.bits * @geometry.fast_pages),
+    mode,
+    is_erased: false,
+    counter: u8(Int(mode)),
+    read_time: @timing.read(mode),
+  }
 }
 
 // Programs a block's next page, and returns that page's number.
@@ -125,11 +174,28 @@ pub fn Chip.program(edit self, block: u32, bytes: [u8]) -> u32 {
   page
 }
 
-pub fn Chip.read(edit self, page: u32, edit bytes: [u8]) {
-  require bytes.size == @geometry.sector_size
-
-  @begin_read(page)
+// Returns the time that it took.
+pub inline fn Chip.read(edit self, page: u32, edit bytes: [u8]) -> ignorable Duration {
+  block = @block_to_read(page)
+  (counter, time) = (block.counter, block.read_time)
+  @reads[counter] += 1
+  spent = @spend(time)
   @cells.read(page, edit bytes)
+  spent
+}
+
+pub fn Chip.read_all(edit self, pages: [u32], edit bytes: [u8]) -> ignorable Duration {
+  require bytes.size == pages.size * @geometry.sector_size
+
+  var fast = 0, dense = 0
+  for page in pages {
+    counter = @block_to_read(page).counter
+    fast += Int(counter == Int(Mode.fast))
+    dense += Int(counter == Int(Mode.dense))
+  }
+
+  @cells.read_all(pages, edit bytes)
+  @count_reads(:fast, fast) + @count_reads(:dense, dense)
 }
 
 // Reads some of one block's pages and programs them as another's next ones, without their leaving
@@ -156,41 +222,50 @@ pub fn Chip.erase(edit self, block: u32, limit: Duration) -> Bool {
 
   done = @blocks[block].erased_for
   spent = min(limit, @timing.erase - done)
-  @usage.busy += spent
+  @spend(spent)
   if done + spent < @timing.erase {
-    @blocks[block] = Block { is_erased: false, erased_for: done + spent }
+    @blocks[block] = Block {
+      ..erased_block(@first_page(block)),
+      is_erased: false,
+      erased_for: done + spent,
+    }
+
     return false
   }
 
-  @blocks[block] = Block {}
-  @usage.erases += 1
+  @blocks[block] = erased_block(@first_page(block))
+  @erases += 1
   true
 }
 
-fn Chip.begin_read(edit self, page: u32) {
-  block = @block_of(page)
-  if page >= @end_page(block) { panic("a page was read that isn't programmed") }
-  @count_reads(@mode(block), 1)
+inline fn Chip.block_to_read(self, page: u32) -> read Block {
+  block = @blocks[@block_of(page)]
+  if page >= block.end_page { panic("a page was read that isn't programmed") }
+  block
 }
 
-inline fn Chip.count_reads(edit self, mode: Mode, count: Int) {
-  @usage.busy += @timing.read(mode) * count
-  match mode {
-    :fast => @usage.fast_reads += count
-    :dense => @usage.dense_reads += count
+fn Chip.count_reads(edit self, mode: Mode, count: Int) -> ignorable Duration {
+  @reads[Int(mode)] += count
+  @spend(@timing.read(mode) * count)
+}
+
+// Moves the clock on, and returns how far it went.
+inline fn Chip.spend(edit self, time: Cost) -> ignorable Duration {
+  if time.micros() > @time_left {
+    hint.cold_path()
+    return 1us * replace(edit @time_left, 0)
   }
+
+  @time_left -= time.micros()
+  time
 }
 
 // Takes a block's next pages, and returns the first.
 inline fn Chip.begin_program(edit self, block: u32, count: u32) -> u32 {
   if @room(block) < count { panic("a block was programmed that's full or isn't open") }
   page = @end_page(block)
-  @blocks[block].programmed += count
-  @usage.busy += @timing.program(@mode(block)) * count
-  match @mode(block) {
-    :fast => @usage.fast_programs += count
-    :dense => @usage.dense_programs += count
-  }
-
+  @blocks[block].end_page += count
+  @programs[Int(@mode(block))] += count
+  @spend(@timing.program(@mode(block)) * count)
   page
 }

@@ -25,12 +25,12 @@ test "a page and its copy read back, and each operation takes its mode's time" {
   chip.open(0, :fast)
   chip.open(1, :dense)
   expect chip.program(0, "ab") == 0 and chip.program(0, "cd") == 1
-  expect chip.usage.busy == 100us
+  expect chip.usage().busy == 100us
   chip.copy_pages(0, [1], 1)
   expect chip.end_page(1) == 7
-  expect chip.usage.busy == 310us
+  expect chip.usage().busy == 310us
   expect chip.bytes_at(0) == ['a', 'b'] and chip.bytes_at(6) == ['c', 'd']
-  expect chip.usage
+  expect chip.usage()
     == Usage { busy: 340us, fast_reads: 2, dense_reads: 1, fast_programs: 2, dense_programs: 1 }
 }
 
@@ -39,7 +39,7 @@ test "a suspended erase resumes where it stopped" {
   chip.open(0, :fast)
   expect not chip.erase(0, 2ms)
   expect chip.erase(0, 2ms)
-  expect chip.usage == Usage { busy: 3ms, erases: 1 }
+  expect chip.usage() == Usage { busy: 3ms, erases: 1 }
 }
 
 type Misuse =

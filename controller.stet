@@ -32,7 +32,14 @@ pub fn Controller.new(config: Config, capacity: u32) -> Controller {
   }
 }
 
-pub fn Controller.read(edit self, sector: u32, edit bytes: [u8]) { @store.read(sector, edit bytes) }
+pub inline fn Controller.read(edit self, sector: Size, edit bytes: [u8]) -> Duration {
+  @store.read(sector, edit bytes)
+}
+
+pub fn Controller.read_all(edit self, first: Int, count: Int, edit bytes: [u8]) -> Duration {
+  @store.read_all(first, count, edit bytes)
+}
+
 pub fn Controller.trim(edit self, sector: u32) { @store.trim(sector) }
 
 pub fn Controller.write(edit self, sector: u32, bytes: [u8], is_stream: Bool) {
@@ -46,12 +53,12 @@ pub fn Controller.write(edit self, sector: u32, bytes: [u8], is_stream: Bool) {
 // Gets ready for the next burst, for no longer than the budget. Returns the time that it used.
 pub fn Controller.idle(edit self, budget: Duration) -> Duration {
   @cool_hot_blocks()
-  start = @store.chip.usage.busy
+  start = @store.chip.busy()
 
   // A clock that has stopped would never use up the budget.
   spell = min(budget, end_of_clock - start)
   loop {
-    spent = @store.chip.usage.busy - start
+    spent = @store.chip.busy() - start
     if spent >= spell or not @do_chore(spell - spent) { return spent }
   }
 }

@@ -1,20 +1,18 @@
 // Which page holds each sector, and which sector each page holds.
 
-// Stands for no page. An optional would double the size of the table.
-const nothing: u32 = 0xffff_ffff
-
 // How many pages ahead a search for live ones asks for their sectors' entries.
 const lookahead = 128
 
 // `sectors` has the sector that each page was last written for. It isn't cleared when the page
 // dies, which would cost a cache miss, so a page is live just if that sector still points to it.
+// A sector with no data points to the chip's blank page, which is the one after its last.
 pub type SectorMap { pages: List<u32>, sectors: List<u32> }
-  claim @pages.size <= nothing and @sectors.size <= nothing
+  claim @pages.size <= 0xffff_ffff and @sectors.size <= 0xffff_ffff
 
 // The two tables agree, so no two sectors share a page.
 pub spec fn SectorMap.is_consistent(self) -> Bool {
   every sector, page in @pages {
-    page == nothing or (page < @sectors.size and @sectors[page] == sector)
+    page == @sectors.size or (page < @sectors.size and @sectors[page] == sector)
   }
 }
 
@@ -22,18 +20,26 @@ pub fn SectorMap.new(sector_count: u32, page_count: u32) -> SectorMap {
   claim every sector in 0..sector_count { result.page_of(sector) is none }
   claim result.is_consistent()
 
-  SectorMap { pages: List.filled(sector_count, nothing), sectors: List.filled(page_count, u32(0)) }
+  SectorMap {
+    pages: List.filled(sector_count, page_count),
+    sectors: List.filled(page_count, u32(0)),
+  }
 }
 
 pub fn SectorMap.sector_count(self) -> Size { @pages.size }
 
 // The page that has a sector's newest data, if it has any.
-pub fn SectorMap.page_of(self, sector: u32) -> u32? {
+pub fn SectorMap.page_of(self, sector: Size) -> u32? {
   require sector < @pages.size
 
   page = @pages[sector]
-  if page == nothing { none } else { page }
+  if page == @sectors.size { none } else { page }
 }
+
+// The page to read for a sector, which is the blank one if it has no data.
+pub fn SectorMap.page_to_read(self, sector: Size) -> u32 { @pages[sector] }
+
+pub fn SectorMap.pages_to_read(self, first: Int, count: Int) -> [u32] { @pages[first..][..count] }
 
 // Whether a page has the newest data of some sector.
 pub fn SectorMap.is_live(self, page: u32) -> Bool { @pages[@sectors[page]] == page }
@@ -78,7 +84,7 @@ pub fn SectorMap.unbind(edit self, sector: u32) -> u32? {
   claim only_changed(old self, self, sector)
 
   page = try @page_of(sector)
-  @pages[sector] = nothing
+  @pages[sector] = u32(@sectors.size)
   page
 }
 

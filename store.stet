@@ -35,10 +35,9 @@ pub type Store {
 
 pub fn Store.new(take chip: Chip, capacity: u32) -> Store {
   blocks = u32(chip.geometry.blocks)
-  dense_pages = u32(chip.geometry.dense_pages())
   var queues = Queues(blocks, queue_count)
   for block in 0..blocks { queues.push_back(erased_queue, block) }
-  Store { chip, map: SectorMap(capacity, blocks * dense_pages), census: Census(blocks), queues }
+  Store { map: SectorMap(capacity, chip.blank_page), chip, census: Census(blocks), queues }
 }
 
 pub fn Store.erased_blocks(self) -> Int { @queues.size_of(erased_queue) }
@@ -85,9 +84,12 @@ pub fn Store.erase_stale(edit self, limit: Duration) {
   }
 }
 
-pub fn Store.read(edit self, sector: u32, edit bytes: [u8]) {
-  page = @map.page_of(sector) else return bytes.fill(0)
-  @chip.read(page, edit bytes)
+pub inline fn Store.read(edit self, sector: Size, edit bytes: [u8]) -> ignorable Duration {
+  @chip.read(@map.page_to_read(sector), edit bytes)
+}
+
+pub fn Store.read_all(edit self, first: Int, count: Int, edit bytes: [u8]) -> Duration {
+  @chip.read_all(@map.pages_to_read(first, count), edit bytes)
 }
 
 // Writes a sector to an open block.

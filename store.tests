@@ -49,5 +49,5 @@ test "a stale block is erased on demand, and can change its mode" {
   first = write_block(edit store, :fast, [0], 1)
   write_block(edit store, :fast, [0], 2)
   expect write_block(edit store, :dense, [1, 2, 3, 4, 5, 6], 3) == first
-  expect store.chip.usage.erases == 1
+  expect store.chip.usage().erases == 1
 }
