@@ -78,14 +78,18 @@ pub fn Drive.write(edit self, first: Int, bytes: [u8]) -> ignorable Receipt fail
   if count == 0 { return receipt }
 
   is_stream = @streams.note_write(u32(first), u32(count)) >= @stream_sectors
-  for at in 0..count {
-    (before, used) = (@usage(), @used())
-    @controller.write(u32(first + at), bytes[at * @sector_size..][..@sector_size], is_stream)
-
-    time = @usage().busy - before.busy
-    pace = speed.pace_of(before, @usage(), is_stream)
-    speed.record(edit @report, pace, time, used)
-    receipt = Receipt { time: receipt.time + time, pace: speed.slower_of(receipt.pace, pace) }
+  var done = 0
+  while done < count {
+    run = @controller.write(
+      u32(first + done),
+      count - done,
+      bytes[done * @sector_size..],
+      is_stream,
+    )
+    speed.record(edit @report, run)
+    receipt.time += run.time
+    receipt.pace = speed.slower_of(receipt.pace, run.pace)
+    done += run.sectors
   }
 
   receipt
@@ -119,7 +123,7 @@ pub fn Drive.trim(edit self, first: Int, count: Int) fails RequestError {
   claim if fails { identical(self, old self) }
 
   @check_range(first, count)
-  for sector in first..first + count { @controller.trim(u32(sector)) }
+  @controller.trim(first, count)
 }
 
 // Gives the drive a quiet spell, in which it erases, folds and compacts. Returns the time that it

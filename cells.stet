@@ -55,6 +55,18 @@ fn Cells.write_bytes(edit self, page: u32, bytes: [u8]) {
   @bytes.chunk(@buffer_of(page), @size).copy_from(bytes)
 }
 
+// Writes as many pages in a row as the bytes fill.
+pub fn Cells.write_all(edit self, first: u32, bytes: [u8]) {
+  count = bytes.size / @size
+  match @layout {
+    :word => for at, edit word in @words[first..][..count] {
+      word = bytes.load_le32(at * word_size)
+    }
+    :packed => @bytes[Int(first) * @size..][..bytes.size].copy_from(bytes)
+    :pooled => for at in 0..count { @write_bytes(u32(first + at), bytes.chunk(at, @size)) }
+  }
+}
+
 pub inline fn Cells.read(self, page: u32, edit bytes: [u8]) {
   if bytes.size == word_size and @layout is :word {
     bytes.store_le32(0, @words[page])
@@ -91,9 +103,10 @@ pub fn Cells.copy_pages(edit self, originals: [u32], first_copy: u32) {
   }
 }
 
-// Lets go of a page's bytes. Neither it nor any copy of it may be read or discarded afterward.
-pub fn Cells.discard(edit self, page: u32) {
-  if @layout is :pooled { @free.push(@words[page]) }
+// Lets go of some pages' bytes. Neither they nor their copies may be read or discarded afterward.
+pub fn Cells.discard(edit self, pages: [u32]) {
+  if @layout is not :pooled { return }
+  for page in pages { @free.push(@words[page]) }
 }
 
 fn Cells.take_buffer(edit self) -> u32 {

@@ -20,6 +20,6 @@ test "a discarded page's buffer is used again" {
   for value in u8(0)..10 {
     cells.write(1, [value; 100])
     expect cells.holds(0, 200) and cells.holds(1, value)
-    cells.discard(1)
+    cells.discard([1])
   }
 }

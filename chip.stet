@@ -146,6 +146,11 @@ pub fn Chip.block_of(self, page: u32) -> u32 { page / @dense_pages }
 pub fn Chip.place_in_block(self, page: u32) -> u32 { page % @dense_pages }
 pub fn Chip.mode(self, block: u32) -> Mode { @blocks[block].mode }
 
+pub fn Chip.is_in_block(self, page: u32, block: u32) -> Bool {
+  // A page before the block wraps to a large number, so this needs only one branch.
+  u64(page) -% u64(@first_page(block)) < @dense_pages
+}
+
 // The page after the block's last programmed one.
 pub fn Chip.end_page(self, block: u32) -> u32 { u32(@blocks[block].end_page) }
 
@@ -172,6 +177,15 @@ pub fn Chip.program(edit self, block: u32, bytes: [u8]) -> u32 {
   page = @begin_program(block, 1)
   @cells.write(page, bytes)
   page
+}
+
+// Programs as many of a block's next pages as the bytes fill, and returns the first one's number.
+pub fn Chip.program_all(edit self, block: u32, bytes: [u8]) -> u32 {
+  require bytes.size % @geometry.sector_size == 0
+
+  first = @begin_program(block, u32(bytes.size / @geometry.sector_size))
+  @cells.write_all(first, bytes)
+  first
 }
 
 // Returns the time that it took.
@@ -211,9 +225,10 @@ pub simd fn Chip.copy_pages(edit self, source: u32, originals: [u32], target: u3
   @cells.copy_pages(originals, @begin_program(target, u32(originals.size)))
 }
 
-// Tells the simulator that a page and its copies won't be read again, so that it can reuse their
-// memory. It has to be called once for each page that's programmed, before the last copy is erased.
-pub fn Chip.discard(edit self, page: u32) { @cells.discard(page) }
+// Tells the simulator that some pages and their copies won't be read again, so that it can reuse
+// their memory. It has to be called once for each page that's programmed, before the last copy is
+// erased.
+pub fn Chip.discard(edit self, pages: [u32]) { @cells.discard(pages) }
 
 // Erases a block for no longer than the limit, and returns whether that finished it. As on a real
 // chip, an erase can be suspended and resumed, but the data is gone as soon as it starts.

@@ -5,6 +5,7 @@ import ./config { Config }
 import ./fold { Fold }
 import ./heat { Heat }
 import ./sizing { Percent }
+import ./speed { Run }
 import ./store { Store }
 
 // The number of full fast blocks that fill a dense one.
@@ -40,14 +41,59 @@ pub fn Controller.read_all(edit self, first: Int, count: Int, edit bytes: [u8]) 
   @store.read_all(first, count, edit bytes)
 }
 
-pub fn Controller.trim(edit self, sector: u32) { @store.trim(sector) }
+pub fn Controller.trim(edit self, first: Int, count: Int) { @store.trim(first, count) }
 
-pub fn Controller.write(edit self, sector: u32, bytes: [u8], is_stream: Bool) {
+// Writes the first of some sectors, and as many more as are sure to go at the same pace.
+pub inline fn Controller.write(
+  edit self,
+  first: u32,
+  count: Int,
+  bytes: [u8],
+  is_stream: Bool,
+) -> Run {
+  run = if is_stream { @write_stream(first, count, bytes) } else { none }
+  run else @write_one(first, bytes[..@store.chip.geometry.sector_size], is_stream)
+}
+
+// Adds to the open dense block. Returns none if there isn't one, or the fast area may have to
+// shrink.
+fn Controller.write_stream(edit self, first: u32, count: Int, bytes: [u8]) -> Run? {
+  block = try @open_dense
+  sectors = min(count, min(@store.chip.room(block), @room_for_new_data()))
+  if sectors == 0 { return none }
+
+  (start, used) = (@store.chip.busy(), @store.used)
+  @store.write_all(block, first, bytes[..sectors * @store.chip.geometry.sector_size])
+  @close_dense_if_full(block)
+  Run { pace: :streaming, sectors, time: @store.chip.busy() - start, used }
+}
+
+// The number of sectors that can be written before the fast area might be over its limit.
+fn Controller.room_for_new_data(self) -> Int {
+  most = @most_used(@store.fast_blocks)
+  if most >= @store.map.sector_count() { Int.max_value() } else { most - @store.used }
+}
+
+fn Controller.most_used(self, fast_blocks: Int) -> Int {
+  sizing.most_used(@store.chip.geometry, @fast_share, fast_blocks)
+}
+
+// Writes a sector, and opens, closes and folds whatever blocks that calls for.
+fn Controller.write_one(edit self, sector: u32, bytes: [u8], is_stream: Bool) -> Run {
   // The fast area is back within its limit before the write returns.
   claim @store.fast_blocks <= @fast_limit()
 
+  (before, used) = (@store.chip.usage(), @store.used)
   if is_stream or not @write_fast(sector, bytes) { @write_dense(sector, bytes) }
   while @store.fast_blocks > @fast_limit() { @shrink_fast_area() }
+
+  after = @store.chip.usage()
+  Run {
+    pace: speed.pace_of(before, after, is_stream),
+    sectors: 1,
+    time: after.busy - before.busy,
+    used,
+  }
 }
 
 // Gets ready for the next burst, for no longer than the budget. Returns the time that it used.
@@ -164,6 +210,10 @@ fn Controller.write_dense(edit self, sector: u32, bytes: [u8]) {
 
   @store.write(block, sector, bytes)
   @open_dense = block
+  @close_dense_if_full(block)
+}
+
+fn Controller.close_dense_if_full(edit self, block: u32) {
   if @store.chip.room(block) == 0 {
     @open_dense = none
     @store.close(block)

@@ -68,24 +68,37 @@ pub fn SectorMap.bind(edit self, sector: u32, page: u32) -> u32? {
   claim if (old self).is_consistent() and not (old self).is_live(page) { @is_consistent() }
   claim only_changed(old self, self, sector)
 
-  replaced = @unbind(sector)
+  replaced = @page_of(sector)
   @pages[sector] = page
   @sectors[page] = sector
   replaced
 }
 
-// Forgets a sector's data, and returns the page that it had.
-pub fn SectorMap.unbind(edit self, sector: u32) -> u32? {
-  require sector < @pages.size
+// Forgets some sectors' data.
+pub fn SectorMap.unbind_all(edit self, first: Int, count: Int) {
+  require first >= 0, count >= 0, first + count <= @pages.size
 
-  claim result == (old self).page_of(sector)
-  claim @page_of(sector) is none
+  claim @pages.size == old @pages.size
+  claim every sector in 0..@pages.size {
+    @page_of(sector)
+      == if first <= sector < first + count { none } else { (old self).page_of(sector) }
+  }
+
   claim if (old self).is_consistent() { @is_consistent() }
-  claim only_changed(old self, self, sector)
 
-  page = try @page_of(sector)
-  @pages[sector] = u32(@sectors.size)
-  page
+  @pages[first..first + count].fill(u32(@sectors.size))
+}
+
+// Points some sectors in a row at newly written pages in a row.
+pub simd fn SectorMap.bind_all(edit self, first: u32, count: u32, first_page: u32) {
+  count_from(first_page, edit @pages[first..][..count])
+  count_from(first, edit @sectors[first_page..][..count])
+}
+
+inline fn count_from(first: u32, edit numbers: [u32]) {
+  require first + numbers.size <= 0xffff_ffff
+
+  for at in 0..numbers.size { numbers[at] = first + u32(at) }
 }
 
 // Switches from a page to its copy, and returns true, unless the page's sector has been overwritten

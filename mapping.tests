@@ -10,7 +10,8 @@ test "a copy of an overwritten or trimmed page is ignored" {
   var map = SectorMap(2, 6)
   _ = map.bind(0, 0)
   _ = map.bind(1, 1)
-  expect map.bind(0, 2) == 0 and map.unbind(1) == 1
+  expect map.bind(0, 2) == 0 and map.page_of(1) == 1
+  map.unbind_all(1, 1)
   expect not map.relocate(0, 4) and not map.relocate(1, 5)
   expect map.page_of(0) == 2 and map.page_of(1) is none
   expect not map.is_live(4) and not map.is_live(5)

@@ -33,6 +33,18 @@ pub fn fast_limit(geometry: Geometry, share: Percent, used: Int) -> Int {
   spare_blocks * share / 100
 }
 
+// The most sectors that can hold data while that many blocks are within the fast limit. It's
+// negative if even an empty drive doesn't allow them.
+pub fn most_used(geometry: Geometry, share: Percent, fast_blocks: Int) -> Int {
+  require fast_blocks >= 0
+
+  if share == 0 {
+    return if fast_blocks == 0 { max_capacity(geometry) } else { -1 }
+  }
+
+  max_capacity(geometry) - (fast_blocks * 100).ceil_div(share) * geometry.dense_pages()
+}
+
 // The fast area's limit never rises as the drive fills, and is 0 when every block is needed.
 pub proof fn fast_limit_shrinks(geometry: Geometry, share: Percent, less: Int, more: Int) {
   require 0 <= less <= more <= max_capacity(geometry)

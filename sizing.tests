@@ -12,3 +12,13 @@ test fast_limit {
   geometry, 0, 0      => 0
   geometry, 100, 2971 => 0
 }
+
+test "most_used is the last count at which the limit allows the blocks" (
+  share: Percent,
+  blocks: u8,
+) {
+  most = most_used(geometry, share, blocks)
+  for used in 0..=max_capacity(geometry) {
+    expect (blocks <= fast_limit(geometry, share, used)) == (used <= most)
+  }
+}

@@ -47,17 +47,23 @@ pub type SpeedReport { sector_size: Int, pub readonly stretches: List<Stretch> =
 
 pub fn new_report(sector_size: Int) -> SpeedReport { SpeedReport { sector_size } }
 
-// Counts one written sector. `used` is the number of sectors that held data before it.
-pub fn record(edit report: SpeedReport, pace: Pace, time: Duration, used: Int) {
-  is_known = report.stretches.last() is some(last) and Int(pace) <= Int(last.pace)
-  if not is_known {
-    start = report.stretches.sum(stretch => stretch.sectors)
-    report.stretches.push(Stretch { pace, start, used })
-  }
+// Some sectors that were written one after another, at one pace. `used` is the number of sectors
+// that held data before the first.
+pub data Run { pace: Pace, sectors: Int, time: Duration, used: Int }
 
-  edit current = report.stretches[report.stretches.size - 1]
-  current.sectors += 1
-  current.time += time
+pub inline fn record(edit report: SpeedReport, run: Run) {
+  if edit report.stretches.last() is some(current) and Int(run.pace) <= Int(current.pace) {
+    current.sectors += run.sectors
+    current.time += run.time
+  } else {
+    start_stretch(edit report, run)
+  }
+}
+
+fn start_stretch(edit report: SpeedReport, run: Run) {
+  Run { pace, sectors, time, used } = run
+  start = report.stretches.sum(stretch => stretch.sectors)
+  report.stretches.push(Stretch { pace, start, used, sectors, time })
 }
 
 // The stretch that begins with the first sector that wasn't written at full speed.

@@ -2,7 +2,9 @@ test "a stretch starts at each pace that's the slowest so far, and every sector 
   paces: List<Pace>,
 ) {
   var report = new_report(1)
-  for at, pace in paces { record(edit report, pace, 1us * (at + 1), at * 2) }
+  for at, pace in paces {
+    record(edit report, Run { pace, sectors: 1, time: 1us * (at + 1), used: at * 2 })
+  }
 
   var falls = List<Int>()
   for at, pace in paces {
@@ -21,8 +23,11 @@ test "a stretch starts at each pace that's the slowest so far, and every sector 
 
 test "a report prints as a table" {
   var report = new_report(4096)
-  for used in 0..1000 { record(edit report, :fast, 50us, used) }
-  record(edit report, :overflow, 200us, 1000)
+  for used in 0..1000 {
+    record(edit report, Run { pace: :fast, sectors: 1, time: 50us, used })
+  }
+
+  record(edit report, Run { pace: :overflow, sectors: 1, time: 200us, used: 1000 })
   expect "{report}".lines() == [
     "from sector  in use  µs each  MB/s  slowest pace",
     "          0       0     50.0  81.9  landing in fast blocks",

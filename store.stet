@@ -22,6 +22,9 @@ const hot_queue: u32 = 3
 
 const queue_count: u32 = 4
 
+// The number of pages that are retired together.
+const batch_size = 64
+
 pub type Store {
   pub readonly chip: Chip,
   pub readonly map: SectorMap,
@@ -98,13 +101,22 @@ pub fn Store.write(edit self, block: u32, sector: u32, bytes: [u8]) {
 
   page = @chip.program(block, bytes)
   @census.gain(block, 1)
-  if @map.bind(sector, page) is some(replaced) { @retire(replaced) } else { @used += 1 }
+  @used += 1
+  if @map.bind(sector, page) is some(replaced) { @retire([replaced]) }
 }
 
-pub fn Store.trim(edit self, sector: u32) {
-  page = @map.unbind(sector) else return
-  @retire(page)
-  @used -= 1
+// Writes some sectors in a row to an open block.
+pub fn Store.write_all(edit self, block: u32, first: u32, bytes: [u8]) {
+  count = u32(bytes.size / @chip.geometry.sector_size)
+  @retire_sectors(first, count)
+  @map.bind_all(first, count, @chip.program_all(block, bytes))
+  @census.gain(block, count)
+  @used += count
+}
+
+pub fn Store.trim(edit self, first: Int, count: Int = 1) {
+  @retire_sectors(first, count)
+  @map.unbind_all(first, count)
 }
 
 // Takes the next block to fold out of its queue: the oldest fast one, or the dense one with the
@@ -140,11 +152,32 @@ pub fn Store.switch_to_copies(edit self, source: u32, originals: [u32], first_co
   _ = @census.lose(source, moved)
 }
 
-// Accounts for a page whose sector has been overwritten or trimmed.
-fn Store.retire(edit self, page: u32) {
-  @chip.discard(page)
-  block = @chip.block_of(page)
-  if not @census.lose(block, 1) { return }
+// Retires the pages of some sectors, which the caller then has to bind or unbind.
+fn Store.retire_sectors(edit self, first: Int, count: Int) {
+  var pages = [u32(0); batch_size]
+  for start in first..first + count by batch_size {
+    size = min(batch_size, first + count - start)
+    pages[..size].copy_from(@map.pages_to_read(start, size))
+    @retire(pages[..size])
+  }
+}
+
+// Accounts for pages whose sectors have been overwritten or trimmed, and skips the blank page.
+fn Store.retire(edit self, pages: [u32]) {
+  var at: Size = 0
+  while at < pages.size {
+    (start, block) = (at, @chip.block_of(pages[at]))
+    at += 1
+    while at < pages.size and @chip.is_in_block(pages[at], block) { at += 1 }
+    if pages[start] == @chip.blank_page { continue }
+
+    @used -= at - start
+    @chip.discard(pages[start..at])
+    if @census.lose(block, u32(at - start)) { @release_closed(block) }
+  }
+}
+
+fn Store.release_closed(edit self, block: u32) {
   @census.unrank(block)
   if @chip.mode(block) is :fast { @queues.remove(block) }
   @release(block)
