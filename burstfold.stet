@@ -105,7 +105,7 @@ pub fn Drive.read(edit self, first: Int, edit bytes: [u8]) -> ignorable Duration
   hint.no_inline()
 
   // The fewer instructions a random read has, the more of them can wait for memory at once.
-  if bytes.size == @sector_size and @has_sector(first) {
+  if bytes.size == @sector_size and @has_sector(first) and @controller.store.is_settled() {
     return @controller.read(first, edit bytes)
   }
 
@@ -131,7 +131,10 @@ pub fn Drive.trim(edit self, first: Int, count: Int) fails RequestError {
 pub fn Drive.idle(edit self, budget: Duration) -> ignorable Duration { @controller.idle(budget) }
 
 // Starts a new speed report, as before a burst that's to be measured by itself.
-pub fn Drive.restart_report(edit self) { @report = speed.new_report(@sector_size) }
+pub fn Drive.restart_report(edit self) {
+  @controller.settle()
+  @report = speed.new_report(@sector_size)
+}
 
 // Finds a sector on the chip, in constant time. It's none if the sector has no data.
 pub inline fn Drive.locate(self, sector: Int) -> Location? fails RequestError {
@@ -139,16 +142,16 @@ pub inline fn Drive.locate(self, sector: Int) -> Location? fails RequestError {
 
   if not @has_sector(sector) { fail :out_of_range }
   flash = @controller.store.chip
-  page = try @controller.store.map.page_of(sector)
+  page = try @controller.store.page_of(sector)
   block = flash.block_of(page)
   Location { block, page: flash.place_in_block(page), mode: flash.mode(block) }
 }
 
 // The number of sectors that hold data.
-pub fn Drive.used(self) -> Int { @controller.store.used }
+pub fn Drive.used(self) -> Int { @controller.store.counts().used }
 
 // The number of blocks that are in the fast mode and in use.
-pub fn Drive.fast_blocks(self) -> Int { @controller.store.fast_blocks }
+pub fn Drive.fast_blocks(self) -> Int { @controller.store.counts().fast_blocks }
 
 // The most blocks that may be fast. It falls as the drive fills, and rises again after a trim.
 pub fn Drive.fast_limit(self) -> Int { @controller.fast_limit() }
@@ -169,7 +172,7 @@ inline fn Drive.has_sector(self, sector: Int) -> Bool {
   0 <= sector < @controller.store.map.sector_count()
 }
 
-fn Drive.sectors_in(self, first: Int, size: Size) -> Int fails RequestError {
+inline fn Drive.sectors_in(self, first: Int, size: Size) -> Int fails RequestError {
   if size % @sector_size != 0 { fail :partial_sector }
   count = size / @sector_size
   @check_range(first, count)

@@ -36,6 +36,11 @@ pub fn Census.new(block_count: u32) -> Census {
 
 pub fn Census.live(self, block: u32) -> u32 { @blocks[block].live }
 
+pub fn Census.is_ranked(self, block: u32) -> Bool { @blocks[block].league != unranked }
+
+// No ranked block has fewer live pages than this.
+pub fn Census.fewest_live(self) -> u32 { min(@groups[0][0].live, @groups[0][1].live) }
+
 pub fn Census.emptiest(self, mode: Mode) -> u32? {
   leader = @groups[0][Int(mode)]
   if leader.live == nobody.live { none } else { leader.block }

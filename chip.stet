@@ -171,7 +171,7 @@ pub fn Chip.open(edit self, block: u32, mode: Mode) {
 }
 
 // Programs a block's next page, and returns that page's number.
-pub fn Chip.program(edit self, block: u32, bytes: [u8]) -> u32 {
+pub inline fn Chip.program(edit self, block: u32, bytes: [u8]) -> u32 {
   require bytes.size == @geometry.sector_size
 
   page = @begin_program(block, 1)

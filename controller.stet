@@ -1,15 +1,20 @@
 // Decides where each sector is written, and when blocks are folded.
 
+import hint
 import ./chip { Chip, Mode, end_of_clock }
 import ./config { Config }
 import ./fold { Fold }
 import ./heat { Heat }
 import ./sizing { Percent }
-import ./speed { Run }
-import ./store { Store }
+import ./speed { Pace, Run }
+import ./store { Counts, Store }
 
 // The number of full fast blocks that fill a dense one.
 const blocks_per_fold = 3
+
+// Where the next short writes go. For that many sectors, none can call for a block to be opened or
+// folded, whatever it overwrites, so they can be staged.
+data Plan { sectors: Int = 0, blocks: [u32?; 2] = [none, none], pace: Pace = :fast }
 
 pub type Controller {
   pub readonly store: Store,
@@ -22,6 +27,7 @@ pub type Controller {
   // that whole blocks of hot data go stale without being copied.
   open_fast: [u32?; 2] = [none, none],
   open_dense: u32? = none,
+  plan: Plan = Plan {},
 }
 
 pub fn Controller.new(config: Config, capacity: u32) -> Controller {
@@ -41,7 +47,17 @@ pub fn Controller.read_all(edit self, first: Int, count: Int, edit bytes: [u8]) 
   @store.read_all(first, count, edit bytes)
 }
 
-pub fn Controller.trim(edit self, first: Int, count: Int) { @store.trim(first, count) }
+pub fn Controller.trim(edit self, first: Int, count: Int) {
+  @settle()
+  @store.trim(first, count)
+}
+
+// Brings the store up to date, and drops the plan. All else that changes the store starts with
+// this.
+pub fn Controller.settle(edit self) {
+  @store.settle()
+  @plan.sectors = 0
+}
 
 // Writes the first of some sectors, and as many more as are sure to go at the same pace.
 pub inline fn Controller.write(
@@ -51,13 +67,61 @@ pub inline fn Controller.write(
   bytes: [u8],
   is_stream: Bool,
 ) -> Run {
-  run = if is_stream { @write_stream(first, count, bytes) } else { none }
+  run = if is_stream {
+    @write_stream(first, count, bytes)
+  } else {
+    @write_as_planned(first, count, bytes)
+  }
+
   run else @write_one(first, bytes[..@store.chip.geometry.sector_size], is_stream)
+}
+
+// Returns none if the first sector needs a decision, or would fill its block.
+inline fn Controller.write_as_planned(edit self, first: u32, count: Int, bytes: [u8]) -> Run? {
+  if @plan.sectors == 0 { @make_plan() }
+
+  // Staged writes leave `used` behind, but only a plan's first run can start a report's stretch.
+  (start, used, size) = (@store.chip.busy(), @store.used, @store.chip.geometry.sector_size)
+  most = min(count, @plan.sectors)
+  var sectors = 0
+  while sectors < most {
+    sector = u32(first + sectors)
+    block = @plan.blocks[Int(@heat.is_hot(sector))] else break
+    if @store.chip.room(block) <= 1 { break }
+    @heat.record(sector)
+    @store.stage(block, sector, bytes.chunk(sectors, size))
+    sectors += 1
+  }
+
+  if sectors == 0 { return none }
+  @plan.sectors -= sectors
+  Run { pace: @plan.pace, sectors, time: @store.chip.busy() - start, used }
+}
+
+// Works out what `write_one` would do with cold and hot sectors, and for how long that must hold.
+fn Controller.make_plan(edit self) {
+  hint.no_inline()
+  @settle()
+  @plan = Plan { sectors: @room_for_new_data(), blocks: @open_fast }
+  if @open_fast is [some(_), some(_)] or @may_open_fast() { return }
+
+  // Both kinds of data share a block until a fast one may be opened, as when a block is freed.
+  shared = @open_fast[0] else @open_fast[1]
+  @plan.blocks = [shared else @open_dense; 2]
+  @plan.sectors = min(@plan.sectors, @store.fewest_live_pages())
+  if shared is none {
+    @plan.pace = :overflow
+  } else if @spare_blocks() > 0 {
+    // Overwrites use up the shared block's room and add no data, which also lets the area grow.
+    wanted = @store.used + @open_fast_room() + @store.chip.geometry.fast_pages
+    @plan.sectors = min(@plan.sectors, wanted - @most_used(@store.fast_blocks + 1))
+  }
 }
 
 // Adds to the open dense block. Returns none if there isn't one, or the fast area may have to
 // shrink.
 fn Controller.write_stream(edit self, first: u32, count: Int, bytes: [u8]) -> Run? {
+  @settle()
   block = try @open_dense
   sectors = min(count, min(@store.chip.room(block), @room_for_new_data()))
   if sectors == 0 { return none }
@@ -83,6 +147,7 @@ fn Controller.write_one(edit self, sector: u32, bytes: [u8], is_stream: Bool) ->
   // The fast area is back within its limit before the write returns.
   claim @store.fast_blocks <= @fast_limit()
 
+  @settle()
   (before, used) = (@store.chip.usage(), @store.used)
   if is_stream or not @write_fast(sector, bytes) { @write_dense(sector, bytes) }
   while @store.fast_blocks > @fast_limit() { @shrink_fast_area() }
@@ -98,6 +163,7 @@ fn Controller.write_one(edit self, sector: u32, bytes: [u8], is_stream: Bool) ->
 
 // Gets ready for the next burst, for no longer than the budget. Returns the time that it used.
 pub fn Controller.idle(edit self, budget: Duration) -> Duration {
+  @settle()
   @cool_hot_blocks()
   start = @store.chip.busy()
 
@@ -140,7 +206,7 @@ fn Controller.do_chore(edit self, left: Duration) -> Bool {
 // The kind of block that's worth folding while the drive is idle, if any is.
 fn Controller.due_fold(self) -> Mode? {
   cold = @store.cold_blocks()
-  if cold >= blocks_per_fold or (cold > 0 and not @may_grow_by(1)) { return :fast }
+  if cold >= blocks_per_fold or (cold > 0 and not @may_grow_by(@store.counts(), 1)) { return :fast }
 
   // Dead pages in dense blocks are taking up room that the fast area is entitled to.
   if @store.fast_blocks + @spare_blocks() < @fast_limit() { return :dense }
@@ -148,23 +214,23 @@ fn Controller.due_fold(self) -> Mode? {
 }
 
 // The most blocks that may be fast now.
-pub fn Controller.fast_limit(self) -> Int { @fast_limit_after(0) }
+pub fn Controller.fast_limit(self) -> Int { @fast_limit_after(@store.counts(), 0) }
 
 // The number of sectors of new data that would land in fast blocks with no wait for a fold.
 pub fn Controller.burst_room(self) -> Int {
-  open_room = @open_fast_room()
-  if not @may_grow_by(0) {
+  (counts, open_room) = (@store.counts(), @open_fast_room())
+  if not @may_grow_by(counts, 0) {
     // Dense writes have lowered the limit, so that filling the open blocks would force a fold.
-    return last_passing(open_room, count => @store.fast_blocks <= @fast_limit_after(count))
+    return last_passing(open_room, count => counts.fast_blocks <= @fast_limit_after(counts, count))
   }
 
-  blocks = last_passing(@spare_blocks(), count => @may_grow_by(count))
+  blocks = last_passing(@spare_among(counts), count => @may_grow_by(counts, count))
   open_room + blocks * @store.chip.geometry.fast_pages
 }
 
 // The limit once `count` more sectors hold data, or all of them do.
-fn Controller.fast_limit_after(self, count: Int) -> Int {
-  used = min(@store.used + count, @store.map.sector_count())
+fn Controller.fast_limit_after(self, counts: Counts, count: Int) -> Int {
+  used = min(counts.used + count, @store.map.sector_count())
   sizing.fast_limit(@store.chip.geometry, @fast_share, used)
 }
 
@@ -172,7 +238,7 @@ fn Controller.fast_limit_after(self, count: Int) -> Int {
 fn Controller.write_fast(edit self, sector: u32, bytes: [u8]) -> Bool {
   var is_hot = @heat.note_write(sector)
   if @open_fast[Int(is_hot)] is none {
-    if @spare_blocks() > 0 and @may_grow_by(1) {
+    if @may_open_fast() {
       @open_fast[Int(is_hot)] = @store.open(:fast)
     } else {
       // Sharing a block with the other kind of data is better than slowing down.
@@ -191,11 +257,15 @@ fn Controller.write_fast(edit self, sector: u32, bytes: [u8]) -> Bool {
   true
 }
 
+fn Controller.may_open_fast(self) -> Bool {
+  @spare_blocks() > 0 and @may_grow_by(@store.counts(), 1)
+}
+
 // Whether the fast area would be within its limit with some more blocks, even once they're full of
 // new data. Otherwise, filling them would only force a fold.
-fn Controller.may_grow_by(self, blocks: Int) -> Bool {
+fn Controller.may_grow_by(self, counts: Counts, blocks: Int) -> Bool {
   room = @open_fast_room() + blocks * @store.chip.geometry.fast_pages
-  @store.fast_blocks + blocks <= @fast_limit_after(room)
+  counts.fast_blocks + blocks <= @fast_limit_after(counts, room)
 }
 
 fn Controller.open_fast_room(self) -> Int {
@@ -222,9 +292,9 @@ fn Controller.close_dense_if_full(edit self, block: u32) {
 
 // The free blocks that writes may take. One is kept back so that a fold can always start. A fold
 // that has started already has its block, and gives at least one back when it ends.
-fn Controller.spare_blocks(self) -> Int {
-  @store.erased_blocks() + @store.stale_blocks() - Int(@fold is none)
-}
+fn Controller.spare_blocks(self) -> Int { @spare_among(@store.counts()) }
+
+fn Controller.spare_among(self, counts: Counts) -> Int { counts.free_blocks - Int(@fold is none) }
 
 // Folds until there's a spare block.
 //

@@ -36,34 +36,41 @@ pub fn Heat.new(sector_count: u32, window: u32) -> Heat {
   }
 }
 
-// Records a write, and returns whether the same sector was among the last `window` written.
-pub inline fn Heat.note_write(edit self, sector: u32) -> Bool {
-  @now += 1
-  if not @buckets.is_empty() { return @note_in_table(sector) }
-
-  is_hot = @now <= @hot_until[sector]
-  @hot_until[sector] = @now + @window
+// Records a write, and returns whether the sector was hot.
+pub fn Heat.note_write(edit self, sector: u32) -> Bool {
+  is_hot = @is_hot(sector)
+  @record(sector)
   is_hot
 }
 
-inline fn Heat.note_in_table(edit self, sector: u32) -> Bool {
-  now = u32.wrap(@now)
-  gap = now -% replace(edit @buckets[hash(sector) & (@buckets.size - 1)], now) -% 1
+// Whether a sector is among the last `window` written.
+pub inline fn Heat.is_hot(self, sector: u32) -> Bool {
+  if @buckets.is_empty() { return @now < @hot_until[sector] }
 
-  var between = Int(gap)
-  while between < @window {
-    earlier = @writes[(Int(now) - between - 1) & (@writes.size - 1)]
-    if earlier.sector == sector { break }
-    between += Int(earlier.gap) + 1
+  var age = Int(u32.wrap(@now) -% @buckets[@bucket_of(sector)])
+  while age < @window {
+    earlier = @writes[(@now - age) & (@writes.size - 1)]
+    if earlier.sector == sector { return true }
+    age += Int(earlier.gap) + 1
   }
 
-  @writes[Int(now) & (@writes.size - 1)] = Write { sector, gap }
-  between < @window
+  false
+}
+
+pub inline fn Heat.record(edit self, sector: u32) {
+  before = u32.wrap(@now)
+  @now += 1
+  if @buckets.is_empty() {
+    @hot_until[sector] = @now + @window
+  } else {
+    gap = before -% replace(edit @buckets[@bucket_of(sector)], u32.wrap(@now))
+    @writes[@now & (@writes.size - 1)] = Write { sector, gap }
+  }
 }
 
 // Neighboring sectors get neighboring buckets, so a write of several touches few cache lines.
-fn hash(sector: u32) -> Int {
-  Int((u64(sector >> 4) *% 0x9e37_79b9_7f4a_7c15) >> 32) + sector
+inline fn Heat.bucket_of(self, sector: u32) -> Int {
+  (Int((u64(sector >> 4) *% 0x9e37_79b9_7f4a_7c15) >> 32) + sector) & (@buckets.size - 1)
 }
 
 // Whether data that was written at this time has outlived the window.

@@ -41,6 +41,8 @@ pub fn SectorMap.page_to_read(self, sector: Size) -> u32 { @pages[sector] }
 
 pub fn SectorMap.pages_to_read(self, first: Int, count: Int) -> [u32] { @pages[first..][..count] }
 
+pub fn SectorMap.prefetch(self, sector: u32) { @pages.prefetch(sector) }
+
 // Whether a page has the newest data of some sector.
 pub fn SectorMap.is_live(self, page: u32) -> Bool { @pages[@sectors[page]] == page }
 

@@ -4,11 +4,15 @@
 // A block is erased, then opened and written, and then closed. Once no sector's newest data is in
 // it, it's stale and waits to be erased. It's in no queue or ranking while it's open or a fold is
 // reading it.
+//
+// After `stage`, call `settle` before anything but `stage`, a read, `page_of` or `counts`.
 
+import hint
 import ./census { Census }
 import ./chip { Chip, Mode }
 import ./mapping { SectorMap }
 import ./queues { Queues }
+import ./staging { Staging, max_staged }
 
 // Free blocks are used in the order that they were freed, which spreads their wear.
 const erased_queue: u32 = 0
@@ -25,15 +29,19 @@ const queue_count: u32 = 4
 // The number of pages that are retired together.
 const batch_size = 64
 
+// A free block is one that's erased or stale.
+pub data Counts { used: Int, fast_blocks: Int, free_blocks: Int }
+
 pub type Store {
   pub readonly chip: Chip,
   pub readonly map: SectorMap,
-  // The number of sectors that hold data.
+  // The number of sectors that hold data. This and the next leave out staged writes.
   pub readonly used: Int = 0,
   // The number of blocks that are open, closed or being folded in the fast mode.
   pub readonly fast_blocks: Int = 0,
   census: Census,
   queues: Queues,
+  staging: Staging = Staging(),
 }
 
 pub fn Store.new(take chip: Chip, capacity: u32) -> Store {
@@ -48,6 +56,50 @@ pub fn Store.stale_blocks(self) -> Int { @queues.size_of(stale_queue) }
 pub fn Store.cold_blocks(self) -> Int { @queues.size_of(cold_queue) }
 pub fn Store.hot_blocks(self) -> Int { @queues.size_of(hot_queue) }
 pub fn Store.oldest_hot_block(self) -> u32? { @queues.first(hot_queue) }
+
+// A closed block has at least this many live pages, so fewer writes can't free one.
+pub fn Store.fewest_live_pages(self) -> Int { @census.fewest_live() }
+
+// The counts as they'll be once the staged writes are settled.
+pub inline fn Store.counts(self) -> Counts {
+  settled = Counts {
+    used: @used,
+    fast_blocks: @fast_blocks,
+    free_blocks: @erased_blocks() + @stale_blocks(),
+  }
+
+  if @is_settled() { settled } else { @with_staged_writes(settled) }
+}
+
+fn Store.with_staged_writes(self, settled: Counts) -> Counts {
+  var counts = settled
+
+  // This has a block for each page that it's losing, if it has few enough to lose them all.
+  var losers = List<u32>()
+  for at, sector in @staging.sectors() {
+    if @staging.page_of(sector) != @staging.pages()[at] { continue }
+    page = @map.page_of(sector) else {
+      counts.used += 1
+      continue
+    }
+
+    block = @chip.block_of(page)
+    if @census.live(block) > @staging.size or not @census.is_ranked(block) { continue }
+    losers.push(block)
+    if losers.count(loser => loser == block) == @census.live(block) {
+      counts.free_blocks += 1
+      counts.fast_blocks -= Int(@chip.mode(block) is :fast)
+    }
+  }
+
+  counts
+}
+
+// The page that has a sector's newest data, if it has any.
+pub inline fn Store.page_of(self, sector: Size) -> u32? {
+  if not @is_settled() and @staging.page_of(u32(sector)) is some(page) { return page }
+  @map.page_of(sector)
+}
 
 // Opens a free block, and first erases one if none is ready.
 pub fn Store.open(edit self, mode: Mode) -> u32 {
@@ -88,10 +140,12 @@ pub fn Store.erase_stale(edit self, limit: Duration) {
 }
 
 pub inline fn Store.read(edit self, sector: Size, edit bytes: [u8]) -> ignorable Duration {
+  @settle()
   @chip.read(@map.page_to_read(sector), edit bytes)
 }
 
 pub fn Store.read_all(edit self, first: Int, count: Int, edit bytes: [u8]) -> Duration {
+  @settle()
   @chip.read_all(@map.pages_to_read(first, count), edit bytes)
 }
 
@@ -103,6 +157,32 @@ pub fn Store.write(edit self, block: u32, sector: u32, bytes: [u8]) {
   @census.gain(block, 1)
   @used += 1
   if @map.bind(sector, page) is some(replaced) { @retire([replaced]) }
+}
+
+// The same, but leaves the map and the counts for `settle`.
+pub inline fn Store.stage(edit self, block: u32, sector: u32, bytes: [u8]) {
+  @map.prefetch(sector)
+  if @staging.size == max_staged { @bind_staged() }
+  @staging.push(sector, @chip.program(block, bytes))
+  @census.gain(block, 1)
+}
+
+pub inline fn Store.is_settled(self) -> Bool { @staging.size == 0 }
+
+pub inline fn Store.settle(edit self) {
+  if not @is_settled() { @bind_staged() }
+}
+
+fn Store.bind_staged(edit self) {
+  hint.no_inline()
+  var replaced = [u32(0); max_staged]
+  (pages, blank) = (@staging.pages(), @chip.blank_page)
+  for at, sector in @staging.sectors() { replaced[at] = @map.bind(sector, pages[at]) else blank }
+
+  count = @staging.size
+  @staging.clear()
+  @used += count
+  @retire(replaced[..count])
 }
 
 // Writes some sectors in a row to an open block.

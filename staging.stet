@@ -1,0 +1,37 @@
+// The latest writes, whose pages are programmed but aren't in the sector map yet.
+//
+// A random sector's entry in the map is a cache miss, which takes longer than several whole writes.
+// So writes wait here while their entries are fetched, and then go into the map together.
+
+import masks
+
+pub const max_staged = 64
+
+pub type Staging {
+  pub readonly size: Int = 0,
+  all_sectors: [u32; max_staged] = [0; max_staged],
+  all_pages: [u32; max_staged] = [0; max_staged],
+} where 0 <= size <= max_staged
+
+pub fn Staging.new() -> Staging { Staging {} }
+
+// These are oldest first, and a sector may be here more than once.
+pub fn Staging.sectors(self) -> [u32] { @all_sectors[..@size] }
+pub fn Staging.pages(self) -> [u32] { @all_pages[..@size] }
+
+pub inline fn Staging.push(edit self, sector: u32, page: u32) {
+  require @size < max_staged
+
+  @all_sectors[@size] = sector
+  @all_pages[@size] = page
+  @size += 1
+}
+
+pub fn Staging.clear(edit self) { @size = 0 }
+
+// The page of a sector's latest write here.
+pub simd fn Staging.page_of(self, sector: u32) -> u32? {
+  if @size == 0 { return none }
+  matches = masks.bitmask_x64(at => @all_sectors[at] == sector) <<% (max_staged - @size)
+  if matches == 0 { none } else { @all_pages[@size - 1 - matches.leading_zeros()] }
+}
