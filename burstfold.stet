@@ -173,8 +173,8 @@ inline fn Drive.has_sector(self, sector: Int) -> Bool {
 }
 
 inline fn Drive.sectors_in(self, first: Int, size: Size) -> Int fails RequestError {
-  if size % @sector_size != 0 { fail :partial_sector }
   count = size / @sector_size
+  if count * @sector_size != size { fail :partial_sector }
   @check_range(first, count)
   count
 }

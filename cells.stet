@@ -41,29 +41,24 @@ pub fn Cells.new(pages: Size, size: u32) -> Cells {
   }
 }
 
-pub inline fn Cells.write(edit self, page: u32, bytes: [u8]) {
-  if bytes.size == word_size and @layout is :word {
-    @words[page] = bytes.load_le32(0)
+// Writes some pages in a row, from the start of the bytes.
+pub inline fn Cells.write(edit self, first: u32, count: u32, bytes: [u8]) {
+  if @layout is :word {
+    for at, edit word in @words[first..][..count] { word = bytes.load_le32(at * word_size) }
   } else {
-    @write_bytes(page, bytes)
+    @write_bytes(first, count, bytes[..Int(count) * @size])
   }
 }
 
-fn Cells.write_bytes(edit self, page: u32, bytes: [u8]) {
+fn Cells.write_bytes(edit self, first: u32, count: u32, bytes: [u8]) {
   hint.no_inline()
-  if @layout is :pooled { @words[page] = @take_buffer() }
-  @bytes.chunk(@buffer_of(page), @size).copy_from(bytes)
-}
+  if @layout is :packed {
+    return @bytes[Int(first) * @size..][..bytes.size].copy_from(bytes)
+  }
 
-// Writes as many pages in a row as the bytes fill.
-pub fn Cells.write_all(edit self, first: u32, bytes: [u8]) {
-  count = bytes.size / @size
-  match @layout {
-    :word => for at, edit word in @words[first..][..count] {
-      word = bytes.load_le32(at * word_size)
-    }
-    :packed => @bytes[Int(first) * @size..][..bytes.size].copy_from(bytes)
-    :pooled => for at in 0..count { @write_bytes(u32(first + at), bytes.chunk(at, @size)) }
+  for at in 0..Int(count) {
+    @words[first + at] = @take_buffer()
+    @bytes.chunk(@words[first + at], @size).copy_from(bytes.chunk(at, @size))
   }
 }
 

@@ -146,11 +146,6 @@ pub fn Chip.block_of(self, page: u32) -> u32 { page / @dense_pages }
 pub fn Chip.place_in_block(self, page: u32) -> u32 { page % @dense_pages }
 pub fn Chip.mode(self, block: u32) -> Mode { @blocks[block].mode }
 
-pub fn Chip.is_in_block(self, page: u32, block: u32) -> Bool {
-  // A page before the block wraps to a large number, so this needs only one branch.
-  u64(page) -% u64(@first_page(block)) < @dense_pages
-}
-
 // The page after the block's last programmed one.
 pub fn Chip.end_page(self, block: u32) -> u32 { u32(@blocks[block].end_page) }
 
@@ -170,22 +165,12 @@ pub fn Chip.open(edit self, block: u32, mode: Mode) {
   }
 }
 
-// Programs a block's next page, and returns that page's number.
-pub inline fn Chip.program(edit self, block: u32, bytes: [u8]) -> u32 {
-  require bytes.size == @geometry.sector_size
-
-  page = @begin_program(block, 1)
-  @cells.write(page, bytes)
-  page
-}
-
-// Programs as many of a block's next pages as the bytes fill, and returns the first one's number.
-pub fn Chip.program_all(edit self, block: u32, bytes: [u8]) -> u32 {
-  require bytes.size % @geometry.sector_size == 0
-
-  first = @begin_program(block, u32(bytes.size / @geometry.sector_size))
-  @cells.write_all(first, bytes)
-  first
+// Programs a block's next pages from the start of the bytes, and returns the time that it took.
+pub inline fn Chip.program_all(edit self, block: u32, count: u32, bytes: [u8]) -> Duration {
+  first = @end_page(block)
+  time = @take_pages(block, count)
+  @cells.write(first, count, bytes)
+  time
 }
 
 // Returns the time that it took.
@@ -222,7 +207,9 @@ pub simd fn Chip.copy_pages(edit self, source: u32, originals: [u32], target: u3
   }
 
   @count_reads(@mode(source), originals.size)
-  @cells.copy_pages(originals, @begin_program(target, u32(originals.size)))
+  first_copy = @end_page(target)
+  @take_pages(target, u32(originals.size))
+  @cells.copy_pages(originals, first_copy)
 }
 
 // Tells the simulator that some pages and their copies won't be read again, so that it can reuse
@@ -275,12 +262,11 @@ inline fn Chip.spend(edit self, time: Cost) -> ignorable Duration {
   time
 }
 
-// Takes a block's next pages, and returns the first.
-inline fn Chip.begin_program(edit self, block: u32, count: u32) -> u32 {
+// Counts a block's next pages as programmed, and returns the time that they take.
+inline fn Chip.take_pages(edit self, block: u32, count: u32) -> ignorable Duration {
   if @room(block) < count { panic("a block was programmed that's full or isn't open") }
-  page = @end_page(block)
+  mode = @mode(block)
   @blocks[block].end_page += count
-  @programs[Int(@mode(block))] += count
-  @spend(@timing.program(@mode(block)) * count)
-  page
+  @programs[Int(mode)] += count
+  @spend(@timing.program(mode) * count)
 }

@@ -5,6 +5,12 @@ fn small_chip() -> Chip {
   Chip(Geometry { blocks: 2, fast_pages: 2, sector_size: 2 }, Timing {})
 }
 
+// Programs one page, and returns its number.
+fn Chip.program(edit self, block: u32, bytes: [u8]) -> u32 {
+  _ = @program_all(block, 1, bytes)
+  @end_page(block) - 1
+}
+
 fn Chip.bytes_at(edit self, page: u32) -> [u8; 2] {
   var bytes = [u8(0); 2]
   @read(page, edit bytes)

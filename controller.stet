@@ -7,6 +7,7 @@ import ./fold { Fold }
 import ./heat { Heat }
 import ./sizing { Percent }
 import ./speed { Pace, Run }
+import ./staging { max_staged }
 import ./store { Counts, Store }
 
 // The number of full fast blocks that fill a dense one.
@@ -76,26 +77,21 @@ pub inline fn Controller.write(
   run else @write_one(first, bytes[..@store.chip.geometry.sector_size], is_stream)
 }
 
-// Returns none if the first sector needs a decision, or would fill its block.
+// Writes sectors that are all hot or all cold. Returns none if the first needs a decision, or would
+// fill its block.
 inline fn Controller.write_as_planned(edit self, first: u32, count: Int, bytes: [u8]) -> Run? {
+  @store.map.prefetch(first, count)
   if @plan.sectors == 0 { @make_plan() }
+  is_hot = @heat.is_hot(first)
+  block = try @plan.blocks[Int(is_hot)]
+  most = min(min(count, max_staged), min(@plan.sectors, @store.chip.room(block) - 1))
+  if most <= 0 { return none }
 
   // Staged writes leave `used` behind, but only a plan's first run can start a report's stretch.
-  (start, used, size) = (@store.chip.busy(), @store.used, @store.chip.geometry.sector_size)
-  most = min(count, @plan.sectors)
-  var sectors = 0
-  while sectors < most {
-    sector = u32(first + sectors)
-    block = @plan.blocks[Int(@heat.is_hot(sector))] else break
-    if @store.chip.room(block) <= 1 { break }
-    @heat.record(sector)
-    @store.stage(block, sector, bytes.chunk(sectors, size))
-    sectors += 1
-  }
-
-  if sectors == 0 { return none }
+  used = @store.used
+  sectors = @heat.note_run(first, u32(most), is_hot)
   @plan.sectors -= sectors
-  Run { pace: @plan.pace, sectors, time: @store.chip.busy() - start, used }
+  Run { pace: @plan.pace, sectors, time: @store.stage(block, first, sectors, bytes), used }
 }
 
 // Works out what `write_one` would do with cold and hot sectors, and for how long that must hold.
@@ -121,15 +117,16 @@ fn Controller.make_plan(edit self) {
 // Adds to the open dense block. Returns none if there isn't one, or the fast area may have to
 // shrink.
 fn Controller.write_stream(edit self, first: u32, count: Int, bytes: [u8]) -> Run? {
+  hint.no_inline()
   @settle()
   block = try @open_dense
   sectors = min(count, min(@store.chip.room(block), @room_for_new_data()))
   if sectors == 0 { return none }
 
-  (start, used) = (@store.chip.busy(), @store.used)
-  @store.write_all(block, first, bytes[..sectors * @store.chip.geometry.sector_size])
+  used = @store.used
+  time = @store.write_all(block, first, u32(sectors), bytes)
   @close_dense_if_full(block)
-  Run { pace: :streaming, sectors, time: @store.chip.busy() - start, used }
+  Run { pace: :streaming, sectors, time, used }
 }
 
 // The number of sectors that can be written before the fast area might be over its limit.
@@ -147,6 +144,7 @@ fn Controller.write_one(edit self, sector: u32, bytes: [u8], is_stream: Bool) ->
   // The fast area is back within its limit before the write returns.
   claim @store.fast_blocks <= @fast_limit()
 
+  hint.no_inline()
   @settle()
   (before, used) = (@store.chip.usage(), @store.used)
   if is_stream or not @write_fast(sector, bytes) { @write_dense(sector, bytes) }

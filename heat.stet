@@ -39,7 +39,7 @@ pub fn Heat.new(sector_count: u32, window: u32) -> Heat {
 // Records a write, and returns whether the sector was hot.
 pub fn Heat.note_write(edit self, sector: u32) -> Bool {
   is_hot = @is_hot(sector)
-  @record(sector)
+  _ = @note_run(sector, 1, is_hot)
   is_hot
 }
 
@@ -57,7 +57,21 @@ pub inline fn Heat.is_hot(self, sector: u32) -> Bool {
   false
 }
 
-pub inline fn Heat.record(edit self, sector: u32) {
+// Records writes of at most that many sectors in a row, for as long as they're as hot or cold as
+// the first is. Returns how many it recorded.
+pub inline fn Heat.note_run(edit self, first: u32, most: u32, is_hot: Bool) -> u32 {
+  require most > 0
+
+  end = first + most
+  var sector = first
+  loop {
+    @record(sector)
+    sector += 1
+    if sector >= end or @is_hot(sector) != is_hot { return sector - first }
+  }
+}
+
+inline fn Heat.record(edit self, sector: u32) {
   before = u32.wrap(@now)
   @now += 1
   if @buckets.is_empty() {
@@ -70,7 +84,7 @@ pub inline fn Heat.record(edit self, sector: u32) {
 
 // Neighboring sectors get neighboring buckets, so a write of several touches few cache lines.
 inline fn Heat.bucket_of(self, sector: u32) -> Int {
-  (Int((u64(sector >> 4) *% 0x9e37_79b9_7f4a_7c15) >> 32) + sector) & (@buckets.size - 1)
+  (Int((u64(sector >> 8) *% 0x9e37_79b9_7f4a_7c15) >> 32) + sector) & (@buckets.size - 1)
 }
 
 // Whether data that was written at this time has outlived the window.

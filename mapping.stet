@@ -41,7 +41,11 @@ pub fn SectorMap.page_to_read(self, sector: Size) -> u32 { @pages[sector] }
 
 pub fn SectorMap.pages_to_read(self, first: Int, count: Int) -> [u32] { @pages[first..][..count] }
 
-pub fn SectorMap.prefetch(self, sector: u32) { @pages.prefetch(sector) }
+// Asks for the entries of a few sectors in a row.
+pub inline fn SectorMap.prefetch(self, first: u32, count: Int) {
+  @pages.prefetch(first)
+  if count > 1 { @pages.prefetch(first + count - 1) }
+}
 
 // Whether a page has the newest data of some sector.
 pub fn SectorMap.is_live(self, page: u32) -> Bool { @pages[@sectors[page]] == page }

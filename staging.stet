@@ -19,12 +19,16 @@ pub fn Staging.new() -> Staging { Staging {} }
 pub fn Staging.sectors(self) -> [u32] { @all_sectors[..@size] }
 pub fn Staging.pages(self) -> [u32] { @all_pages[..@size] }
 
-pub inline fn Staging.push(edit self, sector: u32, page: u32) {
-  require @size < max_staged
+// Adds some sectors in a row, whose pages are in a row too.
+pub inline fn Staging.push(edit self, first: u32, first_page: u32, count: u32 = 1) {
+  require @size + count <= max_staged
 
-  @all_sectors[@size] = sector
-  @all_pages[@size] = page
-  @size += 1
+  for at in 0..count {
+    @all_sectors[@size + at] = first + at
+    @all_pages[@size + at] = first_page + at
+  }
+
+  @size += count
 }
 
 pub fn Staging.clear(edit self) { @size = 0 }

@@ -153,18 +153,15 @@ pub fn Store.read_all(edit self, first: Int, count: Int, edit bytes: [u8]) -> Du
 pub fn Store.write(edit self, block: u32, sector: u32, bytes: [u8]) {
   require bytes.size == @chip.geometry.sector_size
 
-  page = @chip.program(block, bytes)
-  @census.gain(block, 1)
-  @used += 1
-  if @map.bind(sector, page) is some(replaced) { @retire([replaced]) }
+  _ = @write_all(block, sector, 1, bytes)
 }
 
-// The same, but leaves the map and the counts for `settle`.
-pub inline fn Store.stage(edit self, block: u32, sector: u32, bytes: [u8]) {
-  @map.prefetch(sector)
-  if @staging.size == max_staged { @bind_staged() }
-  @staging.push(sector, @chip.program(block, bytes))
-  @census.gain(block, 1)
+// Like `write_all`, but leaves the map and the counts for `settle`.
+pub inline fn Store.stage(edit self, block: u32, first: u32, count: u32, bytes: [u8]) -> Duration {
+  if @staging.size + count > max_staged { @bind_staged() }
+  @staging.push(first, @chip.end_page(block), count)
+  @census.gain(block, count)
+  @chip.program_all(block, count, bytes)
 }
 
 pub inline fn Store.is_settled(self) -> Bool { @staging.size == 0 }
@@ -182,16 +179,16 @@ fn Store.bind_staged(edit self) {
   count = @staging.size
   @staging.clear()
   @used += count
-  @retire(replaced[..count])
+  @retire(edit replaced[..count])
 }
 
-// Writes some sectors in a row to an open block.
-pub fn Store.write_all(edit self, block: u32, first: u32, bytes: [u8]) {
-  count = u32(bytes.size / @chip.geometry.sector_size)
+// Writes some sectors in a row to an open block, from the start of the bytes. Returns the time.
+pub fn Store.write_all(edit self, block: u32, first: u32, count: u32, bytes: [u8]) -> Duration {
   @retire_sectors(first, count)
-  @map.bind_all(first, count, @chip.program_all(block, bytes))
+  @map.bind_all(first, count, @chip.end_page(block))
   @census.gain(block, count)
   @used += count
+  @chip.program_all(block, count, bytes)
 }
 
 pub fn Store.trim(edit self, first: Int, count: Int = 1) {
@@ -238,22 +235,26 @@ fn Store.retire_sectors(edit self, first: Int, count: Int) {
   for start in first..first + count by batch_size {
     size = min(batch_size, first + count - start)
     pages[..size].copy_from(@map.pages_to_read(start, size))
-    @retire(pages[..size])
+    @retire(edit pages[..size])
   }
 }
 
 // Accounts for pages whose sectors have been overwritten or trimmed, and skips the blank page.
-fn Store.retire(edit self, pages: [u32]) {
-  var at: Size = 0
-  while at < pages.size {
-    (start, block) = (at, @chip.block_of(pages[at]))
-    at += 1
-    while at < pages.size and @chip.is_in_block(pages[at], block) { at += 1 }
-    if pages[start] == @chip.blank_page { continue }
+// It uses the slice as scratch space.
+fn Store.retire(edit self, edit pages: [u32]) {
+  // Blank pages come at random, so they're dropped with no branch.
+  var count: Size = 0
+  for at in 0..pages.size {
+    page = pages[at]
+    pages[count] = page
+    count += Int(page != @chip.blank_page)
+  }
 
-    @used -= at - start
-    @chip.discard(pages[start..at])
-    if @census.lose(block, u32(at - start)) { @release_closed(block) }
+  @used -= count
+  @chip.discard(pages[..count])
+  for page in pages[..count] {
+    block = @chip.block_of(page)
+    if @census.lose(block, 1) { @release_closed(block) }
   }
 }
 
