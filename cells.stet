@@ -1,11 +1,16 @@
 // Holds the bytes of a chip's pages, in the way that's quickest for their size.
 
 import hint
+import parallel
 
 pub const word_size = 4
 
 // Up to this size, copying a page's bytes is quicker than looking up its buffer.
 const most_packed = 64
+
+// One core can't use all of memory's bandwidth, so a copy of this many bytes is cut into shares.
+const least_shared = 128 * 1024
+const shares = 4
 
 // - `word`: a page's four bytes are its item of `words`.
 // - `packed`: the pages are side by side in `bytes`.
@@ -56,10 +61,30 @@ fn Cells.write_bytes(edit self, first: u32, count: u32, bytes: [u8]) {
     return @bytes[Int(first) * @size..][..bytes.size].copy_from(bytes)
   }
 
-  for at in 0..Int(count) {
-    @words[first + at] = @take_buffer()
-    @bytes.chunk(@words[first + at], @size).copy_from(bytes.chunk(at, @size))
+  @take_buffers(first, count)
+  if bytes.size >= least_shared { return @write_on_all_cores(first, count, bytes) }
+  for at, buffer in @words[first..][..count] {
+    @prefetch(if at + 1 < count { @words[first + at + 1] } else { @free.last() else @unused })
+    @bytes.chunk(buffer, @size).copy_from(bytes.chunk(at, @size))
   }
+}
+
+fn Cells.write_on_all_cores(edit self, first: u32, count: u32, bytes: [u8]) {
+  // Once the buffers are sorted, each core's are in a part of the pool that no other's are in.
+  @words[first..][..count].sort()
+  (buffers, size, share) = (@words[first..][..count], Int(@size), Int(count).ceil_div(shares))
+  var bounds = buffers.chunks(share).map(group => group[0] * size)
+  bounds.push(@bytes.size)
+  parallel.parts(edit @bytes, bounds, (number, edit part) => {
+    for at in number * share..min((number + 1) * share, count) {
+      part[buffers[at] * size - bounds[number]..][..size].copy_from(bytes.chunk(at, size))
+    }
+  })
+}
+
+// Asks for the start of a buffer, which is enough to set the processor fetching the rest.
+fn Cells.prefetch(self, buffer: u32) {
+  for at in 0..min(@size, 256) by 64 { @bytes.prefetch(Int(buffer) * @size + at) }
 }
 
 pub inline fn Cells.read(self, page: u32, edit bytes: [u8]) {
@@ -82,8 +107,19 @@ fn Cells.buffer_of(self, page: u32) -> u32 {
 pub fn Cells.read_all(self, pages: [u32], edit bytes: [u8]) {
   if @layout is :word {
     for at, page in pages { bytes.store_le32(at * word_size, @words[page]) }
+  } else if bytes.size < least_shared {
+    @read_buffers(pages, edit bytes)
   } else {
-    for at, page in pages { @read(page, edit bytes.chunk(at, @size)) }
+    bytes.parallel_chunks(pages.size.ceil_div(shares) * @size, (start, edit share) => {
+      @read_buffers(pages[start / @size..][..share.size / @size], edit share)
+    })
+  }
+}
+
+fn Cells.read_buffers(self, pages: [u32], edit bytes: [u8]) {
+  for at, page in pages {
+    if pages.get(at + 1) is some(next) { @prefetch(@buffer_of(next)) }
+    bytes.chunk(at, @size).copy_from(@bytes.chunk(@buffer_of(page), @size))
   }
 }
 
@@ -104,8 +140,15 @@ pub fn Cells.discard(edit self, pages: [u32]) {
   for page in pages { @free.push(@words[page]) }
 }
 
-fn Cells.take_buffer(edit self) -> u32 {
-  if @free.pop() is some(buffer) { return buffer }
-  @unused += 1
-  @unused - 1
+// Gives a buffer to each of some pages. Those that were freed together stay in order, since they're
+// often neighbors, and memory is quickest when it's read forward.
+fn Cells.take_buffers(edit self, first: u32, count: u32) {
+  reused = min(count, @free.size)
+  edit buffers = @words[first..][..count]
+  buffers[..reused].copy_from(@free.last_items(reused))
+  @free.truncate(@free.size - reused)
+  for edit buffer in buffers[reused..] {
+    buffer = @unused
+    @unused += 1
+  }
 }

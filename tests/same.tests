@@ -107,7 +107,7 @@ test "any drive gives the plain version's answers" (seed: u32) {
 
 test "a designer's trace gets the plain version's answers" {
   set_time_limit(120s)
-  geometry = Geometry { blocks: 100, fast_pages: 32, sector_size: each(4, 24) }
+  geometry = Geometry { blocks: 100, fast_pages: 32, sector_size: each(4, 24, 72) }
   var twins = Twins(Config { geometry, hot_window: 800 }, 1), rng = random.new(2)
   capacity = twins.drive.capacity
   for _ in 0..20 {
