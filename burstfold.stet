@@ -148,10 +148,10 @@ pub inline fn Drive.locate(self, sector: Int) -> Location? fails RequestError {
 }
 
 // The number of sectors that hold data.
-pub fn Drive.used(self) -> Int { @controller.store.counts().used }
+pub fn Drive.used(self) -> Int { @controller.store.used_with_staged() }
 
 // The number of blocks that are in the fast mode and in use.
-pub fn Drive.fast_blocks(self) -> Int { @controller.store.counts().fast_blocks }
+pub fn Drive.fast_blocks(self) -> Int { @controller.store.fast_blocks_with_staged() }
 
 // The most blocks that may be fast. It falls as the drive fills, and rises again after a trim.
 pub fn Drive.fast_limit(self) -> Int { @controller.fast_limit() }

@@ -17,7 +17,7 @@ const unranked: League = 2
 // `since` orders the moments at which blocks were ranked or last lost a page.
 type Standing { live: u32 = 0, league: League = unranked, since: Int = 0 }
 
-type Leader { live: u32, block: u32 }
+type Leader { live: u32, block: u32, since: Int = 0 }
 
 const nobody = Leader { live: 0xffff_ffff, block: 0 }
 
@@ -83,12 +83,12 @@ pub fn Census.unrank(edit self, block: u32) {
 // Makes a block that has just changed the leader of each group that it now leads. It loses a tie.
 fn Census.promote(edit self, block: u32) {
   hint.no_inline()
-  Standing { live, league, .. } = @blocks[block]
+  Standing { live, league, since } = @blocks[block]
   var node = @groups.size + block
   while node > 0 {
     node = parent(node)
     if live >= @groups[node][league].live { return }
-    @groups[node][league] = Leader { live, block }
+    @groups[node][league] = Leader { live, block, since }
   }
 }
 
@@ -97,8 +97,7 @@ fn Census.find_leader(self, group: Int, league: League) -> Leader {
   first = group * group_size + 1
   for node in first..min(first + group_size, @groups.size + @blocks.size) {
     rival = @leader_at(node, league)
-    wins_tie = rival.live == best.live and @blocks[rival.block].since < @blocks[best.block].since
-    if rival.live < best.live or wins_tie { best = rival }
+    if (rival.live, rival.since) < (best.live, best.since) { best = rival }
   }
 
   best
@@ -107,7 +106,9 @@ fn Census.find_leader(self, group: Int, league: League) -> Leader {
 fn Census.leader_at(self, node: Int, league: League) -> Leader {
   if node < @groups.size { return @groups[node][league] }
   block = u32(node - @groups.size)
-  if @blocks[block].league == league { Leader { live: @live(block), block } } else { nobody }
+  standing = @blocks[block]
+  if standing.league != league { return nobody }
+  Leader { live: standing.live, block, since: standing.since }
 }
 
 fn parent(node: Int) -> Int { (node - 1).floor_div(group_size) }

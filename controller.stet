@@ -114,10 +114,11 @@ fn Controller.make_plan(edit self) {
   }
 }
 
-// Adds to the open dense block. Returns none if there isn't one, or the fast area may have to
-// shrink.
+// Adds to the open dense block. Returns none if there isn't one, if the fast area may have to
+// shrink, or if there's just one sector, for which `write_one` is quicker.
 fn Controller.write_stream(edit self, first: u32, count: Int, bytes: [u8]) -> Run? {
   hint.no_inline()
+  if count == 1 { return none }
   @settle()
   block = try @open_dense
   sectors = min(count, min(@store.chip.room(block), @room_for_new_data()))
@@ -212,24 +213,26 @@ fn Controller.due_fold(self) -> Mode? {
 }
 
 // The most blocks that may be fast now.
-pub fn Controller.fast_limit(self) -> Int { @fast_limit_after(@store.counts(), 0) }
+pub fn Controller.fast_limit(self) -> Int { @fast_limit_at(@store.used_with_staged()) }
 
 // The number of sectors of new data that would land in fast blocks with no wait for a fold.
 pub fn Controller.burst_room(self) -> Int {
   (counts, open_room) = (@store.counts(), @open_fast_room())
   if not @may_grow_by(counts, 0) {
     // Dense writes have lowered the limit, so that filling the open blocks would force a fold.
-    return last_passing(open_room, count => counts.fast_blocks <= @fast_limit_after(counts, count))
+    return last_passing(
+      open_room,
+      count => counts.fast_blocks <= @fast_limit_at(counts.used + count),
+    )
   }
 
   blocks = last_passing(@spare_among(counts), count => @may_grow_by(counts, count))
   open_room + blocks * @store.chip.geometry.fast_pages
 }
 
-// The limit once `count` more sectors hold data, or all of them do.
-fn Controller.fast_limit_after(self, counts: Counts, count: Int) -> Int {
-  used = min(counts.used + count, @store.map.sector_count())
-  sizing.fast_limit(@store.chip.geometry, @fast_share, used)
+// The limit once that many sectors hold data, or all of them do.
+fn Controller.fast_limit_at(self, used: Int) -> Int {
+  sizing.fast_limit(@store.chip.geometry, @fast_share, min(used, @store.map.sector_count()))
 }
 
 // Returns false if the fast area has no room.
@@ -263,7 +266,7 @@ fn Controller.may_open_fast(self) -> Bool {
 // new data. Otherwise, filling them would only force a fold.
 fn Controller.may_grow_by(self, counts: Counts, blocks: Int) -> Bool {
   room = @open_fast_room() + blocks * @store.chip.geometry.fast_pages
-  counts.fast_blocks + blocks <= @fast_limit_after(counts, room)
+  counts.fast_blocks + blocks <= @fast_limit_at(counts.used + room)
 }
 
 fn Controller.open_fast_room(self) -> Int {

@@ -33,6 +33,9 @@ pub inline fn Staging.push(edit self, first: u32, first_page: u32, count: u32 = 
 
 pub fn Staging.clear(edit self) { @size = 0 }
 
+// Whether no later write here is of the same sector.
+pub fn Staging.is_latest(self, at: Int) -> Bool { @page_of(@sectors()[at]) == @pages()[at] }
+
 // The page of a sector's latest write here.
 pub simd fn Staging.page_of(self, sector: u32) -> u32? {
   if @size == 0 { return none }

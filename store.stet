@@ -62,37 +62,52 @@ pub fn Store.fewest_live_pages(self) -> Int { @census.fewest_live() }
 
 // The counts as they'll be once the staged writes are settled.
 pub inline fn Store.counts(self) -> Counts {
-  settled = Counts {
-    used: @used,
-    fast_blocks: @fast_blocks,
-    free_blocks: @erased_blocks() + @stale_blocks(),
+  (fast, dense) = @blocks_to_be_freed()
+  Counts {
+    used: @used_with_staged(),
+    fast_blocks: @fast_blocks - fast,
+    free_blocks: @erased_blocks() + @stale_blocks() + fast + dense,
   }
-
-  if @is_settled() { settled } else { @with_staged_writes(settled) }
 }
 
-fn Store.with_staged_writes(self, settled: Counts) -> Counts {
-  var counts = settled
+pub fn Store.fast_blocks_with_staged(self) -> Int { @fast_blocks - @blocks_to_be_freed().0 }
 
-  // This has a block for each page that it's losing, if it has few enough to lose them all.
-  var losers = List<u32>()
+pub fn Store.used_with_staged(self) -> Int {
+  if @is_settled() { return @used }
+  var used = @used
   for at, sector in @staging.sectors() {
-    if @staging.page_of(sector) != @staging.pages()[at] { continue }
-    page = @map.page_of(sector) else {
-      counts.used += 1
+    if @map.page_of(sector) is none and @staging.is_latest(at) { used += 1 }
+  }
+
+  used
+}
+
+// The numbers of fast and of dense blocks in which staged writes have overwritten all that's live.
+inline fn Store.blocks_to_be_freed(self) -> (Int, Int) {
+  if @is_settled() or @fewest_live_pages() > @staging.size {
+    (0, 0)
+  } else {
+    @count_emptied_blocks()
+  }
+}
+
+fn Store.count_emptied_blocks(self) -> (Int, Int) {
+  // This has a block once for each page that it's losing, if it has few enough to lose them all.
+  var losers = List<u32>(), fast = 0, dense = 0
+  for at, sector in @staging.sectors() {
+    page = @map.page_of(sector) else continue
+    block = @chip.block_of(page)
+    live = @census.live(block)
+    if live > @staging.size or not @census.is_ranked(block) or not @staging.is_latest(at) {
       continue
     }
 
-    block = @chip.block_of(page)
-    if @census.live(block) > @staging.size or not @census.is_ranked(block) { continue }
     losers.push(block)
-    if losers.count(loser => loser == block) == @census.live(block) {
-      counts.free_blocks += 1
-      counts.fast_blocks -= Int(@chip.mode(block) is :fast)
-    }
+    if losers.count(loser => loser == block) < live { continue }
+    if @chip.mode(block) is :fast { fast += 1 } else { dense += 1 }
   }
 
-  counts
+  (fast, dense)
 }
 
 // The page that has a sector's newest data, if it has any.
@@ -153,7 +168,11 @@ pub fn Store.read_all(edit self, first: Int, count: Int, edit bytes: [u8]) -> Du
 pub fn Store.write(edit self, block: u32, sector: u32, bytes: [u8]) {
   require bytes.size == @chip.geometry.sector_size
 
-  _ = @write_all(block, sector, 1, bytes)
+  var replaced = [@map.bind(sector, @chip.end_page(block)) else @chip.blank_page]
+  @census.gain(block, 1)
+  @used += 1
+  @retire(edit replaced)
+  _ = @chip.program_all(block, 1, bytes)
 }
 
 // Like `write_all`, but leaves the map and the counts for `settle`.
