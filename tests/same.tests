@@ -125,3 +125,13 @@ test "a designer's trace gets the plain version's answers" {
   twins.idle(1h)
   twins.read(0, capacity)
 }
+
+test "hot data stops sharing a block at the same sector as in the plain version" {
+  geometry = Geometry { blocks: 10, fast_pages: 8, sector_size: 1 }
+  var twins = Twins(Config { geometry, fast_share: 100, stream_sectors: 8 }, 1)
+
+  // Near this point, a second fast block is allowed only once overwrites have used up the first's
+  // room.
+  twins.write(0, each(78..92))
+  for _ in 0..10 { twins.write(0, 1) }
+}
