@@ -5,7 +5,6 @@
 
 pub module
 
-import hint
 import ./chip
 import ./config { advertised_capacity }
 import ./controller { Controller }
@@ -102,8 +101,6 @@ pub fn Drive.read(edit self, first: Int, edit bytes: [u8]) -> ignorable Duration
   claim fails == not @is_valid_request(first, bytes.size)
   claim if fails { identical(self, old self) and bytes == old bytes }
 
-  hint.no_inline()
-
   // The fewer instructions a random read has, the more of them can wait for memory at once.
   if bytes.size == @sector_size and @has_sector(first) and @controller.store.is_settled() {
     return @controller.read(first, edit bytes)
@@ -112,8 +109,8 @@ pub fn Drive.read(edit self, first: Int, edit bytes: [u8]) -> ignorable Duration
   @read_all(first, edit bytes)
 }
 
-fn Drive.read_all(edit self, first: Int, edit bytes: [u8]) -> Duration fails RequestError {
-  hint.no_inline()
+// `simd` also keeps this from being inlined, which would slow a read of one sector by a fifth.
+simd fn Drive.read_all(edit self, first: Int, edit bytes: [u8]) -> Duration fails RequestError {
   @controller.read_all(first, @sectors_in(first, bytes.size), edit bytes)
 }
 

@@ -1,6 +1,5 @@
 // Holds the bytes of a chip's pages, in the way that's quickest for their size.
 
-import hint
 import parallel
 
 pub const word_size = 4
@@ -56,7 +55,6 @@ pub inline fn Cells.write(edit self, first: u32, count: u32, bytes: [u8]) {
 }
 
 fn Cells.write_bytes(edit self, first: u32, count: u32, bytes: [u8]) {
-  hint.no_inline()
   if @layout is :packed {
     return @bytes[Int(first) * @size..][..bytes.size].copy_from(bytes)
   }
@@ -87,8 +85,9 @@ fn Cells.prefetch(self, buffer: u32) {
   for at in 0..min(@size, 256) by 64 { @bytes.prefetch(Int(buffer) * @size + at) }
 }
 
+// The bytes are a page's size, so that tells the layout with one load fewer.
 pub inline fn Cells.read(self, page: u32, edit bytes: [u8]) {
-  if bytes.size == word_size and @layout is :word {
+  if bytes.size == word_size {
     bytes.store_le32(0, @words[page])
   } else {
     @read_bytes(page, edit bytes)
@@ -96,7 +95,6 @@ pub inline fn Cells.read(self, page: u32, edit bytes: [u8]) {
 }
 
 fn Cells.read_bytes(self, page: u32, edit bytes: [u8]) {
-  hint.no_inline()
   bytes.copy_from(@bytes.chunk(@buffer_of(page), @size))
 }
 

@@ -4,7 +4,6 @@
 // The ranking is a tournament. A block that loses a page seldom takes the lead of its group, so
 // that usually costs one comparison.
 
-import hint
 import ./chip { Mode }
 
 const group_size = 16
@@ -82,7 +81,6 @@ pub fn Census.unrank(edit self, block: u32) {
 
 // Makes a block that has just changed the leader of each group that it now leads. It loses a tie.
 fn Census.promote(edit self, block: u32) {
-  hint.no_inline()
   Standing { live, league, since } = @blocks[block]
   var node = @groups.size + block
   while node > 0 {

@@ -4,7 +4,6 @@
 // one of flash's rules: a block is programmed in order and in one mode, it's erased before it's
 // used again, and only a programmed page can be read.
 
-import hint
 import ./cells { Cells }
 
 // A cell holds one bit in the fast mode, and three in the dense mode.
@@ -253,10 +252,7 @@ fn Chip.count_reads(edit self, mode: Mode, count: Int) -> ignorable Duration {
 
 // Moves the clock on, and returns how far it went.
 inline fn Chip.spend(edit self, time: Cost) -> ignorable Duration {
-  if time.micros() > @time_left {
-    hint.cold_path()
-    return 1us * replace(edit @time_left, 0)
-  }
+  if time.micros() > @time_left { return 1us * replace(edit @time_left, 0) }
 
   @time_left -= time.micros()
   time

@@ -1,6 +1,5 @@
 // Decides where each sector is written, and when blocks are folded.
 
-import hint
 import ./chip { Chip, Mode, end_of_clock }
 import ./config { Config }
 import ./fold { Fold }
@@ -96,7 +95,6 @@ inline fn Controller.write_as_planned(edit self, first: u32, count: Int, bytes: 
 
 // Works out what `write_one` would do with cold and hot sectors, and for how long that must hold.
 fn Controller.make_plan(edit self) {
-  hint.no_inline()
   @settle()
   @plan = Plan { sectors: @room_for_new_data(), blocks: @open_fast }
   if @open_fast is [some(_), some(_)] or @may_open_fast() { return }
@@ -117,7 +115,6 @@ fn Controller.make_plan(edit self) {
 // Adds to the open dense block. Returns none if there isn't one, if the fast area may have to
 // shrink, or if there's just one sector, for which `write_one` is quicker.
 fn Controller.write_stream(edit self, first: u32, count: Int, bytes: [u8]) -> Run? {
-  hint.no_inline()
   if count == 1 { return none }
   @settle()
   block = try @open_dense
@@ -145,7 +142,6 @@ fn Controller.write_one(edit self, sector: u32, bytes: [u8], is_stream: Bool) ->
   // The fast area is back within its limit before the write returns.
   claim @store.fast_blocks <= @fast_limit()
 
-  hint.no_inline()
   @settle()
   (before, used) = (@store.chip.usage(), @store.used)
   if is_stream or not @write_fast(sector, bytes) { @write_dense(sector, bytes) }

@@ -5,9 +5,9 @@
 // it, it's stale and waits to be erased. It's in no queue or ranking while it's open or a fold is
 // reading it.
 //
-// After `stage`, call `settle` before anything but `stage`, a read, `page_of` or `counts`.
+// After `stage`, call `settle` before anything that edits the store, apart from `stage` and the
+// reads. `page_of`, `counts` and the `_with_staged` methods give exact answers in the meantime.
 
-import hint
 import ./census { Census }
 import ./chip { Chip, Mode }
 import ./mapping { SectorMap }
@@ -190,7 +190,6 @@ pub inline fn Store.settle(edit self) {
 }
 
 fn Store.bind_staged(edit self) {
-  hint.no_inline()
   var replaced = [u32(0); max_staged]
   (pages, blank) = (@staging.pages(), @chip.blank_page)
   for at, sector in @staging.sectors() { replaced[at] = @map.bind(sector, pages[at]) else blank }
