@@ -97,12 +97,28 @@ pub fn SectorMap.unbind_all(edit self, first: Int, count: Int) {
 
 // Points some sectors in a row at newly written pages in a row.
 pub simd fn SectorMap.bind_all(edit self, first: u32, count: u32, first_page: u32) {
+  require Int(first) + count <= @pages.size, Int(first_page) + count <= @sectors.size
+
+  claim @pages.size == old @pages.size
+  claim every sector in 0..@pages.size {
+    if first <= sector < first + count {
+      @page_of(sector) is some(page) and page == first_page + sector - first
+    } else {
+      @page_of(sector) == (old self).page_of(sector)
+    }
+  }
+
+  spec were_free = every page in first_page..first_page + count { not (old self).is_live(page) }
+  claim if (old self).is_consistent() and were_free { @is_consistent() }
+
   count_from(first_page, edit @pages[first..][..count])
   count_from(first, edit @sectors[first_page..][..count])
 }
 
 inline fn count_from(first: u32, edit numbers: [u32]) {
   require first + numbers.size <= 0xffff_ffff
+
+  claim every at, number in numbers { number == first + at }
 
   for at in 0..numbers.size { numbers[at] = first + u32(at) }
 }

@@ -52,3 +52,11 @@ pub proof fn fast_limit_shrinks(geometry: Geometry, share: Percent, less: Int, m
   claim fast_limit(geometry, share, more) <= fast_limit(geometry, share, less)
   claim fast_limit(geometry, share, max_capacity(geometry)) == 0
 }
+
+// A run of writes that stops at `most_used` can't take the fast area over its limit.
+pub proof fn most_used_is_exact(geometry: Geometry, share: Percent, fast_blocks: u32, used: Int) {
+  require 0 <= used <= max_capacity(geometry)
+
+  claim (fast_blocks <= fast_limit(geometry, share, used))
+    == (used <= most_used(geometry, share, fast_blocks))
+}
