@@ -166,6 +166,8 @@ pub fn Chip.open(edit self, block: u32, mode: Mode) {
 
 // Programs a block's next pages from the start of the bytes, and returns the time that it took.
 pub inline fn Chip.program_all(edit self, block: u32, count: u32, bytes: [u8]) -> Duration {
+  require bytes.size >= count * @geometry.sector_size
+
   first = @end_page(block)
   time = @take_pages(block, count)
   @cells.write(first, count, bytes)
@@ -174,6 +176,8 @@ pub inline fn Chip.program_all(edit self, block: u32, count: u32, bytes: [u8]) -
 
 // Returns the time that it took.
 pub inline fn Chip.read(edit self, page: u32, edit bytes: [u8]) -> ignorable Duration {
+  require bytes.size == @geometry.sector_size
+
   block = @block_to_read(page)
   (counter, time) = (block.counter, block.read_time)
   @reads[counter] += 1

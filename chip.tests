@@ -7,6 +7,8 @@ fn small_chip() -> Chip {
 
 // Programs one page, and returns its number.
 fn Chip.program(edit self, block: u32, bytes: [u8]) -> u32 {
+  require bytes.size == @geometry.sector_size
+
   _ = @program_all(block, 1, bytes)
   @end_page(block) - 1
 }
