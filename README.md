@@ -49,7 +49,7 @@ For a longer tour, run `stet build demo/main.stet -o tmp/demo && tmp/demo`.
 
 | Setting | Default | Meaning |
 |-|-|-|
-| `geometry` | 4,096-byte sectors | The blocks, and the sectors in a fast block. The whole chip is held in memory, with about 16 more bytes for each sector, so use a small `sector_size` to model a large drive. |
+| `geometry` | 4,096-byte sectors | The blocks, and the sectors in a fast block. The data is held in memory, with about 12 more bytes for each sector, so use a small `sector_size` to model a large drive. |
 | `timing` | 50 µs fast, 200 µs dense, 3 ms erase | What each operation costs the chip, which does one at a time. |
 | `capacity` | 7% under the most | The sectors to advertise. The most is all but four blocks, dense. |
 | `fast_share` | 50 | The percentage of the blocks that the data doesn't need yet which may be fast. |
@@ -59,12 +59,13 @@ For a longer tour, run `stet build demo/main.stet -o tmp/demo && tmp/demo`.
 ## What's proved
 
 - The fast area's limit leaves enough blocks for all the data to be dense, and never rises as the drive
-  fills. After each sector is written, the count of fast blocks is within it. That the count is right is
-  only tested.
+  fills. After a sector that's written by itself, the count of fast blocks is within the limit. Most
+  sectors are written in runs, and the fill level at which a run has to stop is proved exact. That runs do
+  stop there, and that the count is right, are only tested.
 - Until its last step, a fold sends no read to its copy and gives back none of its source blocks.
 - In the sector map, a sector that's overwritten keeps its newer page, whatever other pages are then
-  switched to their copies, and no two sectors share a page. That a fold hands the map the right pages
-  is only tested.
+  switched to their copies, and no two sectors share a page as long as each new page was free. That writes
+  and folds hand the map the right pages, and in the right order, is only tested.
 - A read, write or trim is refused just when it's out of range or has part of a sector, and then it
   changes nothing.
 
@@ -73,14 +74,28 @@ For a longer tour, run `stet build demo/main.stet -o tmp/demo && tmp/demo`.
 - Reads give the newest data, the whole capacity can be written with no rest, `idle` keeps to its budget,
   and the forecast and the report agree with what then happens. These are tested on generated drives and
   histories, beside a plain list of sectors. A script also fills and checks a drive of 12 million sectors.
+- Every answer, with its simulated time and each sector's place, is compared with that of a plain version
+  of the drive, which works a page at a time (tests/plain.tests).
 - Spotting streams and hot data is tested against examples and plain versions.
-- A lookup is one read of a flat table. That it takes constant time is by design, and isn't proved.
+- A lookup is one read of a flat table, after a look at the latest 64 written sectors at most. That it
+  takes constant time is by design, and isn't proved.
 - On every call, the chip checks that a page is programmed before it's read and that a block is erased
   before it's reused, and the drive checks that a block has no live pages before it's erased. A breach is
   a bug in this package, and panics.
 
 ## Speed of the simulator
 
-`stet build bench/main.stet -o tmp/bench && tmp/bench 16384 1024 4` runs a drive of 47 million sectors,
-which would be 190 GB at 4 KiB each. On one core, a streamed sector took about 60 ns, a random read 140 ns,
-and a random write 280 to 380 ns with its share of the folding. Most of that is cache misses.
+bench/trace.stet runs a designer's long trace: bursts with rests, a stream, overwrites of the full drive,
+trims, and then lookups and reads. Build it with `stet build bench/trace.stet -o tmp/trace`.
+
+| Command | Drive | Time on four cores | Memory |
+|-|-|-|-|
+| `tmp/trace 8192 512 4 1` | 11.7 million sectors of 4 bytes | 1.7 s | 143 MB |
+| `tmp/trace 1024 64 4096 5` | 182,000 sectors of 4 KiB, five times | 1.25 s | 718 MB, of which 711 is the data |
+
+With 4-byte sectors, a streamed sector takes about 6 ns, a random lookup 28 ns, a random read 66 ns, and a
+random write 25 to 55 ns with its share of the folding. Lookups and reads mostly wait for memory.
+
+A sector of over 64 bytes isn't moved when it's folded, since its copy shares its buffer. A read or write of
+128 KiB or more may be shared among up to four cores, which is quicker but takes more processor time in all.
+Set `STET_CORES=1` to keep to one. The answers are the same.

@@ -8,3 +8,9 @@ trap 'rm -r "$work"' EXIT
 stet build bench/main.stet -o "$work/bench"
 "$work/bench" 256 128 4096
 "$work/bench" 8192 512 4
+
+# The designer's trace has to get the answers that the drive gave before it was tuned. If the policy
+# changes on purpose, change tests/plain.tests first, and then take these sums again.
+stet build bench/trace.stet -o "$work/trace"
+test "$("$work/trace" 8192 512 4 1 | cksum)" = "4014575689 1172"
+test "$("$work/trace" 1024 64 4096 1 | cksum)" = "38892182 1106"
