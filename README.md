@@ -68,6 +68,7 @@ For a longer tour, run `stet build demo/main.stet -o tmp/demo && tmp/demo`.
   and folds hand the map the right pages, and in the right order, is only tested.
 - A read, write or trim is refused just when it's out of range or has part of a sector, and then it
   changes nothing.
+- A lookup takes at most 64 steps and allocates nothing, however large or full the drive is.
 
 ## What's tested, or checked as it runs
 
@@ -77,8 +78,6 @@ For a longer tour, run `stet build demo/main.stet -o tmp/demo && tmp/demo`.
 - Every answer, with its simulated time and each sector's place, is compared with that of a plain version
   of the drive, which works a page at a time (tests/plain.tests).
 - Spotting streams and hot data is tested against examples and plain versions.
-- A lookup is one read of a flat table, after a look at the latest 64 written sectors at most. That it
-  takes constant time is by design, and isn't proved.
 - On every call, the chip checks that a page is programmed before it's read and that a block is erased
   before it's reused, and the drive checks that a block has no live pages before it's erased. A breach is
   a bug in this package, and panics.

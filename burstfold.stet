@@ -5,6 +5,7 @@
 
 pub module
 
+import cost
 import ./chip
 import ./config { advertised_capacity }
 import ./controller { Controller }
@@ -136,6 +137,10 @@ pub fn Drive.restart_report(edit self) {
 // Finds a sector on the chip, in constant time. It's none if the sector has no data.
 pub inline fn Drive.locate(self, sector: Int) -> Location? fails RequestError {
   claim fails == not (0 <= sector < @capacity)
+
+  // The limit doesn't depend on the drive. The steps are a look at the latest 64 written sectors.
+  claim cost.steps() <= 64
+  claim never allocates
 
   if not @has_sector(sector) { fail :out_of_range }
   flash = @controller.store.chip
