@@ -43,6 +43,7 @@ pub type Store {
   queues: Queues,
   staging: Staging = Staging(),
 }
+  claim @census.is_valid()
 
 pub fn Store.new(take chip: Chip, capacity: u32) -> Store {
   blocks = u32(chip.geometry.blocks)
