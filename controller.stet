@@ -108,7 +108,7 @@ fn Controller.make_plan(edit self) {
   } else if @spare_blocks() > 0 {
     // Overwrites use up the shared block's room and add no data, which also lets the area grow.
     wanted = @store.used + @open_fast_room() + @store.chip.geometry.fast_pages
-    @plan.sectors = min(@plan.sectors, wanted - @most_used(@store.fast_blocks + 1))
+    @plan.sectors = min(@plan.sectors, wanted - @most_used(@store.ledger.fast_blocks + 1))
   }
 }
 
@@ -129,7 +129,7 @@ fn Controller.write_stream(edit self, first: u32, count: Int, bytes: [u8]) -> Ru
 
 // The number of sectors that can be written before the fast area might be over its limit.
 fn Controller.room_for_new_data(self) -> Int {
-  most = @most_used(@store.fast_blocks)
+  most = @most_used(@store.ledger.fast_blocks)
   if most >= @store.map.sector_count() { Int.max_value() } else { most - @store.used }
 }
 
@@ -140,12 +140,12 @@ fn Controller.most_used(self, fast_blocks: Int) -> Int {
 // Writes a sector, and opens, closes and folds whatever blocks that calls for.
 fn Controller.write_one(edit self, sector: u32, bytes: [u8], is_stream: Bool) -> Run {
   // The fast area is back within its limit before the write returns.
-  claim @store.fast_blocks <= @fast_limit()
+  claim @store.ledger.fast_blocks <= @fast_limit()
 
   @settle()
   (before, used) = (@store.chip.usage(), @store.used)
   if is_stream or not @write_fast(sector, bytes) { @write_dense(sector, bytes) }
-  while @store.fast_blocks > @fast_limit() { @shrink_fast_area() }
+  while @store.ledger.fast_blocks > @fast_limit() { @shrink_fast_area() }
 
   after = @store.chip.usage()
   Run {
@@ -173,8 +173,8 @@ pub fn Controller.idle(edit self, budget: Duration) -> Duration {
 // Stops putting off the hot blocks whose data wasn't overwritten after all. Hot blocks also get no
 // more than half of the fast area, so that a burst still finds room.
 fn Controller.cool_hot_blocks(edit self) {
-  while @store.oldest_hot_block() is some(block) {
-    if not @heat.has_cooled(@closed_at[block]) and @store.hot_blocks() <= @fast_limit() / 2 {
+  while @store.ledger.oldest_hot_block() is some(block) {
+    if not @heat.has_cooled(@closed_at[block]) and @store.ledger.hot_blocks() <= @fast_limit() / 2 {
       break
     }
 
@@ -185,7 +185,7 @@ fn Controller.cool_hot_blocks(edit self) {
 // Does a little housekeeping. Returns false if there's none, or it wouldn't fit in the time left.
 fn Controller.do_chore(edit self, left: Duration) -> Bool {
   // Erasing comes first, so that starting a fold below never has to wait for it.
-  if @store.stale_blocks() > 0 {
+  if @store.ledger.stale_blocks() > 0 {
     @store.erase_stale(left)
     return true
   }
@@ -200,11 +200,11 @@ fn Controller.do_chore(edit self, left: Duration) -> Bool {
 
 // The kind of block that's worth folding while the drive is idle, if any is.
 fn Controller.due_fold(self) -> Mode? {
-  cold = @store.cold_blocks()
+  cold = @store.ledger.cold_blocks()
   if cold >= blocks_per_fold or (cold > 0 and not @may_grow_by(@store.counts(), 1)) { return :fast }
 
   // Dead pages in dense blocks are taking up room that the fast area is entitled to.
-  if @store.fast_blocks + @spare_blocks() < @fast_limit() { return :dense }
+  if @store.ledger.fast_blocks + @spare_blocks() < @fast_limit() { return :dense }
   none
 }
 
@@ -302,20 +302,20 @@ fn Controller.spare_among(self, counts: Counts) -> Int { counts.free_blocks - In
 fn Controller.free_a_block(edit self) {
   while @spare_blocks() == 0 {
     @line_up_fast_blocks()
-    @run_fold(if @store.cold_blocks() > 0 { :fast } else { :dense })
+    @run_fold(if @store.ledger.cold_blocks() > 0 { :fast } else { :dense })
   }
 }
 
 // Finishes the fold that's under way, or else frees at least one fast block.
 fn Controller.shrink_fast_area(edit self) {
   @line_up_fast_blocks()
-  if @fold is none and @store.cold_blocks() < blocks_per_fold {
+  if @fold is none and @store.ledger.cold_blocks() < blocks_per_fold {
     for edit open in @open_fast {
       if open.take() is some(block) { @store.close(block) }
     }
 
     // Closing a block with nothing live in it frees it.
-    if @store.cold_blocks() == 0 { return }
+    if @store.ledger.cold_blocks() == 0 { return }
   }
 
   @run_fold(:fast)
@@ -324,7 +324,9 @@ fn Controller.shrink_fast_area(edit self) {
 // When a new fold can't wait, makes up its three blocks with hot ones if there aren't enough cold.
 fn Controller.line_up_fast_blocks(edit self) {
   if @fold is not none { return }
-  while @store.cold_blocks() < blocks_per_fold and @store.hot_blocks() > 0 { @store.cool_oldest() }
+  while @store.ledger.cold_blocks() < blocks_per_fold and @store.ledger.hot_blocks() > 0 {
+    @store.cool_oldest()
+  }
 }
 
 // Finishes the fold that's under way, or else does a whole new one.

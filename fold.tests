@@ -20,14 +20,14 @@ test "three fast blocks fold into one, and are read until the last page is copie
   var fold = Fold.start(edit store, :fast)
   for _ in 0..5 {
     expect not fold.step(edit store)
-    expect store.stale_blocks() == 0
+    expect store.ledger.stale_blocks() == 0
     for sector in u32(0)..6 {
       expect block_of(store, sector) == sector / 2 and value_of(edit store, sector) == 1
     }
   }
 
   expect fold.step(edit store)
-  expect store.stale_blocks() == 3 and store.fast_blocks == 0
+  expect store.ledger.stale_blocks() == 3 and store.ledger.fast_blocks == 0
   for sector in u32(0)..6 {
     expect block_of(store, sector) == fold.target and value_of(edit store, sector) == 1
   }
@@ -43,7 +43,7 @@ test "any sector that's overwritten or trimmed at any point of a fold stays that
   if is_trimmed { store.trim(changed) } else { write_block(edit store, :dense, [changed], 2) }
   fold.run(edit store)
 
-  expect store.stale_blocks() == 3
+  expect store.ledger.stale_blocks() == 3
   for sector in u32(0)..6 {
     expect value_of(edit store, sector)
       == if sector != changed { 1 } else if is_trimmed { 0 } else { 2 }
@@ -55,7 +55,7 @@ test "a source whose sectors are all overwritten is still kept until the fold en
   var fold = Fold.start(edit store, :fast)
   expect not fold.step(edit store)
   write_block(edit store, :dense, [0, 1], 2)
-  expect store.stale_blocks() == 0
+  expect store.ledger.stale_blocks() == 0
 }
 
 test "thinned blocks are topped up from the next, which keeps its turn for the rest" {
@@ -76,5 +76,5 @@ test "compacting takes the emptiest dense blocks, and never a full one" {
   emptier = write_block(edit store, :dense, [9, 10], 1)
   var fold = Fold.start(edit store, :dense)
   fold.run(edit store)
-  expect fold.sources == [emptier, fuller] and store.stale_blocks() == 2
+  expect fold.sources == [emptier, fuller] and store.ledger.stale_blocks() == 2
 }

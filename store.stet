@@ -1,30 +1,13 @@
 // The chip, with the tables that say what's on it. It has no policy: its callers choose which block
 // to write and when to fold.
 //
-// A block is erased, then opened and written, and then closed. Once no sector's newest data is in
-// it, it's stale and waits to be erased. It's in no queue or ranking while it's open or a fold is
-// reading it.
-//
 // After `stage`, call `settle` before anything that edits the store, apart from `stage` and the
 // reads. `page_of`, `counts` and the `_with_staged` methods give exact answers in the meantime.
 
-import ./census { Census }
 import ./chip { Chip, Mode }
+import ./ledger { Ledger }
 import ./mapping { SectorMap }
-import ./queues { Queues }
 import ./staging { Staging, max_staged }
-
-// Free blocks are used in the order that they were freed, which spreads their wear.
-const erased_queue: u32 = 0
-const stale_queue: u32 = 1
-
-// Closed fast blocks, in the order that they should be folded.
-const cold_queue: u32 = 2
-
-// Closed fast blocks whose data is likely to be overwritten, oldest first. Folds don't take these.
-const hot_queue: u32 = 3
-
-const queue_count: u32 = 4
 
 // The number of pages that are retired together.
 const batch_size = 64
@@ -35,43 +18,34 @@ pub data Counts { used: Int, fast_blocks: Int, free_blocks: Int }
 pub type Store {
   pub readonly chip: Chip,
   pub readonly map: SectorMap,
-  // The number of sectors that hold data. This and the next leave out staged writes.
+  pub readonly ledger: Ledger,
+  // The number of sectors that hold data. This and the ledger leave out what staged writes replace.
   pub readonly used: Int = 0,
-  // The number of blocks that are open, closed or being folded in the fast mode.
-  pub readonly fast_blocks: Int = 0,
-  census: Census,
-  queues: Queues,
   staging: Staging = Staging(),
 }
-  claim @census.is_valid()
 
 pub fn Store.new(take chip: Chip, capacity: u32) -> Store {
-  blocks = u32(chip.geometry.blocks)
-  var queues = Queues(blocks, queue_count)
-  for block in 0..blocks { queues.push_back(erased_queue, block) }
-  Store { map: SectorMap(capacity, chip.blank_page), chip, census: Census(blocks), queues }
+  Store {
+    map: SectorMap(capacity, chip.blank_page),
+    ledger: Ledger(u32(chip.geometry.blocks)),
+    chip,
+  }
 }
 
-pub fn Store.erased_blocks(self) -> Int { @queues.size_of(erased_queue) }
-pub fn Store.stale_blocks(self) -> Int { @queues.size_of(stale_queue) }
-pub fn Store.cold_blocks(self) -> Int { @queues.size_of(cold_queue) }
-pub fn Store.hot_blocks(self) -> Int { @queues.size_of(hot_queue) }
-pub fn Store.oldest_hot_block(self) -> u32? { @queues.first(hot_queue) }
-
 // A closed block has at least this many live pages, so fewer writes can't free one.
-pub fn Store.fewest_live_pages(self) -> Int { @census.fewest_live() }
+pub fn Store.fewest_live_pages(self) -> Int { @ledger.census.fewest_live() }
 
 // The counts as they'll be once the staged writes are settled.
 pub inline fn Store.counts(self) -> Counts {
   (fast, dense) = @blocks_to_be_freed()
   Counts {
     used: @used_with_staged(),
-    fast_blocks: @fast_blocks - fast,
-    free_blocks: @erased_blocks() + @stale_blocks() + fast + dense,
+    fast_blocks: @ledger.fast_blocks - fast,
+    free_blocks: @ledger.erased_blocks() + @ledger.stale_blocks() + fast + dense,
   }
 }
 
-pub fn Store.fast_blocks_with_staged(self) -> Int { @fast_blocks - @blocks_to_be_freed().0 }
+pub fn Store.fast_blocks_with_staged(self) -> Int { @ledger.fast_blocks - @blocks_to_be_freed().0 }
 
 pub fn Store.used_with_staged(self) -> Int {
   if @is_settled() { return @used }
@@ -98,8 +72,8 @@ fn Store.count_emptied_blocks(self) -> (Int, Int) {
   for at, sector in @staging.sectors() {
     page = @map.page_of(sector) else continue
     block = @chip.block_of(page)
-    live = @census.live(block)
-    if live > @staging.size or not @census.is_ranked(block) or not @staging.is_latest(at) {
+    live = @ledger.census.live(block)
+    if live > @staging.size or not @ledger.census.is_ranked(block) or not @staging.is_latest(at) {
       continue
     }
 
@@ -119,40 +93,20 @@ pub inline fn Store.page_of(self, sector: Size) -> u32? {
 
 // Opens a free block, and first erases one if none is ready.
 pub fn Store.open(edit self, mode: Mode) -> u32 {
-  if @erased_blocks() == 0 { @erase_stale(@chip.timing.erase) }
-  block = @queues.pop(erased_queue) else panic("a block has just been erased")
+  if @ledger.erased_blocks() == 0 { @erase_stale(@chip.timing.erase) }
+  block = @ledger.open(mode)
   @chip.open(block, mode)
-  if mode is :fast { @fast_blocks += 1 }
   block
 }
 
-// Puts a block that was open in line to be folded.
-pub fn Store.close(edit self, block: u32) {
-  if @census.live(block) == 0 { return @release(block) }
-  @census.rank(block, @chip.mode(block))
-  if @chip.mode(block) is :fast { @queues.push_back(cold_queue, block) }
-}
-
-// Closes a fast block that has live pages, and keeps it from being folded until it's cooled.
-pub fn Store.close_as_hot(edit self, block: u32) {
-  @census.rank(block, :fast)
-  @queues.push_back(hot_queue, block)
-}
-
-// Puts the oldest hot block in line to be folded.
-pub fn Store.cool_oldest(edit self) {
-  block = @queues.pop(hot_queue) else panic("there's no hot block to cool")
-  @queues.push_back(cold_queue, block)
-}
+pub fn Store.close(edit self, block: u32) { @ledger.close(block, @chip.mode(block)) }
+pub fn Store.close_as_hot(edit self, block: u32) { @ledger.close_as_hot(block) }
+pub fn Store.cool_oldest(edit self) { @ledger.cool_oldest() }
 
 // Works on erasing the next stale block, for no longer than the limit.
 pub fn Store.erase_stale(edit self, limit: Duration) {
-  block = @queues.first(stale_queue) else panic("there's no stale block to erase")
-  if @census.live(block) > 0 { panic("a block with live data was about to be erased") }
-  if @chip.erase(block, limit) {
-    @queues.remove(block)
-    @queues.push_back(erased_queue, block)
-  }
+  block = @ledger.next_to_erase()
+  if @chip.erase(block, limit) { @ledger.mark_erased(block) }
 }
 
 pub inline fn Store.read(edit self, sector: Size, edit bytes: [u8]) -> ignorable Duration {
@@ -170,9 +124,8 @@ pub fn Store.write(edit self, block: u32, sector: u32, bytes: [u8]) {
   require bytes.size == @chip.geometry.sector_size
 
   var replaced = [@map.bind(sector, @chip.end_page(block)) else @chip.blank_page]
-  @census.gain(block, 1)
-  @used += 1
-  @retire(edit replaced)
+  @used += 1 - retire(edit @chip, edit @ledger, edit replaced)
+  @ledger.gain(block, 1)
   _ = @chip.program_all(block, 1, bytes)
 }
 
@@ -180,7 +133,7 @@ pub fn Store.write(edit self, block: u32, sector: u32, bytes: [u8]) {
 pub inline fn Store.stage(edit self, block: u32, first: u32, count: u32, bytes: [u8]) -> Duration {
   if @staging.size + count > max_staged { @bind_staged() }
   @staging.push(first, @chip.end_page(block), count)
-  @census.gain(block, count)
+  @ledger.gain(block, count)
   @chip.program_all(block, count, bytes)
 }
 
@@ -197,41 +150,28 @@ fn Store.bind_staged(edit self) {
 
   count = @staging.size
   @staging.clear()
-  @used += count
-  @retire(edit replaced[..count])
+  @used += count - retire(edit @chip, edit @ledger, edit replaced[..count])
 }
 
 // Writes some sectors in a row to an open block, from the start of the bytes. Returns the time.
 pub fn Store.write_all(edit self, block: u32, first: u32, count: u32, bytes: [u8]) -> Duration {
-  @retire_sectors(first, count)
+  @used += count - retire_sectors(edit @chip, edit @ledger, @map, first, count)
   @map.bind_all(first, count, @chip.end_page(block))
-  @census.gain(block, count)
-  @used += count
+  @ledger.gain(block, count)
   @chip.program_all(block, count, bytes)
 }
 
 pub fn Store.trim(edit self, first: Int, count: Int = 1) {
-  @retire_sectors(first, count)
+  @used -= retire_sectors(edit @chip, edit @ledger, @map, first, count)
   @map.unbind_all(first, count)
 }
 
-// Takes the next block to fold out of its queue: the oldest fast one, or the dense one with the
-// fewest live pages. A dense block that's all live is never taken, since moving it gains nothing.
 pub fn Store.take_source(edit self, mode: Mode) -> u32? {
-  block = try if mode is :fast { @queues.pop(cold_queue) } else { @census.emptiest(:dense) }
-  if @census.live(block) == @chip.geometry.dense_pages() { return none }
-  @census.unrank(block)
-  block
+  @ledger.take_source(mode, @chip.geometry.dense_pages())
 }
 
-// Gives back a block that a fold has finished with. If it still has live pages, it keeps its turn.
 pub fn Store.return_source(edit self, block: u32) {
-  if @chip.mode(block) is :fast and @census.live(block) > 0 {
-    @census.rank(block, :fast)
-    @queues.push_front(cold_queue, block)
-  } else {
-    @close(block)
-  }
+  @ledger.return_source(block, @chip.mode(block))
 }
 
 // Copies some of a fold's source's pages to an open block. Reads still go to the originals until
@@ -244,46 +184,40 @@ pub fn Store.copy_pages(edit self, source: u32, originals: [u32], target: u32) {
 // copied.
 pub fn Store.switch_to_copies(edit self, source: u32, originals: [u32], first_copy: u32) {
   moved = u32(@map.relocate_all(originals, first_copy))
-  @census.gain(@chip.block_of(first_copy), moved)
-  _ = @census.lose(source, moved)
+  @ledger.move_pages(source, @chip.block_of(first_copy), moved)
 }
 
-// Retires the pages of some sectors, which the caller then has to bind or unbind.
-fn Store.retire_sectors(edit self, first: Int, count: Int) {
-  var pages = [u32(0); batch_size]
+// Retires the pages of some sectors, which the caller then has to bind or unbind. Returns how many
+// of them had one.
+fn retire_sectors(
+  edit chip: Chip,
+  edit ledger: Ledger,
+  map: SectorMap,
+  first: Int,
+  count: Int,
+) -> Int {
+  var pages = [u32(0); batch_size], retired = 0
   for start in first..first + count by batch_size {
     size = min(batch_size, first + count - start)
-    pages[..size].copy_from(@map.pages_to_read(start, size))
-    @retire(edit pages[..size])
+    pages[..size].copy_from(map.pages_to_read(start, size))
+    retired += retire(edit chip, edit ledger, edit pages[..size])
   }
+
+  retired
 }
 
-// Accounts for pages whose sectors have been overwritten or trimmed, and skips the blank page.
-// It uses the slice as scratch space.
-fn Store.retire(edit self, edit pages: [u32]) {
+// Accounts for pages whose sectors have been overwritten or trimmed, and returns how many weren't
+// the blank page. It uses the slice as scratch space.
+fn retire(edit chip: Chip, edit ledger: Ledger, edit pages: [u32]) -> Size {
   // Blank pages come at random, so they're dropped with no branch.
   var count: Size = 0
   for at in 0..pages.size {
     page = pages[at]
     pages[count] = page
-    count += Int(page != @chip.blank_page)
+    count += Int(page != chip.blank_page)
   }
 
-  @used -= count
-  @chip.discard(pages[..count])
-  for page in pages[..count] {
-    block = @chip.block_of(page)
-    if @census.lose(block, 1) { @release_closed(block) }
-  }
-}
-
-fn Store.release_closed(edit self, block: u32) {
-  @census.unrank(block)
-  if @chip.mode(block) is :fast { @queues.remove(block) }
-  @release(block)
-}
-
-fn Store.release(edit self, block: u32) {
-  if @chip.mode(block) is :fast { @fast_blocks -= 1 }
-  @queues.push_back(stale_queue, block)
+  chip.discard(pages[..count])
+  for page in pages[..count] { ledger.lose_page(chip.block_of(page)) }
+  count
 }

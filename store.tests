@@ -26,11 +26,12 @@ test "a block goes stale when its last live sector is overwritten or trimmed" {
   mode = each(Mode.all)
   write_block(edit store, mode, [0, 1], 7)
   write_block(edit store, :dense, [0], 8)
-  expect store.used == 2 and store.stale_blocks() == 0
-  expect store.fast_blocks == Int(mode is :fast) and store.cold_blocks() == store.fast_blocks
+  expect store.used == 2 and store.ledger.stale_blocks() == 0
+  expect store.ledger.fast_blocks == Int(mode is :fast)
+    and store.ledger.cold_blocks() == store.ledger.fast_blocks
   store.trim(1)
   store.trim(1)
-  expect store.used == 1 and store.stale_blocks() == 1 and store.fast_blocks == 0
+  expect store.used == 1 and store.ledger.stale_blocks() == 1 and store.ledger.fast_blocks == 0
   expect value_of(edit store, 0) == 8 and value_of(edit store, 1) == 0
 }
 
@@ -39,9 +40,9 @@ test "an open block isn't freed, even if nothing in it is live" {
   block = store.open(:fast)
   store.write(block, 0, [1])
   store.trim(0)
-  expect store.stale_blocks() == 0
+  expect store.ledger.stale_blocks() == 0
   store.close(block)
-  expect store.stale_blocks() == 1
+  expect store.ledger.stale_blocks() == 1
 }
 
 test "a stale block is erased on demand, and can change its mode" {
