@@ -6,7 +6,7 @@
 
 import ./census { Census }
 import ./chip { Mode }
-import ./queues { Queues }
+import ./queues { Queues, no_queue }
 
 // Free blocks are used in the order that they were freed, which spreads their wear.
 const erased_queue: u32 = 0
@@ -20,99 +20,308 @@ const hot_queue: u32 = 3
 
 const queue_count: u32 = 4
 
+// A `source` is being read by a fold. A closed block is `cold` or `hot` if it's fast.
+pub spec type Role = erased | stale | open(Mode) | cold | hot | dense | source(Mode)
+
+pub spec data Status { role: Role, live: Int }
+
+// A free block has no mode.
+pub spec fn Status.mode(self) -> Mode? {
+  match @role {
+    :erased | :stale => none
+    :open(mode) | :source(mode) => mode
+    :cold | :hot => Mode.fast
+    :dense => Mode.dense
+  }
+}
+
+pub spec fn Status.is_closed(self) -> Bool { @role is :cold | :hot | :dense }
+
+pub spec fn Status.closed(self) -> Status {
+  Status {
+    ..self,
+    role: if @live == 0 {
+      Role.stale
+    } else if @mode() == Mode.fast {
+      Role.cold
+    } else {
+      Role.dense
+    },
+  }
+}
+
+spec fn Status.queue(self) -> u32 {
+  match @role {
+    :erased => erased_queue
+    :stale => stale_queue
+    :cold => cold_queue
+    :hot => hot_queue
+    else => no_queue
+  }
+}
+
 pub type Ledger {
   // The number of blocks that are open, closed or being folded in the fast mode.
   pub readonly fast_blocks: Int = 0,
   pub readonly census: Census,
   queues: Queues,
+  // What the other fields say of each block.
+  pub readonly blocks: ProofOnly<List<Status>>,
 }
-  claim @census.is_valid()
+  claim @census.is_valid() and @queues.queue_count() == queue_count
+  claim @census.entries().size == @blocks.size and @queues.block_count == @blocks.size
+  claim every block, status in @blocks {
+    @queues.seats()[block] == status.queue()
+      and @census.entries()[block].live == status.live
+      and @census.entries()[block].ranked_as
+        == if status.is_closed() { status.mode() } else { none }
+  }
+  // The count of fast blocks is right.
+  claim @fast_blocks == @blocks.count(status => status.mode() == Mode.fast)
+  // A free block has no live pages, and a closed block that has none is freed.
+  claim every status in @blocks {
+    status.live >= 0
+      and if status.mode() is none {
+        status.live == 0
+      } else {
+        status.live > 0 or not status.is_closed()
+      }
+  }
 
-pub fn Ledger.new(blocks: u32) -> Ledger {
-  var queues = Queues(blocks, queue_count)
-  for block in 0..blocks { queues.push_back(erased_queue, block) }
-  Ledger { census: Census(blocks), queues }
+pub spec fn Ledger.count_of(self, role: Role) -> Int {
+  @blocks.count(status => status.role == role)
 }
 
-pub fn Ledger.erased_blocks(self) -> Int { @queues.size_of(erased_queue) }
-pub fn Ledger.stale_blocks(self) -> Int { @queues.size_of(stale_queue) }
-pub fn Ledger.cold_blocks(self) -> Int { @queues.size_of(cold_queue) }
-pub fn Ledger.hot_blocks(self) -> Int { @queues.size_of(hot_queue) }
-pub fn Ledger.oldest_hot_block(self) -> u32? { @queues.first(hot_queue) }
+pub spec fn Ledger.has(self, block: Int, role: Role) -> Bool {
+  0 <= block < @blocks.size and @blocks[block].role == role
+}
+
+// The blocks, with one in another role.
+pub spec fn Ledger.with_role(self, block: Int, role: Role) -> [Status] {
+  require 0 <= block < @blocks.size
+
+  @blocks.with_item_at(block, Status { role, live: @blocks[block].live })
+}
+
+// The blocks, with more or fewer live pages in one.
+pub spec fn with_more_live(blocks: [Status], block: Int, pages: Int) -> [Status] {
+  require 0 <= block < blocks.size
+
+  blocks.with_item_at(block, Status { role: blocks[block].role, live: blocks[block].live + pages })
+}
+
+pub fn Ledger.new(count: u32) -> Ledger {
+  claim result.blocks.size == count
+  claim every status in result.blocks { status.role == :erased }
+
+  var queues = Queues(count, queue_count)
+  for block in 0..count {
+    invariant queues.block_count == count and queues.queue_count() == queue_count
+    invariant every done in 0..block { queues.seats()[done] == erased_queue }
+
+    queues.push_back(erased_queue, block)
+  }
+
+  Ledger {
+    census: Census(count),
+    queues,
+    blocks: proof_only(range_list(0, count).map(_ => Status { role: :erased, live: 0 })),
+  }
+}
+
+pub fn Ledger.erased_blocks(self) -> Int {
+  claim result == @count_of(:erased) by { @sizes_are_right(:erased) }
+
+  @queues.size_of(erased_queue)
+}
+
+pub fn Ledger.stale_blocks(self) -> Int {
+  claim result == @count_of(:stale) by { @sizes_are_right(:stale) }
+
+  @queues.size_of(stale_queue)
+}
+
+pub fn Ledger.cold_blocks(self) -> Int {
+  claim result == @count_of(:cold) by { @sizes_are_right(:cold) }
+
+  @queues.size_of(cold_queue)
+}
+
+pub fn Ledger.hot_blocks(self) -> Int {
+  claim result == @count_of(:hot) by { @sizes_are_right(:hot) }
+
+  @queues.size_of(hot_queue)
+}
+
+pub fn Ledger.oldest_hot_block(self) -> u32? {
+  claim if result is some(block) { @has(block, :hot) }
+
+  @queues.first(hot_queue)
+}
 
 pub fn Ledger.next_to_erase(self) -> u32 {
+  proved require @count_of(:stale) > 0
+
+  claim @has(result, :stale)
+
   block = @queues.first(stale_queue) else panic("there's no stale block to erase")
   if @census.live(block) > 0 { panic("a block with live data was about to be erased") }
   block
 }
 
 pub fn Ledger.mark_erased(edit self, block: u32) {
+  proved require @has(block, :stale)
+
+  claim @blocks == (old self).with_role(block, :erased)
+
   @queues.remove(block)
   @queues.push_back(erased_queue, block)
+  @blocks = proof_only((old self).with_role(block, :erased))
 }
 
 pub fn Ledger.open(edit self, mode: Mode) -> u32 {
+  proved require @count_of(:erased) > 0
+
+  claim (old self).has(result, :erased) and @blocks == (old self).with_role(result, :open(mode))
+
   block = @queues.pop(erased_queue) else panic("there's no erased block to open")
   if mode is :fast { @fast_blocks += 1 }
+  @blocks = proof_only((old self).with_role(block, :open(mode)))
   block
 }
 
 // Puts a block that was open in line to be folded.
 pub fn Ledger.close(edit self, block: u32, mode: Mode) {
+  proved require @has(block, :open(mode)) or @has(block, :source(mode))
+
+  claim @blocks == (old @blocks).with_item_at(block, (old @blocks)[block].closed())
+
   if @census.live(block) == 0 { return @release(block, mode) }
   @census.rank(block, mode)
   if mode is :fast { @queues.push_back(cold_queue, block) }
+  @blocks = proof_only(@blocks.with_item_at(block, @blocks[block].closed()))
 }
 
 // Closes a fast block that has live pages, and keeps it from being folded until it's cooled.
 pub fn Ledger.close_as_hot(edit self, block: u32) {
+  proved require @has(block, :open(:fast)) and @blocks[block].live > 0
+
+  claim @blocks == (old self).with_role(block, :hot)
+
   @census.rank(block, :fast)
   @queues.push_back(hot_queue, block)
+  @blocks = proof_only((old self).with_role(block, :hot))
 }
 
 // Puts the oldest hot block in line to be folded.
 pub fn Ledger.cool_oldest(edit self) {
+  proved require @count_of(:hot) > 0
+
+  claim any block in 0..@blocks.size {
+    (old self).has(block, :hot) and @blocks == (old self).with_role(block, :cold)
+  }
+
   block = @queues.pop(hot_queue) else panic("there's no hot block to cool")
   @queues.push_back(cold_queue, block)
+  @blocks = proof_only((old self).with_role(block, :cold))
 }
 
 // Takes the next block to fold out of its queue: the oldest fast one, or the dense one with the
 // fewest live pages. A dense block that's all live is never taken, since moving it gains nothing.
 pub fn Ledger.take_source(edit self, mode: Mode, dense_pages: Int) -> u32? {
+  proved require dense_pages < 0xffff_ffff
+
+  claim if result is some(block) {
+    block < @blocks.size
+      and (old @blocks)[block].is_worth_folding(mode, dense_pages)
+      and @blocks == (old self).with_role(block, :source(mode))
+  } else {
+    @blocks == old @blocks
+      and every status in @blocks { not status.is_worth_folding(mode, dense_pages) }
+  }
+
   block = try if mode is :fast { @queues.pop(cold_queue) } else { @census.emptiest(:dense) }
   if mode is :dense and @census.live(block) >= dense_pages { return none }
   @census.unrank(block)
+  @blocks = proof_only((old self).with_role(block, :source(mode)))
   block
+}
+
+pub spec fn Status.is_worth_folding(self, mode: Mode, dense_pages: Int) -> Bool {
+  if mode is :fast { @role == :cold } else { @role == :dense and @live < dense_pages }
 }
 
 // Gives back a block that a fold has finished with. If it still has live pages, it keeps its turn.
 pub fn Ledger.return_source(edit self, block: u32, mode: Mode) {
+  proved require @has(block, :source(mode))
+
+  claim @blocks == (old @blocks).with_item_at(block, (old @blocks)[block].closed())
+
   if mode is :fast and @census.live(block) > 0 {
     @census.rank(block, :fast)
     @queues.push_front(cold_queue, block)
+    @blocks = proof_only((old self).with_role(block, :cold))
   } else {
     @close(block, mode)
   }
 }
 
-pub inline fn Ledger.gain(edit self, block: u32, pages: u32) { @census.gain(block, pages) }
+pub inline fn Ledger.gain(edit self, block: u32, pages: u32) {
+  proved require block < @blocks.size and @blocks[block].role is :open(_)
+
+  claim @blocks == with_more_live(old @blocks, block, pages)
+
+  @census.gain(block, pages)
+  @blocks = proof_only(with_more_live(@blocks, block, pages))
+}
 
 // Counts some of a fold's source's live pages as its target's.
 pub fn Ledger.move_pages(edit self, source: u32, target: u32, pages: u32) {
+  proved require source < @blocks.size and @blocks[source].role is :source(_)
+  proved require @has(target, :open(:dense)) and pages <= @blocks[source].live
+
+  claim @blocks == with_more_live(with_more_live(old @blocks, target, pages), source, -Int(pages))
+
   @census.gain(target, pages)
   _ = @census.lose(source, pages)
+  @blocks = proof_only(with_more_live(with_more_live(@blocks, target, pages), source, -Int(pages)))
 }
 
 // Frees a closed block if that was its last live page.
 pub inline fn Ledger.lose_page(edit self, block: u32) {
+  proved require block < @blocks.size and @blocks[block].live > 0
+
+  spec status = (old @blocks)[block]
+  spec role = if status.is_closed() and status.live == 1 { Role.stale } else { status.role }
+  claim @blocks == (old @blocks).with_item_at(block, Status { role, live: status.live - 1 })
+
+  @blocks = proof_only(with_more_live(@blocks, block, -1))
   if not @census.lose(block, 1) { return }
   @census.unrank(block)
-  is_fast = @queues.queue_of(block) is not none
-  if is_fast { @queues.remove(block) }
-  @release(block, if is_fast { :fast } else { :dense })
+  mode: Mode = if @queues.queue_of(block) is none { :dense } else { :fast }
+  if mode is :fast { @queues.remove(block) }
+  @blocks = proof_only(@blocks.with_item_at(block, Status { role: :source(mode), live: 0 }))
+  @release(block, mode)
 }
 
 fn Ledger.release(edit self, block: u32, mode: Mode) {
+  proved require @has(block, :open(mode)) or @has(block, :source(mode))
+  proved require @blocks[block].live == 0
+
+  claim @blocks == (old self).with_role(block, :stale)
+
   if mode is :fast { @fast_blocks -= 1 }
   @queues.push_back(stale_queue, block)
+  @blocks = proof_only((old self).with_role(block, :stale))
+}
+
+proof fn Ledger.sizes_are_right(self, role: Role) {
+  require role is :erased | :stale | :cold | :hot
+
+  claim @queues.seats().count_of(Status { role, live: 0 }.queue()) == @count_of(role)
+
+  prove every n in 0..=@blocks.size {
+    @queues.seats()[..n].count_of(Status { role, live: 0 }.queue())
+      == @blocks[..n].count(status => status.role == role)
+  }
 }

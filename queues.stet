@@ -1,7 +1,7 @@
 // A fixed number of queues of blocks. A block is in at most one, and can join or leave any of them
 // in constant time.
 
-const no_queue: u32 = 0xffff_ffff
+pub const no_queue: u32 = 0xffff_ffff
 
 type Link { previous: u32, next: u32, queue: u32 = no_queue }
 
@@ -53,7 +53,7 @@ spec fn is_linked(links: [Link], block_count: Int, at: Int) -> Bool {
 
 pub spec fn Queues.queue_count(self) -> Int { @sizes.size }
 
-// The queue that each block is in, or a number past the last queue.
+// The queue that each block is in, or `no_queue`.
 pub spec fn Queues.seats(self) -> [u32] {
   claim result.size == @block_count
 
