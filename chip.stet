@@ -4,7 +4,10 @@
 // one of flash's rules: a block is programmed in order and in one mode, it's erased before it's
 // used again, and only a programmed page can be read.
 
+part proofs/chip
+
 import ./cells { Cells }
+import ./proofs/lists { piece, with_range }
 
 // A cell holds one bit in the fast mode, and three in the dense mode.
 pub table Mode | bits: Int {
@@ -87,7 +90,7 @@ type Block {
   is_erased: Bool = true,
   counter: u8 where it <= uncounted = uncounted,
   read_time: Cost = 0us,
-  erased_for: Duration = 0us,
+  erased_for: Cost = 0us,
 }
 
 fn erased_block(first_page: u32) -> Block { Block { end_page: first_page, limit: first_page } }
@@ -109,9 +112,77 @@ pub type Chip {
   programs: [Int; 2] = [0; 2],
   erases: Int = 0,
 }
+  claim @dense_pages == 3 * @geometry.fast_pages and @blank_page == @start_of(@geometry.blocks)
+  claim @blocks.size == @geometry.blocks + 1
+    and @blocks[@geometry.blocks].end_page == @blank_page + 1
+  claim @cells.kept.size == @blank_page + 1 and @cells.size == @geometry.sector_size
+  claim every block in 0..@geometry.blocks {
+    Block { end_page, limit, is_erased, .. } = @blocks[block]
+    @start_of(block) <= end_page <= limit <= @start_of(block) + @dense_pages
+      and (not is_erased or limit == @start_of(block))
+  }
+  // A page's bytes are only kept while it's programmed.
+  claim every page in 0..@blank_page { not @keeps(page) or page < @blocks[@home_of(page)].end_page }
+  claim @keeps(@blank_page) and @bytes_of(@blank_page) == repeated_byte(0, @geometry.sector_size)
+
+// What proofs see of a block.
+pub spec data Fill { mode: Mode, is_erased: Bool, pages: Int, room: Int }
+
+pub spec fn Chip.fills(self) -> [Fill] {
+  claim result.size == @geometry.blocks
+
+  range_list(0, @geometry.blocks).map(number => {
+    Block { end_page, limit, mode, is_erased, .. } = @blocks[number]
+    Fill { mode, is_erased, pages: end_page - @start_of(number), room: limit - end_page }
+  })
+}
+
+// The blocks, once some more pages of one are programmed.
+pub spec fn Chip.fills_after(self, block: Int, count: Int) -> [Fill] {
+  require 0 <= block < @geometry.blocks
+
+  fill = @fills()[block]
+  @fills().with_item_at(block, Fill { ..fill, pages: fill.pages + count, room: fill.room - count })
+}
+
+pub spec fn Chip.start_of(self, block: Int) -> Int { block * @dense_pages }
+pub spec fn Chip.home_of(self, page: Int) -> Int { page / @dense_pages }
+
+pub spec fn Chip.end_of(self, block: Int) -> Int {
+  require 0 <= block < @geometry.blocks
+
+  @start_of(block) + @fills()[block].pages
+}
+
+pub spec fn Chip.has_room(self, block: Int, count: Int) -> Bool {
+  0 <= block < @geometry.blocks and count <= @fills()[block].room
+}
+
+// A page is kept from when it's programmed until it's discarded, or its copy takes over.
+pub spec fn Chip.keeps(self, page: Int) -> Bool { @cells.keeps(page) }
+pub spec fn Chip.memory(self) -> Cells { @cells }
+
+pub spec fn Chip.bytes_of(self, page: Int) -> [u8] {
+  if 0 <= page < @cells.kept.size { @cells.bytes_of(page) } else { [] }
+}
+
+pub spec fn Chip.is_copy(self, page: Int, original: Int) -> Bool {
+  0 <= page < @blank_page
+    and 0 <= original < @blank_page
+    and @cells.entry_of(page) == @cells.entry_of(original)
+}
+
+pub spec fn Chip.kept_in(self, block: Int) -> Int {
+  opaque
+  kept_between(@cells.kept, @start_of(block), @start_of(block) + @dense_pages)
+}
 
 pub fn Chip.new(geometry: Geometry, timing: Timing) -> Chip {
   require geometry.is_addressable()
+
+  claim result.geometry == geometry
+  claim every page in 0..result.blank_page { not result.keeps(page) }
+  claim every fill in result.fills() { fill.is_erased }
 
   dense_pages = u32(geometry.dense_pages())
   blank_page = u32(geometry.blocks) * dense_pages
@@ -153,6 +224,17 @@ pub fn Chip.room(self, block: u32) -> Int { @blocks[block].limit - @blocks[block
 
 // Chooses the mode of an erased block, which it keeps until it's erased again.
 pub fn Chip.open(edit self, block: u32, mode: Mode) {
+  proved require block < @geometry.blocks and @fills()[block].is_erased
+
+  spec opened = Fill {
+    mode,
+    is_erased: false,
+    pages: 0,
+    room: mode.bits * old @geometry.fast_pages,
+  }
+
+  claim @fills() == (old self).fills().with_item_at(block, opened)
+
   if not @blocks[block].is_erased { panic("a block was opened before it was erased") }
   @blocks[block] = Block {
     end_page: @first_page(block),
@@ -167,7 +249,33 @@ pub fn Chip.open(edit self, block: u32, mode: Mode) {
 // Programs a block's next pages from the start of the bytes, and returns the time that it took.
 pub inline fn Chip.program_all(edit self, block: u32, count: u32, bytes: [u8]) -> Duration {
   require bytes.size >= count * @geometry.sector_size
+  proved require @has_room(block, count)
 
+  spec start = (old self).end_of(block)
+  claim @fills() == (old self).fills_after(block, count)
+  claim every page: Int {
+    @keeps(page) == ((old self).keeps(page) or start <= page < start + count)
+  }
+
+  claim every at in 0..count {
+    @bytes_of(start + at) == piece(bytes, at, @geometry.sector_size)
+  }
+
+  claim @memory().differs_within((old self).memory(), start, count)
+  claim every other in 0..@geometry.blocks {
+    @kept_in(other) == (old self).kept_in(other) + if other == block { Int(count) } else { 0 }
+  } by {
+    kept_after_write(
+      old @cells.kept,
+      start,
+      count,
+      @start_of(other),
+      @start_of(other) + @dense_pages,
+    )
+    scaling_keeps_order(other, block, @dense_pages)
+  }
+
+  proof @unprogrammed_pages_are_free(block)
   first = @end_page(block)
   time = @take_pages(block, count)
   @cells.write(first, count, bytes)
@@ -177,6 +285,9 @@ pub inline fn Chip.program_all(edit self, block: u32, count: u32, bytes: [u8]) -
 // Returns the time that it took.
 pub inline fn Chip.read(edit self, page: u32, edit bytes: [u8]) -> ignorable Duration {
   require bytes.size == @geometry.sector_size
+  proved require @keeps(page)
+
+  claim bytes == @bytes_of(page)
 
   block = @block_to_read(page)
   (counter, time) = (block.counter, block.read_time)
@@ -188,6 +299,9 @@ pub inline fn Chip.read(edit self, page: u32, edit bytes: [u8]) -> ignorable Dur
 
 pub fn Chip.read_all(edit self, pages: [u32], edit bytes: [u8]) -> ignorable Duration {
   require bytes.size == pages.size * @geometry.sector_size
+  proved require pages.all(page => @keeps(page))
+
+  claim every at, page in pages { piece(bytes, at, @geometry.sector_size) == @bytes_of(page) }
 
   var fast = 0, dense = 0
   for page in pages {
@@ -203,6 +317,17 @@ pub fn Chip.read_all(edit self, pages: [u32], edit bytes: [u8]) -> ignorable Dur
 // Reads some of one block's pages and programs them as another's next ones, without their leaving
 // the chip.
 pub simd fn Chip.copy_pages(edit self, source: u32, originals: [u32], target: u32) {
+  proved require @has_room(target, originals.size)
+  proved require originals.all(page => @keeps(page) and @home_of(page) == source)
+    and source < @geometry.blocks
+
+  spec start = (old self).end_of(target)
+  claim @fills() == (old self).fills_after(target, originals.size)
+  claim every at, original in originals { @is_copy(start + at, original) }
+  claim @memory().differs_within((old self).memory(), start, originals.size)
+  claim @memory().kept == (old self).memory().kept
+
+  proof @unprogrammed_pages_are_free(target)
   var lowest: u32 = max_pages, highest: u32 = 0
   for page in originals { (lowest, highest) = (min(lowest, page), max(highest, page)) }
   if not originals.is_empty() and (lowest < @first_page(source) or highest >= @end_page(source)) {
@@ -215,16 +340,104 @@ pub simd fn Chip.copy_pages(edit self, source: u32, originals: [u32], target: u3
   @cells.copy_pages(originals, first_copy)
 }
 
-// Tells the simulator that some pages and their copies won't be read again, so that it can reuse
-// their memory. It has to be called once for each page that's programmed, before the last copy is
-// erased.
-pub fn Chip.discard(edit self, pages: [u32]) { @cells.discard(pages) }
+// Keeps the copies of some of a block's pages in their place, unless they've been discarded since.
+// The copies are in a row. This is only for proofs, and compiles to nothing.
+pub inline fn Chip.hand_over(
+  edit self,
+  source: u32,
+  originals: [u32],
+  target: u32,
+  first_copy: u32,
+) {
+  proved require source < @geometry.blocks and target < @geometry.blocks and source != target
+  proved require @start_of(target) <= first_copy and first_copy + originals.size <= @end_of(target)
+  proved require originals.all_distinct(page => page)
+    and originals.all(page => @home_of(page) == source)
+  proved require every at, page in originals {
+    not @keeps(first_copy + at) and (not @keeps(page) or @is_copy(first_copy + at, page))
+  }
+
+  claim @has_handed_over(old self, source, originals, target, first_copy)
+
+  for at, original in originals {
+    invariant @has_handed_over(old self, source, originals[..at], target, first_copy)
+
+    spec before = self
+    @cells.hand_over(original, first_copy + at)
+    prove every block in 0..@geometry.blocks {
+      moved = Int(before.keeps(original))
+      @kept_in(block)
+        == before.kept_in(block)
+          + (if block == target { moved } else { 0 })
+          - if block == source { moved } else { 0 }
+    } by {
+      kept_after_move(
+        before.cells.kept,
+        original,
+        first_copy + at,
+        @start_of(block),
+        @start_of(block) + @dense_pages,
+      )
+    }
+  }
+}
+
+pub spec fn Chip.has_handed_over(
+  self,
+  before: Chip,
+  source: Int,
+  originals: [u32],
+  target: Int,
+  first_copy: Int,
+) -> Bool {
+  moved = originals.count(page => before.keeps(page))
+  @memory().has_bytes_of(before.memory())
+    and (every at, page in originals {
+      @keeps(first_copy + at) == before.keeps(page)
+        and (not before.keeps(page) or @bytes_of(first_copy + at) == before.bytes_of(page))
+    })
+    and (every page: u32 {
+      first_copy <= page < first_copy + originals.size
+        or @keeps(page) == (before.keeps(page) and not originals.has(page))
+    })
+    and every block in 0..@geometry.blocks {
+      @kept_in(block)
+        == before.kept_in(block)
+          + (if block == target { moved } else { 0 })
+          - if block == source { moved } else { 0 }
+    }
+}
+
+// Tells the simulator that some pages won't be read again, so that it can reuse their memory.
+pub fn Chip.discard(edit self, pages: [u32]) {
+  proved require pages.all(page => @keeps(page) and page != @blank_page)
+    and pages.all_distinct(page => page)
+
+  claim @memory().has_bytes_of((old self).memory())
+  claim every page: u32 {
+    @keeps(page) == ((old self).keeps(page) and not pages.has(page))
+  }
+
+  claim every block in 0..@geometry.blocks {
+    @kept_in(block) == (old self).kept_in(block) - pages.count(page => @home_of(page) == block)
+  } by {
+    kept_after_discard(old @cells.kept, @cells.kept, pages, @dense_pages, block)
+  }
+
+  @cells.discard(pages)
+}
 
 // Erases a block for no longer than the limit, and returns whether that finished it. As on a real
 // chip, an erase can be suspended and resumed, but the data is gone as soon as it starts.
 pub fn Chip.erase(edit self, block: u32, limit: Duration) -> Bool {
   require limit > 0us
+  proved require block < @geometry.blocks and @kept_in(block) == 0
 
+  spec erased = Fill { mode: :dense, is_erased: true, pages: 0, room: 0 }
+  claim @fills() == (old self).fills().with_item_at(block, Fill { ..erased, is_erased: result })
+  claim result or limit < @timing.erase
+
+  proof @kept_pages_are_counted(block)
   done = @blocks[block].erased_for
   spent = min(limit, @timing.erase - done)
   @spend(spent)
@@ -264,6 +477,10 @@ inline fn Chip.spend(edit self, time: Cost) -> ignorable Duration {
 
 // Counts a block's next pages as programmed, and returns the time that they take.
 inline fn Chip.take_pages(edit self, block: u32, count: u32) -> ignorable Duration {
+  proved require @has_room(block, count)
+
+  claim @fills() == (old self).fills_after(block, count)
+
   if @room(block) < count { panic("a block was programmed that's full or isn't open") }
   mode = @mode(block)
   @blocks[block].end_page += count

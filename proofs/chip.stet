@@ -1,0 +1,115 @@
+// How pages are numbered, and how many of a block's are kept.
+
+part of chip
+
+pub proof fn Chip.pages_of_block(self, block: Int, page: Int) {
+  require page >= 0
+
+  about @start_of(block), @home_of(page)
+
+  claim (@home_of(page) == block) == (@start_of(block) <= page < @start_of(block) + @dense_pages)
+  claim (@home_of(page) < block) == (page < @start_of(block))
+
+  scaling_keeps_order(@home_of(page), block, @dense_pages)
+}
+
+pub proof fn Chip.unprogrammed_pages_are_free(self, block: Int) {
+  require 0 <= block < @geometry.blocks
+
+  claim @start_of(block) + @dense_pages <= @blank_page
+  claim every page in @end_of(block)..@start_of(block) + @dense_pages {
+    @home_of(page) == block and not @keeps(page)
+  }
+
+  scaling_keeps_order(block, @geometry.blocks, @dense_pages)
+}
+
+pub proof fn Chip.kept_pages_are_counted(self, block: Int) {
+  require 0 <= block < @geometry.blocks
+
+  claim 0 <= @kept_in(block) <= @fills()[block].pages
+  claim (@kept_in(block) == 0)
+    == every page in @start_of(block)..@start_of(block) + @dense_pages { not @keeps(page) }
+
+  @unprogrammed_pages_are_free(block)
+  unfold @kept_in(block)
+  kept_in_parts(@cells.kept, @start_of(block), @end_of(block), @start_of(block) + @dense_pages)
+}
+
+// The number of kept pages in a range.
+spec fn kept_between(kept: [Bool], first: Int, end: Int) -> Int {
+  decreases end - first
+
+  claim 0 <= result <= max(end - first, 0)
+  claim (result == 0) == every page in first..end { kept.get(page) != true }
+
+  if end <= first {
+    0
+  } else {
+    kept_between(kept, first, end - 1) + Int(kept.get(end - 1) == true)
+  }
+}
+
+proof fn kept_in_parts(kept: [Bool], first: Int, middle: Int, end: Int) {
+  require first <= middle <= end
+
+  claim kept_between(kept, first, end)
+    == kept_between(kept, first, middle) + kept_between(kept, middle, end)
+}
+
+proof fn kept_after_change(kept: [Bool], page: Int, is_kept: Bool, first: Int, end: Int) {
+  require 0 <= page < kept.size
+
+  claim kept_between(kept.with_item_at(page, is_kept), first, end)
+    == kept_between(kept, first, end)
+      + if first <= page < end { Int(is_kept) - Int(kept[page]) } else { 0 }
+}
+
+proof fn kept_after_move(kept: [Bool], from: Int, to: Int, first: Int, end: Int) {
+  require 0 <= from < kept.size, 0 <= to < kept.size, not kept[to]
+
+  moved = Int(kept[from])
+  claim kept_between(kept.with_item_at(from, false).with_item_at(to, kept[from]), first, end)
+    == kept_between(kept, first, end)
+      + (if first <= to < end { moved } else { 0 })
+      - if first <= from < end { moved } else { 0 }
+
+  kept_after_change(kept, from, false, first, end)
+  kept_after_change(kept.with_item_at(from, false), to, kept[from], first, end)
+}
+
+proof fn kept_after_write(kept: [Bool], start: Int, count: Int, first: Int, end: Int) {
+  require 0 <= start, 0 <= count, start + count <= kept.size, first <= end
+  require every page in start..start + count { not kept[page] }
+  decreases count
+
+  claim kept_between(with_range(kept, start, count, true), first, end)
+    == kept_between(kept, first, end) + max(min(end, start + count) - max(first, start), 0)
+
+  if count > 0 {
+    kept_after_write(kept, start, count - 1, first, end)
+    kept_after_change(with_range(kept, start, count - 1, true), start + count - 1, true, first, end)
+  }
+}
+
+proof fn kept_after_discard(before: [Bool], after: [Bool], pages: [u32], size: Int, block: Int) {
+  require size > 0,
+    after.size == before.size,
+    before.size <= 1 << 32,
+    pages.all_distinct(page => page)
+  require every page in pages { page < before.size and before[page] }
+  require every page, is_kept in after { is_kept == (before[page] and not pages.has(u32(page))) }
+  decreases pages.size
+
+  (first, end) = (block * size, block * size + size)
+  claim kept_between(after, first, end)
+    == kept_between(before, first, end) - pages.count(page => page / size == block)
+
+  if pages.last() is some(last) {
+    kept_after_discard(before, after.with_item_at(last, true), pages[..pages.size - 1], size, block)
+    kept_after_change(after, last, true, first, end)
+    scaling_keeps_order(last / size, block, size)
+  } else {
+    prove after == before
+  }
+}
