@@ -1,5 +1,7 @@
 // Which page holds each sector, and which sector each page holds.
 
+import ./proofs/lists { are_distinct, last_page, with_range }
+
 // How many pages ahead a search for live ones asks for their sectors' entries.
 const lookahead = 128
 
@@ -8,17 +10,26 @@ const lookahead = 128
 // A sector with no data points to the chip's blank page, which is the one after its last.
 pub type SectorMap { pages: List<u32>, sectors: List<u32> }
   claim @pages.size <= 0xffff_ffff and @sectors.size <= 0xffff_ffff
-
-// The two tables agree, so no two sectors share a page.
-pub spec fn SectorMap.is_consistent(self) -> Bool {
-  every sector, page in @pages {
+  // The two tables agree, so no two sectors share a page.
+  claim every sector, page in @pages {
     page == @sectors.size or (page < @sectors.size and @sectors[page] == sector)
   }
+
+// Each sector's page.
+pub spec fn SectorMap.entries(self) -> [u32] { @pages }
+pub spec fn SectorMap.blank_page(self) -> Int { @sectors.size }
+
+// Whether a page has the newest data of some sector.
+pub spec fn SectorMap.is_live(self, page: Int) -> Bool {
+  0 <= page < @sectors.size and @sectors[page] < @pages.size and @pages[@sectors[page]] == page
 }
 
+// The number of sectors that have a page.
+pub spec fn SectorMap.used(self) -> Int { @pages.count(page => page != @sectors.size) }
+
 pub fn SectorMap.new(sector_count: u32, page_count: u32) -> SectorMap {
-  claim every sector in 0..sector_count { result.page_of(sector) is none }
-  claim result.is_consistent()
+  claim result.entries().size == sector_count and result.blank_page() == page_count
+  claim every page in result.entries() { page == page_count }
 
   SectorMap {
     pages: List.filled(sector_count, page_count),
@@ -47,15 +58,32 @@ pub inline fn SectorMap.prefetch(self, first: u32, count: Int) {
   if count > 1 { @pages.prefetch(first + count - 1) }
 }
 
-// Whether a page has the newest data of some sector.
-pub fn SectorMap.is_live(self, page: u32) -> Bool { @pages[@sectors[page]] == page }
-
 // Fills `found` with the first live pages from `first` up to `end`, and returns how many it found.
 pub fn SectorMap.find_live(self, first: u32, end: u32, edit found: [u32]) -> Size {
+  claim result <= found.size and found[..result].all_distinct(page => page)
+  claim every at in 0..result {
+    first + at <= found[at] <= found[result - 1] < end and @is_live(found[at])
+  }
+
+  claim every page in first..end {
+    not @is_live(page)
+      or found[..result].has(page)
+      or (result == found.size and found.all(other => other < page))
+  }
+
   (pages, sectors) = (@pages[..], @sectors[..end])
   for sector in sectors[first..].first_items(lookahead) { pages.prefetch(sector) }
   var count: Size = 0
   for page in first..end {
+    invariant count <= found.size
+      and first + count <= page
+      and found[..count].all_distinct(other => other)
+    invariant every at in 0..count {
+      first + at <= found[at] <= found[count - 1] < page and @is_live(found[at])
+    }
+
+    invariant every seen in first..page { not @is_live(seen) or found[..count].has(seen) }
+
     if count >= found.size { break }
     if sectors.get(Int(page) + lookahead) is some(sector) { pages.prefetch(sector) }
     found[count] = page
@@ -65,32 +93,71 @@ pub fn SectorMap.find_live(self, first: u32, end: u32, edit found: [u32]) -> Siz
   count
 }
 
-// Points a sector at a newly written page, and returns the page that it had.
-pub fn SectorMap.bind(edit self, sector: u32, page: u32) -> u32? {
+// Points a sector at a newly written page, and returns the page that it had, or the blank one.
+pub fn SectorMap.bind(edit self, sector: u32, page: u32) -> u32 {
   require sector < @pages.size, page < @sectors.size
+  proved require not @is_live(page)
 
-  claim result == (old self).page_of(sector)
-  claim @page_of(sector) == page
-  claim if (old self).is_consistent() and not (old self).is_live(page) { @is_consistent() }
-  claim only_changed(old self, self, sector)
+  claim result == old @pages[sector] and @pages == (old @pages).with_item_at(sector, page)
+  claim every other: u32 {
+    @is_live(other) == (other == page or ((old self).is_live(other) and other != result))
+  }
 
-  replaced = @page_of(sector)
-  @pages[sector] = page
   @sectors[page] = sector
-  replaced
+  replace(edit @pages[sector], page)
+}
+
+// Binds each of some sectors in turn, and notes the pages that they had.
+pub inline fn SectorMap.bind_each(edit self, sectors: [u32], pages: [u32], edit replaced: [u32]) {
+  proved require pages.size == sectors.size and replaced.size == sectors.size
+  proved require sectors.all(sector => sector < @pages.size) and pages.all_distinct(page => page)
+  proved require pages.all(page => page < @sectors.size and not @is_live(page))
+
+  claim @has_bound(old self, sectors, pages, replaced)
+
+  for at, sector in sectors {
+    invariant @has_bound(old self, sectors[..at], pages[..at], replaced[..at])
+
+    replaced[at] = @bind(sector, pages[at])
+  }
+}
+
+// Each sector has the last page that it was given, and each page that it had before is replaced
+// once.
+pub spec fn SectorMap.has_bound(
+  self,
+  before: SectorMap,
+  sectors: [u32],
+  pages: [u32],
+  replaced: [u32],
+) -> Bool {
+  pages.size == sectors.size
+    and @pages.size == before.pages.size
+    and @sectors.size == before.sectors.size
+    and (every sector, page in @pages {
+      page == last_page(sectors, pages, sector, before.pages[sector])
+    })
+    and are_distinct(replaced, @sectors.size)
+    and (every page in replaced {
+      page == @sectors.size or before.is_live(page) or pages.has(page)
+    })
+    and (every page: u32 {
+      @is_live(page) == ((before.is_live(page) or pages.has(page)) and not replaced.has(page))
+    })
+    and @used() == before.used() + replaced.size - replaced.count(page => page != @sectors.size)
 }
 
 // Forgets some sectors' data.
 pub fn SectorMap.unbind_all(edit self, first: Int, count: Int) {
   require first >= 0, count >= 0, first + count <= @pages.size
 
-  claim @pages.size == old @pages.size
-  claim every sector in 0..@pages.size {
-    @page_of(sector)
-      == if first <= sector < first + count { none } else { (old self).page_of(sector) }
+  spec replaced = (old @pages)[first..first + count]
+  claim @pages == with_range(old @pages, first, count, u32(old @sectors.size))
+  claim every page: u32 {
+    @is_live(page) == ((old self).is_live(page) and not replaced.has(page))
   }
 
-  claim if (old self).is_consistent() { @is_consistent() }
+  claim @used() == (old self).used() - replaced.count(page => page != @sectors.size)
 
   @pages[first..first + count].fill(u32(@sectors.size))
 }
@@ -98,18 +165,25 @@ pub fn SectorMap.unbind_all(edit self, first: Int, count: Int) {
 // Points some sectors in a row at newly written pages in a row.
 pub simd fn SectorMap.bind_all(edit self, first: u32, count: u32, first_page: u32) {
   require Int(first) + count <= @pages.size, Int(first_page) + count <= @sectors.size
+  proved require every page in first_page..first_page + count { not @is_live(page) }
 
-  claim @pages.size == old @pages.size
-  claim every sector in 0..@pages.size {
-    if first <= sector < first + count {
-      @page_of(sector) is some(page) and page == first_page + sector - first
-    } else {
-      @page_of(sector) == (old self).page_of(sector)
-    }
+  spec replaced = (old @pages)[first..first + count]
+  claim every sector, page in @pages {
+    page
+      == if first <= sector < first + count {
+        first_page + sector - first
+      } else {
+        (old @pages)[sector]
+      }
   }
 
-  spec were_free = every page in first_page..first_page + count { not (old self).is_live(page) }
-  claim if (old self).is_consistent() and were_free { @is_consistent() }
+  claim every page: u32 {
+    @is_live(page)
+      == (first_page <= page < first_page + count
+        or ((old self).is_live(page) and not replaced.has(page)))
+  }
+
+  claim @used() == (old self).used() + count - replaced.count(page => page != @sectors.size)
 
   count_from(first_page, edit @pages[first..][..count])
   count_from(first, edit @sectors[first_page..][..count])
@@ -125,20 +199,19 @@ inline fn count_from(first: u32, edit numbers: [u32]) {
 
 // Switches from a page to its copy, and returns true, unless the page's sector has been overwritten
 // or trimmed since.
-pub fn SectorMap.relocate(edit self, from: u32, to: u32) -> Bool {
+fn SectorMap.relocate(edit self, from: u32, to: u32) -> Bool {
   require from < @sectors.size, to < @sectors.size
+  proved require not @is_live(to)
 
-  claim result == (old self).is_live(from)
-  claim @pages.size == old @pages.size
-  claim if (old self).is_consistent() and not (old self).is_live(to) { @is_consistent() }
+  claim result == (old self).is_live(from) and @used() == (old self).used()
 
-  // Only a sector whose newest data is still in the copied page moves.
-  claim every sector in 0..u32(@pages.size) {
-    if (old self).page_of(sector) == from {
-      @page_of(sector) == to or not (old self).is_consistent()
-    } else {
-      @page_of(sector) == (old self).page_of(sector)
-    }
+  // Only a sector whose newest data is still in the copied page moves, and it always does.
+  claim every sector, page in old @pages {
+    @pages[sector] == if page == from { to } else { page }
+  }
+
+  claim every page: u32 {
+    @is_live(page) == if page == to { result } else { page != from and (old self).is_live(page) }
   }
 
   sector = @sectors[from]
@@ -150,13 +223,44 @@ pub fn SectorMap.relocate(edit self, from: u32, to: u32) -> Bool {
 
 // Switches from some pages to their copies, which are in a row. Returns how many were still live.
 pub fn SectorMap.relocate_all(edit self, originals: [u32], first_copy: u32) -> Int {
+  proved require originals.all_distinct(page => page)
+    and first_copy + originals.size <= @sectors.size
+  proved require every at, page in originals {
+    page < @sectors.size
+      and not first_copy <= page < first_copy + originals.size
+      and not @is_live(first_copy + at)
+  }
+
+  claim result == originals.count(page => (old self).is_live(page))
+  claim @has_relocated(old self, originals, first_copy)
+
   var moved = 0
-  for at, from in originals { moved += Int(@relocate(from, u32(first_copy + at))) }
+  for at, from in originals {
+    invariant moved == originals[..at].count(page => (old self).is_live(page))
+    invariant @has_relocated(old self, originals[..at], first_copy)
+
+    moved += Int(@relocate(from, u32(first_copy + at)))
+  }
+
   moved
 }
 
-spec fn only_changed(before: SectorMap, after: SectorMap, sector: u32) -> Bool {
-  after.pages.size == before.pages.size
-    and after.sectors.size == before.sectors.size
-    and every other, page in before.pages { other == sector or after.pages[other] == page }
+// Each sector that had one of the originals has that page's copy, and no other has moved.
+pub spec fn SectorMap.has_relocated(
+  self,
+  before: SectorMap,
+  originals: [u32],
+  first_copy: Int,
+) -> Bool {
+  @pages.size == before.pages.size
+    and @sectors.size == before.sectors.size
+    and @used() == before.used()
+    and (every sector, page in before.pages {
+      @pages[sector] == if originals.find(page) is some(at) { first_copy + at } else { page }
+    })
+    and (every at, page in originals { @is_live(first_copy + at) == before.is_live(page) })
+    and every page: u32 {
+      first_copy <= page < first_copy + originals.size
+        or @is_live(page) == (before.is_live(page) and not originals.has(page))
+    }
 }

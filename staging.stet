@@ -4,6 +4,7 @@
 // So writes wait here while their entries are fetched, and then go into the map together.
 
 import masks
+import ./proofs/lists { last_page }
 
 pub const max_staged = 64
 
@@ -23,6 +24,13 @@ pub fn Staging.pages(self) -> [u32] { @all_pages[..@size] }
 pub inline fn Staging.push(edit self, first: u32, first_page: u32, count: u32 = 1) {
   require @size + count <= max_staged
 
+  claim @size == old @size + count
+  claim @sectors()[..old @size] == (old self).sectors()
+    and @pages()[..old @size] == (old self).pages()
+  claim every at in old @size..@size {
+    @sectors()[at] == first + at - old @size and @pages()[at] == first_page + at - old @size
+  }
+
   for at in 0..count {
     @all_sectors[@size + at] = first + at
     @all_pages[@size + at] = first_page + at
@@ -38,7 +46,27 @@ pub fn Staging.is_latest(self, at: Int) -> Bool { @page_of(@sectors()[at]) == @p
 
 // The page of a sector's latest write here.
 pub simd fn Staging.page_of(self, sector: u32) -> u32? {
+  claim (result is none) == not @sectors().has(sector)
+  claim if result is some(page) { page == last_page(@sectors(), @pages(), sector, 0) }
+
   if @size == 0 { return none }
-  matches = masks.bitmask_x64(at => @all_sectors[at] == sector) <<% (max_staged - @size)
-  if matches == 0 { none } else { @all_pages[@size - 1 - matches.leading_zeros()] }
+  matches = masks.bitmask_x64(at => @all_sectors[at] == sector)
+  latest = try last_bit(matches, @size)
+  prove every at in 0..@size { has_bit(matches, at) == (@sectors()[at] == sector) }
+  @all_pages[latest]
 }
+
+// The highest of a mask's first `count` bits that's set.
+inline fn last_bit(mask: u64, count: Int) -> Int? {
+  proved require 1 <= count <= 64
+
+  claim if result is some(last) { 0 <= last < count and has_bit(mask, last) }
+  claim every at in 0..64 {
+    at >= count or at <= (result else -1) or not has_bit(mask, at)
+  }
+
+  bits = mask <<% (64 - count)
+  if bits == 0 { none } else { count - 1 - bits.leading_zeros() }
+}
+
+spec fn has_bit(mask: u64, at: Int) -> Bool { 0 <= at < 64 and (mask >> at) & 1 == 1 }

@@ -123,7 +123,7 @@ pub fn Store.read_all(edit self, first: Int, count: Int, edit bytes: [u8]) -> Du
 pub fn Store.write(edit self, block: u32, sector: u32, bytes: [u8]) {
   require bytes.size == @chip.geometry.sector_size
 
-  var replaced = [@map.bind(sector, @chip.end_page(block)) else @chip.blank_page]
+  var replaced = [@map.bind(sector, @chip.end_page(block))]
   @used += 1 - retire(edit @chip, edit @ledger, edit replaced)
   @ledger.gain(block, 1)
   _ = @chip.program_all(block, 1, bytes)
@@ -145,10 +145,8 @@ pub inline fn Store.settle(edit self) {
 
 fn Store.bind_staged(edit self) {
   var replaced = [u32(0); max_staged]
-  (pages, blank) = (@staging.pages(), @chip.blank_page)
-  for at, sector in @staging.sectors() { replaced[at] = @map.bind(sector, pages[at]) else blank }
-
   count = @staging.size
+  @map.bind_each(@staging.sectors(), @staging.pages(), edit replaced[..count])
   @staging.clear()
   @used += count - retire(edit @chip, edit @ledger, edit replaced[..count])
 }

@@ -19,3 +19,36 @@ pub spec fn with_range<T: Exact>(items: [T], first: Int, count: Int, value: T) -
   if count == 0 { return items }
   with_range(items, first, count - 1, value).with_item_at(first + count - 1, value)
 }
+
+// No page is in a list twice, apart from the blank one.
+pub spec fn are_distinct(pages: [u32], blank: Int) -> Bool {
+  every at in 0..pages.size {
+    every earlier in 0..at { pages[at] == blank or pages[at] != pages[earlier] }
+  }
+}
+
+// The page of a sector's last write in a list of them, or else the page that it had before.
+pub spec fn last_page(sectors: [u32], pages: [u32], sector: Int, before: u32) -> u32 {
+  require sectors.size == pages.size
+  decreases sectors.size
+
+  claim every at in 0..sectors.size {
+    if sectors[at] == sector and every later in at + 1..sectors.size { sectors[later] != sector } {
+      result == pages[at]
+    }
+  }
+
+  claim if every other in sectors { other != sector } {
+    result == before
+  } else {
+    pages.has(result)
+  }
+
+  last = sectors.size - 1
+  if last < 0 { return before }
+  if sectors[last] == sector {
+    pages[last]
+  } else {
+    last_page(sectors[..last], pages[..last], sector, before)
+  }
+}
