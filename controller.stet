@@ -1,6 +1,6 @@
 // Decides where each sector is written, and when blocks are folded.
 
-import ./chip { Chip, Mode, end_of_clock }
+import ./chip { Mode, end_of_clock }
 import ./config { Config }
 import ./fold { Fold }
 import ./heat { Heat }
@@ -32,7 +32,7 @@ pub type Controller {
 
 pub fn Controller.new(config: Config, capacity: u32) -> Controller {
   Controller {
-    store: Store(Chip(config.geometry, config.timing), capacity),
+    store: Store(config.geometry, config.timing, capacity),
     fast_share: config.fast_share,
     heat: Heat(capacity, config.hot_window),
     closed_at: List.filled(config.geometry.blocks, 0),

@@ -22,7 +22,7 @@ pub type Fold {
 }
 
 pub fn Fold.start(edit store: Store, source_mode: Mode) -> Fold {
-  Fold { source_mode, target: store.open(:dense) }
+  Fold { source_mode, target: store.open_target(source_mode) }
 }
 
 // Copies at most that many pages. Returns true if that completed the fold, which must then be
@@ -61,7 +61,7 @@ fn Fold.copy_from_source(edit self, edit store: Store, most: Int) -> Int {
   @originals.truncate(start + count)
   @next_page = if count < wanted { @end_page } else { @originals[start + count - 1] + 1 }
   @shares[@shares.size - 1] += count
-  store.copy_pages(@sources[@sources.size - 1], @originals[start..], @target)
+  store.copy_pages(@sources[@sources.size - 1], @originals[start..], @target, @next_page)
   count
 }
 
@@ -69,10 +69,10 @@ fn Fold.finish(self, edit store: Store) {
   var start = 0
   for at, source in @sources {
     first_copy = store.chip.first_page(@target) + u32(start)
-    store.switch_to_copies(source, @originals[start..][..@shares[at]], first_copy)
+    store.switch_to_copies(source, @originals[start..][..@shares[at]], @target, first_copy)
     start += @shares[at]
   }
 
   for source in @sources { store.return_source(source) }
-  store.close(@target)
+  store.close_target(@target)
 }

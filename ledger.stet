@@ -92,6 +92,22 @@ pub spec fn Ledger.count_of(self, role: Role) -> Int {
   @blocks.count(status => status.role == role)
 }
 
+pub spec fn Ledger.free_blocks(self) -> Int { @count_of(:erased) + @count_of(:stale) }
+pub spec fn Ledger.live_pages(self) -> Int { @blocks.sum(status => status.live) }
+
+// Some live pages have been lost, and no block has changed its role, unless that freed it.
+pub spec fn Ledger.has_lost(self, before: Ledger, pages: Int) -> Bool {
+  @blocks.size == before.blocks.size
+    and @live_pages() == before.live_pages() - pages
+    and @fast_blocks <= before.fast_blocks
+    and @free_blocks() >= before.free_blocks()
+    and every block, status in before.blocks {
+      @blocks[block].live <= status.live
+        and (@blocks[block].role == status.role
+          or (status.is_closed() and @blocks[block].role == :stale))
+    }
+}
+
 pub spec fn Ledger.has(self, block: Int, role: Role) -> Bool {
   0 <= block < @blocks.size and @blocks[block].role == role
 }

@@ -31,6 +31,13 @@ pub inline fn Staging.push(edit self, first: u32, first_page: u32, count: u32 = 
     @sectors()[at] == first + at - old @size and @pages()[at] == first_page + at - old @size
   }
 
+  claim every page: u32 {
+    @pages().has(page) == ((old self).pages().has(page) or first_page <= page < first_page + count)
+  } by {
+    prove not first_page <= page < first_page + count
+      or @pages()[old @size + page - first_page] == page
+  }
+
   for at in 0..count {
     @all_sectors[@size + at] = first + at
     @all_pages[@size + at] = first_page + at

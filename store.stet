@@ -1,12 +1,17 @@
 // The chip, with the tables that say what's on it. It has no policy: its callers choose which block
 // to write and when to fold.
 //
-// After `stage`, call `settle` before anything that edits the store, apart from `stage` and the
-// reads. `page_of`, `counts` and the `_with_staged` methods give exact answers in the meantime.
+// Staged writes have to be settled before any other edit, which each method's `proved require`
+// enforces. `page_of`, `counts` and the `_with_staged` methods give exact answers in the meantime.
 
-import ./chip { Chip, Mode }
-import ./ledger { Ledger }
+part proofs/store
+
+import ./chip { Chip, Geometry, Mode, Timing, max_pages }
+import ./ledger { Ledger, Status, with_more_live }
 import ./mapping { SectorMap }
+import ./proofs/lists {
+  are_distinct, last_page, last_page_after_run, piece, with_pieces, with_range,
+}
 import ./staging { Staging, max_staged }
 
 // The number of pages that are retired together.
@@ -22,13 +27,119 @@ pub type Store {
   // The number of sectors that hold data. This and the ledger leave out what staged writes replace.
   pub readonly used: Int = 0,
   staging: Staging = Staging(),
+  // What was last written to each sector, or zeros. The reads are proved to give just this.
+  pub readonly contents: ProofOnly<List<List<u8>>>,
+  pub readonly folding: ProofOnly<Folding?> = proof_only(none),
+}
+  claim @map.blank_page() == @chip.blank_page and @contents.size == @map.entries().size
+  claim agree(@chip, @ledger) and 3 * @chip.geometry.fast_pages < max_pages
+  // The chip keeps just the pages that are mapped or staged.
+  claim every page in 0..@chip.blank_page {
+    @chip.keeps(page) == (@map.is_live(page) or @staging.pages().has(u32(page)))
+  }
+  claim @staging.pages().all_distinct(page => page)
+  claim every page in @staging.pages() {
+    page < @chip.blank_page
+      and not @map.is_live(page)
+      and @ledger.blocks[@chip.home_of(page)].role is :open(_)
+      and not @is_target(@chip.home_of(page))
+  }
+  claim every sector in @staging.sectors() { sector < @contents.size }
+  // Each sector's newest page has what was last written to it.
+  claim every sector, bytes in @contents { @chip.bytes_of(@newest_page(sector)) == bytes }
+  claim @used == @map.used() and @ledger.live_pages() == @used + @staging.size
+  claim if @folding is some(folding) {
+    folding.has_blocks(@chip, @ledger) and folding.has_copies(@chip, @ledger)
+  } else {
+    every status in @ledger.blocks { status.role is not :source(_) }
+  }
+
+// What proofs know of the fold that's under way.
+pub spec data Folding {
+  mode: Mode,
+  target: u32,
+  sources: List<u32> = [],
+  // The pages of the last source that haven't been looked at yet.
+  next_page: Int = 0,
+  end_page: Int = 0,
+  // The pages whose copies haven't taken over yet. Those are in a row, from `first_copy`.
+  originals: List<u32> = [],
+  first_copy: Int,
 }
 
-pub fn Store.new(take chip: Chip, capacity: u32) -> Store {
+// A block that's open for the caller's writes.
+pub spec data Opening { mode: Mode, room: Int }
+
+pub spec fn Store.openings(self) -> [Opening?] {
+  claim result.size == @ledger.blocks.size
+
+  range_list(0, @ledger.blocks.size).map(block => {
+    if @ledger.blocks[block].role is :open(mode) and not @is_target(block) {
+      some(Opening { mode, room: @chip.fills()[block].room })
+    } else {
+      none
+    }
+  })
+}
+
+pub spec fn Store.has_room(self, block: Int, count: Int) -> Bool {
+  0 <= block < @ledger.blocks.size and @openings()[block] is some(opening) and count <= opening.room
+}
+
+// The most sectors that can hold data once the staged writes are settled.
+pub spec fn Store.most_used(self) -> Int { @used + @staging.size }
+
+// Blocks may have been freed, and none has been taken.
+pub spec fn Store.has_only_freed(self, before: Store) -> Bool {
+  @ledger.fast_blocks <= before.ledger.fast_blocks
+    and @ledger.free_blocks() >= before.ledger.free_blocks()
+}
+
+// Some sectors in a row have been written to an open block, and no others have changed.
+pub spec fn Store.has_written(
+  self,
+  before: Store,
+  block: Int,
+  first: Int,
+  count: Int,
+  bytes: [u8],
+) -> Bool {
+  @contents == with_pieces(before.contents, first, count, bytes, @chip.geometry.sector_size)
+    and @most_used() <= before.most_used() + count
+    and @has_only_freed(before)
+    and 0 <= block < before.ledger.blocks.size
+    and before.openings()[block] is some(opening)
+    and @openings() == before.openings()
+      .with_item_at(block, some(Opening { ..opening, room: opening.room - count }))
+}
+
+// The staged writes have been settled.
+pub spec fn Store.has_settled(self, before: Store) -> Bool {
+  @staging.size == 0
+    and @used <= before.most_used()
+    and @has_only_freed(before)
+    and @openings() == before.openings()
+}
+
+pub fn Store.new(geometry: Geometry, timing: Timing, capacity: u32) -> Store {
+  require geometry.dense_pages() < max_pages
+
+  claim result.chip.geometry == geometry and result.folding is none and result.most_used() == 0
+  claim result.ledger.fast_blocks == 0 and result.ledger.free_blocks() == geometry.blocks
+  claim result.openings().all(opening => opening is none)
+  claim result.contents.size == capacity
+  claim result.contents.all(bytes => bytes == repeated_byte(0, geometry.sector_size))
+
+  chip = Chip(geometry, timing)
+  prove every block in 0..geometry.blocks { chip.kept_in(block) == 0 } by {
+    chip.kept_pages_are_counted(block)
+  }
+
   Store {
     map: SectorMap(capacity, chip.blank_page),
-    ledger: Ledger(u32(chip.geometry.blocks)),
+    ledger: Ledger(u32(geometry.blocks)),
     chip,
+    contents: proof_only(range_list(0, capacity).map(_ => repeated_byte(0, geometry.sector_size))),
   }
 }
 
@@ -87,34 +198,99 @@ fn Store.count_emptied_blocks(self) -> (Int, Int) {
 
 // The page that has a sector's newest data, if it has any.
 pub inline fn Store.page_of(self, sector: Size) -> u32? {
+  proved require sector < @contents.size
+
+  claim (result else @chip.blank_page) == @newest_page(sector) and result != @chip.blank_page
+
   if not @is_settled() and @staging.page_of(u32(sector)) is some(page) { return page }
   @map.page_of(sector)
 }
 
 // Opens a free block, and first erases one if none is ready.
 pub fn Store.open(edit self, mode: Mode) -> u32 {
+  proved require @is_settled() and @ledger.free_blocks() > 0
+
+  claim result < @ledger.blocks.size and (old self).ledger.blocks[result].mode() is none
+  claim @ledger.blocks[result] == Status { role: :open(mode), live: 0 }
+    and @chip.fills()[result].pages == 0
+  claim @openings() == (old self).openings()
+    .with_item_at(result, some(Opening { mode, room: mode.bits * @chip.geometry.fast_pages }))
+  claim @ledger.fast_blocks == old @ledger.fast_blocks + Int(mode is :fast)
+  claim @ledger.free_blocks() == (old self).ledger.free_blocks() - 1
+  claim @has_sources_of(old self)
+
   if @ledger.erased_blocks() == 0 { @erase_stale(@chip.timing.erase) }
   block = @ledger.open(mode)
   @chip.open(block, mode)
   block
 }
 
-pub fn Store.close(edit self, block: u32) { @ledger.close(block, @chip.mode(block)) }
-pub fn Store.close_as_hot(edit self, block: u32) { @ledger.close_as_hot(block) }
-pub fn Store.cool_oldest(edit self) { @ledger.cool_oldest() }
+// Puts a block that was open in line to be folded, or frees it if nothing in it is live.
+pub fn Store.close(edit self, block: u32) {
+  proved require @is_settled() and @has_room(block, 0)
+
+  claim @openings() == (old self).openings().with_item_at(block, none) and @has_only_freed(old self)
+  claim @ledger.count_of(:hot) == (old self).ledger.count_of(:hot)
+
+  @ledger.close(block, @chip.mode(block))
+}
+
+// Closes a fast block that has live pages, and keeps it from being folded until it's cooled.
+pub fn Store.close_as_hot(edit self, block: u32) {
+  proved require @is_settled() and @has_room(block, 0)
+  proved require @openings()[block]?.mode == Mode.fast and @ledger.blocks[block].live > 0
+
+  claim @openings() == (old self).openings().with_item_at(block, none) and @has_only_freed(old self)
+
+  @ledger.close_as_hot(block)
+}
+
+// Puts the oldest hot block in line to be folded.
+pub fn Store.cool_oldest(edit self) {
+  proved require @is_settled() and @ledger.count_of(:hot) > 0
+
+  claim @openings() == (old self).openings() and @ledger.fast_blocks == old @ledger.fast_blocks
+  claim @ledger.free_blocks() == (old self).ledger.free_blocks()
+  claim @ledger.count_of(:hot) == (old self).ledger.count_of(:hot) - 1
+  claim @foldable(:dense) == (old self).foldable(:dense)
+
+  @ledger.cool_oldest()
+}
 
 // Works on erasing the next stale block, for no longer than the limit.
 pub fn Store.erase_stale(edit self, limit: Duration) {
+  proved require @is_settled() and @ledger.count_of(:stale) > 0
+
+  claim @openings() == (old self).openings() and @ledger.fast_blocks == old @ledger.fast_blocks
+  claim @ledger.free_blocks() == (old self).ledger.free_blocks()
+  claim @ledger.count_of(:erased) > 0 or limit < @chip.timing.erase
+  claim @has_sources_of(old self)
+  claim every block, status in @ledger.blocks {
+    status.mode() == (old @ledger.blocks)[block].mode()
+  }
+
   block = @ledger.next_to_erase()
   if @chip.erase(block, limit) { @ledger.mark_erased(block) }
 }
 
 pub inline fn Store.read(edit self, sector: Size, edit bytes: [u8]) -> ignorable Duration {
+  proved require sector < @contents.size
+
+  claim bytes == @contents[sector] and @has_settled(old self)
+
   @settle()
   @chip.read(@map.page_to_read(sector), edit bytes)
 }
 
 pub fn Store.read_all(edit self, first: Int, count: Int, edit bytes: [u8]) -> Duration {
+  proved require 0 <= first <= first + count <= @contents.size
+
+  claim every at in 0..count {
+    piece(bytes, at, @chip.geometry.sector_size) == @contents[first + at]
+  }
+
+  claim @has_settled(old self)
+
   @settle()
   @chip.read_all(@map.pages_to_read(first, count), edit bytes)
 }
@@ -122,28 +298,73 @@ pub fn Store.read_all(edit self, first: Int, count: Int, edit bytes: [u8]) -> Du
 // Writes a sector to an open block.
 pub fn Store.write(edit self, block: u32, sector: u32, bytes: [u8]) {
   require bytes.size == @chip.geometry.sector_size
+  proved require @is_settled() and @has_room(block, 1) and sector < @contents.size
 
+  claim @has_written(old self, block, sector, 1, bytes) and @ledger.blocks[block].live > 0
+
+  proof @chip.unprogrammed_pages_are_free(block)
   var replaced = [@map.bind(sector, @chip.end_page(block))]
   @used += 1 - retire(edit @chip, edit @ledger, edit replaced)
-  @ledger.gain(block, 1)
-  _ = @chip.program_all(block, 1, bytes)
+  program(edit @chip, edit @ledger, block, 1, bytes)
+  @contents = proof_only(with_pieces(@contents, sector, 1, bytes, @chip.geometry.sector_size))
 }
 
 // Like `write_all`, but leaves the map and the counts for `settle`.
 pub inline fn Store.stage(edit self, block: u32, first: u32, count: u32, bytes: [u8]) -> Duration {
+  proved require @has_room(block, count) and first + count <= @contents.size
+
+  claim @has_written(old self, block, first, count, bytes)
+
   if @staging.size + count > max_staged { @bind_staged() }
+  @add_to_staging(block, first, count, bytes)
+}
+
+inline fn Store.add_to_staging(
+  edit self,
+  block: u32,
+  first: u32,
+  count: u32,
+  bytes: [u8],
+) -> Duration {
+  proved require @has_room(block, count) and first + count <= @contents.size
+
+  claim @has_written(old self, block, first, count, bytes)
+
+  proof @chip.unprogrammed_pages_are_free(block)
   @staging.push(first, @chip.end_page(block), count)
-  @ledger.gain(block, count)
-  @chip.program_all(block, count, bytes)
+  prove every sector in 0..@contents.size {
+    last_page(@staging.sectors(), @staging.pages(), sector, @map.entries()[sector])
+      == if first <= sector < first + count {
+        @chip.end_of(block) + sector - first
+      } else {
+        (old self).newest_page(sector)
+      }
+  } by {
+    last_page_after_run(
+      @staging.sectors(),
+      @staging.pages(),
+      old @staging.size,
+      first,
+      sector,
+      @map.entries()[sector],
+    )
+  }
+
+  @contents = proof_only(with_pieces(@contents, first, count, bytes, @chip.geometry.sector_size))
+  program(edit @chip, edit @ledger, block, count, bytes)
 }
 
 pub inline fn Store.is_settled(self) -> Bool { @staging.size == 0 }
 
 pub inline fn Store.settle(edit self) {
+  claim @has_settled(old self)
+
   if not @is_settled() { @bind_staged() }
 }
 
 fn Store.bind_staged(edit self) {
+  claim @has_settled(old self)
+
   var replaced = [u32(0); max_staged]
   count = @staging.size
   @map.bind_each(@staging.sectors(), @staging.pages(), edit replaced[..count])
@@ -153,52 +374,240 @@ fn Store.bind_staged(edit self) {
 
 // Writes some sectors in a row to an open block, from the start of the bytes. Returns the time.
 pub fn Store.write_all(edit self, block: u32, first: u32, count: u32, bytes: [u8]) -> Duration {
-  @used += count - retire_sectors(edit @chip, edit @ledger, @map, first, count)
+  proved require @is_settled() and @has_room(block, count) and first + count <= @contents.size
+
+  claim @has_written(old self, block, first, count, bytes)
+
+  proof @chip.unprogrammed_pages_are_free(block)
+  @used += count - retire_all(edit @chip, edit @ledger, @map.pages_to_read(first, count))
   @map.bind_all(first, count, @chip.end_page(block))
-  @ledger.gain(block, count)
-  @chip.program_all(block, count, bytes)
+  @contents = proof_only(with_pieces(@contents, first, count, bytes, @chip.geometry.sector_size))
+  program(edit @chip, edit @ledger, block, count, bytes)
 }
 
 pub fn Store.trim(edit self, first: Int, count: Int = 1) {
-  @used -= retire_sectors(edit @chip, edit @ledger, @map, first, count)
+  proved require @is_settled() and 0 <= first <= first + count <= @contents.size
+
+  spec zeros = repeated_byte(0, old @chip.geometry.sector_size)
+  claim @contents == with_range(old @contents, first, count, zeros) and @has_settled(old self)
+
+  @used -= retire_all(edit @chip, edit @ledger, @map.pages_to_read(first, count))
   @map.unbind_all(first, count)
+  @contents = proof_only(with_range(@contents, first, count, zeros))
 }
 
+// Opens the dense block that a fold will copy into.
+pub fn Store.open_target(edit self, mode: Mode) -> u32 {
+  proved require @is_settled() and @folding is none and @ledger.free_blocks() > 0
+
+  claim @folding == some(Folding { mode, target: result, first_copy: @chip.start_of(result) })
+  claim @openings() == (old self).openings() and @ledger.fast_blocks == old @ledger.fast_blocks
+  claim @ledger.free_blocks() == (old self).ledger.free_blocks() - 1
+  claim @has_sources_of(old self) and @has_lost_no_copy()
+
+  target = @open(:dense)
+  @folding = proof_only(some(Folding { mode, target, first_copy: @chip.start_of(target) }))
+  target
+}
+
+// Takes the next block to fold, once all of the last one has been looked at.
 pub fn Store.take_source(edit self, mode: Mode) -> u32? {
-  @ledger.take_source(mode, @chip.geometry.dense_pages())
+  proved require @is_settled()
+  proved require @folding is some(folding)
+    and folding.mode == mode
+    and folding.next_page >= folding.end_page
+
+  spec before = (old self).fold()
+  claim @openings() == (old self).openings() and @has_counts_of(old self)
+  claim @foldable(mode) == (old self).foldable(mode) - Int(result is not none)
+  claim @has_lost_no_copy() == (old self).has_lost_no_copy()
+  claim if result is some(source) {
+    source < @ledger.blocks.size
+      and @folding == some(Folding {
+        ..before,
+        sources: before.sources + [source],
+        next_page: @chip.start_of(source),
+        end_page: @chip.end_of(source),
+      })
+  } else {
+    @folding == old @folding and @foldable(mode) == 0
+  }
+
+  source = try @ledger.take_source(mode, @chip.geometry.dense_pages())
+  proof @chip.unprogrammed_pages_are_free(source)
+  @folding = proof_only(
+    some(Folding {
+      ..before,
+      sources: before.sources + [source],
+      next_page: @chip.start_of(source),
+      end_page: @chip.end_of(source),
+    })
+  )
+  source
 }
 
-pub fn Store.return_source(edit self, block: u32) {
-  @ledger.return_source(block, @chip.mode(block))
-}
+// Copies the live pages of a fold's last source, up to `next_page`. Reads still go to the originals
+// until `switch_to_copies`.
+pub fn Store.copy_pages(edit self, source: u32, originals: [u32], target: u32, next_page: u32) {
+  spec before = (old self).fold()
+  proved require @is_settled() and @folding is not none
+  proved require before.target == target and before.sources.last() == source
+  proved require before.next_page < next_page <= before.end_page
+    and @chip.has_room(target, originals.size)
+  proved require originals.all_distinct(page => page)
+  proved require every page: u32 {
+    originals.has(page) == (before.next_page <= page < next_page and @map.is_live(page))
+  }
 
-// Copies some of a fold's source's pages to an open block. Reads still go to the originals until
-// `switch_to_copies`.
-pub fn Store.copy_pages(edit self, source: u32, originals: [u32], target: u32) {
+  claim @folding == some(Folding { ..before, next_page, originals: before.originals + originals })
+  claim @openings() == (old self).openings()
+  claim @has_lost_no_copy() or not (old self).has_lost_no_copy()
+
+  proof @chip.unprogrammed_pages_are_free(target)
   @chip.copy_pages(source, originals, target)
+  @folding =
+    proof_only(some(Folding { ..before, next_page, originals: before.originals + originals }))
 }
 
 // Sends each sector's reads to its copy, unless it has been overwritten or trimmed since it was
 // copied.
-pub fn Store.switch_to_copies(edit self, source: u32, originals: [u32], first_copy: u32) {
+pub fn Store.switch_to_copies(
+  edit self,
+  source: u32,
+  originals: [u32],
+  target: u32,
+  first_copy: u32,
+) {
+  spec before = (old self).fold()
+  proved require @is_settled() and @folding is not none
+  proved require before.target == target
+    and before.sources.has(source)
+    and before.first_copy == first_copy
+  proved require originals.is_prefix_of(before.originals)
+    and originals.all(page => @chip.home_of(page) == source)
+
+  spec after = Folding {
+    ..before,
+    originals: before.originals[originals.size..],
+    first_copy: first_copy + originals.size,
+  }
+
+  claim @folding == some(after)
+  claim @openings() == (old self).openings()
+    and @has_counts_of(old self)
+    and @has_sources_of(old self)
+  claim @has_lost_no_copy() or not (old self).has_lost_no_copy()
+
+  proof @chip.unprogrammed_pages_are_free(target)
   moved = u32(@map.relocate_all(originals, first_copy))
-  @ledger.move_pages(source, @chip.block_of(first_copy), moved)
+  prove moved == originals.count(page => @chip.keeps(page))
+  @chip.hand_over(source, originals, target, first_copy)
+  proof @chip.kept_pages_are_counted(source)
+  @ledger.move_pages(source, target, moved)
+  prove @foldable(:fast) == (old self).foldable(:fast)
+  prove @foldable(:dense) == (old self).foldable(:dense)
+  prove every at, page in after.originals {
+    page == before.originals[originals.size + at]
+      and not originals.has(page)
+      and @chip.keeps(page) == (old self).chip.keeps(page)
+  }
+
+  prove every at in 0..after.originals.size { not @chip.keeps(after.first_copy + at) }
+  @folding = proof_only(some(after))
 }
 
-// Retires the pages of some sectors, which the caller then has to bind or unbind. Returns how many
-// of them had one.
-fn retire_sectors(
+// Gives back a fold's first source, once its copies have taken over. It's freed, unless it's the
+// last one and had more live pages than there was room for.
+pub fn Store.return_source(edit self, block: u32) {
+  spec before = (old self).fold()
+  proved require @is_settled() and @folding is not none
+  proved require before.originals.is_empty() and before.sources.first() == block
+
+  spec is_drained = before.sources.size > 1 or before.next_page >= before.end_page
+  spec after = Folding {
+    ..before,
+    sources: before.sources[1..],
+    end_page: if before.sources.size > 1 { before.end_page } else { before.next_page },
+  }
+
+  claim @folding == some(after)
+    and @openings() == (old self).openings()
+    and @has_only_freed(old self)
+  claim @has_lost_no_copy() == (old self).has_lost_no_copy()
+  claim @foldable(:dense) <= (old self).foldable(:dense) + Int(not is_drained)
+  claim if is_drained {
+    @ledger.free_blocks() > (old self).ledger.free_blocks()
+      and @ledger.fast_blocks == old @ledger.fast_blocks - Int(before.mode is :fast)
+  }
+
+  proof @chip.kept_pages_are_counted(block)
+  prove not is_drained or @chip.kept_in(block) == 0
+  @ledger.return_source(block, @chip.mode(block))
+  @folding = proof_only(some(after))
+}
+
+// Ends a fold, once it has given back its sources.
+pub fn Store.close_target(edit self, block: u32) {
+  spec before = (old self).fold()
+  proved require @is_settled() and @folding is not none
+  proved require before.target == block and before.sources.is_empty()
+
+  spec copies = before.first_copy - (old self).chip.start_of(block)
+  spec is_all_live = (old self).has_lost_no_copy() and copies == 3 * old @chip.geometry.fast_pages
+  claim @folding is none and @openings() == (old self).openings() and @has_only_freed(old self)
+  claim @foldable(:dense) <= (old self).foldable(:dense) + Int(not is_all_live)
+  claim copies > 0 or @ledger.free_blocks() > (old self).ledger.free_blocks()
+
+  @ledger.close(block, :dense)
+  @folding = proof_only(none)
+}
+
+// Programs an open block's next pages, counts them as live, and returns the time.
+inline fn program(
   edit chip: Chip,
   edit ledger: Ledger,
-  map: SectorMap,
-  first: Int,
-  count: Int,
-) -> Int {
-  var pages = [u32(0); batch_size], retired = 0
-  for start in first..first + count by batch_size {
-    size = min(batch_size, first + count - start)
-    pages[..size].copy_from(map.pages_to_read(start, size))
-    retired += retire(edit chip, edit ledger, edit pages[..size])
+  block: u32,
+  count: u32,
+  bytes: [u8],
+) -> ignorable Duration {
+  proved require agree(chip, ledger)
+    and chip.has_room(block, count)
+    and ledger.blocks[block].role is :open(_)
+
+  spec start = (old chip).end_of(block)
+  claim agree(chip, ledger) and ledger.blocks == with_more_live(old ledger.blocks, block, count)
+  claim chip.fills() == (old chip).fills_after(block, count)
+  claim every page: Int {
+    chip.keeps(page) == ((old chip).keeps(page) or start <= page < start + count)
+  }
+
+  claim every page in start..start + count {
+    chip.bytes_of(page) == piece(bytes, page - start, chip.geometry.sector_size)
+  }
+
+  claim chip.memory().differs_within((old chip).memory(), start, count)
+
+  ledger.gain(block, count)
+  chip.program_all(block, count, bytes)
+}
+
+// Like `retire`, but for any number of pages, which it leaves as they are.
+fn retire_all(edit chip: Chip, edit ledger: Ledger, pages: [u32]) -> Int {
+  proved require agree(chip, ledger) and may_retire(chip, pages)
+
+  claim has_retired(old chip, old ledger, chip, ledger, pages, result)
+
+  var batch = [u32(0); batch_size], retired = 0, done = 0
+  while done < pages.size {
+    invariant done <= pages.size
+      and has_retired(old chip, old ledger, chip, ledger, pages[..done], retired)
+
+    size = min(batch_size, pages.size - done)
+    batch[..size].copy_from(pages[done..][..size])
+    prove batch[..size] == pages[done..done + size]
+    prove pages[..done + size] == pages[..done] + batch[..size]
+    retired += retire(edit chip, edit ledger, edit batch[..size])
+    done += size
   }
 
   retired
@@ -207,15 +616,52 @@ fn retire_sectors(
 // Accounts for pages whose sectors have been overwritten or trimmed, and returns how many weren't
 // the blank page. It uses the slice as scratch space.
 fn retire(edit chip: Chip, edit ledger: Ledger, edit pages: [u32]) -> Size {
+  proved require agree(chip, ledger) and may_retire(chip, pages)
+
+  claim has_retired(old chip, old ledger, chip, ledger, old pages, result)
+
+  count = drop_blanks(edit pages, chip.blank_page)
+  dead = pages[..count]
+  prove every page in dead { dead.has(page) and (old pages).has(page) }
+  chip.discard(dead)
+  for at, page in dead {
+    invariant ledger.has_lost(old ledger, at)
+    invariant every block, status in ledger.blocks {
+      status.live == chip.kept_in(block) + dead[at..].count(other => chip.home_of(other) == block)
+    }
+
+    proof chip.kept_pages_are_counted(chip.home_of(page))
+    ledger.lose_page(chip.block_of(page))
+  }
+
+  count
+}
+
+// Moves the other pages to the front, and returns how many there are.
+inline fn drop_blanks(edit pages: [u32], blank: u32) -> Size {
+  proved require are_distinct(pages, blank)
+
+  claim result == (old pages).count(page => page != blank)
+    and pages[..result].all_distinct(page => page)
+  claim every page: u32 {
+    pages[..result].has(page) == (page != blank and (old pages).has(page))
+  }
+
   // Blank pages come at random, so they're dropped with no branch.
   var count: Size = 0
   for at in 0..pages.size {
+    invariant count <= at
+      and pages[at..] == (old pages)[at..]
+      and pages[..count].all_distinct(page => page)
+    invariant count == (old pages)[..at].count(page => page != blank)
+    invariant every page: u32 {
+      pages[..count].has(page) == (page != blank and (old pages)[..at].has(page))
+    }
+
     page = pages[at]
     pages[count] = page
-    count += Int(page != chip.blank_page)
+    count += Int(page != blank)
   }
 
-  chip.discard(pages[..count])
-  for page in pages[..count] { ledger.lose_page(chip.block_of(page)) }
   count
 }

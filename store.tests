@@ -1,10 +1,8 @@
-import ./chip { Geometry, Timing }
-
 // A store whose sectors are one byte, and whose blocks hold two of them, or six if they're dense.
 pub fn small_store(blocks: u8) -> Store {
   require blocks > 0
 
-  Store(Chip(Geometry { blocks, fast_pages: 2, sector_size: 1 }, Timing {}), 32)
+  Store(Geometry { blocks, fast_pages: 2, sector_size: 1 }, Timing {}, 32)
 }
 
 // Writes one value to some sectors, in a new block that's then closed.

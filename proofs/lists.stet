@@ -52,3 +52,48 @@ pub spec fn last_page(sectors: [u32], pages: [u32], sector: Int, before: u32) ->
     last_page(sectors[..last], pages[..last], sector, before)
   }
 }
+
+// What it does to a sector's last page, if the writes from `start` on are of sectors in a row.
+pub proof fn last_page_after_run(
+  sectors: [u32],
+  pages: [u32],
+  start: Int,
+  first: Int,
+  sector: Int,
+  before: u32,
+) {
+  require sectors.size == pages.size, 0 <= start <= sectors.size
+  require every at in start..sectors.size { sectors[at] == first + at - start }
+  decreases sectors.size
+
+  claim last_page(sectors, pages, sector, before)
+    == if first <= sector < first + sectors.size - start {
+      pages[start + sector - first]
+    } else {
+      last_page(sectors[..start], pages[..start], sector, before)
+    }
+
+  last = sectors.size - 1
+  if last >= start {
+    last_page_after_run(sectors[..last], pages[..last], start, first, sector, before)
+  }
+}
+
+// Some sectors' contents, once `count` of them have been given the first pieces of the bytes.
+pub spec fn with_pieces(
+  sectors: [List<u8>],
+  first: Int,
+  count: Int,
+  bytes: [u8],
+  size: Int,
+) -> [List<u8>] {
+  claim result.size == sectors.size
+
+  range_list(0, sectors.size).map(sector => {
+    if first <= sector < first + count {
+      piece(bytes, sector - first, size)
+    } else {
+      sectors[sector]
+    }
+  })
+}

@@ -1,0 +1,111 @@
+// The terms that the store's claims are stated in.
+
+part of store
+
+// The ledger's view of each block matches the chip's, and counts just the pages that are kept.
+spec fn agree(chip: Chip, ledger: Ledger) -> Bool {
+  ledger.blocks.size == chip.geometry.blocks and every block, status in ledger.blocks {
+    fill = chip.fills()[block]
+    status.live == chip.kept_in(block)
+      and (status.role != :erased or fill.is_erased)
+      and if status.mode() is some(mode) {
+        fill.mode == mode and fill.pages + fill.room == mode.bits * chip.geometry.fast_pages
+      } else {
+        true
+      }
+  }
+}
+
+// The page that a sector was last written or moved to, which is the blank one if it has no data.
+pub spec fn Store.newest_page(self, sector: Int) -> u32 {
+  require 0 <= sector < @map.entries().size
+
+  last_page(@staging.sectors(), @staging.pages(), sector, @map.entries()[sector])
+}
+
+spec fn Store.is_target(self, block: Int) -> Bool {
+  @folding is some(folding) and folding.target == block
+}
+
+// The fold that's under way. It means nothing if there's none.
+pub spec fn Store.fold(self) -> Folding {
+  @folding else Folding { mode: :fast, target: 0, first_copy: 0 }
+}
+
+// A fold's blocks are its own, so none of them can be written to, freed or erased.
+spec fn Folding.has_blocks(self, chip: Chip, ledger: Ledger) -> Bool {
+  ledger.blocks.size == chip.geometry.blocks
+    and ledger.has(@target, :open(:dense))
+    and @sources.all_distinct(source => source)
+    and (every source in @sources { ledger.has(source, :source(@mode)) })
+    and (every block, status in ledger.blocks {
+      status.role is not :source(_) or @sources.has(u32(block))
+    })
+    and (@next_page >= @end_page
+      or (@sources.last() is some(last)
+        and chip.start_of(last) <= @next_page
+        and @end_page <= chip.end_of(last)))
+    and @first_copy + @originals.size == chip.end_of(@target)
+    and ledger.blocks[@target].live <= @first_copy - chip.start_of(@target)
+}
+
+// Each live page of a source has a true copy, or hasn't been looked at yet.
+spec fn Folding.has_copies(self, chip: Chip, ledger: Ledger) -> Bool {
+  @originals.all_distinct(page => page)
+    and (every at, page in @originals {
+      ledger.has(chip.home_of(page), :source(@mode))
+        and not @next_page <= page < @end_page
+        and not chip.keeps(@first_copy + at)
+        and (not chip.keeps(page) or chip.is_copy(@first_copy + at, page))
+    })
+    and every page: u32 {
+      if chip.keeps(page) and ledger.has(chip.home_of(page), :source(@mode)) {
+        @originals.has(page) or @next_page <= page < @end_page
+      }
+    }
+}
+
+// Nothing that the fold has copied has been overwritten or trimmed since.
+pub spec fn Store.has_lost_no_copy(self) -> Bool {
+  @folding is some(folding)
+    and folding.originals.all(page => @chip.keeps(page))
+    and @ledger.blocks[folding.target].live == folding.first_copy - @chip.start_of(folding.target)
+}
+
+// The number of blocks that a fold could take.
+pub spec fn Store.foldable(self, mode: Mode) -> Int {
+  @ledger.blocks.count(status => status.is_worth_folding(mode, 3 * @chip.geometry.fast_pages))
+}
+
+pub spec fn Store.has_sources_of(self, before: Store) -> Bool {
+  @foldable(:fast) == before.foldable(:fast) and @foldable(:dense) == before.foldable(:dense)
+}
+
+pub spec fn Store.has_counts_of(self, before: Store) -> Bool {
+  @ledger.fast_blocks == before.ledger.fast_blocks
+    and @ledger.free_blocks() == before.ledger.free_blocks()
+}
+
+// Each of some pages is kept and is there once, or is the blank one.
+spec fn may_retire(chip: Chip, pages: [u32]) -> Bool {
+  are_distinct(pages, chip.blank_page) and pages.all(page => chip.keeps(page))
+}
+
+// Some pages are no longer kept or counted, and the closed blocks that this emptied are free.
+spec fn has_retired(
+  old_chip: Chip,
+  old_ledger: Ledger,
+  chip: Chip,
+  ledger: Ledger,
+  pages: [u32],
+  count: Int,
+) -> Bool {
+  agree(chip, ledger)
+    and count == pages.count(page => page != chip.blank_page)
+    and ledger.has_lost(old_ledger, count)
+    and chip.memory().has_bytes_of(old_chip.memory())
+    and every page: u32 {
+      chip.keeps(page)
+        == (page == chip.blank_page or (old_chip.keeps(page) and not pages.has(page)))
+    }
+}
