@@ -5,7 +5,7 @@
 // ones in line. Compacting is the same job, with dense blocks as the sources.
 
 import ./chip { Mode }
-import ./store { Store }
+import ./store { Folding, Store }
 
 pub type Fold {
   pub readonly source_mode: Mode,
@@ -17,24 +17,114 @@ pub type Fold {
   end_page: u32 = 0,
   // The page that each of the target's pages was copied from.
   originals: List<u32> = [],
-  // The number of those that came from each source.
-  shares: List<Int> = [],
+  // For each source, the number of those that came from it or an earlier one.
+  ends: List<Int> = [],
+}
+
+// The fold is the one that the store has under way, and none of its copies has taken over yet.
+pub spec fn Fold.is_under_way(self, store: Store) -> Bool {
+  store.folding == some(Folding {
+    mode: @source_mode,
+    target: @target,
+    sources: @sources,
+    next_page: @next_page,
+    end_page: @end_page,
+    originals: @originals,
+    first_copy: store.chip.start_of(@target),
+  }) and @is_in_order(3 * store.chip.geometry.fast_pages)
+}
+
+// The originals are in the order of their sources, and no more have come from the first than have
+// been looked at.
+spec fn Fold.is_in_order(self, dense_pages: Int) -> Bool {
+  dense_pages > 0
+    and @ends.size == @sources.size
+    and @start_of(@sources.size) == @originals.size
+    and (every at, source in @sources {
+      0 <= @start_of(at) <= @ends[at] <= @originals.size
+        and every index in @start_of(at)..@ends[at] { @originals[index] / dense_pages == source }
+    })
+    and (@sources.size != 1 or @sources[0] * dense_pages + @originals.size <= @next_page)
+}
+
+spec fn Fold.start_of(self, source: Int) -> Int { @ends.get(source - 1) else 0 }
+
+// The number of blocks that the fold has taken or could take.
+pub spec fn Fold.supply(self, store: Store) -> Int { @sources.size + store.foldable(@source_mode) }
+
+// The fold has got further, and has let go of no block.
+spec fn Fold.has_gone_on(self, store: Store, before: Fold, old_store: Store) -> Bool {
+  @is_under_way(store)
+    and before.sources.is_prefix_of(@sources)
+    and @supply(store) == before.supply(old_store)
+    and store.has_counts_of(old_store)
+    and store.openings() == old_store.openings()
+    and (store.has_lost_no_copy() or not old_store.has_lost_no_copy())
+}
+
+// The fold is over, and has freed a block. Given fast blocks, it has left fewer. Given dense ones
+// and no overwrites, it has left fewer that have dead pages, or at most one.
+pub spec fn Fold.has_ended(self, store: Store, old_store: Store) -> Bool {
+  store.folding is none
+    and store.openings() == old_store.openings()
+    and store.ledger.free_blocks() > old_store.ledger.free_blocks()
+    and store.ledger.fast_blocks <= old_store.ledger.fast_blocks
+    and if @source_mode is :fast {
+      @supply(old_store) == 0 or store.ledger.fast_blocks < old_store.ledger.fast_blocks
+    } else {
+      not old_store.has_lost_no_copy() or store.foldable(:dense) < max(@supply(old_store), 2)
+    }
 }
 
 pub fn Fold.start(edit store: Store, source_mode: Mode) -> Fold {
+  proved require store.is_settled() and store.folding is none and store.ledger.free_blocks() > 0
+
+  claim result.is_under_way(store)
+    and result.source_mode == source_mode
+    and store.has_lost_no_copy()
+  claim result.supply(store) == (old store).foldable(source_mode)
+  claim store.openings() == (old store).openings()
+    and store.ledger.fast_blocks == old store.ledger.fast_blocks
+  claim store.ledger.free_blocks() == (old store).ledger.free_blocks() - 1
+
   Fold { source_mode, target: store.open_target(source_mode) }
 }
 
 // Copies at most that many pages. Returns true if that completed the fold, which must then be
 // dropped.
 pub fn Fold.step(edit self, edit store: Store, most: Int = 1) -> Bool {
-  // Until the copy is complete, no read is sent to it and no source is let go.
+  proved require store.is_settled() and @is_under_way(store) and most > 0
+
+  // Each sector keeps what was last written to it, even if that was after its page was copied.
+  claim store.contents == old store.contents
+
+  // Until the copy is complete, no read is sent to it, and each source keeps all of its pages.
   claim if not result {
-    Store.switch_to_copies never called and Store.return_source never called
+    identical(store.map, old store.map) and @has_gone_on(store, old self, old store)
   }
 
+  claim if not result {
+    every source in @sources {
+      store.ledger.has(source, :source(@source_mode))
+        and store.chip.fills()[source] == (old store).chip.fills()[source]
+    }
+  }
+
+  claim if result { (old self).has_ended(store, old store) }
+  claim result or most < 3 * store.chip.geometry.fast_pages
+  claim terminates
+
   var left = min(most, store.chip.room(@target))
+  spec spare = store.chip.fills()[@target].room - left
   while left > 0 and (@next_page < @end_page or @take_source(edit store)) {
+    invariant @has_gone_on(store, old self, old store)
+    invariant left >= 0 and store.chip.fills()[@target].room == left + spare
+    invariant every block, fill in store.chip.fills() {
+      block == @target or fill == (old store).chip.fills()[block]
+    }
+
+    decreases (store.foldable(@source_mode), max(@end_page - @next_page, 0))
+
     left -= @copy_from_source(edit store, left)
   }
 
@@ -45,9 +135,19 @@ pub fn Fold.step(edit self, edit store: Store, most: Int = 1) -> Bool {
 
 // Returns false if there are no more.
 fn Fold.take_source(edit self, edit store: Store) -> Bool {
+  proved require store.is_settled() and @is_under_way(store) and @next_page >= @end_page
+
+  claim @has_gone_on(store, old self, old store)
+  claim store.foldable(@source_mode) == (old store).foldable(@source_mode) - Int(result)
+  claim if result {
+    @next_page < @end_page
+  } else {
+    @next_page >= @end_page and store.foldable(@source_mode) == 0
+  }
+
   source = store.take_source(@source_mode) else return false
   @sources.push(source)
-  @shares.push(0)
+  @ends.push(@originals.size)
   @next_page = store.chip.first_page(source)
   @end_page = store.chip.end_page(source)
   true
@@ -55,24 +155,77 @@ fn Fold.take_source(edit self, edit store: Store) -> Bool {
 
 // Copies at most that many of the last source's live pages, and returns how many it did.
 fn Fold.copy_from_source(edit self, edit store: Store, most: Int) -> Int {
+  proved require store.is_settled() and @is_under_way(store) and @next_page < @end_page
+  proved require most > 0 and store.chip.has_room(@target, most)
+
+  claim @has_gone_on(store, old self, old store) and @next_page > old @next_page
+  claim 0 <= result <= most and store.chip.fills() == (old store).chip.fills_after(@target, result)
+
   (start, wanted) = (@originals.size, min(most, @end_page - @next_page))
   @originals.grow_by(wanted, 0)
   count = store.map.find_live(@next_page, @end_page, edit @originals[start..])
   @originals.truncate(start + count)
   @next_page = if count < wanted { @end_page } else { @originals[start + count - 1] + 1 }
-  @shares[@shares.size - 1] += count
+  @ends[@ends.size - 1] += count
   store.copy_pages(@sources[@sources.size - 1], @originals[start..], @target, @next_page)
   count
 }
 
 fn Fold.finish(self, edit store: Store) {
+  proved require store.is_settled() and @is_under_way(store)
+
+  // The copy is complete: the target is full, or there's nothing left to put in it.
+  proved require @originals.size == 3 * store.chip.geometry.fast_pages
+    or (@next_page >= @end_page and store.foldable(@source_mode) == 0)
+
+  claim @has_ended(store, old store)
+
+  // The first source always fits, so only a later one can be left with live pages.
+  prove @next_page >= @end_page or @sources.size >= 2
+
+  spec whole = (old store).fold()
   var start = 0
   for at, source in @sources {
+    invariant start == @start_of(at)
+      and store.folding == some(Folding {
+        ..whole,
+        originals: @originals[start..],
+        first_copy: whole.first_copy + start,
+      })
+
+    invariant store.openings() == (old store).openings()
+      and store.has_counts_of(old store)
+      and store.has_sources_of(old store)
+    invariant store.has_lost_no_copy() or not (old store).has_lost_no_copy()
+
     first_copy = store.chip.first_page(@target) + u32(start)
-    store.switch_to_copies(source, @originals[start..][..@shares[at]], @target, first_copy)
-    start += @shares[at]
+    store.switch_to_copies(source, @originals[start..@ends[at]], @target, first_copy)
+    start = @ends[at]
   }
 
-  for source in @sources { store.return_source(source) }
+  spec switched = store.fold()
+  for at, source in @sources {
+    spec is_done = at > 0 and at == @sources.size
+
+    invariant store.folding == some(Folding {
+      ..switched,
+      sources: @sources[at..],
+      end_page: if is_done { @next_page } else { @end_page },
+    })
+
+    invariant store.openings() == (old store).openings() and store.has_only_freed(old store)
+    invariant store.has_lost_no_copy() or not (old store).has_lost_no_copy()
+    invariant store.foldable(:dense)
+      <= (old store).foldable(:dense) + Int(is_done and @next_page < @end_page)
+    invariant at == 0
+      or (store.ledger.free_blocks() > (old store).ledger.free_blocks()
+        and store.ledger.fast_blocks <= old store.ledger.fast_blocks - Int(@source_mode is :fast))
+
+    store.return_source(source)
+  }
+
+  prove start == @originals.size and store.fold().first_copy - store.chip.start_of(@target) == start
+  prove start == 0 or @sources.size > 0
+  prove (old store).foldable(:dense) >= 0
   store.close_target(@target)
 }

@@ -423,6 +423,7 @@ pub fn Store.take_source(edit self, mode: Mode) -> u32? {
   claim @has_lost_no_copy() == (old self).has_lost_no_copy()
   claim if result is some(source) {
     source < @ledger.blocks.size
+      and @chip.fills()[source].pages > 0
       and @folding == some(Folding {
         ..before,
         sources: before.sources + [source],
@@ -435,6 +436,7 @@ pub fn Store.take_source(edit self, mode: Mode) -> u32? {
 
   source = try @ledger.take_source(mode, @chip.geometry.dense_pages())
   proof @chip.unprogrammed_pages_are_free(source)
+  proof @chip.kept_pages_are_counted(source)
   @folding = proof_only(
     some(Folding {
       ..before,
@@ -462,6 +464,7 @@ pub fn Store.copy_pages(edit self, source: u32, originals: [u32], target: u32, n
   claim @folding == some(Folding { ..before, next_page, originals: before.originals + originals })
   claim @openings() == (old self).openings()
   claim @has_lost_no_copy() or not (old self).has_lost_no_copy()
+  claim @chip.fills() == (old self).chip.fills_after(target, originals.size)
 
   proof @chip.unprogrammed_pages_are_free(target)
   @chip.copy_pages(source, originals, target)
