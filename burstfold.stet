@@ -9,6 +9,7 @@ import cost
 import ./chip
 import ./config { advertised_capacity }
 import ./controller { Controller }
+import ./proofs/lists { piece, pieces_of_rest, with_pieces, with_range }
 import ./sizing
 import ./speed
 import ./streams { Streams }
@@ -53,10 +54,23 @@ pub type Drive {
   streams: Streams,
   controller: Controller,
 }
-  claim @capacity == @controller.store.map.sector_count()
+  claim @capacity == @contents().size
+    and @sector_size == @controller.store.chip.geometry.sector_size
+  // After every call, the fast area is within its limit.
+  claim @controller.is_within_limit()
+  // Only a write or a trim changes what a sector holds.
+  claim every method except [write, trim] { @contents() == (old self).contents() }
+
+// What each sector holds, for proofs. It starts as zeros, a write or a trim sets it, and a read
+// gives it.
+pub spec fn Drive.contents(self) -> [List<u8>] { @controller.store.contents }
 
 // Makes a blank drive. Its chip is held in memory.
 pub fn Drive.new(settings: Config) -> Drive fails ConfigError {
+  claim if succeeds {
+    result.contents().all(bytes => bytes == repeated_byte(0, result.sector_size))
+  }
+
   capacity = advertised_capacity(settings)
   Drive {
     capacity,
@@ -72,6 +86,14 @@ pub fn Drive.new(settings: Config) -> Drive fails ConfigError {
 pub fn Drive.write(edit self, first: Int, bytes: [u8]) -> ignorable Receipt fails RequestError {
   claim fails == not @is_valid_request(first, bytes.size)
   claim if fails { identical(self, old self) }
+  claim if succeeds {
+    @contents()
+      == with_pieces((old self).contents(), first, bytes.size / @sector_size, bytes, @sector_size)
+  }
+
+  // However full the drive is, and with no quiet spell, the folds that a write waits for come to an
+  // end.
+  claim terminates
 
   count = @sectors_in(first, bytes.size)
   var receipt = Receipt { time: 0us, pace: :fast }
@@ -80,6 +102,16 @@ pub fn Drive.write(edit self, first: Int, bytes: [u8]) -> ignorable Receipt fail
   is_stream = @streams.note_write(u32(first), u32(count)) >= @stream_sectors
   var done = 0
   while done < count {
+    invariant 0 <= done <= count
+      and @contents() == with_pieces((old self).contents(), first, done, bytes, @sector_size)
+    decreases count - done
+
+    prove every at in 0..count - done {
+      piece(bytes[done * @sector_size..], at, @sector_size) == piece(bytes, done + at, @sector_size)
+    } by {
+      pieces_of_rest(bytes, done, at, @sector_size)
+    }
+
     run = @controller.write(
       u32(first + done),
       count - done,
@@ -101,6 +133,11 @@ pub fn Drive.read(edit self, first: Int, edit bytes: [u8]) -> ignorable Duration
     fails RequestError {
   claim fails == not @is_valid_request(first, bytes.size)
   claim if fails { identical(self, old self) and bytes == old bytes }
+  claim if succeeds {
+    every at in 0..bytes.size / @sector_size {
+      piece(bytes, at, @sector_size) == @contents()[first + at]
+    }
+  }
 
   // The fewer instructions a random read has, the more of them can wait for memory at once.
   if bytes.size == @sector_size and @has_sector(first) and @controller.store.is_settled() {
@@ -119,6 +156,9 @@ simd fn Drive.read_all(edit self, first: Int, edit bytes: [u8]) -> Duration fail
 pub fn Drive.trim(edit self, first: Int, count: Int) fails RequestError {
   claim fails == (first < 0 or count < 0 or first + count > @capacity)
   claim if fails { identical(self, old self) }
+  claim if succeeds {
+    @contents() == with_range((old self).contents(), first, count, repeated_byte(0, @sector_size))
+  }
 
   @check_range(first, count)
   @controller.trim(first, count)

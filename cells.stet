@@ -142,7 +142,7 @@ fn Cells.write_bytes(edit self, first: u32, count: u32, bytes: [u8]) {
   if @layout is :packed {
     @kept = proof_only(with_range(@kept, first, count, true))
     @bytes[Int(first) * @size..][..bytes.size].copy_from(bytes)
-    proof pieces_after_copy(old @bytes, @bytes, bytes, first, count, @size)
+    proof after_copy(old @bytes, @bytes, bytes, first, count, @size)
     return
   }
 
@@ -170,13 +170,14 @@ inline fn put_piece(edit pool: [u8], buffer: Int, size: Int, bytes: [u8]) {
   }
 
   pool.chunk(buffer, size).copy_from(bytes)
-  proof pieces_after_copy(old pool, pool, bytes, buffer, 1, size)
+  proof after_copy(old pool, pool, bytes, buffer, 1, size)
 }
 
 fn Cells.sort_buffers(edit self, first: u32, count: u32) {
   proved require @layout is :pooled and first + count <= @kept.size
   proved require every page in first..first + count { @kept[page] }
 
+  claim is_rising(@words[first..first + count])
   claim every page in 0..@kept.size {
     first <= page < first + count or @words[page] == old @words[page]
   }
@@ -186,37 +187,31 @@ fn Cells.sort_buffers(edit self, first: u32, count: u32) {
 
 // The buffers are sorted, so each core's are in a part of the pool that no other's are in.
 fn write_on_all_cores(edit pool: [u8], buffers: [u32], size: Int, bytes: [u8]) {
-  proved require size > 0 and buffers.all_distinct(buffer => buffer)
+  proved require size > 0 and buffers.size > 0 and bytes.size == buffers.size * size
+  proved require is_rising(buffers) and buffers.all(buffer => buffer * size + size <= pool.size)
 
   claim is_scattered(old pool, pool, buffers, size, bytes)
+  claim never panics
 
-  share = buffers.size.ceil_div(shares)
-  var bounds =
-    List.filled_by(buffers.size.ceil_div(share), number => buffers[number * share] * size)
+  prove every at in 0..buffers.size {
+    every earlier in 0..at { buffers[earlier] * size + size <= buffers[at] * size }
+  } by {
+    scaling_keeps_order(buffers[earlier], buffers[at], size)
+  }
+
+  (count, share) = (buffers.size, buffers.size.ceil_div(shares))
+  var bounds = List.filled_by(count.ceil_div(share), number => buffers[number * share] * size)
   bounds.push(pool.size)
   parallel.parts(edit pool, bounds, (number, edit part) => {
-    invariant is_scattered(
-      old pool,
-      pool,
-      buffers[..min(number * share, buffers.size)],
-      size,
-      bytes,
-    )
+    invariant is_scattered(old pool, pool, buffers[..min(number * share, count)], size, bytes)
 
     spec (below, above) = (pool[..bounds[number]], pool[bounds[number + 1]..])
-    for at in number * share..min((number + 1) * share, buffers.size) {
+    for at in number * share..min((number + 1) * share, count) {
       invariant is_scattered(old pool, below + part + above, buffers[..at], size, bytes)
 
       spec before = below + part + above
       part[buffers[at] * size - bounds[number]..][..size].copy_from(bytes.chunk(at, size))
-      proof pieces_after_copy(
-        before,
-        below + part + above,
-        piece(bytes, at, size),
-        buffers[at],
-        1,
-        size,
-      )
+      proof after_copy(before, below + part + above, piece(bytes, at, size), buffers[at], 1, size)
     }
   })
 }
@@ -307,7 +302,7 @@ pub fn Cells.copy_pages(edit self, originals: [u32], first_copy: u32) {
 
       spec before = @bytes
       @bytes.copy_items(Int(from) * @size, (first_copy + at) * @size, @size)
-      proof pieces_after_copy(before, @bytes, piece(before, from, @size), first_copy + at, 1, @size)
+      proof after_copy(before, @bytes, piece(before, from, @size), first_copy + at, 1, @size)
     }
   } else {
     edit words = @words[..]

@@ -1,10 +1,14 @@
 // Decides where each sector is written, and when blocks are folded.
 
+part proofs/controller
+
 import ./chip { Mode, end_of_clock }
 import ./config { Config }
 import ./fold { Fold }
 import ./heat { Heat }
-import ./sizing { Percent }
+import ./ledger { Status }
+import ./proofs/lists { piece, with_pieces, with_range }
+import ./sizing { Percent, most_allowed, working_blocks }
 import ./speed { Pace, Run }
 import ./staging { max_staged }
 import ./store { Counts, Store }
@@ -29,8 +33,36 @@ pub type Controller {
   open_dense: u32? = none,
   plan: Plan = Plan {},
 }
+  claim 0
+    < @store.contents.size
+    <= (@store.chip.geometry.blocks - working_blocks) * 3 * @store.chip.geometry.fast_pages
+  claim are_open(@open_fast, @open_dense, @store)
+  claim @plan.sectors <= 0 or @plan.blocks.all(planned => if planned is some(block) {
+    @store.has_room(block, 1)
+  } else {
+    true
+  })
+  claim if @fold is some(fold) { fold.is_under_way(@store) } else { @store.folding is none }
+  // There's always a free block for a fold to start with.
+  claim @store.ledger.free_blocks() >= Int(@fold is none)
+  claim every pub method {
+    if (old self).is_within_limit() { @is_within_limit() }
+  }
+
+// The fast area is within its limit, and still will be if all that's staged or planned is new data.
+pub spec fn Controller.is_within_limit(self) -> Bool {
+  @allows(@store.ledger.fast_blocks, @store.most_used() + max(@plan.sectors, 0))
+}
 
 pub fn Controller.new(config: Config, capacity: u32) -> Controller {
+  proved require 0
+    < capacity
+    <= (config.geometry.blocks - working_blocks) * 3 * config.geometry.fast_pages
+
+  claim result.is_within_limit() and result.store.chip.geometry == config.geometry
+  claim result.store.contents.size == capacity
+  claim result.store.contents.all(bytes => bytes == repeated_byte(0, config.geometry.sector_size))
+
   Controller {
     store: Store(config.geometry, config.timing, capacity),
     fast_share: config.fast_share,
@@ -40,21 +72,41 @@ pub fn Controller.new(config: Config, capacity: u32) -> Controller {
 }
 
 pub inline fn Controller.read(edit self, sector: Size, edit bytes: [u8]) -> Duration {
+  proved require sector < @store.contents.size
+
+  claim bytes == @store.contents[sector]
+
   @store.read(sector, edit bytes)
 }
 
 pub fn Controller.read_all(edit self, first: Int, count: Int, edit bytes: [u8]) -> Duration {
+  proved require 0 <= first <= first + count <= @store.contents.size
+
+  claim every at in 0..count {
+    piece(bytes, at, @store.chip.geometry.sector_size) == @store.contents[first + at]
+  }
+
   @store.read_all(first, count, edit bytes)
 }
 
 pub fn Controller.trim(edit self, first: Int, count: Int) {
+  proved require 0 <= first <= first + count <= @store.contents.size
+
+  claim @store.contents == with_range(
+    old @store.contents,
+    first,
+    count,
+    repeated_byte(0, @store.chip.geometry.sector_size),
+  )
+
   @settle()
   @store.trim(first, count)
 }
 
-// Brings the store up to date, and drops the plan. All else that changes the store starts with
-// this.
+// Brings the store up to date, and drops the plan.
 pub fn Controller.settle(edit self) {
+  claim @is_settled() and @store.has_settled(old @store)
+
   @store.settle()
   @plan.sectors = 0
 }
@@ -67,6 +119,13 @@ pub inline fn Controller.write(
   bytes: [u8],
   is_stream: Bool,
 ) -> Run {
+  proved require @is_within_limit() and count > 0 and first + count <= @store.contents.size
+
+  // The fast area is back within its limit before the write returns.
+  claim @is_within_limit()
+  claim 1 <= result.sectors <= count and @has_written(old self, first, result.sectors, bytes)
+  claim terminates
+
   run = if is_stream {
     @write_stream(first, count, bytes)
   } else {
@@ -79,6 +138,11 @@ pub inline fn Controller.write(
 // Writes sectors that are all hot or all cold. Returns none if the first needs a decision, or would
 // fill its block.
 inline fn Controller.write_as_planned(edit self, first: u32, count: Int, bytes: [u8]) -> Run? {
+  proved require @is_within_limit() and count > 0 and first + count <= @store.contents.size
+
+  claim @is_within_limit() and @has_written(old self, first, result?.sectors else 0, bytes)
+  claim if result is some(run) { 1 <= run.sectors <= count }
+
   @store.map.prefetch(first, count)
   if @plan.sectors == 0 { @make_plan() }
   is_hot = @heat.is_hot(first)
@@ -95,6 +159,10 @@ inline fn Controller.write_as_planned(edit self, first: u32, count: Int, bytes: 
 
 // Works out what `write_one` would do with cold and hot sectors, and for how long that must hold.
 fn Controller.make_plan(edit self) {
+  proved require @is_within_limit()
+
+  claim @is_within_limit()
+
   @settle()
   @plan = Plan { sectors: @room_for_new_data(), blocks: @open_fast }
   if @open_fast is [some(_), some(_)] or @may_open_fast() { return }
@@ -115,6 +183,11 @@ fn Controller.make_plan(edit self) {
 // Adds to the open dense block. Returns none if there isn't one, if the fast area may have to
 // shrink, or if there's just one sector, for which `write_one` is quicker.
 fn Controller.write_stream(edit self, first: u32, count: Int, bytes: [u8]) -> Run? {
+  proved require @is_within_limit() and count > 0 and first + count <= @store.contents.size
+
+  claim @is_within_limit() and @has_written(old self, first, result?.sectors else 0, bytes)
+  claim if result is some(run) { 1 <= run.sectors <= count }
+
   if count == 1 { return none }
   @settle()
   block = try @open_dense
@@ -123,12 +196,16 @@ fn Controller.write_stream(edit self, first: u32, count: Int, bytes: [u8]) -> Ru
 
   used = @store.used
   time = @store.write_all(block, first, u32(sectors), bytes)
-  @close_dense_if_full(block)
+  @open_dense = close_if_full(edit @store, block)
   Run { pace: :streaming, sectors, time, used }
 }
 
 // The number of sectors that can be written before the fast area might be over its limit.
 fn Controller.room_for_new_data(self) -> Int {
+  proved require @is_settled() and @is_within_limit()
+
+  claim result >= 0 and @allows(@store.ledger.fast_blocks, @store.used + result)
+
   most = @most_used(@store.ledger.fast_blocks)
   if most >= @store.map.sector_count() { Int.max_value() } else { most - @store.used }
 }
@@ -139,13 +216,19 @@ fn Controller.most_used(self, fast_blocks: Int) -> Int {
 
 // Writes a sector, and opens, closes and folds whatever blocks that calls for.
 fn Controller.write_one(edit self, sector: u32, bytes: [u8], is_stream: Bool) -> Run {
-  // The fast area is back within its limit before the write returns.
-  claim @store.ledger.fast_blocks <= @fast_limit()
+  proved require sector < @store.contents.size
+
+  claim @is_within_limit() and result.sectors == 1 and @has_written(old self, sector, 1, bytes)
 
   @settle()
   (before, used) = (@store.chip.usage(), @store.used)
   if is_stream or not @write_fast(sector, bytes) { @write_dense(sector, bytes) }
-  while @store.ledger.fast_blocks > @fast_limit() { @shrink_fast_area() }
+  while @store.ledger.fast_blocks > @fast_limit() {
+    invariant @is_settled()
+    decreases (Int(@fold is not none), @store.ledger.fast_blocks)
+
+    @shrink_fast_area()
+  }
 
   after = @store.chip.usage()
   Run {
@@ -165,6 +248,8 @@ pub fn Controller.idle(edit self, budget: Duration) -> Duration {
   // A clock that has stopped would never use up the budget.
   spell = min(budget, end_of_clock - start)
   loop {
+    invariant @is_settled() and @store.ledger.fast_blocks <= old @store.ledger.fast_blocks
+
     spent = @store.chip.busy() - start
     if spent >= spell or not @do_chore(spell - spent) { return spent }
   }
@@ -173,6 +258,10 @@ pub fn Controller.idle(edit self, budget: Duration) -> Duration {
 // Stops putting off the hot blocks whose data wasn't overwritten after all. Hot blocks also get no
 // more than half of the fast area, so that a burst still finds room.
 fn Controller.cool_hot_blocks(edit self) {
+  proved require @is_settled()
+
+  claim @store.ledger.fast_blocks == old @store.ledger.fast_blocks
+
   while @store.ledger.oldest_hot_block() is some(block) {
     if not @heat.has_cooled(@closed_at[block]) and @store.ledger.hot_blocks() <= @fast_limit() / 2 {
       break
@@ -184,6 +273,10 @@ fn Controller.cool_hot_blocks(edit self) {
 
 // Does a little housekeeping. Returns false if there's none, or it wouldn't fit in the time left.
 fn Controller.do_chore(edit self, left: Duration) -> Bool {
+  proved require @is_settled() and left > 0us
+
+  claim @store.ledger.fast_blocks <= old @store.ledger.fast_blocks
+
   // Erasing comes first, so that starting a fold below never has to wait for it.
   if @store.ledger.stale_blocks() > 0 {
     @store.erase_stale(left)
@@ -209,7 +302,13 @@ fn Controller.due_fold(self) -> Mode? {
 }
 
 // The most blocks that may be fast now.
-pub fn Controller.fast_limit(self) -> Int { @fast_limit_at(@store.used_with_staged()) }
+pub fn Controller.fast_limit(self) -> Int {
+  claim result >= 0
+  claim if @is_within_limit() { @store.ledger.fast_blocks <= result }
+  claim if @is_settled() and @store.ledger.fast_blocks <= result { @is_within_limit() }
+
+  @fast_limit_at(@store.used_with_staged())
+}
 
 // The number of sectors of new data that would land in fast blocks with no wait for a fold.
 pub fn Controller.burst_room(self) -> Int {
@@ -233,6 +332,10 @@ fn Controller.fast_limit_at(self, used: Int) -> Int {
 
 // Returns false if the fast area has no room.
 fn Controller.write_fast(edit self, sector: u32, bytes: [u8]) -> Bool {
+  proved require @is_settled() and sector < @store.contents.size
+
+  claim @has_written(old self, sector, Int(result), bytes)
+
   var is_hot = @heat.note_write(sector)
   if @open_fast[Int(is_hot)] is none {
     if @may_open_fast() {
@@ -255,6 +358,8 @@ fn Controller.write_fast(edit self, sector: u32, bytes: [u8]) -> Bool {
 }
 
 fn Controller.may_open_fast(self) -> Bool {
+  claim if result and @is_settled() { @store.ledger.free_blocks() > Int(@fold is none) }
+
   @spare_blocks() > 0 and @may_grow_by(@store.counts(), 1)
 }
 
@@ -270,72 +375,136 @@ fn Controller.open_fast_room(self) -> Int {
 }
 
 fn Controller.write_dense(edit self, sector: u32, bytes: [u8]) {
+  proved require @is_settled() and sector < @store.contents.size
+
+  claim @has_written(old self, sector, 1, bytes)
+
   block = @open_dense else {
     @free_a_block()
     @store.open(:dense)
   }
 
   @store.write(block, sector, bytes)
-  @open_dense = block
-  @close_dense_if_full(block)
+  @open_dense = close_if_full(edit @store, block)
 }
 
-fn Controller.close_dense_if_full(edit self, block: u32) {
-  if @store.chip.room(block) == 0 {
-    @open_dense = none
-    @store.close(block)
+// Returns the block if it's still open.
+fn close_if_full(edit store: Store, block: u32) -> u32? {
+  proved require store.is_settled() and store.has_room(block, 0)
+
+  claim store.has_only_freed(old store)
+  claim if (old store).has_room(block, 1) {
+    result == block and store.openings() == (old store).openings()
+  } else {
+    result is none and store.openings() == (old store).openings().with_item_at(block, none)
   }
+
+  if store.chip.room(block) > 0 { return block }
+  store.close(block)
+  none
 }
 
 // The free blocks that writes may take. One is kept back so that a fold can always start. A fold
 // that has started already has its block, and gives at least one back when it ends.
-fn Controller.spare_blocks(self) -> Int { @spare_among(@store.counts()) }
+fn Controller.spare_blocks(self) -> Int {
+  claim if @is_settled() { result == @store.ledger.free_blocks() - Int(@fold is none) }
+
+  @spare_among(@store.counts())
+}
 
 fn Controller.spare_among(self, counts: Counts) -> Int { counts.free_blocks - Int(@fold is none) }
 
-// Folds until there's a spare block.
-//
-// Fast blocks go first, since they free the most for each page that's copied. Once they're gone,
-// the capacity leaves at least a block's worth of dead pages in the closed dense ones (see
-// `working_blocks`). So this ends, because a compaction either empties two blocks for the one that
-// it takes, or leaves a block with fewer live pages than any had before.
+// Folds until there's a spare block. Fast blocks go first, since they free the most for each page
+// that's copied. Once they're gone, each compaction leaves fewer blocks that have dead pages, and
+// by the time that there's just one of those, the capacity leaves a block spare.
 fn Controller.free_a_block(edit self) {
+  proved require @is_settled() and @open_dense is none
+
+  claim @store.ledger.free_blocks() > Int(@fold is none)
+  claim terminates
+
   while @spare_blocks() == 0 {
+    decreases (
+      Int(@store.ledger.free_blocks() == Int(@fold is none)),
+      Int(@fold is not none),
+      @store.ledger.fast_blocks,
+      @store.foldable(:dense),
+    )
+
     @line_up_fast_blocks()
+    proof @fast_blocks_are_closed_or_open()
     @run_fold(if @store.ledger.cold_blocks() > 0 { :fast } else { :dense })
+    proof @capacity_leaves_a_block()
   }
 }
 
 // Finishes the fold that's under way, or else frees at least one fast block.
 fn Controller.shrink_fast_area(edit self) {
+  proved require @is_settled() and @store.ledger.fast_blocks > 0
+
+  claim @fold is none
+    and (old @fold is not none or @store.ledger.fast_blocks < old @store.ledger.fast_blocks)
+
   @line_up_fast_blocks()
   if @fold is none and @store.ledger.cold_blocks() < blocks_per_fold {
-    for edit open in @open_fast {
-      if open.take() is some(block) { @store.close(block) }
-    }
+    @close_fast(0)
+    @close_fast(1)
 
     // Closing a block with nothing live in it frees it.
+    proof @fast_blocks_are_closed_or_open()
     if @store.ledger.cold_blocks() == 0 { return }
   }
 
   @run_fold(:fast)
 }
 
+// Closes the fast block for cold or for hot data, if it's open.
+fn Controller.close_fast(edit self, kind: Size) {
+  proved require @is_settled() and kind < 2
+
+  claim @open_fast[kind] is none and @open_fast[1 - kind] == old @open_fast[1 - kind]
+  claim @store.has_only_freed(old @store)
+    and @store.ledger.count_of(:hot) == (old @store).ledger.count_of(:hot)
+
+  if @open_fast[kind].take() is some(block) { @store.close(block) }
+}
+
 // When a new fold can't wait, makes up its three blocks with hot ones if there aren't enough cold.
 fn Controller.line_up_fast_blocks(edit self) {
+  proved require @is_settled()
+
+  claim @store.has_counts_of(old @store)
+    and @store.foldable(:dense) == (old @store).foldable(:dense)
+  claim @fold is not none
+    or @store.ledger.count_of(:cold) >= blocks_per_fold
+    or @store.ledger.count_of(:hot) == 0
+
   if @fold is not none { return }
   while @store.ledger.cold_blocks() < blocks_per_fold and @store.ledger.hot_blocks() > 0 {
+    invariant @store.has_counts_of(old @store)
+      and @store.foldable(:dense) == (old @store).foldable(:dense)
+    decreases @store.ledger.count_of(:hot)
+
     @store.cool_oldest()
   }
 }
 
 // Finishes the fold that's under way, or else does a whole new one.
 fn Controller.run_fold(edit self, source_mode: Mode) {
+  proved require @is_settled()
+
+  claim @fold is none and @has_folded(old self, source_mode)
+
   @step_fold(source_mode, @store.chip.geometry.dense_pages())
 }
 
 // Copies at most that many pages for the fold that's under way, or for a new one.
 fn Controller.step_fold(edit self, source_mode: Mode, pages: Int) {
+  proved require @is_settled() and pages > 0
+
+  claim @has_folded(old self, source_mode)
+  claim @fold is none or pages < 3 * @store.chip.geometry.fast_pages
+
   if @fold is none { @fold = Fold.start(edit @store, source_mode) }
   edit fold = @fold else panic("a fold has been started")
   if fold.step(edit @store, pages) { @fold = none }

@@ -62,9 +62,13 @@ pub inline fn Heat.is_hot(self, sector: u32) -> Bool {
 pub inline fn Heat.note_run(edit self, first: u32, most: u32, is_hot: Bool) -> u32 {
   require most > 0
 
+  claim 1 <= result <= most
+
   end = first + most
   var sector = first
   loop {
+    decreases end - sector
+
     @record(sector)
     sector += 1
     if sector >= end or @is_hot(sector) != is_hot { return sector - first }

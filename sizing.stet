@@ -29,6 +29,12 @@ pub fn fast_limit(geometry: Geometry, share: Percent, used: Int) -> Int {
   claim result >= 0
   claim (geometry.blocks - working_blocks - result) * 3 * geometry.fast_pages >= used
 
+  claim every blocks in 0..=geometry.blocks {
+    (blocks <= result) == (used <= most_allowed(geometry, share, blocks))
+  } by {
+    unfold most_allowed(geometry, share, blocks)
+  }
+
   spare_blocks = (max_capacity(geometry) - used) / geometry.dense_pages()
   spare_blocks * share / 100
 }
@@ -38,11 +44,34 @@ pub fn fast_limit(geometry: Geometry, share: Percent, used: Int) -> Int {
 pub fn most_used(geometry: Geometry, share: Percent, fast_blocks: Int) -> Int {
   require fast_blocks >= 0
 
+  claim result == most_allowed(geometry, share, fast_blocks)
+
   if share == 0 {
     return if fast_blocks == 0 { max_capacity(geometry) } else { -1 }
   }
 
   max_capacity(geometry) - (fast_blocks * 100).ceil_div(share) * geometry.dense_pages()
+}
+
+// `most_used`, for proofs. The last claim of `fast_limit` says that it's exact.
+pub spec fn most_allowed(geometry: Geometry, share: Percent, fast_blocks: Int) -> Int {
+  opaque
+
+  all = (geometry.blocks - working_blocks) * 3 * geometry.fast_pages
+  if fast_blocks <= 0 { return all }
+  if share == 0 {
+    -1
+  } else {
+    all - (fast_blocks * 100).ceil_div(share) * 3 * geometry.fast_pages
+  }
+}
+
+pub proof fn fewer_blocks_allow_more(geometry: Geometry, share: Percent, fewer: Int, more: Int) {
+  require geometry.blocks >= working_blocks
+
+  about most_allowed(geometry, share, fewer), most_allowed(geometry, share, more)
+
+  claim fewer > more or most_allowed(geometry, share, fewer) >= most_allowed(geometry, share, more)
 }
 
 // The fast area's limit never rises as the drive fills, and is 0 when every block is needed.

@@ -159,9 +159,13 @@ pub inline fn Store.counts(self) -> Counts {
 pub fn Store.fast_blocks_with_staged(self) -> Int { @ledger.fast_blocks - @blocks_to_be_freed().0 }
 
 pub fn Store.used_with_staged(self) -> Int {
+  claim @used <= result <= @most_used()
+
   if @is_settled() { return @used }
   var used = @used
   for at, sector in @staging.sectors() {
+    invariant @used <= used <= @used + at
+
     if @map.page_of(sector) is none and @staging.is_latest(at) { used += 1 }
   }
 

@@ -2,6 +2,12 @@
 
 part of cells
 
+spec fn is_rising(buffers: [u32]) -> Bool {
+  every at in 0..buffers.size {
+    every earlier in 0..at { buffers[earlier] < buffers[at] }
+  }
+}
+
 // Some buffers have been given the first pieces of the bytes, and no other has changed.
 spec fn is_scattered(before: [u8], after: [u8], buffers: [u32], size: Int, bytes: [u8]) -> Bool {
   after.size == before.size
@@ -11,14 +17,7 @@ spec fn is_scattered(before: [u8], after: [u8], buffers: [u32], size: Int, bytes
     }
 }
 
-proof fn pieces_after_copy(
-  before: [u8],
-  after: [u8],
-  bytes: [u8],
-  first: Int,
-  count: Int,
-  size: Int,
-) {
+proof fn after_copy(before: [u8], after: [u8], bytes: [u8], first: Int, count: Int, size: Int) {
   require size > 0,
     first >= 0,
     count >= 0,
