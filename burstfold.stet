@@ -9,6 +9,7 @@ import cost
 import ./chip
 import ./config { advertised_capacity }
 import ./controller { Controller }
+import ./counters { count_up }
 import ./proofs/lists { piece, pieces_of_rest, with_pieces, with_range }
 import ./sizing
 import ./speed
@@ -94,6 +95,7 @@ pub fn Drive.write(edit self, first: Int, bytes: [u8]) -> ignorable Receipt fail
   // However full the drive is, and with no quiet spell, the folds that a write waits for come to an
   // end.
   claim terminates
+  claim never panics except [count_up]
 
   count = @sectors_in(first, bytes.size)
   var receipt = Receipt { time: 0us, pace: :fast }
@@ -133,6 +135,7 @@ pub fn Drive.read(edit self, first: Int, edit bytes: [u8]) -> ignorable Duration
     fails RequestError {
   claim fails == not @is_valid_request(first, bytes.size)
   claim if fails { identical(self, old self) and bytes == old bytes }
+  claim never panics except [count_up]
   claim if succeeds {
     every at in 0..bytes.size / @sector_size {
       piece(bytes, at, @sector_size) == @contents()[first + at]
@@ -154,6 +157,7 @@ simd fn Drive.read_all(edit self, first: Int, edit bytes: [u8]) -> Duration fail
 
 // Discards some sectors' data, which gives their space back to the drive.
 pub fn Drive.trim(edit self, first: Int, count: Int) fails RequestError {
+  claim never panics except [count_up]
   claim fails == (first < 0 or count < 0 or first + count > @capacity)
   claim if fails { identical(self, old self) }
   claim if succeeds {
@@ -166,7 +170,11 @@ pub fn Drive.trim(edit self, first: Int, count: Int) fails RequestError {
 
 // Gives the drive a quiet spell, in which it erases, folds and compacts. Returns the time that it
 // used, which is never more than the budget. Unfinished work carries on in the next spell.
-pub fn Drive.idle(edit self, budget: Duration) -> ignorable Duration { @controller.idle(budget) }
+pub fn Drive.idle(edit self, budget: Duration) -> ignorable Duration {
+  claim never panics except [count_up]
+
+  @controller.idle(budget)
+}
 
 // Starts a new speed report, as before a burst that's to be measured by itself.
 pub fn Drive.restart_report(edit self) {
@@ -181,6 +189,7 @@ pub inline fn Drive.locate(self, sector: Int) -> Location? fails RequestError {
   // The limit doesn't depend on the drive. The steps are a look at the latest 64 written sectors.
   claim cost.steps() <= 64
   claim never allocates
+  claim never panics
 
   if not @has_sector(sector) { fail :out_of_range }
   flash = @controller.store.chip

@@ -28,7 +28,7 @@ pub type Cells {
   // The buffers that have been given back, and the first that has never been used. Buffer 0 is
   // never written, so that a page that hasn't been either reads as zeros.
   free: List<u32> = [],
-  unused: u32 = 1,
+  unused: Size = 1,
   // Whether each page's bytes are kept. Of the pages that share a buffer, only one's are.
   pub readonly kept: ProofOnly<List<Bool>>,
 }
@@ -157,13 +157,18 @@ fn Cells.write_bytes(edit self, first: u32, count: u32, bytes: [u8]) {
     invariant is_scattered(old @bytes, @bytes, taken[..at], @size, bytes)
 
     @prefetch(if at + 1 < count { @words[first + at + 1] } else { @free.last() else @unused })
+    proof scaling_keeps_order(buffer, @kept.size, @size)
     put_piece(edit @bytes, buffer, @size, bytes.chunk(at, @size))
   }
 }
 
 inline fn put_piece(edit pool: [u8], buffer: Int, size: Int, bytes: [u8]) {
   proved require size > 0
+    and bytes.size == size
+    and 0 <= buffer
+    and buffer * size + size <= pool.size
 
+  claim never panics
   claim piece(pool, buffer, size) == bytes
   claim every other: Int {
     other == buffer or piece(pool, other, size) == piece(old pool, other, size)
@@ -217,8 +222,8 @@ fn write_on_all_cores(edit pool: [u8], buffers: [u32], size: Int, bytes: [u8]) {
 }
 
 // Asks for the start of a buffer, which is enough to set the processor fetching the rest.
-fn Cells.prefetch(self, buffer: u32) {
-  for at in 0..min(@size, 256) by 64 { @bytes.prefetch(Int(buffer) * @size + at) }
+fn Cells.prefetch(self, buffer: Size) {
+  for at in 0..min(@size, 256) by 64 { @bytes.prefetch(buffer * @size + at) }
 }
 
 // The bytes are a page's size, so that tells the layout with one load fewer.
@@ -270,6 +275,7 @@ pub fn Cells.read_all(self, pages: [u32], edit bytes: [u8]) {
 
 fn Cells.read_buffers(self, pages: [u32], edit bytes: [u8]) {
   proved require @layout is not :word and pages.all(page => @keeps(page))
+  proved require bytes.size == pages.size * @size
 
   claim every at, page in pages { piece(bytes, at, @size) == @bytes_of(page) }
 
@@ -277,6 +283,7 @@ fn Cells.read_buffers(self, pages: [u32], edit bytes: [u8]) {
     invariant every done in 0..at { piece(bytes, done, @size) == @bytes_of(pages[done]) }
 
     if pages.get(at + 1) is some(next) { @prefetch(@buffer_of(next)) }
+    proof scaling_keeps_order(@buffer_of(page), @kept.size, @size)
     put_piece(edit bytes, at, @size, @bytes.chunk(@buffer_of(page), @size))
   }
 }
@@ -366,17 +373,24 @@ fn Cells.take_buffers(edit self, first: u32, count: u32) {
   proved require @layout is :pooled and first + count <= @kept.size
   proved require every page in first..first + count { not @kept[page] }
 
+  claim never panics
   claim @kept == with_range(old @kept, first, count, true)
   claim every page in 0..@kept.size {
     first <= page < first + count or @words[page] == old @words[page]
   }
+
+  // There are as many buffers as pages, so the pool never runs out.
+  prove with_range(@kept, first, count, true).count_of(true) == @kept.count_of(true) + count
+  prove @unused + count - @free.size <= @kept.size
 
   reused = min(count, @free.size)
   edit buffers = @words[first..][..count]
   buffers[..reused].copy_from(@free.last_items(reused))
   @free.truncate(@free.size - reused)
   for at, edit buffer in buffers[reused..] {
-    buffer = @unused
+    invariant @unused == old @unused + at
+
+    buffer = u32(@unused)
     @unused += 1
   }
 

@@ -7,6 +7,7 @@
 part proofs/census
 
 import ./chip { Mode }
+import ./counters { count_up }
 
 const group_size = 16
 
@@ -87,6 +88,7 @@ pub fn Census.emptiest(self, mode: Mode) -> u32? {
 
 pub fn Census.gain(edit self, block: u32, pages: u32) {
   require @blocks[block].league == unranked
+  proved require @blocks[block].live + pages <= 0xffff_ffff
 
   spec entry = (old self).entries()[block]
   claim @entries()
@@ -98,7 +100,7 @@ pub fn Census.gain(edit self, block: u32, pages: u32) {
 // Returns true if that leaves a ranked block with no live pages.
 pub inline fn Census.lose(edit self, block: u32, pages: u32) -> Bool {
   require block < @blocks.size
-  proved require @is_valid()
+  proved require @is_valid() and pages <= @blocks[block].live
 
   spec entry = (old self).entries()[block]
   claim @entries()
@@ -111,7 +113,7 @@ pub inline fn Census.lose(edit self, block: u32, pages: u32) -> Bool {
     @leader_is_ranked(parent(@groups.size + block), @blocks[block].league)
   }
 
-  @clock += 1
+  count_up(edit @clock, 1)
   edit standing = @blocks[block]
   standing.live -= pages
   standing.since = @clock
@@ -127,14 +129,14 @@ pub fn Census.rank(edit self, block: u32, mode: Mode) {
   spec entry = (old self).entries()[block]
   claim @entries() == (old self).entries().with_item_at(block, Entry { ..entry, ranked_as: mode })
 
-  @clock += 1
+  count_up(edit @clock, 1)
   @blocks[block] = Standing { live: @live(block), league: u8(Int(mode)), since: @clock }
   @promote(block)
 }
 
 pub fn Census.unrank(edit self, block: u32) {
   require block < @blocks.size
-  proved require @is_valid()
+  proved require @is_valid() and @blocks[block].league != unranked
 
   spec entry = (old self).entries()[block]
   claim @entries() == (old self).entries().with_item_at(block, Entry { ..entry, ranked_as: none })

@@ -7,6 +7,7 @@
 part proofs/chip
 
 import ./cells { Cells }
+import ./counters { count_up }
 import ./proofs/lists { piece, with_range }
 
 // A cell holds one bit in the fast mode, and three in the dense mode.
@@ -117,9 +118,10 @@ pub type Chip {
     and @blocks[@geometry.blocks].end_page == @blank_page + 1
   claim @cells.kept.size == @blank_page + 1 and @cells.size == @geometry.sector_size
   claim every block in 0..@geometry.blocks {
-    Block { end_page, limit, is_erased, .. } = @blocks[block]
+    Block { end_page, limit, is_erased, erased_for, .. } = @blocks[block]
     @start_of(block) <= end_page <= limit <= @start_of(block) + @dense_pages
       and (not is_erased or limit == @start_of(block))
+      and erased_for < @timing.erase
   }
   // A page's bytes are only kept while it's programmed.
   claim every page in 0..@blank_page { not @keeps(page) or page < @blocks[@home_of(page)].end_page }
@@ -291,7 +293,7 @@ pub inline fn Chip.read(edit self, page: u32, edit bytes: [u8]) -> ignorable Dur
 
   block = @block_to_read(page)
   (counter, time) = (block.counter, block.read_time)
-  @reads[counter] += 1
+  count_up(edit @reads[counter], 1)
   spent = @spend(time)
   @cells.read(page, edit bytes)
   spent
@@ -452,7 +454,7 @@ pub fn Chip.erase(edit self, block: u32, limit: Duration) -> Bool {
   }
 
   @blocks[block] = erased_block(@first_page(block))
-  @erases += 1
+  count_up(edit @erases, 1)
   true
 }
 
@@ -463,7 +465,7 @@ inline fn Chip.block_to_read(self, page: u32) -> read Block {
 }
 
 fn Chip.count_reads(edit self, mode: Mode, count: Int) -> ignorable Duration {
-  @reads[Int(mode)] += count
+  count_up(edit @reads[Int(mode)], count)
   @spend(@timing.read(mode) * count)
 }
 
@@ -484,6 +486,6 @@ inline fn Chip.take_pages(edit self, block: u32, count: u32) -> ignorable Durati
   if @room(block) < count { panic("a block was programmed that's full or isn't open") }
   mode = @mode(block)
   @blocks[block].end_page += count
-  @programs[Int(mode)] += count
+  count_up(edit @programs[Int(mode)], count)
   @spend(@timing.program(mode) * count)
 }

@@ -36,12 +36,13 @@ pub type Controller {
   claim 0
     < @store.contents.size
     <= (@store.chip.geometry.blocks - working_blocks) * 3 * @store.chip.geometry.fast_pages
+  claim @heat.covers(@store.contents.size) and @closed_at.size == @store.chip.geometry.blocks
   claim are_open(@open_fast, @open_dense, @store)
-  claim @plan.sectors <= 0 or @plan.blocks.all(planned => if planned is some(block) {
-    @store.has_room(block, 1)
-  } else {
-    true
-  })
+  claim every planned in @plan.blocks {
+    if planned is some(block) {
+      block < @store.chip.geometry.blocks and (@plan.sectors <= 0 or @store.has_room(block, 1))
+    }
+  }
   claim if @fold is some(fold) { fold.is_under_way(@store) } else { @store.folding is none }
   // There's always a free block for a fold to start with.
   claim @store.ledger.free_blocks() >= Int(@fold is none)
@@ -72,7 +73,7 @@ pub fn Controller.new(config: Config, capacity: u32) -> Controller {
 }
 
 pub inline fn Controller.read(edit self, sector: Size, edit bytes: [u8]) -> Duration {
-  proved require sector < @store.contents.size
+  proved require sector < @store.contents.size and bytes.size == @store.chip.geometry.sector_size
 
   claim bytes == @store.contents[sector]
 
@@ -81,6 +82,7 @@ pub inline fn Controller.read(edit self, sector: Size, edit bytes: [u8]) -> Dura
 
 pub fn Controller.read_all(edit self, first: Int, count: Int, edit bytes: [u8]) -> Duration {
   proved require 0 <= first <= first + count <= @store.contents.size
+  proved require bytes.size == count * @store.chip.geometry.sector_size
 
   claim every at in 0..count {
     piece(bytes, at, @store.chip.geometry.sector_size) == @store.contents[first + at]
@@ -120,6 +122,7 @@ pub inline fn Controller.write(
   is_stream: Bool,
 ) -> Run {
   proved require @is_within_limit() and count > 0 and first + count <= @store.contents.size
+  proved require count * @store.chip.geometry.sector_size <= bytes.size
 
   // The fast area is back within its limit before the write returns.
   claim @is_within_limit()
@@ -139,6 +142,7 @@ pub inline fn Controller.write(
 // fill its block.
 inline fn Controller.write_as_planned(edit self, first: u32, count: Int, bytes: [u8]) -> Run? {
   proved require @is_within_limit() and count > 0 and first + count <= @store.contents.size
+  proved require count * @store.chip.geometry.sector_size <= bytes.size
 
   claim @is_within_limit() and @has_written(old self, first, result?.sectors else 0, bytes)
   claim if result is some(run) { 1 <= run.sectors <= count }
@@ -184,6 +188,7 @@ fn Controller.make_plan(edit self) {
 // shrink, or if there's just one sector, for which `write_one` is quicker.
 fn Controller.write_stream(edit self, first: u32, count: Int, bytes: [u8]) -> Run? {
   proved require @is_within_limit() and count > 0 and first + count <= @store.contents.size
+  proved require count * @store.chip.geometry.sector_size <= bytes.size
 
   claim @is_within_limit() and @has_written(old self, first, result?.sectors else 0, bytes)
   claim if result is some(run) { 1 <= run.sectors <= count }
@@ -211,12 +216,19 @@ fn Controller.room_for_new_data(self) -> Int {
 }
 
 fn Controller.most_used(self, fast_blocks: Int) -> Int {
+  proved require 0 <= fast_blocks <= @store.chip.geometry.blocks + 1
+
+  claim result == most_allowed(@store.chip.geometry, @fast_share, fast_blocks)
+  claim -(1 << 48) <= result <= 1 << 32
+  claim never panics
+
   sizing.most_used(@store.chip.geometry, @fast_share, fast_blocks)
 }
 
 // Writes a sector, and opens, closes and folds whatever blocks that calls for.
 fn Controller.write_one(edit self, sector: u32, bytes: [u8], is_stream: Bool) -> Run {
   proved require sector < @store.contents.size
+  proved require bytes.size == @store.chip.geometry.sector_size
 
   claim @is_within_limit() and result.sectors == 1 and @has_written(old self, sector, 1, bytes)
 
@@ -333,6 +345,7 @@ fn Controller.fast_limit_at(self, used: Int) -> Int {
 // Returns false if the fast area has no room.
 fn Controller.write_fast(edit self, sector: u32, bytes: [u8]) -> Bool {
   proved require @is_settled() and sector < @store.contents.size
+  proved require bytes.size == @store.chip.geometry.sector_size
 
   claim @has_written(old self, sector, Int(result), bytes)
 
@@ -366,16 +379,26 @@ fn Controller.may_open_fast(self) -> Bool {
 // Whether the fast area would be within its limit with some more blocks, even once they're full of
 // new data. Otherwise, filling them would only force a fold.
 fn Controller.may_grow_by(self, counts: Counts, blocks: Int) -> Bool {
+  proved require 0 <= blocks <= @store.chip.geometry.blocks + max_staged
+    and 0 <= counts.used <= 1 << 33
+  proved require counts.fast_blocks <= 1 << 32
+
+  claim never panics
+
   room = @open_fast_room() + blocks * @store.chip.geometry.fast_pages
   counts.fast_blocks + blocks <= @fast_limit_at(counts.used + room)
 }
 
 fn Controller.open_fast_room(self) -> Int {
+  claim 0 <= result <= 1 << 33
+  claim never panics
+
   @open_fast.sum(open => if open is some(block) { Int(@store.chip.room(block)) } else { 0 })
 }
 
 fn Controller.write_dense(edit self, sector: u32, bytes: [u8]) {
   proved require @is_settled() and sector < @store.contents.size
+  proved require bytes.size == @store.chip.geometry.sector_size
 
   claim @has_written(old self, sector, 1, bytes)
 

@@ -5,6 +5,7 @@
 // ones in line. Compacting is the same job, with dense blocks as the sources.
 
 import ./chip { Mode }
+import ./counters { count_up }
 import ./store { Folding, Store }
 
 pub type Fold {
@@ -96,6 +97,7 @@ pub fn Fold.step(edit self, edit store: Store, most: Int = 1) -> Bool {
   proved require store.is_settled() and @is_under_way(store) and most > 0
 
   // Each sector keeps what was last written to it, even if that was after its page was copied.
+  claim never panics except [count_up]
   claim store.contents == old store.contents
 
   // Until the copy is complete, no read is sent to it, and each source keeps all of its pages.

@@ -3,6 +3,8 @@
 //
 // Time here is the number of sectors written, so a guess doesn't depend on how fast the host is.
 
+import ./counters { count_up }
+
 // With this many buckets for each write in the window, most writes find theirs empty.
 const buckets_per_write = 4
 
@@ -22,8 +24,15 @@ pub type Heat {
   // For each sector, the last time at which another write of it would count as hot.
   hot_until: List<Int> = [],
 }
+  claim @now >= 0 and (@buckets.is_empty() or not @writes.is_empty())
+
+pub spec fn Heat.covers(self, sectors: Int) -> Bool {
+  not @buckets.is_empty() or sectors <= @hot_until.size
+}
 
 pub fn Heat.new(sector_count: u32, window: u32) -> Heat {
+  claim result.covers(sector_count)
+
   size = 1 << (max(window, 1) - 1).bit_width()
   if size * buckets_per_write > sector_count {
     return Heat { window, hot_until: List.filled(sector_count, 0) }
@@ -38,6 +47,8 @@ pub fn Heat.new(sector_count: u32, window: u32) -> Heat {
 
 // Records a write, and returns whether the sector was hot.
 pub fn Heat.note_write(edit self, sector: u32) -> Bool {
+  proved require sector < 0xffff_ffff and @covers(sector + 1)
+
   is_hot = @is_hot(sector)
   _ = @note_run(sector, 1, is_hot)
   is_hot
@@ -62,7 +73,10 @@ pub inline fn Heat.is_hot(self, sector: u32) -> Bool {
 pub inline fn Heat.note_run(edit self, first: u32, most: u32, is_hot: Bool) -> u32 {
   require most > 0
 
+  proved require first + most <= 0xffff_ffff and @covers(first + most)
+
   claim 1 <= result <= most
+  claim never panics except [count_up]
 
   end = first + most
   var sector = first
@@ -77,9 +91,10 @@ pub inline fn Heat.note_run(edit self, first: u32, most: u32, is_hot: Bool) -> u
 
 inline fn Heat.record(edit self, sector: u32) {
   before = u32.wrap(@now)
-  @now += 1
+  count_up(edit @now, 1)
   if @buckets.is_empty() {
-    @hot_until[sector] = @now + @window
+    @hot_until[sector] = @now
+    count_up(edit @hot_until[sector], @window)
   } else {
     gap = before -% replace(edit @buckets[@bucket_of(sector)], u32.wrap(@now))
     @writes[@now & (@writes.size - 1)] = Write { sector, gap }
@@ -92,4 +107,4 @@ inline fn Heat.bucket_of(self, sector: u32) -> Int {
 }
 
 // Whether data that was written at this time has outlived the window.
-pub fn Heat.has_cooled(self, written_at: Int) -> Bool { @now - written_at >= @window }
+pub fn Heat.has_cooled(self, written_at: Int) -> Bool { written_at <= @now - @window }

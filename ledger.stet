@@ -95,6 +95,11 @@ pub spec fn Ledger.count_of(self, role: Role) -> Int {
 pub spec fn Ledger.free_blocks(self) -> Int { @count_of(:erased) + @count_of(:stale) }
 pub spec fn Ledger.live_pages(self) -> Int { @blocks.sum(status => status.live) }
 
+pub spec fn Ledger.has_roles_of(self, before: Ledger) -> Bool {
+  @blocks.size == before.blocks.size
+    and every block, status in @blocks { status.role == before.blocks[block].role }
+}
+
 // Some live pages have been lost, and no block has changed its role, unless that freed it.
 pub spec fn Ledger.has_lost(self, before: Ledger, pages: Int) -> Bool {
   @blocks.size == before.blocks.size
@@ -284,6 +289,7 @@ pub fn Ledger.return_source(edit self, block: u32, mode: Mode) {
 
 pub inline fn Ledger.gain(edit self, block: u32, pages: u32) {
   proved require block < @blocks.size and @blocks[block].role is :open(_)
+  proved require @blocks[block].live + pages <= 0xffff_ffff
 
   claim @blocks == with_more_live(old @blocks, block, pages)
 
@@ -295,6 +301,7 @@ pub inline fn Ledger.gain(edit self, block: u32, pages: u32) {
 pub fn Ledger.move_pages(edit self, source: u32, target: u32, pages: u32) {
   proved require source < @blocks.size and @blocks[source].role is :source(_)
   proved require @has(target, :open(:dense)) and pages <= @blocks[source].live
+  proved require @blocks[target].live + pages <= 0xffff_ffff
 
   claim @blocks == with_more_live(with_more_live(old @blocks, target, pages), source, -Int(pages))
 

@@ -10,6 +10,7 @@ const lookahead = 128
 // A sector with no data points to the chip's blank page, which is the one after its last.
 pub type SectorMap { pages: List<u32>, sectors: List<u32> }
   claim @pages.size <= 0xffff_ffff and @sectors.size <= 0xffff_ffff
+  claim @sectors.all(sector => sector < @pages.size)
   // The two tables agree, so no two sectors share a page.
   claim every sector, page in @pages {
     page == @sectors.size or (page < @sectors.size and @sectors[page] == sector)
@@ -21,13 +22,15 @@ pub spec fn SectorMap.blank_page(self) -> Int { @sectors.size }
 
 // Whether a page has the newest data of some sector.
 pub spec fn SectorMap.is_live(self, page: Int) -> Bool {
-  0 <= page < @sectors.size and @sectors[page] < @pages.size and @pages[@sectors[page]] == page
+  0 <= page < @sectors.size and @pages[@sectors[page]] == page
 }
 
 // The number of sectors that have a page.
 pub spec fn SectorMap.used(self) -> Int { @pages.count(page => page != @sectors.size) }
 
 pub fn SectorMap.new(sector_count: u32, page_count: u32) -> SectorMap {
+  require sector_count > 0
+
   claim result.entries().size == sector_count and result.blank_page() == page_count
   claim every page in result.entries() { page == page_count }
 
@@ -54,6 +57,8 @@ pub fn SectorMap.pages_to_read(self, first: Int, count: Int) -> [u32] { @pages[f
 
 // Asks for the entries of a few sectors in a row.
 pub inline fn SectorMap.prefetch(self, first: u32, count: Int) {
+  proved require first + count <= @pages.size
+
   @pages.prefetch(first)
   if count > 1 { @pages.prefetch(first + count - 1) }
 }

@@ -85,6 +85,8 @@ pub fn Queues.size_of(self, queue: u32) -> Int {
 }
 
 pub fn Queues.first(self, queue: u32) -> u32? {
+  proved require queue < @sizes.size
+
   claim if result is some(block) { block < @block_count and @seats()[block] == queue }
   claim every block in 0..@block_count { result is not none or @seats()[block] != queue } by {
     @leads_to_head(block)
@@ -100,7 +102,7 @@ pub fn Queues.queue_of(self, block: u32) -> u32? {
 }
 
 pub fn Queues.push_back(edit self, queue: u32, block: u32) {
-  require queue < @sizes.size, block < @block_count
+  proved require queue < @sizes.size and block < @block_count and @seats()[block] == no_queue
 
   claim @seats() == (old self).seats().with_item_at(block, queue)
 
@@ -108,7 +110,7 @@ pub fn Queues.push_back(edit self, queue: u32, block: u32) {
 }
 
 pub fn Queues.push_front(edit self, queue: u32, block: u32) {
-  require queue < @sizes.size, block < @block_count
+  proved require queue < @sizes.size and block < @block_count and @seats()[block] == no_queue
 
   claim @seats() == (old self).seats().with_item_at(block, queue)
 
@@ -116,6 +118,8 @@ pub fn Queues.push_front(edit self, queue: u32, block: u32) {
 }
 
 pub fn Queues.pop(edit self, queue: u32) -> u32? {
+  proved require queue < @sizes.size
+
   claim if result is some(block) {
     block < @block_count
       and (old self).seats()[block] == queue
@@ -130,7 +134,10 @@ pub fn Queues.pop(edit self, queue: u32) -> u32? {
 }
 
 pub fn Queues.remove(edit self, block: u32) {
-  claim block < @block_count and @seats() == (old self).seats().with_item_at(block, no_queue)
+  proved require block < @block_count and @seats()[block] != no_queue
+
+  claim never panics
+  claim @seats() == (old self).seats().with_item_at(block, no_queue)
 
   link = @links[block]
   if link.queue == no_queue { panic("the block isn't in a queue") }
@@ -145,7 +152,9 @@ fn Queues.head(self, queue: u32) -> u32 { @block_count + queue }
 fn Queues.insert_after(edit self, previous: u32, queue: u32, block: u32) {
   proved require block < @block_count and queue < @sizes.size
   proved require previous < @links.size and ring_of(@links, @block_count, previous) == queue
+  proved require @seats()[block] == no_queue
 
+  claim never panics
   claim @seats() == (old self).seats().with_item_at(block, queue)
 
   if @links[block].queue != no_queue { panic("the block is already in a queue") }

@@ -2,6 +2,7 @@
 
 import unicode
 import ./chip { Usage }
+import ./counters { count_up }
 
 // What a written sector had to wait for, from the quickest to the slowest. If it's several of
 // these, the slowest counts.
@@ -53,7 +54,7 @@ pub data Run { pace: Pace, sectors: Int, time: Duration, used: Int }
 
 pub inline fn record(edit report: SpeedReport, run: Run) {
   if edit report.stretches.last() is some(current) and Int(run.pace) <= Int(current.pace) {
-    current.sectors += run.sectors
+    count_up(edit current.sectors, run.sectors)
     current.time += run.time
   } else {
     start_stretch(edit report, run)
@@ -62,7 +63,8 @@ pub inline fn record(edit report: SpeedReport, run: Run) {
 
 fn start_stretch(edit report: SpeedReport, run: Run) {
   Run { pace, sectors, time, used } = run
-  start = report.stretches.sum(stretch => stretch.sectors)
+  var start = 0
+  for earlier in report.stretches { count_up(edit start, earlier.sectors) }
   report.stretches.push(Stretch { pace, start, used, sectors, time })
 }
 

@@ -23,6 +23,7 @@ pub fn Staging.pages(self) -> [u32] { @all_pages[..@size] }
 // Adds some sectors in a row, whose pages are in a row too.
 pub inline fn Staging.push(edit self, first: u32, first_page: u32, count: u32 = 1) {
   require @size + count <= max_staged
+  proved require first + count <= 1 << 32 and first_page + count <= 1 << 32
 
   claim @size == old @size + count
   claim @sectors()[..old @size] == (old self).sectors()

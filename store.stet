@@ -7,6 +7,7 @@
 part proofs/store
 
 import ./chip { Chip, Geometry, Mode, Timing, max_pages }
+import ./counters { count_up }
 import ./ledger { Ledger, Status, with_more_live }
 import ./mapping { SectorMap }
 import ./proofs/lists {
@@ -148,6 +149,11 @@ pub fn Store.fewest_live_pages(self) -> Int { @ledger.census.fewest_live() }
 
 // The counts as they'll be once the staged writes are settled.
 pub inline fn Store.counts(self) -> Counts {
+  claim 0 <= result.used <= 1 << 33
+  claim -max_staged <= result.fast_blocks <= 1 << 32
+    and 0 <= result.free_blocks <= @chip.geometry.blocks + max_staged
+  claim if @is_settled() { result.free_blocks == @ledger.free_blocks() }
+
   (fast, dense) = @blocks_to_be_freed()
   Counts {
     used: @used_with_staged(),
@@ -182,9 +188,13 @@ inline fn Store.blocks_to_be_freed(self) -> (Int, Int) {
 }
 
 fn Store.count_emptied_blocks(self) -> (Int, Int) {
+  claim result.0 >= 0 and result.1 >= 0 and result.0 + result.1 <= @staging.size
+
   // This has a block once for each page that it's losing, if it has few enough to lose them all.
   var losers = List<u32>(), fast = 0, dense = 0
   for at, sector in @staging.sectors() {
+    invariant fast >= 0 and dense >= 0 and fast + dense <= at and losers.size <= at
+
     page = @map.page_of(sector) else continue
     block = @chip.block_of(page)
     live = @ledger.census.live(block)
@@ -214,6 +224,7 @@ pub inline fn Store.page_of(self, sector: Size) -> u32? {
 pub fn Store.open(edit self, mode: Mode) -> u32 {
   proved require @is_settled() and @ledger.free_blocks() > 0
 
+  claim never panics except [count_up]
   claim result < @ledger.blocks.size and (old self).ledger.blocks[result].mode() is none
   claim @ledger.blocks[result] == Status { role: :open(mode), live: 0 }
     and @chip.fills()[result].pages == 0
@@ -233,6 +244,7 @@ pub fn Store.open(edit self, mode: Mode) -> u32 {
 pub fn Store.close(edit self, block: u32) {
   proved require @is_settled() and @has_room(block, 0)
 
+  claim never panics except [count_up]
   claim @openings() == (old self).openings().with_item_at(block, none) and @has_only_freed(old self)
   claim @ledger.count_of(:hot) == (old self).ledger.count_of(:hot)
 
@@ -244,6 +256,7 @@ pub fn Store.close_as_hot(edit self, block: u32) {
   proved require @is_settled() and @has_room(block, 0)
   proved require @openings()[block]?.mode == Mode.fast and @ledger.blocks[block].live > 0
 
+  claim never panics except [count_up]
   claim @openings() == (old self).openings().with_item_at(block, none) and @has_only_freed(old self)
 
   @ledger.close_as_hot(block)
@@ -263,8 +276,9 @@ pub fn Store.cool_oldest(edit self) {
 
 // Works on erasing the next stale block, for no longer than the limit.
 pub fn Store.erase_stale(edit self, limit: Duration) {
-  proved require @is_settled() and @ledger.count_of(:stale) > 0
+  proved require @is_settled() and @ledger.count_of(:stale) > 0 and limit > 0us
 
+  claim never panics except [count_up]
   claim @openings() == (old self).openings() and @ledger.fast_blocks == old @ledger.fast_blocks
   claim @ledger.free_blocks() == (old self).ledger.free_blocks()
   claim @ledger.count_of(:erased) > 0 or limit < @chip.timing.erase
@@ -278,7 +292,7 @@ pub fn Store.erase_stale(edit self, limit: Duration) {
 }
 
 pub inline fn Store.read(edit self, sector: Size, edit bytes: [u8]) -> ignorable Duration {
-  proved require sector < @contents.size
+  proved require sector < @contents.size and bytes.size == @chip.geometry.sector_size
 
   claim bytes == @contents[sector] and @has_settled(old self)
 
@@ -288,6 +302,7 @@ pub inline fn Store.read(edit self, sector: Size, edit bytes: [u8]) -> ignorable
 
 pub fn Store.read_all(edit self, first: Int, count: Int, edit bytes: [u8]) -> Duration {
   proved require 0 <= first <= first + count <= @contents.size
+  proved require bytes.size == count * @chip.geometry.sector_size
 
   claim every at in 0..count {
     piece(bytes, at, @chip.geometry.sector_size) == @contents[first + at]
@@ -304,6 +319,7 @@ pub fn Store.write(edit self, block: u32, sector: u32, bytes: [u8]) {
   require bytes.size == @chip.geometry.sector_size
   proved require @is_settled() and @has_room(block, 1) and sector < @contents.size
 
+  claim never panics except [count_up]
   claim @has_written(old self, block, sector, 1, bytes) and @ledger.blocks[block].live > 0
 
   proof @chip.unprogrammed_pages_are_free(block)
@@ -315,8 +331,11 @@ pub fn Store.write(edit self, block: u32, sector: u32, bytes: [u8]) {
 
 // Like `write_all`, but leaves the map and the counts for `settle`.
 pub inline fn Store.stage(edit self, block: u32, first: u32, count: u32, bytes: [u8]) -> Duration {
+  proved require count <= max_staged
   proved require @has_room(block, count) and first + count <= @contents.size
+  proved require count * @chip.geometry.sector_size <= bytes.size
 
+  claim never panics except [count_up]
   claim @has_written(old self, block, first, count, bytes)
 
   if @staging.size + count > max_staged { @bind_staged() }
@@ -330,7 +349,9 @@ inline fn Store.add_to_staging(
   count: u32,
   bytes: [u8],
 ) -> Duration {
+  proved require @staging.size + count <= max_staged
   proved require @has_room(block, count) and first + count <= @contents.size
+  proved require count * @chip.geometry.sector_size <= bytes.size
 
   claim @has_written(old self, block, first, count, bytes)
 
@@ -367,6 +388,7 @@ pub inline fn Store.settle(edit self) {
 }
 
 fn Store.bind_staged(edit self) {
+  claim never panics except [count_up]
   claim @has_settled(old self)
 
   var replaced = [u32(0); max_staged]
@@ -379,7 +401,9 @@ fn Store.bind_staged(edit self) {
 // Writes some sectors in a row to an open block, from the start of the bytes. Returns the time.
 pub fn Store.write_all(edit self, block: u32, first: u32, count: u32, bytes: [u8]) -> Duration {
   proved require @is_settled() and @has_room(block, count) and first + count <= @contents.size
+  proved require count * @chip.geometry.sector_size <= bytes.size
 
+  claim never panics except [count_up]
   claim @has_written(old self, block, first, count, bytes)
 
   proof @chip.unprogrammed_pages_are_free(block)
@@ -393,6 +417,7 @@ pub fn Store.trim(edit self, first: Int, count: Int = 1) {
   proved require @is_settled() and 0 <= first <= first + count <= @contents.size
 
   spec zeros = repeated_byte(0, old @chip.geometry.sector_size)
+  claim never panics except [count_up]
   claim @contents == with_range(old @contents, first, count, zeros) and @has_settled(old self)
 
   @used -= retire_all(edit @chip, edit @ledger, @map.pages_to_read(first, count))
@@ -422,6 +447,7 @@ pub fn Store.take_source(edit self, mode: Mode) -> u32? {
     and folding.next_page >= folding.end_page
 
   spec before = (old self).fold()
+  claim never panics
   claim @openings() == (old self).openings() and @has_counts_of(old self)
   claim @foldable(mode) == (old self).foldable(mode) - Int(result is not none)
   claim @has_lost_no_copy() == (old self).has_lost_no_copy()
@@ -465,6 +491,7 @@ pub fn Store.copy_pages(edit self, source: u32, originals: [u32], target: u32, n
     originals.has(page) == (before.next_page <= page < next_page and @map.is_live(page))
   }
 
+  claim never panics except [count_up]
   claim @folding == some(Folding { ..before, next_page, originals: before.originals + originals })
   claim @openings() == (old self).openings()
   claim @has_lost_no_copy() or not (old self).has_lost_no_copy()
@@ -493,12 +520,8 @@ pub fn Store.switch_to_copies(
   proved require originals.is_prefix_of(before.originals)
     and originals.all(page => @chip.home_of(page) == source)
 
-  spec after = Folding {
-    ..before,
-    originals: before.originals[originals.size..],
-    first_copy: first_copy + originals.size,
-  }
-
+  spec after = before.without_first(originals.size)
+  claim never panics except [count_up]
   claim @folding == some(after)
   claim @openings() == (old self).openings()
     and @has_counts_of(old self)
@@ -506,6 +529,7 @@ pub fn Store.switch_to_copies(
   claim @has_lost_no_copy() or not (old self).has_lost_no_copy()
 
   proof @chip.unprogrammed_pages_are_free(target)
+  proof @chip.kept_pages_are_counted(target)
   moved = u32(@map.relocate_all(originals, first_copy))
   prove moved == originals.count(page => @chip.keeps(page))
   @chip.hand_over(source, originals, target, first_copy)
@@ -513,13 +537,8 @@ pub fn Store.switch_to_copies(
   @ledger.move_pages(source, target, moved)
   prove @foldable(:fast) == (old self).foldable(:fast)
   prove @foldable(:dense) == (old self).foldable(:dense)
-  prove every at, page in after.originals {
-    page == before.originals[originals.size + at]
-      and not originals.has(page)
-      and @chip.keeps(page) == (old self).chip.keeps(page)
-  }
-
-  prove every at in 0..after.originals.size { not @chip.keeps(after.first_copy + at) }
+  prove @ledger.has_roles_of(old @ledger)
+  proof before.keeps_other_copies(old @chip, @chip, old @ledger, @ledger, source, originals)
   @folding = proof_only(some(after))
 }
 
@@ -537,6 +556,7 @@ pub fn Store.return_source(edit self, block: u32) {
     end_page: if before.sources.size > 1 { before.end_page } else { before.next_page },
   }
 
+  claim never panics except [count_up]
   claim @folding == some(after)
     and @openings() == (old self).openings()
     and @has_only_freed(old self)
@@ -561,6 +581,7 @@ pub fn Store.close_target(edit self, block: u32) {
 
   spec copies = before.first_copy - (old self).chip.start_of(block)
   spec is_all_live = (old self).has_lost_no_copy() and copies == 3 * old @chip.geometry.fast_pages
+  claim never panics except [count_up]
   claim @folding is none and @openings() == (old self).openings() and @has_only_freed(old self)
   claim @foldable(:dense) <= (old self).foldable(:dense) + Int(not is_all_live)
   claim copies > 0 or @ledger.free_blocks() > (old self).ledger.free_blocks()
@@ -580,6 +601,7 @@ inline fn program(
   proved require agree(chip, ledger)
     and chip.has_room(block, count)
     and ledger.blocks[block].role is :open(_)
+  proved require count * chip.geometry.sector_size <= bytes.size
 
   spec start = (old chip).end_of(block)
   claim agree(chip, ledger) and ledger.blocks == with_more_live(old ledger.blocks, block, count)
@@ -594,6 +616,7 @@ inline fn program(
 
   claim chip.memory().differs_within((old chip).memory(), start, count)
 
+  proof chip.kept_pages_are_counted(block)
   ledger.gain(block, count)
   chip.program_all(block, count, bytes)
 }

@@ -13,6 +13,8 @@ pub type Streams {
   // The number of ends that have each hash, which spares most writes a search.
   tallies: [u8; 1 << tally_bits] = [0; 1 << tally_bits],
 } where 0 <= oldest < remembered
+  claim every at, length in @lengths { length <= @ends[at] }
+  claim every key, tally in @tallies { tally == @ends.count(end => hash(end) == key) }
 
 pub fn Streams.new() -> Streams {
   var streams = Streams {}
@@ -22,6 +24,10 @@ pub fn Streams.new() -> Streams {
 
 // Records a write, and returns the length in sectors of the run that it ends.
 pub inline fn Streams.note_write(edit self, first: u32, count: u32) -> u32 {
+  proved require first + count <= 0xffff_ffff
+
+  claim never panics
+
   length = if @tallies[hash(first)] == 0 { count } else { @longest_run_to(first) + count }
   @tallies[hash(@ends[@oldest])] -= 1
   @tallies[hash(first + count)] += 1
@@ -32,6 +38,8 @@ pub inline fn Streams.note_write(edit self, first: u32, count: u32) -> u32 {
 }
 
 simd fn Streams.longest_run_to(self, end: u32) -> u32 {
+  claim result <= end
+
   var longest: u32 = 0
   for at in 0..remembered {
     longest = max(longest, if @ends[at] == end { @lengths[at] } else { 0 })

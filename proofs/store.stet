@@ -65,6 +65,51 @@ spec fn Folding.has_copies(self, chip: Chip, ledger: Ledger) -> Bool {
     }
 }
 
+// The fold, once its first few copies have taken over.
+pub spec fn Folding.without_first(self, count: Int) -> Folding {
+  require 0 <= count <= @originals.size
+
+  Folding { ..self, originals: @originals[count..], first_copy: @first_copy + count }
+}
+
+// When a fold's first copies take over, the others are as true and as live as they were.
+proof fn Folding.keeps_other_copies(
+  self,
+  old_chip: Chip,
+  chip: Chip,
+  old_ledger: Ledger,
+  ledger: Ledger,
+  source: Int,
+  moved: [u32],
+) {
+  require @has_copies(old_chip, old_ledger), ledger.has_roles_of(old_ledger)
+  require chip.geometry == old_chip.geometry, moved.is_prefix_of(@originals)
+  require 0 <= @first_copy, @first_copy + @originals.size <= chip.blank_page
+  require every page in @first_copy..@first_copy + @originals.size {
+    not ledger.has(chip.home_of(page), :source(@mode))
+  }
+
+  require chip.has_handed_over(old_chip, source, moved, @target, @first_copy)
+
+  rest = @without_first(moved.size)
+  claim rest.has_copies(chip, ledger)
+  claim every page in rest.originals { chip.keeps(page) == old_chip.keeps(page) }
+
+  prove every page: u32 { chip.home_of(page) == old_chip.home_of(page) }
+  prove every at, page in rest.originals {
+    page == @originals[moved.size + at] and not moved.has(page)
+  }
+
+  prove every page in rest.originals { chip.keeps(page) == old_chip.keeps(page) }
+  prove every at in 0..rest.originals.size { not chip.keeps(rest.first_copy + at) } by {
+    prove not old_chip.keeps(@first_copy + (moved.size + at))
+  }
+
+  prove every at, page in rest.originals {
+    not chip.keeps(page) or chip.is_copy(rest.first_copy + at, page)
+  }
+}
+
 // Nothing that the fold has copied has been overwritten or trimmed since.
 pub spec fn Store.has_lost_no_copy(self) -> Bool {
   @folding is some(folding)
