@@ -186,6 +186,19 @@ pub fn Drive.restart_report(edit self) {
 pub inline fn Drive.locate(self, sector: Int) -> Location? fails RequestError {
   claim fails == not (0 <= sector < @capacity)
 
+  // The page is one that's programmed, and has what the sector holds.
+  spec store = @controller.store
+  claim if succeeds and result is some(place) {
+    page = store.chip.start_of(place.block) + place.page
+    page == store.newest_page(sector)
+      and 0 <= place.block < store.chip.geometry.blocks
+      and place.page < store.chip.fills()[place.block].pages
+      and place.mode == store.chip.fills()[place.block].mode
+      and store.chip.bytes_of(page) == @contents()[sector]
+  }
+
+  claim if succeeds and result is none { @contents()[sector] == repeated_byte(0, @sector_size) }
+
   // The limit doesn't depend on the drive. The steps are a look at the latest 64 written sectors.
   claim cost.steps() <= 64
   claim never allocates
@@ -205,7 +218,14 @@ pub fn Drive.used(self) -> Int { @controller.store.used_with_staged() }
 pub fn Drive.fast_blocks(self) -> Int { @controller.store.fast_blocks_with_staged() }
 
 // The most blocks that may be fast. It falls as the drive fills, and rises again after a trim.
-pub fn Drive.fast_limit(self) -> Int { @controller.fast_limit() }
+pub fn Drive.fast_limit(self) -> Int {
+  // This is counted on the chip itself, so it doesn't rest on the drive's own count.
+  claim @controller.store.chip.fast_blocks_with_data() <= result by {
+    @controller.store.fast_blocks_are_counted()
+  }
+
+  @controller.fast_limit()
+}
 
 // The number of sectors that can be written now, with no quiet spell, before one overflows to a
 // dense block or waits for a fold. It's exact for new data, and overwrites may go further. Streams

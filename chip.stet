@@ -179,6 +179,11 @@ pub spec fn Chip.kept_in(self, block: Int) -> Int {
   kept_between(@cells.kept, @start_of(block), @start_of(block) + @dense_pages)
 }
 
+pub spec fn Chip.fast_blocks_with_data(self) -> Int {
+  range_list(0, @geometry.blocks)
+    .count(block => @fills()[block].mode == :fast and @kept_in(block) > 0)
+}
+
 pub fn Chip.new(geometry: Geometry, timing: Timing) -> Chip {
   require geometry.is_addressable()
 

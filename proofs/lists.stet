@@ -41,7 +41,7 @@ pub spec fn last_page(sectors: [u32], pages: [u32], sector: Int, before: u32) ->
   claim if every other in sectors { other != sector } {
     result == before
   } else {
-    pages.has(result)
+    any at in 0..sectors.size { sectors[at] == sector and pages[at] == result }
   }
 
   last = sectors.size - 1

@@ -154,3 +154,21 @@ spec fn has_retired(
         == (page == chip.blank_page or (old_chip.keeps(page) and not pages.has(page)))
     }
 }
+
+pub proof fn Store.fast_blocks_are_counted(self) {
+  claim @chip.fast_blocks_with_data() <= @ledger.fast_blocks
+
+  prove every end in 0..=@ledger.blocks.size {
+    range_list(0, end)
+        .count(block => @chip.fills()[block].mode == :fast and @chip.kept_in(block) > 0)
+      <= @ledger.blocks[..end].count(status => status.mode() == Mode.fast)
+  }
+}
+
+pub proof fn Store.pages_are_not_shared(self, one: Int, other: Int) {
+  require 0 <= one < other < @contents.size
+
+  about @newest_page(one), @newest_page(other)
+
+  claim @newest_page(one) == @chip.blank_page or @newest_page(one) != @newest_page(other)
+}

@@ -1,0 +1,96 @@
+// Laws about several calls, stated only by what a user of the drive can see. This file is only here
+// for its proofs, and can't be imported by users.
+
+import ./burstfold { Drive }
+import ./counters { count_up }
+
+// Anything that a user can do to a drive.
+pub type Step =
+  | write(Int, List<u8>)
+  | read(Int, Size)
+  | trim(Int, Int)
+  | idle(Duration)
+  | restart_report
+
+// A sector reads back as it was last written, whatever comes in between: writes and trims of other
+// sectors, refused requests, reads and quiet spells. The drive may start in any state, so this
+// covers an overwrite in the middle of a fold.
+pub fn write_and_read_back(edit drive: Drive, sector: Int, bytes: [u8], steps: [Step]) -> List<u8> {
+  require 0 <= sector < drive.capacity, bytes.size == drive.sector_size
+  proved require steps.all(step => not touches(step, sector, drive.sector_size))
+
+  claim succeeds and result == bytes
+
+  drive.write(sector, bytes)
+  read_after(edit drive, sector, steps)
+}
+
+// A trimmed sector reads as zeros, until it's written again.
+pub fn trim_and_read_back(edit drive: Drive, sector: Int, steps: [Step]) -> List<u8> {
+  require 0 <= sector < drive.capacity
+  proved require steps.all(step => not touches(step, sector, drive.sector_size))
+
+  claim succeeds and result == repeated_byte(0, drive.sector_size)
+
+  drive.trim(sector, 1)
+  read_after(edit drive, sector, steps)
+}
+
+// Any sectors of the capacity can be written, in any order and with no quiet spell.
+pub fn write_all_with_no_rest(edit drive: Drive, sectors: [Int], bytes: [u8]) {
+  require sectors.all(sector => 0 <= sector < drive.capacity), bytes.size == drive.sector_size
+
+  claim succeeds
+  claim terminates
+  claim never panics except [count_up]
+
+  for sector in sectors { drive.write(sector, bytes) }
+}
+
+pub proof fn no_two_sectors_share_a_page(drive: Drive, one: Int, other: Int) {
+  require 0 <= one < other < drive.capacity
+
+  claim drive.locate(one) is none or drive.locate(one) != drive.locate(other)
+}
+
+pub proof fn fast_area_is_within_its_limit(drive: Drive) {
+  claim drive.fast_blocks() <= drive.fast_limit()
+}
+
+fn read_after(edit drive: Drive, sector: Int, steps: [Step]) -> List<u8> {
+  proved require 0 <= sector < drive.capacity
+  proved require steps.all(step => not touches(step, sector, drive.sector_size))
+
+  claim succeeds and result == (old drive).contents()[sector]
+
+  for step in steps {
+    invariant drive.contents()[sector] == (old drive).contents()[sector]
+
+    take_step(edit drive, step) catch _ {}
+  }
+
+  var bytes = List.filled(drive.sector_size, u8(1))
+  drive.read(sector, edit bytes)
+  bytes
+}
+
+fn take_step(edit drive: Drive, step: Step) {
+  match step {
+    :write(first, bytes) => drive.write(first, bytes)
+    :read(first, size) => {
+      var bytes = List.filled(size, u8(0))
+      drive.read(first, edit bytes)
+    }
+    :trim(first, count) => drive.trim(first, count)
+    :idle(budget) => drive.idle(budget)
+    :restart_report => drive.restart_report()
+  }
+}
+
+spec fn touches(step: Step, sector: Int, sector_size: Int) -> Bool {
+  match step {
+    :write(first, bytes) => sector_size > 0 and first <= sector < first + bytes.size / sector_size
+    :trim(first, count) => first <= sector < first + count
+    :read(_, _) | :idle(_) | :restart_report => false
+  }
+}
