@@ -50,3 +50,16 @@ test "a stale block is erased on demand, and can change its mode" {
   expect write_block(edit store, :dense, [1, 2, 3, 4, 5, 6], 3) == first
   expect store.chip.usage().erases == 1
 }
+
+test "the counts with staged writes are those that settling them gives" {
+  var store = small_store(5)
+  write_block(edit store, :fast, [0, 1], 1)
+  write_block(edit store, :dense, [2, 3], 1)
+  open = store.open(:dense)
+
+  // Sector 4 has no data yet. A sector that's staged twice only takes one page from its old block.
+  for _ in 0..4 { _ = store.stage(open, u32(each(0..5)), 1, [2]) }
+  (counts, fast_blocks) = (store.counts(), store.fast_blocks_with_staged())
+  store.settle()
+  expect counts == store.counts() and fast_blocks == store.ledger.fast_blocks
+}
