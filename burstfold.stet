@@ -10,7 +10,7 @@ import ./chip
 import ./config { advertised_capacity }
 import ./controller { Controller }
 import ./counters { count_up }
-import ./proofs/lists { piece, pieces_of_rest, with_pieces, with_range }
+import ./proofs/lists { piece, with_pieces, with_range }
 import ./sizing
 import ./speed
 import ./streams { Streams }
@@ -110,8 +110,6 @@ pub fn Drive.write(edit self, first: Int, bytes: [u8]) -> ignorable Receipt fail
 
     prove every at in 0..count - done {
       piece(bytes[done * @sector_size..], at, @sector_size) == piece(bytes, done + at, @sector_size)
-    } by {
-      pieces_of_rest(bytes, done, at, @sector_size)
     }
 
     run = @controller.write(
@@ -220,9 +218,7 @@ pub fn Drive.fast_blocks(self) -> Int { @controller.store.fast_blocks_with_stage
 // The most blocks that may be fast. It falls as the drive fills, and rises again after a trim.
 pub fn Drive.fast_limit(self) -> Int {
   // This is counted on the chip itself, so it doesn't rest on the drive's own count.
-  claim @controller.store.chip.fast_blocks_with_data() <= result by {
-    @controller.store.fast_blocks_are_counted()
-  }
+  claim @controller.store.chip.fast_blocks_with_data() <= result
 
   @controller.fast_limit()
 }

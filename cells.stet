@@ -142,7 +142,6 @@ fn Cells.write_bytes(edit self, first: u32, count: u32, bytes: [u8]) {
   if @layout is :packed {
     @kept = proof_only(with_range(@kept, first, count, true))
     @bytes[Int(first) * @size..][..bytes.size].copy_from(bytes)
-    proof after_copy(old @bytes, @bytes, bytes, first, count, @size)
     return
   }
 
@@ -175,7 +174,6 @@ inline fn put_piece(edit pool: [u8], buffer: Int, size: Int, bytes: [u8]) {
   }
 
   pool.chunk(buffer, size).copy_from(bytes)
-  proof after_copy(old pool, pool, bytes, buffer, 1, size)
 }
 
 fn Cells.sort_buffers(edit self, first: u32, count: u32) {
@@ -200,8 +198,6 @@ fn write_on_all_cores(edit pool: [u8], buffers: [u32], size: Int, bytes: [u8]) {
 
   prove every at in 0..buffers.size {
     every earlier in 0..at { buffers[earlier] * size + size <= buffers[at] * size }
-  } by {
-    scaling_keeps_order(buffers[earlier], buffers[at], size)
   }
 
   (count, share) = (buffers.size, buffers.size.ceil_div(shares))
@@ -214,9 +210,7 @@ fn write_on_all_cores(edit pool: [u8], buffers: [u32], size: Int, bytes: [u8]) {
     for at in number * share..min((number + 1) * share, count) {
       invariant is_scattered(old pool, below + part + above, buffers[..at], size, bytes)
 
-      spec before = below + part + above
       part[buffers[at] * size - bounds[number]..][..size].copy_from(bytes.chunk(at, size))
-      proof after_copy(before, below + part + above, piece(bytes, at, size), buffers[at], 1, size)
     }
   })
 }
@@ -253,13 +247,7 @@ pub fn Cells.read_all(self, pages: [u32], edit bytes: [u8]) {
   claim every at, page in pages { piece(bytes, at, @size) == @bytes_of(page) }
 
   if @layout is :word {
-    for at, page in pages {
-      invariant every done in 0..at {
-        piece(bytes, done, word_size) == @words[pages[done]].le_bytes()
-      }
-
-      bytes.store_le32(at * word_size, @words[page])
-    }
+    for at, page in pages { bytes.store_le32(at * word_size, @words[page]) }
   } else if bytes.size < least_shared {
     @read_buffers(pages, edit bytes)
   } else {
@@ -283,7 +271,6 @@ fn Cells.read_buffers(self, pages: [u32], edit bytes: [u8]) {
     invariant every done in 0..at { piece(bytes, done, @size) == @bytes_of(pages[done]) }
 
     if pages.get(at + 1) is some(next) { @prefetch(@buffer_of(next)) }
-    proof scaling_keeps_order(@buffer_of(page), @kept.size, @size)
     put_piece(edit bytes, at, @size, @bytes.chunk(@buffer_of(page), @size))
   }
 }
@@ -400,6 +387,4 @@ fn Cells.take_buffers(edit self, first: u32, count: u32) {
     @words[page]
       == if at < reused { Int((old @free)[@free.size + at]) } else { old @unused + at - reused }
   }
-
-  prove @kept.count_of(true) == (old @kept).count_of(true) + count
 }

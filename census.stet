@@ -187,10 +187,6 @@ fn Census.find_leader(self, group: Int, league: League) -> Leader {
   var best = nobody
   first = group * group_size + 1
   for node in first..min(first + group_size, @groups.size + @blocks.size) {
-    invariant every seen in first..node { best.live <= @leader_of(seen, league).live }
-    invariant best.live == nobody.live
-      or any seen in first..node { @is_held_by(seen, league, best) }
-
     rival = @leader_at(node, league)
     if (rival.live, rival.since) < (best.live, best.since) { best = rival }
   }

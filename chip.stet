@@ -444,7 +444,6 @@ pub fn Chip.erase(edit self, block: u32, limit: Duration) -> Bool {
   claim @fills() == (old self).fills().with_item_at(block, Fill { ..erased, is_erased: result })
   claim result or limit < @timing.erase
 
-  proof @kept_pages_are_counted(block)
   done = @blocks[block].erased_for
   spent = min(limit, @timing.erase - done)
   @spend(spent)

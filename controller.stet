@@ -260,8 +260,6 @@ pub fn Controller.idle(edit self, budget: Duration) -> Duration {
   // A clock that has stopped would never use up the budget.
   spell = min(budget, end_of_clock - start)
   loop {
-    invariant @is_settled() and @store.ledger.fast_blocks <= old @store.ledger.fast_blocks
-
     spent = @store.chip.busy() - start
     if spent >= spell or not @do_chore(spell - spent) { return spent }
   }
@@ -504,8 +502,6 @@ fn Controller.line_up_fast_blocks(edit self) {
 
   if @fold is not none { return }
   while @store.ledger.cold_blocks() < blocks_per_fold and @store.ledger.hot_blocks() > 0 {
-    invariant @store.has_counts_of(old @store)
-      and @store.foldable(:dense) == (old @store).foldable(:dense)
     decreases @store.ledger.count_of(:hot)
 
     @store.cool_oldest()

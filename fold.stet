@@ -198,7 +198,6 @@ fn Fold.finish(self, edit store: Store) {
     invariant store.openings() == (old store).openings()
       and store.has_counts_of(old store)
       and store.has_sources_of(old store)
-    invariant store.has_lost_no_copy() or not (old store).has_lost_no_copy()
 
     first_copy = store.chip.first_page(@target) + u32(start)
     store.switch_to_copies(source, @originals[start..@ends[at]], @target, first_copy)
@@ -228,6 +227,5 @@ fn Fold.finish(self, edit store: Store) {
 
   prove start == @originals.size and store.fold().first_copy - store.chip.start_of(@target) == start
   prove start == 0 or @sources.size > 0
-  prove (old store).foldable(:dense) >= 0
   store.close_target(@target)
 }

@@ -136,12 +136,7 @@ pub fn Ledger.new(count: u32) -> Ledger {
   claim every status in result.blocks { status.role == :erased }
 
   var queues = Queues(count, queue_count)
-  for block in 0..count {
-    invariant queues.block_count == count and queues.queue_count() == queue_count
-    invariant every done in 0..block { queues.seats()[done] == erased_queue }
-
-    queues.push_back(erased_queue, block)
-  }
+  for block in 0..count { queues.push_back(erased_queue, block) }
 
   Ledger {
     census: Census(count),
@@ -151,13 +146,13 @@ pub fn Ledger.new(count: u32) -> Ledger {
 }
 
 pub fn Ledger.erased_blocks(self) -> Int {
-  claim result == @count_of(:erased) by { @sizes_are_right(:erased) }
+  claim result == @count_of(:erased)
 
   @queues.size_of(erased_queue)
 }
 
 pub fn Ledger.stale_blocks(self) -> Int {
-  claim result == @count_of(:stale) by { @sizes_are_right(:stale) }
+  claim result == @count_of(:stale)
 
   @queues.size_of(stale_queue)
 }
@@ -169,7 +164,7 @@ pub fn Ledger.cold_blocks(self) -> Int {
 }
 
 pub fn Ledger.hot_blocks(self) -> Int {
-  claim result == @count_of(:hot) by { @sizes_are_right(:hot) }
+  claim result == @count_of(:hot)
 
   @queues.size_of(hot_queue)
 }
@@ -342,9 +337,4 @@ proof fn Ledger.sizes_are_right(self, role: Role) {
   require role is :erased | :stale | :cold | :hot
 
   claim @queues.seats().count_of(Status { role, live: 0 }.queue()) == @count_of(role)
-
-  prove every n in 0..=@blocks.size {
-    @queues.seats()[..n].count_of(Status { role, live: 0 }.queue())
-      == @blocks[..n].count(status => status.role == role)
-  }
 }

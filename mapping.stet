@@ -241,7 +241,6 @@ pub fn SectorMap.relocate_all(edit self, originals: [u32], first_copy: u32) -> I
 
   var moved = 0
   for at, from in originals {
-    invariant moved == originals[..at].count(page => (old self).is_live(page))
     invariant @has_relocated(old self, originals[..at], first_copy)
 
     moved += Int(@relocate(from, u32(first_copy + at)))

@@ -31,8 +31,6 @@ pub fn fast_limit(geometry: Geometry, share: Percent, used: Int) -> Int {
 
   claim every blocks in 0..=geometry.blocks {
     (blocks <= result) == (used <= most_allowed(geometry, share, blocks))
-  } by {
-    unfold most_allowed(geometry, share, blocks)
   }
 
   spare_blocks = (max_capacity(geometry) - used) / geometry.dense_pages()

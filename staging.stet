@@ -34,9 +34,6 @@ pub inline fn Staging.push(edit self, first: u32, first_page: u32, count: u32 = 
 
   claim every page: u32 {
     @pages().has(page) == ((old self).pages().has(page) or first_page <= page < first_page + count)
-  } by {
-    prove not first_page <= page < first_page + count
-      or @pages()[old @size + page - first_page] == page
   }
 
   for at in 0..count {
@@ -60,7 +57,6 @@ pub simd fn Staging.page_of(self, sector: u32) -> u32? {
   if @size == 0 { return none }
   matches = masks.bitmask_x64(at => @all_sectors[at] == sector)
   latest = try last_bit(matches, @size)
-  prove every at in 0..@size { has_bit(matches, at) == (@sectors()[at] == sector) }
   @all_pages[latest]
 }
 

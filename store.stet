@@ -170,8 +170,6 @@ pub fn Store.used_with_staged(self) -> Int {
   if @is_settled() { return @used }
   var used = @used
   for at, sector in @staging.sectors() {
-    invariant @used <= used <= @used + at
-
     if @map.page_of(sector) is none and @staging.is_latest(at) { used += 1 }
   }
 
@@ -680,10 +678,6 @@ inline fn drop_blanks(edit pages: [u32], blank: u32) -> Size {
   // Blank pages come at random, so they're dropped with no branch.
   var count: Size = 0
   for at in 0..pages.size {
-    invariant count <= at
-      and pages[at..] == (old pages)[at..]
-      and pages[..count].all_distinct(page => page)
-    invariant count == (old pages)[..at].count(page => page != blank)
     invariant every page: u32 {
       pages[..count].has(page) == (page != blank and (old pages)[..at].has(page))
     }

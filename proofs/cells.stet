@@ -25,14 +25,9 @@ proof fn after_copy(before: [u8], after: [u8], bytes: [u8], first: Int, count: I
     first * size + bytes.size <= before.size
   require after == before[..first * size] + bytes + before[first * size + bytes.size..]
 
-  claim every at in 0..count { piece(after, first + at, size) == piece(bytes, at, size) } by {
-    scaling_keeps_order(at, count, size)
-  }
+  claim every at in 0..count { piece(after, first + at, size) == piece(bytes, at, size) }
 
   claim every other: Int {
     first <= other < first + count or piece(after, other, size) == piece(before, other, size)
-  } by {
-    scaling_keeps_order(other, first, size)
-    scaling_keeps_order(other, first + count, size)
   }
 }

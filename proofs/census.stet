@@ -100,10 +100,7 @@ proof fn Census.root_leads(self, node: Int, league: Int) {
 
   claim @groups[0][league].live <= @leader_of(node, league).live
 
-  if node > 0 {
-    prove @is_led(node, league)
-    @root_leads(group_of(node), league)
-  }
+  if node > 0 { @root_leads(group_of(node), league) }
 }
 
 proof fn Census.leader_is_ranked(self, node: Int, league: Int) {
@@ -117,7 +114,6 @@ proof fn Census.leader_is_ranked(self, node: Int, league: Int) {
       and @blocks[leader.block].live == leader.live)
 
   if node < @groups.size {
-    prove @is_backed(node, league)
     prove every member in node * group_size + 1..@end_of(node) {
       if @is_held_by(member, league, leader) and leader.live != nobody.live {
         leader.block < @blocks.size

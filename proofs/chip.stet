@@ -9,8 +9,6 @@ pub proof fn Chip.pages_of_block(self, block: Int, page: Int) {
 
   claim (@home_of(page) == block) == (@start_of(block) <= page < @start_of(block) + @dense_pages)
   claim (@home_of(page) < block) == (page < @start_of(block))
-
-  scaling_keeps_order(@home_of(page), block, @dense_pages)
 }
 
 pub proof fn Chip.unprogrammed_pages_are_free(self, block: Int) {
@@ -20,8 +18,6 @@ pub proof fn Chip.unprogrammed_pages_are_free(self, block: Int) {
   claim every page in @end_of(block)..@start_of(block) + @dense_pages {
     @home_of(page) == block and not @keeps(page)
   }
-
-  scaling_keeps_order(block, @geometry.blocks, @dense_pages)
 }
 
 pub proof fn Chip.kept_pages_are_counted(self, block: Int) {
@@ -31,8 +27,6 @@ pub proof fn Chip.kept_pages_are_counted(self, block: Int) {
   claim (@kept_in(block) == 0)
     == every page in @start_of(block)..@start_of(block) + @dense_pages { not @keeps(page) }
 
-  @unprogrammed_pages_are_free(block)
-  unfold @kept_in(block)
   kept_in_parts(@cells.kept, @start_of(block), @end_of(block), @start_of(block) + @dense_pages)
 }
 
@@ -73,9 +67,6 @@ proof fn kept_after_move(kept: [Bool], from: Int, to: Int, first: Int, end: Int)
     == kept_between(kept, first, end)
       + (if first <= to < end { moved } else { 0 })
       - if first <= from < end { moved } else { 0 }
-
-  kept_after_change(kept, from, false, first, end)
-  kept_after_change(kept.with_item_at(from, false), to, kept[from], first, end)
 }
 
 proof fn kept_after_write(kept: [Bool], start: Int, count: Int, first: Int, end: Int) {
@@ -108,8 +99,5 @@ proof fn kept_after_discard(before: [Bool], after: [Bool], pages: [u32], size: I
   if pages.last() is some(last) {
     kept_after_discard(before, after.with_item_at(last, true), pages[..pages.size - 1], size, block)
     kept_after_change(after, last, true, first, end)
-    scaling_keeps_order(last / size, block, size)
-  } else {
-    prove after == before
   }
 }

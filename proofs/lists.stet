@@ -79,12 +79,6 @@ pub proof fn last_page_after_run(
   }
 }
 
-pub proof fn pieces_of_rest(bytes: [u8], skipped: Int, number: Int, size: Int) {
-  require size > 0, skipped >= 0, number >= 0, skipped * size <= bytes.size
-
-  claim piece(bytes[skipped * size..], number, size) == piece(bytes, skipped + number, size)
-}
-
 // Some sectors' contents, once `count` of them have been given the first pieces of the bytes.
 pub spec fn with_pieces(
   sectors: [List<u8>],

@@ -95,16 +95,6 @@ proof fn Folding.keeps_other_copies(
   claim rest.has_copies(chip, ledger)
   claim every page in rest.originals { chip.keeps(page) == old_chip.keeps(page) }
 
-  prove every page: u32 { chip.home_of(page) == old_chip.home_of(page) }
-  prove every at, page in rest.originals {
-    page == @originals[moved.size + at] and not moved.has(page)
-  }
-
-  prove every page in rest.originals { chip.keeps(page) == old_chip.keeps(page) }
-  prove every at in 0..rest.originals.size { not chip.keeps(rest.first_copy + at) } by {
-    prove not old_chip.keeps(@first_copy + (moved.size + at))
-  }
-
   prove every at, page in rest.originals {
     not chip.keeps(page) or chip.is_copy(rest.first_copy + at, page)
   }
@@ -153,16 +143,6 @@ spec fn has_retired(
       chip.keeps(page)
         == (page == chip.blank_page or (old_chip.keeps(page) and not pages.has(page)))
     }
-}
-
-pub proof fn Store.fast_blocks_are_counted(self) {
-  claim @chip.fast_blocks_with_data() <= @ledger.fast_blocks
-
-  prove every end in 0..=@ledger.blocks.size {
-    range_list(0, end)
-        .count(block => @chip.fills()[block].mode == :fast and @chip.kept_in(block) > 0)
-      <= @ledger.blocks[..end].count(status => status.mode() == Mode.fast)
-  }
 }
 
 pub proof fn Store.pages_are_not_shared(self, one: Int, other: Int) {
