@@ -68,7 +68,6 @@ For a longer tour, run `stet build demo/main.stet -o tmp/demo && tmp/demo`.
   and folds hand the map the right pages, and in the right order, is only tested.
 - A read, write or trim is refused just when it's out of range or has part of a sector, and then it
   changes nothing.
-- A lookup takes at most 64 steps and allocates nothing, however large or full the drive is.
 
 ## What's tested, or checked as it runs
 
@@ -77,6 +76,7 @@ For a longer tour, run `stet build demo/main.stet -o tmp/demo && tmp/demo`.
   histories, beside a plain list of sectors. A script also fills and checks a drive of 12 million sectors.
 - Every answer, with its simulated time and each sector's place, is compared with that of a plain version
   of the drive, which works a page at a time (tests/plain.tests).
+- A lookup takes the same work on a large or full drive as on a small one (test/lookup.sh).
 - Spotting streams and hot data is tested against examples and plain versions.
 - On every call, the chip checks that a page is programmed before it's read and that a block is erased
   before it's reused, and the drive checks that a block has no live pages before it's erased. A breach is

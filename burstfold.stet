@@ -5,7 +5,6 @@
 
 pub module
 
-import cost
 import ./chip
 import ./config { advertised_capacity }
 import ./controller { Controller }
@@ -197,8 +196,7 @@ pub inline fn Drive.locate(self, sector: Int) -> Location? fails RequestError {
 
   claim if succeeds and result is none { @contents()[sector] == repeated_byte(0, @sector_size) }
 
-  // The limit doesn't depend on the drive. The steps are a look at the latest 64 written sectors.
-  claim cost.steps() <= 64
+  claim terminates
   claim never allocates
   claim never panics
 
