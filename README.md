@@ -58,29 +58,44 @@ For a longer tour, run `stet build demo/main.stet -o tmp/demo && tmp/demo`.
 
 ## What's proved
 
-- The fast area's limit leaves enough blocks for all the data to be dense, and never rises as the drive
-  fills. After a sector that's written by itself, the count of fast blocks is within the limit. Most
-  sectors are written in runs, and the fill level at which a run has to stop is proved exact. That runs do
-  stop there, and that the count is right, are only tested.
-- Until its last step, a fold sends no read to its copy and gives back none of its source blocks.
-- In the sector map, a sector that's overwritten keeps its newer page, whatever other pages are then
-  switched to their copies, and no two sectors share a page as long as each new page was free. That writes
-  and folds hand the map the right pages, and in the right order, is only tested.
+These hold for every drive that can be made, after any calls. The claims are on `Drive` in burstfold.stet,
+and proved.stet has the laws about several calls.
+
+- **A read gives what was last written** to each sector, byte for byte, or zeros if it was never written or
+  has been trimmed. No other call changes what a sector holds. So a sector that's overwritten during a fold
+  keeps its newer value, even if that write isn't in the sector map yet.
+- **A fold's sources stay readable.** Until its copy is complete, no read is sent to the copy, and no source
+  is freed or erased. No block is ever erased while it has a sector's newest data.
+- **No two sectors share a page,** and `locate` gives a programmed page that has the sector's data. Where a
+  copy shares a buffer with its original, the buffer is given back once, and isn't read until it's written
+  again.
+- **The fast area is within its limit after every call,** and the count of fast blocks that the drive goes
+  by is right. The limit leaves enough blocks for all the data to be dense, and never rises as the drive
+  fills.
+- **The whole capacity can always be written,** in any order and with no quiet spell: every valid write
+  ends, and succeeds. That says nothing about how long it takes.
+- No write, read, trim, quiet spell or lookup panics, unless a 64-bit counter overflows or memory runs out.
 - A read, write or trim is refused just when it's out of range or has part of a sector, and then it
   changes nothing.
 
+The proofs stop at what's stored and where. They say nothing about simulated times, paces or forecasts, or
+about which blocks the drive chooses to fill or fold.
+
 ## What's tested, or checked as it runs
 
-- Reads give the newest data, the whole capacity can be written with no rest, `idle` keeps to its budget,
-  and the forecast and the report agree with what then happens. These are tested on generated drives and
-  histories, beside a plain list of sectors. A script also fills and checks a drive of 12 million sectors.
 - Every answer, with its simulated time and each sector's place, is compared with that of a plain version
   of the drive, which works a page at a time (tests/plain.tests).
-- A lookup takes the same work on a large or full drive as on a small one (test/lookup.sh).
-- Spotting streams and hot data is tested against examples and plain versions.
-- On every call, the chip checks that a page is programmed before it's read and that a block is erased
-  before it's reused, and the drive checks that a block has no live pages before it's erased. A breach is
-  a bug in this package, and panics.
+- The speed report and `burst_room` agree with what then happens, and `idle` ends and keeps to its budget.
+  These are tested on generated drives and histories, beside a plain list of sectors. A script also fills
+  and checks a drive of 12 million sectors.
+- `used()`, `fast_blocks()` and `fast_limit()` allow for the latest 64 written sectors, which may not be in
+  the map yet. That they do so exactly is only tested.
+- Which configurations are refused is tested on examples, and spotting streams and hot data against
+  examples and plain versions.
+- That a lookup takes constant time is tested, and not proved. test/lookup.sh compares its counted work on a
+  small drive with that on empty, half full and full drives of 250 times the size.
+- The chip also checks as it runs that a page is programmed before it's read, and that a block is erased
+  before it's reused. The drive is proved never to fail those checks.
 
 ## Speed of the simulator
 
