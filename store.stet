@@ -393,7 +393,15 @@ fn Store.bind_staged(edit self) {
   count = @staging.size
   @map.bind_each(@staging.sectors(), @staging.pages(), edit replaced[..count])
   @staging.clear()
-  @used += count - retire(edit @chip, edit @ledger, edit replaced[..count])
+
+  // The map and the ledger lose the same number of pages.
+  spec lost = @used + count - @map.used()
+  prove lost == replaced[..count].count(page => page != @chip.blank_page)
+  retired = retire(edit @chip, edit @ledger, edit replaced[..count])
+
+  // That's the number that `retire` finds.
+  prove retired == lost and @ledger.live_pages() == @map.used()
+  @used += count - retired
 }
 
 // Writes some sectors in a row to an open block, from the start of the bytes. Returns the time.
