@@ -79,7 +79,8 @@ and proved.stet has the laws about several calls.
   changes nothing.
 
 The proofs stop at what's stored and where. They say nothing about simulated times, paces or forecasts, or
-about which blocks the drive chooses to fill or fold.
+about whether the drive chooses its blocks well. They take about a minute on four cores, and a program that
+imports the package proves them again.
 
 ## What's tested, or checked as it runs
 
