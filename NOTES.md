@@ -12,7 +12,7 @@
 4. I can always write the whole advertised capacity, in any order and with no quiet spell, because the fast area shrinks in time.
 5. Finding a sector takes the same few steps, however large or full the drive is.
 6. A request that's refused changes nothing.
-7. The speed report tells the truth: each fall to a slower pace is reported at the sector where it happened, and a burst that I was told would fit does fit.
+7. The speed report tells the truth: each fall to a slower pace is reported at the sector where it happened, and a burst that I was told would fit does fit, unless it's a stream.
 
 ## Other rules
 - A write continues a run if it starts where one of the last 64 writes ended. The write that brings a run to `stream_sectors` goes dense as a whole, and the run's earlier writes stay where they landed.
@@ -22,6 +22,7 @@
 - A quiet spell leaves one or two full fast blocks unfolded, as long as the fast area can still grow.
 - A quiet spell compacts dense blocks only until the fast area has the free blocks to reach its limit.
 - An erase can be split over quiet spells, but a page's copy can't. A spell that's shorter than one read and one dense program folds nothing.
+- `burst_room()` never forecasts too much, and is exact for new data while no fold is under way. A burst that fits may still wait for erases.
 - A write that takes the fast area over its limit waits for a fold. A trim and a lookup take no simulated time, and nor does reading a sector with no data.
 - A report has at most one stretch for each pace, and shows no recovery. To measure each burst, restart it, or read the receipts.
 - With no capacity held back, overwriting a full drive at random works, but may copy much of the drive for each block that it frees.

@@ -222,8 +222,9 @@ pub fn Drive.fast_limit(self) -> Int {
 }
 
 // The number of sectors that can be written now, with no quiet spell, before one overflows to a
-// dense block or waits for a fold. It's exact for new data, and overwrites may go further. Streams
-// aren't covered, and a sector may still wait for an erase.
+// dense block or waits for a fold. It's exact for new data while no fold is under way, and
+// otherwise the burst may go further. Streams aren't covered, and a sector may still wait for an
+// erase.
 pub fn Drive.burst_room(self) -> Int { @controller.burst_room() }
 
 // Whether a fold or a compaction has begun and isn't complete.

@@ -262,6 +262,21 @@ test "a stream can leave less room for a burst than the open block has" {
   expect drive.write(2, [1]).pace == :fast and drive.write(4, [1]).pace == :folding
 }
 
+test "a burst goes past the forecast if the fold that it calls for has nothing left to copy" {
+  var drive = Drive(Config { ..small, stream_sectors: 8 })
+  drive.write_backward(0, 13)
+  drive.idle(2ms)
+
+  // One stream overwrites all that the fold hasn't copied, and another brings the limit down.
+  drive.write(0, "12345678")
+  drive.write(13, List.filled(82, u8(1)))
+  expect drive.is_folding() and drive.burst_room() == 1
+
+  drive.restart_report()
+  drive.write_backward(100, 12)
+  expect drive.report.first_falloff()?.start == 11
+}
+
 test "a refusal says what's wrong" {
   expect "{RequestError.out_of_range}" == "the request isn't within the drive's capacity"
   expect "{RequestError.partial_sector}" == "the request isn't a whole number of sectors"

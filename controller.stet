@@ -320,7 +320,8 @@ pub fn Controller.fast_limit(self) -> Int {
   @fast_limit_at(@store.used_with_staged())
 }
 
-// The number of sectors of new data that would land in fast blocks with no wait for a fold.
+// The number of sectors of new data that are sure to land in fast blocks with no wait for a fold.
+// It doesn't count on a fold that has nothing left to copy, since the burst may give that more.
 pub fn Controller.burst_room(self) -> Int {
   (counts, open_room) = (@store.counts(), @open_fast_room())
   if not @may_grow_by(counts, 0) {

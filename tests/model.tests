@@ -19,7 +19,8 @@ type Shape {
 }
 
 // Each write of a sector stores a new number there, so no old copy can pass for the newest.
-type Pair { drive: Drive, sectors: List<u32>, written: u32 = 0 }
+// `ends` has the sector after each write's last.
+type Pair { drive: Drive, sectors: List<u32>, written: u32 = 0, ends: List<Int> = [] }
 
 fn Pair.new(shape: Shape) -> Pair {
   most = (shape.blocks - 4) * 3 * shape.fast_pages
@@ -44,6 +45,7 @@ fn Pair.write(edit self, first: Int, count: Int) {
     bytes.put_le32(@written)
   }
 
+  @ends.push(first + count)
   start = @drive.usage().busy
   receipt = @drive.write(first, bytes)
   expect receipt.time == @drive.usage().busy - start
@@ -149,4 +151,36 @@ test "a burst that the drive had room for fits, even with overwrites" (shape: Sh
   var pair = ready_for_burst(shape, edit rng)
   for _ in 0..pair.drive.burst_room() { pair.write(rng.below(pair.drive.capacity) / 2 * 2, 1) }
   expect pair.drive.report.stretches.all(stretch => stretch.pace is :fast | :erasing)
+}
+
+// The sectors that a write can start at without continuing a run, from the last to the first.
+fn Pair.sectors_off_runs(self) -> List<Int> {
+  List
+    .filled_by(@sectors.size, at => @sectors.size - 1 - at)
+    .filter(sector => not @ends.last_items(64).has(sector))
+}
+
+// Writes some sectors to a copy of the drive, and returns how many it took before one overflowed or
+// waited for a fold.
+fn Pair.try_burst(self, sectors: [Int]) -> Int {
+  var drive = copy @drive
+  for at, sector in sectors {
+    if drive.write(sector, [1, 0, 0, 0]).pace is not :fast | :erasing { return at }
+  }
+
+  sectors.size
+}
+
+// Unlike `ready_for_burst`, this reaches drives whose limit has just been lowered by a stream.
+test "the room for a burst is right after every step" (shape: Shape, seed: u32) {
+  var pair = Pair(Shape { ..shape, stream_sectors: 3 }), rng = random.new(seed)
+  for _ in 0..100 {
+    pair.take_random_step(edit rng)
+    (room, sectors) = (pair.drive.burst_room(), pair.sectors_off_runs())
+    expect pair.try_burst(sectors.first_items(room)) == min(room, sectors.size)
+
+    unwritten = sectors.filter(sector => pair.sectors[sector] == 0)
+    (forecast, taken) = (min(room, unwritten.size), pair.try_burst(unwritten))
+    expect taken == forecast or (taken > forecast and pair.drive.is_folding())
+  }
 }
