@@ -75,6 +75,8 @@ and proved.stet has the laws about several calls.
 - **The whole capacity can always be written,** in any order and with no quiet spell: every valid write
   ends, and succeeds. That says nothing about how long it takes.
 - No write, read, trim, quiet spell or lookup panics, unless a 64-bit counter overflows or memory runs out.
+- A drive has the geometry and any capacity that was asked for. A configuration is refused just when its
+  chip has too few blocks, is too large to address, or can't hold that capacity.
 - A read, write or trim is refused just when it's out of range or has part of a sector, and then it
   changes nothing.
 
@@ -91,8 +93,7 @@ imports the package proves them again.
   and checks a drive of 12 million sectors.
 - `used()`, `fast_blocks()` and `fast_limit()` allow for the latest 64 written sectors, which may not be in
   the map yet. That they do so exactly is only tested.
-- Which configurations are refused is tested on examples, and spotting streams and hot data against
-  examples and plain versions.
+- Spotting streams and hot data is tested against examples and plain versions.
 - That a lookup takes constant time is tested, and not proved. test/lookup.sh compares its counted work on a
   small drive with that on empty, half full and full drives of 250 times the size.
 - The chip also checks as it runs that a page is programmed before it's read, and that a block is erased

@@ -67,6 +67,14 @@ pub spec fn Drive.contents(self) -> [List<u8>] { @controller.store.contents }
 
 // Makes a blank drive. Its chip is held in memory.
 pub fn Drive.new(settings: Config) -> Drive fails ConfigError {
+  claim succeeds == settings.is_possible()
+
+  // It's the drive that was asked for.
+  claim if succeeds {
+    result.controller.store.chip.geometry == settings.geometry
+      and (settings.capacity is none or settings.capacity == result.capacity)
+  }
+
   claim if succeeds {
     result.contents().all(bytes => bytes == repeated_byte(0, result.sector_size))
   }

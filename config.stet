@@ -34,8 +34,19 @@ pub ConfigError is Shown {
   }
 }
 
+// The chip has blocks to spare and isn't too large, and it can hold any capacity that's asked for.
+pub spec fn Config.is_possible(self) -> Bool {
+  Geometry { blocks, fast_pages, sector_size } = @geometry
+  pages = blocks * 3 * fast_pages
+  blocks > 4
+    and pages < 1 << 32
+    and pages * sector_size <= 1 << 48
+    and 1 <= (@capacity else 1) <= (blocks - 4) * 3 * fast_pages
+}
+
 // The number of sectors that a drive with this configuration advertises.
 pub fn advertised_capacity(config: Config) -> Int fails ConfigError {
+  claim succeeds == config.is_possible()
   claim if succeeds { 1 <= result <= max_capacity(config.geometry) }
   claim if succeeds and config.capacity is some(asked) { result == asked }
 
