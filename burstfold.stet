@@ -197,7 +197,7 @@ pub inline fn Drive.locate(self, sector: Int) -> Location? fails RequestError {
     page = store.chip.start_of(place.block) + place.page
     page == store.newest_page(sector)
       and 0 <= place.block < store.chip.geometry.blocks
-      and place.page < store.chip.fills()[place.block].pages
+      and 0 <= place.page < store.chip.fills()[place.block].pages
       and place.mode == store.chip.fills()[place.block].mode
       and store.chip.bytes_of(page) == @contents()[sector]
   }
@@ -225,6 +225,13 @@ pub fn Drive.fast_blocks(self) -> Int { @controller.store.fast_blocks_with_stage
 pub fn Drive.fast_limit(self) -> Int {
   // This is counted on the chip itself, so it doesn't rest on the drive's own count.
   claim @controller.store.chip.fast_blocks_with_data() <= result
+
+  // It's the limit that sizing.stet's claims are about, and it leaves room for the data to be
+  // dense.
+  spec geometry = @controller.store.chip.geometry
+  spec used = min(@used(), @capacity)
+  claim result == sizing.fast_limit(geometry, @controller.fast_share, used)
+  claim (geometry.blocks - sizing.working_blocks - result) * 3 * geometry.fast_pages >= used
 
   @controller.fast_limit()
 }

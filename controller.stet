@@ -23,7 +23,7 @@ data Plan { sectors: Int = 0, blocks: [u32?; 2] = [none, none], pace: Pace = :fa
 pub type Controller {
   pub readonly store: Store,
   pub readonly fold: Fold? = none,
-  fast_share: Percent,
+  pub readonly fast_share: Percent,
   heat: Heat,
   // For each hot block, the heat's time when it was closed.
   closed_at: List<Int>,
@@ -314,6 +314,11 @@ fn Controller.due_fold(self) -> Mode? {
 // The most blocks that may be fast now.
 pub fn Controller.fast_limit(self) -> Int {
   claim result >= 0
+  claim result == sizing.fast_limit(
+    @store.chip.geometry,
+    @fast_share,
+    min(@store.used_with_staged(), @store.contents.size),
+  )
   claim if @is_within_limit() { @store.ledger.fast_blocks <= result }
   claim if @is_settled() and @store.ledger.fast_blocks <= result { @is_within_limit() }
 
