@@ -1,6 +1,8 @@
 # Notes
 
 ## Open questions about the spec
+- **Should the report show every fall in speed?** It shows only a fall to a pace that's slower than any before it, by a fixed order. After one stream, any waits for erases are averaged into the stream's row, even if they take most of the time. A row for each fall would show them, but the report would grow with the trace.
+- **Should a quiet spell always leave room for a burst?** When the fast limit is down to a few blocks, it can leave none, because it doesn't fold an open block or one that's put off as hot. Folding those would make room, and copy data that may soon be overwritten.
 - **Does the drive have to survive a power cut or a worn-out block?** The spec mentions neither, so the chip never fails, and the sector map lives only in memory.
 - **Is a fold always exactly three blocks?** Three full fast blocks fill one dense block. If overwrites have thinned them, we top the dense block up from the next ones in line. If the fast area has to shrink or is full, and has fewer than three to give, we fold those.
 - **What happens when a burst outlasts the fast area?** We write the rest straight to dense blocks, which is quicker than making each write wait for a fold.
@@ -12,7 +14,7 @@
 4. I can always write the whole advertised capacity, in any order and with no quiet spell, because the fast area shrinks in time.
 5. Finding a sector takes the same few steps, however large or full the drive is.
 6. A request that's refused changes nothing.
-7. The speed report tells the truth: each fall to a slower pace is reported at the sector where it happened, and a burst that I was told would fit does fit, unless it's a stream.
+7. The speed report tells the truth: each fall to the slowest pace so far is reported at the sector where it happened, and a burst that I was told would fit does fit, unless it's a stream.
 
 ## Other rules
 - A write continues a run if it starts where one of the last 64 writes ended. The write that brings a run to `stream_sectors` goes dense as a whole, and the run's earlier writes stay where they landed.
@@ -24,7 +26,6 @@
 - An erase can be split over quiet spells, but a page's copy can't. A spell that's shorter than one read and one dense program folds nothing.
 - `burst_room()` never forecasts too much, and is exact for new data while no fold is under way. A burst that fits may still wait for erases.
 - A write that takes the fast area over its limit waits for a fold. A trim and a lookup take no simulated time, and nor does reading a sector with no data.
-- A report has at most one stretch for each pace, and shows no recovery. To measure each burst, restart it, or read the receipts.
 - With no capacity held back, overwriting a full drive at random works, but may copy much of the drive for each block that it frees.
 - The simulated clock stops at 2^60 µs, about 36,000 years. From then on, reads and writes take no time, and a quiet spell does nothing.
 - A chip has at most 2^32 - 1 dense pages.

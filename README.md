@@ -43,13 +43,17 @@ For a longer tour, run `stet build demo/main.stet -o tmp/demo && tmp/demo`.
 | `trim(first, count)` | Discards sectors, which lets the fast area grow again. |
 | `idle(budget)` | Erases, folds and compacts for at most that long, and returns the time used. |
 | `locate(sector)` | Gives a sector's block, page and mode, in constant time. |
-| `burst_room()` | Forecasts how many sectors the fast area can take now. |
-| `report`, `restart_report()` | Lists each sector at which writes fell to a slower pace, why, and the speed from there. |
+| `burst_room()` | Forecasts how many sectors the fast area can take now. It doesn't cover streams, or waits for erases. |
+| `report`, `restart_report()` | Lists where writes fell to a pace that's slower than any before it, why, and the average speed from there. |
 | `used()`, `fast_blocks()`, `fast_limit()`, `is_folding()`, `usage()` | Show the drive's state, and the chip's counts of reads, programs and erases. |
+
+A report doesn't show a recovery, or a second fall to the same pace, so restart it for each burst. Its paces
+have a fixed order: fast, erasing, streaming, overflow, folding and compacting. So once it has seen a stream,
+waits for erases get no row, however long they take.
 
 | Setting | Default | Meaning |
 |-|-|-|
-| `geometry` | 4,096-byte sectors | The blocks, and the sectors in a fast block. The data is held in memory, with about 12 more bytes for each sector, so use a small `sector_size` to model a large drive. |
+| `geometry` | 4,096-byte sectors | The blocks, and the sectors in a fast block. The data is held in memory, with about 12 more bytes for each sector, and a chip that doesn't fit ends the program. To model a large drive, use a small `sector_size`, and read the report's µs in place of its MB/s. |
 | `timing` | 50 µs fast, 200 µs dense, 3 ms erase | What each operation costs the chip, which does one at a time. |
 | `capacity` | 7% under the most | The sectors to advertise. The most is all but four blocks, dense. |
 | `fast_share` | 50 | The percentage of the blocks that the data doesn't need yet which may be fast. |
@@ -88,11 +92,11 @@ imports the package proves them again.
 
 - Every answer, with its simulated time and each sector's place, is compared with that of a plain version
   of the drive, which works a page at a time (tests/plain.tests).
-- The speed report and `burst_room` agree with what then happens, and `idle` ends and keeps to its budget.
-  These are tested on generated drives and histories, beside a plain list of sectors. A script also fills
-  and checks a drive of 12 million sectors.
-- `used()`, `fast_blocks()` and `fast_limit()` allow for the latest 64 written sectors, which may not be in
-  the map yet. That they do so exactly is only tested.
+- The speed report agrees with what happened, a burst of `burst_room()` sectors fits, and `idle` ends and
+  keeps to its budget. These are tested on generated drives and histories, beside a plain list of sectors. A
+  script also fills and checks a drive of 12 million sectors.
+- That `used()` and `fast_blocks()` are exact is only tested, and `fast_limit()` goes by `used()`. They have to
+  allow for the latest 64 written sectors, which may not be in the map yet.
 - Spotting streams and hot data is tested against examples and plain versions.
 - That a lookup takes constant time is tested, and not proved. test/lookup.sh compares its counted work on a
   small drive with that on empty, half full and full drives of 250 times the size.

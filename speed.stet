@@ -4,8 +4,8 @@ import unicode
 import ./chip { Usage }
 import ./counters { count_up }
 
-// What a written sector had to wait for, from the quickest to the slowest. If it's several of
-// these, the slowest counts.
+// What a written sector had to wait for. If it's several of these, the last counts. A later pace is
+// called slower whatever the timing, though a wait for an erase can outlast a dense write.
 pub table Pace | description: Str {
   fast         | "landing in fast blocks"
   erasing      | "waiting for a fast block to be erased"
