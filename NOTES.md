@@ -1,11 +1,7 @@
 # Notes
 
 ## Open questions about the spec
-- **Should the report show every fall in speed?** It shows only a fall to a pace that's slower than any before it, by a fixed order. After one stream, any waits for erases are averaged into the stream's row, even if they take most of the time. A row for each fall would show them, but the report would grow with the trace.
-- **Should a quiet spell always leave room for a burst?** When the fast limit is down to a few blocks, it can leave none, because it doesn't fold an open block or one that's put off as hot. Folding those would make room, and copy data that may soon be overwritten.
-- **Does the drive have to survive a power cut or a worn-out block?** The spec mentions neither, so the chip never fails, and the sector map lives only in memory.
-- **Is a fold always exactly three blocks?** Three full fast blocks fill one dense block. If overwrites have thinned them, we top the dense block up from the next ones in line. If the fast area has to shrink or is full, and has fewer than three to give, we fold those.
-- **What happens when a burst outlasts the fast area?** We write the rest straight to dense blocks, which is quicker than making each write wait for a fold.
+None.
 
 ## Rules that must always hold
 1. A read gives me what I last wrote to that sector, or zeros if I never wrote it or have trimmed it.
@@ -14,14 +10,22 @@
 4. I can always write the whole advertised capacity, in any order and with no quiet spell, because the fast area shrinks in time.
 5. Finding a sector takes the same few steps, however large or full the drive is.
 6. A request that's refused changes nothing.
-7. The speed report tells the truth: each fall to the slowest pace so far is reported at the sector where it happened, and a burst that I was told would fit does fit, unless it's a stream.
+7. A burst that I was told would fit does fit, unless it's a stream.
+8. Whenever I look at the speed report, each fall and each recovery is there, at the sector where it happened, and no others are. The report's first sector begins a stretch, and a stretch has its first sector's pace. A later sector begins one just if it's slower than the current stretch, or is the first of `recovery_sectors` written sectors in a row that are all quicker than it.
+9. Every sector written since the report began is in exactly one stretch, with its own time, so the stretches add up to my receipts.
+10. `recovery_sectors` changes only the report. My data, its places, my receipts and the forecast don't depend on it.
+11. A write doesn't get slower as the report grows.
 
 ## Other rules
+- Sectors are in a row for a recovery across any number of writes. Reads, trims and quiet spells neither count nor break the row. `restart_report()` forgets an unfinished row, and keeps the setting.
+- A burst that outlasts the fast area goes straight to dense blocks.
+- A fold may take more or fewer than three blocks. If overwrites have thinned them, it tops the dense block up from the next ones in line. If the fast area has to shrink or is full, and has fewer than three to give, it folds those.
 - A write continues a run if it starts where one of the last 64 writes ended. The write that brings a run to `stream_sectors` goes dense as a whole, and the run's earlier writes stay where they landed.
 - Streamed sectors don't count toward `hot_window`, and don't make a sector hot.
 - A hot block is put off until `hot_window` sectors have been written since it filled. Time alone doesn't cool it. It's folded sooner if hot blocks have over half of the fast limit, or a write needs the room.
 - Hot and cold data share a fast block only when the fast area can't open another.
 - A quiet spell leaves one or two full fast blocks unfolded, as long as the fast area can still grow.
+- A quiet spell needn't leave room for a burst when the fast limit is down to a few blocks, since it doesn't fold an open block or one that's put off as hot.
 - A quiet spell compacts dense blocks only until the fast area has the free blocks to reach its limit.
 - An erase can be split over quiet spells, but a page's copy can't. A spell that's shorter than one read and one dense program folds nothing.
 - `burst_room()` never forecasts too much, and is exact for new data while no fold is under way. A burst that fits may still wait for erases.
@@ -29,4 +33,5 @@
 - With no capacity held back, overwriting a full drive at random works, but may copy much of the drive for each block that it frees.
 - The simulated clock stops at 2^60 µs, about 36,000 years. From then on, reads and writes take no time, and a quiet spell does nothing.
 - A chip has at most 2^32 - 1 dense pages.
-- Free blocks are reused oldest first. Data that's never rewritten isn't moved to level wear.
+- Free blocks are reused oldest first.
+- Power cuts, worn blocks and wear leveling are outside this package. The chip never fails, and the sector map lives only in memory.
