@@ -44,12 +44,8 @@ For a longer tour, run `stet build demo/main.stet -o tmp/demo && tmp/demo`.
 | `idle(budget)` | Erases, folds and compacts for at most that long, and returns the time used. |
 | `locate(sector)` | Gives a sector's block, page and mode, in constant time. |
 | `burst_room()` | Forecasts how many sectors the fast area can take now. It doesn't cover streams, or waits for erases. |
-| `report`, `restart_report()` | Lists where writes fell to a pace that's slower than any before it, why, and the average speed from there. |
+| `report`, `restart_report()` | Lists where write speed fell and recovered, why, and the average speed from there. |
 | `used()`, `fast_blocks()`, `fast_limit()`, `is_folding()`, `usage()` | Show the drive's state, and the chip's counts of reads, programs and erases. |
-
-A report doesn't show a recovery, or a second fall to the same pace, so restart it for each burst. Its paces
-have a fixed order: fast, erasing, streaming, overflow, folding and compacting. So once it has seen a stream,
-waits for erases get no row, however long they take.
 
 | Setting | Default | Meaning |
 |-|-|-|
@@ -59,6 +55,26 @@ waits for erases get no row, however long they take.
 | `fast_share` | 50 | The percentage of the blocks that the data doesn't need yet which may be fast. |
 | `stream_sectors` | 1,024 | The length at which a sequential run skips the fast area. |
 | `hot_window` | 16,384 | A sector that's rewritten within this many sector writes is hot, and waits to be folded. |
+| `recovery_sectors` | 16 times the sectors in a fast block | How many quicker sectors in a row the report takes for a recovery, from 1 up. It changes only the report. |
+
+## The report
+
+Each written sector has a pace. From the quickest, they're fast, erasing, streaming, overflow, folding and
+compacting, whatever the timing. The report divides the sectors into stretches, and prints a row for each.
+Its first sector begins a stretch, and so does each later one that:
+
+- is slower than the current stretch, or
+- is the first of `recovery_sectors` in a row that are all quicker than the current stretch. They needn't
+  share a pace or a write. Reads, trims and quiet spells neither count nor break the row.
+
+A stretch takes its first sector's pace, and the rules go on from the very next sector. A recovery's sectors
+count in the old stretch until the last of them is written, and then it's shown from where it began.
+`restart_report()` forgets an unfinished row. `first_falloff()` gives the first stretch that isn't fast.
+
+**A recovery that's shorter than the setting gets no row, and nor do the falls within it.** Its sectors are
+averaged into the stretch that they're in. A setting of 1 lists every change of pace, and one that's longer
+than the trace lists only each fall to the slowest pace so far. The report may grow with the trace, by 40
+bytes a stretch, but writes don't slow down as it does.
 
 ## What's proved
 

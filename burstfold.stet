@@ -6,7 +6,7 @@
 pub module
 
 import ./chip
-import ./config { advertised_capacity }
+import ./config { advertised_capacity, recovery_sectors }
 import ./controller { Controller }
 import ./counters { count_up }
 import ./proofs/lists { piece, with_pieces, with_range }
@@ -22,6 +22,7 @@ pub type Geometry = chip.Geometry
 pub type Mode = chip.Mode
 pub type Pace = speed.Pace
 pub type Percent = sizing.Percent
+pub type RecoverySectors = speed.RecoverySectors
 pub type SpeedReport = speed.SpeedReport
 pub type Stretch = speed.Stretch
 pub type Timing = chip.Timing
@@ -48,7 +49,7 @@ pub type Drive {
   // The number of sectors that the drive advertises. All of them can always be written.
   pub readonly capacity: Int,
   pub readonly sector_size: Count,
-  // Where the write speed has fallen off, since the drive was made or `restart_report` was called.
+  // Where the write speed fell and recovered, since the drive was made or the report was restarted.
   pub readonly report: SpeedReport,
   stream_sectors: Size,
   streams: Streams,
@@ -83,7 +84,7 @@ pub fn Drive.new(settings: Config) -> Drive fails ConfigError {
   Drive {
     capacity,
     sector_size: settings.geometry.sector_size,
-    report: speed.new_report(settings.geometry.sector_size),
+    report: speed.new_report(settings.geometry.sector_size, recovery_sectors(settings)),
     stream_sectors: settings.stream_sectors,
     streams: Streams(),
     controller: Controller(settings, u32(capacity)),
@@ -184,7 +185,7 @@ pub fn Drive.idle(edit self, budget: Duration) -> ignorable Duration {
 // Starts a new speed report, as before a burst that's to be measured by itself.
 pub fn Drive.restart_report(edit self) {
   @controller.settle()
-  @report = speed.new_report(@sector_size)
+  speed.restart(edit @report)
 }
 
 // Finds a sector on the chip, in constant time. It's none if the sector has no data.

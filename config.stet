@@ -2,10 +2,14 @@
 
 import ./chip { Geometry, Timing, max_pages }
 import ./sizing { Percent, max_capacity, working_blocks }
+import ./speed { RecoverySectors }
 
 // The share of the largest possible capacity that a drive holds back by default. With none held
 // back, overwriting a full drive still works, but is very slow.
 const default_spare_percent = 7
+
+// By default, a recovery has to last for this many fast blocks' worth of sectors.
+const default_recovery_blocks = 16
 
 pub data Config {
   geometry: Geometry,
@@ -20,6 +24,9 @@ pub data Config {
   // A sector that's rewritten within this many sector writes is hot, and its folding is put off.
   // Streams aren't counted. With 0, nothing is hot.
   hot_window: u32 = 16_384,
+  // The report shows a recovery once this many sectors in a row are quicker than their stretch. The
+  // default is 16 times the sectors in a fast block. It changes nothing but the report.
+  recovery_sectors: RecoverySectors? = none,
 }
 
 pub type ConfigError = too_few_blocks | chip_too_large | capacity_not_within(Int)
@@ -56,4 +63,8 @@ pub fn advertised_capacity(config: Config) -> Int fails ConfigError {
   capacity = config.capacity else (most - most * default_spare_percent / 100)
   if not 1 <= capacity <= most { fail :capacity_not_within(most) }
   capacity
+}
+
+pub fn recovery_sectors(config: Config) -> RecoverySectors {
+  config.recovery_sectors else (default_recovery_blocks * config.geometry.fast_pages)
 }

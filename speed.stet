@@ -31,8 +31,8 @@ pub fn slower_of(a: Pace, b: Pace) -> Pace {
   if Int(a) > Int(b) { a } else { b }
 }
 
-// The writes from a sector whose pace was slower than any before it, up to the next such sector.
-// Quicker paces may come back within it, and it counts those sectors too.
+// The writes from one fall or recovery in speed up to the next. Its pace is its first sector's.
+// Quicker paces may come back too briefly to be a recovery, and it counts those sectors too.
 pub data Stretch {
   pace: Pace,
   // The number of sectors that the report had counted before this stretch.
@@ -43,29 +43,110 @@ pub data Stretch {
   time: Duration = 0us,
 }
 
-// There's at most one stretch for each pace, so a report stays small however long it runs.
-pub type SpeedReport { sector_size: Int, pub readonly stretches: List<Stretch> = [] }
+pub type RecoverySectors = Int where it >= 1
 
-pub fn new_report(sector_size: Int) -> SpeedReport { SpeedReport { sector_size } }
+// A sector that may begin a stretch. `elapsed` is the time that the report had counted before it.
+data Turn { pace: Pace, start: Int, used: Int, elapsed: Duration }
+
+// A stretch begins at each sector that's slower than the current stretch, and at the first of
+// `recovery_sectors` in a row that are all quicker than it.
+pub type SpeedReport {
+  sector_size: Int,
+  recovery_sectors: RecoverySectors,
+  pub readonly stretches: List<Stretch> = [],
+  // Where the last stretch would be split if the latest pace went on for good. These are unfinished
+  // recoveries, each with the falls within it. Each recovery stays quicker than the stretch before
+  // it, so there are at most 5 + 4 + 3 + 2 + 1 turns, whatever the setting.
+  turns: List<Turn> = [],
+  // The time of all the stretches but the last.
+  earlier_time: Duration = 0us,
+  latest_pace: Pace = :fast,
+  // The number of sectors that would finish the first turn's recovery, if there's a turn.
+  sectors_to_go: Int = 0,
+}
+
+pub fn new_report(sector_size: Int, recovery_sectors: RecoverySectors) -> SpeedReport {
+  SpeedReport { sector_size, recovery_sectors }
+}
+
+pub fn restart(edit report: SpeedReport) {
+  report = new_report(report.sector_size, report.recovery_sectors)
+}
 
 // Some sectors that were written one after another, at one pace. `used` is the number of sectors
-// that held data before the first.
+// that held data before the first. It's only read for a report's first run, or if the pace changed.
 pub data Run { pace: Pace, sectors: Int, time: Duration, used: Int }
 
 pub inline fn record(edit report: SpeedReport, run: Run) {
-  if edit report.stretches.last() is some(current) and Int(run.pace) <= Int(current.pace) {
+  // Most runs neither change the pace nor finish a recovery.
+  if edit report.stretches.last() is some(current)
+      and run.pace == report.latest_pace
+      and run.sectors < report.sectors_to_go {
     count_up(edit current.sectors, run.sectors)
     current.time += run.time
+    report.sectors_to_go -= run.sectors
   } else {
-    start_stretch(edit report, run)
+    report.record_change(run)
   }
 }
 
-fn start_stretch(edit report: SpeedReport, run: Run) {
+fn SpeedReport.record_change(edit self, run: Run) {
   Run { pace, sectors, time, used } = run
-  var start = 0
-  for earlier in report.stretches { count_up(edit start, earlier.sectors) }
-  report.stretches.push(Stretch { pace, start, used, sectors, time })
+  var current = @stretches.pop() else Stretch { pace, start: 0, used }
+  var end = current.start
+  count_up(edit end, current.sectors)
+  add_turn(edit @turns, current.pace, Turn {
+    pace,
+    start: end,
+    used,
+    elapsed: @earlier_time + current.time,
+  })
+
+  count_up(edit end, sectors)
+  elapsed = @earlier_time + current.time + time
+
+  // A fall is sure at once, and a recovery once it has lasted long enough.
+  while @turns.first() is some(first)
+      and (Int(first.pace) > Int(current.pace) or end - first.start >= @recovery_sectors) {
+    decreases @turns.size
+
+    turn = @turns.remove(0)
+    @stretches.push(Stretch {
+      ..current,
+      sectors: turn.start - current.start,
+      time: turn.elapsed - @earlier_time,
+    })
+
+    @earlier_time = turn.elapsed
+    current = Stretch { pace: turn.pace, start: turn.start, used: turn.used }
+  }
+
+  @stretches.push(Stretch {
+    ..current,
+    sectors: end - current.start,
+    time: elapsed - @earlier_time,
+  })
+
+  @latest_pace = pace
+  @sectors_to_go = if @turns.first() is some(first) {
+    @recovery_sectors - (end - first.start)
+  } else {
+    Int.max_value()
+  }
+}
+
+// Notes the next sector, given the pace of the stretch that the turns are in. It breaks the first
+// recovery from a pace that's no slower than its own, which drops all the turns from there on.
+fn add_turn(edit turns: List<Turn>, current: Pace, next: Turn) {
+  var before = current, kept = 0
+  while turns.get(kept) is some(turn)
+      and (Int(turn.pace) > Int(before) or Int(next.pace) < Int(before)) {
+    before = turn.pace
+    kept += 1
+  }
+
+  turns.truncate(kept)
+  if next.pace != before { turns.push(next) }
 }
 
 // The stretch that begins with the first sector that wasn't written at full speed.

@@ -1,7 +1,10 @@
-test "a stretch starts at each pace that's the slowest so far, and every sector is in one" (
+import random
+import ./tests/plain { Written, stretches_of }
+
+test "with a setting longer than the trace, a stretch starts at each slowest pace so far" (
   paces: List<Pace>,
 ) {
-  var report = new_report(1)
+  var report = new_report(1, each(paces.size + 1, Int.max_value()))
   for at, pace in paces {
     record(edit report, Run { pace, sectors: 1, time: 1us * (at + 1), used: at * 2 })
   }
@@ -21,16 +24,81 @@ test "a stretch starts at each pace that's the slowest so far, and every sector 
   }
 }
 
+test "a setting of 1 lists every change of pace" (paces: List<Pace>) {
+  var report = new_report(1, 1)
+  for pace in paces {
+    record(edit report, Run { pace, sectors: 1, time: 1us, used: 0 })
+  }
+
+  expect report.stretches.map(stretch => (stretch.pace, stretch.sectors))
+    == paces.chunks_by(pace => pace).map(same => (same[0], same.size))
+}
+
+// A report, beside every sector that it was given. No two sectors have the same time or `used`.
+type Checked { report: SpeedReport, written: List<Written> = [] }
+
+fn Checked.add(edit self, pace: Pace, sectors: Int) {
+  start = @written.size
+  for at in start..start + sectors {
+    @written.push(Written { pace, used: at * 2, time: 1us * (at + 1) })
+  }
+
+  time = 1us * @written[start..].sum(sector => sector.time.micros())
+  record(edit @report, Run { pace, sectors, time, used: start * 2 })
+  expect @report.stretches == stretches_of(@written, @report.recovery_sectors)
+  expect @report.first_falloff()?.start == @written.find_where(sector => sector.pace != :fast)
+  expect @report.turns.size <= 15
+}
+
+fn Checked.try_every_trace(self, paces: [Pace], sectors: Int) {
+  if sectors == 0 { return }
+  for pace in paces {
+    var next = copy self
+    next.add(pace, 1)
+    next.try_every_trace(paces, sectors - 1)
+  }
+}
+
+test "every trace of eight sectors at four paces gets the plain version's report" {
+  set_time_limit(120s)
+  Checked { report: new_report(1, each(1..=6)) }.try_every_trace(Pace.all[..4], 8)
+}
+
+test "runs of any length get the plain version's report" (seed: u32) {
+  var rng = random.new(seed)
+  var checked = Checked { report: new_report(1, rng.between(1, 30)) }
+  for _ in 0..20 {
+    (paces, longest) = (rng.between(1, Pace.all.size), if rng.chance(0.8) { 3 } else { 40 })
+    for _ in 0..4 {
+      checked.add(Pace.all[rng.below(paces)], rng.between(1, longest))
+    }
+  }
+}
+
+test "one run can finish five recoveries, with the falls within each" {
+  var checked = Checked { report: new_report(1, 20) }
+  checked.add(:compacting, 1)
+  for slowest in reverse 0..5 {
+    for pace in Pace.all[..slowest + 1] { checked.add(pace, 1) }
+  }
+
+  expect checked.report.stretches.size == 1
+  checked.add(:fast, 19)
+  expect checked.report.stretches.size == 16
+}
+
 test "a report prints as a table" {
-  var report = new_report(4096)
+  var report = new_report(4096, 2)
   for used in 0..1000 {
     record(edit report, Run { pace: :fast, sectors: 1, time: 50us, used })
   }
 
   record(edit report, Run { pace: :overflow, sectors: 1, time: 200us, used: 1000 })
+  record(edit report, Run { pace: :fast, sectors: 2, time: 100us, used: 900 })
   expect "{report}".lines() == [
     "from sector  in use  µs each  MB/s  slowest pace",
     "          0       0     50.0  81.9  landing in fast blocks",
     "      1,000   1,000    200.0  20.5  the fast area is full",
+    "      1,001     900     50.0  81.9  landing in fast blocks",
   ]
 }

@@ -1,7 +1,8 @@
 // Times a drive designer's long trace: bursts with rests, a stream, overwrites of the full drive,
 // trims, and then lookups and reads.
 //
-// Usage: trace BLOCKS FAST_PAGES SECTOR_SIZE RUNS. A sector has to be at least 4 bytes.
+// Usage: trace BLOCKS FAST_PAGES SECTOR_SIZE RUNS [RECOVERY_SECTORS]. A sector has to be at least 4
+// bytes.
 //
 // It prints a digest of the drive's answers after each part, so that two builds can be compared,
 // and logs the real time that the part took.
@@ -124,11 +125,11 @@ fn Trace.time<E>(edit self, name: Str, part: fn(edit Trace) fails E) {
   Console.print("{name.pad_end(14)}{@digest.hex(16)} {@drive.usage()}")
 }
 
-fn run(geometry: Geometry, seed: Int) {
+fn run(config: Config, seed: Int) {
   var rng = random.new(seed)
-  outgoing = rng.bytes(piece_sectors * geometry.sector_size)
+  outgoing = rng.bytes(piece_sectors * config.geometry.sector_size)
   incoming = List.filled(outgoing.size, u8(0))
-  var load = Trace { drive: Drive(Config { geometry }), rng, outgoing, incoming }
+  var load = Trace { drive: Drive(config), rng, outgoing, incoming }
   load.time("bursts", Trace.write_bursts)
   load.time("stream", Trace.write_stream)
   load.time("overwrites", Trace.overwrite)
@@ -140,12 +141,16 @@ fn run(geometry: Geometry, seed: Int) {
 
 fn main() -> u8 {
   counts = Env.args().map(arg => Count.of(try arg.to_int()))
-  if counts is [some(blocks), some(fast_pages), some(sector_size), some(runs)]
+  if counts is [some(blocks), some(fast_pages), some(sector_size), some(runs), ..]
+      and counts[4..] is [] | [some(_)]
       and sector_size >= 4 {
-    for seed in 0..runs { run(Geometry { blocks, fast_pages, sector_size }, seed) }
+    geometry = Geometry { blocks, fast_pages, sector_size }
+    config = Config { geometry, recovery_sectors: if counts.size > 4 { counts[4] } else { none } }
+    for seed in 0..runs { run(config, seed) }
     return 0
   }
 
-  Log.line("usage: trace BLOCKS FAST_PAGES SECTOR_SIZE RUNS, with a sector of at least 4 bytes")
+  Log.line("usage: trace BLOCKS FAST_PAGES SECTOR_SIZE RUNS [RECOVERY_SECTORS]")
+  Log.line("A sector has to be at least 4 bytes.")
   2
 }

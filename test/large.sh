@@ -10,7 +10,8 @@ stet build bench/main.stet -o "$work/bench"
 "$work/bench" 8192 512 4
 
 # The designer's trace has to get the answers that the drive gave before it was tuned. If the policy
-# changes on purpose, change tests/plain.tests first, and then take these sums again.
+# changes on purpose, change tests/plain.tests first, and then take these sums again. They cover the
+# report too, which had no recoveries then, so `recovery_sectors` is longer than the trace.
 stet build bench/trace.stet -o "$work/trace"
-test "$("$work/trace" 8192 512 4 1 | cksum)" = "4014575689 1172"
-test "$("$work/trace" 1024 64 4096 1 | cksum)" = "38892182 1106"
+test "$("$work/trace" 8192 512 4 1 1000000000 | cksum)" = "4014575689 1172"
+test "$("$work/trace" 1024 64 4096 1 1000000000 | cksum)" = "38892182 1106"

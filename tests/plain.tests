@@ -6,6 +6,9 @@ import burstfold { Config, Location, Mode, Pace, Receipt, Stretch, Usage }
 data Page { block: Int, at: Int }
 data Contents { sector: Int, bytes: List<u8> }
 
+// A written sector, with the number of sectors that held data before it.
+pub data Written { pace: Pace, used: Int, time: Duration }
+
 data Block {
   mode: Mode = :dense,
   pages: List<Contents> = [],
@@ -42,7 +45,8 @@ pub type PlainDrive {
   pub readonly used: Int = 0,
   pub readonly fast_blocks: Int = 0,
   pub readonly usage: Usage = Usage {},
-  pub stretches: List<Stretch> = [],
+  // Every sector since the report began.
+  pub written: List<Written> = [],
 }
 
 pub fn PlainDrive.new(config: Config, capacity: Int) -> PlainDrive {
@@ -72,12 +76,7 @@ pub fn PlainDrive.write(edit self, first: Int, bytes: [u8]) -> Receipt {
     while @fast_blocks > @fast_limit() { @shrink_fast_area() }
 
     (time, pace) = (@usage.busy - before.busy, pace_of(before, @usage, is_stream))
-    if @stretches.all(stretch => Int(stretch.pace) < Int(pace)) {
-      @stretches.push(Stretch { pace, start: @stretches.sum(stretch => stretch.sectors), used })
-    }
-
-    @stretches[@stretches.size - 1].sectors += 1
-    @stretches[@stretches.size - 1].time += time
+    @written.push(Written { pace, used, time })
     receipt.time += time
     if Int(pace) > Int(receipt.pace) { receipt.pace = pace }
   }
@@ -147,6 +146,33 @@ pub fn PlainDrive.burst_room(self) -> Int {
 
   while count < @spare_blocks() and @may_grow_by(count + 1) { count += 1 }
   @open_fast_room() + count * @config.geometry.fast_pages
+}
+
+pub fn PlainDrive.stretches(self) -> List<Stretch> {
+  stretches_of(@written, @config.recovery_sectors else (16 * @config.geometry.fast_pages))
+}
+
+// Works a whole report out afresh, by looking ahead from each sector.
+pub fn stretches_of(written: [Written], recovery_sectors: Int) -> List<Stretch> {
+  var stretches = List<Stretch>()
+  for start, sector in written {
+    begins = if stretches.last() is some(current) {
+      Int(sector.pace) > Int(current.pace)
+        or (written.size - start >= recovery_sectors
+          and written[start..][..recovery_sectors].all(next => Int(next.pace) < Int(current.pace)))
+    } else {
+      true
+    }
+
+    if begins {
+      stretches.push(Stretch { pace: sector.pace, start, used: sector.used })
+    }
+
+    stretches[stretches.size - 1].sectors += 1
+    stretches[stretches.size - 1].time += sector.time
+  }
+
+  stretches
 }
 
 fn pace_of(before: Usage, after: Usage, is_stream: Bool) -> Pace {

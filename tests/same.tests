@@ -37,12 +37,12 @@ fn Twins.idle(edit self, budget: Duration) {
 
 fn Twins.restart_report(edit self) {
   @drive.restart_report()
-  @plain.stretches.clear()
+  @plain.written.clear()
 }
 
 // Compares the drives' states, and where they have some sectors.
 fn Twins.compare(self, first: Int, count: Int) {
-  expect @drive.usage() == @plain.usage and @drive.report.stretches == @plain.stretches
+  expect @drive.usage() == @plain.usage and @drive.report.stretches == @plain.stretches()
   expect @drive.used() == @plain.used and @drive.is_folding() == @plain.is_folding()
   expect @drive.fast_blocks() == @plain.fast_blocks and @drive.fast_limit() == @plain.fast_limit()
   expect @drive.burst_room() == @plain.burst_room()
@@ -90,6 +90,11 @@ fn any_config(edit rng: random.Rng) -> Config {
     fast_share: one_of([0, 10, 50, 50, 100], edit rng),
     stream_sectors: one_of([0, 6, 30, 1024, 1024], edit rng),
     hot_window: u32(one_of([0, 1, 3, 8, 20, 70, 300, 0xffff_ffff], edit rng)),
+    recovery_sectors: if rng.chance(0.2) {
+      none
+    } else {
+      one_of([1, 2, 3, 7, 20, 70, Int.max_value()], edit rng)
+    },
   }
 }
 

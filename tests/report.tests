@@ -1,0 +1,131 @@
+// Where the report shows falls and recoveries, in a designer's worked cases.
+
+import burstfold { Config, Drive, Geometry, Pace, RecoverySectors }
+
+// The default setting for this drive is 256.
+fn new_drive(recovery_sectors: RecoverySectors? = none) -> Drive {
+  Drive(Config { geometry: Geometry { blocks: 256, fast_pages: 16 }, recovery_sectors })
+}
+
+fn write(edit drive: Drive, first: Int, count: Int = 1) {
+  drive.write(first, List.filled(count * drive.sector_size, u8(7)))
+}
+
+fn write_even_sectors(edit drive: Drive, first: Int, count: Int) {
+  for at in 0..count { write(edit drive, first + at * 2) }
+}
+
+fn after_stream(recovery_sectors: RecoverySectors? = none) -> Drive {
+  var drive = new_drive(recovery_sectors)
+  write(edit drive, 0, 1024)
+  drive
+}
+
+// Each stretch's pace, start, sectors in use, sectors and microseconds.
+fn rows(drive: Drive) -> List<(Pace, Int, Int, Int, Int)> {
+  drive.report.stretches.map(row => (row.pace, row.start, row.used, row.sectors, row.time.micros()))
+}
+
+test "a recovery shows from where it began, once its last sector is written" {
+  var drive = after_stream()
+  write_even_sectors(edit drive, 2000, 255)
+  expect rows(drive) == [(:streaming, 0, 0, 1279, 217_550)]
+  write(edit drive, 2510)
+  expect rows(drive) == [(:streaming, 0, 0, 1024, 204_800), (:fast, 1024, 1024, 256, 12_800)]
+}
+
+test "an early stream doesn't hide later waits for erases" {
+  var drive = after_stream()
+  for _ in 0..40_000 { write(edit drive, 0) }
+  expect rows(drive) == [
+    (:streaming, 0, 0, 1024, 204_800),
+    (:fast, 1024, 1024, 3729, 186_450),
+    (:erasing, 4753, 1024, 36_271, 8_614_550),
+  ]
+
+  expect drive.report.first_falloff()?.pace == :streaming
+}
+
+fn after_two_bursts(recovery_sectors: RecoverySectors? = none) -> Drive {
+  var drive = new_drive(recovery_sectors)
+  write_even_sectors(edit drive, 0, 2000)
+  expect rows(drive) == [(:fast, 0, 0, 1728, 86_400), (:folding, 1728, 1728, 272, 70_240)]
+  drive.idle(1s)
+  write_even_sectors(edit drive, 4000, 2000)
+  drive
+}
+
+test "a second burst's fall shows, and so does one among the sectors of a recovery" {
+  drive = after_two_bursts()
+  expect rows(drive) == [
+    (:fast, 0, 0, 1728, 86_400),
+    (:folding, 1728, 1728, 193, 59_240),
+    (:fast, 1921, 1921, 32, 1600),
+    (:overflow, 1953, 1953, 47, 9400),
+    (:fast, 2000, 2000, 1440, 72_000),
+    (:overflow, 3440, 3440, 16, 3200),
+    (:folding, 3456, 3456, 544, 140_480),
+  ]
+
+  expect drive.report.first_falloff()?.start == 1728
+}
+
+test "a setting longer than the trace shows no recovery" {
+  expect rows(after_two_bursts(each(100_000, Int.max_value())))
+    == [(:fast, 0, 0, 1728, 86_400), (:folding, 1728, 1728, 2272, 285_920)]
+}
+
+test "a setting of 1 gives a single slow sector a row" {
+  var drive = new_drive(1)
+  write_even_sectors(edit drive, 0, 1735)
+  expect rows(drive)
+    == [(:fast, 0, 0, 1728, 86_400), (:folding, 1728, 1728, 1, 10_280), (:fast, 1729, 1729, 6, 300)]
+}
+
+test "the sectors of a recovery needn't share a pace" {
+  var drive = after_stream(5000)
+  for _ in 0..4999 { write(edit drive, 0) }
+  expect rows(drive) == [(:streaming, 0, 0, 6023, 694_750)]
+  write(edit drive, 0)
+  expect rows(drive) == [
+    (:streaming, 0, 0, 1024, 204_800),
+    (:fast, 1024, 1024, 3729, 186_450),
+    (:erasing, 4753, 1024, 1271, 303_550),
+  ]
+}
+
+fn with_unfinished_row(recovery_sectors: RecoverySectors? = none) -> Drive {
+  var drive = after_stream(recovery_sectors), bytes = [u8(0); 4096]
+  write(edit drive, 2000, 200)
+  drive.read(0, edit bytes)
+  drive.trim(0, 24)
+  drive.idle(1s)
+  drive
+}
+
+test "a read, a trim and a quiet spell don't break a row" {
+  var drive = with_unfinished_row()
+  write(edit drive, 3000, 100)
+  expect rows(drive) == [(:streaming, 0, 0, 1024, 204_800), (:fast, 1024, 1024, 300, 15_000)]
+}
+
+test "a read, a trim and a quiet spell don't count toward a row" {
+  expect rows(with_unfinished_row(201)) == [(:streaming, 0, 0, 1224, 214_800)]
+}
+
+test "a restart forgets an unfinished row" {
+  var drive = with_unfinished_row()
+  drive.restart_report()
+  write(edit drive, 3000, 100)
+  expect rows(drive) == [(:fast, 0, 1200, 100, 5000)]
+}
+
+test "a restart keeps the setting" {
+  var drive = new_drive(3)
+  drive.restart_report()
+  write(edit drive, 0, 1024)
+  write(edit drive, 2000, 2)
+  expect rows(drive) == [(:streaming, 0, 0, 1026, 204_900)]
+  write(edit drive, 3000)
+  expect rows(drive) == [(:streaming, 0, 0, 1024, 204_800), (:fast, 1024, 1024, 3, 150)]
+}
