@@ -94,20 +94,25 @@ and proved.stet has the laws about several calls.
   fills.
 - **The whole capacity can always be written,** in any order and with no quiet spell: every valid write
   ends, and succeeds. That says nothing about how long it takes.
+- **The report has each fall and recovery, at its sector, and no others,** going by the paces that the drive
+  gave it. Every sector written since it began is in exactly one stretch. Reads, trims and quiet spells leave
+  it alone, and a restart empties it and keeps the setting. That each sector's pace is right, and each
+  stretch's time and sectors in use, is only tested.
 - No write, read, trim, quiet spell or lookup panics, unless a 64-bit counter overflows or memory runs out.
 - A drive has the geometry and any capacity that was asked for. A configuration is refused just when its
   chip has too few blocks, is too large to address, or can't hold that capacity.
 - A read, write or trim is refused just when it's out of range or has part of a sector, and then it
   changes nothing.
 
-The proofs stop at what's stored and where. They say nothing about simulated times, paces or forecasts, or
-about whether the drive chooses its blocks well. They take about a minute on four cores, and a program that
-imports the package proves them again.
+The proofs say nothing about simulated times or forecasts, or about whether the drive chooses its blocks
+well. They take a minute or two on four cores, and a program that imports the package proves them again.
 
 ## What's tested, or checked as it runs
 
 - Every answer, with its simulated time and each sector's place, is compared with that of a plain version
-  of the drive, which works a page at a time (tests/plain.tests).
+  of the drive, which works a page at a time (tests/plain.tests). It keeps each sector's pace and time, works the
+  whole report out afresh at each look, and uses `recovery_sectors` for nothing else. So this tests that the
+  stretches' times add up to the receipts', and that the setting changes only the report.
 - The speed report agrees with what happened, a burst of `burst_room()` sectors fits, and `idle` ends and
   keeps to its budget. These are tested on generated drives and histories, beside a plain list of sectors. A
   script also fills and checks a drive of 12 million sectors.

@@ -61,6 +61,9 @@ pub type Drive {
   claim @controller.is_within_limit()
   // Only a write or a trim changes what a sector holds.
   claim every method except [write, trim] { @contents() == (old self).contents() }
+  // Reads, trims and quiet spells leave the report alone, and nothing changes its setting.
+  claim every method except [write, restart_report] { identical(@report, old @report) }
+  claim every method { @report.setting() == (old @report).setting() }
 
 // What each sector holds, for proofs. It starts as zeros, a write or a trim sets it, and a read
 // gives it.
@@ -78,6 +81,12 @@ pub fn Drive.new(settings: Config) -> Drive fails ConfigError {
 
   claim if succeeds {
     result.contents().all(bytes => bytes == repeated_byte(0, result.sector_size))
+  }
+
+  claim if succeeds {
+    result.report.paces.is_empty()
+      and result.report.setting()
+        == (settings.recovery_sectors else (16 * settings.geometry.fast_pages))
   }
 
   capacity = advertised_capacity(settings)
@@ -100,6 +109,9 @@ pub fn Drive.write(edit self, first: Int, bytes: [u8]) -> ignorable Receipt fail
       == with_pieces((old self).contents(), first, bytes.size / @sector_size, bytes, @sector_size)
   }
 
+  // The report counts each written sector once, after those that it had.
+  claim if succeeds { @report.has_added(old @report, bytes.size / @sector_size) }
+
   // However full the drive is, and with no quiet spell, the folds that a write waits for come to an
   // end.
   claim terminates
@@ -114,6 +126,7 @@ pub fn Drive.write(edit self, first: Int, bytes: [u8]) -> ignorable Receipt fail
   while done < count {
     invariant 0 <= done <= count
       and @contents() == with_pieces((old self).contents(), first, done, bytes, @sector_size)
+    invariant @report.has_added(old @report, done)
     decreases count - done
 
     prove every at in 0..count - done {
@@ -184,6 +197,8 @@ pub fn Drive.idle(edit self, budget: Duration) -> ignorable Duration {
 
 // Starts a new speed report, as before a burst that's to be measured by itself.
 pub fn Drive.restart_report(edit self) {
+  claim @report.paces.is_empty()
+
   @controller.settle()
   speed.restart(edit @report)
 }

@@ -1,7 +1,7 @@
 // Laws about several calls, stated only by what a user of the drive can see. This file is only here
 // for its proofs, and can't be imported by users.
 
-import ./burstfold { Drive }
+import ./burstfold { Drive, Stretch }
 import ./counters { count_up }
 
 // Anything that a user can do to a drive.
@@ -56,6 +56,33 @@ pub proof fn no_two_sectors_share_a_page(drive: Drive, one: Int, other: Int) {
 pub proof fn fast_area_is_within_its_limit(drive: Drive) {
   claim drive.fast_blocks() <= drive.fast_limit()
 }
+
+pub proof fn every_sector_is_in_one_stretch(drive: Drive) {
+  (stretches, paces) = (drive.report.stretches, drive.report.paces)
+  claim every at, stretch in stretches {
+    stretch.sectors >= 1 and stretch.start == if at == 0 { 0 } else { end_of(stretches[at - 1]) }
+  }
+
+  claim paces.size == if stretches.last() is some(last) { end_of(last) } else { 0 }
+}
+
+// A stretch has its first sector's pace, and ends just at the next sector that falls or recovers.
+pub proof fn report_has_just_the_falls_and_recoveries(drive: Drive, row: Int, at: Int) {
+  (stretches, paces) = (drive.report.stretches, drive.report.paces)
+
+  require 0 <= row < stretches.size
+
+  (stretch, recovery) = (stretches[row], drive.report.setting())
+  claim paces.get(stretch.start) == stretch.pace
+  claim if stretch.start < at <= end_of(stretch) and paces.get(at) is some(pace) {
+    falls = Int(pace) > Int(stretch.pace)
+    recovers = at + recovery <= paces.size
+      and every next in at..at + recovery { Int(paces[next]) < Int(stretch.pace) }
+    (at == end_of(stretch)) == (falls or recovers)
+  }
+}
+
+spec fn end_of(stretch: Stretch) -> Int { stretch.start + stretch.sectors }
 
 fn read_after(edit drive: Drive, sector: Int, steps: [Step]) -> List<u8> {
   proved require 0 <= sector < drive.capacity

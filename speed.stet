@@ -1,4 +1,7 @@
-// Works out what set the pace of each written sector, and reports where the speed fell.
+// Works out what set the pace of each written sector, and reports where the speed fell and
+// recovered.
+
+part proofs/speed
 
 import unicode
 import ./chip { Usage }
@@ -63,7 +66,25 @@ pub type SpeedReport {
   latest_pace: Pace = :fast,
   // The number of sectors that would finish the first turn's recovery, if there's a turn.
   sectors_to_go: Int = 0,
+  // The pace of every sector since the report began. It's only for proofs, and isn't stored.
+  pub readonly paces: ProofOnly<List<Pace>> = proof_only([]),
 }
+  // These keep the stretches to the rules, which proved.stet states in a user's terms.
+  claim if @stretches.last() is some(last) {
+    lead_up_to(@paces, @stretches[..@stretches.size - 1], last.start, @recovery_sectors)
+      and are_turns(@paces, last.start, last.pace, @turns, @recovery_sectors)
+      and last.start + last.sectors == @paces.size
+      and @paces.last() == @latest_pace
+  } else {
+    @paces.is_empty() and @turns.is_empty()
+  }
+  claim if @stretches.last() is some(last) and @turns.first() is some(turn) {
+    Int(turn.pace) < Int(last.pace)
+      and @sectors_to_go > 0
+      and @paces.size + @sectors_to_go == turn.start + @recovery_sectors
+  }
+
+pub spec fn SpeedReport.setting(self) -> Int { @recovery_sectors }
 
 pub fn new_report(sector_size: Int, recovery_sectors: RecoverySectors) -> SpeedReport {
   SpeedReport { sector_size, recovery_sectors }
@@ -78,6 +99,10 @@ pub fn restart(edit report: SpeedReport) {
 pub data Run { pace: Pace, sectors: Int, time: Duration, used: Int }
 
 pub inline fn record(edit report: SpeedReport, run: Run) {
+  proved require run.sectors >= 1
+
+  claim report.paces == with_run(old report.paces, run.pace, run.sectors)
+
   // Most runs neither change the pace nor finish a recovery.
   if edit report.stretches.last() is some(current)
       and run.pace == report.latest_pace
@@ -85,29 +110,48 @@ pub inline fn record(edit report: SpeedReport, run: Run) {
     count_up(edit current.sectors, run.sectors)
     current.time += run.time
     report.sectors_to_go -= run.sectors
+    report.paces = proof_only(with_run(report.paces, run.pace, run.sectors))
+    proof keeps_stretches(old report, report.paces, run.pace)
   } else {
     report.record_change(run)
   }
 }
 
 fn SpeedReport.record_change(edit self, run: Run) {
+  proved require run.sectors >= 1
+
+  claim @paces == with_run(old @paces, run.pace, run.sectors)
+  claim terminates
+  claim never panics except [count_up]
+
   Run { pace, sectors, time, used } = run
+  @paces = proof_only(with_run(@paces, pace, sectors))
+  proof keeps_stretches(old self, @paces, pace)
   var current = @stretches.pop() else Stretch { pace, start: 0, used }
   var end = current.start
   count_up(edit end, current.sectors)
-  add_turn(edit @turns, current.pace, Turn {
-    pace,
-    start: end,
-    used,
-    elapsed: @earlier_time + current.time,
-  })
-
+  next = Turn { pace, start: end, used, elapsed: @earlier_time + current.time }
+  add_turn(edit @turns, current.pace, next)
   count_up(edit end, sectors)
-  elapsed = @earlier_time + current.time + time
+  prove are_turns(@paces, current.start, current.pace, @turns, @recovery_sectors) by {
+    if next.start > 0 {
+      turns_after_run(
+        old @paces,
+        @paces,
+        next,
+        current.start,
+        current.pace,
+        old @turns,
+        @recovery_sectors,
+      )
+    }
+  }
 
   // A fall is sure at once, and a recovery once it has lasted long enough.
   while @turns.first() is some(first)
       and (Int(first.pace) > Int(current.pace) or end - first.start >= @recovery_sectors) {
+    invariant are_turns(@paces, current.start, current.pace, @turns, @recovery_sectors)
+    invariant lead_up_to(@paces, @stretches, current.start, @recovery_sectors)
     decreases @turns.size
 
     turn = @turns.remove(0)
@@ -124,7 +168,7 @@ fn SpeedReport.record_change(edit self, run: Run) {
   @stretches.push(Stretch {
     ..current,
     sectors: end - current.start,
-    time: elapsed - @earlier_time,
+    time: next.elapsed + time - @earlier_time,
   })
 
   @latest_pace = pace
@@ -138,9 +182,15 @@ fn SpeedReport.record_change(edit self, run: Run) {
 // Notes the next sector, given the pace of the stretch that the turns are in. It breaks the first
 // recovery from a pace that's no slower than its own, which drops all the turns from there on.
 fn add_turn(edit turns: List<Turn>, current: Pace, next: Turn) {
+  claim turns == with_turn(old turns, current, next)
+
   var before = current, kept = 0
   while turns.get(kept) is some(turn)
       and (Int(turn.pace) > Int(before) or Int(next.pace) < Int(before)) {
+    invariant 0 <= kept <= turns.size
+      and with_turn(turns, current, next) == turns[..kept] + with_turn(turns[kept..], before, next)
+    decreases turns.size - kept
+
     before = turn.pace
     kept += 1
   }
