@@ -131,7 +131,6 @@ proof fn same_pace_keeps_turns(
 
   claim are_turns(longer, start, pace, turns, recovery)
 
-  stays_unbroken(paces, longer, next, start, turns.first()?.start else paces.size, pace, recovery)
   if turns.first() is some(turn) {
     same_pace_keeps_turns(paces, longer, next, turn.start, turn.pace, turns[1..], recovery)
   }
