@@ -121,6 +121,8 @@ well. They take a minute or two on four cores, and a program that imports the pa
 - Spotting streams and hot data is tested against examples and plain versions.
 - That a lookup takes constant time is tested, and not proved. test/lookup.sh compares its counted work on a
   small drive with that on empty, half full and full drives of 250 times the size.
+- That writes don't slow down as the report grows is tested in the same way. test/report.sh compares their
+  work after 50,000 stretches, or an unfinished row that long, with their work under a new report.
 - The chip also checks as it runs that a page is programmed before it's read, and that a block is erased
   before it's reused. The drive is proved never to fail those checks.
 
