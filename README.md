@@ -105,7 +105,8 @@ and proved.stet has the laws about several calls.
   changes nothing.
 
 The proofs say nothing about simulated times or forecasts, or about whether the drive chooses its blocks
-well. They take a minute or two on four cores, and a program that imports the package proves them again.
+well. They take a minute or two on four cores. In a program that imports the package, `stet prove deps` proves
+them all again.
 
 ## What's tested, or checked as it runs
 
