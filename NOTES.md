@@ -15,6 +15,11 @@ None.
 9. Every sector written since the report began is in exactly one stretch, with its own time, so the stretches add up to my receipts.
 10. `recovery_sectors` changes only the report. My data, its places, my receipts and the forecast don't depend on it.
 11. A write doesn't get slower as the report grows.
+12. If a drive was made with my `max_wait`, no sector that I write to it ever takes longer, and I can still write its whole capacity in any order. A limit that it can't promise is refused when it's made, never at a write.
+13. Each `longest` is the real time of one of its own sectors, and none of the others took longer.
+14. Without `max_wait`, nothing that serves it changes my data, its places, the times, the paces or the forecast.
+15. Work isn't hidden. Every copy and erase is in the time of a write or a quiet spell, a sector that copies even a page is folding or compacting, and a fast one takes just one fast program.
+16. `max_wait` changes neither the capacity nor the fast limit, and the fast area is within its limit after every call.
 
 ## Other rules
 - Sectors are in a row for a recovery across any number of writes. Reads, trims and quiet spells neither count nor break the row. `restart_report()` forgets an unfinished row, and keeps the setting.
@@ -29,9 +34,14 @@ None.
 - A quiet spell compacts dense blocks only until the fast area has the free blocks to reach its limit.
 - An erase can be split over quiet spells, but a page's copy can't. A spell that's shorter than one read and one dense program folds nothing.
 - `burst_room()` never forecasts too much, and is exact for new data while no fold is under way. A burst that fits may still wait for erases.
-- A write that takes the fast area over its limit waits for a fold. A trim and a lookup take no simulated time, and nor does reading a sector with no data.
+- With `max_wait`, a fold begins while there are still enough writes for two folds before the fast area would be over its limit.
+- With `max_wait`, the drive keeps one more free block, which the fast area can't take. Once a dense write has taken it, the drive wins one back by folding its fast blocks, even hot or open ones, or by compacting if it has none.
+- While either of those is due, every written sector copies pages, the forecast is 0, and a quiet spell does that work before any other fold. At other times a write copies nothing, even if a fold is under way.
+- With `max_wait`, a sector copies as many pages as the limit allows beside two erases, up to one whole fold. A write never splits an erase.
+- Without `max_wait`, a write that takes the fast area over its limit waits for a whole fold.
+- A trim and a lookup take no simulated time, and nor does reading a sector with no data.
 - With no capacity held back, overwriting a full drive at random works, but may copy much of the drive for each block that it frees.
-- The simulated clock stops at 2^60 µs, about 36,000 years. From then on, reads and writes take no time, and a quiet spell does nothing.
+- The simulated clock stops at 2^60 µs, about 36,000 years. From then on, reads and writes take no time, and a quiet spell does nothing. So no least `max_wait` is longer than that.
 - A chip has at most 2^32 - 1 dense pages.
 - Free blocks are reused oldest first.
 - Power cuts, worn blocks and wear leveling are outside this package. The chip never fails, and the sector map lives only in memory.
