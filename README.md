@@ -25,9 +25,9 @@ fn main() {
 ```
 ```text
 1728 of 11250 sectors can be written at full speed
-from sector  in use  µs each  MB/s  slowest pace
-          0       0     50.0  81.9  landing in fast blocks
-      1,728   1,728    258.2  15.9  waiting for fast blocks to be folded
+from sector  in use  µs each  longest µs  MB/s  slowest pace
+          0       0     50.0          50  81.9  landing in fast blocks
+      1,728   1,728    258.2      10,280  15.9  waiting for fast blocks to be folded
 
 sector 0 holds 7, and there's room for 1440 again
 ```
@@ -38,13 +38,13 @@ For a longer tour, run `stet build demo/main.stet -o tmp/demo && tmp/demo`.
 
 | Call | What it does |
 |-|-|
-| `write(first, bytes)` | Writes whole sectors. Its receipt has the simulated time and the slowest pace. |
+| `write(first, bytes)` | Writes whole sectors. Its receipt has the simulated time, the slowest pace, and the `longest` time of any one sector. |
 | `read(first, edit bytes)` | Reads whole sectors, and returns the time. A sector with no data is zeros. |
 | `trim(first, count)` | Discards sectors, which lets the fast area grow again. |
 | `idle(budget)` | Erases, folds and compacts for at most that long, and returns the time used. |
 | `locate(sector)` | Gives a sector's block, page and mode, in constant time. |
 | `burst_room()` | Forecasts how many sectors the fast area can take now. It doesn't cover streams, or waits for erases. |
-| `report`, `restart_report()` | Lists where write speed fell and recovered, why, and the average speed from there. |
+| `report`, `restart_report()` | Lists where write speed fell and recovered, why, and the average speed and longest wait from there. |
 | `used()`, `fast_blocks()`, `fast_limit()`, `is_folding()`, `usage()` | Show the drive's state, and the chip's counts of reads, programs and erases. |
 
 | Setting | Default | Meaning |
@@ -71,9 +71,12 @@ A stretch takes its first sector's pace, and the rules go on from the very next 
 count in the old stretch until the last of them is written, and then it's shown from where it began.
 `restart_report()` forgets an unfinished row. `first_falloff()` gives the first stretch that isn't fast.
 
+A sector's time is all that the chip does while it's written, with any copies and erases. A stretch's `longest`
+is the greatest time of one of its own sectors, so a recovery that splits a stretch may lower it.
+
 **A recovery that's shorter than the setting gets no row, and nor do the falls within it.** Its sectors are
 averaged into the stretch that they're in. A setting of 1 lists every change of pace, and one that's longer
-than the trace lists only each fall to the slowest pace so far. The report may grow with the trace, by 40
+than the trace lists only each fall to the slowest pace so far. The report may grow with the trace, by 48
 bytes a stretch, but writes don't slow down as it does.
 
 ## What's proved

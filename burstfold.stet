@@ -42,8 +42,9 @@ pub RequestError is Shown {
 // Where a sector's newest data is on the chip. Pages are counted from the start of their block.
 pub data Location { block: Int, page: Int, mode: Mode }
 
-// How long a write took, and the slowest pace of any of its sectors.
-pub data Receipt { time: Duration, pace: Pace }
+// How long a write took, and the slowest pace and the greatest time of any one of its sectors. A
+// sector's time is all that the chip does while it's written, with any copies and erases.
+pub data Receipt { time: Duration, pace: Pace, longest: Duration = 0us }
 
 pub type Drive {
   // The number of sectors that the drive advertises. All of them can always be written.
@@ -142,6 +143,7 @@ pub fn Drive.write(edit self, first: Int, bytes: [u8]) -> ignorable Receipt fail
     speed.record(edit @report, run)
     receipt.time += run.time
     receipt.pace = speed.slower_of(receipt.pace, run.pace)
+    receipt.longest = max(receipt.longest, run.longest)
     done += run.sectors
   }
 

@@ -218,10 +218,11 @@ test "the report says where a burst overflowed, and where it began to wait for f
   drive.write_backward(0, 49)
 
   // With 49 sectors the data needs five blocks, so only five of the six fast ones may stay.
+  wait = 200us + 210us * 12
   expect drive.report.stretches == [
-    Stretch { pace: :fast, start: 0, used: 0, sectors: 24, time: 50us * 24 },
-    Stretch { pace: :overflow, start: 24, used: 24, sectors: 24, time: 200us * 24 },
-    Stretch { pace: :folding, start: 48, used: 48, sectors: 1, time: 200us + 210us * 12 },
+    Stretch { pace: :fast, start: 0, used: 0, sectors: 24, time: 50us * 24, longest: 50us },
+    Stretch { pace: :overflow, start: 24, used: 24, sectors: 24, time: 200us * 24, longest: 200us },
+    Stretch { pace: :folding, start: 48, used: 48, sectors: 1, time: wait, longest: wait },
   ]
 
   expect drive.report.first_falloff()?.start == 24
@@ -229,10 +230,18 @@ test "the report says where a burst overflowed, and where it began to wait for f
   expect drive.report.stretches == [] and drive.report.first_falloff() is none
 }
 
-test "a receipt gives the whole write's time, and its slowest pace" {
+test "a receipt gives the whole write's time, its slowest pace and its longest sector" {
   var drive = Drive(Config { ..small, stream_sectors: 30 })
-  expect drive.write(0, List.filled(26, u8(1))) == Receipt { time: 1600us, pace: :overflow }
-  expect drive.write(26, "1234") == Receipt { time: 800us, pace: :streaming }
+  expect drive.write(0, List.filled(26, u8(1)))
+    == Receipt { time: 1600us, pace: :overflow, longest: 200us }
+  expect drive.write(26, "1234") == Receipt { time: 800us, pace: :streaming, longest: 200us }
+}
+
+test "the longest sector is one that was really timed, even as the clock stops" {
+  var drive = Drive(Config { ..small, timing: Timing { fast_program: chip.end_of_clock - 70us } })
+  expect drive.write(0, "a").longest == chip.end_of_clock - 70us
+  expect drive.write(10, "bc") == Receipt { time: 70us, pace: :fast, longest: 70us }
+  expect drive.write(20, "def").longest == 0us
 }
 
 test "rewriting with no rest comes to wait for erases, and on a full drive for compacting" {

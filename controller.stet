@@ -158,7 +158,14 @@ inline fn Controller.write_as_planned(edit self, first: u32, count: Int, bytes: 
   used = @store.used
   sectors = @heat.note_run(first, u32(most), is_hot)
   @plan.sectors -= sectors
-  Run { pace: @plan.pace, sectors, time: @store.stage(block, first, sectors, bytes), used }
+  time = @store.stage(block, first, sectors, bytes)
+  Run { pace: @plan.pace, sectors, time, longest: @longest_program(block, time), used }
+}
+
+// The time of the slowest of some programs of a block, which took that long in all. They're all
+// alike, unless the clock stopped partway.
+inline fn Controller.longest_program(self, block: u32, total: Duration) -> Duration {
+  min(@store.chip.timing.program(@store.chip.mode(block)), total)
 }
 
 // Works out what `write_one` would do with cold and hot sectors, and for how long that must hold.
@@ -202,7 +209,7 @@ fn Controller.write_stream(edit self, first: u32, count: Int, bytes: [u8]) -> Ru
   used = @store.used
   time = @store.write_all(block, first, u32(sectors), bytes)
   @open_dense = close_if_full(edit @store, block)
-  Run { pace: :streaming, sectors, time, used }
+  Run { pace: :streaming, sectors, time, longest: @longest_program(block, time), used }
 }
 
 // The number of sectors that can be written before the fast area might be over its limit.
@@ -243,12 +250,8 @@ fn Controller.write_one(edit self, sector: u32, bytes: [u8], is_stream: Bool) ->
   }
 
   after = @store.chip.usage()
-  Run {
-    pace: speed.pace_of(before, after, is_stream),
-    sectors: 1,
-    time: after.busy - before.busy,
-    used,
-  }
+  time = after.busy - before.busy
+  Run { pace: speed.pace_of(before, after, is_stream), sectors: 1, time, longest: time, used }
 }
 
 // Gets ready for the next burst, for no longer than the budget. Returns the time that it used.

@@ -44,12 +44,16 @@ pub data Stretch {
   used: Int,
   sectors: Int = 0,
   time: Duration = 0us,
+  // The greatest time of any one of its sectors.
+  longest: Duration = 0us,
 }
 
 pub type RecoverySectors = Int where it >= 1
 
-// A sector that may begin a stretch. `elapsed` is the time that the report had counted before it.
-data Turn { pace: Pace, start: Int, used: Int, elapsed: Duration }
+// A sector that may begin a stretch. `elapsed` is the time that the report had counted before it,
+// and `longest_before` is that of the slowest sector since the previous turn, or the stretch's
+// start.
+data Turn { pace: Pace, start: Int, used: Int, elapsed: Duration, longest_before: Duration }
 
 // A stretch begins at each sector that's slower than the current stretch, and at the first of
 // `recovery_sectors` in a row that are all quicker than it.
@@ -64,6 +68,8 @@ pub type SpeedReport {
   // The time of all the stretches but the last.
   earlier_time: Duration = 0us,
   latest_pace: Pace = :fast,
+  // The time of the slowest sector from the last turn on, or in the last stretch if it has none.
+  latest_longest: Duration = 0us,
   // The number of sectors that would finish the first turn's recovery, if there's a turn.
   sectors_to_go: Int = 0,
   // The pace of every sector since the report began. It's only for proofs, and isn't stored.
@@ -96,7 +102,7 @@ pub fn restart(edit report: SpeedReport) {
 
 // Some sectors that were written one after another, at one pace. `used` is the number of sectors
 // that held data before the first. It's only read for a report's first run, or if the pace changed.
-pub data Run { pace: Pace, sectors: Int, time: Duration, used: Int }
+pub data Run { pace: Pace, sectors: Int, time: Duration, longest: Duration, used: Int }
 
 pub inline fn record(edit report: SpeedReport, run: Run) {
   proved require run.sectors >= 1
@@ -109,6 +115,11 @@ pub inline fn record(edit report: SpeedReport, run: Run) {
       and run.sectors < report.sectors_to_go {
     count_up(edit current.sectors, run.sectors)
     current.time += run.time
+    if run.longest > report.latest_longest {
+      report.latest_longest = run.longest
+      current.longest = max(current.longest, run.longest)
+    }
+
     report.sectors_to_go -= run.sectors
     report.paces = proof_only(with_run(report.paces, run.pace, run.sectors))
     proof keeps_stretches(old report, report.paces, run.pace)
@@ -124,14 +135,24 @@ fn SpeedReport.record_change(edit self, run: Run) {
   claim terminates
   claim never panics except [count_up]
 
-  Run { pace, sectors, time, used } = run
+  Run { pace, sectors, time, longest, used } = run
   @paces = proof_only(with_run(@paces, pace, sectors))
   proof keeps_stretches(old self, @paces, pace)
   var current = @stretches.pop() else Stretch { pace, start: 0, used }
   var end = current.start
   count_up(edit end, current.sectors)
-  next = Turn { pace, start: end, used, elapsed: @earlier_time + current.time }
-  add_turn(edit @turns, current.pace, next)
+  kept = unbroken_turns(@turns, current.pace, pace)
+  longest_before = longest_across(@turns[kept..], @latest_longest)
+  next = Turn { pace, start: end, used, elapsed: @earlier_time + current.time, longest_before }
+  @turns.truncate(kept)
+  if pace == (@turns.last()?.pace else current.pace) {
+    @latest_longest = max(longest_before, longest)
+  } else {
+    @turns.push(next)
+    @latest_longest = longest
+  }
+
+  prove @turns == with_turn(old @turns, current.pace, next)
   count_up(edit end, sectors)
   prove are_turns(@paces, current.start, current.pace, @turns, @recovery_sectors) by {
     if next.start > 0 {
@@ -159,6 +180,7 @@ fn SpeedReport.record_change(edit self, run: Run) {
       ..current,
       sectors: turn.start - current.start,
       time: turn.elapsed - @earlier_time,
+      longest: turn.longest_before,
     })
 
     @earlier_time = turn.elapsed
@@ -169,6 +191,7 @@ fn SpeedReport.record_change(edit self, run: Run) {
     ..current,
     sectors: end - current.start,
     time: next.elapsed + time - @earlier_time,
+    longest: longest_across(@turns, @latest_longest),
   })
 
   @latest_pace = pace
@@ -179,24 +202,41 @@ fn SpeedReport.record_change(edit self, run: Run) {
   }
 }
 
-// Notes the next sector, given the pace of the stretch that the turns are in. It breaks the first
-// recovery from a pace that's no slower than its own, which drops all the turns from there on.
-fn add_turn(edit turns: List<Turn>, current: Pace, next: Turn) {
-  claim turns == with_turn(old turns, current, next)
+// The number of turns that outlast the next sector, given the pace of the stretch that they're in.
+// It breaks the first recovery from a pace that's no slower than its own, and all the later turns.
+fn unbroken_turns(turns: [Turn], current: Pace, pace: Pace) -> Size {
+  claim result <= turns.size
+  claim every next: Turn {
+    if next.pace == pace {
+      kept = turns[..result]
+      with_turn(turns, current, next)
+        == if pace == (kept.last()?.pace else current) { kept } else { kept + [next] }
+    }
+  }
 
   var before = current, kept = 0
   while turns.get(kept) is some(turn)
-      and (Int(turn.pace) > Int(before) or Int(next.pace) < Int(before)) {
-    invariant 0 <= kept <= turns.size
-      and with_turn(turns, current, next) == turns[..kept] + with_turn(turns[kept..], before, next)
+      and (Int(turn.pace) > Int(before) or Int(pace) < Int(before)) {
+    invariant 0 <= kept <= turns.size and before == (turns[..kept].last()?.pace else current)
+    invariant every next: Turn {
+      next.pace != pace
+        or with_turn(turns, current, next) == turns[..kept] + with_turn(turns[kept..], before, next)
+    }
+
     decreases turns.size - kept
 
     before = turn.pace
     kept += 1
   }
 
-  turns.truncate(kept)
-  if next.pace != before { turns.push(next) }
+  kept
+}
+
+// The time of the slowest sector among those that lead up to some turns, and those after the last.
+fn longest_across(turns: [Turn], after: Duration) -> Duration {
+  var longest = after
+  for turn in turns { longest = max(longest, turn.longest_before) }
+  longest
 }
 
 // The stretch that begins with the first sector that wasn't written at full speed.
@@ -211,17 +251,20 @@ pub fn SpeedReport.megabytes_per_second(self, stretch: Stretch) -> F64 {
 
 pub SpeedReport is Shown {
   fn text(self) -> Text {
-    var rows: List<List<Text>> = [["from sector", "in use", "µs each", "MB/s", "slowest pace"]]
+    var rows: List<List<Text>> = [
+      ["from sector", "in use", "µs each", "longest µs", "MB/s", "slowest pace"],
+    ]
     for stretch in @stretches {
       rows.push([
         stretch.start.with_commas(),
         stretch.used.with_commas(),
         (F64(stretch.time.micros()) / F64(stretch.sectors)).to_fixed(1),
+        stretch.longest.micros().with_commas(),
         @megabytes_per_second(stretch).to_fixed(1),
         stretch.pace.description,
       ])
     }
 
-    unicode.format_table(rows, [:right, :right, :right, :right])
+    unicode.format_table(rows, [:right, :right, :right, :right, :right])
   }
 }

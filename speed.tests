@@ -6,7 +6,8 @@ test "with a setting longer than the trace, a stretch starts at each slowest pac
 ) {
   var report = new_report(1, each(paces.size + 1, Int.max_value()))
   for at, pace in paces {
-    record(edit report, Run { pace, sectors: 1, time: 1us * (at + 1), used: at * 2 })
+    time = 1us * (at + 1)
+    record(edit report, Run { pace, sectors: 1, time, longest: time, used: at * 2 })
   }
 
   var falls = List<Int>()
@@ -27,24 +28,26 @@ test "with a setting longer than the trace, a stretch starts at each slowest pac
 test "a setting of 1 lists every change of pace" (paces: List<Pace>) {
   var report = new_report(1, 1)
   for pace in paces {
-    record(edit report, Run { pace, sectors: 1, time: 1us, used: 0 })
+    record(edit report, Run { pace, sectors: 1, time: 1us, longest: 1us, used: 0 })
   }
 
   expect report.stretches.map(stretch => (stretch.pace, stretch.sectors))
     == paces.chunks_by(pace => pace).map(same => (same[0], same.size))
 }
 
-// A report, beside every sector that it was given. No two sectors have the same time or `used`.
+// A report, beside every sector that it was given. No two sectors have the same time or `used`,
+// and the times go up and down, so that a stretch's longest may be anywhere in it.
 type Checked { report: SpeedReport, written: List<Written> = [] }
 
 fn Checked.add(edit self, pace: Pace, sectors: Int) {
   start = @written.size
   for at in start..start + sectors {
-    @written.push(Written { pace, used: at * 2, time: 1us * (at + 1) })
+    @written.push(Written { pace, used: at * 2, time: 1us * ((at + 1) * 6185 % 10_007) })
   }
 
   time = 1us * @written[start..].sum(sector => sector.time.micros())
-  record(edit @report, Run { pace, sectors, time, used: start * 2 })
+  longest = @written[start..].map(sector => sector.time).max() else panic("a run has a sector")
+  record(edit @report, Run { pace, sectors, time, longest, used: start * 2 })
   expect @report.stretches == stretches_of(@written, @report.recovery_sectors)
   expect @report.first_falloff()?.start == @written.find_where(sector => sector.pace != :fast)
   expect @report.turns.size <= 15
@@ -90,15 +93,17 @@ test "one run can finish five recoveries, with the falls within each" {
 test "a report prints as a table" {
   var report = new_report(4096, 2)
   for used in 0..1000 {
-    record(edit report, Run { pace: :fast, sectors: 1, time: 50us, used })
+    record(edit report, Run { pace: :fast, sectors: 1, time: 50us, longest: 50us, used })
   }
 
-  record(edit report, Run { pace: :overflow, sectors: 1, time: 200us, used: 1000 })
-  record(edit report, Run { pace: :fast, sectors: 2, time: 100us, used: 900 })
+  record(edit report, Run { pace: :overflow, sectors: 1, time: 200us, longest: 200us, used: 1000 })
+  record(edit report, Run { pace: :fast, sectors: 2, time: 100us, longest: 50us, used: 900 })
+  record(edit report, Run { pace: :folding, sectors: 1, time: 2ms, longest: 2ms, used: 902 })
   expect "{report}".lines() == [
-    "from sector  in use  µs each  MB/s  slowest pace",
-    "          0       0     50.0  81.9  landing in fast blocks",
-    "      1,000   1,000    200.0  20.5  the fast area is full",
-    "      1,001     900     50.0  81.9  landing in fast blocks",
+    "from sector  in use  µs each  longest µs  MB/s  slowest pace",
+    "          0       0     50.0          50  81.9  landing in fast blocks",
+    "      1,000   1,000    200.0         200  20.5  the fast area is full",
+    "      1,001     900     50.0          50  81.9  landing in fast blocks",
+    "      1,003     902   2000.0       2,000   2.0  waiting for fast blocks to be folded",
   ]
 }

@@ -7,5 +7,5 @@ test "the demo's burst ends where the drive expected" {
   expect code == 0
   printed = stdout.out.utf8_lossy()
   expect printed.contains("expects the first 6,992 sectors to be fast")
-  expect printed.contains("6,992    200.0  20.5  the fast area is full")
+  expect printed.contains("6,992    200.0         200  20.5  the fast area is full")
 }

@@ -78,6 +78,7 @@ pub fn PlainDrive.write(edit self, first: Int, bytes: [u8]) -> Receipt {
     (time, pace) = (@usage.busy - before.busy, pace_of(before, @usage, is_stream))
     @written.push(Written { pace, used, time })
     receipt.time += time
+    if time > receipt.longest { receipt.longest = time }
     if Int(pace) > Int(receipt.pace) { receipt.pace = pace }
   }
 
@@ -168,8 +169,10 @@ pub fn stretches_of(written: [Written], recovery_sectors: Int) -> List<Stretch> 
       stretches.push(Stretch { pace: sector.pace, start, used: sector.used })
     }
 
-    stretches[stretches.size - 1].sectors += 1
-    stretches[stretches.size - 1].time += sector.time
+    edit last = stretches[stretches.size - 1]
+    last.sectors += 1
+    last.time += sector.time
+    if sector.time > last.longest { last.longest = sector.time }
   }
 
   stretches

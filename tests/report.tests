@@ -1,6 +1,6 @@
-// Where the report shows falls and recoveries, in a designer's worked cases.
+// Where the report shows falls, recoveries and the longest waits, in a designer's worked cases.
 
-import burstfold { Config, Drive, Geometry, Pace, RecoverySectors }
+import burstfold { Config, Drive, Geometry, Pace, Receipt, RecoverySectors }
 
 // The default setting for this drive is 256.
 fn new_drive(recovery_sectors: RecoverySectors? = none) -> Drive {
@@ -128,4 +128,30 @@ test "a restart keeps the setting" {
   expect rows(drive) == [(:streaming, 0, 0, 1026, 204_900)]
   write(edit drive, 3000)
   expect rows(drive) == [(:streaming, 0, 0, 1024, 204_800), (:fast, 1024, 1024, 3, 150)]
+}
+
+test "a receipt has the time of its longest sector, which is 0 if it has none" {
+  var drive = new_drive()
+  write_even_sectors(edit drive, 0, 1726)
+  expect drive.write(5000, List.filled(5 * 4096, u8(7)))
+    == Receipt { time: 10_480us, pace: :folding, longest: 10_280us }
+  expect drive.write(0, []).longest == 0us
+}
+
+fn longest_micros(drive: Drive) -> List<Int> {
+  drive.report.stretches.map(row => row.longest.micros())
+}
+
+test "each stretch has its longest sector's time, and the table shows it" {
+  drive = after_two_bursts()
+  expect longest_micros(drive) == [50, 10_280, 50, 200, 50, 200, 10_280]
+  expect "{drive.report}".lines()[2].contains("306.9      10,280")
+}
+
+test "when a recovery splits a stretch, each part has the longest of its own sectors" {
+  var drive = after_stream(5000)
+  for _ in 0..4999 { write(edit drive, 0) }
+  expect longest_micros(drive) == [3050]
+  write(edit drive, 0)
+  expect longest_micros(drive) == [200, 50, 3050]
 }
