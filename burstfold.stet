@@ -6,7 +6,7 @@
 pub module
 
 import ./chip
-import ./config { advertised_capacity, recovery_sectors }
+import ./config { advertised_capacity, fold_pacing, recovery_sectors }
 import ./controller { Controller }
 import ./counters { count_up }
 import ./proofs/lists { piece, with_pieces, with_range }
@@ -72,7 +72,7 @@ pub spec fn Drive.contents(self) -> [List<u8>] { @controller.store.contents }
 
 // Makes a blank drive. Its chip is held in memory.
 pub fn Drive.new(settings: Config) -> Drive fails ConfigError {
-  claim succeeds == settings.is_possible()
+  claim succeeds == (settings.is_possible() and settings.has_possible_wait())
 
   // It's the drive that was asked for.
   claim if succeeds {
@@ -91,13 +91,14 @@ pub fn Drive.new(settings: Config) -> Drive fails ConfigError {
   }
 
   capacity = advertised_capacity(settings)
+  pacing = fold_pacing(settings, capacity)
   Drive {
     capacity,
     sector_size: settings.geometry.sector_size,
     report: speed.new_report(settings.geometry.sector_size, recovery_sectors(settings)),
     stream_sectors: settings.stream_sectors,
     streams: Streams(),
-    controller: Controller(settings, u32(capacity)),
+    controller: Controller(settings, u32(capacity), pacing),
   }
 }
 

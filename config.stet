@@ -1,6 +1,7 @@
 // What a drive is made from, and which combinations can work.
 
 import ./chip { Geometry, Timing, max_pages }
+import ./pacing { Pacing, least_wait, pacing_for }
 import ./sizing { Percent, max_capacity, working_blocks }
 import ./speed { RecoverySectors }
 
@@ -27,9 +28,17 @@ pub data Config {
   // The report shows a recovery once this many sectors in a row are quicker than their stretch. The
   // default is 16 times the sectors in a fast block. It changes nothing but the report.
   recovery_sectors: RecoverySectors? = none,
+  // The longest that any one written sector may take. The drive then begins its folds early, and
+  // spreads them over the writes. Without it, a sector may wait for several whole folds.
+  max_wait: Duration? = none,
 }
 
-pub type ConfigError = too_few_blocks | chip_too_large | capacity_not_within(Int)
+pub type ConfigError =
+  | too_few_blocks
+  | chip_too_large
+  | capacity_not_within(Int)
+  // This has the least `max_wait` that's accepted with the same other settings.
+  | max_wait_below(Duration)
 
 pub ConfigError is Shown {
   fn text(self) -> Text {
@@ -37,6 +46,7 @@ pub ConfigError is Shown {
       :too_few_blocks => "a chip needs more than {working_blocks} blocks"
       :chip_too_large => "a chip can have at most {max_pages} dense pages, and 2^48 bytes"
       :capacity_not_within(most) => "this chip's capacity has to be from 1 to {most} sectors"
+      :max_wait_below(least) => "this drive's max_wait has to be at least {least}"
     }
   }
 }
@@ -51,6 +61,15 @@ pub spec fn Config.is_possible(self) -> Bool {
     and 1 <= (@capacity else 1) <= (blocks - 4) * 3 * fast_pages
 }
 
+// There's no `max_wait`, or it's no shorter than the least for this chip, timing and capacity.
+pub spec fn Config.has_possible_wait(self) -> Bool {
+  require @is_possible()
+
+  most = (@geometry.blocks - 4) * 3 * @geometry.fast_pages
+  limit = @max_wait else return true
+  limit >= least_wait(@geometry, @timing, @capacity else (most - most * 7 / 100))
+}
+
 // The number of sectors that a drive with this configuration advertises.
 pub fn advertised_capacity(config: Config) -> Int fails ConfigError {
   claim succeeds == config.is_possible()
@@ -63,6 +82,14 @@ pub fn advertised_capacity(config: Config) -> Int fails ConfigError {
   capacity = config.capacity else (most - most * default_spare_percent / 100)
   if not 1 <= capacity <= most { fail :capacity_not_within(most) }
   capacity
+}
+
+// How a drive with this configuration and capacity spreads its folds, if it has a `max_wait`.
+pub fn fold_pacing(config: Config, capacity: Int) -> Pacing? fails ConfigError {
+  max_wait = try config.max_wait
+  least = least_wait(config.geometry, config.timing, capacity)
+  if max_wait < least { fail :max_wait_below(least) }
+  pacing_for(config.geometry, config.timing, capacity, max_wait)
 }
 
 pub fn recovery_sectors(config: Config) -> RecoverySectors {

@@ -7,6 +7,7 @@ import ./config { Config }
 import ./fold { Fold }
 import ./heat { Heat }
 import ./ledger { Status }
+import ./pacing { Pacing }
 import ./proofs/lists { piece, with_pieces, with_range }
 import ./sizing { Percent, most_allowed, working_blocks }
 import ./speed { Pace, Run }
@@ -24,6 +25,8 @@ pub type Controller {
   pub readonly store: Store,
   pub readonly fold: Fold? = none,
   pub readonly fast_share: Percent,
+  // This is none if there's no `max_wait`, and then a write folds only when it can't go on.
+  pacing: Pacing?,
   heat: Heat,
   // For each hot block, the heat's time when it was closed.
   closed_at: List<Int>,
@@ -55,7 +58,7 @@ pub spec fn Controller.is_within_limit(self) -> Bool {
   @allows(@store.ledger.fast_blocks, @store.most_used() + max(@plan.sectors, 0))
 }
 
-pub fn Controller.new(config: Config, capacity: u32) -> Controller {
+pub fn Controller.new(config: Config, capacity: u32, pacing: Pacing?) -> Controller {
   proved require 0
     < capacity
     <= (config.geometry.blocks - working_blocks) * 3 * config.geometry.fast_pages
@@ -67,6 +70,7 @@ pub fn Controller.new(config: Config, capacity: u32) -> Controller {
   Controller {
     store: Store(config.geometry, config.timing, capacity),
     fast_share: config.fast_share,
+    pacing,
     heat: Heat(capacity, config.hot_window),
     closed_at: List.filled(config.geometry.blocks, 0),
   }
@@ -184,9 +188,9 @@ fn Controller.make_plan(edit self) {
   @plan.sectors = min(@plan.sectors, @store.fewest_live_pages())
   if shared is none {
     @plan.pace = :overflow
-  } else if @spare_blocks() > 0 {
+  } else if @spare_blocks() > @reserve() {
     // Overwrites use up the shared block's room and add no data, which also lets the area grow.
-    wanted = @store.used + @open_fast_room() + @store.chip.geometry.fast_pages
+    wanted = @store.used + @open_fast_room() + @store.chip.geometry.fast_pages + @lead()
     @plan.sectors = min(@plan.sectors, wanted - @most_used(@store.ledger.fast_blocks + 1))
   }
 }
@@ -212,14 +216,16 @@ fn Controller.write_stream(edit self, first: u32, count: Int, bytes: [u8]) -> Ru
   Run { pace: :streaming, sectors, time, longest: @longest_program(block, time), used }
 }
 
-// The number of sectors that can be written before the fast area might be over its limit.
+// The number of sectors that can be written before one might have to wait for a fold.
 fn Controller.room_for_new_data(self) -> Int {
   proved require @is_settled() and @is_within_limit()
 
   claim result >= 0 and @allows(@store.ledger.fast_blocks, @store.used + result)
 
+  if @spare_blocks() < @reserve() { return 0 }
   most = @most_used(@store.ledger.fast_blocks)
-  if most >= @store.map.sector_count() { Int.max_value() } else { most - @store.used }
+  if most >= @store.map.sector_count() { return Int.max_value() }
+  max(most - @store.used - @lead(), 0)
 }
 
 fn Controller.most_used(self, fast_blocks: Int) -> Int {
@@ -242,16 +248,48 @@ fn Controller.write_one(edit self, sector: u32, bytes: [u8], is_stream: Bool) ->
   @settle()
   (before, used) = (@store.chip.usage(), @store.used)
   if is_stream or not @write_fast(sector, bytes) { @write_dense(sector, bytes) }
+  if @pacing is some(pacing) and @has_urgent_work() { @make_room(pacing.pages) }
   while @store.ledger.fast_blocks > @fast_limit() {
     invariant @is_settled()
     decreases (Int(@fold is not none), @store.ledger.fast_blocks)
 
-    @shrink_fast_area()
+    @shrink_fast_area(@store.chip.geometry.dense_pages())
   }
 
   after = @store.chip.usage()
   time = after.busy - before.busy
   Run { pace: speed.pace_of(before, after, is_stream), sectors: 1, time, longest: time, used }
+}
+
+// The spare blocks that the fast area can't take. With a `max_wait`, dense writes go on in this one
+// while folds win another.
+fn Controller.reserve(self) -> Int { Int(@pacing is not none) }
+
+// How many sectors early the fast area has to start shrinking. That's time to finish a fold that's
+// under way, and then do one more.
+fn Controller.lead(self) -> Int { 2 * Int(@pacing?.sectors else 0) }
+
+// Whether putting folds off any longer could take some later sector over its `max_wait`.
+fn Controller.has_urgent_work(self) -> Bool {
+  proved require @is_settled()
+
+  @pacing is not none
+    and (@spare_blocks() < @reserve() or @store.ledger.fast_blocks > @fast_goal_at(@store.used))
+}
+
+// Urgent work takes all of the fast blocks before any dense one, which pacing.stet counts on.
+fn Controller.urgent_fold(self) -> Mode? {
+  proved require @is_settled()
+
+  if not @has_urgent_work() { return none }
+  if @store.ledger.fast_blocks > 0 { :fast } else { :dense }
+}
+
+// Copies at most that many pages of urgent work.
+fn Controller.make_room(edit self, pages: Int) {
+  proved require @is_settled() and pages > 0
+
+  if @store.ledger.fast_blocks > 0 { @shrink_fast_area(pages) } else { @step_fold(:dense, pages) }
 }
 
 // Gets ready for the next burst, for no longer than the budget. Returns the time that it used.
@@ -296,11 +334,11 @@ fn Controller.do_chore(edit self, left: Duration) -> Bool {
     return true
   }
 
-  source_mode = @fold?.source_mode else @due_fold() else return false
+  source_mode = @fold?.source_mode else @urgent_fold() else @due_fold() else return false
   timing = @store.chip.timing
   pages = left / (timing.read(source_mode) + timing.program(:dense))
   if pages == 0 { return false }
-  @step_fold(source_mode, pages)
+  if @has_urgent_work() { @make_room(pages) } else { @step_fold(source_mode, pages) }
   true
 }
 
@@ -310,7 +348,7 @@ fn Controller.due_fold(self) -> Mode? {
   if cold >= blocks_per_fold or (cold > 0 and not @may_grow_by(@store.counts(), 1)) { return :fast }
 
   // Dead pages in dense blocks are taking up room that the fast area is entitled to.
-  if @store.ledger.fast_blocks + @spare_blocks() < @fast_limit() { return :dense }
+  if @store.ledger.fast_blocks + @spare_blocks() - @reserve() < @fast_limit() { return :dense }
   none
 }
 
@@ -332,15 +370,17 @@ pub fn Controller.fast_limit(self) -> Int {
 // It doesn't count on a fold that has nothing left to copy, since the burst may give that more.
 pub fn Controller.burst_room(self) -> Int {
   (counts, open_room) = (@store.counts(), @open_fast_room())
+  spare = @spare_among(counts) - @reserve()
+  if spare < 0 { return 0 }
   if not @may_grow_by(counts, 0) {
     // Dense writes have lowered the limit, so that filling the open blocks would force a fold.
     return last_passing(
       open_room,
-      count => counts.fast_blocks <= @fast_limit_at(counts.used + count),
+      count => counts.fast_blocks <= @fast_goal_at(counts.used + count),
     )
   }
 
-  blocks = last_passing(@spare_among(counts), count => @may_grow_by(counts, count))
+  blocks = last_passing(spare, count => @may_grow_by(counts, count))
   open_room + blocks * @store.chip.geometry.fast_pages
 }
 
@@ -348,6 +388,9 @@ pub fn Controller.burst_room(self) -> Int {
 fn Controller.fast_limit_at(self, used: Int) -> Int {
   sizing.fast_limit(@store.chip.geometry, @fast_share, min(used, @store.map.sector_count()))
 }
+
+// The most fast blocks that call for no fold, once that many sectors hold data.
+fn Controller.fast_goal_at(self, used: Int) -> Int { @fast_limit_at(used + @lead()) }
 
 // Returns false if the fast area has no room.
 fn Controller.write_fast(edit self, sector: u32, bytes: [u8]) -> Bool {
@@ -380,7 +423,7 @@ fn Controller.write_fast(edit self, sector: u32, bytes: [u8]) -> Bool {
 fn Controller.may_open_fast(self) -> Bool {
   claim if result and @is_settled() { @store.ledger.free_blocks() > Int(@fold is none) }
 
-  @spare_blocks() > 0 and @may_grow_by(@store.counts(), 1)
+  @spare_blocks() > @reserve() and @may_grow_by(@store.counts(), 1)
 }
 
 // Whether the fast area would be within its limit with some more blocks, even once they're full of
@@ -393,7 +436,7 @@ fn Controller.may_grow_by(self, counts: Counts, blocks: Int) -> Bool {
   claim never panics
 
   room = @open_fast_room() + blocks * @store.chip.geometry.fast_pages
-  counts.fast_blocks + blocks <= @fast_limit_at(counts.used + room)
+  counts.fast_blocks + blocks <= @fast_goal_at(counts.used + room)
 }
 
 fn Controller.open_fast_room(self) -> Int {
@@ -468,12 +511,15 @@ fn Controller.free_a_block(edit self) {
   }
 }
 
-// Finishes the fold that's under way, or else frees at least one fast block.
-fn Controller.shrink_fast_area(edit self) {
-  proved require @is_settled() and @store.ledger.fast_blocks > 0
+// Copies at most that many pages for the fold that's under way, or else to free a fast block.
+fn Controller.shrink_fast_area(edit self, pages: Int) {
+  proved require @is_settled() and @store.ledger.fast_blocks > 0 and pages > 0
 
-  claim @fold is none
-    and (old @fold is not none or @store.ledger.fast_blocks < old @store.ledger.fast_blocks)
+  claim if @fold is none {
+    old @fold is not none or @store.ledger.fast_blocks < old @store.ledger.fast_blocks
+  } else {
+    pages < 3 * @store.chip.geometry.fast_pages
+  }
 
   @line_up_fast_blocks()
   if @fold is none and @store.ledger.cold_blocks() < blocks_per_fold {
@@ -485,7 +531,7 @@ fn Controller.shrink_fast_area(edit self) {
     if @store.ledger.cold_blocks() == 0 { return }
   }
 
-  @run_fold(:fast)
+  @step_fold(:fast, pages)
 }
 
 // Closes the fast block for cold or for hot data, if it's open.

@@ -1,7 +1,7 @@
 // The drive's policy in its plainest form: a sector and a page at a time, with lists that are
 // searched. The real drive has to give exactly these answers, so don't tune this or share its code.
 
-import burstfold { Config, Location, Mode, Pace, Receipt, Stretch, Usage }
+import burstfold { Config, Location, Mode, Pace, Receipt, Stretch, Timing, Usage }
 
 data Page { block: Int, at: Int }
 data Contents { sector: Int, bytes: List<u8> }
@@ -73,7 +73,13 @@ pub fn PlainDrive.write(edit self, first: Int, bytes: [u8]) -> Receipt {
     (before, used) = (@usage, @used)
     contents = Contents { sector: first + at, bytes: bytes[at * size..][..size] }
     if is_stream or not @write_fast(contents) { @write_dense(contents) }
-    while @fast_blocks > @fast_limit() { @shrink_fast_area() }
+    if @config.max_wait is none {
+      while @fast_blocks > @fast_limit() { @shrink_fast_area() }
+    } else if @urgent_fold() is some(mode) and (mode is :dense or @gather_fast_blocks()) {
+      for _ in 0..@pages_per_sector() {
+        if @step_fold(mode) { break }
+      }
+    }
 
     (time, pace) = (@usage.busy - before.busy, pace_of(before, @usage, is_stream))
     @written.push(Written { pace, used, time })
@@ -118,9 +124,9 @@ pub fn PlainDrive.idle(edit self, budget: Duration) -> Duration {
       continue
     }
 
-    mode = @fold?.mode else @due_fold() else break
+    mode = @fold?.mode else @urgent_fold() else @due_fold() else break
     if timing.read(mode) + timing.dense_program > left { break }
-    _ = @step_fold(mode)
+    if @urgent_fold() != :fast or @gather_fast_blocks() { _ = @step_fold(mode) }
   }
 
   @usage.busy - start
@@ -139,13 +145,14 @@ pub fn PlainDrive.fast_limit(self, more: Int = 0) -> Int {
 }
 
 pub fn PlainDrive.burst_room(self) -> Int {
+  if @spare_blocks() < @reserve() { return 0 }
   var count = 0
   if not @may_grow_by(0) {
-    while @fast_blocks <= @fast_limit(count + 1) { count += 1 }
+    while @fast_blocks <= @fast_limit(count + 1 + @lead()) { count += 1 }
     return count
   }
 
-  while count < @spare_blocks() and @may_grow_by(count + 1) { count += 1 }
+  while count < @spare_blocks() - @reserve() and @may_grow_by(count + 1) { count += 1 }
   @open_fast_room() + count * @config.geometry.fast_pages
 }
 
@@ -191,7 +198,7 @@ fn PlainDrive.write_fast(edit self, contents: Contents) -> Bool {
   var is_hot = @now <= @hot_until[contents.sector]
   @hot_until[contents.sector] = @now + @config.hot_window
   if @open_fast[Int(is_hot)] is none {
-    if @spare_blocks() > 0 and @may_grow_by(1) {
+    if @spare_blocks() > @reserve() and @may_grow_by(1) {
       @open_fast[Int(is_hot)] = @open(:fast)
     } else {
       is_hot = not is_hot
@@ -211,6 +218,7 @@ fn PlainDrive.write_fast(edit self, contents: Contents) -> Bool {
 
 fn PlainDrive.write_dense(edit self, contents: Contents) {
   while @open_dense is none and @spare_blocks() == 0 {
+    expect @config.max_wait is none
     @line_up_fast_blocks()
     mode = if @cold.is_empty() { Mode.dense } else { :fast }
     while not @step_fold(mode) {}
@@ -226,16 +234,43 @@ fn PlainDrive.write_dense(edit self, contents: Contents) {
 }
 
 fn PlainDrive.shrink_fast_area(edit self) {
+  if not @gather_fast_blocks() { return }
+  while not @step_fold(:fast) {}
+}
+
+// Gets fast blocks ready for a fold that can't wait. Returns false if that leaves nothing to fold.
+fn PlainDrive.gather_fast_blocks(edit self) -> Bool {
   @line_up_fast_blocks()
   if @fold is none and @cold.size < 3 {
     for open in replace(edit @open_fast, [none, none]) {
       if open is some(block) { @close(block) }
     }
-
-    if @cold.is_empty() { return }
   }
 
-  while not @step_fold(:fast) {}
+  @fold is not none or not @cold.is_empty()
+}
+
+// What the limit leaves time for, beside a sector's own program and two erases.
+fn PlainDrive.pages_per_sector(self) -> Int {
+  Timing { fast_read, dense_read, fast_program, dense_program, erase } = @config.timing
+  limit = @config.max_wait else panic("only a drive with a limit spreads its folds")
+  left = limit - max(fast_program, dense_program) - erase - erase
+  min(left / (max(fast_read, dense_read) + dense_program), 3 * @config.geometry.fast_pages)
+}
+
+fn PlainDrive.reserve(self) -> Int {
+  if @config.max_wait is none { 0 } else { 1 }
+}
+
+// The sectors that it takes to do two folds.
+fn PlainDrive.lead(self) -> Int {
+  if @config.max_wait is none { return 0 }
+  2 * (3 * @config.geometry.fast_pages).ceil_div(@pages_per_sector())
+}
+
+fn PlainDrive.urgent_fold(self) -> Mode? {
+  if @spare_blocks() >= @reserve() and @fast_blocks <= @fast_limit(@lead()) { return none }
+  if @fast_blocks > 0 { :fast } else { :dense }
 }
 
 fn PlainDrive.line_up_fast_blocks(edit self) {
@@ -244,7 +279,7 @@ fn PlainDrive.line_up_fast_blocks(edit self) {
 
 fn PlainDrive.due_fold(self) -> Mode? {
   if @cold.size >= 3 or (@cold.size > 0 and not @may_grow_by(1)) { return :fast }
-  if @fast_blocks + @spare_blocks() < @fast_limit() { :dense } else { none }
+  if @fast_blocks + @spare_blocks() < @fast_limit() + @reserve() { :dense } else { none }
 }
 
 fn PlainDrive.spare_blocks(self) -> Int { @erased.size + @stale.size - Int(@fold is none) }
@@ -254,7 +289,8 @@ fn PlainDrive.open_fast_room(self) -> Int {
 }
 
 fn PlainDrive.may_grow_by(self, blocks: Int) -> Bool {
-  @fast_blocks + blocks <= @fast_limit(@open_fast_room() + blocks * @config.geometry.fast_pages)
+  room = @open_fast_room() + blocks * @config.geometry.fast_pages
+  @fast_blocks + blocks <= @fast_limit(room + @lead())
 }
 
 // Copies at most one page, and returns true if that ended the fold.

@@ -3,6 +3,7 @@
 import burstfold { Config, Drive, Geometry, Timing }
 import random
 import ./plain { PlainDrive }
+import ./wait { least_limit }
 
 type Twins { drive: Drive, plain: PlainDrive, rng: random.Rng }
 
@@ -65,13 +66,11 @@ fn Twins.take_random_step(edit self, calm: Int) {
 
 fn one_of(choices: [Int], edit rng: random.Rng) -> Int { choices[rng.below(choices.size)] }
 
-fn any_config(edit rng: random.Rng) -> Config {
+fn any_config(edit rng: random.Rng, longest_delays: [Int]) -> Config {
   fast_pages = one_of([1, 2, 3, 4, 11, 32, 50], edit rng)
   blocks = rng.between(5, if fast_pages < 5 { 90 } else { 16 })
   most = (blocks - 4) * 3 * fast_pages
-
-  // The longest of these delays take the chip's clock to the end of a Duration's range.
-  longest = one_of([300, 300, 300, 1 << 52], edit rng)
+  longest = one_of(longest_delays, edit rng)
   delays = List.filled_by(5, _ => 1us * rng.between(1, longest))
   Config {
     geometry: Geometry {
@@ -98,16 +97,33 @@ fn any_config(edit rng: random.Rng) -> Config {
   }
 }
 
-test "any drive gives the plain version's answers" (seed: u32) {
-  set_time_limit(120s)
-  var rng = random.new(seed)
-  var twins = Twins(any_config(edit rng), seed)
+fn compare_histories(config: Config, seed: Int, edit rng: random.Rng) {
+  var twins = Twins(config, seed)
   for _ in 0..4 {
     calm = one_of([2, 6, 40], edit rng)
     for _ in 0..100 { twins.take_random_step(calm) }
     twins.compare(0, twins.drive.capacity)
     twins.read(0, twins.drive.capacity)
   }
+}
+
+test "any drive gives the plain version's answers" (seed: u32) {
+  set_time_limit(120s)
+  var rng = random.new(seed)
+
+  // The longest of these delays take the chip's clock to the end of a Duration's range.
+  config = any_config(edit rng, [300, 300, 300, 1 << 52])
+  compare_histories(config, seed, edit rng)
+}
+
+test "any drive with a limit gives the plain version's answers" (seed: u32) {
+  set_time_limit(120s)
+  var rng = random.new(seed)
+
+  // These may stop the clock too, but leave the least limit within a Duration's range.
+  config = any_config(edit rng, [300, 300, 300, 1 << 51])
+  max_wait = least_limit(config) + 1us * rng.below(one_of([1, 1, 3000, 100_000], edit rng))
+  compare_histories(Config { ..config, max_wait }, seed, edit rng)
 }
 
 test "a designer's trace gets the plain version's answers" {
@@ -133,7 +149,8 @@ test "a designer's trace gets the plain version's answers" {
 
 test "hot data stops sharing a block at the same sector as in the plain version" {
   geometry = Geometry { blocks: 10, fast_pages: 8, sector_size: 1 }
-  var twins = Twins(Config { geometry, fast_share: 100, stream_sectors: 8 }, 1)
+  max_wait = each(none, some(9ms))
+  var twins = Twins(Config { geometry, fast_share: 100, stream_sectors: 8, max_wait }, 1)
 
   // Near this point, a second fast block is allowed only once overwrites have used up the first's
   // room.
