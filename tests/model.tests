@@ -2,6 +2,7 @@
 
 import burstfold { Config, Drive, Geometry, Percent }
 import random
+import ./wait { least_limit }
 
 type Blocks = Int where 5 <= it <= 24
 type FastPages = Int where 1 <= it <= 4
@@ -20,8 +21,15 @@ type Shape {
 
 // Each write of a sector stores a new number there, so no old copy can pass for the newest.
 // `ends` has the sector after each write's last.
-type Pair { drive: Drive, sectors: List<u32>, written: u32 = 0, ends: List<Int> = [] }
+type Pair {
+  drive: Drive,
+  max_wait: Duration?,
+  sectors: List<u32>,
+  written: u32 = 0,
+  ends: List<Int> = [],
+}
 
+// Each test runs with no limit on a sector's time, and again with the least one.
 fn Pair.new(shape: Shape) -> Pair {
   most = (shape.blocks - 4) * 3 * shape.fast_pages
   capacity = most - most * shape.held_back / 100
@@ -34,7 +42,12 @@ fn Pair.new(shape: Shape) -> Pair {
     hot_window: u32(shape.hot_window),
   }
 
-  Pair { drive: Drive(config), sectors: List.filled(capacity, u32(0)) }
+  max_wait = each(none, some(least_limit(config)))
+  Pair {
+    drive: Drive(Config { ..config, max_wait }),
+    max_wait,
+    sectors: List.filled(capacity, u32(0)),
+  }
 }
 
 fn Pair.write(edit self, first: Int, count: Int) {
@@ -46,15 +59,25 @@ fn Pair.write(edit self, first: Int, count: Int) {
   }
 
   @ends.push(first + count)
-  start = @drive.usage().busy
+  before = @drive.usage()
   receipt = @drive.write(first, bytes)
-  expect receipt.time == @drive.usage().busy - start
+  after = @drive.usage()
+  copies = after.fast_programs
+    + after.dense_programs
+    - before.fast_programs
+    - before.dense_programs
+    - count
+  expect receipt.time == after.busy - before.busy
+  expect receipt.longest <= (@max_wait else receipt.time)
+  expect (receipt.pace is :folding | :compacting) == (copies > 0)
   expect (receipt.pace == :fast) == (receipt.time == 50us * count)
 }
 
 fn Pair.trim(edit self, first: Int, count: Int) {
   @sectors[first..first + count].fill(0)
+  before = @drive.usage()
   @drive.trim(first, count)
+  expect @drive.usage() == before
 }
 
 fn Pair.idle(edit self, budget: Duration) {
