@@ -267,7 +267,7 @@ fn Controller.reserve(self) -> Int { Int(@pacing is not none) }
 
 // How many sectors early the fast area has to start shrinking. That's time to finish a fold that's
 // under way, and then do one more.
-fn Controller.lead(self) -> Int { 2 * Int(@pacing?.sectors else 0) }
+fn Controller.lead(self) -> Int { 2 * (@pacing?.sectors else 0) }
 
 // Whether putting folds off any longer could take some later sector over its `max_wait`.
 fn Controller.has_urgent_work(self) -> Bool {

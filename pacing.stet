@@ -3,11 +3,11 @@
 // A drive with a `max_wait` keeps a free block in reserve. Once writes have opened that block, it
 // has to win another back before they've filled it. README.md works through an example.
 
-import ./chip { Geometry, Timing }
+import ./chip { Count, Geometry, Timing }
 import ./sizing { max_capacity }
 
 // A sector copies at most `pages` pages, so a fold is spread over at most `sectors` sectors.
-pub data Pacing { pages: u32, sectors: u32 }
+pub data Pacing { pages: Count, sectors: Count }
 
 // The shortest `max_wait` that a drive can promise.
 pub fn least_wait(geometry: Geometry, timing: Timing, capacity: Int) -> Duration {
@@ -23,7 +23,7 @@ pub fn pacing_for(geometry: Geometry, timing: Timing, capacity: Int, max_wait: D
 
   extra = (max_wait - least_wait(geometry, timing, capacity)) / copy_time(timing)
   pages = min(least_pages(geometry, capacity) + extra, geometry.dense_pages())
-  Pacing { pages: u32(pages), sectors: u32(geometry.dense_pages().ceil_div(pages)) }
+  Pacing { pages, sectors: geometry.dense_pages().ceil_div(pages) }
 }
 
 // A sector's own program, and an erase each for its own block and for a fold's.
