@@ -60,6 +60,15 @@ pub fn Timing.program(self, mode: Mode) -> Duration {
   }
 }
 
+// The most microseconds that it takes to program a page, and to copy some.
+pub spec fn Timing.most_to_program(self) -> Int {
+  max(@fast_program.micros(), @dense_program.micros())
+}
+
+pub spec fn Timing.most_to_copy(self, pages: Int) -> Int {
+  pages * (max(@fast_read.micros(), @dense_read.micros()) + @dense_program.micros())
+}
+
 // The chip's clock stops here, at the end of a Duration's range, which is about 36,000 years.
 pub const end_of_clock = 1us * (1 << 60)
 
@@ -127,6 +136,9 @@ pub type Chip {
   claim every page in 0..@blank_page { not @keeps(page) or page < @blocks[@home_of(page)].end_page }
   claim @keeps(@blank_page) and @bytes_of(@blank_page) == repeated_byte(0, @geometry.sector_size)
 
+// The microseconds that the chip has been busy for.
+pub spec fn Chip.clock(self) -> Int { (1 << 60) - @time_left }
+
 // What proofs see of a block.
 pub spec data Fill { mode: Mode, is_erased: Bool, pages: Int, room: Int }
 
@@ -187,7 +199,7 @@ pub spec fn Chip.fast_blocks_with_data(self) -> Int {
 pub fn Chip.new(geometry: Geometry, timing: Timing) -> Chip {
   require geometry.is_addressable()
 
-  claim result.geometry == geometry
+  claim result.geometry == geometry and result.timing == timing
   claim every page in 0..result.blank_page { not result.keeps(page) }
   claim every fill in result.fills() { fill.is_erased }
 
@@ -269,6 +281,7 @@ pub inline fn Chip.program_all(edit self, block: u32, count: u32, bytes: [u8]) -
   }
 
   claim @memory().differs_within((old self).memory(), start, count)
+  claim count != 1 or @clock() <= (old self).clock() + @timing.most_to_program()
   claim every other in 0..@geometry.blocks {
     @kept_in(other) == (old self).kept_in(other) + if other == block { Int(count) } else { 0 }
   } by {
@@ -333,6 +346,9 @@ pub simd fn Chip.copy_pages(edit self, source: u32, originals: [u32], target: u3
   claim every at, original in originals { @is_copy(start + at, original) }
   claim @memory().differs_within((old self).memory(), start, originals.size)
   claim @memory().kept == (old self).memory().kept
+  claim if @mode(target) is :dense {
+    @clock() <= (old self).clock() + @timing.most_to_copy(originals.size)
+  }
 
   proof @unprogrammed_pages_are_free(target)
   var lowest: u32 = max_pages, highest: u32 = 0
@@ -341,6 +357,11 @@ pub simd fn Chip.copy_pages(edit self, source: u32, originals: [u32], target: u3
     panic("a page was copied that isn't programmed")
   }
 
+  proof scaling_keeps_order(
+    @timing.read(@mode(source)).micros(),
+    max(@timing.fast_read.micros(), @timing.dense_read.micros()),
+    originals.size,
+  )
   @count_reads(@mode(source), originals.size)
   first_copy = @end_page(target)
   @take_pages(target, u32(originals.size))
@@ -443,6 +464,7 @@ pub fn Chip.erase(edit self, block: u32, limit: Duration) -> Bool {
   spec erased = Fill { mode: :dense, is_erased: true, pages: 0, room: 0 }
   claim @fills() == (old self).fills().with_item_at(block, Fill { ..erased, is_erased: result })
   claim result or limit < @timing.erase
+  claim @clock() <= (old self).clock() + @timing.erase.micros()
 
   done = @blocks[block].erased_for
   spent = min(limit, @timing.erase - done)

@@ -126,6 +126,7 @@ pub fn Store.new(geometry: Geometry, timing: Timing, capacity: u32) -> Store {
   require geometry.dense_pages() < max_pages
 
   claim result.chip.geometry == geometry and result.folding is none and result.most_used() == 0
+  claim result.chip.timing == timing
   claim result.ledger.fast_blocks == 0 and result.ledger.free_blocks() == geometry.blocks
   claim result.openings().all(opening => opening is none)
   claim result.contents.size == capacity
@@ -231,6 +232,7 @@ pub fn Store.open(edit self, mode: Mode) -> u32 {
   claim @ledger.fast_blocks == old @ledger.fast_blocks + Int(mode is :fast)
   claim @ledger.free_blocks() == (old self).ledger.free_blocks() - 1
   claim @has_sources_of(old self)
+  claim @time_since(old self) <= @chip.timing.erase.micros()
 
   if @ledger.erased_blocks() == 0 { @erase_stale(@chip.timing.erase) }
   block = @ledger.open(mode)
@@ -280,6 +282,7 @@ pub fn Store.erase_stale(edit self, limit: Duration) {
   claim @openings() == (old self).openings() and @ledger.fast_blocks == old @ledger.fast_blocks
   claim @ledger.free_blocks() == (old self).ledger.free_blocks()
   claim @ledger.count_of(:erased) > 0 or limit < @chip.timing.erase
+  claim @time_since(old self) <= @chip.timing.erase.micros()
   claim @has_sources_of(old self)
   claim every block, status in @ledger.blocks {
     status.mode() == (old @ledger.blocks)[block].mode()
@@ -319,6 +322,7 @@ pub fn Store.write(edit self, block: u32, sector: u32, bytes: [u8]) {
 
   claim never panics except [count_up]
   claim @has_written(old self, block, sector, 1, bytes) and @ledger.blocks[block].live > 0
+  claim @time_since(old self) <= @chip.timing.most_to_program()
 
   proof @chip.unprogrammed_pages_are_free(block)
   var replaced = [@map.bind(sector, @chip.end_page(block))]
@@ -439,6 +443,7 @@ pub fn Store.open_target(edit self, mode: Mode) -> u32 {
   claim @openings() == (old self).openings() and @ledger.fast_blocks == old @ledger.fast_blocks
   claim @ledger.free_blocks() == (old self).ledger.free_blocks() - 1
   claim @has_sources_of(old self) and @has_lost_no_copy()
+  claim @time_since(old self) <= @chip.timing.erase.micros()
 
   target = @open(:dense)
   @folding = proof_only(some(Folding { mode, target, first_copy: @chip.start_of(target) }))
@@ -502,6 +507,7 @@ pub fn Store.copy_pages(edit self, source: u32, originals: [u32], target: u32, n
   claim @openings() == (old self).openings()
   claim @has_lost_no_copy() or not (old self).has_lost_no_copy()
   claim @chip.fills() == (old self).chip.fills_after(target, originals.size)
+  claim @time_since(old self) <= @chip.timing.most_to_copy(originals.size)
 
   proof @chip.unprogrammed_pages_are_free(target)
   @chip.copy_pages(source, originals, target)
@@ -621,6 +627,7 @@ inline fn program(
   }
 
   claim chip.memory().differs_within((old chip).memory(), start, count)
+  claim count != 1 or chip.clock() <= (old chip).clock() + chip.timing.most_to_program()
 
   proof chip.kept_pages_are_counted(block)
   ledger.gain(block, count)

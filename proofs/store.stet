@@ -121,6 +121,9 @@ pub spec fn Store.has_counts_of(self, before: Store) -> Bool {
     and @ledger.free_blocks() == before.ledger.free_blocks()
 }
 
+// The microseconds that the chip has spent since then.
+pub spec fn Store.time_since(self, before: Store) -> Int { @chip.clock() - before.chip.clock() }
+
 // Each of some pages is kept and is there once, or is the blank one.
 spec fn may_retire(chip: Chip, pages: [u32]) -> Bool {
   are_distinct(pages, chip.blank_page) and pages.all(page => chip.keeps(page))
