@@ -4,6 +4,8 @@
 // it, it's stale and waits to be erased. It's in no queue or ranking while it's open or a fold is
 // reading it.
 
+part proofs/ledger
+
 import ./census { Census }
 import ./chip { Mode }
 import ./queues { Queues, no_queue }
@@ -251,6 +253,7 @@ pub fn Ledger.take_source(edit self, mode: Mode, dense_pages: Int) -> u32? {
     block < @blocks.size
       and (old @blocks)[block].is_worth_folding(mode, dense_pages)
       and @blocks == (old self).with_role(block, :source(mode))
+      and (mode is :fast or @blocks[block].live <= (old self).fewest_dense())
   } else {
     @blocks == old @blocks
       and every status in @blocks { not status.is_worth_folding(mode, dense_pages) }

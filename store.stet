@@ -247,8 +247,10 @@ pub fn Store.close(edit self, block: u32) {
   claim never panics except [count_up]
   claim @openings() == (old self).openings().with_item_at(block, none) and @has_only_freed(old self)
   claim @ledger.count_of(:hot) == (old self).ledger.count_of(:hot)
+  claim @is_no_worse(old self)
 
   @ledger.close(block, @chip.mode(block))
+  proof @ledger.gets_no_worse(old @ledger)
 }
 
 // Closes a fast block that has live pages, and keeps it from being folded until it's cooled.
@@ -258,8 +260,10 @@ pub fn Store.close_as_hot(edit self, block: u32) {
 
   claim never panics except [count_up]
   claim @openings() == (old self).openings().with_item_at(block, none) and @has_only_freed(old self)
+  claim @is_no_worse(old self)
 
   @ledger.close_as_hot(block)
+  proof @ledger.gets_no_worse(old @ledger)
 }
 
 // Puts the oldest hot block in line to be folded.
@@ -270,8 +274,10 @@ pub fn Store.cool_oldest(edit self) {
   claim @ledger.free_blocks() == (old self).ledger.free_blocks()
   claim @ledger.count_of(:hot) == (old self).ledger.count_of(:hot) - 1
   claim @foldable(:dense) == (old self).foldable(:dense)
+  claim @is_no_worse(old self)
 
   @ledger.cool_oldest()
+  proof @ledger.gets_no_worse(old @ledger)
 }
 
 // Works on erasing the next stale block, for no longer than the limit.
@@ -282,6 +288,7 @@ pub fn Store.erase_stale(edit self, limit: Duration) {
   claim @openings() == (old self).openings() and @ledger.fast_blocks == old @ledger.fast_blocks
   claim @ledger.free_blocks() == (old self).ledger.free_blocks()
   claim @ledger.count_of(:erased) > 0 or limit < @chip.timing.erase
+  claim @is_no_worse(old self)
   claim @time_since(old self) <= @chip.timing.erase.micros()
   claim @has_sources_of(old self)
   claim every block, status in @ledger.blocks {
@@ -290,12 +297,14 @@ pub fn Store.erase_stale(edit self, limit: Duration) {
 
   block = @ledger.next_to_erase()
   if @chip.erase(block, limit) { @ledger.mark_erased(block) }
+  proof @ledger.gets_no_worse(old @ledger)
 }
 
 pub inline fn Store.read(edit self, sector: Size, edit bytes: [u8]) -> ignorable Duration {
   proved require sector < @contents.size and bytes.size == @chip.geometry.sector_size
 
   claim bytes == @contents[sector] and @has_settled(old self)
+  claim if (old self).is_settled() { @is_no_worse(old self) }
 
   @settle()
   @chip.read(@map.page_to_read(sector), edit bytes)
@@ -310,6 +319,7 @@ pub fn Store.read_all(edit self, first: Int, count: Int, edit bytes: [u8]) -> Du
   }
 
   claim @has_settled(old self)
+  claim if (old self).is_settled() { @is_no_worse(old self) }
 
   @settle()
   @chip.read_all(@map.pages_to_read(first, count), edit bytes)
@@ -323,12 +333,15 @@ pub fn Store.write(edit self, block: u32, sector: u32, bytes: [u8]) {
   claim never panics except [count_up]
   claim @has_written(old self, block, sector, 1, bytes) and @ledger.blocks[block].live > 0
   claim @time_since(old self) <= @chip.timing.most_to_program()
+  claim @is_no_worse(old self)
 
   proof @chip.unprogrammed_pages_are_free(block)
   var replaced = [@map.bind(sector, @chip.end_page(block))]
   @used += 1 - retire(edit @chip, edit @ledger, edit replaced)
   program(edit @chip, edit @ledger, block, 1, bytes)
   @contents = proof_only(with_pieces(@contents, sector, 1, bytes, @chip.geometry.sector_size))
+  proof @ledger.gets_no_worse(old @ledger)
+  proof @chip.keeps_no_more(old @chip, (old self).fold().next_page, (old self).fold().end_page)
 }
 
 // Like `write_all`, but leaves the map and the counts for `settle`.
@@ -385,6 +398,7 @@ pub inline fn Store.is_settled(self) -> Bool { @staging.size == 0 }
 
 pub inline fn Store.settle(edit self) {
   claim @has_settled(old self)
+  claim if (old self).is_settled() { identical(self, old self) }
 
   if not @is_settled() { @bind_staged() }
 }
@@ -429,10 +443,13 @@ pub fn Store.trim(edit self, first: Int, count: Int = 1) {
   spec zeros = repeated_byte(0, old @chip.geometry.sector_size)
   claim never panics except [count_up]
   claim @contents == with_range(old @contents, first, count, zeros) and @has_settled(old self)
+  claim @is_no_worse(old self)
 
   @used -= retire_all(edit @chip, edit @ledger, @map.pages_to_read(first, count))
   @map.unbind_all(first, count)
   @contents = proof_only(with_range(@contents, first, count, zeros))
+  proof @ledger.gets_no_worse(old @ledger)
+  proof @chip.keeps_no_more(old @chip, (old self).fold().next_page, (old self).fold().end_page)
 }
 
 // Opens the dense block that a fold will copy into.
@@ -475,9 +492,20 @@ pub fn Store.take_source(edit self, mode: Mode) -> u32? {
     @folding == old @folding and @foldable(mode) == 0
   }
 
+  // A compaction takes the emptiest block.
+  claim @ledger.count_of(:dense)
+    == (old self).ledger.count_of(:dense) - Int(mode is :dense and result is not none)
+  claim if result is none {
+    mode is :fast or (old self).ledger.fewest_dense() >= 3 * @chip.geometry.fast_pages
+  } else {
+    @left_to_copy()
+      <= if mode is :fast { @chip.geometry.fast_pages } else { (old self).ledger.fewest_dense() }
+  }
+
   source = try @ledger.take_source(mode, @chip.geometry.dense_pages())
   proof @chip.unprogrammed_pages_are_free(source)
   proof @chip.kept_pages_are_counted(source)
+  proof @chip.keeps_all_in(source, @chip.start_of(source), @chip.end_of(source))
   @folding = proof_only(
     some(Folding {
       ..before,
@@ -508,8 +536,10 @@ pub fn Store.copy_pages(edit self, source: u32, originals: [u32], target: u32, n
   claim @has_lost_no_copy() or not (old self).has_lost_no_copy()
   claim @chip.fills() == (old self).chip.fills_after(target, originals.size)
   claim @time_since(old self) <= @chip.timing.most_to_copy(originals.size)
+  claim @left_to_copy() + originals.size <= (old self).left_to_copy()
 
   proof @chip.unprogrammed_pages_are_free(target)
+  proof @chip.keeps_fewer_after(originals, before.next_page, next_page, before.end_page)
   @chip.copy_pages(source, originals, target)
   @folding =
     proof_only(some(Folding { ..before, next_page, originals: before.originals + originals }))
@@ -539,6 +569,7 @@ pub fn Store.switch_to_copies(
     and @has_counts_of(old self)
     and @has_sources_of(old self)
   claim @has_lost_no_copy() or not (old self).has_lost_no_copy()
+  claim @left_to_copy() <= (old self).left_to_copy()
 
   proof @chip.unprogrammed_pages_are_free(target)
   proof @chip.kept_pages_are_counted(target)
@@ -550,6 +581,7 @@ pub fn Store.switch_to_copies(
   prove @foldable(:fast) == (old self).foldable(:fast)
   prove @foldable(:dense) == (old self).foldable(:dense)
   prove @ledger.has_roles_of(old @ledger)
+  proof @chip.keeps_no_more(old @chip, before.next_page, before.end_page)
   proof before.keeps_other_copies(old @chip, @chip, old @ledger, @ledger, source, originals)
   @folding = proof_only(some(after))
 }
@@ -579,8 +611,13 @@ pub fn Store.return_source(edit self, block: u32) {
       and @ledger.fast_blocks == old @ledger.fast_blocks - Int(before.mode is :fast)
   }
 
+  claim @ledger.free_blocks() > (old self).ledger.free_blocks()
+    or before.mode is :fast
+    or @ledger.fewest_dense() <= (old self).left_to_copy()
+
   proof @chip.kept_pages_are_counted(block)
   prove not is_drained or @chip.kept_in(block) == 0
+  proof if not is_drained { @chip.keeps_all_in(block, before.next_page, before.end_page) }
   @ledger.return_source(block, @chip.mode(block))
   @folding = proof_only(some(after))
 }
@@ -597,8 +634,11 @@ pub fn Store.close_target(edit self, block: u32) {
   claim @folding is none and @openings() == (old self).openings() and @has_only_freed(old self)
   claim @foldable(:dense) <= (old self).foldable(:dense) + Int(not is_all_live)
   claim copies > 0 or @ledger.free_blocks() > (old self).ledger.free_blocks()
+  claim @ledger.free_blocks() > (old self).ledger.free_blocks()
+    or @ledger.fewest_dense() <= min(copies, (old self).ledger.fewest_dense())
 
   @ledger.close(block, :dense)
+  proof @ledger.gets_no_worse(old @ledger)
   @folding = proof_only(none)
 }
 

@@ -121,6 +121,16 @@ pub spec fn Store.has_counts_of(self, before: Store) -> Bool {
     and @ledger.free_blocks() == before.ledger.free_blocks()
 }
 
+// The live pages of the fold's last source that it hasn't looked at yet.
+pub spec fn Store.left_to_copy(self) -> Int { @chip.kept_from(@fold().next_page, @fold().end_page) }
+
+// A block has been freed, or else freeing one takes no more copying than it did.
+pub spec fn Store.is_no_worse(self, before: Store) -> Bool {
+  @ledger.is_no_worse(before.ledger)
+    and @ledger.fast_blocks <= before.ledger.fast_blocks
+    and @left_to_copy() <= before.left_to_copy()
+}
+
 // The microseconds that the chip has spent since then.
 pub spec fn Store.time_since(self, before: Store) -> Int { @chip.clock() - before.chip.clock() }
 
