@@ -4,8 +4,11 @@
 // Three full fast blocks fill it exactly. If overwrites have thinned them, it goes on to the next
 // ones in line. Compacting is the same job, with dense blocks as the sources.
 
+part proofs/fold
+
 import ./chip { Mode }
 import ./counters { count_up }
+import ./sizing { sure_gain, working_blocks }
 import ./store { Folding, Store }
 
 pub type Fold {
@@ -61,6 +64,7 @@ spec fn Fold.has_gone_on(self, store: Store, before: Fold, old_store: Store) -> 
     and store.has_counts_of(old_store)
     and store.openings() == old_store.openings()
     and (store.has_lost_no_copy() or not old_store.has_lost_no_copy())
+    and (not fits_on_chip(store) or @shortfall(store) <= before.shortfall(old_store))
 }
 
 // The fold is over, and has freed a block. Given fast blocks, it has left fewer. Given dense ones
@@ -87,6 +91,8 @@ pub fn Fold.start(edit store: Store, source_mode: Mode) -> Fold {
   claim store.openings() == (old store).openings()
     and store.ledger.fast_blocks == old store.ledger.fast_blocks
   claim store.ledger.free_blocks() == (old store).ledger.free_blocks() - 1
+  claim result.sources.is_empty() and result.copied() == 0 and store.left_to_copy() == 0
+  claim store.has_dense_blocks_of(old store)
   claim store.time_since(old store) <= store.chip.timing.erase.micros()
 
   Fold { source_mode, target: store.open_target(source_mode) }
@@ -114,6 +120,12 @@ pub fn Fold.step(edit self, edit store: Store, most: Int = 1) -> Bool {
   }
 
   claim if result { (old self).has_ended(store, old store) }
+  claim result
+    or (@copied() == (old self).copied() + most and @copied() < 3 * store.chip.geometry.fast_pages)
+  claim if result and fits_on_chip(store) {
+    store.ledger.free_blocks() > 1 or shortfall_of(store) <= (old self).shortfall(old store)
+  }
+
   claim result or most < 3 * store.chip.geometry.fast_pages
   claim store.time_since(old store) <= store.chip.timing.most_to_copy(most)
   claim terminates
@@ -150,6 +162,7 @@ fn Fold.take_source(edit self, edit store: Store) -> Bool {
     @next_page >= @end_page and store.foldable(@source_mode) == 0
   }
 
+  proof some_block_is_worth_compacting(store)
   source = store.take_source(@source_mode) else return false
   @sources.push(source)
   @ends.push(@originals.size)
@@ -185,6 +198,11 @@ fn Fold.finish(self, edit store: Store) {
     or (@next_page >= @end_page and store.foldable(@source_mode) == 0)
 
   claim @has_ended(store, old store)
+  claim if fits_on_chip(store) {
+    store.ledger.free_blocks() > 1 or shortfall_of(store) <= @shortfall(old store)
+  }
+
+  proof some_block_is_worth_compacting(store)
 
   // The first source always fits, so only a later one can be left with live pages.
   prove @next_page >= @end_page or @sources.size >= 2
@@ -202,6 +220,7 @@ fn Fold.finish(self, edit store: Store) {
     invariant store.openings() == (old store).openings()
       and store.has_counts_of(old store)
       and store.has_sources_of(old store)
+    invariant store.left_to_copy() <= (old store).left_to_copy()
 
     first_copy = store.chip.first_page(@target) + u32(start)
     store.switch_to_copies(source, @originals[start..@ends[at]], @target, first_copy)
@@ -225,6 +244,12 @@ fn Fold.finish(self, edit store: Store) {
     invariant at == 0
       or (store.ledger.free_blocks() > (old store).ledger.free_blocks()
         and store.ledger.fast_blocks <= old store.ledger.fast_blocks - Int(@source_mode is :fast))
+    invariant is_done or store.left_to_copy() <= (old store).left_to_copy()
+    invariant store.ledger.free_blocks() >= at
+      or (is_done
+        and store.ledger.free_blocks() == at - 1
+        and @next_page < @end_page
+        and (@source_mode is :fast or store.ledger.fewest_dense() <= (old store).left_to_copy()))
 
     store.return_source(source)
   }

@@ -4,7 +4,7 @@
 // has to win another back before they've filled it. README.md works through an example.
 
 import ./chip { Count, Geometry, Timing }
-import ./sizing { max_capacity }
+import ./sizing { least_gain, max_capacity }
 
 // A sector copies at most `pages` pages, so a fold is spread over at most `sectors` sectors.
 pub data Pacing { pages: Count, sectors: Count }
@@ -41,11 +41,4 @@ fn least_pages(geometry: Geometry, capacity: Int) -> Int {
   dense_pages = geometry.dense_pages()
   folds = dense_pages.ceil_div(least_gain(geometry, capacity))
   dense_pages.ceil_div(dense_pages / folds)
-}
-
-// The pages that each compaction is sure to win. All but three blocks are there to choose from, so
-// the emptiest has no more than its share of the capacity. Counting on at most a third of a block
-// leaves time for a fold that was already under way, and for one of the fast blocks.
-fn least_gain(geometry: Geometry, capacity: Int) -> Int {
-  min(geometry.dense_pages() - capacity / (geometry.blocks - 3), geometry.fast_pages)
 }

@@ -15,6 +15,30 @@ pub fn max_capacity(geometry: Geometry) -> Int {
   (geometry.blocks - working_blocks) * geometry.dense_pages()
 }
 
+// The pages that each compaction is sure to win, when there's no spare block and no fast one. All
+// but three blocks are there to choose from, so the emptiest has no more than its share of the
+// capacity. Counting on at most a third of a block lets a fold of fast blocks be sure of as much.
+pub fn least_gain(geometry: Geometry, capacity: Int) -> Int {
+  require 1 <= capacity <= max_capacity(geometry)
+
+  claim result == sure_gain(geometry, capacity)
+
+  min(geometry.dense_pages() - capacity / (geometry.blocks - 3), geometry.fast_pages)
+}
+
+// `least_gain`, for proofs.
+pub spec fn sure_gain(geometry: Geometry, capacity: Int) -> Int {
+  opaque
+
+  spec dense_pages = 3 * geometry.fast_pages
+  claim 1 <= result <= geometry.fast_pages
+  claim if 1 <= capacity <= (geometry.blocks - working_blocks) * dense_pages {
+    capacity < (geometry.blocks - 3) * (dense_pages - result + 1)
+  }
+
+  (3 * geometry.fast_pages - capacity / max(geometry.blocks - 3, 1)).clamp(1, geometry.fast_pages)
+}
+
 // The most blocks that may be in the fast mode while `used` sectors hold data. That's a share of
 // the blocks that would be spare if all the data were dense.
 pub fn fast_limit(geometry: Geometry, share: Percent, used: Int) -> Int {

@@ -231,7 +231,7 @@ pub fn Store.open(edit self, mode: Mode) -> u32 {
     .with_item_at(result, some(Opening { mode, room: mode.bits * @chip.geometry.fast_pages }))
   claim @ledger.fast_blocks == old @ledger.fast_blocks + Int(mode is :fast)
   claim @ledger.free_blocks() == (old self).ledger.free_blocks() - 1
-  claim @has_sources_of(old self)
+  claim @has_sources_of(old self) and @has_dense_blocks_of(old self)
   claim @time_since(old self) <= @chip.timing.erase.micros()
 
   if @ledger.erased_blocks() == 0 { @erase_stale(@chip.timing.erase) }
@@ -290,7 +290,7 @@ pub fn Store.erase_stale(edit self, limit: Duration) {
   claim @ledger.count_of(:erased) > 0 or limit < @chip.timing.erase
   claim @is_no_worse(old self)
   claim @time_since(old self) <= @chip.timing.erase.micros()
-  claim @has_sources_of(old self)
+  claim @has_sources_of(old self) and @has_dense_blocks_of(old self)
   claim every block, status in @ledger.blocks {
     status.mode() == (old @ledger.blocks)[block].mode()
   }
@@ -459,7 +459,7 @@ pub fn Store.open_target(edit self, mode: Mode) -> u32 {
   claim @folding == some(Folding { mode, target: result, first_copy: @chip.start_of(result) })
   claim @openings() == (old self).openings() and @ledger.fast_blocks == old @ledger.fast_blocks
   claim @ledger.free_blocks() == (old self).ledger.free_blocks() - 1
-  claim @has_sources_of(old self) and @has_lost_no_copy()
+  claim @has_sources_of(old self) and @has_dense_blocks_of(old self) and @has_lost_no_copy()
   claim @time_since(old self) <= @chip.timing.erase.micros()
 
   target = @open(:dense)

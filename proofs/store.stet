@@ -116,6 +116,11 @@ pub spec fn Store.has_sources_of(self, before: Store) -> Bool {
   @foldable(:fast) == before.foldable(:fast) and @foldable(:dense) == before.foldable(:dense)
 }
 
+pub spec fn Store.has_dense_blocks_of(self, before: Store) -> Bool {
+  @ledger.count_of(:dense) == before.ledger.count_of(:dense)
+    and @ledger.fewest_dense() <= before.ledger.fewest_dense()
+}
+
 pub spec fn Store.has_counts_of(self, before: Store) -> Bool {
   @ledger.fast_blocks == before.ledger.fast_blocks
     and @ledger.free_blocks() == before.ledger.free_blocks()

@@ -1,0 +1,65 @@
+// How near a fold brings a drive that has no spare block to having one.
+//
+// A compaction empties one block and part of a second, which the next compaction starts with. So
+// the emptiest block has fewer live pages after each, until one empties two blocks. The *shortfall*
+// is the most live pages that the emptiest block can have.
+
+part of fold
+
+pub spec fn gain_of(store: Store) -> Int { sure_gain(store.chip.geometry, store.contents.size) }
+
+pub spec fn worst_shortfall(store: Store) -> Int {
+  3 * store.chip.geometry.fast_pages - gain_of(store)
+}
+
+// This is for when no fold is under way.
+pub spec fn shortfall_of(store: Store) -> Int {
+  if store.ledger.fast_blocks > 0 { return worst_shortfall(store) }
+  min(store.ledger.fewest_dense(), worst_shortfall(store))
+}
+
+// The shortfall once this fold has ended, unless a block is spare by then.
+pub spec fn Fold.shortfall(self, store: Store) -> Int {
+  (ledger, fast_pages, worst) =
+    (store.ledger, store.chip.geometry.fast_pages, worst_shortfall(store))
+  (taken, load) = (@sources.size, @copied() + store.left_to_copy())
+
+  // Two fast blocks make a spare one, and the last one makes a dense block that's mostly empty.
+  if @source_mode is :fast {
+    has_enough = @supply(store) >= 2 or (@supply(store) == 1 and ledger.fast_blocks <= 1)
+    fits = taken > 2 or load <= taken * fast_pages
+    return if has_enough and fits { fast_pages } else { worst }
+  }
+
+  if ledger.fast_blocks > 0 or ledger.count_of(:dense) + taken < store.chip.geometry.blocks - 2 {
+    return worst
+  }
+
+  if taken > 2 { return 0 }
+  to_come = if taken == 0 { shortfall_of(store) + worst } else if taken == 1 { worst } else { 0 }
+  max(min(load + to_come - 3 * fast_pages, worst), 0)
+}
+
+pub spec fn Fold.copied(self) -> Int { @originals.size }
+
+pub spec fn fits_on_chip(store: Store) -> Bool {
+  1
+    <= store.contents.size
+    <= (store.chip.geometry.blocks - working_blocks) * 3 * store.chip.geometry.fast_pages
+}
+
+proof fn some_block_is_worth_compacting(store: Store) {
+  require store.is_settled()
+
+  (ledger, choices) = (store.ledger, store.chip.geometry.blocks - 3)
+  claim if fits_on_chip(store) and ledger.count_of(:dense) >= choices {
+    ledger.fewest_dense() <= worst_shortfall(store) and store.foldable(:dense) > 0
+  }
+
+  if fits_on_chip(store) {
+    ledger.emptiest_is_at_most_average()
+    prove ledger.live_pages() <= store.contents.size
+    scaling_keeps_order(choices, ledger.count_of(:dense), ledger.fewest_dense())
+    scaling_keeps_order(worst_shortfall(store) + 1, ledger.fewest_dense(), choices)
+  }
+}
