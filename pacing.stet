@@ -3,8 +3,10 @@
 // A drive with a `max_wait` keeps a free block in reserve. Once writes have opened that block, it
 // has to win another back before they've filled it. README.md works through an example.
 
+part proofs/pacing
+
 import ./chip { Count, Geometry, Timing }
-import ./sizing { least_gain, max_capacity }
+import ./sizing { least_gain, max_capacity, sure_gain }
 
 // A sector copies at most `pages` pages, so a fold is spread over at most `sectors` sectors.
 pub data Pacing { pages: Count, sectors: Count }
@@ -21,9 +23,21 @@ pub fn pacing_for(geometry: Geometry, timing: Timing, capacity: Int, max_wait: D
   require 1 <= capacity <= max_capacity(geometry)
   require max_wait >= least_wait(geometry, timing, capacity)
 
+  claim result.keeps_up(geometry, capacity) and result.keeps_to(timing, max_wait)
+
   extra = (max_wait - least_wait(geometry, timing, capacity)) / copy_time(timing)
   pages = min(least_pages(geometry, capacity) + extra, geometry.dense_pages())
-  Pacing { pages, sectors: geometry.dense_pages().ceil_div(pages) }
+  pacing = Pacing { pages, sectors: geometry.dense_pages().ceil_div(pages) }
+  proof pacing.copies_enough(geometry.dense_pages(), sure_gain(geometry, capacity))
+  proof copies_fit(
+    overhead(timing),
+    copy_time(timing),
+    least_pages(geometry, capacity),
+    pages,
+    max_wait,
+  )
+  proof pacing.longest_is(timing)
+  pacing
 }
 
 // A sector's own program, and an erase each for its own block and for a fold's.
@@ -38,7 +52,22 @@ fn copy_time(timing: Timing) -> Duration {
 // The pages that each sector has to copy, for one block's sectors to pay for the folds that free
 // another.
 fn least_pages(geometry: Geometry, capacity: Int) -> Int {
+  require 1 <= capacity <= max_capacity(geometry)
+
+  claim result == pages_needed(3 * geometry.fast_pages, sure_gain(geometry, capacity))
+
   dense_pages = geometry.dense_pages()
   folds = dense_pages.ceil_div(least_gain(geometry, capacity))
   dense_pages.ceil_div(dense_pages / folds)
+}
+
+// With the default timing and capacity, any chip this large accepts 12 ms.
+pub proof fn large_drives_accept_12_ms(geometry: Geometry) {
+  require geometry.blocks >= 256, geometry.fast_pages >= 16, geometry.is_addressable()
+
+  most = max_capacity(geometry)
+  claim least_wait(geometry, Timing {}, most - most * 7 / 100) <= 12ms
+
+  default_gain(geometry, most - most * 7 / 100)
+  twenty_pages_are_enough(3 * geometry.fast_pages, sure_gain(geometry, most - most * 7 / 100))
 }
