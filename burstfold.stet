@@ -55,11 +55,16 @@ pub type Drive {
   stream_sectors: Size,
   streams: Streams,
   controller: Controller,
+  // The limit that was asked for. It's only for proofs, and isn't stored.
+  pub readonly max_wait: ProofOnly<Duration?>,
 }
   claim @capacity == @contents().size
     and @sector_size == @controller.store.chip.geometry.sector_size
   // After every call, the fast area is within its limit.
   claim @controller.is_within_limit()
+  claim @controller.is_on_schedule()
+  claim if @max_wait is some(limit) { @controller.keeps_to(limit) }
+  claim every method { @max_wait == old @max_wait }
   // Only a write or a trim changes what a sector holds.
   claim every method except [write, trim] { @contents() == (old self).contents() }
   // Reads, trims and quiet spells leave the report alone, and nothing changes its setting.
@@ -78,6 +83,7 @@ pub fn Drive.new(settings: Config) -> Drive fails ConfigError {
   claim if succeeds {
     result.controller.store.chip.geometry == settings.geometry
       and (settings.capacity is none or settings.capacity == result.capacity)
+      and result.max_wait == settings.max_wait
   }
 
   claim if succeeds {
@@ -99,6 +105,7 @@ pub fn Drive.new(settings: Config) -> Drive fails ConfigError {
     stream_sectors: settings.stream_sectors,
     streams: Streams(),
     controller: Controller(settings, u32(capacity), pacing),
+    max_wait: proof_only(settings.max_wait),
   }
 }
 
@@ -113,6 +120,8 @@ pub fn Drive.write(edit self, first: Int, bytes: [u8]) -> ignorable Receipt fail
 
   // The report counts each written sector once, after those that it had.
   claim if succeeds { @report.has_added(old @report, bytes.size / @sector_size) }
+
+  claim if succeeds and @max_wait is some(limit) { result.longest <= limit }
 
   // However full the drive is, and with no quiet spell, the folds that a write waits for come to an
   // end.
@@ -129,6 +138,7 @@ pub fn Drive.write(edit self, first: Int, bytes: [u8]) -> ignorable Receipt fail
     invariant 0 <= done <= count
       and @contents() == with_pieces((old self).contents(), first, done, bytes, @sector_size)
     invariant @report.has_added(old @report, done)
+    invariant @controller.allows_wait(receipt.longest.micros())
     decreases count - done
 
     prove every at in 0..count - done {

@@ -69,6 +69,10 @@ pub spec fn Timing.most_to_copy(self, pages: Int) -> Int {
   pages * (max(@fast_read.micros(), @dense_read.micros()) + @dense_program.micros())
 }
 
+// A sector or a fold may first have to erase its block.
+pub spec fn Timing.most_to_write(self) -> Int { @erase.micros() + @most_to_program() }
+pub spec fn Timing.most_to_fold(self, pages: Int) -> Int { @erase.micros() + @most_to_copy(pages) }
+
 // The chip's clock stops here, at the end of a Duration's range, which is about 36,000 years.
 pub const end_of_clock = 1us * (1 << 60)
 

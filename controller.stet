@@ -1,15 +1,15 @@
 // Decides where each sector is written, and when blocks are folded.
 
-part proofs/controller
+part proofs/controller, proofs/schedule
 
 import ./chip { Mode, end_of_clock }
 import ./config { Config }
-import ./fold { Fold }
+import ./fold { Fold, gain_of, is_sure_to_gain, shortfall_of, shortfall_with }
 import ./heat { Heat }
 import ./ledger { Status }
 import ./pacing { Pacing }
 import ./proofs/lists { piece, with_pieces, with_range }
-import ./sizing { Percent, most_allowed, working_blocks }
+import ./sizing { Percent, each_block_allows_a_dense_one, most_allowed, working_blocks }
 import ./speed { Pace, Run }
 import ./staging { max_staged }
 import ./store { Counts, Store }
@@ -52,6 +52,11 @@ pub type Controller {
   claim every pub method {
     if (old self).is_within_limit() { @is_within_limit() }
   }
+  claim if @fold is some(fold) { 0 < fold.copied() < 3 * @store.chip.geometry.fast_pages }
+  claim if @pacing is some(pacing) { pacing.keeps_up(@store.chip.geometry, @store.contents.size) }
+  claim every pub method {
+    if (old self).is_on_schedule() { @is_on_schedule() }
+  }
 
 // The fast area is within its limit, and still will be if all that's staged or planned is new data.
 pub spec fn Controller.is_within_limit(self) -> Bool {
@@ -62,7 +67,11 @@ pub fn Controller.new(config: Config, capacity: u32, pacing: Pacing?) -> Control
   proved require 0
     < capacity
     <= (config.geometry.blocks - working_blocks) * 3 * config.geometry.fast_pages
+  proved require if pacing is some(given) { given.keeps_up(config.geometry, capacity) }
 
+  claim result.is_on_schedule()
+    and result.pacing == pacing
+    and result.store.chip.timing == config.timing
   claim result.is_within_limit() and result.store.chip.geometry == config.geometry
   claim result.store.contents.size == capacity
   claim result.store.contents.all(bytes => bytes == repeated_byte(0, config.geometry.sector_size))
@@ -131,6 +140,7 @@ pub inline fn Controller.write(
   // The fast area is back within its limit before the write returns.
   claim @is_within_limit()
   claim 1 <= result.sectors <= count and @has_written(old self, first, result.sectors, bytes)
+  claim if (old self).is_on_schedule() { @allows_wait(result.longest.micros()) }
   claim terminates
 
   run = if is_stream {
@@ -149,7 +159,11 @@ inline fn Controller.write_as_planned(edit self, first: u32, count: Int, bytes: 
   proved require count * @store.chip.geometry.sector_size <= bytes.size
 
   claim @is_within_limit() and @has_written(old self, first, result?.sectors else 0, bytes)
-  claim if result is some(run) { 1 <= run.sectors <= count }
+  claim if result is some(run) {
+    1 <= run.sectors <= count and @allows_wait(run.longest.micros())
+  }
+
+  claim if (old self).is_on_schedule() { @is_on_schedule() }
 
   @store.map.prefetch(first, count)
   if @plan.sectors == 0 { @make_plan() }
@@ -177,6 +191,7 @@ fn Controller.make_plan(edit self) {
   proved require @is_within_limit()
 
   claim @is_within_limit()
+  claim if (old self).is_on_schedule() { @is_on_schedule() }
 
   @settle()
   @plan = Plan { sectors: @room_for_new_data(), blocks: @open_fast }
@@ -202,7 +217,11 @@ fn Controller.write_stream(edit self, first: u32, count: Int, bytes: [u8]) -> Ru
   proved require count * @store.chip.geometry.sector_size <= bytes.size
 
   claim @is_within_limit() and @has_written(old self, first, result?.sectors else 0, bytes)
-  claim if result is some(run) { 1 <= run.sectors <= count }
+  claim if result is some(run) {
+    1 <= run.sectors <= count and @allows_wait(run.longest.micros())
+  }
+
+  claim if (old self).is_on_schedule() { @is_on_schedule() }
 
   if count == 1 { return none }
   @settle()
@@ -221,6 +240,9 @@ fn Controller.room_for_new_data(self) -> Int {
   proved require @is_settled() and @is_within_limit()
 
   claim result >= 0 and @allows(@store.ledger.fast_blocks, @store.used + result)
+  claim result == 0
+    or (@spare() >= @reserve()
+      and @allows(@store.ledger.fast_blocks, @store.used + result + @lead()))
 
   if @spare_blocks() < @reserve() { return 0 }
   most = @most_used(@store.ledger.fast_blocks)
@@ -244,13 +266,22 @@ fn Controller.write_one(edit self, sector: u32, bytes: [u8], is_stream: Bool) ->
   proved require bytes.size == @store.chip.geometry.sector_size
 
   claim @is_within_limit() and result.sectors == 1 and @has_written(old self, sector, 1, bytes)
+  claim if (old self).is_on_schedule() {
+    @is_on_schedule() and @allows_wait(result.longest.micros())
+  }
 
   @settle()
   (before, used) = (@store.chip.usage(), @store.used)
   if is_stream or not @write_fast(sector, bytes) { @write_dense(sector, bytes) }
   if @pacing is some(pacing) and @has_urgent_work() { @make_room(pacing.pages) }
+
+  // With a `max_wait`, the fast area has always shrunk before it comes to this.
   while @store.ledger.fast_blocks > @fast_limit() {
     invariant @is_settled()
+    invariant if @pacing is not none and (old self).is_on_schedule() {
+      @is_on_schedule() and @allows_wait(@store.time_since(old @store))
+    }
+
     decreases (Int(@fold is not none), @store.ledger.fast_blocks)
 
     @shrink_fast_area(@store.chip.geometry.dense_pages())
@@ -273,6 +304,10 @@ fn Controller.lead(self) -> Int { 2 * (@pacing?.sectors else 0) }
 fn Controller.has_urgent_work(self) -> Bool {
   proved require @is_settled()
 
+  claim result
+    or @pacing is none
+    or (@spare() > 0 and @allows(@store.ledger.fast_blocks, @store.used + @lead()))
+
   @pacing is not none
     and (@spare_blocks() < @reserve() or @store.ledger.fast_blocks > @fast_goal_at(@store.used))
 }
@@ -289,7 +324,12 @@ fn Controller.urgent_fold(self) -> Mode? {
 fn Controller.make_room(edit self, pages: Int) {
   proved require @is_settled() and pages > 0
 
+  claim if (old self).can_meet_deadlines(Int(@pacing?.pages == pages)) { @is_on_schedule() }
+  claim @store.ledger.fast_blocks <= old @store.ledger.fast_blocks
+  claim @store.time_since(old @store) <= @store.chip.timing.most_to_fold(pages)
+
   if @store.ledger.fast_blocks > 0 { @shrink_fast_area(pages) } else { @step_fold(:dense, pages) }
+  proof @making_room_keeps_up(old self, pages)
 }
 
 // Gets ready for the next burst, for no longer than the budget. Returns the time that it used.
@@ -311,7 +351,7 @@ pub fn Controller.idle(edit self, budget: Duration) -> Duration {
 fn Controller.cool_hot_blocks(edit self) {
   proved require @is_settled()
 
-  claim @store.ledger.fast_blocks == old @store.ledger.fast_blocks
+  claim @store.ledger.fast_blocks == old @store.ledger.fast_blocks and @is_no_worse(old self)
 
   while @store.ledger.oldest_hot_block() is some(block) {
     if not @heat.has_cooled(@closed_at[block]) and @store.ledger.hot_blocks() <= @fast_limit() / 2 {
@@ -327,6 +367,7 @@ fn Controller.do_chore(edit self, left: Duration) -> Bool {
   proved require @is_settled() and left > 0us
 
   claim @store.ledger.fast_blocks <= old @store.ledger.fast_blocks
+  claim if (old self).is_on_schedule() { @is_on_schedule() }
 
   // Erasing comes first, so that starting a fold below never has to wait for it.
   if @store.ledger.stale_blocks() > 0 {
@@ -398,6 +439,8 @@ fn Controller.write_fast(edit self, sector: u32, bytes: [u8]) -> Bool {
   proved require bytes.size == @store.chip.geometry.sector_size
 
   claim @has_written(old self, sector, Int(result), bytes)
+  claim if (old self).is_on_schedule() { @can_meet_deadlines(Int(result)) }
+  claim @store.time_since(old @store) <= if result { @store.chip.timing.most_to_write() } else { 0 }
 
   var is_hot = @heat.note_write(sector)
   if @open_fast[Int(is_hot)] is none {
@@ -421,7 +464,9 @@ fn Controller.write_fast(edit self, sector: u32, bytes: [u8]) -> Bool {
 }
 
 fn Controller.may_open_fast(self) -> Bool {
-  claim if result and @is_settled() { @store.ledger.free_blocks() > Int(@fold is none) }
+  claim if result and @is_settled() {
+    @spare() > @reserve() and @allows(@store.ledger.fast_blocks + 1, @store.used + @lead())
+  }
 
   @spare_blocks() > @reserve() and @may_grow_by(@store.counts(), 1)
 }
@@ -451,6 +496,9 @@ fn Controller.write_dense(edit self, sector: u32, bytes: [u8]) {
   proved require bytes.size == @store.chip.geometry.sector_size
 
   claim @has_written(old self, sector, 1, bytes)
+  claim if @pacing is not none and (old self).is_on_schedule() {
+    @can_meet_deadlines(1) and @store.time_since(old @store) <= @store.chip.timing.most_to_write()
+  }
 
   block = @open_dense else {
     @free_a_block()
@@ -465,7 +513,7 @@ fn Controller.write_dense(edit self, sector: u32, bytes: [u8]) {
 fn close_if_full(edit store: Store, block: u32) -> u32? {
   proved require store.is_settled() and store.has_room(block, 0)
 
-  claim store.has_only_freed(old store)
+  claim store.has_only_freed(old store) and store.is_no_worse(old store)
   claim if (old store).has_room(block, 1) {
     result == block and store.openings() == (old store).openings()
   } else {
@@ -494,9 +542,11 @@ fn Controller.free_a_block(edit self) {
   proved require @is_settled() and @open_dense is none
 
   claim @store.ledger.free_blocks() > Int(@fold is none)
+  claim if (old self).spare() > 0 { identical(self, old self) }
   claim terminates
 
   while @spare_blocks() == 0 {
+    invariant (old self).spare() == 0 or identical(self, old self)
     decreases (
       Int(@store.ledger.free_blocks() == Int(@fold is none)),
       Int(@fold is not none),
@@ -521,6 +571,9 @@ fn Controller.shrink_fast_area(edit self, pages: Int) {
     pages < 3 * @store.chip.geometry.fast_pages
   }
 
+  claim @has_made_room(old self, pages)
+  claim @store.time_since(old @store) <= @store.chip.timing.most_to_fold(pages)
+
   @line_up_fast_blocks()
   if @fold is none and @store.ledger.cold_blocks() < blocks_per_fold {
     @close_fast(0)
@@ -541,6 +594,7 @@ fn Controller.close_fast(edit self, kind: Size) {
   claim @open_fast[kind] is none and @open_fast[1 - kind] == old @open_fast[1 - kind]
   claim @store.has_only_freed(old @store)
     and @store.ledger.count_of(:hot) == (old @store).ledger.count_of(:hot)
+  claim @is_no_worse(old self) and @store.has_freed_lost_blocks(old @store)
 
   if @open_fast[kind].take() is some(block) { @store.close(block) }
 }
@@ -554,6 +608,7 @@ fn Controller.line_up_fast_blocks(edit self) {
   claim @fold is not none
     or @store.ledger.count_of(:cold) >= blocks_per_fold
     or @store.ledger.count_of(:hot) == 0
+  claim @is_no_worse(old self)
 
   if @fold is not none { return }
   while @store.ledger.cold_blocks() < blocks_per_fold and @store.ledger.hot_blocks() > 0 {
@@ -578,9 +633,22 @@ fn Controller.step_fold(edit self, source_mode: Mode, pages: Int) {
 
   claim @has_folded(old self, source_mode)
   claim @fold is none or pages < 3 * @store.chip.geometry.fast_pages
+  claim @has_stepped(old self, source_mode, pages)
+  claim if old @fold is not none or (old self).is_ready_for(source_mode) {
+    @has_gained(old self, source_mode)
+  }
+
+  claim @store.time_since(old @store) <= @store.chip.timing.most_to_fold(pages)
+
+  proof @other_blocks_are_dense()
+  prove if @fold is none and @spare() == 0 and @is_ready_for(source_mode) {
+    is_sure_to_gain(@store, source_mode)
+  }
 
   if @fold is none { @fold = Fold.start(edit @store, source_mode) }
   edit fold = @fold else panic("a fold has been started")
+  prove (old self).shortfall()
+    == if old @fold is none { shortfall_of(old @store) } else { fold.shortfall(@store) }
   if fold.step(edit @store, pages) { @fold = none }
 }
 

@@ -91,8 +91,11 @@ pub fn Fold.start(edit store: Store, source_mode: Mode) -> Fold {
   claim store.openings() == (old store).openings()
     and store.ledger.fast_blocks == old store.ledger.fast_blocks
   claim store.ledger.free_blocks() == (old store).ledger.free_blocks() - 1
-  claim result.sources.is_empty() and result.copied() == 0 and store.left_to_copy() == 0
-  claim store.has_dense_blocks_of(old store)
+  claim result.copied() == 0
+  claim if is_sure_to_gain(old store, source_mode) {
+    result.shortfall(store) <= max(shortfall_of(old store) - gain_of(store), 0)
+  }
+
   claim store.time_since(old store) <= store.chip.timing.erase.micros()
 
   Fold { source_mode, target: store.open_target(source_mode) }

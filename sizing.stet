@@ -96,6 +96,19 @@ pub proof fn fewer_blocks_allow_more(geometry: Geometry, share: Percent, fewer: 
   claim fewer > more or most_allowed(geometry, share, fewer) >= most_allowed(geometry, share, more)
 }
 
+// With a fast block less, there's room for at least a dense block's worth of new data.
+pub proof fn each_block_allows_a_dense_one(
+  geometry: Geometry,
+  share: Percent,
+  fewer: Int,
+  more: Int,
+) {
+  claim if 0 <= fewer < more and most_allowed(geometry, share, more) >= 0 {
+    most_allowed(geometry, share, fewer)
+      >= most_allowed(geometry, share, more) + 3 * geometry.fast_pages
+  }
+}
+
 // The fast area's limit never rises as the drive fills, and is 0 when every block is needed.
 pub proof fn fast_limit_shrinks(geometry: Geometry, share: Percent, less: Int, more: Int) {
   require 0 <= less <= more <= max_capacity(geometry)

@@ -153,7 +153,11 @@ pub inline fn Store.counts(self) -> Counts {
   claim 0 <= result.used <= 1 << 33
   claim -max_staged <= result.fast_blocks <= 1 << 32
     and 0 <= result.free_blocks <= @chip.geometry.blocks + max_staged
-  claim if @is_settled() { result.free_blocks == @ledger.free_blocks() }
+  claim if @is_settled() {
+    result.free_blocks == @ledger.free_blocks()
+      and result.fast_blocks == @ledger.fast_blocks
+      and result.used == @used
+  }
 
   (fast, dense) = @blocks_to_be_freed()
   Counts {
@@ -247,6 +251,7 @@ pub fn Store.close(edit self, block: u32) {
   claim never panics except [count_up]
   claim @openings() == (old self).openings().with_item_at(block, none) and @has_only_freed(old self)
   claim @ledger.count_of(:hot) == (old self).ledger.count_of(:hot)
+    and @has_freed_lost_blocks(old self)
   claim @is_no_worse(old self)
 
   @ledger.close(block, @chip.mode(block))

@@ -40,6 +40,32 @@ pub spec fn Fold.shortfall(self, store: Store) -> Int {
   max(min(load + to_come - 3 * fast_pages, worst), 0)
 }
 
+pub spec fn shortfall_with(fold: Fold?, store: Store) -> Int {
+  opaque
+
+  claim Int(fold is none) <= result <= worst_shortfall(store)
+
+  if fold is some(under_way) { under_way.shortfall(store) } else { shortfall_of(store) }
+}
+
+pub proof fn shortfall_gets_no_worse(fold: Fold?, store: Store, before: Store) {
+  about shortfall_with(fold, store), shortfall_with(fold, before)
+
+  claim if store.is_no_worse(before)
+      and store.chip.geometry == before.chip.geometry
+      and store.contents.size == before.contents.size {
+    store.ledger.free_blocks() > before.ledger.free_blocks()
+      or shortfall_with(fold, store) <= shortfall_with(fold, before)
+  }
+}
+
+// There are enough blocks of that kind in line for a new fold to lower the shortfall.
+pub spec fn is_sure_to_gain(store: Store, mode: Mode) -> Bool {
+  fast = store.ledger.fast_blocks
+  if mode is :fast { return fast > 0 and store.foldable(:fast) >= min(fast, 2) }
+  fast == 0 and store.ledger.count_of(:dense) >= store.chip.geometry.blocks - 2
+}
+
 pub spec fn Fold.copied(self) -> Int { @originals.size }
 
 pub spec fn fits_on_chip(store: Store) -> Bool {

@@ -28,7 +28,7 @@ pub spec fn Pacing.keeps_up(self, geometry: Geometry, capacity: Int) -> Bool {
 
 // The most microseconds that a sector takes, if it copies no more than its share.
 pub spec fn Pacing.longest(self, timing: Timing) -> Int {
-  timing.most_to_program() + 2 * timing.erase.micros() + timing.most_to_copy(@pages)
+  timing.most_to_write() + timing.most_to_fold(@pages)
 }
 
 // No sector outlasts the chip's clock, so the longest limit is always kept.

@@ -121,6 +121,12 @@ pub spec fn Store.has_dense_blocks_of(self, before: Store) -> Bool {
     and @ledger.fewest_dense() <= before.ledger.fewest_dense()
 }
 
+// Each fast block that has gone is free.
+pub spec fn Store.has_freed_lost_blocks(self, before: Store) -> Bool {
+  @ledger.fast_blocks + @ledger.free_blocks()
+    >= before.ledger.fast_blocks + before.ledger.free_blocks()
+}
+
 pub spec fn Store.has_counts_of(self, before: Store) -> Bool {
   @ledger.fast_blocks == before.ledger.fast_blocks
     and @ledger.free_blocks() == before.ledger.free_blocks()

@@ -1,0 +1,141 @@
+// Why a drive with a `max_wait` never has to wait for a whole fold.
+//
+// It has two deadlines, both counted in written sectors. A fast block has to go before new data
+// lowers the limit, and a block has to be spare before the open dense one is full.
+
+part of controller
+
+pub spec fn Controller.is_on_schedule(self) -> Bool { @can_meet_deadlines(0) }
+
+// `owed` is 1 if a sector has just been written and has yet to copy its pages, and otherwise 0.
+spec fn Controller.can_meet_deadlines(self, owed: Int) -> Bool {
+  pacing = @pacing else return true
+  most_used = @store.most_used() + max(@plan.sectors, 0)
+  @allows(@store.ledger.fast_blocks, most_used + @sectors_to_shrink(pacing) - owed)
+    and (@spare() > 0 or (@is_settled() and @sectors_to_free(pacing) <= @dense_room() + owed))
+}
+
+// That many microseconds are no longer than a sector may take.
+pub spec fn Controller.allows_wait(self, micros: Int) -> Bool {
+  pacing = @pacing else return true
+  micros <= pacing.longest(@store.chip.timing)
+}
+
+pub spec fn Controller.keeps_to(self, max_wait: Duration) -> Bool {
+  @pacing is some(pacing) and pacing.keeps_to(@store.chip.timing, max_wait)
+}
+
+spec fn Controller.sectors_to_shrink(self, pacing: Pacing) -> Int {
+  pacing.sectors_to_copy(@pages_left())
+    + if @fold?.source_mode == Mode.fast { 0 } else { pacing.sectors }
+}
+
+spec fn Controller.sectors_to_free(self, pacing: Pacing) -> Int {
+  pacing.sectors_to_copy(@pages_left()) + pacing.sectors_to_win(@shortfall(), gain_of(@store))
+}
+
+spec fn Controller.spare(self) -> Int { @store.ledger.free_blocks() - Int(@fold is none) }
+
+spec fn Controller.dense_room(self) -> Int {
+  block = @open_dense else return 0
+  if @store.openings().get(block) is some(some(opening)) { opening.room } else { 0 }
+}
+
+// The most pages that the fold under way has yet to copy.
+spec fn Controller.pages_left(self) -> Int {
+  if @fold is some(fold) { 3 * @store.chip.geometry.fast_pages - fold.copied() } else { 0 }
+}
+
+spec fn Controller.shortfall(self) -> Int { shortfall_with(@fold, @store) }
+
+// Neither deadline is any harder to meet.
+spec fn Controller.is_no_worse(self, before: Controller) -> Bool {
+  @store.is_no_worse(before.store) and @dense_room() == before.dense_room()
+}
+
+// A new fold of that kind is sure to bring a spare block nearer.
+spec fn Controller.is_ready_for(self, mode: Mode) -> Bool {
+  (fast, cold) = (@store.ledger.fast_blocks, @store.ledger.count_of(:cold))
+  if mode is :fast { fast > 0 and cold >= min(fast, 2) } else { fast == 0 }
+}
+
+// A fold has copied that many more pages, or has ended.
+spec fn Controller.has_stepped(self, before: Controller, mode: Mode, pages: Int) -> Bool {
+  left = if before.fold is none { 3 * @store.chip.geometry.fast_pages } else { before.pages_left() }
+  @spare() >= before.spare()
+    and @dense_room() == before.dense_room()
+    and @store.ledger.fast_blocks <= before.store.ledger.fast_blocks
+    and (@fold is none
+      or (@pages_left() == left - pages
+        and @fold?.source_mode == (before.fold?.source_mode else mode)))
+}
+
+// A step of that kind has brought both deadlines' work as much nearer to its end as was counted on.
+spec fn Controller.has_gained(self, before: Controller, mode: Mode) -> Bool {
+  gain = if before.fold is none { gain_of(@store) } else { 0 }
+  (@spare() > 0 or @shortfall() <= max(before.shortfall() - gain, 0))
+    and (@fold is not none
+      or (before.fold?.source_mode else mode) is :dense
+      or @store.ledger.fast_blocks < before.store.ledger.fast_blocks)
+}
+
+spec fn Controller.has_made_room(self, before: Controller, pages: Int) -> Bool {
+  mode = if before.store.ledger.fast_blocks > 0 { Mode.fast } else { Mode.dense }
+  @has_stepped(before, mode, pages) and @has_gained(before, mode)
+}
+
+// Urgent work never puts a deadline at risk, and a sector's share of it pays for that sector.
+proof fn Controller.making_room_keeps_up(self, before: Controller, pages: Int) {
+  require @is_settled(), before.is_settled(), pages > 0, @has_made_room(before, pages)
+  require @pacing == before.pacing,
+    @fast_share == before.fast_share,
+    @store.used == before.store.used
+  require @store.chip.geometry == before.store.chip.geometry,
+    @store.contents.size == before.store.contents.size
+
+  owed = Int(@pacing?.pages == pages)
+  claim if before.can_meet_deadlines(owed) { @is_on_schedule() }
+
+  if @pacing is some(pacing) and before.can_meet_deadlines(owed) {
+    (fast, earlier) = (@store.ledger.fast_blocks, before.store.ledger.fast_blocks)
+    each_block_allows_a_dense_one(@store.chip.geometry, @fast_share, fast, earlier)
+    prove @sectors_to_shrink(pacing) <= 3 * @store.chip.geometry.fast_pages
+    prove fast == 0
+      or fast < earlier
+      or @sectors_to_shrink(pacing) <= before.sectors_to_shrink(pacing) - owed
+    prove @spare() > 0 or @sectors_to_free(pacing) <= before.sectors_to_free(pacing) - owed
+  }
+}
+
+// With no spare block and no fast one, all but two of the blocks are dense and closed.
+proof fn Controller.other_blocks_are_dense(self) {
+  ledger = @store.ledger
+  claim if @fold is none {
+    ledger.count_of(:dense) + ledger.fast_blocks + ledger.free_blocks() + 1 >= ledger.blocks.size
+  }
+
+  if @fold is none {
+    prove every block, status in ledger.blocks {
+      status.role != :open(:dense) or @store.openings()[block]?.mode == Mode.dense
+    }
+
+    count_all_blocks(ledger.blocks, @open_dense)
+  }
+}
+
+proof fn count_all_blocks(blocks: [Status], dense: u32?) {
+  require every at, status in blocks {
+    status.role is not :source(_) and (status.role != :open(:dense) or is_at(dense, at))
+  }
+
+  decreases blocks.size
+
+  claim blocks.size
+    <= blocks.count(status => status.role == :dense)
+      + blocks.count(status => status.mode() == Mode.fast)
+      + blocks.count(status => status.role == :erased)
+      + blocks.count(status => status.role == :stale)
+      + Int(dense is some(block) and block < blocks.size)
+
+  if blocks.size > 0 { count_all_blocks(blocks[..blocks.size - 1], dense) }
+}
