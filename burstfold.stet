@@ -62,6 +62,7 @@ pub type Drive {
     and @sector_size == @controller.store.chip.geometry.sector_size
   // After every call, the fast area is within its limit.
   claim @controller.is_within_limit()
+  // With a `max_wait`, the folds are far enough along that no later sector has to take longer.
   claim @controller.is_on_schedule()
   claim if @max_wait is some(limit) { @controller.keeps_to(limit) }
   claim every method { @max_wait == old @max_wait }
@@ -121,6 +122,14 @@ pub fn Drive.write(edit self, first: Int, bytes: [u8]) -> ignorable Receipt fail
   // The report counts each written sector once, after those that it had.
   claim if succeeds { @report.has_added(old @report, bytes.size / @sector_size) }
 
+  // The receipt has all that the chip did, and its longest is from the average up to the whole.
+  claim if succeeds {
+    result.time.micros() == @controller.store.time_since(old @controller.store)
+      and result.longest.micros()
+        <= result.time.micros()
+        <= bytes.size / @sector_size * result.longest.micros()
+  }
+
   claim if succeeds and @max_wait is some(limit) { result.longest <= limit }
 
   // However full the drive is, and with no quiet spell, the folds that a write waits for come to an
@@ -139,6 +148,9 @@ pub fn Drive.write(edit self, first: Int, bytes: [u8]) -> ignorable Receipt fail
       and @contents() == with_pieces((old self).contents(), first, done, bytes, @sector_size)
     invariant @report.has_added(old @report, done)
     invariant @controller.allows_wait(receipt.longest.micros())
+    invariant receipt.time.micros() == @controller.store.time_since(old @controller.store)
+    invariant 0us <= receipt.longest <= receipt.time
+    invariant receipt.time.micros() <= done * receipt.longest.micros()
     decreases count - done
 
     prove every at in 0..count - done {
@@ -152,6 +164,8 @@ pub fn Drive.write(edit self, first: Int, bytes: [u8]) -> ignorable Receipt fail
       is_stream,
     )
     speed.record(edit @report, run)
+    proof scaling_keeps_order(receipt.longest.micros(), run.longest.micros(), done)
+    proof scaling_keeps_order(receipt.longest.micros(), run.longest.micros(), run.sectors)
     receipt.time += run.time
     receipt.pace = speed.slower_of(receipt.pace, run.pace)
     receipt.longest = max(receipt.longest, run.longest)

@@ -136,12 +136,20 @@ pub type Chip {
       and (not is_erased or limit == @start_of(block))
       and erased_for < @timing.erase
   }
+  claim every method { @clock() >= (old self).clock() }
   // A page's bytes are only kept while it's programmed.
   claim every page in 0..@blank_page { not @keeps(page) or page < @blocks[@home_of(page)].end_page }
   claim @keeps(@blank_page) and @bytes_of(@blank_page) == repeated_byte(0, @geometry.sector_size)
 
 // The microseconds that the chip has been busy for.
 pub spec fn Chip.clock(self) -> Int { (1 << 60) - @time_left }
+
+// Programming that many of a block's pages has moved the clock on by that time.
+pub spec fn Chip.has_timed(self, before: Chip, block: Int, count: Int, time: Duration) -> Bool {
+  0 <= block < @geometry.blocks
+    and time.micros() == @clock() - before.clock()
+    and 0 <= time.micros() <= count * @timing.program(@fills()[block].mode).micros()
+}
 
 // What proofs see of a block.
 pub spec data Fill { mode: Mode, is_erased: Bool, pages: Int, room: Int }
@@ -285,7 +293,7 @@ pub inline fn Chip.program_all(edit self, block: u32, count: u32, bytes: [u8]) -
   }
 
   claim @memory().differs_within((old self).memory(), start, count)
-  claim count != 1 or @clock() <= (old self).clock() + @timing.most_to_program()
+  claim @has_timed(old self, block, count, result)
   claim every other in 0..@geometry.blocks {
     @kept_in(other) == (old self).kept_in(other) + if other == block { Int(count) } else { 0 }
   } by {

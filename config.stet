@@ -86,6 +86,11 @@ pub fn advertised_capacity(config: Config) -> Int fails ConfigError {
 
 // How a drive with this configuration and capacity spreads its folds, if it has a `max_wait`.
 pub fn fold_pacing(config: Config, capacity: Int) -> Pacing? fails ConfigError {
+  claim if fails {
+    fails ConfigError.max_wait_below(given)
+      and given == least_wait(config.geometry, config.timing, capacity)
+  }
+
   max_wait = try config.max_wait
   least = least_wait(config.geometry, config.timing, capacity)
   if max_wait < least { fail :max_wait_below(least) }

@@ -53,6 +53,7 @@ pub type Controller {
     if (old self).is_within_limit() { @is_within_limit() }
   }
   claim if @fold is some(fold) { 0 < fold.copied() < 3 * @store.chip.geometry.fast_pages }
+  claim every method { @store.time_since(old @store) >= 0 }
   claim if @pacing is some(pacing) { pacing.keeps_up(@store.chip.geometry, @store.contents.size) }
   claim every pub method {
     if (old self).is_on_schedule() { @is_on_schedule() }
@@ -140,6 +141,7 @@ pub inline fn Controller.write(
   // The fast area is back within its limit before the write returns.
   claim @is_within_limit()
   claim 1 <= result.sectors <= count and @has_written(old self, first, result.sectors, bytes)
+  claim @has_timed(old self, result)
   claim if (old self).is_on_schedule() { @allows_wait(result.longest.micros()) }
   claim terminates
 
@@ -160,7 +162,7 @@ inline fn Controller.write_as_planned(edit self, first: u32, count: Int, bytes: 
 
   claim @is_within_limit() and @has_written(old self, first, result?.sectors else 0, bytes)
   claim if result is some(run) {
-    1 <= run.sectors <= count and @allows_wait(run.longest.micros())
+    1 <= run.sectors <= count and @has_timed(old self, run) and @allows_wait(run.longest.micros())
   }
 
   claim if (old self).is_on_schedule() { @is_on_schedule() }
@@ -218,7 +220,7 @@ fn Controller.write_stream(edit self, first: u32, count: Int, bytes: [u8]) -> Ru
 
   claim @is_within_limit() and @has_written(old self, first, result?.sectors else 0, bytes)
   claim if result is some(run) {
-    1 <= run.sectors <= count and @allows_wait(run.longest.micros())
+    1 <= run.sectors <= count and @has_timed(old self, run) and @allows_wait(run.longest.micros())
   }
 
   claim if (old self).is_on_schedule() { @is_on_schedule() }
@@ -266,6 +268,7 @@ fn Controller.write_one(edit self, sector: u32, bytes: [u8], is_stream: Bool) ->
   proved require bytes.size == @store.chip.geometry.sector_size
 
   claim @is_within_limit() and result.sectors == 1 and @has_written(old self, sector, 1, bytes)
+  claim @has_timed(old self, result)
   claim if (old self).is_on_schedule() {
     @is_on_schedule() and @allows_wait(result.longest.micros())
   }

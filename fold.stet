@@ -96,7 +96,7 @@ pub fn Fold.start(edit store: Store, source_mode: Mode) -> Fold {
     result.shortfall(store) <= max(shortfall_of(old store) - gain_of(store), 0)
   }
 
-  claim store.time_since(old store) <= store.chip.timing.erase.micros()
+  claim 0 <= store.time_since(old store) <= store.chip.timing.erase.micros()
 
   Fold { source_mode, target: store.open_target(source_mode) }
 }
@@ -130,7 +130,7 @@ pub fn Fold.step(edit self, edit store: Store, most: Int = 1) -> Bool {
   }
 
   claim result or most < 3 * store.chip.geometry.fast_pages
-  claim store.time_since(old store) <= store.chip.timing.most_to_copy(most)
+  claim 0 <= store.time_since(old store) <= store.chip.timing.most_to_copy(most)
   claim terminates
 
   var left = min(most, store.chip.room(@target))
@@ -138,7 +138,7 @@ pub fn Fold.step(edit self, edit store: Store, most: Int = 1) -> Bool {
   while left > 0 and (@next_page < @end_page or @take_source(edit store)) {
     invariant @has_gone_on(store, old self, old store)
     invariant left >= 0 and store.chip.fills()[@target].room == left + spare
-    invariant store.time_since(old store) <= store.chip.timing.most_to_copy(most - left)
+    invariant 0 <= store.time_since(old store) <= store.chip.timing.most_to_copy(most - left)
     invariant every block, fill in store.chip.fills() {
       block == @target or fill == (old store).chip.fills()[block]
     }
@@ -181,7 +181,7 @@ fn Fold.copy_from_source(edit self, edit store: Store, most: Int) -> Int {
 
   claim @has_gone_on(store, old self, old store) and @next_page > old @next_page
   claim 0 <= result <= most and store.chip.fills() == (old store).chip.fills_after(@target, result)
-  claim store.time_since(old store) <= store.chip.timing.most_to_copy(result)
+  claim 0 <= store.time_since(old store) <= store.chip.timing.most_to_copy(result)
 
   (start, wanted) = (@originals.size, min(most, @end_page - @next_page))
   @originals.grow_by(wanted, 0)

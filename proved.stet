@@ -1,7 +1,7 @@
 // Laws about several calls, stated only by what a user of the drive can see. This file is only here
 // for its proofs, and can't be imported by users.
 
-import ./burstfold { Drive, Stretch }
+import ./burstfold { Config, Drive, Stretch }
 import ./counters { count_up }
 
 // Anything that a user can do to a drive.
@@ -45,6 +45,26 @@ pub fn write_all_with_no_rest(edit drive: Drive, sectors: [Int], bytes: [u8]) {
   claim never panics except [count_up]
 
   for sector in sectors { drive.write(sector, bytes) }
+}
+
+// A drive that was made with a limit keeps to it, after any calls. This goes by the chip's own
+// clock, and not by the receipt.
+pub fn time_one_sector(settings: Config, steps: [Step], sector: Int, bytes: [u8]) -> Duration {
+  require bytes.size == settings.geometry.sector_size
+
+  claim if succeeds and settings.max_wait is some(limit) { result <= limit }
+
+  var drive = Drive(settings)
+  for step in steps {
+    invariant drive.max_wait == settings.max_wait and drive.sector_size == bytes.size
+
+    take_step(edit drive, step) catch _ {}
+  }
+
+  prove bytes.size / drive.sector_size == 1
+  start = drive.usage().busy
+  drive.write(sector, bytes)
+  drive.usage().busy - start
 }
 
 pub proof fn no_two_sectors_share_a_page(drive: Drive, one: Int, other: Int) {

@@ -48,6 +48,7 @@ pub type Store {
   claim every sector in @staging.sectors() { sector < @contents.size }
   // Each sector's newest page has what was last written to it.
   claim every sector, bytes in @contents { @chip.bytes_of(@newest_page(sector)) == bytes }
+  claim every method { @time_since(old self) >= 0 }
   claim @used == @map.used() and @ledger.live_pages() == @used + @staging.size
   claim if @folding is some(folding) {
     folding.has_blocks(@chip, @ledger) and folding.has_copies(@chip, @ledger)
@@ -357,6 +358,7 @@ pub inline fn Store.stage(edit self, block: u32, first: u32, count: u32, bytes: 
 
   claim never panics except [count_up]
   claim @has_written(old self, block, first, count, bytes)
+  claim @chip.has_timed(old @chip, block, count, result)
 
   if @staging.size + count > max_staged { @bind_staged() }
   @add_to_staging(block, first, count, bytes)
@@ -374,6 +376,7 @@ inline fn Store.add_to_staging(
   proved require count * @chip.geometry.sector_size <= bytes.size
 
   claim @has_written(old self, block, first, count, bytes)
+  claim @chip.has_timed(old @chip, block, count, result)
 
   proof @chip.unprogrammed_pages_are_free(block)
   @staging.push(first, @chip.end_page(block), count)
@@ -434,6 +437,7 @@ pub fn Store.write_all(edit self, block: u32, first: u32, count: u32, bytes: [u8
 
   claim never panics except [count_up]
   claim @has_written(old self, block, first, count, bytes)
+  claim @chip.has_timed(old @chip, block, count, result)
 
   proof @chip.unprogrammed_pages_are_free(block)
   @used += count - retire_all(edit @chip, edit @ledger, @map.pages_to_read(first, count))
@@ -672,7 +676,7 @@ inline fn program(
   }
 
   claim chip.memory().differs_within((old chip).memory(), start, count)
-  claim count != 1 or chip.clock() <= (old chip).clock() + chip.timing.most_to_program()
+  claim chip.has_timed(old chip, block, count, result)
 
   proof chip.kept_pages_are_counted(block)
   ledger.gain(block, count)

@@ -21,6 +21,12 @@ pub spec fn Controller.allows_wait(self, micros: Int) -> Bool {
   micros <= pacing.longest(@store.chip.timing)
 }
 
+// The run has all the time that the chip has spent, and its longest is at least the average.
+pub spec fn Controller.has_timed(self, before: Controller, run: Run) -> Bool {
+  run.time.micros() == @store.time_since(before.store)
+    and 0 <= run.longest.micros() <= run.time.micros() <= run.sectors * run.longest.micros()
+}
+
 pub spec fn Controller.keeps_to(self, max_wait: Duration) -> Bool {
   @pacing is some(pacing) and pacing.keeps_to(@store.chip.timing, max_wait)
 }
