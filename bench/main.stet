@@ -1,14 +1,21 @@
 // Times the simulator itself on a large drive, and checks every sector afterward.
 //
-// Usage: bench BLOCKS FAST_PAGES SECTOR_SIZE. A sector has to be at least 4 bytes.
+// Usage: bench BLOCKS FAST_PAGES SECTOR_SIZE [MAX_WAIT_MS]. A sector has to be at least 4 bytes.
 
 import burstfold { Config, Count, Drive, Geometry }
 import random
 
 data WrongData { sector: Int }
+data OverLimit { wait: Duration }
 
 // Each write stores a new number at the start of its sector, and `expected` has the newest ones.
-type Bench { drive: Drive, expected: List<u32>, buffer: List<u8>, written: u32 = 0 }
+type Bench {
+  drive: Drive,
+  max_wait: Duration?,
+  expected: List<u32>,
+  buffer: List<u8>,
+  written: u32 = 0,
+}
 
 fn Bench.write(edit self, first: Int, count: Int) {
   for at in 0..count {
@@ -17,7 +24,8 @@ fn Bench.write(edit self, first: Int, count: Int) {
     @buffer.store_le32(at * @drive.sector_size, @written)
   }
 
-  @drive.write(first, @buffer[..count * @drive.sector_size])
+  wait = @drive.write(first, @buffer[..count * @drive.sector_size]).longest
+  if @max_wait is some(limit) and wait > limit { fail OverLimit { wait } }
 }
 
 fn Bench.check(edit self, sector: Int) {
@@ -43,12 +51,13 @@ fn Bench.time<E>(edit self, name: Str, sectors: Int, work: fn(edit Bench) fails 
 const stream_piece = 64
 const burst = 10_000
 
-fn run(geometry: Geometry) {
-  drive = Drive(Config { geometry })
+fn run(geometry: Geometry, max_wait: Duration?) {
+  drive = Drive(Config { geometry, max_wait })
   capacity = drive.capacity
   var rng = random.new(1)
   var bench = Bench {
     drive,
+    max_wait,
     expected: List.filled(capacity, u32(0)),
     buffer: List.filled(stream_piece * geometry.sector_size, u8(0)),
   }
@@ -83,11 +92,15 @@ fn run(geometry: Geometry) {
 
 fn main() -> u8 {
   counts = Env.args().map(arg => Count.of(try arg.to_int()))
-  if counts is [some(blocks), some(fast_pages), some(sector_size)] and sector_size >= 4 {
-    run(Geometry { blocks, fast_pages, sector_size })
+  if counts is [some(blocks), some(fast_pages), some(sector_size), ..]
+      and counts[3..] is [] | [some(_)]
+      and sector_size >= 4 {
+    max_wait = if counts[3..] is [some(ms)] { some(1ms * ms) } else { none }
+    run(Geometry { blocks, fast_pages, sector_size }, max_wait)
     return 0
   }
 
-  Log.line("usage: bench BLOCKS FAST_PAGES SECTOR_SIZE, with a sector of at least 4 bytes")
+  Log.line("usage: bench BLOCKS FAST_PAGES SECTOR_SIZE [MAX_WAIT_MS]")
+  Log.line("A sector has to be at least 4 bytes.")
   2
 }

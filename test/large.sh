@@ -9,6 +9,10 @@ stet build bench/main.stet -o "$work/bench"
 "$work/bench" 256 128 4096
 "$work/bench" 8192 512 4
 
+# With a limit of 12 ms, these also fail if any sector takes longer.
+"$work/bench" 256 128 4096 12
+"$work/bench" 8192 512 4 12
+
 # The designer's trace has to get the answers that the drive gave before it was tuned. If the policy
 # changes on purpose, change tests/plain.tests first, and then take these sums again. They cover the
 # report too, which had no recoveries then, so `recovery_sectors` is longer than the trace.

@@ -23,7 +23,7 @@ type Shape {
 // `ends` has the sector after each write's last.
 type Pair {
   drive: Drive,
-  max_wait: Duration?,
+  config: Config,
   sectors: List<u32>,
   written: u32 = 0,
   ends: List<Int> = [],
@@ -34,7 +34,7 @@ fn Pair.new(shape: Shape) -> Pair {
   most = (shape.blocks - 4) * 3 * shape.fast_pages
   capacity = most - most * shape.held_back / 100
   geometry = Geometry { blocks: shape.blocks, fast_pages: shape.fast_pages, sector_size: 4 }
-  config = Config {
+  var config = Config {
     geometry,
     capacity,
     fast_share: shape.fast_share,
@@ -42,12 +42,8 @@ fn Pair.new(shape: Shape) -> Pair {
     hot_window: u32(shape.hot_window),
   }
 
-  max_wait = each(none, some(least_limit(config)))
-  Pair {
-    drive: Drive(Config { ..config, max_wait }),
-    max_wait,
-    sectors: List.filled(capacity, u32(0)),
-  }
+  config.max_wait = each(none, some(least_limit(config)))
+  Pair { drive: Drive(config), config, sectors: List.filled(capacity, u32(0)) }
 }
 
 fn Pair.write(edit self, first: Int, count: Int) {
@@ -68,7 +64,7 @@ fn Pair.write(edit self, first: Int, count: Int) {
     - before.dense_programs
     - count
   expect receipt.time == after.busy - before.busy
-  expect receipt.longest <= (@max_wait else receipt.time)
+  expect receipt.longest <= (@config.max_wait else receipt.time)
   expect (receipt.pace is :folding | :compacting) == (copies > 0)
   expect (receipt.pace == :fast) == (receipt.time == 50us * count)
 }
@@ -141,6 +137,22 @@ test "an idle drive runs out of work, and doesn't wear itself out" (shape: Shape
   expect pair.drive.idle(10s) < 5s
   expect not pair.drive.is_folding() and pair.drive.idle(10s) == 0us
   pair.check()
+}
+
+test "a long quiet spell wins back nearly the room of a new drive with as much data" (
+  shape: Shape,
+  seed: u32,
+) {
+  var pair = Pair(Shape { ..shape, hot_window: 0 }), rng = random.new(seed)
+  for _ in 0..rng.below(600) { pair.take_random_step(edit rng) }
+  pair.idle(10s)
+
+  var fresh = Drive(Config { ..pair.config, stream_sectors: 0, max_wait: none })
+  fresh.write(0, List.filled(4 * pair.drive.used(), u8(1)))
+
+  // It may leave two full fast blocks and an open one, and a limit may cost one more.
+  blocks = 3 + Int(pair.config.max_wait is not none)
+  expect pair.drive.burst_room() >= fresh.burst_room() - blocks * shape.fast_pages
 }
 
 // A drive with some history, on which a burst that's written backward or to even sectors is no
