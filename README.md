@@ -3,7 +3,7 @@
 A flash translation layer on a simulated chip. It lands bursts of writes in fast one-bit blocks, folds
 three of those into one dense three-bit block during quiet spells, and shrinks the fast area as the
 drive fills. It puts off folding data that keeps being rewritten, sends long streams straight to dense
-blocks, and reports where write speed falls off.
+blocks, and reports where write speed falls off. It can also keep every sector's wait within a limit.
 
 Add it with `stet add DIR flash/burstfold`, where DIR is this folder.
 
@@ -56,6 +56,7 @@ For a longer tour, run `stet build demo/main.stet -o tmp/demo && tmp/demo`.
 | `stream_sectors` | 1,024 | The length at which a sequential run skips the fast area. |
 | `hot_window` | 16,384 | A sector that's rewritten within this many sector writes is hot, and waits to be folded. |
 | `recovery_sectors` | 16 times the sectors in a fast block | How many quicker sectors in a row the report takes for a recovery, from 1 up. It changes only the report. |
+| `max_wait` | none | The longest simulated time that any one written sector may take. |
 
 ## The report
 
@@ -79,6 +80,41 @@ averaged into the stretch that they're in. A setting of 1 lists every change of 
 than the trace lists only each fall to the slowest pace so far. The report may grow with the trace, by 48
 bytes a stretch, but writes don't slow down as it does.
 
+## Limiting the wait
+
+With no `max_wait`, a write folds only when it can't go on, so one sector may wait for many whole folds. With
+one, the drive keeps a free block in reserve and starts to shrink its fast area a few sectors early. When a
+fold is due, each written sector copies as many of its pages as the limit allows.
+
+Here's what that costs, from the demo. A drive of 1,024 blocks and 64 fast pages has each of its 182,132
+sectors written in a scattered order, and then again in another with no rest. "Burst" is the forecast when it's
+new, and after a long quiet spell at the end.
+
+```text
+max_wait   burst  fill s  longest µs  overwrite s  longest µs  burst after rest
+    none  27,968    44.2      46,520        160.1     455,600             2,168
+    12ms  27,968    44.2       8,660        161.2      11,920             2,208
+```
+
+The worst wait falls from 456 ms to 12, and the overwrite takes 0.7% longer. More sectors wait, each for less.
+The reserve costs more on a drive that holds back only a few blocks, since it's one of them.
+
+**The least limit.** A shorter one is refused with `ConfigError.max_wait_below(least)`, after any other error.
+So to learn a drive's least limit, ask for 0. Once writes have opened the reserve block, folds have to free
+another before it's full, and the least limit is what that takes in the worst order of writes:
+
+| Step | With D pages in a dense block | 256 blocks, 16 fast pages |
+|-|-|-|
+| The pages that each fold is sure to win | D − ⌊capacity ÷ (blocks − 3)⌋, and at most D ÷ 3 | 48 − 44 = 4 |
+| The folds that it takes to free a block | ⌈D ÷ those pages⌉ | 12 |
+| The sectors that each fold can be spread over | ⌊D ÷ those folds⌋ | 4 |
+| The pages that each sector has to copy | ⌈D ÷ those sectors⌉ | 12 |
+| The time for one copy | the slower read + a dense program | 220 µs |
+| The least limit | those copies + the slower program + two erases | 2,640 + 200 + 6,000 = 8,840 µs |
+
+The erases are of the sector's own block and the fold's. Only the geometry, the timing and the capacity count.
+With no capacity held back, each sector has to do a whole fold, which makes it 16,760 µs for that chip.
+
 ## What's proved
 
 These hold for every drive that can be made, after any calls. The claims are on `Drive` in burstfold.stet,
@@ -96,18 +132,24 @@ and proved.stet has the laws about several calls.
   by is right. The limit leaves enough blocks for all the data to be dense, and never rises as the drive
   fills.
 - **The whole capacity can always be written,** in any order and with no quiet spell: every valid write
-  ends, and succeeds. That says nothing about how long it takes.
+  ends, and succeeds, with or without a `max_wait`.
+- **With a `max_wait`, no receipt's `longest` is over it.** A receipt's time is all that the chip's clock moved
+  by, so a write of one sector takes no longer than the limit, and a write of n no longer than n times it.
+  `longest` is the real time of a write of one sector. For several, it's proved to be between their average
+  and their total, and that it's just the slowest one's is only tested.
 - **The report has each fall and recovery, at its sector, and no others,** going by the paces that the drive
   gave it. Every sector written since it began is in exactly one stretch. Reads, trims and quiet spells leave
   it alone, and a restart empties it and keeps the setting. That each sector's pace is right, and each
-  stretch's time and sectors in use, is only tested.
+  stretch's time, `longest` and sectors in use, is only tested.
 - No write, read, trim, quiet spell or lookup panics, unless a 64-bit counter overflows or memory runs out.
 - A drive has the geometry and any capacity that was asked for. A configuration is refused just when its
-  chip has too few blocks, is too large to address, or can't hold that capacity.
+  chip has too few blocks, is too large to address or can't hold that capacity, or its `max_wait` is under
+  the least. With the default timing and capacity, 256 or more blocks and 16 or more fast pages, the least is
+  at most 12 ms.
 - A read, write or trim is refused just when it's out of range or has part of a sector, and then it
   changes nothing.
 
-The proofs say nothing about simulated times or forecasts, or about whether the drive chooses its blocks
+The proofs say nothing else about simulated times, and nothing about forecasts or whether the drive chooses its blocks
 well. They take a minute or two on four cores. In a program that imports the package, `stet prove deps` proves
 them all again.
 
@@ -116,7 +158,12 @@ them all again.
 - Every answer, with its simulated time and each sector's place, is compared with that of a plain version
   of the drive, which works a page at a time (tests/plain.tests). It keeps each sector's pace and time, works the
   whole report out afresh at each look, and uses `recovery_sectors` for nothing else. So this tests that the
-  stretches' times add up to the receipts', and that the setting changes only the report.
+  stretches' times add up to the receipts', that each `longest` is its slowest sector's, and that
+  `recovery_sectors` changes only the report. It runs with and without a `max_wait`.
+- With no `max_wait`, the data, places, times, paces and forecasts of two long traces have the checksums that they
+  had before there was such a setting (test/large.sh).
+- What a limit costs in speed and burst room is only tested. tests/worst.tests also tries to break the least limit
+  with the worst orders of writes, trims and brief quiet spells.
 - The speed report agrees with what happened, a burst of `burst_room()` sectors fits, and `idle` ends and
   keeps to its budget. These are tested on generated drives and histories, beside a plain list of sectors. A
   script also fills and checks a drive of 12 million sectors.

@@ -62,8 +62,42 @@ fn sectors_folded(hot_window: u32) -> Int {
   drive.usage().dense_programs
 }
 
+// Fills a larger drive in a scattered order and overwrites it in another, and then rests it.
+fn cost_of_limit(max_wait: Duration?) -> List<Text> {
+  geometry = Geometry { blocks: 1024, fast_pages: 64, sector_size: 1 }
+  var drive = Drive(Config { geometry, max_wait })
+  var row: List<Text> = [
+    if max_wait is some(limit) { "{limit}" } else { "none" },
+    drive.burst_room().with_commas(),
+  ]
+  for step in [7919, 104_729] {
+    var time = 0us, longest = 0us
+    for at in 0..drive.capacity {
+      receipt = drive.write(at * step % drive.capacity, [4])
+      (time, longest) = (time + receipt.time, max(longest, receipt.longest))
+    }
+
+    row.append([time.float_seconds().to_fixed(1), longest.micros().with_commas()])
+  }
+
+  drive.idle(1000s)
+  row.push(drive.burst_room().with_commas())
+  row
+}
+
+fn show_limit() {
+  var rows: List<List<Text>> = [
+    ["max_wait", "burst", "fill s", "longest µs", "overwrite s", "longest µs", "burst after rest"],
+  ]
+  for max_wait in [none, some(12ms)] { rows.push(cost_of_limit(max_wait)) }
+
+  Console.print("Filling and overwriting a larger drive, with and without a limit on the wait.\n")
+  Console.print(unicode.format_table(rows, [:right; 7]))
+}
+
 fn main() {
   show_falloff()
+  show_limit()
   show_shrinking()
   Console.print("Writing 20,000 sectors in bursts, mostly to a journal.\n")
   Console.print("{sectors_folded(0).with_commas()} are folded if nothing is put off.")
