@@ -146,6 +146,8 @@ pub fn Drive.write(edit self, first: Int, bytes: [u8]) -> ignorable Receipt fail
   while done < count {
     invariant 0 <= done <= count
       and @contents() == with_pieces((old self).contents(), first, done, bytes, @sector_size)
+
+    // The report and the receipt cover just the sectors so far, and none has taken too long.
     invariant @report.has_added(old @report, done)
     invariant @controller.allows_wait(receipt.longest.micros())
     invariant receipt.time.micros() == @controller.store.time_since(old @controller.store)
@@ -165,7 +167,6 @@ pub fn Drive.write(edit self, first: Int, bytes: [u8]) -> ignorable Receipt fail
     )
     speed.record(edit @report, run)
     proof scaling_keeps_order(receipt.longest.micros(), run.longest.micros(), done)
-    proof scaling_keeps_order(receipt.longest.micros(), run.longest.micros(), run.sectors)
     receipt.time += run.time
     receipt.pace = speed.slower_of(receipt.pace, run.pace)
     receipt.longest = max(receipt.longest, run.longest)

@@ -549,7 +549,6 @@ fn Controller.free_a_block(edit self) {
   claim terminates
 
   while @spare_blocks() == 0 {
-    invariant (old self).spare() == 0 or identical(self, old self)
     decreases (
       Int(@store.ledger.free_blocks() == Int(@fold is none)),
       Int(@fold is not none),

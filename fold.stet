@@ -247,7 +247,6 @@ fn Fold.finish(self, edit store: Store) {
     invariant at == 0
       or (store.ledger.free_blocks() > (old store).ledger.free_blocks()
         and store.ledger.fast_blocks <= old store.ledger.fast_blocks - Int(@source_mode is :fast))
-    invariant is_done or store.left_to_copy() <= (old store).left_to_copy()
     invariant store.ledger.free_blocks() >= at
       or (is_done
         and store.ledger.free_blocks() == at - 1

@@ -36,7 +36,6 @@ pub fn pacing_for(geometry: Geometry, timing: Timing, capacity: Int, max_wait: D
     pages,
     max_wait,
   )
-  proof pacing.longest_is(timing)
   pacing
 }
 
@@ -68,6 +67,5 @@ pub proof fn large_drives_accept_12_ms(geometry: Geometry) {
   most = max_capacity(geometry)
   claim least_wait(geometry, Timing {}, most - most * 7 / 100) <= 12ms
 
-  default_gain(geometry, most - most * 7 / 100)
   twenty_pages_are_enough(3 * geometry.fast_pages, sure_gain(geometry, most - most * 7 / 100))
 }

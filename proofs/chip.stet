@@ -40,8 +40,6 @@ pub proof fn Chip.keeps_no_more(self, before: Chip, first: Int, end: Int) {
   require every page in first..end { not @keeps(page) or before.keeps(page) }
 
   claim @kept_from(first, end) <= before.kept_from(first, end)
-
-  kept_within(@cells.kept, first, end, before.cells.kept, first, end)
 }
 
 // A range of a block's pages has as many kept ones as the block, if none is outside it.
@@ -53,10 +51,6 @@ pub proof fn Chip.keeps_all_in(self, block: Int, first: Int, end: Int) {
   require first >= end or (@start_of(block) <= first and end <= @start_of(block) + @dense_pages)
 
   claim @kept_in(block) == @kept_from(first, end)
-
-  (start, limit) = (@start_of(block), @start_of(block) + @dense_pages)
-  kept_within(@cells.kept, start, limit, @cells.kept, first, end)
-  kept_within(@cells.kept, first, end, @cells.kept, start, limit)
 }
 
 pub proof fn Chip.keeps_fewer_after(self, pages: [u32], first: Int, middle: Int, end: Int) {
@@ -65,7 +59,6 @@ pub proof fn Chip.keeps_fewer_after(self, pages: [u32], first: Int, middle: Int,
 
   claim pages.size + @kept_from(middle, end) <= @kept_from(first, end)
 
-  kept_in_parts(@cells.kept, first, middle, end)
   kept_among(@cells.kept, pages, first, middle)
 }
 
@@ -90,20 +83,6 @@ proof fn kept_in_parts(kept: [Bool], first: Int, middle: Int, end: Int) {
     == kept_between(kept, first, middle) + kept_between(kept, middle, end)
 }
 
-proof fn kept_within(few: [Bool], first: Int, end: Int, many: [Bool], start: Int, limit: Int) {
-  require every page in first..end {
-    few.get(page) != true or (start <= page < limit and many.get(page) == true)
-  }
-
-  decreases max(end - first, 0) + max(limit - start, 0)
-
-  claim kept_between(few, first, end) <= kept_between(many, start, limit)
-
-  if first < end and start < limit {
-    kept_within(few, first, end - Int(end >= limit), many, start, limit - Int(limit >= end))
-  }
-}
-
 proof fn kept_among(kept: [Bool], pages: [u32], first: Int, end: Int) {
   require pages.all_distinct(page => page)
   require every page in pages { first <= page < end and kept.get(page) == true }
@@ -113,7 +92,6 @@ proof fn kept_among(kept: [Bool], pages: [u32], first: Int, end: Int) {
 
   if pages.last() is some(last) {
     kept_among(kept.with_item_at(last, false), pages[..pages.size - 1], first, end)
-    kept_after_change(kept, last, false, first, end)
   }
 }
 

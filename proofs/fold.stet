@@ -85,7 +85,5 @@ proof fn some_block_is_worth_compacting(store: Store) {
   if fits_on_chip(store) {
     ledger.emptiest_is_at_most_average()
     prove ledger.live_pages() <= store.contents.size
-    scaling_keeps_order(choices, ledger.count_of(:dense), ledger.fewest_dense())
-    scaling_keeps_order(worst_shortfall(store) + 1, ledger.fewest_dense(), choices)
   }
 }

@@ -50,9 +50,6 @@ pub proof fn Pacing.less_to_win(self, less: Int, more: Int, gain: Int) {
   claim if gain >= 1 and 0 <= less <= more - gain {
     @sectors_to_win(less, gain) + @sectors <= @sectors_to_win(more, gain)
   }
-
-  step = max(gain, 1)
-  scaling_keeps_order(max(less, 0).ceil_div(step), max(more, 0).ceil_div(step), @sectors)
 }
 
 // `least_pages`, for proofs.
@@ -72,12 +69,9 @@ proof fn Pacing.copies_enough(self, dense_pages: Int, gain: Int) {
   claim @sectors + @sectors_to_win(dense_pages - gain, gain) <= dense_pages
 
   folds = dense_pages.ceil_div(gain)
-  prove 1 <= folds <= dense_pages and (dense_pages - gain).ceil_div(gain) == folds - 1
   share = dense_pages / folds
   prove share >= 1 and @pages >= dense_pages.ceil_div(share)
   prove @pages * share >= dense_pages
-  prove @sectors <= share
-  scaling_keeps_order(@sectors, share, folds)
 }
 
 proof fn copies_fit(
@@ -91,37 +85,10 @@ proof fn copies_fit(
   require pages <= least + (limit - (fixed + per_page * least)) / per_page
 
   claim fixed + per_page * pages <= limit
-
-  scaling_keeps_order(
-    pages,
-    least + (limit - (fixed + per_page * least)) / per_page,
-    per_page.micros(),
-  )
-}
-
-proof fn Pacing.longest_is(self, timing: Timing) {
-  claim min(@longest(timing), 1 << 60) <= (overhead(timing) + copy_time(timing) * @pages).micros()
-}
-
-proof fn default_gain(geometry: Geometry, capacity: Int) {
-  require geometry.blocks >= 256, geometry.fast_pages >= 16
-  require 0 <= capacity * 100 <= (geometry.blocks - 4) * 3 * geometry.fast_pages * 93 + 100
-
-  claim sure_gain(geometry, capacity) * 15 >= 3 * geometry.fast_pages
-
-  (choices, dense_pages) = (geometry.blocks - 3, 3 * geometry.fast_pages)
-  prove capacity * 100 <= dense_pages * 93 * choices
-  scaling_keeps_order(capacity / choices * 100, dense_pages * 93, choices)
-  prove capacity / choices * 100 <= dense_pages * 93
 }
 
 proof fn twenty_pages_are_enough(dense_pages: Int, gain: Int) {
   require dense_pages >= 48, gain * 15 >= dense_pages
 
   claim pages_needed(dense_pages, gain) <= 20
-
-  folds = dense_pages.ceil_div(gain)
-  prove 1 <= folds <= 15
-  prove dense_pages / folds >= dense_pages / 15
-  prove dense_pages / folds * 20 >= dense_pages
 }

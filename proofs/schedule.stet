@@ -105,6 +105,8 @@ proof fn Controller.making_room_keeps_up(self, before: Controller, pages: Int) {
   if @pacing is some(pacing) and before.can_meet_deadlines(owed) {
     (fast, earlier) = (@store.ledger.fast_blocks, before.store.ledger.fast_blocks)
     each_block_allows_a_dense_one(@store.chip.geometry, @fast_share, fast, earlier)
+
+    // If a fast block has gone, there's time for two more folds. Otherwise, less is left to do.
     prove @sectors_to_shrink(pacing) <= 3 * @store.chip.geometry.fast_pages
     prove fast == 0
       or fast < earlier
