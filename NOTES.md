@@ -29,7 +29,7 @@ None.
 - Streamed sectors don't count toward `hot_window`, and don't make a sector hot.
 - A hot block is put off until `hot_window` sectors have been written since it filled. Time alone doesn't cool it. It's folded sooner if hot blocks have over half of the fast limit, or a write needs the room.
 - Hot and cold data share a fast block only when the fast area can't open another.
-- A quiet spell leaves one or two full fast blocks unfolded, as long as the fast area can still grow.
+- A quiet spell leaves one or two full fast blocks unfolded, as long as the fast area can still grow and `max_wait` calls for no fold.
 - A quiet spell needn't leave room for a burst when the fast limit is down to a few blocks, since it doesn't fold an open block or one that's put off as hot.
 - A quiet spell compacts dense blocks only until the fast area has the free blocks to reach its limit.
 - An erase can be split over quiet spells, but a page's copy can't. A spell that's shorter than one read and one dense program folds nothing.

@@ -145,13 +145,13 @@ and proved.stet has the laws about several calls.
 - A drive has the geometry and any capacity that was asked for. A configuration is refused just when its
   chip has too few blocks, is too large to address or can't hold that capacity, or its `max_wait` is under
   the least. With the default timing and capacity, 256 or more blocks and 16 or more fast pages, the least is
-  at most 12 ms.
+  at most 12 ms. That the least is just what the table above gives is only tested.
 - A read, write or trim is refused just when it's out of range or has part of a sector, and then it
   changes nothing.
 
-The proofs say nothing else about simulated times, and nothing about forecasts or whether the drive chooses its blocks
-well. They take a minute or two on four cores. In a program that imports the package, `stet prove deps` proves
-them all again.
+The proofs say nothing else about simulated times, and nothing about forecasts or whether the drive chooses
+its blocks well. They take about two minutes on four cores. In a program that imports the package,
+`stet prove deps` proves them all again.
 
 ## What's tested, or checked as it runs
 
@@ -160,8 +160,8 @@ them all again.
   whole report out afresh at each look, and uses `recovery_sectors` for nothing else. So this tests that the
   stretches' times add up to the receipts', that each `longest` is its slowest sector's, and that
   `recovery_sectors` changes only the report. It runs with and without a `max_wait`.
-- With no `max_wait`, the data, places, times, paces and forecasts of two long traces have the checksums that they
-  had before there was such a setting (test/large.sh).
+- With no `max_wait`, two long traces get the same checksums of their data, places, times, paces and forecasts
+  as before there was such a setting (test/large.sh).
 - What a limit costs in speed and burst room is only tested. tests/worst.tests also tries to break the least limit
   with the worst orders of writes, trims and brief quiet spells.
 - The speed report agrees with what happened, a burst of `burst_room()` sectors fits, and `idle` ends and
