@@ -1,0 +1,57 @@
+#!/bin/sh
+# Proves, releases and runs some new programs that import the package, as its users would. Run it
+# from the project's folder. Nothing is kept from an earlier run, so each takes a few minutes.
+set -e
+
+package=$PWD
+work=$(mktemp -d)
+trap 'rm -rf "$work"' EXIT
+
+# Makes a program with that name from that file, and releases it. It ends in the program's folder.
+release() {
+  echo "== $1"
+  export STET_CACHE="$work/$1.cache"
+  cd "$work"
+  stet new "$1" tool >/dev/null
+  cd "$1"
+  rm -r src/* test
+  sed 's|^import burstfold|import flash/burstfold|' "$2" >src/main.stet
+  stet add "$package" flash/burstfold
+  stet prove
+  stet release -o out/program
+}
+
+# Prints README.md's first block of that language.
+readme_block() {
+  awk -v start='```'"$1" 'on && /^```/ { exit } on; $0 == start { on = 1 }' "$package/README.md"
+}
+
+readme_block stet >"$work/readme.stet"
+release readme "$work/readme.stet"
+out/program >"$work/printed"
+readme_block text | diff - "$work/printed"
+stet prove --thorough
+stet prove deps
+
+sed 's/fast_pages: 16 }/&, max_wait: 12ms/' "$work/readme.stet" >"$work/limited.stet"
+release limited "$work/limited.stet"
+out/program >"$work/printed"
+diff - "$work/printed" <<END
+1712 of 11250 sectors can be written at full speed
+from sector  in use  µs each  longest µs  MB/s  slowest pace
+          0       0     50.0          50  81.9  landing in fast blocks
+      1,712   1,712    200.0         200  20.5  the fast area is full
+      1,820   1,820    258.7       5,660  15.8  waiting for fast blocks to be folded
+
+sector 0 holds 7, and there's room for 1440 again
+END
+
+release own_claim "$package/slow/importers/own_claim.stet"
+out/program >"$work/printed"
+echo 50 | diff - "$work/printed"
+
+release every_call "$package/slow/importers/every_call.stet"
+printf '%s\n' '256 16' 'write 0 1 7' used 'trim 0 1' used | out/program >"$work/printed"
+printf '%s\n' 'fast 50' 1 0 | diff - "$work/printed"
+
+echo "All four programs were proved and released."
