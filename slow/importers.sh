@@ -19,6 +19,7 @@ release() {
   stet add "$package" flash/burstfold
   stet prove
   stet release -o out/program
+  "$package/test/short_proofs.sh"
 }
 
 # Prints README.md's first block of that language.
