@@ -56,6 +56,22 @@ pub proof fn shortfall_gets_no_worse(fold: Fold?, store: Store, before: Store) {
       and store.contents.size == before.contents.size {
     store.ledger.free_blocks() > before.ledger.free_blocks()
       or shortfall_with(fold, store) <= shortfall_with(fold, before)
+  } by {
+    // A fold of fast blocks has no fewer to take, and a compaction has no more to copy.
+    if store.ledger.free_blocks() <= before.ledger.free_blocks() {
+      prove worst_shortfall(store) == worst_shortfall(before)
+      prove shortfall_of(store) <= shortfall_of(before)
+      if fold is some(under_way) {
+        prove store.foldable(:fast) == store.ledger.count_of(:cold)
+        prove before.foldable(:fast) == before.ledger.count_of(:cold)
+        prove under_way.shortfall(store) <= under_way.shortfall(before) by {
+          cases under_way.source_mode
+        }
+      }
+
+      unfold shortfall_with(fold, store)
+      unfold shortfall_with(fold, before)
+    }
   }
 }
 
