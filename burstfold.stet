@@ -9,7 +9,7 @@ import ./chip
 import ./config { advertised_capacity, fold_pacing, recovery_sectors }
 import ./controller { Controller }
 import ./counters { count_up }
-import ./proofs/lists { piece, with_pieces, with_range }
+import ./proofs/lists { piece, pieces_add_up, with_pieces, with_range }
 import ./sizing
 import ./speed
 import ./streams { Streams }
@@ -155,16 +155,13 @@ pub fn Drive.write(edit self, first: Int, bytes: [u8]) -> ignorable Receipt fail
     invariant receipt.time.micros() <= done * receipt.longest.micros()
     decreases count - done
 
-    prove every at in 0..count - done {
-      piece(bytes[done * @sector_size..], at, @sector_size) == piece(bytes, done + at, @sector_size)
-    }
-
     run = @controller.write(
       u32(first + done),
       count - done,
       bytes[done * @sector_size..],
       is_stream,
     )
+    proof pieces_add_up((old self).contents(), first, done, run.sectors, bytes, @sector_size)
     speed.record(edit @report, run)
     proof scaling_keeps_order(receipt.longest.micros(), run.longest.micros(), done)
     receipt.time += run.time
@@ -255,6 +252,8 @@ pub inline fn Drive.locate(self, sector: Int) -> Location? fails RequestError {
   if not @has_sector(sector) { fail :out_of_range }
   flash = @controller.store.chip
   page = try @controller.store.page_of(sector)
+  proof @controller.store.newest_page_is_kept(sector)
+  proof flash.kept_page_is_programmed(page)
   block = flash.block_of(page)
   Location { block, page: flash.place_in_block(page), mode: flash.mode(block) }
 }

@@ -247,18 +247,40 @@ pub fn Cells.read_all(self, pages: [u32], edit bytes: [u8]) {
   claim every at, page in pages { piece(bytes, at, @size) == @bytes_of(page) }
 
   if @layout is :word {
-    for at, page in pages { bytes.store_le32(at * word_size, @words[page]) }
+    for at, page in pages {
+      invariant every done in 0..at { piece(bytes, done, word_size) == @bytes_of(pages[done]) }
+
+      spec before = bytes
+      bytes.store_le32(at * word_size, @words[page])
+      proof unfold @bytes_of(page)
+      proof after_copy(before, bytes, @words[page].le_bytes(), at, 1, word_size)
+    }
   } else if bytes.size < least_shared {
     @read_buffers(pages, edit bytes)
   } else {
-    bytes.parallel_chunks(pages.size.ceil_div(shares) * @size, (start, edit share) => {
-      invariant every done in 0..min(start / @size, pages.size) {
-        piece(bytes, done, @size) == @bytes_of(pages[done])
-      }
-
-      @read_buffers(pages[start / @size..][..share.size / @size], edit share)
-    })
+    @read_on_all_cores(pages, pages.size.ceil_div(shares) * @size, edit bytes)
   }
+}
+
+// Each core fills at most `step` of the bytes.
+fn Cells.read_on_all_cores(self, pages: [u32], step: Int, edit bytes: [u8]) {
+  proved require @layout is not :word and pages.all(page => @keeps(page))
+  proved require bytes.size == pages.size * @size and step > 0 and step % @size == 0
+
+  claim every at, page in pages { piece(bytes, at, @size) == @bytes_of(page) }
+
+  proof quotient_bound(bytes.size, @size, pages.size)
+  bytes.parallel_chunks(step, (start, edit share) => {
+    invariant @has_read(pages, bytes, min(start, bytes.size))
+
+    spec before = bytes
+    proof share_is_whole_pages(bytes.size, step, start, share.size, @size)
+    @read_buffers(pages[start / @size..][..share.size / @size], edit share)
+    proof @reads_another_share(pages, before, bytes, share, start, min(start + step, bytes.size))
+  })
+
+  prove @has_read(pages, bytes, bytes.size)
+  proof unfold @has_read(pages, bytes, bytes.size)
 }
 
 fn Cells.read_buffers(self, pages: [u32], edit bytes: [u8]) {

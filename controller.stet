@@ -8,11 +8,13 @@ import ./fold { Fold, gain_of, is_sure_to_gain, shortfall_of, shortfall_with }
 import ./heat { Heat }
 import ./ledger { Status }
 import ./pacing { Pacing }
-import ./proofs/lists { piece, with_pieces, with_range }
-import ./sizing { Percent, each_block_allows_a_dense_one, most_allowed, working_blocks }
+import ./proofs/lists { one_piece_is_enough, piece, with_pieces, with_range }
+import ./sizing {
+  Percent, each_block_allows_a_dense_one, fewer_blocks_allow_more, most_allowed, working_blocks,
+}
 import ./speed { Pace, Run }
 import ./staging { max_staged }
-import ./store { Counts, Store }
+import ./store { Counts, Opening, Store }
 
 // The number of full fast blocks that fill a dense one.
 const blocks_per_fold = 3
@@ -40,7 +42,7 @@ pub type Controller {
     < @store.contents.size
     <= (@store.chip.geometry.blocks - working_blocks) * 3 * @store.chip.geometry.fast_pages
   claim @heat.covers(@store.contents.size) and @closed_at.size == @store.chip.geometry.blocks
-  claim are_open(@open_fast, @open_dense, @store)
+  claim are_open(@open_fast, @open_dense, @store.openings())
   claim every planned in @plan.blocks {
     if planned is some(block) {
       block < @store.chip.geometry.blocks and (@plan.sectors <= 0 or @store.has_room(block, 1))
@@ -151,6 +153,7 @@ pub inline fn Controller.write(
     @write_as_planned(first, count, bytes)
   }
 
+  proof one_piece_is_enough(old @store.contents, first, bytes, @store.chip.geometry.sector_size)
   run else @write_one(first, bytes[..@store.chip.geometry.sector_size], is_stream)
 }
 
@@ -163,14 +166,18 @@ inline fn Controller.write_as_planned(edit self, first: u32, count: Int, bytes: 
   claim @is_within_limit() and @has_written(old self, first, result?.sectors else 0, bytes)
   claim if result is some(run) {
     1 <= run.sectors <= count and @has_timed(old self, run) and @allows_wait(run.longest.micros())
+  } else {
+    @store.contents == old @store.contents and @store.time_since(old @store) == 0
   }
 
   claim if (old self).is_on_schedule() { @is_on_schedule() }
 
   @store.map.prefetch(first, count)
   if @plan.sectors == 0 { @make_plan() }
+  spec planned = self
   is_hot = @heat.is_hot(first)
   block = try @plan.blocks[Int(is_hot)]
+  proof @store.room_is_the_chips(block)
   most = min(min(count, max_staged), min(@plan.sectors, @store.chip.room(block) - 1))
   if most <= 0 { return none }
 
@@ -178,7 +185,19 @@ inline fn Controller.write_as_planned(edit self, first: u32, count: Int, bytes: 
   used = @store.used
   sectors = @heat.note_run(first, u32(most), is_hot)
   @plan.sectors -= sectors
+  spec openings = @store.openings()
   time = @store.stage(block, first, sectors, bytes)
+  proof are_open_after(
+    @open_fast,
+    @open_dense,
+    openings,
+    @open_fast,
+    @open_dense,
+    @store.openings(),
+    block,
+  )
+  proof @staging_keeps_up(planned)
+  proof @programs_keep_to_the_limit(block, sectors, time)
   Run { pace: @plan.pace, sectors, time, longest: @longest_program(block, time), used }
 }
 
@@ -221,6 +240,8 @@ fn Controller.write_stream(edit self, first: u32, count: Int, bytes: [u8]) -> Ru
   claim @is_within_limit() and @has_written(old self, first, result?.sectors else 0, bytes)
   claim if result is some(run) {
     1 <= run.sectors <= count and @has_timed(old self, run) and @allows_wait(run.longest.micros())
+  } else {
+    @store.contents == old @store.contents and @store.time_since(old @store) == 0
   }
 
   claim if (old self).is_on_schedule() { @is_on_schedule() }
@@ -228,12 +249,14 @@ fn Controller.write_stream(edit self, first: u32, count: Int, bytes: [u8]) -> Ru
   if count == 1 { return none }
   @settle()
   block = try @open_dense
+  proof @store.room_is_the_chips(block)
   sectors = min(count, min(@store.chip.room(block), @room_for_new_data()))
   if sectors == 0 { return none }
 
   used = @store.used
   time = @store.write_all(block, first, u32(sectors), bytes)
   @open_dense = close_if_full(edit @store, block)
+  proof @programs_keep_to_the_limit(block, sectors, time)
   Run { pace: :streaming, sectors, time, longest: @longest_program(block, time), used }
 }
 
@@ -449,6 +472,15 @@ fn Controller.write_fast(edit self, sector: u32, bytes: [u8]) -> Bool {
   if @open_fast[Int(is_hot)] is none {
     if @may_open_fast() {
       @open_fast[Int(is_hot)] = @store.open(:fast)
+      proof if @open_fast[Int(is_hot)] is some(opened) {
+        are_open_with(
+          old @open_fast,
+          @open_dense,
+          (old @store).openings(),
+          @store.openings(),
+          opened,
+        )
+      }
     } else {
       // Sharing a block with the other kind of data is better than slowing down.
       is_hot = not is_hot
@@ -456,13 +488,26 @@ fn Controller.write_fast(edit self, sector: u32, bytes: [u8]) -> Bool {
   }
 
   block = @open_fast[Int(is_hot)] else return false
+  spec (fast, openings) = (@open_fast, @store.openings())
+  prove are_open(fast, @open_dense, openings)
   @store.write(block, sector, bytes)
+  proof @store.room_is_the_chips(block)
   if @store.chip.room(block) == 0 {
     @open_fast[Int(is_hot)] = none
     @closed_at[block] = @heat.now
     if is_hot { @store.close_as_hot(block) } else { @store.close(block) }
   }
 
+  proof are_open_after(
+    fast,
+    @open_dense,
+    openings,
+    @open_fast,
+    @open_dense,
+    @store.openings(),
+    block,
+  )
+  proof @writing_keeps_up(old self)
   true
 }
 
@@ -508,8 +553,20 @@ fn Controller.write_dense(edit self, sector: u32, bytes: [u8]) {
     @store.open(:dense)
   }
 
+  spec openings = @store.openings()
+  prove are_open(@open_fast, block, openings)
   @store.write(block, sector, bytes)
   @open_dense = close_if_full(edit @store, block)
+  proof are_open_after(
+    @open_fast,
+    block,
+    openings,
+    @open_fast,
+    @open_dense,
+    @store.openings(),
+    block,
+  )
+  proof @writing_keeps_up(old self)
 }
 
 // Returns the block if it's still open.

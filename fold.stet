@@ -133,6 +133,7 @@ pub fn Fold.step(edit self, edit store: Store, most: Int = 1) -> Bool {
   claim 0 <= store.time_since(old store) <= store.chip.timing.most_to_copy(most)
   claim terminates
 
+  proof @room_is_whats_left(store)
   var left = min(most, store.chip.room(@target))
   spec spare = store.chip.fills()[@target].room - left
   while left > 0 and (@next_page < @end_page or @take_source(edit store)) {
@@ -148,6 +149,7 @@ pub fn Fold.step(edit self, edit store: Store, most: Int = 1) -> Bool {
     left -= @copy_from_source(edit store, left)
   }
 
+  proof @room_is_whats_left(store)
   if left == 0 and store.chip.room(@target) > 0 { return false }
   @finish(edit store)
   true
@@ -183,6 +185,7 @@ fn Fold.copy_from_source(edit self, edit store: Store, most: Int) -> Int {
   claim 0 <= result <= most and store.chip.fills() == (old store).chip.fills_after(@target, result)
   claim 0 <= store.time_since(old store) <= store.chip.timing.most_to_copy(result)
 
+  proof @next_pages_are_the_last_sources(store)
   (start, wanted) = (@originals.size, min(most, @end_page - @next_page))
   @originals.grow_by(wanted, 0)
   count = store.map.find_live(@next_page, @end_page, edit @originals[start..])
@@ -190,6 +193,9 @@ fn Fold.copy_from_source(edit self, edit store: Store, most: Int) -> Int {
   @next_page = if count < wanted { @end_page } else { @originals[start + count - 1] + 1 }
   @ends[@ends.size - 1] += count
   store.copy_pages(@sources[@sources.size - 1], @originals[start..], @target, @next_page)
+  proof @stays_in_order(old self, 3 * store.chip.geometry.fast_pages)
+  prove @is_under_way(store)
+  prove @shortfall(store) <= (old self).shortfall(old store)
   count
 }
 

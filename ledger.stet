@@ -102,6 +102,13 @@ pub spec fn Ledger.has_roles_of(self, before: Ledger) -> Bool {
     and every block, status in @blocks { status.role == before.blocks[block].role }
 }
 
+// The same blocks are open, and the same are a fold's sources.
+pub spec fn Ledger.has_busy_blocks_of(self, before: Ledger) -> Bool {
+  @blocks.size == before.blocks.size and every block, status in before.blocks {
+    @blocks[block].role == status.role or (status.is_closed() and @blocks[block].role == :stale)
+  }
+}
+
 // Some live pages have been lost, and no block has changed its role, unless that freed it.
 pub spec fn Ledger.has_lost(self, before: Ledger, pages: Int) -> Bool {
   @blocks.size == before.blocks.size

@@ -11,7 +11,7 @@ import ./counters { count_up }
 import ./ledger { Ledger, Status, with_more_live }
 import ./mapping { SectorMap }
 import ./proofs/lists {
-  are_distinct, last_page, last_page_after_run, piece, with_pieces, with_range,
+  are_distinct, last_page, last_page_after_run, last_page_is_latest, piece, with_pieces, with_range,
 }
 import ./staging { Staging, max_staged }
 
@@ -75,13 +75,7 @@ pub spec data Opening { mode: Mode, room: Int }
 pub spec fn Store.openings(self) -> [Opening?] {
   claim result.size == @ledger.blocks.size
 
-  range_list(0, @ledger.blocks.size).map(block => {
-    if @ledger.blocks[block].role is :open(mode) and not @is_target(block) {
-      some(Opening { mode, room: @chip.fills()[block].room })
-    } else {
-      none
-    }
-  })
+  openings_of(@chip, @ledger, @folding)
 }
 
 pub spec fn Store.has_room(self, block: Int, count: Int) -> Bool {
@@ -220,6 +214,12 @@ pub inline fn Store.page_of(self, sector: Size) -> u32? {
 
   claim (result else @chip.blank_page) == @newest_page(sector) and result != @chip.blank_page
 
+  proof last_page_is_latest(
+    @staging.sectors(),
+    @staging.pages(),
+    u32(sector),
+    @map.entries()[sector],
+  )
   if not @is_settled() and @staging.page_of(u32(sector)) is some(page) { return page }
   @map.page_of(sector)
 }
@@ -232,6 +232,7 @@ pub fn Store.open(edit self, mode: Mode) -> u32 {
   claim result < @ledger.blocks.size and (old self).ledger.blocks[result].mode() is none
   claim @ledger.blocks[result] == Status { role: :open(mode), live: 0 }
     and @chip.fills()[result].pages == 0
+  claim (old self).openings()[result] is none
   claim @openings() == (old self).openings()
     .with_item_at(result, some(Opening { mode, room: mode.bits * @chip.geometry.fast_pages }))
   claim @ledger.fast_blocks == old @ledger.fast_blocks + Int(mode is :fast)
@@ -341,13 +342,17 @@ pub fn Store.write(edit self, block: u32, sector: u32, bytes: [u8]) {
   claim @time_since(old self) <= @chip.timing.most_to_program()
   claim @is_no_worse(old self)
 
-  proof @chip.unprogrammed_pages_are_free(block)
+  proof @room_is_unused(block, 1)
   var replaced = [@map.bind(sector, @chip.end_page(block))]
   @used += 1 - retire(edit @chip, edit @ledger, edit replaced)
   program(edit @chip, edit @ledger, block, 1, bytes)
+  proof { (old self).outlasts_a_write(@chip, @ledger, block, 1) }
+  proof {
+    (old self).holds_new_data(@chip, @ledger, @map, block, sector, 1, bytes)
+  }
+
   @contents = proof_only(with_pieces(@contents, sector, 1, bytes, @chip.geometry.sector_size))
   proof @ledger.gets_no_worse(old @ledger)
-  proof @chip.keeps_no_more(old @chip, (old self).fold().next_page, (old self).fold().end_page)
 }
 
 // Like `write_all`, but leaves the map and the counts for `settle`.
@@ -378,7 +383,7 @@ inline fn Store.add_to_staging(
   claim @has_written(old self, block, first, count, bytes)
   claim @chip.has_timed(old @chip, block, count, result)
 
-  proof @chip.unprogrammed_pages_are_free(block)
+  proof @room_is_unused(block, count)
   @staging.push(first, @chip.end_page(block), count)
   prove every sector in 0..@contents.size {
     last_page(@staging.sectors(), @staging.pages(), sector, @map.entries()[sector])
@@ -399,7 +404,10 @@ inline fn Store.add_to_staging(
   }
 
   @contents = proof_only(with_pieces(@contents, first, count, bytes, @chip.geometry.sector_size))
-  program(edit @chip, edit @ledger, block, count, bytes)
+  time = program(edit @chip, edit @ledger, block, count, bytes)
+  proof { (old self).outlasts_a_write(@chip, @ledger, block, count) }
+  proof { (old self).keeps_old_data(@chip, @ledger, block, count) }
+  time
 }
 
 pub inline fn Store.is_settled(self) -> Bool { @staging.size == 0 }
@@ -439,11 +447,17 @@ pub fn Store.write_all(edit self, block: u32, first: u32, count: u32, bytes: [u8
   claim @has_written(old self, block, first, count, bytes)
   claim @chip.has_timed(old @chip, block, count, result)
 
-  proof @chip.unprogrammed_pages_are_free(block)
+  proof @room_is_unused(block, count)
   @used += count - retire_all(edit @chip, edit @ledger, @map.pages_to_read(first, count))
   @map.bind_all(first, count, @chip.end_page(block))
   @contents = proof_only(with_pieces(@contents, first, count, bytes, @chip.geometry.sector_size))
-  program(edit @chip, edit @ledger, block, count, bytes)
+  time = program(edit @chip, edit @ledger, block, count, bytes)
+  proof { (old self).outlasts_a_write(@chip, @ledger, block, count) }
+  proof {
+    (old self).holds_new_data(@chip, @ledger, @map, block, first, count, bytes)
+  }
+
+  time
 }
 
 pub fn Store.trim(edit self, first: Int, count: Int = 1) {
@@ -547,9 +561,10 @@ pub fn Store.copy_pages(edit self, source: u32, originals: [u32], target: u32, n
   claim @time_since(old self) <= @chip.timing.most_to_copy(originals.size)
   claim @left_to_copy() + originals.size <= (old self).left_to_copy()
 
-  proof @chip.unprogrammed_pages_are_free(target)
+  proof before.keeps_to_its_blocks(@chip, @ledger)
   proof @chip.keeps_fewer_after(originals, before.next_page, next_page, before.end_page)
   @chip.copy_pages(source, originals, target)
+  proof { (old self).outlasts_copying(@chip, originals, next_page) }
   @folding =
     proof_only(some(Folding { ..before, next_page, originals: before.originals + originals }))
 }
@@ -587,11 +602,13 @@ pub fn Store.switch_to_copies(
   @chip.hand_over(source, originals, target, first_copy)
   proof @chip.kept_pages_are_counted(source)
   @ledger.move_pages(source, target, moved)
-  prove @foldable(:fast) == (old self).foldable(:fast)
-  prove @foldable(:dense) == (old self).foldable(:dense)
-  prove @ledger.has_roles_of(old @ledger)
-  proof @chip.keeps_no_more(old @chip, before.next_page, before.end_page)
-  proof before.keeps_other_copies(old @chip, @chip, old @ledger, @ledger, source, originals)
+  proof @ledger.keeps_its_counts(old @ledger, source, target, moved, 3 * @chip.geometry.fast_pages)
+  prove @has_sources_of(old self)
+  proof { (old self).outlasts_a_switch(@chip, @map, source, originals) }
+  proof {
+    (old self).fold_outlasts_a_switch(@chip, @ledger, source, originals)
+  }
+
   @folding = proof_only(some(after))
 }
 
@@ -677,6 +694,9 @@ inline fn program(
 
   claim chip.memory().differs_within((old chip).memory(), start, count)
   claim chip.has_timed(old chip, block, count, result)
+  claim has_programmed(old chip, old ledger, chip, ledger, block, count)
+  claim ledger.free_blocks() == (old ledger).free_blocks()
+    and ledger.live_pages() == (old ledger).live_pages() + count
 
   proof chip.kept_pages_are_counted(block)
   ledger.gain(block, count)

@@ -31,3 +31,60 @@ proof fn after_copy(before: [u8], after: [u8], bytes: [u8], first: Int, count: I
     first <= other < first + count or piece(after, other, size) == piece(before, other, size)
   }
 }
+
+// Each page that lies before that byte has been read.
+spec fn Cells.has_read(self, pages: [u32], bytes: [u8], end: Int) -> Bool {
+  opaque
+
+  claim result or end > 0
+
+  every at in 0..min(end / @size, pages.size) {
+    @keeps(pages[at]) and piece(bytes, at, @size) == @bytes_of(pages[at])
+  }
+}
+
+// Each core's share of a read carries on from the last one's.
+proof fn Cells.reads_another_share(
+  self,
+  pages: [u32],
+  before: [u8],
+  after: [u8],
+  share: [u8],
+  start: Int,
+  end: Int,
+) {
+  (first, count) = (start / @size, share.size / @size)
+
+  require start >= 0, start == first * @size, share.size == count * @size, end == start + share.size
+  require first + count <= pages.size, before.size == pages.size * @size
+  require pages.all(page => @keeps(page)), @has_read(pages, before, start)
+  require every at in 0..count { piece(share, at, @size) == @bytes_of(pages[first + at]) }
+  require after == before[..start] + share + before[start + share.size..]
+
+  claim @has_read(pages, after, end)
+
+  after_copy(before, after, share, first, count, @size)
+  quotient_bound(end, @size, first + count)
+  unfold @has_read(pages, before, start)
+  unfold @has_read(pages, after, end)
+  prove every at in 0..first + count { piece(after, at, @size) == @bytes_of(pages[at]) } by {
+    if at >= first {
+      prove piece(after, at, @size) == piece(share, at - first, @size)
+    }
+  }
+}
+
+// If whole pages are cut at every `step` bytes, and that's whole pages too, so is each share.
+proof fn share_is_whole_pages(total: Int, step: Int, start: Int, length: Int, size: Int) {
+  require size > 0, total % size == 0, step > 0, step % size == 0
+  require 0 <= start < total, start % step == 0, length == min(step, total - start)
+
+  (first, count) = (start / size, length / size)
+  claim start == first * size and length == count * size
+  claim 0 <= first < first + count <= total / size
+
+  (each, left) = (step / size, total / size - first)
+  quotient_bound(start, size, start / step * each)
+  scaling_keeps_order(each, left, size)
+  quotient_bound(length, size, min(each, left))
+}

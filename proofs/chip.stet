@@ -20,6 +20,14 @@ pub proof fn Chip.unprogrammed_pages_are_free(self, block: Int) {
   }
 }
 
+pub proof fn Chip.kept_page_is_programmed(self, page: u32) {
+  require @keeps(page), page != @blank_page
+
+  (block, place) = (@block_of(page), @place_in_block(page))
+  claim block < @geometry.blocks and place < @fills()[block].pages
+  claim page == @start_of(block) + place and @mode(block) == @fills()[block].mode
+}
+
 pub proof fn Chip.kept_pages_are_counted(self, block: Int) {
   require 0 <= block < @geometry.blocks
 

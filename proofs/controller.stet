@@ -21,19 +21,74 @@ spec fn Controller.has_written(
 }
 
 // These are just the blocks that the store has open for writes, and each has room.
-spec fn are_open(fast: [u32?; 2], dense: u32?, store: Store) -> Bool {
-  is_open(fast[0], :fast, store)
-    and is_open(fast[1], :fast, store)
-    and is_open(dense, :dense, store)
+spec fn are_open(fast: [u32?; 2], dense: u32?, openings: [Opening?]) -> Bool {
+  is_open(fast[0], :fast, openings)
+    and is_open(fast[1], :fast, openings)
+    and is_open(dense, :dense, openings)
     and (fast[0] is none or fast[0] != fast[1])
-    and every block, opening in store.openings() {
-      opening is none or fast[0] == u32(block) or fast[1] == u32(block) or dense == u32(block)
+    and every block, opening in openings {
+      opening is none or is_at(fast[0], block) or is_at(fast[1], block) or is_at(dense, block)
     }
 }
 
-spec fn is_open(open: u32?, mode: Mode, store: Store) -> Bool {
+spec fn is_open(open: u32?, mode: Mode, openings: [Opening?]) -> Bool {
   block = open else return true
-  store.has_room(block, 1) and store.openings()[block]?.mode == mode
+  block < openings.size
+    and openings[block] is some(opening)
+    and opening.room >= 1
+    and opening.mode == mode
+}
+
+// A block that has just been opened can take any empty place of its mode.
+proof fn are_open_with(
+  fast: [u32?; 2],
+  dense: u32?,
+  before: [Opening?],
+  after: [Opening?],
+  block: u32,
+) {
+  require are_open(fast, dense, before), block < before.size, before[block] is none
+  require after.size == before.size, after == before.with_item_at(block, after[block])
+
+  claim if fast[0] is none and is_open(block, :fast, after) {
+    are_open([block, fast[1]], dense, after)
+  }
+
+  claim if fast[1] is none and is_open(block, :fast, after) {
+    are_open([fast[0], block], dense, after)
+  }
+
+  claim if dense is none and is_open(block, :dense, after) { are_open(fast, block, after) }
+}
+
+// After a write, its block still has room, or else it has been closed and is no longer listed.
+proof fn are_open_after(
+  old_fast: [u32?; 2],
+  old_dense: u32?,
+  before: [Opening?],
+  fast: [u32?; 2],
+  dense: u32?,
+  after: [Opening?],
+  block: u32,
+) {
+  require are_open(old_fast, old_dense, before), block < before.size, after.size == before.size
+  require every other, opening in after { other == block or opening == before[other] }
+  require if after[block] is some(opening) {
+    opening.room >= 1
+      and before[block]?.mode == opening.mode
+      and fast == old_fast
+      and dense == old_dense
+  } else {
+    fast[0] == unless(old_fast[0], block)
+      and fast[1] == unless(old_fast[1], block)
+      and dense == unless(old_dense, block)
+  }
+
+  claim are_open(fast, dense, after)
+}
+
+spec fn unless(open: u32?, closed: u32) -> u32? {
+  if open == closed { none } else { open }
 }
 
 // A fold never adds a fast block. A whole new one leaves fewer of them if any were cold, or else

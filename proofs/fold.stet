@@ -103,3 +103,34 @@ proof fn some_block_is_worth_compacting(store: Store) {
     prove ledger.live_pages() <= store.contents.size
   }
 }
+
+// The target has room for just the pages that haven't been copied yet.
+proof fn Fold.room_is_whats_left(self, store: Store) {
+  require @is_under_way(store)
+
+  claim @target < store.chip.geometry.blocks
+  claim store.chip.room(@target) == store.chip.fills()[@target].room
+  claim store.chip.fills()[@target].room == 3 * store.chip.geometry.fast_pages - @copied()
+}
+
+proof fn Fold.next_pages_are_the_last_sources(self, store: Store) {
+  require @is_under_way(store), @next_page < @end_page
+
+  claim @sources.size > 0
+  claim every page in @next_page..@end_page {
+    page / (3 * store.chip.geometry.fast_pages) == @sources[@sources.size - 1]
+  }
+}
+
+// Copying some more of the last source's pages keeps the originals in order.
+proof fn Fold.stays_in_order(self, before: Fold, dense_pages: Int) {
+  (last, start) = (before.sources.size - 1, before.copied())
+
+  require before.is_in_order(dense_pages), last >= 0, @sources == before.sources
+  require before.originals.is_prefix_of(@originals),
+    @next_page >= before.next_page + @copied() - start
+  require @ends == before.ends.with_item_at(last, before.ends[last] + @copied() - start)
+  require every index in start..@copied() { @originals[index] / dense_pages == @sources[last] }
+
+  claim @is_in_order(dense_pages)
+}

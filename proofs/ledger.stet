@@ -80,3 +80,24 @@ proof fn dense_blocks_add_up(blocks: [Status], least: Int) {
 
   if blocks.size > 0 { dense_blocks_add_up(blocks[..blocks.size - 1], least) }
 }
+
+// Moving live pages among blocks that aren't closed changes no count of blocks.
+pub proof fn Ledger.keeps_its_counts(
+  self,
+  before: Ledger,
+  source: Int,
+  target: Int,
+  pages: Int,
+  dense_pages: Int,
+) {
+  require 0 <= source < before.blocks.size, before.blocks[source].role is :source(_)
+  require before.has(target, :open(:dense))
+  require @blocks == with_more_live(with_more_live(before.blocks, target, pages), source, -pages)
+
+  claim @has_roles_of(before) and @live_pages() == before.live_pages()
+  claim @free_blocks() == before.free_blocks()
+  claim @blocks.count(status => status.is_worth_folding(:fast, dense_pages))
+    == before.blocks.count(status => status.is_worth_folding(:fast, dense_pages))
+  claim @blocks.count(status => status.is_worth_folding(:dense, dense_pages))
+    == before.blocks.count(status => status.is_worth_folding(:dense, dense_pages))
+}

@@ -53,6 +53,19 @@ pub spec fn last_page(sectors: [u32], pages: [u32], sector: Int, before: u32) ->
   }
 }
 
+// The page that a sector had before matters just if it has no write in the list.
+pub proof fn last_page_is_latest(sectors: [u32], pages: [u32], sector: u32, before: u32) {
+  require sectors.size == pages.size
+
+  claim last_page(sectors, pages, sector, before)
+    == if sectors.has(sector) { last_page(sectors, pages, sector, 0) } else { before }
+
+  last = sectors.size - 1
+  if last >= 0 {
+    last_page_is_latest(sectors[..last], pages[..last], sector, before)
+  }
+}
+
 // What it does to a sector's last page, if the writes from `start` on are of sectors in a row.
 pub proof fn last_page_after_run(
   sectors: [u32],
@@ -88,6 +101,7 @@ pub spec fn with_pieces(
   size: Int,
 ) -> [List<u8>] {
   claim result.size == sectors.size
+  claim count > 0 or result == sectors
 
   range_list(0, sectors.size).map(sector => {
     if first <= sector < first + count {
@@ -96,4 +110,29 @@ pub spec fn with_pieces(
       sectors[sector]
     }
   })
+}
+
+pub proof fn one_piece_is_enough(sectors: [List<u8>], first: Int, bytes: [u8], size: Int) {
+  require 0 <= size <= bytes.size
+
+  claim with_pieces(sectors, first, 1, bytes[..size], size)
+    == with_pieces(sectors, first, 1, bytes, size)
+}
+
+// A write can be done in two parts.
+pub proof fn pieces_add_up(
+  sectors: [List<u8>],
+  first: Int,
+  done: Int,
+  more: Int,
+  bytes: [u8],
+  size: Int,
+) {
+  require done >= 0, more >= 0, size >= 0, done * size <= bytes.size
+
+  (so_far, rest) = (with_pieces(sectors, first, done, bytes, size), bytes[done * size..])
+  claim with_pieces(so_far, first + done, more, rest, size)
+    == with_pieces(sectors, first, done + more, bytes, size)
+
+  prove every at in 0..more { piece(rest, at, size) == piece(bytes, done + at, size) }
 }

@@ -90,6 +90,59 @@ spec fn Controller.has_made_room(self, before: Controller, pages: Int) -> Bool {
   @has_stepped(before, mode, pages) and @has_gained(before, mode)
 }
 
+// A run that only programs has a longest time that's at least its average, and within any limit.
+proof fn Controller.programs_keep_to_the_limit(self, block: u32, sectors: Int, time: Duration) {
+  chip = @store.chip
+
+  require block < chip.geometry.blocks, sectors >= 1
+  require 0 <= time.micros() <= sectors * chip.timing.program(chip.fills()[block].mode).micros()
+
+  longest = @longest_program(block, time).micros()
+  claim 0 <= longest <= time.micros() <= sectors * longest and @allows_wait(longest)
+
+  scaling_keeps_order(1, sectors, longest)
+}
+
+spec fn Controller.has_settings_of(self, before: Controller) -> Bool {
+  @pacing == before.pacing
+    and @fast_share == before.fast_share
+    and @store.chip.geometry == before.store.chip.geometry
+    and @store.contents.size == before.store.contents.size
+}
+
+// A plan has already counted its sectors as new data, so staging some puts nothing at risk.
+proof fn Controller.staging_keeps_up(self, before: Controller) {
+  require 0 <= @plan.sectors < before.plan.sectors, @store.has_only_freed(before.store)
+  require @store.most_used() + @plan.sectors <= before.store.most_used() + before.plan.sectors
+  require @has_settings_of(before), identical(@fold, before.fold)
+
+  claim if before.is_within_limit() { @is_within_limit() }
+  claim if before.is_on_schedule() { @is_on_schedule() }
+
+  fewer_blocks_allow_more(
+    @store.chip.geometry, @fast_share, @store.ledger.fast_blocks, before.store.ledger.fast_blocks,
+  )
+}
+
+// A written sector brings each deadline nearer by no more than the share that it then owes.
+proof fn Controller.writing_keeps_up(self, before: Controller) {
+  require @is_settled(), before.is_settled(), @store.used <= before.store.used + 1
+  require @has_settings_of(before)
+
+  fast = @store.ledger.fast_blocks
+  may_be_fast =
+    fast <= before.store.ledger.fast_blocks or @allows(fast, before.store.used + @lead())
+  may_be_freed = @spare() > 0
+    or @dense_room() + 1 >= 3 * @store.chip.geometry.fast_pages
+    or (@store.is_no_worse(before.store) and @dense_room() + 1 >= before.dense_room())
+  claim if before.is_on_schedule()
+      and identical(@fold, before.fold)
+      and may_be_fast
+      and may_be_freed {
+    @can_meet_deadlines(1)
+  }
+}
+
 // Urgent work never puts a deadline at risk, and a sector's share of it pays for that sector.
 proof fn Controller.making_room_keeps_up(self, before: Controller, pages: Int) {
   require @is_settled(), before.is_settled(), pages > 0, @has_made_room(before, pages)

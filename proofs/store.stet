@@ -27,6 +27,21 @@ spec fn Store.is_target(self, block: Int) -> Bool {
   @folding is some(folding) and folding.target == block
 }
 
+spec fn openings_of(chip: Chip, ledger: Ledger, folding: Folding?) -> [Opening?] {
+  require ledger.blocks.size == chip.geometry.blocks
+
+  claim result.size == ledger.blocks.size
+
+  range_list(0, ledger.blocks.size).map(block => {
+    is_target = folding is some(under_way) and under_way.target == block
+    if ledger.blocks[block].role is :open(mode) and not is_target {
+      some(Opening { mode, room: chip.fills()[block].room })
+    } else {
+      none
+    }
+  })
+}
+
 // The fold that's under way. It means nothing if there's none.
 pub spec fn Store.fold(self) -> Folding {
   @folding else Folding { mode: :fast, target: 0, first_copy: 0 }
@@ -98,6 +113,274 @@ proof fn Folding.keeps_other_copies(
   prove every at, page in rest.originals {
     not chip.keeps(page) or chip.is_copy(rest.first_copy + at, page)
   }
+}
+
+// A block's next pages have been programmed, and some others may have been retired.
+spec fn has_programmed(
+  old_chip: Chip,
+  old_ledger: Ledger,
+  chip: Chip,
+  ledger: Ledger,
+  block: Int,
+  count: Int,
+) -> Bool {
+  count >= 0
+    and old_chip.has_room(block, count)
+    and chip.geometry == old_chip.geometry
+    and chip.fills() == old_chip.fills_after(block, count)
+    and (every page in 0..=chip.blank_page {
+      0 <= page - old_chip.end_of(block) < count
+        or (chip.memory().entry_of(page) == old_chip.memory().entry_of(page)
+          and (not chip.keeps(page)
+            or (old_chip.keeps(page) and chip.bytes_of(page) == old_chip.bytes_of(page))))
+    })
+    and ledger.has_busy_blocks_of(old_ledger)
+    and every other, status in old_ledger.blocks {
+      other == block or ledger.blocks[other].live <= status.live
+    }
+}
+
+// A write to another block adds nothing for the fold to copy, and spoils none of its copies.
+proof fn Folding.outlasts_a_write(
+  self,
+  old_chip: Chip,
+  old_ledger: Ledger,
+  chip: Chip,
+  ledger: Ledger,
+  block: Int,
+  count: Int,
+) {
+  require @has_blocks(old_chip, old_ledger), @has_copies(old_chip, old_ledger)
+  require has_programmed(old_chip, old_ledger, chip, ledger, block, count)
+  require block != @target, old_ledger.blocks[block].role is :open(_)
+
+  claim @has_blocks(chip, ledger) and @has_copies(chip, ledger)
+  claim chip.kept_from(@next_page, @end_page) <= old_chip.kept_from(@next_page, @end_page)
+
+  old_chip.unprogrammed_pages_are_free(block)
+  @keeps_to_its_blocks(old_chip, old_ledger)
+  prove @has_blocks(chip, ledger)
+  chip.keeps_no_more(old_chip, @next_page, @end_page)
+}
+
+// A fold's copies are in its target, and the pages that it has yet to look at are in a source.
+proof fn Folding.keeps_to_its_blocks(self, chip: Chip, ledger: Ledger) {
+  require @has_blocks(chip, ledger)
+
+  claim 0 <= @first_copy and @first_copy + @originals.size <= chip.blank_page
+  claim every page in @first_copy..@first_copy + @originals.size { chip.home_of(page) == @target }
+  claim every page in @next_page..@end_page {
+    0 <= page < chip.blank_page and ledger.has(chip.home_of(page), :source(@mode))
+  }
+}
+
+// A write spoils no fold, and changes only its own block's opening.
+proof fn Store.outlasts_a_write(self, chip: Chip, ledger: Ledger, block: Int, count: Int) {
+  require @has_room(block, count), has_programmed(@chip, @ledger, chip, ledger, block, count)
+
+  claim if @folding is some(folding) {
+    folding.has_blocks(chip, ledger) and folding.has_copies(chip, ledger)
+  }
+
+  claim chip.kept_from(@fold().next_page, @fold().end_page) <= @left_to_copy()
+  claim @openings()[block] is some(opening)
+    and openings_of(chip, ledger, @folding)
+      == @openings().with_item_at(block, some(Opening { ..opening, room: opening.room - count }))
+
+  if @folding is some(folding) {
+    folding.outlasts_a_write(@chip, @ledger, chip, ledger, block, count)
+  }
+}
+
+// A write doesn't touch the page that any sector had.
+proof fn Store.keeps_old_data(self, chip: Chip, ledger: Ledger, block: Int, count: Int) {
+  require has_programmed(@chip, @ledger, chip, ledger, block, count)
+
+  claim every sector, bytes in @contents {
+    page = @newest_page(sector)
+    @chip.keeps(page) and (not chip.keeps(page) or chip.bytes_of(page) == bytes)
+  } by {
+    @newest_page_is_kept(sector)
+    @chip.unprogrammed_pages_are_free(block)
+  }
+}
+
+// Once the map has a write's pages, each sector's page has its data.
+proof fn Store.holds_new_data(
+  self,
+  chip: Chip,
+  ledger: Ledger,
+  map: SectorMap,
+  block: Int,
+  first: Int,
+  count: Int,
+  bytes: [u8],
+) {
+  require @is_settled(), 0 <= first <= first + count <= @contents.size
+  require has_programmed(@chip, @ledger, chip, ledger, block, count)
+
+  (start, size) = (@chip.end_of(block), @chip.geometry.sector_size)
+
+  require every page in start..start + count {
+    chip.bytes_of(page) == piece(bytes, page - start, size)
+  }
+
+  require every page: u32 {
+    chip.keeps(page) or not @chip.keeps(page) or @map.entries()[first..first + count].has(page)
+  }
+
+  require map.entries().size == @contents.size
+  require every sector, page in map.entries() {
+    page
+      == if first <= sector < first + count {
+        start + sector - first
+      } else {
+        @map.entries()[sector]
+      }
+  }
+
+  claim every sector, data in with_pieces(@contents, first, count, bytes, size) {
+    chip.bytes_of(map.entries()[sector]) == data
+  } by {
+    if not first <= sector < first + count {
+      @keeps_old_data(chip, ledger, block, count)
+      prove map.entries()[sector] == @newest_page(sector) and chip.keeps(@newest_page(sector))
+    }
+  }
+}
+
+pub proof fn Store.room_is_the_chips(self, block: u32) {
+  require block < @chip.geometry.blocks
+
+  claim if @openings()[block] is some(opening) { opening.room == @chip.room(block) }
+}
+
+// An opening's room is in pages that hold nothing.
+proof fn Store.room_is_unused(self, block: Int, count: Int) {
+  require @has_room(block, count)
+
+  claim @chip.has_room(block, count)
+    and @ledger.blocks[block].role is :open(_)
+    and not @is_target(block)
+  claim @chip.end_of(block) + count <= @chip.blank_page
+  claim every page in @chip.end_of(block)..@chip.end_of(block) + count {
+    @chip.home_of(page) == block and not @chip.keeps(page) and not @map.is_live(page)
+  }
+
+  @chip.unprogrammed_pages_are_free(block)
+}
+
+pub proof fn Store.newest_page_is_kept(self, sector: Int) {
+  require 0 <= sector < @contents.size
+
+  claim @chip.keeps(@newest_page(sector))
+}
+
+// Once a fold has copied the live pages up to `next_page`, it has a true copy of each. That changes
+// no sector and no opening.
+proof fn Store.outlasts_copying(self, chip: Chip, originals: [u32], next_page: Int) {
+  fold = @fold()
+
+  require @is_settled(), @folding is not none, fold.next_page < next_page <= fold.end_page
+  require has_copied(@chip, chip, originals, fold.target)
+  require every page: u32 {
+    originals.has(page) == (fold.next_page <= page < next_page and @map.is_live(page))
+  }
+
+  after = Folding { ..fold, next_page, originals: fold.originals + originals }
+  claim after.has_blocks(chip, @ledger) and after.has_copies(chip, @ledger)
+  claim openings_of(chip, @ledger, after) == @openings()
+  claim every sector, bytes in @contents { chip.bytes_of(@newest_page(sector)) == bytes } by {
+    @newest_page_is_kept(sector)
+  }
+
+  @chip.unprogrammed_pages_are_free(fold.target)
+  fold.keeps_to_its_blocks(@chip, @ledger)
+  fold.gains_copies(@chip, chip, @ledger, originals, next_page)
+}
+
+// A block's next pages have been programmed with copies of some others, and aren't kept yet.
+spec fn has_copied(old_chip: Chip, chip: Chip, originals: [u32], target: Int) -> Bool {
+  old_chip.has_room(target, originals.size)
+    and originals.all_distinct(page => page)
+    and chip.geometry == old_chip.geometry
+    and chip.fills() == old_chip.fills_after(target, originals.size)
+    and (every at, original in originals { chip.is_copy(old_chip.end_of(target) + at, original) })
+    and chip.memory().differs_within(old_chip.memory(), old_chip.end_of(target), originals.size)
+    and chip.memory().kept == old_chip.memory().kept
+}
+
+proof fn Folding.gains_copies(
+  self,
+  old_chip: Chip,
+  chip: Chip,
+  ledger: Ledger,
+  originals: [u32],
+  next_page: Int,
+) {
+  require @has_blocks(old_chip, ledger), @has_copies(old_chip, ledger)
+  require @next_page < next_page <= @end_page, has_copied(old_chip, chip, originals, @target)
+  require every page: u32 {
+    originals.has(page) == (@next_page <= page < next_page and old_chip.keeps(page))
+  }
+
+  after = Folding { ..self, next_page, originals: @originals + originals }
+  claim after.has_blocks(chip, ledger) and after.has_copies(chip, ledger)
+
+  old_chip.unprogrammed_pages_are_free(@target)
+  prove every page in originals {
+    originals.has(page) and ledger.has(chip.home_of(page), :source(@mode))
+  }
+
+  prove after.originals.all_distinct(page => page)
+}
+
+// When the chip and the map switch to the same copies, they still agree, and no sector changes.
+proof fn Store.outlasts_a_switch(self, chip: Chip, map: SectorMap, source: Int, originals: [u32]) {
+  (target, first_copy) = (@fold().target, @fold().first_copy)
+
+  require @is_settled(), @folding is not none, originals.is_prefix_of(@fold().originals)
+  require chip.has_handed_over(@chip, source, originals, target, first_copy)
+  require map.has_relocated(@map, originals, first_copy)
+
+  claim every page in 0..@chip.blank_page { chip.keeps(page) == map.is_live(page) } by {
+    if originals.get(page - first_copy) is some(original) {
+      prove chip.keeps(page) == @chip.keeps(original)
+        and map.is_live(page) == @map.is_live(original)
+    }
+  }
+
+  claim every sector, bytes in @contents { chip.bytes_of(map.entries()[sector]) == bytes } by {
+    @newest_page_is_kept(sector)
+    prove @newest_page(sector) == @map.entries()[sector]
+  }
+}
+
+// The rest of the fold is then as it was, and so are the openings.
+proof fn Store.fold_outlasts_a_switch(
+  self,
+  chip: Chip,
+  ledger: Ledger,
+  source: Int,
+  originals: [u32],
+) {
+  fold = @fold()
+
+  require @folding is not none, originals.is_prefix_of(fold.originals)
+  require chip.geometry == @chip.geometry, chip.fills() == @chip.fills()
+  require chip.has_handed_over(@chip, source, originals, fold.target, fold.first_copy)
+  require ledger.has_roles_of(@ledger)
+  require ledger.blocks[fold.target].live <= @ledger.blocks[fold.target].live + originals.size
+
+  rest = fold.without_first(originals.size)
+  claim rest.has_blocks(chip, ledger) and rest.has_copies(chip, ledger)
+  claim every page in rest.originals { chip.keeps(page) == @chip.keeps(page) }
+  claim chip.kept_from(fold.next_page, fold.end_page) <= @left_to_copy()
+  claim openings_of(chip, ledger, rest) == @openings()
+
+  fold.keeps_to_its_blocks(@chip, @ledger)
+  chip.keeps_no_more(@chip, fold.next_page, fold.end_page)
+  fold.keeps_other_copies(@chip, chip, @ledger, ledger, source, originals)
 }
 
 // Nothing that the fold has copied has been overwritten or trimmed since.
