@@ -98,7 +98,9 @@ pub fn Drive.new(settings: Config) -> Drive fails ConfigError {
   }
 
   capacity = advertised_capacity(settings)
+  prove settings.is_possible()
   pacing = fold_pacing(settings, capacity)
+  prove settings.has_possible_wait()
   Drive {
     capacity,
     sector_size: settings.geometry.sector_size,

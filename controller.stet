@@ -185,19 +185,15 @@ inline fn Controller.write_as_planned(edit self, first: u32, count: Int, bytes: 
   used = @store.used
   sectors = @heat.note_run(first, u32(most), is_hot)
   @plan.sectors -= sectors
-  spec openings = @store.openings()
   time = @store.stage(block, first, sectors, bytes)
-  proof are_open_after(
-    @open_fast,
-    @open_dense,
-    openings,
-    @open_fast,
-    @open_dense,
-    @store.openings(),
-    block,
-  )
-  proof @staging_keeps_up(planned)
-  proof @programs_keep_to_the_limit(block, sectors, time)
+
+  // The block still has room, and the plan has allowed for these sectors.
+  proof {
+    are_open_after(planned.open_blocks(), @open_blocks(), block)
+    @staging_keeps_up(planned)
+    @programs_keep_to_the_limit(block, sectors, time)
+  }
+
   Run { pace: @plan.pace, sectors, time, longest: @longest_program(block, time), used }
 }
 
@@ -472,15 +468,7 @@ fn Controller.write_fast(edit self, sector: u32, bytes: [u8]) -> Bool {
   if @open_fast[Int(is_hot)] is none {
     if @may_open_fast() {
       @open_fast[Int(is_hot)] = @store.open(:fast)
-      proof if @open_fast[Int(is_hot)] is some(opened) {
-        are_open_with(
-          old @open_fast,
-          @open_dense,
-          (old @store).openings(),
-          @store.openings(),
-          opened,
-        )
-      }
+      proof are_open_with((old self).open_blocks(), @open_blocks(), Int(is_hot))
     } else {
       // Sharing a block with the other kind of data is better than slowing down.
       is_hot = not is_hot
@@ -488,8 +476,8 @@ fn Controller.write_fast(edit self, sector: u32, bytes: [u8]) -> Bool {
   }
 
   block = @open_fast[Int(is_hot)] else return false
-  spec (fast, openings) = (@open_fast, @store.openings())
-  prove are_open(fast, @open_dense, openings)
+  spec open = @open_blocks()
+  prove are_open(open.fast, open.dense, open.openings)
   @store.write(block, sector, bytes)
   proof @store.room_is_the_chips(block)
   if @store.chip.room(block) == 0 {
@@ -498,15 +486,7 @@ fn Controller.write_fast(edit self, sector: u32, bytes: [u8]) -> Bool {
     if is_hot { @store.close_as_hot(block) } else { @store.close(block) }
   }
 
-  proof are_open_after(
-    fast,
-    @open_dense,
-    openings,
-    @open_fast,
-    @open_dense,
-    @store.openings(),
-    block,
-  )
+  proof are_open_after(open, @open_blocks(), block)
   proof @writing_keeps_up(old self)
   true
 }
@@ -553,19 +533,11 @@ fn Controller.write_dense(edit self, sector: u32, bytes: [u8]) {
     @store.open(:dense)
   }
 
-  spec openings = @store.openings()
-  prove are_open(@open_fast, block, openings)
+  spec open = OpenBlocks { ..@open_blocks(), dense: block }
+  prove are_open(open.fast, open.dense, open.openings)
   @store.write(block, sector, bytes)
   @open_dense = close_if_full(edit @store, block)
-  proof are_open_after(
-    @open_fast,
-    block,
-    openings,
-    @open_fast,
-    @open_dense,
-    @store.openings(),
-    block,
-  )
+  proof are_open_after(open, @open_blocks(), block)
   proof @writing_keeps_up(old self)
 }
 

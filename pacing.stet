@@ -57,10 +57,7 @@ fn least_pages(geometry: Geometry, capacity: Int) -> Int {
 
   dense_pages = geometry.dense_pages()
   folds = dense_pages.ceil_div(least_gain(geometry, capacity))
-
-  // Neither divisor is 0, which is the only case that `pages_needed` treats differently.
-  prove 1 <= folds <= dense_pages and dense_pages / folds >= 1
-  proof unfold pages_needed(3 * geometry.fast_pages, sure_gain(geometry, capacity))
+  proof no_divisor_is_zero(3 * geometry.fast_pages, sure_gain(geometry, capacity), folds)
   dense_pages.ceil_div(dense_pages / folds)
 }
 

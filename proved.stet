@@ -122,6 +122,10 @@ fn read_after(edit drive: Drive, sector: Int, steps: [Step]) -> List<u8> {
 }
 
 fn take_step(edit drive: Drive, step: Step) {
+  claim every sector, bytes in (old drive).contents() {
+    touches(step, sector, drive.sector_size) or drive.contents()[sector] == bytes
+  }
+
   match step {
     :write(first, bytes) => drive.write(first, bytes)
     :read(first, size) => {

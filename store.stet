@@ -346,8 +346,10 @@ pub fn Store.write(edit self, block: u32, sector: u32, bytes: [u8]) {
   var replaced = [@map.bind(sector, @chip.end_page(block))]
   @used += 1 - retire(edit @chip, edit @ledger, edit replaced)
   program(edit @chip, edit @ledger, block, 1, bytes)
-  proof { (old self).outlasts_a_write(@chip, @ledger, block, 1) }
+
+  // No other sector has changed, and nor has the fold.
   proof {
+    (old self).outlasts_a_write(@chip, @ledger, block, 1)
     (old self).holds_new_data(@chip, @ledger, @map, block, sector, 1, bytes)
   }
 
@@ -405,8 +407,13 @@ inline fn Store.add_to_staging(
 
   @contents = proof_only(with_pieces(@contents, first, count, bytes, @chip.geometry.sector_size))
   time = program(edit @chip, edit @ledger, block, count, bytes)
-  proof { (old self).outlasts_a_write(@chip, @ledger, block, count) }
-  proof { (old self).keeps_old_data(@chip, @ledger, block, count) }
+
+  // No other sector has changed, and nor has the fold.
+  proof {
+    (old self).outlasts_a_write(@chip, @ledger, block, count)
+    (old self).keeps_old_data(@chip, @ledger, block, count)
+  }
+
   time
 }
 
@@ -452,8 +459,10 @@ pub fn Store.write_all(edit self, block: u32, first: u32, count: u32, bytes: [u8
   @map.bind_all(first, count, @chip.end_page(block))
   @contents = proof_only(with_pieces(@contents, first, count, bytes, @chip.geometry.sector_size))
   time = program(edit @chip, edit @ledger, block, count, bytes)
-  proof { (old self).outlasts_a_write(@chip, @ledger, block, count) }
+
+  // No other sector has changed, and nor has the fold.
   proof {
+    (old self).outlasts_a_write(@chip, @ledger, block, count)
     (old self).holds_new_data(@chip, @ledger, @map, block, first, count, bytes)
   }
 
@@ -604,8 +613,10 @@ pub fn Store.switch_to_copies(
   @ledger.move_pages(source, target, moved)
   proof @ledger.keeps_its_counts(old @ledger, source, target, moved, 3 * @chip.geometry.fast_pages)
   prove @has_sources_of(old self)
-  proof { (old self).outlasts_a_switch(@chip, @map, source, originals) }
+
+  // Every sector and the rest of the fold are as they were.
   proof {
+    (old self).outlasts_a_switch(@chip, @map, source, originals)
     (old self).fold_outlasts_a_switch(@chip, @ledger, source, originals)
   }
 

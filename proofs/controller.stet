@@ -39,52 +39,48 @@ spec fn is_open(open: u32?, mode: Mode, openings: [Opening?]) -> Bool {
     and opening.mode == mode
 }
 
-// A block that has just been opened can take any empty place of its mode.
-proof fn are_open_with(
-  fast: [u32?; 2],
-  dense: u32?,
-  before: [Opening?],
-  after: [Opening?],
-  block: u32,
-) {
-  require are_open(fast, dense, before), block < before.size, before[block] is none
-  require after.size == before.size, after == before.with_item_at(block, after[block])
+// The blocks that the controller lists as open, and those that the store has open.
+spec data OpenBlocks { fast: [u32?; 2], dense: u32?, openings: List<Opening?> }
 
-  claim if fast[0] is none and is_open(block, :fast, after) {
-    are_open([block, fast[1]], dense, after)
-  }
+spec fn Controller.open_blocks(self) -> OpenBlocks {
+  OpenBlocks { fast: @open_fast, dense: @open_dense, openings: @store.openings() }
+}
 
-  claim if fast[1] is none and is_open(block, :fast, after) {
-    are_open([fast[0], block], dense, after)
-  }
+// A newly opened fast block can be listed for cold or for hot data, if that had none.
+proof fn are_open_with(before: OpenBlocks, after: OpenBlocks, kind: Int) {
+  require are_open(before.fast, before.dense, before.openings), 0 <= kind <= 1
+  require before.fast[kind] is none,
+    after.fast[1 - kind] == before.fast[1 - kind],
+    after.dense == before.dense
+  require after.openings.size == before.openings.size,
+    is_open(after.fast[kind], :fast, after.openings)
+  require after.fast[kind] is some(block)
+    and before.openings[block] is none
+    and after.openings == before.openings.with_item_at(block, after.openings[block])
 
-  claim if dense is none and is_open(block, :dense, after) { are_open(fast, block, after) }
+  claim are_open(after.fast, after.dense, after.openings)
 }
 
 // After a write, its block still has room, or else it has been closed and is no longer listed.
-proof fn are_open_after(
-  old_fast: [u32?; 2],
-  old_dense: u32?,
-  before: [Opening?],
-  fast: [u32?; 2],
-  dense: u32?,
-  after: [Opening?],
-  block: u32,
-) {
-  require are_open(old_fast, old_dense, before), block < before.size, after.size == before.size
-  require every other, opening in after { other == block or opening == before[other] }
-  require if after[block] is some(opening) {
-    opening.room >= 1
-      and before[block]?.mode == opening.mode
-      and fast == old_fast
-      and dense == old_dense
-  } else {
-    fast[0] == unless(old_fast[0], block)
-      and fast[1] == unless(old_fast[1], block)
-      and dense == unless(old_dense, block)
+proof fn are_open_after(before: OpenBlocks, after: OpenBlocks, block: u32) {
+  require are_open(before.fast, before.dense, before.openings)
+  require block < before.openings.size, after.openings.size == before.openings.size
+  require every other, opening in after.openings {
+    other == block or opening == before.openings[other]
   }
 
-  claim are_open(fast, dense, after)
+  require if after.openings[block] is some(opening) {
+    opening.room >= 1
+      and before.openings[block]?.mode == opening.mode
+      and after.fast == before.fast
+      and after.dense == before.dense
+  } else {
+    after.fast[0] == unless(before.fast[0], block)
+      and after.fast[1] == unless(before.fast[1], block)
+      and after.dense == unless(before.dense, block)
+  }
+
+  claim are_open(after.fast, after.dense, after.openings)
 }
 
 spec fn unless(open: u32?, closed: u32) -> u32? {

@@ -61,6 +61,15 @@ spec fn pages_needed(dense_pages: Int, gain: Int) -> Int {
   dense_pages.ceil_div(max(dense_pages / max(dense_pages.ceil_div(max(gain, 1)), 1), 1))
 }
 
+proof fn no_divisor_is_zero(dense_pages: Int, gain: Int, folds: Int) {
+  require 1 <= gain <= dense_pages, folds == dense_pages.ceil_div(gain)
+
+  claim folds >= 1 and dense_pages / folds >= 1
+  claim pages_needed(dense_pages, gain) == dense_pages.ceil_div(dense_pages / folds)
+
+  unfold pages_needed(dense_pages, gain)
+}
+
 proof fn Pacing.copies_enough(self, dense_pages: Int, gain: Int) {
   require 1 <= gain <= dense_pages, @pages >= pages_needed(dense_pages, gain)
   require @sectors == dense_pages.ceil_div(@pages)
