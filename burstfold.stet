@@ -98,9 +98,10 @@ pub fn Drive.new(settings: Config) -> Drive fails ConfigError {
   }
 
   capacity = advertised_capacity(settings)
-  prove settings.is_possible()
   pacing = fold_pacing(settings, capacity)
-  prove settings.has_possible_wait()
+
+  // Nothing below refuses the settings.
+  prove settings.is_possible() and settings.has_possible_wait()
   Drive {
     capacity,
     sector_size: settings.geometry.sector_size,
@@ -254,7 +255,6 @@ pub inline fn Drive.locate(self, sector: Int) -> Location? fails RequestError {
   if not @has_sector(sector) { fail :out_of_range }
   flash = @controller.store.chip
   page = try @controller.store.page_of(sector)
-  proof @controller.store.newest_page_is_kept(sector)
   proof flash.kept_page_is_programmed(page)
   block = flash.block_of(page)
   Location { block, page: flash.place_in_block(page), mode: flash.mode(block) }

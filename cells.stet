@@ -247,14 +247,7 @@ pub fn Cells.read_all(self, pages: [u32], edit bytes: [u8]) {
   claim every at, page in pages { piece(bytes, at, @size) == @bytes_of(page) }
 
   if @layout is :word {
-    for at, page in pages {
-      invariant every done in 0..at { piece(bytes, done, word_size) == @bytes_of(pages[done]) }
-
-      spec before = bytes
-      bytes.store_le32(at * word_size, @words[page])
-      proof unfold @bytes_of(page)
-      proof after_copy(before, bytes, @words[page].le_bytes(), at, 1, word_size)
-    }
+    for at, page in pages { bytes.store_le32(at * word_size, @words[page]) }
   } else if bytes.size < least_shared {
     @read_buffers(pages, edit bytes)
   } else {
@@ -271,6 +264,7 @@ fn Cells.read_on_all_cores(self, pages: [u32], step: Int, edit bytes: [u8]) {
 
   proof quotient_bound(bytes.size, @size, pages.size)
   bytes.parallel_chunks(step, (start, edit share) => {
+    // The earlier shares have been read.
     invariant @has_read(pages, bytes, min(start, bytes.size))
 
     spec before = bytes
@@ -280,7 +274,6 @@ fn Cells.read_on_all_cores(self, pages: [u32], step: Int, edit bytes: [u8]) {
   })
 
   prove @has_read(pages, bytes, bytes.size)
-  proof unfold @has_read(pages, bytes, bytes.size)
 }
 
 fn Cells.read_buffers(self, pages: [u32], edit bytes: [u8]) {

@@ -299,6 +299,7 @@ fn Controller.write_one(edit self, sector: u32, bytes: [u8], is_stream: Bool) ->
 
   // With a `max_wait`, the fast area has always shrunk before it comes to this.
   while @store.ledger.fast_blocks > @fast_limit() {
+    // Folding stages nothing.
     invariant @is_settled()
     invariant if @pacing is not none and (old self).is_on_schedule() {
       @is_on_schedule() and @allows_wait(@store.time_since(old @store))
@@ -534,7 +535,6 @@ fn Controller.write_dense(edit self, sector: u32, bytes: [u8]) {
   }
 
   spec open = OpenBlocks { ..@open_blocks(), dense: block }
-  prove are_open(open.fast, open.dense, open.openings)
   @store.write(block, sector, bytes)
   @open_dense = close_if_full(edit @store, block)
   proof are_open_after(open, @open_blocks(), block)

@@ -193,9 +193,14 @@ fn Fold.copy_from_source(edit self, edit store: Store, most: Int) -> Int {
   @next_page = if count < wanted { @end_page } else { @originals[start + count - 1] + 1 }
   @ends[@ends.size - 1] += count
   store.copy_pages(@sources[@sources.size - 1], @originals[start..], @target, @next_page)
-  proof @stays_in_order(old self, 3 * store.chip.geometry.fast_pages)
-  prove @is_under_way(store)
-  prove @shortfall(store) <= (old self).shortfall(old store)
+
+  // The new originals are the last source's, and were all counted as left to copy.
+  proof {
+    @stays_in_order(old self, 3 * store.chip.geometry.fast_pages)
+    prove @is_under_way(store)
+    prove @shortfall(store) <= (old self).shortfall(old store)
+  }
+
   count
 }
 
@@ -226,6 +231,7 @@ fn Fold.finish(self, edit store: Store) {
         first_copy: whole.first_copy + start,
       })
 
+    // Switching to the copies changes no block's role.
     invariant store.openings() == (old store).openings()
       and store.has_counts_of(old store)
       and store.has_sources_of(old store)

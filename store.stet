@@ -570,7 +570,6 @@ pub fn Store.copy_pages(edit self, source: u32, originals: [u32], target: u32, n
   claim @time_since(old self) <= @chip.timing.most_to_copy(originals.size)
   claim @left_to_copy() + originals.size <= (old self).left_to_copy()
 
-  proof before.keeps_to_its_blocks(@chip, @ledger)
   proof @chip.keeps_fewer_after(originals, before.next_page, next_page, before.end_page)
   @chip.copy_pages(source, originals, target)
   proof { (old self).outlasts_copying(@chip, originals, next_page) }
@@ -612,7 +611,6 @@ pub fn Store.switch_to_copies(
   proof @chip.kept_pages_are_counted(source)
   @ledger.move_pages(source, target, moved)
   proof @ledger.keeps_its_counts(old @ledger, source, target, moved, 3 * @chip.geometry.fast_pages)
-  prove @has_sources_of(old self)
 
   // Every sector and the rest of the fold are as they were.
   proof {

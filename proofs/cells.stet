@@ -64,14 +64,6 @@ proof fn Cells.reads_another_share(
   claim @has_read(pages, after, end)
 
   after_copy(before, after, share, first, count, @size)
-  quotient_bound(end, @size, first + count)
-  unfold @has_read(pages, before, start)
-  unfold @has_read(pages, after, end)
-  prove every at in 0..first + count { piece(after, at, @size) == @bytes_of(pages[at]) } by {
-    if at >= first {
-      prove piece(after, at, @size) == piece(share, at - first, @size)
-    }
-  }
 }
 
 // If whole pages are cut at every `step` bytes, and that's whole pages too, so is each share.
@@ -83,8 +75,5 @@ proof fn share_is_whole_pages(total: Int, step: Int, start: Int, length: Int, si
   claim start == first * size and length == count * size
   claim 0 <= first < first + count <= total / size
 
-  (each, left) = (step / size, total / size - first)
-  quotient_bound(start, size, start / step * each)
-  scaling_keeps_order(each, left, size)
-  quotient_bound(length, size, min(each, left))
+  quotient_bound(start, size, start / step * (step / size))
 }

@@ -133,6 +133,4 @@ pub proof fn pieces_add_up(
   (so_far, rest) = (with_pieces(sectors, first, done, bytes, size), bytes[done * size..])
   claim with_pieces(so_far, first + done, more, rest, size)
     == with_pieces(sectors, first, done + more, bytes, size)
-
-  prove every at in 0..more { piece(rest, at, size) == piece(bytes, done + at, size) }
 }

@@ -66,8 +66,6 @@ proof fn no_divisor_is_zero(dense_pages: Int, gain: Int, folds: Int) {
 
   claim folds >= 1 and dense_pages / folds >= 1
   claim pages_needed(dense_pages, gain) == dense_pages.ceil_div(dense_pages / folds)
-
-  unfold pages_needed(dense_pages, gain)
 }
 
 proof fn Pacing.copies_enough(self, dense_pages: Int, gain: Int) {

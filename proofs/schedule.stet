@@ -99,8 +99,6 @@ proof fn Controller.programs_keep_to_the_limit(self, block: u32, sectors: Int, t
 
   longest = @longest_program(block, time).micros()
   claim 0 <= longest <= time.micros() <= sectors * longest and @allows_wait(longest)
-
-  scaling_keeps_order(1, sectors, longest)
 }
 
 spec fn Controller.has_settings_of(self, before: Controller) -> Bool {
@@ -118,10 +116,6 @@ proof fn Controller.staging_keeps_up(self, before: Controller) {
 
   claim if before.is_within_limit() { @is_within_limit() }
   claim if before.is_on_schedule() { @is_on_schedule() }
-
-  fewer_blocks_allow_more(
-    @store.chip.geometry, @fast_share, @store.ledger.fast_blocks, before.store.ledger.fast_blocks,
-  )
 }
 
 // A written sector brings each deadline nearer by no more than the share that it then owes.
@@ -159,11 +153,15 @@ proof fn Controller.making_room_keeps_up(self, before: Controller, pages: Int) {
     (fast, earlier) = (@store.ledger.fast_blocks, before.store.ledger.fast_blocks)
     each_block_allows_a_dense_one(@store.chip.geometry, @fast_share, fast, earlier)
 
-    // If a fast block has gone, there's time for two more folds. Otherwise, less is left to do.
+    // If a fast block has gone, there's time for two more folds.
     prove @sectors_to_shrink(pacing) <= 3 * @store.chip.geometry.fast_pages
+
+    // Otherwise, less is left to do before one goes.
     prove fast == 0
       or fast < earlier
       or @sectors_to_shrink(pacing) <= before.sectors_to_shrink(pacing) - owed
+
+    // And a block is spare, or less is left to do before one is.
     prove @spare() > 0 or @sectors_to_free(pacing) <= before.sectors_to_free(pacing) - owed
   }
 }

@@ -270,7 +270,7 @@ proof fn Store.room_is_unused(self, block: Int, count: Int) {
   @chip.unprogrammed_pages_are_free(block)
 }
 
-pub proof fn Store.newest_page_is_kept(self, sector: Int) {
+proof fn Store.newest_page_is_kept(self, sector: Int) {
   require 0 <= sector < @contents.size
 
   claim @chip.keeps(@newest_page(sector))
@@ -290,9 +290,7 @@ proof fn Store.outlasts_copying(self, chip: Chip, originals: [u32], next_page: I
   after = Folding { ..fold, next_page, originals: fold.originals + originals }
   claim after.has_blocks(chip, @ledger) and after.has_copies(chip, @ledger)
   claim openings_of(chip, @ledger, after) == @openings()
-  claim every sector, bytes in @contents { chip.bytes_of(@newest_page(sector)) == bytes } by {
-    @newest_page_is_kept(sector)
-  }
+  claim every sector, bytes in @contents { chip.bytes_of(@newest_page(sector)) == bytes }
 
   @chip.unprogrammed_pages_are_free(fold.target)
   fold.keeps_to_its_blocks(@chip, @ledger)
@@ -350,10 +348,7 @@ proof fn Store.outlasts_a_switch(self, chip: Chip, map: SectorMap, source: Int, 
     }
   }
 
-  claim every sector, bytes in @contents { chip.bytes_of(map.entries()[sector]) == bytes } by {
-    @newest_page_is_kept(sector)
-    prove @newest_page(sector) == @map.entries()[sector]
-  }
+  claim every sector, bytes in @contents { chip.bytes_of(map.entries()[sector]) == bytes }
 }
 
 // The rest of the fold is then as it was, and so are the openings.
