@@ -1,40 +1,15 @@
 #!/bin/sh
 # Proves, releases and runs some new programs that import the package, as its users would. Run it
-# from the project's folder. Nothing is kept from an earlier run, so each takes a few minutes.
+# from the project's folder. Nothing is kept from an earlier run, so it takes a few minutes.
 set -e
 
-package=$PWD
-work=$(mktemp -d)
-trap 'rm -rf "$work"' EXIT
+. test/helpers/importer.sh
 
-# Makes a program with that name from that file, and releases it. It ends in the program's folder.
-release() {
-  echo "== $1"
-  export STET_CACHE="$work/$1.cache"
-  cd "$work"
-  stet new "$1" tool >/dev/null
-  cd "$1"
-  rm -r src/* test
-  sed 's|^import burstfold|import flash/burstfold|' "$2" >src/main.stet
-  stet add "$package" flash/burstfold
-  stet prove
-  stet release -o out/program
-  "$package/test/short_proofs.sh"
-}
-
-# Prints README.md's first block of that language.
-readme_block() {
-  awk -v start='```'"$1" 'on && /^```/ { exit } on; $0 == start { on = 1 }' "$package/README.md"
-}
-
-readme_block stet >"$work/readme.stet"
-release readme "$work/readme.stet"
-out/program >"$work/printed"
-readme_block text | diff - "$work/printed"
+release_readme_example
 stet prove --thorough
 stet prove deps
 
-sed 's/fast_pages: 16 }/&, max_wait: 12ms/' "$work/readme.stet" >"$work/limited.stet"
+readme_block stet | sed 's/fast_pages: 16 }/&, max_wait: 12ms/' >"$work/limited.stet"
 release limited "$work/limited.stet"
 out/program >"$work/printed"
 diff - "$work/printed" <<END
