@@ -251,18 +251,25 @@ pub fn Cells.read_all(self, pages: [u32], edit bytes: [u8]) {
   } else if bytes.size < least_shared {
     @read_buffers(pages, edit bytes)
   } else {
-    @read_on_all_cores(pages, pages.size.ceil_div(shares) * @size, edit bytes)
+    @read_on_all_cores(pages, pages.size.ceil_div(shares), edit bytes)
   }
 }
 
-// Each core fills at most `step` of the bytes.
-fn Cells.read_on_all_cores(self, pages: [u32], step: Int, edit bytes: [u8]) {
+// Each core reads at most `per_core` of the pages.
+fn Cells.read_on_all_cores(self, pages: [u32], per_core: Int, edit bytes: [u8]) {
   proved require @layout is not :word and pages.all(page => @keeps(page))
-  proved require bytes.size == pages.size * @size and step > 0 and step % @size == 0
+  proved require bytes.size == pages.size * @size and per_core > 0
 
   claim every at, page in pages { piece(bytes, at, @size) == @bytes_of(page) }
 
-  proof quotient_bound(bytes.size, @size, pages.size)
+  step = per_core * @size
+
+  // The bytes and the step are both whole pages.
+  proof {
+    quotient_bound(bytes.size, @size, pages.size)
+    quotient_bound(step, @size, per_core)
+  }
+
   bytes.parallel_chunks(step, (start, edit share) => {
     // The earlier shares have been read.
     invariant @has_read(pages, bytes, min(start, bytes.size))
