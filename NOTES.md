@@ -20,6 +20,7 @@ None.
 14. Without `max_wait`, nothing that serves it changes my data, its places, the times, the paces or the forecast.
 15. Work isn't hidden. Every copy and erase is in the time of a write or a quiet spell, a sector that copies even a page is folding or compacting, and a fast one takes just one fast program.
 16. `max_wait` changes neither the capacity nor the fast limit, and the fast area is within its limit after every call.
+17. If my own code is sound, a program of mine that imports the package can be proved and released, with no special option and no edit to its copy.
 
 ## Other rules
 - Sectors are in a row for a recovery across any number of writes. Reads, trims and quiet spells neither count nor break the row. `restart_report()` forgets an unfinished row, and keeps the setting.

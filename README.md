@@ -150,8 +150,8 @@ and proved.stet has the laws about several calls.
   changes nothing.
 
 The proofs say nothing else about simulated times, and nothing about forecasts or whether the drive chooses
-its blocks well. They take about two minutes on four cores. In a program that imports the package,
-`stet prove deps` proves them all again.
+its blocks well. They take about a minute on four cores. In a program that imports the package, `stet prove`
+and `stet release` prove again those that its calls rest on, and `stet prove deps` proves them all.
 
 ## What's tested, or checked as it runs
 
@@ -174,6 +174,11 @@ its blocks well. They take about two minutes on four cores. In a program that im
   small drive with that on empty, half full and full drives of 250 times the size.
 - That writes don't slow down as the report grows is tested in the same way. test/report.sh compares their
   work after 50,000 stretches, or an unfinished row that long, with their work under a new report.
+- That a program which imports the package can be proved and released is tested, with no proofs kept from an
+  earlier run. test/importer.sh releases the first example above as a new program. slow/importers.sh, which is
+  run by hand, adds one with a `max_wait`, one with a claim of its own, and one that can make every call.
+  Each program searches for the proofs afresh, and may lose one that only just passes here. So
+  test/short_proofs.sh fails if `stet prove` has saved any in proofs/found/ for taking a long search.
 - The chip also checks as it runs that a page is programmed before it's read, and that a block is erased
   before it's reused. The drive is proved never to fail those checks.
 
