@@ -258,7 +258,7 @@ pub fn Cells.read_all(self, pages: [u32], edit bytes: [u8]) {
 // Each core reads at most `per_core` of the pages.
 fn Cells.read_on_all_cores(self, pages: [u32], per_core: Int, edit bytes: [u8]) {
   proved require @layout is not :word and pages.all(page => @keeps(page))
-  proved require bytes.size == pages.size * @size and per_core > 0
+  proved require bytes.size == pages.size * @size and 0 < per_core <= pages.size
 
   claim every at, page in pages { piece(bytes, at, @size) == @bytes_of(page) }
 
