@@ -176,7 +176,7 @@ and `stet release` prove again those that its calls rest on, and `stet prove dep
   work after 50,000 stretches, or an unfinished row that long, with their work under a new report.
 - That a program which imports the package can be proved and released is tested, with no proofs kept from an
   earlier run. test/importer.sh releases the first example above as a new program. slow/importers.sh, which is
-  run by hand, adds one with a `max_wait`, one with a claim of its own, and one that can make every call.
+  run by hand, adds one with a `max_wait`, two with claims of their own, and one that can make every call.
   Each program searches for the proofs afresh, and may lose one that only just passes here. So
   test/short_proofs.sh fails if `stet prove` has saved any in proofs/found/ for taking a long search.
 - The chip also checks as it runs that a page is programmed before it's read, and that a block is erased

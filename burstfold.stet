@@ -122,6 +122,9 @@ pub fn Drive.write(edit self, first: Int, bytes: [u8]) -> ignorable Receipt fail
       == with_pieces((old self).contents(), first, bytes.size / @sector_size, bytes, @sector_size)
   }
 
+  // For one sector, a caller's proof needn't work that out.
+  claim if succeeds and bytes.size == @sector_size { @contents()[first] == bytes }
+
   // The report counts each written sector once, after those that it had.
   claim if succeeds { @report.has_added(old @report, bytes.size / @sector_size) }
 
@@ -188,6 +191,9 @@ pub fn Drive.read(edit self, first: Int, edit bytes: [u8]) -> ignorable Duration
       piece(bytes, at, @sector_size) == @contents()[first + at]
     }
   }
+
+  // For one sector, a caller's proof needn't work that out.
+  claim if succeeds and bytes.size == @sector_size { bytes == @contents()[first] }
 
   // The fewer instructions a random read has, the more of them can wait for memory at once.
   if bytes.size == @sector_size and @has_sector(first) and @controller.store.is_settled() {

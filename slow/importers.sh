@@ -26,8 +26,12 @@ release own_claim "$package/slow/importers/own_claim.stet"
 out/program >"$work/printed"
 echo 50 | diff - "$work/printed"
 
+release read_back "$package/slow/importers/read_back.stet"
+out/program >"$work/printed"
+echo abcd | diff - "$work/printed"
+
 release every_call "$package/slow/importers/every_call.stet"
 printf '%s\n' '256 16' 'write 0 1 7' used 'trim 0 1' used | out/program >"$work/printed"
 printf '%s\n' 'fast 50' 1 0 | diff - "$work/printed"
 
-echo "All four programs were proved and released."
+echo "All the programs were proved and released."
