@@ -247,7 +247,19 @@ pub fn Cells.read_all(self, pages: [u32], edit bytes: [u8]) {
   claim every at, page in pages { piece(bytes, at, @size) == @bytes_of(page) }
 
   if @layout is :word {
-    for at, page in pages { bytes.store_le32(at * word_size, @words[page]) }
+    for at, page in pages {
+      // The earlier pages have been read.
+      invariant every done in 0..at { piece(bytes, done, word_size) == @bytes_of(pages[done]) }
+
+      spec before = bytes
+      bytes.store_le32(at * word_size, @words[page])
+
+      // The word is the page's bytes, and storing it leaves the other pieces alone.
+      proof {
+        unfold @bytes_of(page)
+        after_copy(before, bytes, @words[page].le_bytes(), at, 1, word_size)
+      }
+    }
   } else if bytes.size < least_shared {
     @read_buffers(pages, edit bytes)
   } else {
