@@ -1,5 +1,6 @@
 #!/bin/sh
-# Checks that no proof in this folder's project took a long search. Run `stet prove` first.
+# Checks that no proof in this folder's project took a long search. Run `stet prove --thorough`
+# first, since a plain `stet prove` may save a long proof that its cache has kept from older code.
 #
 # Stet saves such a proof in proofs/found/, which `stet add` doesn't copy. So each program that
 # imports the package searches again, among its own code, and may lose a proof that only just passes.
