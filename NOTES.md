@@ -1,7 +1,7 @@
 # Notes
 
 ## Open questions about the spec
-None.
+- Should `max_wait` bound a change of share too? It doesn't here, since the call isn't a write, and rule 16 has the fast area within its new limit when the call returns. So lowering the share may take far longer than `max_wait`.
 
 ## Rules that must always hold
 1. A read gives me what I last wrote to that sector, or zeros if I never wrote it or have trimmed it.
@@ -10,25 +10,28 @@ None.
 4. I can always write the whole advertised capacity, in any order and with no quiet spell, because the fast area shrinks in time.
 5. Finding a sector takes the same few steps, however large or full the drive is.
 6. A request that's refused changes nothing.
-7. A burst that I was told would fit does fit, unless it's a stream.
+7. A burst that I was told would fit does fit, unless it's a stream or I've changed the share since.
 8. Whenever I look at the speed report, each fall and each recovery is there, at the sector where it happened, and no others are. The report's first sector begins a stretch, and a stretch has its first sector's pace. A later sector begins one just if it's slower than the current stretch, or is the first of `recovery_sectors` written sectors in a row that are all quicker than it.
 9. Every sector written since the report began is in exactly one stretch, with its own time, so the stretches add up to my receipts.
 10. `recovery_sectors` changes only the report. My data, its places, my receipts and the forecast don't depend on it.
 11. A write doesn't get slower as the report grows.
-12. If a drive was made with my `max_wait`, no sector that I write to it ever takes longer, and I can still write its whole capacity in any order. A limit that it can't promise is refused when it's made, never at a write.
+12. If a drive was made with my `max_wait`, no sector that I write to it ever takes longer, however I change its share, and I can still write its whole capacity in any order. A limit that it can't promise is refused when it's made, never at a write.
 13. Each `longest` is the real time of one of its own sectors, and none of the others took longer.
 14. Without `max_wait`, nothing that serves it changes my data, its places, the times, the paces or the forecast.
-15. Work isn't hidden. Every copy and erase is in the time of a write or a quiet spell, a sector that copies even a page is folding or compacting, and a fast one takes just one fast program.
+15. Work isn't hidden. Every copy and erase is in the time of a write, a quiet spell or a change of share, a sector that copies even a page is folding or compacting, and a fast one takes just one fast program.
 16. `max_wait` changes neither the capacity nor the fast limit, and the fast area is within its limit after every call.
 17. If my own code is sound, a program of mine that imports the package can be proved and released, with no special option and no edit to its copy.
+18. Changing the share never changes what a sector holds, the report, the capacity or another setting.
+19. Setting the share that a drive already has takes no time, and changes no later answer. On a drive that has never been written, setting a share gives just the answers of a drive made with it.
+20. If I never change the share, nothing that serves such a change alters an answer or slows the simulator.
 
 ## Other rules
-- Sectors are in a row for a recovery across any number of writes. Reads, trims and quiet spells neither count nor break the row. `restart_report()` forgets an unfinished row, and keeps the setting.
+- Sectors are in a row for a recovery across any number of writes. Reads, trims, quiet spells and changes of share neither count nor break the row. `restart_report()` forgets an unfinished row, and keeps the setting.
 - A burst that outlasts the fast area goes straight to dense blocks.
 - A fold may take more or fewer than three blocks. If overwrites have thinned them, it tops the dense block up from the next ones in line. If the fast area has to shrink or is full, and has fewer than three to give, it folds those.
 - A write continues a run if it starts where one of the last 64 writes ended. The write that brings a run to `stream_sectors` goes dense as a whole, and the run's earlier writes stay where they landed.
 - Streamed sectors don't count toward `hot_window`, and don't make a sector hot.
-- A hot block is put off until `hot_window` sectors have been written since it filled. Time alone doesn't cool it. It's folded sooner if hot blocks have over half of the fast limit, or a write needs the room.
+- A hot block is put off until `hot_window` sectors have been written since it filled. Time alone doesn't cool it. It's folded sooner if hot blocks have over half of the fast limit, or a write or a lower share needs the room.
 - Hot and cold data share a fast block only when the fast area can't open another.
 - A quiet spell leaves one or two full fast blocks unfolded, as long as the fast area can still grow and `max_wait` calls for no fold.
 - A quiet spell needn't leave room for a burst when the fast limit is down to a few blocks, since it doesn't fold an open block or one that's put off as hot.
@@ -40,9 +43,12 @@ None.
 - While either of those is due, every written sector copies pages, the forecast is 0, and a quiet spell does that work before any other fold. At other times a write copies nothing, even if a fold is under way.
 - With `max_wait`, a sector copies as many pages as the limit allows beside two erases, up to one whole fold. A write never splits an erase.
 - Without `max_wait`, a write that takes the fast area over its limit waits for a whole fold.
+- Lowering the share does whole folds until the fast area is within its new limit, and none if it already is. It first finishes any fold or compaction that's under way, and then takes cold blocks before hot or open ones. It erases only the blocks that it copies into.
+- With `max_wait`, lowering the share goes on until there are enough writes for two folds before the fast area would be over its new limit. So it may fold an area that's only just within that limit.
+- Raising the share takes no time and frees no block. If dead pages have the room, the forecast rises only once they've been compacted, as in a quiet spell.
 - A trim and a lookup take no simulated time, and nor does reading a sector with no data.
 - With no capacity held back, overwriting a full drive at random works, but may copy much of the drive for each block that it frees.
-- The simulated clock stops at 2^60 µs, about 36,000 years. From then on, reads and writes take no time, and a quiet spell does nothing. So no least `max_wait` is longer than that.
+- The simulated clock stops at 2^60 µs, about 36,000 years. From then on, reads, writes and changes of share take no time, and a quiet spell does nothing. So no least `max_wait` is longer than that.
 - A chip has at most 2^32 - 1 dense pages.
 - Free blocks are reused oldest first.
 - Power cuts, worn blocks and wear leveling are outside this package. The chip never fails, and the sector map lives only in memory.
