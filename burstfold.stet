@@ -229,6 +229,16 @@ pub fn Drive.idle(edit self, budget: Duration) -> ignorable Duration {
   @controller.idle(budget)
 }
 
+// The percentage of the blocks that the data doesn't need yet which may be fast.
+pub fn Drive.fast_share(self) -> Percent { @controller.fast_share }
+
+// Changes the share, and returns the time that it used. A lower one folds the fast blocks that it
+// has no room for before the call returns, which no `max_wait` limits. An earlier `burst_room()` no
+// longer counts.
+pub fn Drive.set_fast_share(edit self, share: Percent) -> ignorable Duration {
+  @controller.set_fast_share(share)
+}
+
 // Starts a new speed report, as before a burst that's to be measured by itself.
 pub fn Drive.restart_report(edit self) {
   claim @report.paces.is_empty()
@@ -272,7 +282,8 @@ pub fn Drive.used(self) -> Int { @controller.store.used_with_staged() }
 // The number of blocks that are in the fast mode and in use.
 pub fn Drive.fast_blocks(self) -> Int { @controller.store.fast_blocks_with_staged() }
 
-// The most blocks that may be fast. It falls as the drive fills, and rises again after a trim.
+// The most blocks that may be fast, at the current share. It falls as the drive fills, and rises
+// again after a trim.
 pub fn Drive.fast_limit(self) -> Int {
   // This is counted on the chip itself, so it doesn't rest on the drive's own count.
   claim @controller.store.chip.fast_blocks_with_data() <= result

@@ -18,7 +18,8 @@ pub data Config {
   // The number of sectors to advertise. The default is 7% under the most that the chip allows.
   capacity: Int? = none,
   // The percentage of the blocks that the data doesn't need yet which may be fast. The rest is the
-  // slack that keeps compacting cheap. With 0, every write goes to a dense block.
+  // slack that keeps compacting cheap. With 0, every write goes to a dense block. It can be changed
+  // later, by `Drive.set_fast_share`.
   fast_share: Percent = 50,
   // A run of sequential writes is a stream once it has this many sectors, and skips the fast area.
   stream_sectors: Size = 1024,

@@ -355,6 +355,28 @@ fn Controller.make_room(edit self, pages: Int) {
   proof @making_room_keeps_up(old self, pages)
 }
 
+// Changes the share, and folds the fast blocks that it has no room for. Returns the time that it
+// used.
+pub fn Controller.set_fast_share(edit self, share: Percent) -> Duration {
+  if share == @fast_share { return 0us }
+  @settle()
+  (start, is_lower) = (@store.chip.busy(), share < @fast_share)
+  @fast_share = share
+  if is_lower { @shrink_to_goal() }
+  @store.chip.busy() - start
+}
+
+// With a `max_wait`, stopping at the limit could leave the next sectors too little time to fold.
+fn Controller.shrink_to_goal(edit self) {
+  proved require @is_settled()
+
+  while @store.ledger.fast_blocks > @fast_goal_at(@store.used) {
+    decreases (Int(@fold is not none), @store.ledger.fast_blocks)
+
+    @shrink_fast_area(@store.chip.geometry.dense_pages())
+  }
+}
+
 // Gets ready for the next burst, for no longer than the budget. Returns the time that it used.
 pub fn Controller.idle(edit self, budget: Duration) -> Duration {
   @settle()
