@@ -2,6 +2,7 @@
 
 import burstfold { Config, Drive, Geometry, Percent }
 import random
+import ./share { any_share }
 import ./wait { least_limit }
 
 type Blocks = Int where 5 <= it <= 24
@@ -24,12 +25,14 @@ type Shape {
 type Pair {
   drive: Drive,
   config: Config,
+  changes_share: Bool,
   sectors: List<u32>,
   written: u32 = 0,
   ends: List<Int> = [],
 }
 
-// Each test runs with no limit on a sector's time, and again with the least one.
+// Each test runs with no limit on a sector's time, and again with the least one. It does both
+// with a share that stays as it is, and with one that changes among the random steps.
 fn Pair.new(shape: Shape) -> Pair {
   most = (shape.blocks - 4) * 3 * shape.fast_pages
   capacity = most - most * shape.held_back / 100
@@ -43,7 +46,12 @@ fn Pair.new(shape: Shape) -> Pair {
   }
 
   config.max_wait = each(none, some(least_limit(config)))
-  Pair { drive: Drive(config), config, sectors: List.filled(capacity, u32(0)) }
+  Pair {
+    drive: Drive(config),
+    config,
+    changes_share: each(false, true),
+    sectors: List.filled(capacity, u32(0)),
+  }
 }
 
 fn Pair.write(edit self, first: Int, count: Int) {
@@ -82,7 +90,23 @@ fn Pair.idle(edit self, budget: Duration) {
   expect spent <= budget and spent == @drive.usage().busy - start
 }
 
+fn Pair.set_fast_share(edit self, share: Percent) {
+  before = copy @drive
+  spent = @drive.set_fast_share(share)
+  @config.fast_share = share
+  expect @drive.fast_share() == share and @drive.fast_blocks() <= @drive.fast_limit()
+  expect spent == @drive.usage().busy - before.usage().busy
+  expect @drive.report.stretches == before.report.stretches
+
+  had_room = @config.max_wait is none and before.fast_blocks() <= @drive.fast_limit()
+  if share >= before.fast_share() or had_room { expect spent == 0us }
+}
+
 fn Pair.take_random_step(edit self, edit rng: random.Rng) {
+  if @changes_share and rng.chance(0.08) {
+    return @set_fast_share(any_share(@drive.fast_share(), edit rng))
+  }
+
   first = rng.below(@sectors.size)
   count = 1 + rng.below(min(@sectors.size - first, 12))
   match rng.below(10) {

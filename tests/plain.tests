@@ -1,7 +1,7 @@
 // The drive's policy in its plainest form: a sector and a page at a time, with lists that are
 // searched. The real drive has to give exactly these answers, so don't tune this or share its code.
 
-import burstfold { Config, Location, Mode, Pace, Receipt, Stretch, Timing, Usage }
+import burstfold { Config, Location, Mode, Pace, Percent, Receipt, Stretch, Timing, Usage }
 
 data Page { block: Int, at: Int }
 data Contents { sector: Int, bytes: List<u8> }
@@ -129,6 +129,15 @@ pub fn PlainDrive.idle(edit self, budget: Duration) -> Duration {
     if @urgent_fold() != :fast or @gather_fast_blocks() { _ = @step_fold(mode) }
   }
 
+  @usage.busy - start
+}
+
+pub fn PlainDrive.fast_share(self) -> Percent { @config.fast_share }
+
+pub fn PlainDrive.set_fast_share(edit self, share: Percent) -> Duration {
+  (start, earlier) = (@usage.busy, @config.fast_share)
+  @config.fast_share = share
+  while share < earlier and @fast_blocks > @fast_limit(@lead()) { @shrink_fast_area() }
   @usage.busy - start
 }
 

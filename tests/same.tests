@@ -1,8 +1,9 @@
 // Runs the drive beside the plain version of its policy, and compares every answer.
 
-import burstfold { Config, Drive, Geometry, Timing }
+import burstfold { Config, Drive, Geometry, Percent, Timing }
 import random
 import ./plain { PlainDrive }
+import ./share { any_share }
 import ./wait { least_limit }
 
 type Twins { drive: Drive, plain: PlainDrive, rng: random.Rng }
@@ -36,6 +37,11 @@ fn Twins.idle(edit self, budget: Duration) {
   @compare(0, 0)
 }
 
+fn Twins.set_fast_share(edit self, share: Percent) {
+  expect @drive.set_fast_share(share) == @plain.set_fast_share(share)
+  @compare(0, 0)
+}
+
 fn Twins.restart_report(edit self) {
   @drive.restart_report()
   @plain.written.clear()
@@ -46,7 +52,7 @@ fn Twins.compare(self, first: Int, count: Int) {
   expect @drive.usage() == @plain.usage and @drive.report.stretches == @plain.stretches()
   expect @drive.used() == @plain.used and @drive.is_folding() == @plain.is_folding()
   expect @drive.fast_blocks() == @plain.fast_blocks and @drive.fast_limit() == @plain.fast_limit()
-  expect @drive.burst_room() == @plain.burst_room()
+  expect @drive.burst_room() == @plain.burst_room() and @drive.fast_share() == @plain.fast_share()
   for sector in first..first + count { expect @drive.locate(sector) == @plain.locate(sector) }
 }
 
@@ -124,6 +130,21 @@ test "any drive with a limit gives the plain version's answers" (seed: u32) {
   config = any_config(edit rng, [300, 300, 300, 1 << 51])
   max_wait = least_limit(config) + 1us * rng.below(one_of([1, 1, 3000, 100_000], edit rng))
   compare_histories(Config { ..config, max_wait }, seed, edit rng)
+}
+
+test "any drive whose share keeps changing gives the plain version's answers" (seed: u32) {
+  set_time_limit(120s)
+  var rng = random.new(seed)
+  config = any_config(edit rng, [300, 300, 300, 1 << 51])
+  limit = least_limit(config) + 1us * rng.below(one_of([1, 1, 3000, 100_000], edit rng))
+  var twins = Twins(Config { ..config, max_wait: each(none, some(limit)) }, seed)
+  for _ in 0..20 {
+    twins.set_fast_share(any_share(twins.drive.fast_share(), edit rng))
+    calm = one_of([2, 6, 40], edit rng)
+    for _ in 0..one_of([0, 1, 5, 20, 60], edit rng) { twins.take_random_step(calm) }
+  }
+
+  twins.read(0, twins.drive.capacity)
 }
 
 test "a designer's trace gets the plain version's answers" {

@@ -1,9 +1,20 @@
 // Changing the fast share of a drive that's in use, in a designer's worked cases.
 
-import burstfold { Config, Drive, Geometry, Pace, Receipt }
+import burstfold { Config, Drive, Geometry, Pace, Percent, Receipt }
+import random
 import ./wait { least_limit }
 
 const standard = Config { geometry: Geometry { blocks: 256, fast_pages: 16 } }
+
+// A share for a generated history, which is often an extreme or next to the current one.
+pub fn any_share(current: Percent, edit rng: random.Rng) -> Percent {
+  match rng.below(6) {
+    0 => 0
+    1 => 100
+    2 => rng.between(max(current - 1, 0), min(current + 1, 100))
+    else => rng.between(0, 100)
+  }
+}
 
 // No two sectors get the same bytes, and none gets zeros.
 fn bytes_for(sector: Int) -> List<u8> {

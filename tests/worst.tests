@@ -43,25 +43,52 @@ fn Attack.fill(edit self, piece: Int) {
   }
 }
 
-test "no order of writes, trims and brief spells breaks the least limit" (seed: u32) {
-  set_time_limit(120s)
-  var rng = random.new(seed)
+fn any_config(edit rng: random.Rng) -> Config {
   geometry = Geometry { blocks: rng.between(5, 30), fast_pages: rng.between(1, 8), sector_size: 1 }
   most = (geometry.blocks - 4) * 3 * geometry.fast_pages
   capacity = most - rng.below(most.ceil_div(each(2, 10, 1000)))
-  config = Config { geometry, timing, capacity, fast_share: each(50, 100), stream_sectors: 3 }
-  var attack = Attack(config, seed)
+  Config { geometry, timing, capacity, fast_share: each(50, 100), stream_sectors: 3 }
+}
+
+test "no order of writes, trims and brief spells breaks the least limit" (seed: u32) {
+  set_time_limit(120s)
+  var rng = random.new(seed)
+  var attack = Attack(any_config(edit rng), seed)
   for _ in 0..4 {
     attack.fill(rng.between(1, 4))
     for _ in 0..rng.below(12) { attack.thin_evenly() }
 
     odds = rng.float()
-    for sector in 0..capacity {
+    for sector in 0..attack.drive.capacity {
       if rng.chance(odds) { attack.drive.trim(sector, 1) }
     }
 
     if rng.chance(0.5) { attack.drive.idle(1ms * rng.below(100)) }
     for _ in 0..rng.below(12) { attack.thin_evenly() }
+  }
+}
+
+// Lowers the share as far as the fast blocks allow, so that the limit is about to force a fold.
+fn Attack.squeeze(edit self) {
+  spare = @geometry.blocks - 4 - @drive.used().ceil_div(3 * @geometry.fast_pages)
+  if spare > 0 {
+    @drive.set_fast_share((100 * @drive.fast_blocks()).ceil_div(spare))
+  }
+}
+
+test "no change of share breaks the least limit" (seed: u32) {
+  set_time_limit(120s)
+  var rng = random.new(seed)
+  var attack = Attack(any_config(edit rng), seed)
+  for sector in reverse 0..attack.drive.capacity {
+    attack.write(sector)
+    match attack.rng.below(12) {
+      0 => attack.squeeze()
+      1 => attack.drive.set_fast_share(100)
+      2 => attack.drive.idle(230us)
+      3 => attack.thin_evenly()
+      else => {}
+    }
   }
 }
 
