@@ -66,9 +66,10 @@ pub type Drive {
   claim @controller.is_on_schedule()
   claim if @max_wait is some(limit) { @controller.keeps_to(limit) }
   claim every method { @max_wait == old @max_wait }
+  claim every method except [set_fast_share] { @fast_share() == (old self).fast_share() }
   // Only a write or a trim changes what a sector holds.
   claim every method except [write, trim] { @contents() == (old self).contents() }
-  // Reads, trims and quiet spells leave the report alone, and nothing changes its setting.
+  // Only a write or a restart changes the report, and nothing changes its setting.
   claim every method except [write, restart_report] { identical(@report, old @report) }
   claim every method { @report.setting() == (old @report).setting() }
 
@@ -85,6 +86,7 @@ pub fn Drive.new(settings: Config) -> Drive fails ConfigError {
     result.controller.store.chip.geometry == settings.geometry
       and (settings.capacity is none or settings.capacity == result.capacity)
       and result.max_wait == settings.max_wait
+      and result.fast_share() == settings.fast_share
   }
 
   claim if succeeds {
@@ -236,6 +238,13 @@ pub fn Drive.fast_share(self) -> Percent { @controller.fast_share }
 // has no room for before the call returns, which no `max_wait` limits. An earlier `burst_room()` no
 // longer counts.
 pub fn Drive.set_fast_share(edit self, share: Percent) -> ignorable Duration {
+  claim @fast_share() == share and @capacity == old @capacity
+  claim result == @usage().busy - (old self).usage().busy
+  claim if share >= (old self).fast_share() { result == 0us }
+  claim if share == (old self).fast_share() { identical(self, old self) }
+  claim terminates
+  claim never panics except [count_up]
+
   @controller.set_fast_share(share)
 }
 
@@ -292,7 +301,7 @@ pub fn Drive.fast_limit(self) -> Int {
   // dense.
   spec geometry = @controller.store.chip.geometry
   spec used = min(@used(), @capacity)
-  claim result == sizing.fast_limit(geometry, @controller.fast_share, used)
+  claim result == sizing.fast_limit(geometry, @fast_share(), used)
   claim (geometry.blocks - sizing.working_blocks - result) * 3 * geometry.fast_pages >= used
 
   @controller.fast_limit()

@@ -10,7 +10,8 @@ import ./ledger { Status }
 import ./pacing { Pacing }
 import ./proofs/lists { one_piece_is_enough, piece, with_pieces, with_range }
 import ./sizing {
-  Percent, each_block_allows_a_dense_one, fewer_blocks_allow_more, most_allowed, working_blocks,
+  Percent, each_block_allows_a_dense_one, fewer_blocks_allow_more, higher_share_allows_more,
+  most_allowed, working_blocks,
 }
 import ./speed { Pace, Run }
 import ./staging { max_staged }
@@ -76,6 +77,7 @@ pub fn Controller.new(config: Config, capacity: u32, pacing: Pacing?) -> Control
     and result.pacing == pacing
     and result.store.chip.timing == config.timing
   claim result.is_within_limit() and result.store.chip.geometry == config.geometry
+  claim result.is_settled() and result.store.ledger.fast_blocks == 0
   claim result.store.contents.size == capacity
   claim result.store.contents.all(bytes => bytes == repeated_byte(0, config.geometry.sector_size))
 
@@ -331,8 +333,14 @@ fn Controller.has_urgent_work(self) -> Bool {
     or @pacing is none
     or (@spare() > 0 and @allows(@store.ledger.fast_blocks, @store.used + @lead()))
 
-  @pacing is not none
-    and (@spare_blocks() < @reserve() or @store.ledger.fast_blocks > @fast_goal_at(@store.used))
+  @pacing is not none and (@spare_blocks() < @reserve() or @is_over_goal())
+}
+
+fn Controller.is_over_goal(self) -> Bool {
+  claim result or @allows(@store.ledger.fast_blocks, @store.used + @lead())
+  claim never panics
+
+  @store.ledger.fast_blocks > @fast_goal_at(@store.used)
 }
 
 // Urgent work takes all of the fast blocks before any dense one, which pacing.stet counts on.
@@ -358,9 +366,21 @@ fn Controller.make_room(edit self, pages: Int) {
 // Changes the share, and folds the fast blocks that it has no room for. Returns the time that it
 // used.
 pub fn Controller.set_fast_share(edit self, share: Percent) -> Duration {
+  proved require @is_within_limit() and @is_on_schedule()
+
+  claim @fast_share == share and result.micros() == @store.time_since(old @store)
+  claim if share >= old @fast_share { result == 0us }
+  claim if share == old @fast_share { identical(self, old self) }
+  claim if (old self).is_settled() and old @store.ledger.fast_blocks == 0 {
+    identical(self, Controller { ..old self, fast_share: share })
+  }
+
   if share == @fast_share { return 0us }
   @settle()
   (start, is_lower) = (@store.chip.busy(), share < @fast_share)
+  proof higher_share_allows_more(
+    @store.chip.geometry, @fast_share, share, @store.ledger.fast_blocks,
+  )
   @fast_share = share
   if is_lower { @shrink_to_goal() }
   @store.chip.busy() - start
@@ -368,13 +388,23 @@ pub fn Controller.set_fast_share(edit self, share: Percent) -> Duration {
 
 // With a `max_wait`, stopping at the limit could leave the next sectors too little time to fold.
 fn Controller.shrink_to_goal(edit self) {
-  proved require @is_settled()
+  proved require @is_settled() and @can_free_a_block(0)
 
-  while @store.ledger.fast_blocks > @fast_goal_at(@store.used) {
+  claim @is_within_limit() and @is_on_schedule()
+  claim if old @store.ledger.fast_blocks == 0 { identical(self, old self) }
+  claim terminates
+
+  while @is_over_goal() {
+    invariant if old @store.ledger.fast_blocks == 0 { identical(self, old self) }
+    invariant @is_settled() and @can_free_a_block(0)
     decreases (Int(@fold is not none), @store.ledger.fast_blocks)
 
+    spec before = self
     @shrink_fast_area(@store.chip.geometry.dense_pages())
+    proof @making_room_frees_in_time(before, 3 * @store.chip.geometry.fast_pages)
   }
+
+  proof @goal_leaves_time_to_shrink()
 }
 
 // Gets ready for the next burst, for no longer than the budget. Returns the time that it used.

@@ -1,7 +1,7 @@
 // Laws about several calls, stated only by what a user of the drive can see. This file is only here
 // for its proofs, and can't be imported by users.
 
-import ./burstfold { Config, Drive, Stretch }
+import ./burstfold { Config, Drive, Percent, Stretch }
 import ./counters { count_up }
 
 // Anything that a user can do to a drive.
@@ -10,11 +10,12 @@ pub type Step =
   | read(Int, Size)
   | trim(Int, Int)
   | idle(Duration)
+  | set_fast_share(Percent)
   | restart_report
 
 // A sector reads back as it was last written, whatever comes in between: writes and trims of other
-// sectors, refused requests, reads and quiet spells. The drive may start in any state, so this
-// covers an overwrite in the middle of a fold.
+// sectors, refused requests, reads, quiet spells and changes of share. The drive may start in any
+// state, so this covers an overwrite in the middle of a fold.
 pub fn write_and_read_back(edit drive: Drive, sector: Int, bytes: [u8], steps: [Step]) -> List<u8> {
   require 0 <= sector < drive.capacity, bytes.size == drive.sector_size
   proved require steps.all(step => not touches(step, sector, drive.sector_size))
@@ -65,6 +66,24 @@ pub fn time_one_sector(settings: Config, steps: [Step], sector: Int, bytes: [u8]
   start = drive.usage().busy
   drive.write(sector, bytes)
   drive.usage().busy - start
+}
+
+// A new drive that's set to a share is the very drive that's made with it.
+pub fn set_share_of_new_drive(settings: Config, share: Percent) -> (Drive, Drive) {
+  claim succeeds == (settings.is_possible() and settings.has_possible_wait())
+  claim if succeeds { identical(result.0, result.1) }
+
+  var changed = Drive(settings)
+  made = Drive(Config { ..settings, fast_share: share })
+  prove changed.capacity == made.capacity
+  changed.set_fast_share(share)
+  (changed, made)
+}
+
+pub proof fn no_share_allows_no_fast_block(drive: Drive) {
+  require drive.fast_share() == 0
+
+  claim drive.fast_limit() == 0
 }
 
 pub proof fn no_two_sectors_share_a_page(drive: Drive, one: Int, other: Int) {
@@ -134,6 +153,7 @@ fn take_step(edit drive: Drive, step: Step) {
     }
     :trim(first, count) => drive.trim(first, count)
     :idle(budget) => drive.idle(budget)
+    :set_fast_share(share) => drive.set_fast_share(share)
     :restart_report => drive.restart_report()
   }
 }
@@ -142,6 +162,6 @@ spec fn touches(step: Step, sector: Int, sector_size: Int) -> Bool {
   match step {
     :write(first, bytes) => sector_size > 0 and first <= sector < first + bytes.size / sector_size
     :trim(first, count) => first <= sector < first + count
-    :read(_, _) | :idle(_) | :restart_report => false
+    :read(_, _) | :idle(_) | :set_fast_share(_) | :restart_report => false
   }
 }

@@ -96,6 +96,17 @@ pub proof fn fewer_blocks_allow_more(geometry: Geometry, share: Percent, fewer: 
   claim fewer > more or most_allowed(geometry, share, fewer) >= most_allowed(geometry, share, more)
 }
 
+pub proof fn higher_share_allows_more(
+  geometry: Geometry,
+  lower: Percent,
+  higher: Percent,
+  blocks: Int,
+) {
+  claim lower > higher
+    or most_allowed(geometry, lower, blocks) <= most_allowed(geometry, higher, blocks)
+    or most_allowed(geometry, lower, blocks) < 0
+}
+
 // With a fast block less, there's room for at least a dense block's worth of new data.
 pub proof fn each_block_allows_a_dense_one(
   geometry: Geometry,

@@ -12,7 +12,13 @@ spec fn Controller.can_meet_deadlines(self, owed: Int) -> Bool {
   pacing = @pacing else return true
   most_used = @store.most_used() + max(@plan.sectors, 0)
   @allows(@store.ledger.fast_blocks, most_used + @sectors_to_shrink(pacing) - owed)
-    and (@spare() > 0 or (@is_settled() and @sectors_to_free(pacing) <= @dense_room() + owed))
+    and @can_free_a_block(owed)
+}
+
+// This is the second deadline, which doesn't depend on the fast share.
+spec fn Controller.can_free_a_block(self, owed: Int) -> Bool {
+  pacing = @pacing else return true
+  @spare() > 0 or (@is_settled() and @sectors_to_free(pacing) <= @dense_room() + owed)
 }
 
 // That many microseconds are no longer than a sector may take.
@@ -164,6 +170,21 @@ proof fn Controller.making_room_keeps_up(self, before: Controller, pages: Int) {
     // And a block is spare, or less is left to do before one is.
     prove @spare() > 0 or @sectors_to_free(pacing) <= before.sectors_to_free(pacing) - owed
   }
+}
+
+// Folding never puts the second deadline at risk, even while the fast area is over its limit.
+proof fn Controller.making_room_frees_in_time(self, before: Controller, pages: Int) {
+  require @is_settled(), before.is_settled(), @has_settings_of(before)
+  require @fold is none, @has_made_room(before, pages), before.can_free_a_block(0)
+
+  claim @can_free_a_block(0)
+}
+
+// A fast area that calls for no fold meets the first deadline, whatever its share was before.
+proof fn Controller.goal_leaves_time_to_shrink(self) {
+  require @is_settled(), @allows(@store.ledger.fast_blocks, @store.used + @lead())
+
+  claim @is_within_limit() and @is_on_schedule() == @can_free_a_block(0)
 }
 
 // With no spare block and no fast one, all but two of the blocks are dense and closed.
