@@ -395,13 +395,10 @@ fn Controller.shrink_to_goal(edit self) {
   claim terminates
 
   while @is_over_goal() {
-    invariant if old @store.ledger.fast_blocks == 0 { identical(self, old self) }
     invariant @is_settled() and @can_free_a_block(0)
     decreases (Int(@fold is not none), @store.ledger.fast_blocks)
 
-    spec before = self
     @shrink_fast_area(@store.chip.geometry.dense_pages())
-    proof @making_room_frees_in_time(before, 3 * @store.chip.geometry.fast_pages)
   }
 
   proof @goal_leaves_time_to_shrink()

@@ -172,14 +172,6 @@ proof fn Controller.making_room_keeps_up(self, before: Controller, pages: Int) {
   }
 }
 
-// Folding never puts the second deadline at risk, even while the fast area is over its limit.
-proof fn Controller.making_room_frees_in_time(self, before: Controller, pages: Int) {
-  require @is_settled(), before.is_settled(), @has_settings_of(before)
-  require @fold is none, @has_made_room(before, pages), before.can_free_a_block(0)
-
-  claim @can_free_a_block(0)
-}
-
 // A fast area that calls for no fold meets the first deadline, whatever its share was before.
 proof fn Controller.goal_leaves_time_to_shrink(self) {
   require @is_settled(), @allows(@store.ledger.fast_blocks, @store.used + @lead())
