@@ -2,7 +2,7 @@
 //
 // Usage: bench BLOCKS FAST_PAGES SECTOR_SIZE [MAX_WAIT_MS]. A sector has to be at least 4 bytes.
 
-import burstfold { Config, Count, Drive, Geometry }
+import burstfold { Config, Count, Drive, Geometry, Percent }
 import random
 
 data WrongData { sector: Int }
@@ -50,6 +50,7 @@ fn Bench.time<E>(edit self, name: Str, sectors: Int, work: fn(edit Bench) fails 
 
 const stream_piece = 64
 const burst = 10_000
+const shares: List<Percent> = [100, 0, 100, 10]
 
 fn run(geometry: Geometry, max_wait: Duration?) {
   drive = Drive(Config { geometry, max_wait })
@@ -88,6 +89,18 @@ fn run(geometry: Geometry, max_wait: Duration?) {
   bench.time("reading it all in order", capacity, (edit timed) => {
     for sector in 0..capacity { timed.check(sector) }
   })
+
+  // The first share lets the fast area grow as large as it can be, and the next folds all of it.
+  bench.drive.trim(0, capacity)
+  bench.expected.fill(0)
+  bench.time("refilling at several shares", shares.size * overwrites, (edit timed) => {
+    for share in shares {
+      timed.drive.set_fast_share(share)
+      for _ in 0..overwrites { timed.write(rng.below(capacity), 1) }
+    }
+  })
+
+  for sector in 0..capacity { bench.check(sector) }
 }
 
 fn main() -> u8 {

@@ -52,6 +52,11 @@ fn answer(edit drive: Drive, request: [u8]) {
     }
     ["trim", first, sectors] => drive.trim(number(first), number(sectors))
     ["idle", budget] => Console.print("{drive.idle(1us * number(budget)).micros()}")
+    ["set_fast_share", word] => {
+      share = Percent.of(number(word)) else fail BadInput {}
+      Console.print("{drive.set_fast_share(share).micros()}")
+    }
+    ["fast_share"] => Console.print("{drive.fast_share()}")
     ["locate", sector] => Console.print(drive.locate(number(sector))?.mode.name else "nowhere")
     ["burst_room"] => Console.print("{drive.burst_room()}")
     ["report"] => Console.print("{drive.report}")
