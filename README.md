@@ -42,8 +42,10 @@ For a longer tour, run `stet build demo/main.stet -o tmp/demo && tmp/demo`.
 | `read(first, edit bytes)` | Reads whole sectors, and returns the time. A sector with no data is zeros. |
 | `trim(first, count)` | Discards sectors, which lets the fast area grow again. |
 | `idle(budget)` | Erases, folds and compacts for at most that long, and returns the time used. |
+| `fast_share()` | Gives the current share. At first it's the one that the drive was made with. |
+| `set_fast_share(share)` | Changes the share, from 0 to 100, and returns the time used. A lower one folds the fast blocks that it has no room for. |
 | `locate(sector)` | Gives a sector's block, page and mode, in constant time. |
-| `burst_room()` | Forecasts how many sectors the fast area can take now. It doesn't cover streams, or waits for erases. |
+| `burst_room()` | Forecasts how many sectors the fast area can take now. It doesn't cover streams, or waits for erases, and no longer counts once the share changes. |
 | `report`, `restart_report()` | Lists where write speed fell and recovered, why, and the average speed and longest wait from there. |
 | `used()`, `fast_blocks()`, `fast_limit()`, `is_folding()`, `usage()` | Show the drive's state, and the chip's counts of reads, programs and erases. |
 
@@ -52,7 +54,7 @@ For a longer tour, run `stet build demo/main.stet -o tmp/demo && tmp/demo`.
 | `geometry` | 4,096-byte sectors | The blocks, and the sectors in a fast block. The data is held in memory, with about 12 more bytes for each sector, and a chip that doesn't fit ends the program. To model a large drive, use a small `sector_size`, and read the report's µs in place of its MB/s. |
 | `timing` | 50 µs fast, 200 µs dense, 3 ms erase | What each operation costs the chip, which does one at a time. |
 | `capacity` | 7% under the most | The sectors to advertise. The most is all but four blocks, dense. |
-| `fast_share` | 50 | The percentage of the blocks that the data doesn't need yet which may be fast. |
+| `fast_share` | 50 | The percentage of the blocks that the data doesn't need yet which may be fast. `set_fast_share` changes it later. |
 | `stream_sectors` | 1,024 | The length at which a sequential run skips the fast area. |
 | `hot_window` | 16,384 | A sector that's rewritten within this many sector writes is hot, and waits to be folded. |
 | `recovery_sectors` | 16 times the sectors in a fast block | How many quicker sectors in a row the report takes for a recovery, from 1 up. It changes only the report. |
@@ -66,7 +68,7 @@ Its first sector begins a stretch, and so does each later one that:
 
 - is slower than the current stretch, or
 - is the first of `recovery_sectors` in a row that are all quicker than the current stretch. They needn't
-  share a pace or a write. Reads, trims and quiet spells neither count nor break the row.
+  share a pace or a write. Reads, trims, quiet spells and changes of share neither count nor break the row.
 
 A stretch takes its first sector's pace, and the rules go on from the very next sector. A recovery's sectors
 count in the old stretch until the last of them is written, and then it's shown from where it began.
@@ -115,6 +117,18 @@ another before it's full, and the least limit is what that takes in the worst or
 The erases are of the sector's own block and the fold's. Only the geometry, the timing and the capacity count.
 With no capacity held back, each sector has to do a whole fold, which makes it 16,760 µs for that chip.
 
+## Changing the share
+
+After `set_fast_share`, the fast limit, the forecast, writes and quiet spells all go by the new share. With 0,
+every write goes to a dense block. Raising the share takes no time, and setting the same one changes nothing.
+
+The fast area is within its limit after every call, so lowering the share folds any excess before it returns.
+After a burst of 1,728 sectors on the first example's drive, going from 50 to 25 folds 54 of its 108 fast blocks
+in 181 ms. The blocks that it frees are erased later, by a quiet spell or whatever needs them.
+
+The call isn't a write, so its time isn't in the report, and **`max_wait` doesn't limit it.** Later writes still
+keep to their `max_wait`, and for that a lower share may fold a little more than the fast limit alone calls for.
+
 ## What's proved
 
 These hold for every drive that can be made, after any calls. The claims are on `Drive` in burstfold.stet,
@@ -131,6 +145,11 @@ and proved.stet has the laws about several calls.
 - **The fast area is within its limit after every call,** and the count of fast blocks that the drive goes
   by is right. The limit leaves enough blocks for all the data to be dense, and never rises as the drive
   fills.
+- **A change of share keeps every sector's data,** the report, the capacity and any `max_wait`. It always ends,
+  and returns all that the chip's clock moved by, which is nothing unless the share is lowered. `fast_share()`
+  and the fast limit go by the latest share, and 0 allows no fast block. Setting the same share leaves the drive
+  just as it was, and a new drive that's set to a share is identical to one made with it. That a lower share
+  folds no more than is described above is only tested.
 - **The whole capacity can always be written,** in any order and with no quiet spell: every valid write
   ends, and succeeds, with or without a `max_wait`.
 - **With a `max_wait`, no receipt's `longest` is over it.** A receipt's time is all that the chip's clock moved
@@ -138,10 +157,11 @@ and proved.stet has the laws about several calls.
   `longest` is the real time of a write of one sector. For several, it's proved to be between their average
   and their total, and that it's just the slowest one's is only tested.
 - **The report has each fall and recovery, at its sector, and no others,** going by the paces that the drive
-  gave it. Every sector written since it began is in exactly one stretch. Reads, trims and quiet spells leave
-  it alone, and a restart empties it and keeps the setting. That each sector's pace is right, and each
-  stretch's time, `longest` and sectors in use, is only tested.
-- No write, read, trim, quiet spell or lookup panics, unless a 64-bit counter overflows or memory runs out.
+  gave it. Every sector written since it began is in exactly one stretch. Reads, trims, quiet spells and
+  changes of share leave it alone, and a restart empties it and keeps the setting. That each sector's pace is
+  right, and each stretch's time, `longest` and sectors in use, is only tested.
+- No write, read, trim, quiet spell, change of share or lookup panics, unless a 64-bit counter overflows or
+  memory runs out.
 - A drive has the geometry and any capacity that was asked for. A configuration is refused just when its
   chip has too few blocks, is too large to address or can't hold that capacity, or its `max_wait` is under
   the least. With the default timing and capacity, 256 or more blocks and 16 or more fast pages, the least is
@@ -159,11 +179,12 @@ and `stet release` prove again those that its calls rest on, and `stet prove dep
   of the drive, which works a page at a time (tests/plain.tests). It keeps each sector's pace and time, works the
   whole report out afresh at each look, and uses `recovery_sectors` for nothing else. So this tests that the
   stretches' times add up to the receipts', that each `longest` is its slowest sector's, and that
-  `recovery_sectors` changes only the report. It runs with and without a `max_wait`.
+  `recovery_sectors` changes only the report. It runs with and without a `max_wait`, and with and without
+  changes of share.
 - With no `max_wait`, two long traces get the same checksums of their data, places, times, paces and forecasts
   as before there was such a setting (test/large.sh).
 - What a limit costs in speed and burst room is only tested. tests/worst.tests also tries to break the least limit
-  with the worst orders of writes, trims and brief quiet spells.
+  with the worst orders of writes, trims, brief quiet spells and changes of share.
 - The speed report agrees with what happened, a burst of `burst_room()` sectors fits, and `idle` ends and
   keeps to its budget. These are tested on generated drives and histories, beside a plain list of sectors. A
   script also fills and checks a drive of 12 million sectors.
@@ -176,9 +197,9 @@ and `stet release` prove again those that its calls rest on, and `stet prove dep
   work after 50,000 stretches, or an unfinished row that long, with their work under a new report.
 - That a program which imports the package can be proved and released is tested, with no proofs kept from an
   earlier run. test/importer.sh releases the first example above as a new program. slow/importers.sh, which is
-  run by hand, adds one with a `max_wait`, two with claims of their own, and one that can make every call.
-  Each program searches for the proofs afresh, and may lose one that only just passes here. So
-  test/short_proofs.sh fails if `stet prove` has saved any in proofs/found/ for taking a long search.
+  run by hand, adds one with a `max_wait`, two that set the share, two with claims of their own, and one that
+  can make every call. Each program searches for the proofs afresh, and may lose one that only just passes
+  here. So test/short_proofs.sh fails if `stet prove` has saved any in proofs/found/ for taking a long search.
 - The chip also checks as it runs that a page is programmed before it's read, and that a block is erased
   before it's reused. The drive is proved never to fail those checks.
 
