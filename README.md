@@ -131,47 +131,49 @@ keep to their `max_wait`, and for that a lower share may fold a little more than
 
 ## What's proved
 
-These hold for every drive that can be made, after any calls. The claims are on `Drive` in burstfold.stet,
-and proved.stet has the laws about several calls.
+These hold for every drive that can be made, after any calls. The main claims are on `Drive` in burstfold.stet,
+and proved.stet has those about several calls.
 
 - **A read gives what was last written** to each sector, byte for byte, or zeros if it was never written or
   has been trimmed. No other call changes what a sector holds. So a sector that's overwritten during a fold
-  keeps its newer value, even if that write isn't in the sector map yet.
+  keeps its newer value.
 - **A fold's sources stay readable.** Until its copy is complete, no read is sent to the copy, and no source
   is freed or erased. No block is ever erased while it has a sector's newest data.
-- **No two sectors share a page,** and `locate` gives a programmed page that has the sector's data. Where a
-  copy shares a buffer with its original, the buffer is given back once, and isn't read until it's written
-  again.
-- **The fast area is within its limit after every call,** and the count of fast blocks that the drive goes
-  by is right. The limit leaves enough blocks for all the data to be dense, and never rises as the drive
-  fills.
+- **No two sectors share a page,** and a page that `locate` gives has that sector's data.
+- **The whole capacity can always be written,** in any order and with no quiet spell. Every valid write
+  ends and succeeds, with or without a `max_wait`.
+- **The fast area is within its limit after every call.** The limit goes by the current share, and 0 allows no
+  fast block. It leaves enough blocks for `used()` sectors to be dense, and never rises as the drive fills.
+  That `used()` and `fast_blocks()` are exact is only tested.
 - **A change of share keeps every sector's data,** the report, the capacity and any `max_wait`. It always ends,
-  and returns all that the chip's clock moved by, which is nothing unless the share is lowered. `fast_share()`
-  and the fast limit go by the latest share, and 0 allows no fast block. Setting the same share leaves the drive
-  just as it was, and a new drive that's set to a share is identical to one made with it. That a lower share
-  folds no more than is described above is only tested.
-- **The whole capacity can always be written,** in any order and with no quiet spell: every valid write
-  ends, and succeeds, with or without a `max_wait`.
-- **With a `max_wait`, no receipt's `longest` is over it.** A receipt's time is all that the chip's clock moved
-  by, so a write of one sector takes no longer than the limit, and a write of n no longer than n times it.
-  `longest` is the real time of a write of one sector. For several, it's proved to be between their average
-  and their total, and that it's just the slowest one's is only tested.
-- **The report has each fall and recovery, at its sector, and no others,** going by the paces that the drive
-  gave it. Every sector written since it began is in exactly one stretch. Reads, trims, quiet spells and
-  changes of share leave it alone, and a restart empties it and keeps the setting. That each sector's pace is
-  right, and each stretch's time, `longest` and sectors in use, is only tested.
-- No write, read, trim, quiet spell, change of share or lookup panics, unless a 64-bit counter overflows or
-  memory runs out.
-- A drive has the geometry and any capacity that was asked for. A configuration is refused just when its
-  chip has too few blocks, is too large to address or can't hold that capacity, or its `max_wait` is under
-  the least. With the default timing and capacity, 256 or more blocks and 16 or more fast pages, the least is
-  at most 12 ms. That the least is just what the table above gives is only tested.
-- A read, write or trim is refused just when it's out of range or has part of a sector, and then it
+  and takes no time unless it lowers the share. Setting the same share changes nothing, and a new drive that's
+  set to a share is identical to one made with it.
+- **With a `max_wait`, no sector takes longer.** That's proved for a write of one sector. A write of n sectors is
+  proved to take at most n times the limit, and to have a `longest` that's within it. That this `longest`
+  really is its slowest sector's time is only tested.
+- **The report has each fall and recovery, at its sector, and no others,** provided that each sector's pace is
+  right. Every sector written since it began is in exactly one stretch. Only a write or a restart changes it,
+  and a restart empties it. The paces, and each stretch's time, `longest` and sectors in use, are only tested.
+- **A read, write or trim is refused just when it's out of range or has part of a sector,** and then it
   changes nothing.
+- **A configuration is refused just when** its chip has too few blocks, is too large to address or can't hold
+  its capacity, or its `max_wait` is under the least. Otherwise the drive has the geometry and any capacity that
+  was asked for. With the default timing and capacity, 256 or more blocks and 16 or more fast pages, the least
+  is at most 12 ms. That it's just what the table above gives is only tested.
+- **No write, read, trim, quiet spell, change of share or lookup panics,** unless a 64-bit counter overflows or
+  memory runs out.
 
-The proofs say nothing else about simulated times, and nothing about forecasts or whether the drive chooses
-its blocks well. They take about a minute on four cores. In a program that imports the package, `stet prove`
-and `stet release` prove again those that its calls rest on, and `stet prove deps` proves them all.
+The proofs leave out two large things, which are only tested:
+
+- **That the times are right.** The time of a write or a change of share is proved to be all that the chip's
+  clock moved by, and `max_wait` is proved by that clock. It isn't proved that each read, program and erase
+  adds its full `timing` to the clock.
+- **That the drive is fast.** It isn't proved that bursts land in fast blocks, that a quiet spell folds them,
+  that streams skip them or hot data waits, that a lower share folds no more than it needs to, or that
+  `burst_room()` is right.
+
+The proofs take about a minute on four cores. In a program that imports the package, `stet prove` and
+`stet release` repeat those that its calls rest on, and `stet prove deps` repeats them all.
 
 ## What's tested, or checked as it runs
 
@@ -188,8 +190,6 @@ and `stet release` prove again those that its calls rest on, and `stet prove dep
 - The speed report agrees with what happened, a burst of `burst_room()` sectors fits, and `idle` ends and
   keeps to its budget. These are tested on generated drives and histories, beside a plain list of sectors. A
   script also fills and checks a drive of 12 million sectors.
-- That `used()` and `fast_blocks()` are exact is only tested, and `fast_limit()` goes by `used()`. They have to
-  allow for the latest 64 written sectors, which may not be in the map yet.
 - Spotting streams and hot data is tested against examples and plain versions.
 - That a lookup takes constant time is tested, and not proved. test/lookup.sh compares its counted work on a
   small drive with that on empty, half full and full drives of 250 times the size.
