@@ -1,6 +1,6 @@
 // Runs the drive beside the plainest version of one, which is a list of sectors.
 
-import burstfold { Config, Drive, Geometry, Percent }
+import burstfold { Config, Drive, Geometry, Mode, Percent }
 import random
 import ./share { any_share }
 import ./wait { least_limit }
@@ -123,13 +123,16 @@ fn Pair.check(edit self) {
   @drive.read(0, edit bytes)
   expect List.filled_by(@sectors.size, sector => bytes.load_le32(4 * sector)) == @sectors
   expect @drive.used() == @sectors.count(value => value != 0)
+  expect @blocks_with_data(:fast) <= @drive.fast_blocks() <= @drive.fast_limit()
+}
 
-  var fast_blocks = Set<Int>()
+fn Pair.blocks_with_data(self, mode: Mode) -> Int {
+  var blocks = Set<Int>()
   for sector in 0..@sectors.size {
-    if @drive.locate(sector) is some(place) and place.mode is :fast { fast_blocks.add(place.block) }
+    if @drive.locate(sector) is some(place) and place.mode == mode { blocks.add(place.block) }
   }
 
-  expect fast_blocks.size <= @drive.fast_blocks() <= @drive.fast_limit()
+  blocks.size
 }
 
 test "the drive agrees with a plain list after every step" (shape: Shape, seed: u32) {
@@ -177,6 +180,37 @@ test "a long quiet spell wins back nearly the room of a new drive with as much d
   // It may leave two full fast blocks and an open one, and a limit may cost one more.
   blocks = 3 + Int(pair.config.max_wait is not none)
   expect pair.drive.burst_room() >= fresh.burst_room() - blocks * shape.fast_pages
+}
+
+test "at any share, a long quiet spell clears a quarter of the blocks that the data doesn't need" (
+  shape: Shape,
+  seed: u32,
+) {
+  var rng = random.new(seed)
+  var pair = Pair(Shape { ..shape, fast_share: each(shape.fast_share, shape.fast_share / 4) })
+  for _ in 0..rng.below(600) { pair.take_random_step(edit rng) }
+  pair.idle(10s)
+  pair.check()
+
+  // One more block is kept for a fold to start with, and a limit keeps another.
+  unneeded = shape.blocks - 4 - pair.drive.used().ceil_div(3 * shape.fast_pages)
+  kept = 1 + Int(pair.config.max_wait is not none)
+  expect shape.blocks - pair.blocks_with_data(:dense) - kept >= unneeded / 4
+}
+
+test "if every write is streamed, a share under 25 rests just as a share of 25 does" (
+  shape: Shape,
+  seed: u32,
+) {
+  var small = Pair(Shape { ..shape, fast_share: shape.fast_share % 25, stream_sectors: 0 })
+  small.changes_share = false
+  var quarter = copy small, small_rng = random.new(seed), quarter_rng = random.new(seed)
+  quarter.set_fast_share(25)
+  for _ in 0..300 {
+    small.take_random_step(edit small_rng)
+    quarter.take_random_step(edit quarter_rng)
+    expect small.drive.usage() == quarter.drive.usage()
+  }
 }
 
 // A drive with some history, on which a burst that's written backward or to even sectors is no
