@@ -35,7 +35,7 @@
 - Hot and cold data share a fast block only when the fast area can't open another.
 - A quiet spell leaves one or two full fast blocks unfolded, as long as the fast area can still grow and `max_wait` calls for no fold.
 - A quiet spell needn't leave room for a burst when the fast limit is down to a few blocks, since it doesn't fold an open block or one that's put off as hot.
-- A quiet spell compacts dense blocks only until the fast area has the free blocks to reach its limit.
+- A quiet spell compacts dense blocks only until the fast area has the free blocks to reach its limit, or the limit that a share of 25 would give if that's higher.
 - An erase can be split over quiet spells, but a page's copy can't. A spell that's shorter than one read and one dense program folds nothing.
 - `burst_room()` never forecasts too much, and is exact for new data while no fold is under way. A burst that fits may still wait for erases.
 - With `max_wait`, a fold begins while there are still enough writes for two folds before the fast area would be over its limit.

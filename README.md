@@ -122,6 +122,9 @@ With no capacity held back, each sector has to do a whole fold, which makes it 1
 After `set_fast_share`, the fast limit, the forecast, writes and quiet spells all go by the new share. With 0,
 every write goes to a dense block. Raising the share takes no time, and setting the same one changes nothing.
 
+**With a share under 25, a quiet spell compacts as far as it would with 25,** so a drive with the buffer off
+gains from its rests too. The fast limit, the forecast and the folding of fast blocks go by the real share.
+
 The fast area is within its limit after every call, so lowering the share folds any excess before it returns.
 After a burst of 1,728 sectors on the first example's drive, going from 50 to 25 folds 54 of its 108 fast blocks
 in 181 ms. The blocks that it frees are erased later, by a quiet spell or whatever needs them.

@@ -20,6 +20,9 @@ import ./store { Counts, Opening, Store }
 // The number of full fast blocks that fill a dense one.
 const blocks_per_fold = 3
 
+// With a lower share, a quiet spell still compacts as far as it would with this one.
+const least_compacting_share = 25
+
 // Where the next short writes go. For that many sectors, none can call for a block to be opened or
 // folded, whatever it overwrites, so they can be staged.
 data Plan { sectors: Int = 0, blocks: [u32?; 2] = [none, none], pace: Pace = :fast }
@@ -460,8 +463,10 @@ fn Controller.due_fold(self) -> Mode? {
   cold = @store.ledger.cold_blocks()
   if cold >= blocks_per_fold or (cold > 0 and not @may_grow_by(@store.counts(), 1)) { return :fast }
 
-  // Dead pages in dense blocks are taking up room that the fast area is entitled to.
-  if @store.ledger.fast_blocks + @spare_blocks() - @reserve() < @fast_limit() { return :dense }
+  // Dead pages in dense blocks are taking up room that the next burst needs, fast or not.
+  share = max(@fast_share, least_compacting_share)
+  wanted = sizing.fast_limit(@store.chip.geometry, share, @store.used)
+  if @store.ledger.fast_blocks + @spare_blocks() - @reserve() < wanted { return :dense }
   none
 }
 

@@ -288,7 +288,9 @@ fn PlainDrive.line_up_fast_blocks(edit self) {
 
 fn PlainDrive.due_fold(self) -> Mode? {
   if @cold.size >= 3 or (@cold.size > 0 and not @may_grow_by(1)) { return :fast }
-  if @fast_blocks + @spare_blocks() < @fast_limit() + @reserve() { :dense } else { none }
+  unneeded = @config.geometry.blocks - 4 - @used.ceil_div(3 * @config.geometry.fast_pages)
+  wanted = if @config.fast_share < 25 { unneeded / 4 } else { @fast_limit() }
+  if @fast_blocks + @spare_blocks() < wanted + @reserve() { :dense } else { none }
 }
 
 fn PlainDrive.spare_blocks(self) -> Int { @erased.size + @stale.size - Int(@fold is none) }
