@@ -9,13 +9,14 @@ import ./counters { count_up }
 
 // What a written sector had to wait for. If it's several of these, the last counts. A later pace is
 // called slower whatever the timing, though a wait for an erase can outlast a dense write.
-pub table Pace | description: Str {
-  fast         | "landing in fast blocks"
-  erasing      | "waiting for a fast block to be erased"
-  streaming    | "streaming to dense blocks"
-  overflow     | "the fast area is full"
-  folding      | "waiting for fast blocks to be folded"
-  compacting   | "waiting for dense blocks to be compacted"
+pub table Pace  | description: Str {
+  fast          | "landing in fast blocks"
+  erasing       | "waiting for a fast block to be erased"
+  streaming     | "streaming to dense blocks"
+  overflow      | "the fast area is full"
+  dense_erasing | "waiting for a dense block to be erased"
+  folding       | "waiting for fast blocks to be folded"
+  compacting    | "waiting for dense blocks to be compacted"
 }
 
 // The pace is read from what the chip really did while one sector was written. In a write, the chip
@@ -63,7 +64,7 @@ pub type SpeedReport {
   pub readonly stretches: List<Stretch> = [],
   // Where the last stretch would be split if the latest pace went on for good. These are unfinished
   // recoveries, each with the falls within it. Each recovery stays quicker than the stretch before
-  // it, so there are at most 5 + 4 + 3 + 2 + 1 turns, whatever the setting.
+  // it, so there are at most 6 + 5 + 4 + 3 + 2 + 1 turns, whatever the setting.
   turns: List<Turn> = [],
   // The time of all the stretches but the last.
   earlier_time: Duration = 0us,

@@ -50,7 +50,7 @@ fn Checked.add(edit self, pace: Pace, sectors: Int) {
   record(edit @report, Run { pace, sectors, time, longest, used: start * 2 })
   expect @report.stretches == stretches_of(@written, @report.recovery_sectors)
   expect @report.first_falloff()?.start == @written.find_where(sector => sector.pace != :fast)
-  expect @report.turns.size <= 15
+  expect @report.turns.size <= 21
 }
 
 fn Checked.try_every_trace(self, paces: [Pace], sectors: Int) {
@@ -78,16 +78,16 @@ test "runs of any length get the plain version's report" (seed: u32) {
   }
 }
 
-test "one run can finish five recoveries, with the falls within each" {
-  var checked = Checked { report: new_report(1, 20) }
+test "one run can finish six recoveries, with the falls within each" {
+  var checked = Checked { report: new_report(1, 30) }
   checked.add(:compacting, 1)
-  for slowest in reverse 0..5 {
+  for slowest in reverse 0..6 {
     for pace in Pace.all[..slowest + 1] { checked.add(pace, 1) }
   }
 
   expect checked.report.stretches.size == 1
-  checked.add(:fast, 19)
-  expect checked.report.stretches.size == 16
+  checked.add(:fast, 29)
+  expect checked.report.stretches.size == 22
 }
 
 test "a report prints as a table" {

@@ -1,6 +1,7 @@
 // Where the report shows falls, recoveries and the longest waits, in a designer's worked cases.
 
 import burstfold { Config, Drive, Geometry, Pace, Receipt, RecoverySectors }
+import ./stamped { Stamped, standard }
 
 // The default setting for this drive is 256.
 fn new_drive(recovery_sectors: RecoverySectors? = none) -> Drive {
@@ -154,4 +155,35 @@ test "when a recovery splits a stretch, each part has the longest of its own sec
   expect longest_micros(drive) == [3050]
   write(edit drive, 0)
   expect longest_micros(drive) == [200, 50, 3050]
+}
+
+test "a stream's fall shows where it starts to wait for erases" {
+  var stamped = Stamped(standard)
+  expect stamped.write(0, 11_250) == Receipt { time: 2250ms, pace: :streaming, longest: 200us }
+  for time in [2889ms, 2955ms] {
+    expect stamped.write(0, 11_250) == Receipt { time, pace: :dense_erasing, longest: 3200us }
+  }
+
+  expect rows(stamped.drive)
+    == [(:streaming, 0, 0, 12_288, 2_457_600), (:dense_erasing, 12_288, 11_250, 21_462, 5_636_400)]
+  expect longest_micros(stamped.drive) == [200, 3200]
+  expect "{stamped.drive.report}".lines()[2].ends_with("waiting for a dense block to be erased")
+  stamped.check_data()
+}
+
+test "an overflow sector that waits for all or part of an erase gets its own stretch" {
+  var stamped = Stamped(Config { ..standard, fast_share: 0, recovery_sectors: 1 })
+  stamped.write(0, 11_250)
+  stamped.write(0, 1038)
+  stamped.drive.restart_report()
+
+  // A brief spell does some of the erase.
+  rest = each(0us, 2999us)
+  if rest > 0us { stamped.drive.idle(rest) }
+  wait = 3200us - rest
+  expect stamped.write(5000) == Receipt { time: wait, pace: :dense_erasing, longest: wait }
+  expect stamped.write(5002) == Receipt { time: 200us, pace: :overflow, longest: 200us }
+  expect rows(stamped.drive)
+    == [(:dense_erasing, 0, 11_250, 1, wait.micros()), (:overflow, 1, 11_250, 1, 200)]
+  stamped.check_data()
 }
