@@ -1,6 +1,6 @@
 // Runs the drive beside the plainest version of one, which is a list of sectors.
 
-import burstfold { Config, Drive, Geometry, Mode, Percent }
+import burstfold { Config, Drive, Geometry, Mode, Percent, RecoverySectors }
 import random
 import ./share { any_share }
 import ./wait { least_limit }
@@ -33,7 +33,7 @@ type Pair {
 
 // Each test runs with no limit on a sector's time, and again with the least one. It does both
 // with a share that stays as it is, and with one that changes among the random steps.
-fn Pair.new(shape: Shape) -> Pair {
+fn Pair.new(shape: Shape, recovery_sectors: RecoverySectors? = none) -> Pair {
   most = (shape.blocks - 4) * 3 * shape.fast_pages
   capacity = most - most * shape.held_back / 100
   geometry = Geometry { blocks: shape.blocks, fast_pages: shape.fast_pages, sector_size: 4 }
@@ -43,6 +43,7 @@ fn Pair.new(shape: Shape) -> Pair {
     fast_share: shape.fast_share,
     stream_sectors: shape.stream_sectors,
     hot_window: u32(shape.hot_window),
+    recovery_sectors,
   }
 
   config.max_wait = each(none, some(least_limit(config)))
@@ -75,6 +76,10 @@ fn Pair.write(edit self, first: Int, count: Int) {
   expect receipt.longest <= (@config.max_wait else receipt.time)
   expect (receipt.pace is :folding | :compacting) == (copies > 0)
   expect (receipt.pace == :fast) == (receipt.time == 50us * count)
+  if count == 1 and copies == 0 {
+    is_dense = @drive.locate(first)?.mode == :dense
+    expect (receipt.pace == :dense_erasing) == (is_dense and receipt.time > 200us)
+  }
 }
 
 fn Pair.trim(edit self, first: Int, count: Int) {
@@ -155,6 +160,20 @@ test "after any history, the whole capacity can be written twice with no rest" (
     rng.shuffle(edit order)
     for sector in order { pair.write(sector, 1) }
     pair.check()
+  }
+}
+
+test "no stretch hides a wait that its pace doesn't name" (shape: Shape, seed: u32) {
+  var pair = Pair(shape, recovery_sectors: 1), rng = random.new(seed)
+  for _ in 0..600 { pair.take_random_step(edit rng) }
+  for stretch in pair.drive.report.stretches {
+    (sectors, time, longest) = (stretch.sectors, stretch.time, stretch.longest)
+    expect match stretch.pace {
+      :fast => time == 50us * sectors and longest == 50us
+      :erasing => time > 50us * sectors
+      :streaming | :overflow => time == 200us * sectors and longest == 200us
+      :dense_erasing | :folding | :compacting => time > 200us * sectors
+    }
   }
 }
 
