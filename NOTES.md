@@ -18,7 +18,7 @@
 12. If a drive was made with my `max_wait`, no sector that I write to it ever takes longer, however I change its share, and I can still write its whole capacity in any order. A limit that it can't promise is refused when it's made, never at a write.
 13. Each `longest` is the real time of one of its own sectors, and none of the others took longer.
 14. Without `max_wait`, nothing that serves it changes my data, its places, the times, the paces or the forecast.
-15. Work isn't hidden. Every copy and erase is in the time of a write, a quiet spell or a change of share, a sector that copies even a page is folding or compacting, and a fast one takes just one fast program.
+15. Work isn't hidden. Every copy and erase is in the time of a write, a quiet spell or a change of share, a sector that copies even a page is folding or compacting, a fast one takes just one fast program, and a streaming or overflow one takes just one dense program.
 16. `max_wait` changes neither the capacity nor the fast limit, and the fast area is within its limit after every call.
 17. If my own code is sound, a program of mine that imports the package can be proved and released, with no special option and no edit to its copy.
 18. Changing the share never changes what a sector holds, the report, the capacity or another setting.

@@ -62,8 +62,12 @@ For a longer tour, run `stet build demo/main.stet -o tmp/demo && tmp/demo`.
 
 ## The report
 
-Each written sector has a pace. From the quickest, they're fast, erasing, streaming, overflow, folding and
-compacting, whatever the timing. The report divides the sectors into stretches, and prints a row for each.
+Each written sector has a pace. From the quickest, they're fast, erasing, streaming, overflow, `dense_erasing`,
+folding and compacting, whatever the timing. A fast, streaming or overflow sector takes just one program. One that
+waits for all or part of an erase, and copies no page, is erasing if it goes to a fast block, and `dense_erasing`
+if it goes to a dense one, streamed or not.
+
+The report divides the sectors into stretches, and prints a row for each.
 Its first sector begins a stretch, and so does each later one that:
 
 - is slower than the current stretch, or
@@ -186,8 +190,8 @@ The proofs take about a minute on four cores. In a program that imports the pack
   stretches' times add up to the receipts', that each `longest` is its slowest sector's, and that
   `recovery_sectors` changes only the report. It runs with and without a `max_wait`, and with and without
   changes of share.
-- With no `max_wait`, two long traces get the same checksums of their data, places, times, paces and forecasts
-  as before there was such a setting (test/large.sh).
+- With no `max_wait`, two long traces have to match recorded checksums of their data, places, times, paces and
+  forecasts (test/large.sh).
 - What a limit costs in speed and burst room is only tested. tests/worst.tests also tries to break the least limit
   with the worst orders of writes, trims, brief quiet spells and changes of share.
 - The speed report agrees with what happened, a burst of `burst_room()` sectors fits, and `idle` ends and

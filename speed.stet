@@ -20,15 +20,17 @@ pub table Pace  | description: Str {
 }
 
 // The pace is read from what the chip really did while one sector was written. In a write, the chip
-// only reads a page in order to move it.
+// only reads a page in order to move it, and finishes any erase that it works on.
 pub fn pace_of(before: Usage, after: Usage, is_stream: Bool) -> Pace {
   if after.dense_reads > before.dense_reads { return :compacting }
   if after.fast_reads > before.fast_reads { return :folding }
+
+  has_erased = after.erases > before.erases
   if after.dense_programs > before.dense_programs {
-    return if is_stream { :streaming } else { :overflow }
+    return if has_erased { :dense_erasing } else if is_stream { :streaming } else { :overflow }
   }
 
-  if after.erases > before.erases { :erasing } else { :fast }
+  if has_erased { :erasing } else { :fast }
 }
 
 pub fn slower_of(a: Pace, b: Pace) -> Pace {

@@ -13,9 +13,9 @@ stet build bench/main.stet -o "$work/bench"
 "$work/bench" 256 128 4096 12
 "$work/bench" 8192 512 4 12
 
-# The designer's trace has to get the answers that the drive gave before it was tuned. If the policy
-# changes on purpose, change tests/plain.tests first, and then take these sums again. They cover the
-# report too, which had no recoveries then, so `recovery_sectors` is longer than the trace.
+# The designer's trace has to keep its answers. If the policy changes on purpose, change
+# tests/plain.tests first, and then take these sums again. They cover the report's falls too, but no
+# recoveries, since `recovery_sectors` is longer than the trace.
 stet build bench/trace.stet -o "$work/trace"
-test "$("$work/trace" 8192 512 4 1 1000000000 | cksum)" = "4014575689 1172"
-test "$("$work/trace" 1024 64 4096 1 1000000000 | cksum)" = "38892182 1106"
+test "$("$work/trace" 8192 512 4 1 1000000000 | cksum)" = "1372361179 1172"
+test "$("$work/trace" 1024 64 4096 1 1000000000 | cksum)" = "4101013110 1106"

@@ -197,6 +197,10 @@ pub fn stretches_of(written: [Written], recovery_sectors: Int) -> List<Stretch> 
 fn pace_of(before: Usage, after: Usage, is_stream: Bool) -> Pace {
   if after.dense_reads > before.dense_reads { return :compacting }
   if after.fast_reads > before.fast_reads { return :folding }
+  if after.dense_programs > before.dense_programs and after.erases > before.erases {
+    return :dense_erasing
+  }
+
   if is_stream { return :streaming }
   if after.dense_programs > before.dense_programs { return :overflow }
   if after.erases > before.erases { :erasing } else { :fast }
