@@ -21,6 +21,11 @@ pub fn Stamped.write(edit self, first: Int, count: Int = 1) -> ignorable Receipt
   @drive.write(first, @expected[4 * first..][..4 * count])
 }
 
+pub fn Stamped.trim(edit self, first: Int, count: Int) {
+  @expected[4 * first..][..4 * count].fill(0)
+  @drive.trim(first, count)
+}
+
 pub fn Stamped.check_data(edit self) {
   var bytes = List.filled(@expected.size, u8(99))
   @drive.read(0, edit bytes)
