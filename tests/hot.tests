@@ -1,0 +1,65 @@
+// Hot data that has room to wait isn't folded, whatever quiet spells came before.
+
+import burstfold { Config, Drive, Geometry }
+import random
+import ./share { any_share }
+import ./wait { least_limit }
+
+// No history here is long enough to make a stream, or for hot data to cool.
+fn new_drive(blocks: Int, fast_pages: Int) -> Drive {
+  config = Config { geometry: Geometry { blocks, fast_pages, sector_size: 1 }, fast_share: 20 }
+  Drive(Config { ..config, max_wait: each(none, some(least_limit(config))) })
+}
+
+fn fast_sectors_below(drive: Drive, end: Int) -> Int {
+  var count = 0
+  for sector in 0..end { count += Int(drive.locate(sector)?.mode == :fast) }
+  count
+}
+
+test "after any spells, hot data that's given room is left out of later folds" (seed: u32) {
+  var rng = random.new(seed)
+  fast_pages = rng.between(1, 6)
+  var drive = new_drive(104, fast_pages)
+
+  // These blocks are all hot, and have over half of a limit of 18 or 19.
+  hot = List.filled(rng.between(10, 16) * fast_pages, u8(1))
+  drive.write(0, hot)
+  drive.trim(0, hot.size)
+  drive.write(0, hot)
+
+  // Trims thin them, so that a fold may stop partway through one.
+  for _ in 0..rng.between(1, 4) {
+    for _ in 0..rng.below(6) { drive.trim(rng.below(hot.size), 1) }
+    drive.idle(1us * rng.below(60_000))
+  }
+
+  (before, may_finish) = (fast_sectors_below(drive, hot.size), drive.is_folding())
+  drive.set_fast_share(100)
+  drive.write(hot.size, List.filled(rng.below(8 * fast_pages), u8(2)))
+  drive.idle(1h)
+  expect before - fast_sectors_below(drive, hot.size) <= if may_finish { 3 * fast_pages } else { 0 }
+}
+
+test "spells that are too short to copy a page don't change what's folded later" (seed: u32) {
+  var rng = random.new(seed)
+  drive = new_drive(rng.between(8, 40), rng.between(1, 4))
+  var drives = [copy drive, copy drive]
+  for _ in 0..300 {
+    drives[0].idle(1us * rng.between(-50, 209))
+    (step, first) = (rng.below(12), rng.below(drive.capacity / 2))
+    (count, share) = (rng.between(1, 6), any_share(drives[0].fast_share(), edit rng))
+    for edit twin in drives {
+      match step {
+        0 => twin.trim(first, count)
+        1 => twin.set_fast_share(share)
+        2 => twin.idle(7ms * count)
+        else => twin.write(first, List.filled(count, u8(1)))
+      }
+    }
+
+    expect drives[0].usage().fast_reads == drives[1].usage().fast_reads
+  }
+
+  for sector in 0..drive.capacity { expect drives[0].locate(sector) == drives[1].locate(sector) }
+}
