@@ -24,6 +24,10 @@
 18. Changing the share never changes what a sector holds, the report, the capacity or another setting.
 19. Setting the share that a drive already has takes no time, and changes no later answer. On a drive that has never been written, setting a share gives just the answers of a drive made with it.
 20. If I never change the share, nothing that serves such a change alters an answer or slows the simulator.
+21. Every quiet spell ends, keeps to its budget and keeps my data. One with a budget of 0 or less changes no later answer.
+22. A hot block is never folded because there were too many at an earlier quiet spell, unless a fold had already begun on it.
+23. A share of 0 allows no fast block.
+24. While my share stays at 25 or more and no data is hot, nothing that serves lower shares or hot data changes a place, a time or a forecast.
 
 ## Other rules
 - Sectors are in a row for a recovery across any number of writes. Reads, trims, quiet spells and changes of share neither count nor break the row. `restart_report()` forgets an unfinished row, and keeps the setting.
@@ -31,7 +35,8 @@
 - A fold may take more or fewer than three blocks. If overwrites have thinned them, it tops the dense block up from the next ones in line. If the fast area has to shrink or is full, and has fewer than three to give, it folds those.
 - A write continues a run if it starts where one of the last 64 writes ended. The write that brings a run to `stream_sectors` goes dense as a whole, and the run's earlier writes stay where they landed.
 - Streamed sectors don't count toward `hot_window`, and don't make a sector hot.
-- A hot block is put off until `hot_window` sectors have been written since it filled. Time alone doesn't cool it. It's folded sooner if hot blocks have over half of the fast limit, or a write or a lower share needs the room.
+- A hot block is put off until `hot_window` sectors have been written since it filled. Time alone doesn't cool it. It's folded sooner if a quiet spell finds that hot blocks have over half of the fast limit, or a write or a lower share needs the room.
+- A quiet spell takes excess hot blocks oldest first, once the cold ones have run out, and counts them afresh for each. What a fold leaves of one is still hot. If there's no excess any more, or a write or a lower share finishes the fold, it ends with the blocks that it has and any cold ones, even if its dense block isn't full.
 - Hot and cold data share a fast block only when the fast area can't open another.
 - A quiet spell leaves one or two full fast blocks unfolded, as long as the fast area can still grow and `max_wait` calls for no fold.
 - A quiet spell needn't leave room for a burst when the fast limit is down to a few blocks, since it doesn't fold an open block or one that's put off as hot.

@@ -41,7 +41,7 @@ For a longer tour, run `stet build demo/main.stet -o tmp/demo && tmp/demo`.
 | `write(first, bytes)` | Writes whole sectors. Its receipt has the simulated time, the slowest pace, and the `longest` time of any one sector. |
 | `read(first, edit bytes)` | Reads whole sectors, and returns the time. A sector with no data is zeros. |
 | `trim(first, count)` | Discards sectors, which lets the fast area grow again. |
-| `idle(budget)` | Erases, folds and compacts for at most that long, and returns the time used. |
+| `idle(budget)` | Erases, folds and compacts for at most that long, and returns the time used. A budget of 0 or less changes nothing. |
 | `fast_share()` | Gives the current share. At first it's the one that the drive was made with. |
 | `set_fast_share(share)` | Changes the share, from 0 to 100, and returns the time used. A lower one folds the fast blocks that it has no room for. |
 | `locate(sector)` | Gives a sector's block, page and mode, in constant time. |
@@ -56,7 +56,7 @@ For a longer tour, run `stet build demo/main.stet -o tmp/demo && tmp/demo`.
 | `capacity` | 7% under the most | The sectors to advertise. The most is all but four blocks, dense. |
 | `fast_share` | 50 | The percentage of the blocks that the data doesn't need yet which may be fast. `set_fast_share` changes it later. |
 | `stream_sectors` | 1,024 | The length at which a sequential run skips the fast area. |
-| `hot_window` | 16,384 | A sector that's rewritten within this many sector writes is hot, and waits to be folded. |
+| `hot_window` | 16,384 | A sector that's rewritten within this many sector writes is hot, and waits to be folded. A quiet spell folds hot blocks early while it finds them with over half of the fast limit. |
 | `recovery_sectors` | 16 times the sectors in a fast block | How many quicker sectors in a row the report takes for a recovery, from 1 up. It changes only the report. |
 | `max_wait` | none | The longest simulated time that any one written sector may take. |
 
@@ -155,6 +155,7 @@ and proved.stet has those about several calls.
 - **A change of share keeps every sector's data,** the report, the capacity and any `max_wait`. It always ends,
   and takes no time unless it lowers the share. Setting the same share changes nothing, and a new drive that's
   set to a share is identical to one made with it.
+- **A quiet spell with a budget of 0 or less changes nothing,** and takes no time.
 - **With a `max_wait`, no sector takes longer.** That's proved for a write of one sector. A write of n sectors is
   proved to take at most n times the limit, and to have a `longest` that's within it. That this `longest`
   really is its slowest sector's time is only tested.
@@ -175,9 +176,9 @@ The proofs leave out two large things, which are only tested:
 - **That the times are right.** The time of a write or a change of share is proved to be all that the chip's
   clock moved by, and `max_wait` is proved by that clock. It isn't proved that each read, program and erase
   adds its full `timing` to the clock.
-- **That the drive is fast.** It isn't proved that bursts land in fast blocks, that a quiet spell folds them,
-  that streams skip them or hot data waits, that a lower share folds no more than it needs to, or that
-  `burst_room()` is right.
+- **That the drive is fast.** It isn't proved that bursts land in fast blocks, that a quiet spell folds them
+  or compacts far enough, that streams skip them or hot data waits, that a lower share folds no more than it
+  needs to, or that `burst_room()` is right.
 
 The proofs take about a minute on four cores. In a program that imports the package, `stet prove` and
 `stet release` repeat those that its calls rest on, and `stet prove deps` repeats them all.
@@ -197,7 +198,10 @@ The proofs take about a minute on four cores. In a program that imports the pack
 - The speed report agrees with what happened, a burst of `burst_room()` sectors fits, and `idle` ends and
   keeps to its budget. These are tested on generated drives and histories, beside a plain list of sectors. A
   script also fills and checks a drive of 12 million sectors.
-- Spotting streams and hot data is tested against examples and plain versions.
+- Those histories also test that a streaming or overflow sector takes just one dense program, which sectors are
+  `dense_erasing`, and that a share under 25 compacts as far as 25 does.
+- Spotting streams and hot data is tested against examples and plain versions. tests/hot.tests checks on
+  generated drives that hot data with room to wait isn't folded, whatever spells came before.
 - That a lookup takes constant time is tested, and not proved. test/lookup.sh compares its counted work on a
   small drive with that on empty, half full and full drives of 250 times the size.
 - That writes don't slow down as the report grows is tested in the same way. test/report.sh compares their

@@ -224,7 +224,8 @@ pub fn Drive.trim(edit self, first: Int, count: Int) fails RequestError {
 }
 
 // Gives the drive a quiet spell, in which it erases, folds and compacts. Returns the time that it
-// used, which is never more than the budget. Unfinished work carries on in the next spell.
+// used, which is never more than the budget. Unfinished work carries on in the next spell. With a
+// budget of 0 or less, it does nothing.
 pub fn Drive.idle(edit self, budget: Duration) -> ignorable Duration {
   claim if budget <= 0us { result == 0us and identical(self, old self) }
   claim never panics except [count_up]

@@ -355,14 +355,19 @@ fn Controller.urgent_fold(self) -> Mode? {
 }
 
 // Copies at most that many pages of urgent work.
-fn Controller.make_room(edit self, pages: Int) {
+fn Controller.make_room(edit self, pages: Int, hot_limit: Size? = none) {
   proved require @is_settled() and pages > 0
 
   claim if (old self).can_meet_deadlines(Int(@pacing?.pages == pages)) { @is_on_schedule() }
   claim @store.ledger.fast_blocks <= old @store.ledger.fast_blocks
   claim @store.time_since(old @store) <= @store.chip.timing.most_to_fold(pages)
 
-  if @store.ledger.fast_blocks > 0 { @shrink_fast_area(pages) } else { @step_fold(:dense, pages) }
+  if @store.ledger.fast_blocks > 0 {
+    @shrink_fast_area(pages, hot_limit)
+  } else {
+    @step_fold(:dense, pages)
+  }
+
   proof @making_room_keeps_up(old self, pages)
 }
 
@@ -409,8 +414,10 @@ fn Controller.shrink_to_goal(edit self) {
 
 // Gets ready for the next burst, for no longer than the budget. Returns the time that it used.
 pub fn Controller.idle(edit self, budget: Duration) -> Duration {
+  claim if budget <= 0us { result == 0us and identical(self, old self) }
+
+  if budget <= 0us { return 0us }
   @settle()
-  @cool_hot_blocks()
   start = @store.chip.busy()
 
   // A clock that has stopped would never use up the budget.
@@ -421,21 +428,20 @@ pub fn Controller.idle(edit self, budget: Duration) -> Duration {
   }
 }
 
-// Stops putting off the hot blocks whose data wasn't overwritten after all. Hot blocks also get no
-// more than half of the fast area, so that a burst still finds room.
+// Stops putting off the hot blocks whose data wasn't overwritten after all.
 fn Controller.cool_hot_blocks(edit self) {
   proved require @is_settled()
 
   claim @store.ledger.fast_blocks == old @store.ledger.fast_blocks and @is_no_worse(old self)
 
-  while @store.ledger.oldest_hot_block() is some(block) {
-    if not @heat.has_cooled(@closed_at[block]) and @store.ledger.hot_blocks() <= @fast_limit() / 2 {
-      break
-    }
-
+  while @store.ledger.oldest_hot_block() is some(block) and @heat.has_cooled(@closed_at[block]) {
     @store.cool_oldest()
   }
 }
+
+// The most hot blocks that a quiet spell puts off, so that a burst still finds room. Any others
+// stay hot until a fold takes them, since there may be room for them by then.
+fn Controller.hot_limit(self) -> Size { @fast_limit() / 2 }
 
 // Does a little housekeeping. Returns false if there's none, or it wouldn't fit in the time left.
 fn Controller.do_chore(edit self, left: Duration) -> Bool {
@@ -443,6 +449,9 @@ fn Controller.do_chore(edit self, left: Duration) -> Bool {
 
   claim @store.ledger.fast_blocks <= old @store.ledger.fast_blocks
   claim if (old self).is_on_schedule() { @is_on_schedule() }
+
+  // Each chore does this, since a fold may give back a hot block that has cooled.
+  @cool_hot_blocks()
 
   // Erasing comes first, so that starting a fold below never has to wait for it.
   if @store.ledger.stale_blocks() > 0 {
@@ -454,14 +463,21 @@ fn Controller.do_chore(edit self, left: Duration) -> Bool {
   timing = @store.chip.timing
   pages = left / (timing.read(source_mode) + timing.program(:dense))
   if pages == 0 { return false }
-  if @has_urgent_work() { @make_room(pages) } else { @step_fold(source_mode, pages) }
+  if @has_urgent_work() {
+    @make_room(pages, @hot_limit())
+  } else {
+    @step_fold(source_mode, pages, @hot_limit())
+  }
+
   true
 }
 
 // The kind of block that's worth folding while the drive is idle, if any is.
 fn Controller.due_fold(self) -> Mode? {
-  cold = @store.ledger.cold_blocks()
-  if cold >= blocks_per_fold or (cold > 0 and not @may_grow_by(@store.counts(), 1)) { return :fast }
+  ready = @store.ledger.cold_blocks() + max(@store.ledger.hot_blocks() - @hot_limit(), 0)
+  if ready >= blocks_per_fold or (ready > 0 and not @may_grow_by(@store.counts(), 1)) {
+    return :fast
+  }
 
   // Dead pages in dense blocks are taking up room that the next burst needs, fast or not.
   share = max(@fast_share, least_compacting_share)
@@ -647,7 +663,7 @@ fn Controller.free_a_block(edit self) {
 }
 
 // Copies at most that many pages for the fold that's under way, or else to free a fast block.
-fn Controller.shrink_fast_area(edit self, pages: Int) {
+fn Controller.shrink_fast_area(edit self, pages: Int, hot_limit: Size? = none) {
   proved require @is_settled() and @store.ledger.fast_blocks > 0 and pages > 0
 
   claim if @fold is none {
@@ -669,7 +685,7 @@ fn Controller.shrink_fast_area(edit self, pages: Int) {
     if @store.ledger.cold_blocks() == 0 { return }
   }
 
-  @step_fold(:fast, pages)
+  @step_fold(:fast, pages, hot_limit)
 }
 
 // Closes the fast block for cold or for hot data, if it's open.
@@ -712,8 +728,9 @@ fn Controller.run_fold(edit self, source_mode: Mode) {
   @step_fold(source_mode, @store.chip.geometry.dense_pages())
 }
 
-// Copies at most that many pages for the fold that's under way, or for a new one.
-fn Controller.step_fold(edit self, source_mode: Mode, pages: Int) {
+// Copies at most that many pages for the fold that's under way, or for a new one. Only a quiet
+// spell gives a `hot_limit`.
+fn Controller.step_fold(edit self, source_mode: Mode, pages: Int, hot_limit: Size? = none) {
   proved require @is_settled() and pages > 0
 
   claim @has_folded(old self, source_mode)
@@ -734,7 +751,7 @@ fn Controller.step_fold(edit self, source_mode: Mode, pages: Int) {
   edit fold = @fold else panic("a fold has been started")
   prove (old self).shortfall()
     == if old @fold is none { shortfall_of(old @store) } else { fold.shortfall(@store) }
-  if fold.step(edit @store, pages) { @fold = none }
+  if fold.step(edit @store, pages, hot_limit) { @fold = none }
 }
 
 // The largest number from 0 to `most` that passes a test. 0 has to pass, and so does every number

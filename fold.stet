@@ -23,6 +23,8 @@ pub type Fold {
   originals: List<u32> = [],
   // For each source, the number of those that came from it or an earlier one.
   ends: List<Int> = [],
+  // Whether what doesn't fit of the last source goes back to being put off.
+  is_last_hot: Bool = false,
 }
 
 // The fold is the one that the store has under way, and none of its copies has taken over yet.
@@ -56,11 +58,17 @@ spec fn Fold.start_of(self, source: Int) -> Int { @ends.get(source - 1) else 0 }
 // The number of blocks that the fold has taken or could take.
 pub spec fn Fold.supply(self, store: Store) -> Int { @sources.size + store.foldable(@source_mode) }
 
+// The blocks that are in line for the fold, and the hot ones that might join them.
+spec fn Fold.blocks_left(self, store: Store) -> Int {
+  store.foldable(@source_mode) + store.ledger.count_of(:hot)
+}
+
 // The fold has got further, and has let go of no block.
 spec fn Fold.has_gone_on(self, store: Store, before: Fold, old_store: Store) -> Bool {
   @is_under_way(store)
     and before.sources.is_prefix_of(@sources)
-    and @supply(store) == before.supply(old_store)
+    and @supply(store) >= before.supply(old_store)
+    and (@source_mode is :fast or @supply(store) == before.supply(old_store))
     and store.has_counts_of(old_store)
     and store.openings() == old_store.openings()
     and (store.has_lost_no_copy() or not old_store.has_lost_no_copy())
@@ -102,8 +110,8 @@ pub fn Fold.start(edit store: Store, source_mode: Mode) -> Fold {
 }
 
 // Copies at most that many pages. Returns true if that completed the fold, which must then be
-// dropped.
-pub fn Fold.step(edit self, edit store: Store, most: Int = 1) -> Bool {
+// dropped. Once the cold blocks run out, it takes any hot ones that are over `hot_limit`.
+pub fn Fold.step(edit self, edit store: Store, most: Int = 1, hot_limit: Size? = none) -> Bool {
   proved require store.is_settled() and @is_under_way(store) and most > 0
 
   // Each sector keeps what was last written to it, even if that was after its page was copied.
@@ -136,7 +144,7 @@ pub fn Fold.step(edit self, edit store: Store, most: Int = 1) -> Bool {
   proof @room_is_whats_left(store)
   var left = min(most, store.chip.room(@target))
   spec spare = store.chip.fills()[@target].room - left
-  while left > 0 and (@next_page < @end_page or @take_source(edit store)) {
+  while left > 0 and (@next_page < @end_page or @take_source(edit store, hot_limit)) {
     invariant @has_gone_on(store, old self, old store)
     invariant left >= 0 and store.chip.fills()[@target].room == left + spare
     invariant 0 <= store.time_since(old store) <= store.chip.timing.most_to_copy(most - left)
@@ -144,7 +152,7 @@ pub fn Fold.step(edit self, edit store: Store, most: Int = 1) -> Bool {
       block == @target or fill == (old store).chip.fills()[block]
     }
 
-    decreases (store.foldable(@source_mode), max(@end_page - @next_page, 0))
+    decreases (@blocks_left(store), max(@end_page - @next_page, 0))
 
     left -= @copy_from_source(edit store, left)
   }
@@ -156,19 +164,26 @@ pub fn Fold.step(edit self, edit store: Store, most: Int = 1) -> Bool {
 }
 
 // Returns false if there are no more.
-fn Fold.take_source(edit self, edit store: Store) -> Bool {
+fn Fold.take_source(edit self, edit store: Store, hot_limit: Size?) -> Bool {
   proved require store.is_settled() and @is_under_way(store) and @next_page >= @end_page
 
   claim @has_gone_on(store, old self, old store)
-  claim store.foldable(@source_mode) == (old store).foldable(@source_mode) - Int(result)
+  claim @blocks_left(store) == @blocks_left(old store) - Int(result)
   claim if result {
     @next_page < @end_page
   } else {
     @next_page >= @end_page and store.foldable(@source_mode) == 0
   }
 
+  is_hot = @source_mode is :fast
+    and store.ledger.cold_blocks() == 0
+    and hot_limit is some(limit)
+    and store.ledger.hot_blocks() > limit
+  if is_hot { store.cool_oldest() }
+
   proof some_block_is_worth_compacting(store)
   source = store.take_source(@source_mode) else return false
+  @is_last_hot = is_hot
   @sources.push(source)
   @ends.push(@originals.size)
   @next_page = store.chip.first_page(source)
@@ -182,6 +197,7 @@ fn Fold.copy_from_source(edit self, edit store: Store, most: Int) -> Int {
   proved require most > 0 and store.chip.has_room(@target, most)
 
   claim @has_gone_on(store, old self, old store) and @next_page > old @next_page
+  claim @blocks_left(store) == @blocks_left(old store)
   claim 0 <= result <= most and store.chip.fills() == (old store).chip.fills_after(@target, result)
   claim 0 <= store.time_since(old store) <= store.chip.timing.most_to_copy(result)
 
@@ -265,7 +281,7 @@ fn Fold.finish(self, edit store: Store) {
         and @next_page < @end_page
         and (@source_mode is :fast or store.ledger.fewest_dense() <= (old store).left_to_copy()))
 
-    store.return_source(source)
+    store.return_source(source, @is_last_hot)
   }
 
   prove start == @originals.size and store.fold().first_copy - store.chip.start_of(@target) == start

@@ -277,16 +277,18 @@ pub spec fn Status.is_worth_folding(self, mode: Mode, dense_pages: Int) -> Bool 
   if mode is :fast { @role == :cold } else { @role == :dense and @live < dense_pages }
 }
 
-// Gives back a block that a fold has finished with. If it still has live pages, it keeps its turn.
-pub fn Ledger.return_source(edit self, block: u32, mode: Mode) {
+// Gives back a block that a fold has finished with. A fast one that still has live pages keeps its
+// turn, among the hot blocks or the cold ones.
+pub fn Ledger.return_source(edit self, block: u32, mode: Mode, is_hot: Bool) {
   proved require @has(block, :source(mode))
 
-  claim @blocks == (old @blocks).with_item_at(block, (old @blocks)[block].closed())
+  spec role = (old @blocks)[block].closed().role
+  claim @blocks == (old self).with_role(block, if is_hot and role == :cold { :hot } else { role })
 
   if mode is :fast and @census.live(block) > 0 {
     @census.rank(block, :fast)
-    @queues.push_front(cold_queue, block)
-    @blocks = proof_only((old self).with_role(block, :cold))
+    @queues.push_front(if is_hot { hot_queue } else { cold_queue }, block)
+    @blocks = proof_only((old self).with_role(block, if is_hot { :hot } else { :cold }))
   } else {
     @close(block, mode)
   }

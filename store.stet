@@ -281,6 +281,8 @@ pub fn Store.cool_oldest(edit self) {
   claim @ledger.free_blocks() == (old self).ledger.free_blocks()
   claim @ledger.count_of(:hot) == (old self).ledger.count_of(:hot) - 1
   claim @foldable(:dense) == (old self).foldable(:dense)
+  claim @foldable(:fast) == (old self).foldable(:fast) + 1
+  claim @has_lost_no_copy() == (old self).has_lost_no_copy()
   claim @is_no_worse(old self)
 
   @ledger.cool_oldest()
@@ -510,6 +512,7 @@ pub fn Store.take_source(edit self, mode: Mode) -> u32? {
   claim never panics
   claim @openings() == (old self).openings() and @has_counts_of(old self)
   claim @foldable(mode) == (old self).foldable(mode) - Int(result is not none)
+  claim @ledger.count_of(:hot) == (old self).ledger.count_of(:hot)
   claim @has_lost_no_copy() == (old self).has_lost_no_copy()
   claim if result is some(source) {
     source < @ledger.blocks.size
@@ -623,7 +626,7 @@ pub fn Store.switch_to_copies(
 
 // Gives back a fold's first source, once its copies have taken over. It's freed, unless it's the
 // last one and had more live pages than there was room for.
-pub fn Store.return_source(edit self, block: u32) {
+pub fn Store.return_source(edit self, block: u32, is_hot: Bool) {
   spec before = (old self).fold()
   proved require @is_settled() and @folding is not none
   proved require before.originals.is_empty() and before.sources.first() == block
@@ -653,7 +656,7 @@ pub fn Store.return_source(edit self, block: u32) {
   proof @chip.kept_pages_are_counted(block)
   prove not is_drained or @chip.kept_in(block) == 0
   proof if not is_drained { @chip.keeps_all_in(block, before.next_page, before.end_page) }
-  @ledger.return_source(block, @chip.mode(block))
+  @ledger.return_source(block, @chip.mode(block), is_hot)
   @folding = proof_only(some(after))
 }
 

@@ -53,7 +53,11 @@ test "spells that are too short to copy a page don't change what's folded later"
       match step {
         0 => twin.trim(first, count)
         1 => twin.set_fast_share(share)
-        2 => twin.idle(7ms * count)
+        2 => {
+          // The short spells have done some erasing, which the other drive has to catch up on.
+          while twin.idle(209us) > 0us {}
+          twin.idle(2ms * count)
+        }
         else => twin.write(first, List.filled(count, u8(1)))
       }
     }

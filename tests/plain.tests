@@ -23,6 +23,8 @@ data Fold {
   sources: List<Int> = [],
   next: Int = 0,
   originals: List<Page> = [],
+  // The sources that it took because there were too many hot blocks.
+  hot_sources: List<Int> = [],
 }
 
 pub type PlainDrive {
@@ -109,15 +111,13 @@ pub fn PlainDrive.trim(edit self, first: Int, count: Int) {
 }
 
 pub fn PlainDrive.idle(edit self, budget: Duration) -> Duration {
-  while @hot.first() is some(block) {
-    has_cooled = @now - @blocks[block].closed_at >= @config.hot_window
-    if not has_cooled and @hot.size <= @fast_limit() / 2 { break }
-    @cold.push(@hot.remove(0))
-  }
-
   (start, timing) = (@usage.busy, @config.timing)
   spell = min(budget, 1us * (1 << 60) - start)
   while @usage.busy - start < spell {
+    while @hot.first() is some(block) and @now - @blocks[block].closed_at >= @config.hot_window {
+      @cold.push(@hot.remove(0))
+    }
+
     left = spell - (@usage.busy - start)
     if not @stale.is_empty() {
       @erase(left)
@@ -126,7 +126,7 @@ pub fn PlainDrive.idle(edit self, budget: Duration) -> Duration {
 
     mode = @fold?.mode else @urgent_fold() else @due_fold() else break
     if timing.read(mode) + timing.dense_program > left { break }
-    if @urgent_fold() != :fast or @gather_fast_blocks() { _ = @step_fold(mode) }
+    if @urgent_fold() != :fast or @gather_fast_blocks() { _ = @step_fold(mode, is_idle: true) }
   }
 
   @usage.busy - start
@@ -290,8 +290,11 @@ fn PlainDrive.line_up_fast_blocks(edit self) {
   while @fold is none and @cold.size < 3 and @hot.size > 0 { @cold.push(@hot.remove(0)) }
 }
 
+fn PlainDrive.excess_hot_blocks(self) -> Int { max(@hot.size - @fast_limit() / 2, 0) }
+
 fn PlainDrive.due_fold(self) -> Mode? {
-  if @cold.size >= 3 or (@cold.size > 0 and not @may_grow_by(1)) { return :fast }
+  ready = @cold.size + @excess_hot_blocks()
+  if ready >= 3 or (ready > 0 and not @may_grow_by(1)) { return :fast }
   unneeded = @config.geometry.blocks - 4 - @used.ceil_div(3 * @config.geometry.fast_pages)
   wanted = if @config.fast_share < 25 { unneeded / 4 } else { @fast_limit() }
   if @fast_blocks + @spare_blocks() < wanted + @reserve() { :dense } else { none }
@@ -309,9 +312,9 @@ fn PlainDrive.may_grow_by(self, blocks: Int) -> Bool {
 }
 
 // Copies at most one page, and returns true if that ended the fold.
-fn PlainDrive.step_fold(edit self, mode: Mode) -> Bool {
+fn PlainDrive.step_fold(edit self, mode: Mode, is_idle: Bool = false) -> Bool {
   var fold = @fold.take() else Fold { mode, target: @open(:dense) }
-  if @next_live_page(edit fold) is some(page) {
+  if @next_live_page(edit fold, is_idle) is some(page) {
     _ = @program(fold.target, @read_page(page))
     fold.originals.push(page)
     if @room(fold.target) > 0 {
@@ -326,14 +329,15 @@ fn PlainDrive.step_fold(edit self, mode: Mode) -> Bool {
 
   for source in fold.sources {
     keeps_turn = fold.mode is :fast and @blocks[source].live > 0
-    if keeps_turn { @cold.insert(0, source) } else { @close(source) }
+    edit line = if fold.hot_sources.has(source) { @hot } else { @cold }
+    if keeps_turn { line.insert(0, source) } else { @close(source) }
   }
 
   @close(fold.target)
   true
 }
 
-fn PlainDrive.next_live_page(edit self, edit fold: Fold) -> Page? {
+fn PlainDrive.next_live_page(edit self, edit fold: Fold, is_idle: Bool) -> Page? {
   loop {
     while fold.sources.last() is some(block) and fold.next < @blocks[block].pages.size {
       page = Page { block, at: fold.next }
@@ -341,7 +345,13 @@ fn PlainDrive.next_live_page(edit self, edit fold: Fold) -> Page? {
       if @is_live(page) { return page }
     }
 
-    fold.sources.push(try @take_source(fold.mode))
+    if is_idle and fold.mode is :fast and @cold.is_empty() and @excess_hot_blocks() > 0 {
+      fold.hot_sources.push(@hot[0])
+      fold.sources.push(@hot.remove(0))
+    } else {
+      fold.sources.push(try @take_source(fold.mode))
+    }
+
     fold.next = 0
   }
 }
