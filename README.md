@@ -12,7 +12,7 @@ import flash/burstfold { Config, Drive, Geometry }
 
 fn main() {
   var drive = Drive(Config { geometry: Geometry { blocks: 256, fast_pages: 16 } })
-  Console.print("{drive.burst_room()} of {drive.capacity} sectors can be written at full speed")
+  Console.print("{drive.burst_room()} of {drive.capacity} sectors fit in fast blocks")
 
   for sector in 0..4000 by 2 { drive.write(sector, [u8(7); 4096]) }
   Console.print("{drive.report}")
@@ -24,7 +24,7 @@ fn main() {
 }
 ```
 ```text
-1728 of 11250 sectors can be written at full speed
+1728 of 11250 sectors fit in fast blocks
 from sector  in use  µs each  longest µs  MB/s  slowest pace
           0       0     50.0          50  81.9  landing in fast blocks
       1,728   1,728    258.2      10,280  15.9  waiting for fast blocks to be folded

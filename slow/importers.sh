@@ -13,7 +13,7 @@ readme_block stet | sed 's/fast_pages: 16 }/&, max_wait: 12ms/' >"$work/limited.
 release limited "$work/limited.stet"
 out/program >"$work/printed"
 diff - "$work/printed" <<END
-1712 of 11250 sectors can be written at full speed
+1712 of 11250 sectors fit in fast blocks
 from sector  in use  µs each  longest µs  MB/s  slowest pace
           0       0     50.0          50  81.9  landing in fast blocks
       1,712   1,712    200.0         200  20.5  the fast area is full

@@ -187,3 +187,15 @@ test "an overflow sector that waits for all or part of an erase gets its own str
     == [(:dense_erasing, 0, 11_250, 1, wait.micros()), (:overflow, 1, 11_250, 1, 200)]
   stamped.check_data()
 }
+
+test "a forecast burst fits in fast blocks, but may wait for them to be erased" {
+  var drive = new_drive()
+  for _ in 0..2 {
+    write_even_sectors(edit drive, 0, 1728)
+    drive.trim(0, drive.capacity)
+  }
+
+  drive.restart_report()
+  write_even_sectors(edit drive, 0, drive.burst_room())
+  expect rows(drive) == [(:fast, 0, 0, 640, 32_000), (:erasing, 640, 640, 1088, 258_400)]
+}
