@@ -33,7 +33,6 @@
 - Sectors are in a row for a recovery across any number of writes. Reads, trims, quiet spells and changes of share neither count nor break the row. `restart_report()` forgets an unfinished row, and keeps the setting.
 - A burst that outlasts the fast area goes straight to dense blocks.
 - A fold may take more or fewer than three blocks. If overwrites have thinned them, it tops the dense block up from the next ones in line. If the fast area has to shrink or is full, and has fewer than three to give, it folds those.
-- A write continues a run if it starts where one of the last 64 writes ended. The write that brings a run to `stream_sectors` goes dense as a whole, and the run's earlier writes stay where they landed.
 - Streamed sectors don't count toward `hot_window`, and don't make a sector hot.
 - A hot block is put off until `hot_window` sectors have been written since it filled. Time alone doesn't cool it. It's folded sooner if a quiet spell finds that hot blocks have over half of the fast limit, or a write or a lower share needs the room.
 - A quiet spell takes excess hot blocks oldest first, once the cold ones have run out, and counts them afresh for each. What a fold leaves of one is still hot. If there's no excess any more, or a write or a lower share finishes the fold, it ends with the blocks that it has and any cold ones, even if its dense block isn't full.

@@ -55,10 +55,21 @@ For a longer tour, run `stet build demo/main.stet -o tmp/demo && tmp/demo`.
 | `timing` | 50 µs fast, 200 µs dense, 3 ms erase | What each operation costs the chip, which does one at a time. |
 | `capacity` | 7% under the most | The sectors to advertise. The most is all but four blocks, dense. |
 | `fast_share` | 50 | The percentage of the blocks that the data doesn't need yet which may be fast. `set_fast_share` changes it later. |
-| `stream_sectors` | 1,024 | The length at which a sequential run skips the fast area. |
+| `stream_sectors` | 1,024 | The length at which a sequential run is a [stream](#streams), and skips the fast area. |
 | `hot_window` | 16,384 | A sector that's rewritten within this many sector writes is hot, and waits to be folded. A quiet spell folds hot blocks early while it finds them with over half of the fast limit. |
 | `recovery_sectors` | 16 times the sectors in a fast block | How many quicker sectors in a row the report takes for a recovery, from 1 up. It changes only the report. |
 | `max_wait` | none | The longest simulated time that any one written sector may take. |
+
+## Streams
+
+A write continues a run if it starts just where one of the last 64 writes ended, so other writes may come in
+between. Otherwise it begins a new run. The write that brings a run to `stream_sectors` goes to dense blocks as a
+whole, and so do those that continue it. The run's earlier writes stay where they landed. The rule has two limits:
+
+- **Reordered or overlapping writes break a run.** If 6,400 sectors come in 200 writes, with two of every 30
+  swapped, none is streamed. It's the same if each write overlaps the last by a sector.
+- **Time doesn't break a run,** so a slow log becomes a stream. Even with an hour's rest after each sector, it
+  skips the fast area from its 1,024th on.
 
 ## The report
 

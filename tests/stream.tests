@@ -1,0 +1,29 @@
+// The limits of what counts as a stream, as README.md gives them.
+
+import ./stamped { Stamped, standard }
+
+// Makes 200 writes of 32 sectors, and returns how many had the streaming pace.
+fn streamed_writes(first_sector: fn(Int) -> Int) -> Int {
+  var stamped = Stamped(standard), count = 0
+  for at in 0..200 {
+    count += Int(stamped.write(first_sector(at), 32).pace == :streaming)
+  }
+
+  stamped.check_data()
+  count
+}
+
+test "reordered or overlapping writes break a run" {
+  // In order, all but the first 31 go dense, and one of those waits for a fold.
+  expect streamed_writes(at => 32 * at) == 168
+  expect streamed_writes(at => 32 * (at + Int(at % 30 == 28) - Int(at % 30 == 29))) == 0
+  expect streamed_writes(at => 31 * at) == 0
+}
+
+test "a slow log becomes a stream" {
+  var stamped = Stamped(standard)
+  for sector in 0..2000 {
+    expect stamped.write(sector).pace == if sector < 1023 { :fast } else { :streaming }
+    stamped.drive.idle(1h)
+  }
+}
