@@ -1,7 +1,7 @@
 # Notes
 
 ## Open questions about the spec
-- Should `max_wait` bound a change of share too? It doesn't here, since the call isn't a write, and rule 16 has the fast area within its new limit when the call returns. So lowering the share may take far longer than `max_wait`.
+None.
 
 ## Rules that must always hold
 1. A read gives me what I last wrote to that sector, or zeros if I never wrote it or have trimmed it.
@@ -28,6 +28,7 @@
 22. A hot block is never folded because there were too many at an earlier quiet spell, unless a fold had already begun on it.
 23. A share of 0 allows no fast block.
 24. While my share stays at 25 or more and no data is hot, nothing that serves lower shares or hot data changes a place, a time or a forecast.
+25. `max_wait` doesn't bound a change of share, so lowering the share may take far longer.
 
 ## Other rules
 - Sectors are in a row for a recovery across any number of writes. Reads, trims, quiet spells and changes of share neither count nor break the row. `restart_report()` forgets an unfinished row, and keeps the setting.

@@ -1,5 +1,8 @@
 # Reviews
 
+Each review describes the commit that it names. Since then, the second review's bug and gaps 1 and 11 have been fixed,
+and README.md has been mended for gaps 4 and 12. The owner has made gap 3 a rule.
+
 ## 2027-01-08, at c132ac3: no bug found
 
 ### What I tried
