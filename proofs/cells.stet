@@ -63,6 +63,7 @@ proof fn Cells.reads_another_share(
 
   claim @has_read(pages, after, end)
 
+  // The share's pages are in their places, and the earlier ones are as they were.
   after_copy(before, after, share, first, count, @size)
 }
 

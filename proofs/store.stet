@@ -292,6 +292,7 @@ proof fn Store.outlasts_copying(self, chip: Chip, originals: [u32], next_page: I
   claim openings_of(chip, @ledger, after) == @openings()
   claim every sector, bytes in @contents { chip.bytes_of(@newest_page(sector)) == bytes }
 
+  // The copies land on pages that held no sector's data.
   @chip.unprogrammed_pages_are_free(fold.target)
   fold.keeps_to_its_blocks(@chip, @ledger)
   fold.gains_copies(@chip, chip, @ledger, originals, next_page)
