@@ -4,38 +4,30 @@
 None.
 
 ## Rules that must always hold
-1. A read gives me what I last wrote to that sector, or zeros if I never wrote it or have trimmed it.
+1. A read gives me what I last wrote to that sector, even if I wrote it while the sector was being folded. It gives zeros if I never wrote the sector or have trimmed it.
 2. A block that's being folded stays readable until its folded copy is complete.
-3. If I overwrite a sector while it's being folded, I keep the newer value.
-4. I can always write the whole advertised capacity, in any order and with no quiet spell, because the fast area shrinks in time.
+3. I can always write the whole advertised capacity, in any order and with no quiet spell, because the fast area shrinks in time.
+4. The fast area is within its limit after every call, and a share of 0 allows no fast block. `max_wait` changes neither that limit nor the capacity.
 5. Finding a sector takes the same few steps, however large or full the drive is.
 6. A request that's refused changes nothing.
 7. A burst that I was told would fit does fit, unless it's a stream or I've changed the share since.
-8. Whenever I look at the speed report, each fall and each recovery is there, at the sector where it happened, and no others are. The report's first sector begins a stretch, and a stretch has its first sector's pace. A later sector begins one just if it's slower than the current stretch, or is the first of `recovery_sectors` written sectors in a row that are all quicker than it.
-9. Every sector written since the report began is in exactly one stretch, with its own time, so the stretches add up to my receipts.
-10. `recovery_sectors` changes only the report. My data, its places, my receipts and the forecast don't depend on it.
-11. A write doesn't get slower as the report grows.
-12. If a drive was made with my `max_wait`, no sector that I write to it ever takes longer, however I change its share, and I can still write its whole capacity in any order. A limit that it can't promise is refused when it's made, never at a write.
-13. Each `longest` is the real time of one of its own sectors, and none of the others took longer.
-14. Without `max_wait`, nothing that serves it changes my data, its places, the times, the paces or the forecast.
-15. Work isn't hidden. Every copy and erase is in the time of a write, a quiet spell or a change of share, a sector that copies even a page is folding or compacting, a fast one takes just one fast program, and a streaming or overflow one takes just one dense program.
-16. `max_wait` changes neither the capacity nor the fast limit, and the fast area is within its limit after every call.
+8. Whenever I look at the speed report, every sector written since it began is in exactly one stretch, with its own time, so the stretches add up to my receipts. The first sector begins a stretch, and a stretch has its first sector's pace. A later sector begins one just if it's slower than the current stretch, or is the first of `recovery_sectors` written sectors in a row that are all quicker than it.
+9. `recovery_sectors` changes only the report. My data, its places, my receipts and the forecast don't depend on it.
+10. A write doesn't get slower as the report grows.
+11. Each `longest` is the real time of one of its own sectors, and none of the others took longer.
+12. If a drive was made with my `max_wait`, no sector that I write to it ever takes longer, however I change its share. The change of share itself isn't bounded, and may take far longer. A limit that the drive can't promise is refused when it's made, never at a write.
+13. Work isn't hidden. Every copy and erase is in the time of a write, a quiet spell or a change of share, a sector that copies even a page is folding or compacting, a fast one takes just one fast program, and a streaming or overflow one takes just one dense program.
+14. Changing the share never changes what a sector holds, the report, the capacity or another setting. Setting the share that a drive already has takes no time, and changes no later answer. On a drive that has never been written, setting a share gives just the answers of a drive made with it.
+15. Every quiet spell ends, keeps to its budget and keeps my data. One with a budget of 0 or less changes no later answer.
+16. A hot block is never folded because there were too many at an earlier quiet spell, unless a fold had already begun on it.
 17. If my own code is sound, a program of mine that imports the package can be proved and released, with no special option and no edit to its copy.
-18. Changing the share never changes what a sector holds, the report, the capacity or another setting.
-19. Setting the share that a drive already has takes no time, and changes no later answer. On a drive that has never been written, setting a share gives just the answers of a drive made with it.
-20. If I never change the share, nothing that serves such a change alters an answer or slows the simulator.
-21. Every quiet spell ends, keeps to its budget and keeps my data. One with a budget of 0 or less changes no later answer.
-22. A hot block is never folded because there were too many at an earlier quiet spell, unless a fold had already begun on it.
-23. A share of 0 allows no fast block.
-24. While my share stays at 25 or more and no data is hot, nothing that serves lower shares or hot data changes a place, a time or a forecast.
-25. `max_wait` doesn't bound a change of share, so lowering the share may take far longer.
 
 ## Other rules
 - Sectors are in a row for a recovery across any number of writes. Reads, trims, quiet spells and changes of share neither count nor break the row. `restart_report()` forgets an unfinished row, and keeps the setting.
 - A burst that outlasts the fast area goes straight to dense blocks.
 - A fold may take more or fewer than three blocks. If overwrites have thinned them, it tops the dense block up from the next ones in line. If the fast area has to shrink or is full, and has fewer than three to give, it folds those.
 - Streamed sectors don't count toward `hot_window`, and don't make a sector hot.
-- A hot block is put off until `hot_window` sectors have been written since it filled. Time alone doesn't cool it. It's folded sooner if a quiet spell finds that hot blocks have over half of the fast limit, or a write or a lower share needs the room.
+- A hot block is put off until `hot_window` sectors have been written since it filled. Time alone doesn't cool it. It's folded sooner if a quiet spell finds that hot blocks have over half of the fast limit, or if a write, a lower share or `max_wait` needs the room. What's left of one that was taken to make room counts as cold.
 - A quiet spell takes excess hot blocks oldest first, once the cold ones have run out, and counts them afresh for each. What a fold leaves of one is still hot. If there's no excess any more, or a write or a lower share finishes the fold, it ends with the blocks that it has and any cold ones, even if its dense block isn't full.
 - Hot and cold data share a fast block only when the fast area can't open another.
 - A quiet spell leaves one or two full fast blocks unfolded, as long as the fast area can still grow and `max_wait` calls for no fold.
