@@ -1,9 +1,41 @@
-// Hot data that has room to wait isn't folded, whatever quiet spells came before.
+// Which data is hot, and when it's folded, in worked cases and on generated drives.
 
 import burstfold { Config, Drive, Geometry }
 import random
 import ./share { any_share }
+import ./stamped { Stamped, standard }
 import ./wait { least_limit }
+
+fn folded_sectors(drive: Drive) -> Int { drive.usage().fast_reads }
+
+test "a stream doesn't make a sector hot" {
+  var stamped = Stamped(standard)
+  stamped.write(0, 1024)
+  stamped.write_even_sectors(0, 94)
+  expect stamped.drive.idle(1h) == 19_080us
+  expect folded_sectors(stamped.drive) == 48 and stamped.drive.fast_blocks() == 0
+  stamped.check_data()
+}
+
+test "an earlier write that's no stream does make a sector hot" {
+  var stamped = Stamped(standard)
+  for _ in 0..2 { stamped.write_even_sectors(0, 94) }
+  expect stamped.drive.idle(1h) == 9000us
+  expect folded_sectors(stamped.drive) == 0 and stamped.drive.fast_blocks() == 3
+  stamped.check_data()
+}
+
+test "neither time nor a stream cools hot data, but a window of other writes does" {
+  var stamped = Stamped(Config { ..standard, hot_window: 100 })
+  for _ in 0..2 { stamped.write_even_sectors(0, 94) }
+  stamped.write(2000, 1024)
+  expect stamped.drive.idle(1000h) == 9000us and folded_sectors(stamped.drive) == 0
+
+  (writes, time, folded) = each((100, 37_080us, 48), (99, 18_000us, 0))
+  for _ in 0..writes { stamped.write(9000) }
+  expect stamped.drive.idle(1h) == time and folded_sectors(stamped.drive) == folded
+  stamped.check_data()
+}
 
 // No history here is long enough to make a stream, or for hot data to cool.
 fn new_drive(blocks: Int, fast_pages: Int) -> Drive {

@@ -2,6 +2,7 @@
 
 import burstfold { Config, Drive, Geometry, Pace, Percent, Receipt }
 import random
+import ./stamped as worked
 import ./wait { least_limit }
 
 const standard = Config { geometry: Geometry { blocks: 256, fast_pages: 16 } }
@@ -174,4 +175,23 @@ test "with a limit on the wait, a lower share leaves no fold that the next secto
   write_even_sectors(edit limited, 0, 1150)
   expect limited.set_fast_share(15) == 210us * 48
   expect write_even_sectors(edit limited, 1152, 2000) <= limit
+}
+
+test "a limit on the wait doesn't bound turning the buffer off" {
+  var stamped = worked.Stamped(Config { ..worked.standard, max_wait: 12ms })
+  stamped.write_even_sectors(0, 3422)
+  expect stamped.drive.fast_blocks() == 107
+  expect stamped.drive.set_fast_share(0) == 359_520us and stamped.drive.fast_blocks() == 0
+  expect stamped.write(5000) == Receipt { time: 200us, pace: :overflow, longest: 200us }
+  stamped.check_data()
+}
+
+test "raising the share frees no block until a rest compacts" {
+  var stamped = worked.Stamped(Config { ..worked.standard, fast_share: 0 })
+  stamped.write(0, 11_250)
+  for sector in 0..11_250 by 2 { stamped.trim(sector, 1) }
+  expect stamped.drive.set_fast_share(50) == 0us and fast_area(stamped.drive) == (0, 67, 320)
+  expect stamped.drive.idle(1h) == 778_320us and stamped.drive.burst_room() == 912
+  expect stamped.drive.usage().dense_reads == 2256 and stamped.drive.usage().erases == 94
+  stamped.check_data()
 }

@@ -21,13 +21,24 @@ pub fn Stamped.write(edit self, first: Int, count: Int = 1) -> ignorable Receipt
   @drive.write(first, @expected[4 * first..][..4 * count])
 }
 
+// Writes every other sector from `first` to `last` singly, and returns the longest that one took.
+pub fn Stamped.write_even_sectors(edit self, first: Int, last: Int) -> ignorable Duration {
+  var longest = 0us
+  for sector in first..=last by 2 { longest = max(longest, @write(sector).time) }
+  longest
+}
+
 pub fn Stamped.trim(edit self, first: Int, count: Int) {
   @expected[4 * first..][..4 * count].fill(0)
   @drive.trim(first, count)
 }
 
-pub fn Stamped.check_data(edit self) {
-  var bytes = List.filled(@expected.size, u8(99))
-  @drive.read(0, edit bytes)
-  expect bytes == @expected
+// Checks some sectors in one read, and returns its time.
+pub fn Stamped.read(edit self, first: Int, count: Int) -> ignorable Duration {
+  var bytes = List.filled(4 * count, u8(99))
+  time = @drive.read(first, edit bytes)
+  expect bytes == @expected[4 * first..][..4 * count]
+  time
 }
+
+pub fn Stamped.check_data(edit self) { @read(0, @drive.capacity) }

@@ -1,5 +1,6 @@
 // The limits of what counts as a stream, as README.md gives them.
 
+import burstfold { Pace }
 import ./stamped { Stamped, standard }
 
 // Makes 200 writes of 32 sectors, and returns how many had the streaming pace.
@@ -26,4 +27,14 @@ test "a slow log becomes a stream" {
     expect stamped.write(sector).pace == if sector < 1023 { :fast } else { :streaming }
     stamped.drive.idle(1h)
   }
+}
+
+test "a run outlasts 63 other writes, and not 64" {
+  (last, time, pace) = each((2124, 4800us, Pace.streaming), (2126, 1200us, Pace.fast))
+  var stamped = Stamped(standard)
+  stamped.write(0, 1000)
+  stamped.write_even_sectors(2000, last)
+  receipt = stamped.write(1000, 24)
+  expect receipt.time == time and receipt.pace == pace
+  stamped.check_data()
 }
