@@ -9,7 +9,7 @@ part proofs/controller, proofs/schedule
 import ./chip { Mode, end_of_clock }
 import ./config { Config }
 import ./fold { Fold, gain_of, is_sure_to_gain, shortfall_of, shortfall_with }
-import ./heat { Heat }
+import ./heat { Heat, Temperature }
 import ./ledger { Status }
 import ./pacing { Pacing }
 import ./proofs/lists { one_piece_is_enough, piece, with_pieces, with_range }
@@ -30,8 +30,8 @@ pub type Controller {
   heat: Heat,
   // For each hot block, the heat's time when it was closed.
   closed_at: List<Int>,
-  // The fast blocks that are open for cold and for hot data, in that order. They're kept apart so
-  // that whole blocks of hot data go stale without being copied.
+  // The fast block that's open for each `Temperature`. Hot data is kept apart so that whole blocks
+  // of it go stale without being copied.
   open_fast: [u32?; 2] = [none, none],
   open_dense: u32? = none,
   plan: Plan = Plan {},

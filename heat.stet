@@ -5,6 +5,13 @@
 
 import ./counters { count_up }
 
+// Hot data is likely to be overwritten soon, and cold data isn't.
+pub type Temperature = cold | hot
+
+pub fn Temperature.other(self) -> Temperature {
+  if self is :hot { :cold } else { :hot }
+}
+
 // With this many buckets for each write in the window, most writes find theirs empty.
 const buckets_per_write = 4
 
@@ -45,32 +52,34 @@ pub fn Heat.new(sector_count: u32, window: u32) -> Heat {
   }
 }
 
-// Records a write, and returns whether the sector was hot.
-pub fn Heat.note_write(edit self, sector: u32) -> Bool {
+// Records a write, and returns the temperature that the sector had.
+pub fn Heat.note_write(edit self, sector: u32) -> Temperature {
   proved require sector < 0xffff_ffff and @covers(sector + 1)
 
-  is_hot = @is_hot(sector)
-  _ = @note_run(sector, 1, is_hot)
-  is_hot
+  temperature = @temperature_of(sector)
+  _ = @note_run(sector, 1, temperature)
+  temperature
 }
 
-// Whether a sector is among the last `window` written.
-pub inline fn Heat.is_hot(self, sector: u32) -> Bool {
-  if @buckets.is_empty() { return @now < @hot_until[sector] }
+// A sector is hot if it's among the last `window` written.
+pub inline fn Heat.temperature_of(self, sector: u32) -> Temperature {
+  if @buckets.is_empty() {
+    return if @now < @hot_until[sector] { :hot } else { :cold }
+  }
 
   var age = Int(u32.wrap(@now) -% @buckets[@bucket_of(sector)])
   while age < @window {
     earlier = @writes[(@now - age) & (@writes.size - 1)]
-    if earlier.sector == sector { return true }
+    if earlier.sector == sector { return :hot }
     age += Int(earlier.gap) + 1
   }
 
-  false
+  :cold
 }
 
 // Records writes of at most that many sectors in a row, for as long as they're as hot or cold as
 // the first is. Returns how many it recorded.
-pub inline fn Heat.note_run(edit self, first: u32, most: u32, is_hot: Bool) -> u32 {
+pub inline fn Heat.note_run(edit self, first: u32, most: u32, temperature: Temperature) -> u32 {
   require most > 0
 
   proved require first + most <= 0xffff_ffff and @covers(first + most)
@@ -85,7 +94,7 @@ pub inline fn Heat.note_run(edit self, first: u32, most: u32, is_hot: Bool) -> u
 
     @record(sector)
     sector += 1
-    if sector >= end or @is_hot(sector) != is_hot { return sector - first }
+    if sector >= end or @temperature_of(sector) != temperature { return sector - first }
   }
 }
 

@@ -9,7 +9,7 @@ test "a write is hot just if its sector is among the last few" (
   var heat = Heat(u32(each(6, 100)), window)
   heat.now = each(0, (1 << 32) - 5)
   for at, sector in sectors {
-    expect heat.note_write(sector) == sectors[..at].last_items(window).has(sector)
+    expect (heat.note_write(sector) == :hot) == sectors[..at].last_items(window).has(sector)
   }
 }
 
@@ -19,5 +19,5 @@ test "data has cooled just when rewriting it would no longer be hot" {
   written_at = heat.now
   for _ in 0..each(0..6) { _ = heat.note_write(1) }
   has_cooled = heat.has_cooled(written_at)
-  expect heat.note_write(0) != has_cooled
+  expect (heat.note_write(0) == :cold) == has_cooled
 }

@@ -99,8 +99,8 @@ fn Controller.shrink_fast_area(edit self, pages: Int, hot_limit: Size? = none) {
 
   @line_up_fast_blocks()
   if @fold is none and @store.ledger.cold_blocks() < blocks_per_fold {
-    @close_fast(0)
-    @close_fast(1)
+    @close_fast(:cold)
+    @close_fast(:hot)
 
     // Closing a block with nothing live in it frees it.
     proof @fast_blocks_are_closed_or_open()
@@ -111,15 +111,16 @@ fn Controller.shrink_fast_area(edit self, pages: Int, hot_limit: Size? = none) {
 }
 
 // Closes the fast block for cold or for hot data, if it's open.
-fn Controller.close_fast(edit self, kind: Size) {
-  proved require @is_settled() and kind < 2
+fn Controller.close_fast(edit self, temperature: Temperature) {
+  proved require @is_settled()
 
-  claim @open_fast[kind] is none and @open_fast[1 - kind] == old @open_fast[1 - kind]
+  spec other = Int(temperature.other())
+  claim @open_fast[Int(temperature)] is none and @open_fast[other] == old @open_fast[other]
   claim @store.has_only_freed(old @store)
     and @store.ledger.count_of(:hot) == (old @store).ledger.count_of(:hot)
   claim @is_no_worse(old self) and @store.has_freed_lost_blocks(old @store)
 
-  if @open_fast[kind].take() is some(block) { @store.close(block) }
+  if @open_fast[Int(temperature)].take() is some(block) { @store.close(block) }
 }
 
 // Finishes the fold that's under way, or else does a whole new one.

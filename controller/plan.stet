@@ -3,8 +3,8 @@
 
 part of controller
 
-// Where the next short writes go. For that many sectors, none can call for a block to be opened or
-// folded, whatever it overwrites, so they can be staged.
+// Where the next short writes go, by `Temperature`. For that many sectors, none can call for a
+// block to be opened or folded, whatever it overwrites, so they can be staged.
 data Plan { sectors: Int = 0, blocks: [u32?; 2] = [none, none], pace: Pace = :fast }
 
 // Writes sectors that are all hot or all cold. Returns none if the first needs a decision, or would
@@ -25,15 +25,15 @@ inline fn Controller.write_as_planned(edit self, first: u32, count: Int, bytes: 
   @store.map.prefetch(first, count)
   if @plan.sectors == 0 { @make_plan() }
   spec planned = self
-  is_hot = @heat.is_hot(first)
-  block = try @plan.blocks[Int(is_hot)]
+  temperature = @heat.temperature_of(first)
+  block = try @plan.blocks[Int(temperature)]
   proof @store.room_is_the_chips(block)
   most = min(min(count, max_staged), min(@plan.sectors, @store.chip.room(block) - 1))
   if most <= 0 { return none }
 
   // Staged writes leave `used` behind, but only a plan's first run can start a report's stretch.
   used = @store.used
-  sectors = @heat.note_run(first, u32(most), is_hot)
+  sectors = @heat.note_run(first, u32(most), temperature)
   @plan.sectors -= sectors
   time = @store.stage(block, first, sectors, bytes)
 
@@ -59,7 +59,7 @@ fn Controller.make_plan(edit self) {
   if @open_fast is [some(_), some(_)] or @may_open_fast() { return }
 
   // Both kinds of data share a block until a fast one may be opened, as when a block is freed.
-  shared = @open_fast[0] else @open_fast[1]
+  shared = @open_fast[Int(Temperature.cold)] else @open_fast[Int(Temperature.hot)]
   @plan.blocks = [shared else @open_dense; 2]
   @plan.sectors = min(@plan.sectors, @store.fewest_live_pages())
   if shared is none {

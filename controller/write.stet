@@ -108,26 +108,26 @@ fn Controller.write_fast(edit self, sector: u32, bytes: [u8]) -> Bool {
   claim if (old self).is_on_schedule() { @can_meet_deadlines(Int(result)) }
   claim @store.time_since(old @store) <= if result { @store.chip.timing.most_to_write() } else { 0 }
 
-  var is_hot = @heat.note_write(sector)
-  if @open_fast[Int(is_hot)] is none {
+  var temperature = @heat.note_write(sector)
+  if @open_fast[Int(temperature)] is none {
     if @may_open_fast() {
-      @open_fast[Int(is_hot)] = @store.open(:fast)
-      proof are_open_with((old self).open_blocks(), @open_blocks(), Int(is_hot))
+      @open_fast[Int(temperature)] = @store.open(:fast)
+      proof are_open_with((old self).open_blocks(), @open_blocks(), temperature)
     } else {
       // Sharing a block with the other kind of data is better than slowing down.
-      is_hot = not is_hot
+      temperature = temperature.other()
     }
   }
 
-  block = @open_fast[Int(is_hot)] else return false
+  block = @open_fast[Int(temperature)] else return false
   spec open = @open_blocks()
   prove are_open(open.fast, open.dense, open.openings)
   @store.write(block, sector, bytes)
   proof @store.room_is_the_chips(block)
   if @store.chip.room(block) == 0 {
-    @open_fast[Int(is_hot)] = none
+    @open_fast[Int(temperature)] = none
     @closed_at[block] = @heat.now
-    if is_hot { @store.close_as_hot(block) } else { @store.close(block) }
+    if temperature is :hot { @store.close_as_hot(block) } else { @store.close(block) }
   }
 
   proof are_open_after(open, @open_blocks(), block)

@@ -22,12 +22,13 @@ spec fn Controller.has_written(
 
 // These are just the blocks that the store has open for writes, and each has room.
 spec fn are_open(fast: [u32?; 2], dense: u32?, openings: [Opening?]) -> Bool {
-  is_open(fast[0], :fast, openings)
-    and is_open(fast[1], :fast, openings)
+  [cold, hot] = fast
+  is_open(cold, :fast, openings)
+    and is_open(hot, :fast, openings)
     and is_open(dense, :dense, openings)
-    and (fast[0] is none or fast[0] != fast[1])
+    and (cold is none or cold != hot)
     and every block, opening in openings {
-      opening is none or is_at(fast[0], block) or is_at(fast[1], block) or is_at(dense, block)
+      opening is none or is_at(cold, block) or is_at(hot, block) or is_at(dense, block)
     }
 }
 
@@ -47,14 +48,16 @@ spec fn Controller.open_blocks(self) -> OpenBlocks {
 }
 
 // A newly opened fast block can be listed for cold or for hot data, if that had none.
-proof fn are_open_with(before: OpenBlocks, after: OpenBlocks, kind: Int) {
-  require are_open(before.fast, before.dense, before.openings), 0 <= kind <= 1
-  require before.fast[kind] is none,
-    after.fast[1 - kind] == before.fast[1 - kind],
+proof fn are_open_with(before: OpenBlocks, after: OpenBlocks, temperature: Temperature) {
+  (own, other) = (Int(temperature), Int(temperature.other()))
+
+  require are_open(before.fast, before.dense, before.openings)
+  require before.fast[own] is none,
+    after.fast[other] == before.fast[other],
     after.dense == before.dense
   require after.openings.size == before.openings.size,
-    is_open(after.fast[kind], :fast, after.openings)
-  require after.fast[kind] is some(block)
+    is_open(after.fast[own], :fast, after.openings)
+  require after.fast[own] is some(block)
     and before.openings[block] is none
     and after.openings == before.openings.with_item_at(block, after.openings[block])
 
@@ -75,8 +78,8 @@ proof fn are_open_after(before: OpenBlocks, after: OpenBlocks, block: u32) {
       and after.fast == before.fast
       and after.dense == before.dense
   } else {
-    after.fast[0] == unless(before.fast[0], block)
-      and after.fast[1] == unless(before.fast[1], block)
+    [cold, hot] = before.fast
+    after.fast == [unless(cold, block), unless(hot, block)]
       and after.dense == unless(before.dense, block)
   }
 
@@ -105,12 +108,13 @@ spec fn Controller.has_folded(self, before: Controller, mode: Mode) -> Bool {
 
 proof fn Controller.fast_blocks_are_closed_or_open(self) {
   ledger = @store.ledger
+  (cold, hot) = (@open_fast[Int(Temperature.cold)], @open_fast[Int(Temperature.hot)])
   claim if @fold is none {
     ledger.fast_blocks
       <= ledger.count_of(:cold)
         + ledger.count_of(:hot)
-        + Int(@open_fast[0] is not none)
-        + Int(@open_fast[1] is not none)
+        + Int(cold is not none)
+        + Int(hot is not none)
   }
 
   if @fold is none {
@@ -118,7 +122,7 @@ proof fn Controller.fast_blocks_are_closed_or_open(self) {
       status.role != :open(:fast) or @store.openings()[block] is not none
     }
 
-    count_fast_blocks(ledger.blocks, @open_fast[0], @open_fast[1])
+    count_fast_blocks(ledger.blocks, cold, hot)
   }
 }
 
