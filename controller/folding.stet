@@ -1,14 +1,20 @@
-// Starts folds, and carries them on.
+// The folds that can't wait. There's one function for each need:
+//
+// - A write has to open a dense block, and none is spare: `fold_until_a_block_is_spare`.
+// - A write or a lower share has left too many fast blocks: `fold_down_to_goal`.
+// - A `max_wait` has to keep writes from ever needing those two: `do_urgent_work`.
+//
+// The folds that could wait are quiet.stet's. Every fold is started and carried on by `step_fold`.
 
 part of controller
 
 // The number of full fast blocks that fill a dense one.
 const blocks_per_fold = 3
 
-// Folds until there's a spare block. Fast blocks go first, since they free the most for each page
+// Fast blocks go first, since they free the most for each page
 // that's copied. Once they're gone, each compaction leaves fewer blocks that have dead pages, and
 // by the time that there's just one of those, the capacity leaves a block spare.
-fn Controller.free_a_block(edit self) {
+fn Controller.fold_until_a_block_is_spare(edit self) {
   proved require @is_settled() and @open_dense is none
 
   claim @store.ledger.free_blocks() > Int(@fold is none)
@@ -23,91 +29,85 @@ fn Controller.free_a_block(edit self) {
       @store.foldable(:dense),
     )
 
-    @line_up_fast_blocks()
+    @cool_blocks_to_make_room()
     proof @fast_blocks_are_closed_or_open()
-    @run_fold(if @store.ledger.cold_blocks() > 0 { :fast } else { :dense })
+    @finish_fold(if @store.ledger.cold_blocks() > 0 { :fast } else { :dense })
     proof @capacity_leaves_a_block()
   }
 }
 
-// With a `max_wait`, stopping at the limit could leave the next sectors too little time to fold.
-fn Controller.shrink_to_goal(edit self) {
-  proved require @is_settled() and @can_free_a_block(0)
+// Does whole folds until the fast area calls for none. With no `max_wait`, the goal is the limit.
+// With one, stopping at the limit could leave the next sectors too little time to fold.
+fn Controller.fold_down_to_goal(edit self) {
+  proved require @is_settled()
 
-  claim @is_within_limit() and @is_on_schedule()
+  claim @is_within_limit()
+  claim if (old self).can_free_a_block(0) { @is_on_schedule() }
   claim if old @store.ledger.fast_blocks == 0 { identical(self, old self) }
   claim terminates
 
   while @is_over_goal() {
-    invariant @is_settled() and @can_free_a_block(0)
+    invariant @is_settled()
+    invariant if (old self).can_free_a_block(0) { @can_free_a_block(0) }
     decreases (Int(@fold is not none), @store.ledger.fast_blocks)
 
-    @shrink_fast_area(@store.chip.geometry.dense_pages())
+    if @gather_sources(:fast) { @finish_fold(:fast) }
   }
 
   proof @goal_leaves_time_to_shrink()
 }
 
-// Whether putting folds off any longer could take some later sector over its `max_wait`.
-fn Controller.has_urgent_work(self) -> Bool {
-  proved require @is_settled()
+// Copies a written sector's share of the urgent fold, if there is one.
+fn Controller.do_urgent_work(edit self, pacing: Pacing) {
+  proved require @is_settled() and @pacing == pacing
 
-  claim result
-    or @pacing is none
-    or (@spare() > 0 and @allows(@store.ledger.fast_blocks, @store.used + @lead()))
+  claim if (old self).can_meet_deadlines(1) { @is_on_schedule() }
+  claim @store.ledger.fast_blocks <= old @store.ledger.fast_blocks
+  claim @store.time_since(old @store) <= @store.chip.timing.most_to_fold(pacing.pages)
 
-  @pacing is not none and (@spare_blocks() < @reserve() or @is_over_goal())
+  mode = @urgent_fold() else return
+  if @gather_sources(mode) { @step_fold(mode, pacing.pages) }
+  proof @making_room_keeps_up(old self, pacing.pages)
 }
 
-// Urgent work takes all of the fast blocks before any dense one, which pacing.stet counts on.
+// The kind of block to fold, if putting that off any longer could take some later sector over its
+// `max_wait`. All of the fast blocks go before any dense one, which pacing.stet counts on.
 fn Controller.urgent_fold(self) -> Mode? {
   proved require @is_settled()
 
-  if not @has_urgent_work() { return none }
+  claim if result is some(mode) {
+    (mode is :fast) == (@store.ledger.fast_blocks > 0)
+  } else {
+    @pacing is none or (@spare() > 0 and @allows(@store.ledger.fast_blocks, @store.used + @lead()))
+  }
+
+  if @pacing is none or (@spare_blocks() >= @reserve() and not @is_over_goal()) { return none }
   if @store.ledger.fast_blocks > 0 { :fast } else { :dense }
 }
 
-// Copies at most that many pages of urgent work.
-fn Controller.make_room(edit self, pages: Int, hot_limit: Size? = none) {
-  proved require @is_settled() and pages > 0
+// Puts blocks in line for a new fold that can't wait. If too few fast ones are cold, it adds hot
+// ones, and then the open ones. Returns false if closing those freed them, and left none to fold.
+fn Controller.gather_sources(edit self, mode: Mode) -> Bool {
+  proved require @is_settled() and (mode is :fast) == (@store.ledger.fast_blocks > 0)
 
-  claim if (old self).can_meet_deadlines(Int(@pacing?.pages == pages)) { @is_on_schedule() }
-  claim @store.ledger.fast_blocks <= old @store.ledger.fast_blocks
-  claim @store.time_since(old @store) <= @store.chip.timing.most_to_fold(pages)
-
-  if @store.ledger.fast_blocks > 0 {
-    @shrink_fast_area(pages, hot_limit)
+  claim if result {
+    @fold is not none or @is_ready_for(mode)
   } else {
-    @step_fold(:dense, pages)
+    mode is :fast and @fold is none and @store.ledger.fast_blocks == 0
   }
 
-  proof @making_room_keeps_up(old self, pages)
-}
+  claim @is_no_worse(old self) and @store.has_freed_lost_blocks(old @store)
+  claim if (old self).can_free_a_block(0) { @can_free_a_block(0) }
 
-// Copies at most that many pages for the fold that's under way, or else to free a fast block.
-fn Controller.shrink_fast_area(edit self, pages: Int, hot_limit: Size? = none) {
-  proved require @is_settled() and @store.ledger.fast_blocks > 0 and pages > 0
-
-  claim if @fold is none {
-    old @fold is not none or @store.ledger.fast_blocks < old @store.ledger.fast_blocks
-  } else {
-    pages < 3 * @store.chip.geometry.fast_pages
-  }
-
-  claim @has_made_room(old self, pages)
-  claim @store.time_since(old @store) <= @store.chip.timing.most_to_fold(pages)
-
-  @line_up_fast_blocks()
-  if @fold is none and @store.ledger.cold_blocks() < blocks_per_fold {
+  if mode is :dense or @fold is not none { return true }
+  @cool_blocks_to_make_room()
+  if @store.ledger.cold_blocks() < blocks_per_fold {
     @close_fast(:cold)
     @close_fast(:hot)
-
-    // Closing a block with nothing live in it frees it.
     proof @fast_blocks_are_closed_or_open()
-    if @store.ledger.cold_blocks() == 0 { return }
   }
 
-  @step_fold(:fast, pages, hot_limit)
+  @store.ledger.fast_blocks > 0
 }
 
 // Closes the fast block for cold or for hot data, if it's open.
@@ -124,10 +124,14 @@ fn Controller.close_fast(edit self, temperature: Temperature) {
 }
 
 // Finishes the fold that's under way, or else does a whole new one.
-fn Controller.run_fold(edit self, source_mode: Mode) {
+fn Controller.finish_fold(edit self, source_mode: Mode) {
   proved require @is_settled()
 
   claim @fold is none and @has_folded(old self, source_mode)
+  claim if (old self).can_free_a_block(0)
+      and (old @fold is not none or (old self).is_ready_for(source_mode)) {
+    @can_free_a_block(0)
+  }
 
   @step_fold(source_mode, @store.chip.geometry.dense_pages())
 }

@@ -14,7 +14,7 @@ fn Controller.cool_hot_blocks(edit self) {
 }
 
 // When a new fold can't wait, makes up its three blocks with hot ones if there aren't enough cold.
-fn Controller.line_up_fast_blocks(edit self) {
+fn Controller.cool_blocks_to_make_room(edit self) {
   proved require @is_settled()
 
   claim @store.has_counts_of(old @store)

@@ -38,21 +38,21 @@ fn Controller.do_chore(edit self, left: Duration) -> Bool {
     return true
   }
 
-  source_mode = @fold?.source_mode else @urgent_fold() else @due_fold() else return false
+  spec cooled = self
+  urgent = @urgent_fold()
+  source_mode = @fold?.source_mode else urgent else @helpful_fold() else return false
   timing = @store.chip.timing
   pages = left / (timing.read(source_mode) + timing.program(:dense))
   if pages == 0 { return false }
-  if @has_urgent_work() {
-    @make_room(pages, @hot_limit())
-  } else {
-    @step_fold(source_mode, pages, @hot_limit())
-  }
 
+  has_sources = if urgent is some(mode) { @gather_sources(mode) } else { true }
+  if has_sources { @step_fold(source_mode, pages, @hot_limit()) }
+  proof if urgent is not none { @making_room_keeps_up(cooled, pages) }
   true
 }
 
-// The kind of block that's worth folding while the drive is idle, if any is.
-fn Controller.due_fold(self) -> Mode? {
+// The kind of block whose folding would help the next burst. Unlike an urgent fold, it could wait.
+fn Controller.helpful_fold(self) -> Mode? {
   ready = @store.ledger.cold_blocks() + max(@store.ledger.hot_blocks() - @hot_limit(), 0)
   if ready >= blocks_per_fold or (ready > 0 and not @may_grow_by(@store.counts(), 1)) {
     return :fast

@@ -21,6 +21,6 @@ pub fn Controller.set_fast_share(edit self, share: Percent) -> Duration {
     @store.chip.geometry, @fast_share, share, @store.ledger.fast_blocks,
   )
   @fast_share = share
-  if is_lower { @shrink_to_goal() }
+  if is_lower { @fold_down_to_goal() }
   @store.chip.busy() - start
 }

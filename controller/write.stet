@@ -79,20 +79,10 @@ fn Controller.write_one(edit self, sector: u32, bytes: [u8], is_stream: Bool) ->
   @settle()
   (before, used) = (@store.chip.usage(), @store.used)
   if is_stream or not @write_fast(sector, bytes) { @write_dense(sector, bytes) }
-  if @pacing is some(pacing) and @has_urgent_work() { @make_room(pacing.pages) }
+  if @pacing is some(pacing) { @do_urgent_work(pacing) }
 
   // With a `max_wait`, the fast area has always shrunk before it comes to this.
-  while @store.ledger.fast_blocks > @fast_limit() {
-    // Folding stages nothing.
-    invariant @is_settled()
-    invariant if @pacing is not none and (old self).is_on_schedule() {
-      @is_on_schedule() and @allows_wait(@store.time_since(old @store))
-    }
-
-    decreases (Int(@fold is not none), @store.ledger.fast_blocks)
-
-    @shrink_fast_area(@store.chip.geometry.dense_pages())
-  }
+  if @store.ledger.fast_blocks > @fast_limit() { @fold_down_to_goal() }
 
   after = @store.chip.usage()
   time = after.busy - before.busy
@@ -145,7 +135,7 @@ fn Controller.write_dense(edit self, sector: u32, bytes: [u8]) {
   }
 
   block = @open_dense else {
-    @free_a_block()
+    @fold_until_a_block_is_spare()
     @store.open(:dense)
   }
 
