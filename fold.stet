@@ -8,6 +8,7 @@ part proofs/fold
 
 import ./chip { Mode }
 import ./counters { count_up }
+import ./ledger { Line }
 import ./sizing { sure_gain, working_blocks }
 import ./store { Folding, Store }
 
@@ -23,8 +24,6 @@ pub type Fold {
   originals: List<u32> = [],
   // For each source, the number of those that came from it or an earlier one.
   ends: List<Int> = [],
-  // Whether what doesn't fit of the last source goes back to being put off.
-  is_last_hot: Bool = false,
 }
 
 // The fold is the one that the store has under way, and none of its copies has taken over yet.
@@ -110,8 +109,8 @@ pub fn Fold.start(edit store: Store, source_mode: Mode) -> Fold {
 }
 
 // Copies at most that many pages. Returns true if that completed the fold, which must then be
-// dropped. Once the cold blocks run out, it takes any hot ones that are over `hot_limit`.
-pub fn Fold.step(edit self, edit store: Store, most: Int = 1, hot_limit: Size? = none) -> Bool {
+// dropped. A fold of fast blocks may take up to `hot_blocks` hot ones, once the cold ones run out.
+pub fn Fold.step(edit self, edit store: Store, most: Int, hot_blocks: Int) -> Bool {
   proved require store.is_settled() and @is_under_way(store) and most > 0
 
   // Each sector keeps what was last written to it, even if that was after its page was copied.
@@ -142,9 +141,9 @@ pub fn Fold.step(edit self, edit store: Store, most: Int = 1, hot_limit: Size? =
   claim terminates
 
   proof @room_is_whats_left(store)
-  var left = min(most, store.chip.room(@target))
+  var left = min(most, store.chip.room(@target)), hot_left = hot_blocks
   spec spare = store.chip.fills()[@target].room - left
-  while left > 0 and (@next_page < @end_page or @take_source(edit store, hot_limit)) {
+  while left > 0 and (@next_page < @end_page or @take_source(edit store, edit hot_left)) {
     invariant @has_gone_on(store, old self, old store)
     invariant left >= 0 and store.chip.fills()[@target].room == left + spare
     invariant 0 <= store.time_since(old store) <= store.chip.timing.most_to_copy(most - left)
@@ -164,7 +163,7 @@ pub fn Fold.step(edit self, edit store: Store, most: Int = 1, hot_limit: Size? =
 }
 
 // Returns false if there are no more.
-fn Fold.take_source(edit self, edit store: Store, hot_limit: Size?) -> Bool {
+fn Fold.take_source(edit self, edit store: Store, edit hot_left: Int) -> Bool {
   proved require store.is_settled() and @is_under_way(store) and @next_page >= @end_page
 
   claim @has_gone_on(store, old self, old store)
@@ -175,20 +174,23 @@ fn Fold.take_source(edit self, edit store: Store, hot_limit: Size?) -> Bool {
     @next_page >= @end_page and store.foldable(@source_mode) == 0
   }
 
-  is_hot = @source_mode is :fast
-    and store.ledger.cold_blocks() == 0
-    and hot_limit is some(limit)
-    and store.ledger.hot_blocks() > limit
-  if is_hot { store.cool_oldest() }
-
+  line = @next_line(store, hot_left)
   proof some_block_is_worth_compacting(store)
-  source = store.take_source(@source_mode) else return false
-  @is_last_hot = is_hot
+  source = store.take_source(line) else return false
+  if line is :hot { hot_left -= 1 }
   @sources.push(source)
   @ends.push(@originals.size)
   @next_page = store.chip.first_page(source)
   @end_page = store.chip.end_page(source)
   true
+}
+
+// The line that the next source comes from, if the fold may take that many more hot blocks.
+fn Fold.next_line(self, store: Store, hot_left: Int) -> Line {
+  claim result.mode == @source_mode and (result is not :hot or store.foldable(@source_mode) == 0)
+
+  if @source_mode is :dense { return :dense }
+  if store.ledger.cold_blocks() == 0 and hot_left > 0 { :hot } else { :cold }
 }
 
 // Copies at most that many of the last source's live pages, and returns how many it did.
@@ -281,7 +283,7 @@ fn Fold.finish(self, edit store: Store) {
         and @next_page < @end_page
         and (@source_mode is :fast or store.ledger.fewest_dense() <= (old store).left_to_copy()))
 
-    store.return_source(source, @is_last_hot)
+    store.return_source(source)
   }
 
   prove start == @originals.size and store.fold().first_copy - store.chip.start_of(@target) == start

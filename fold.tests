@@ -11,22 +11,25 @@ fn block_of(store: Store, sector: u32) -> u32? {
   store.chip.block_of(try store.map.page_of(sector))
 }
 
+// Returns true if that completed the fold.
+fn Fold.copy_a_page(edit self, edit store: Store) -> Bool { @step(edit store, 1, hot_blocks: 0) }
+
 fn Fold.run(edit self, edit store: Store) {
-  while not @step(edit store) {}
+  while not @copy_a_page(edit store) {}
 }
 
 test "three fast blocks fold into one, and are read until the last page is copied" {
   var store = three_fast_blocks()
   var fold = Fold.start(edit store, :fast)
   for _ in 0..5 {
-    expect not fold.step(edit store)
+    expect not fold.copy_a_page(edit store)
     expect store.ledger.stale_blocks() == 0
     for sector in u32(0)..6 {
       expect block_of(store, sector) == sector / 2 and value_of(edit store, sector) == 1
     }
   }
 
-  expect fold.step(edit store)
+  expect fold.copy_a_page(edit store)
   expect store.ledger.stale_blocks() == 3 and store.ledger.fast_blocks == 0
   for sector in u32(0)..6 {
     expect block_of(store, sector) == fold.target and value_of(edit store, sector) == 1
@@ -36,7 +39,7 @@ test "three fast blocks fold into one, and are read until the last page is copie
 test "any sector that's overwritten or trimmed at any point of a fold stays that way" {
   var store = three_fast_blocks()
   var fold = Fold.start(edit store, :fast)
-  for _ in 0..each(0..6) { expect not fold.step(edit store) }
+  for _ in 0..each(0..6) { expect not fold.copy_a_page(edit store) }
 
   changed = u32(each(0..6))
   is_trimmed = each(false, true)
@@ -53,7 +56,7 @@ test "any sector that's overwritten or trimmed at any point of a fold stays that
 test "a source whose sectors are all overwritten is still kept until the fold ends" {
   var store = three_fast_blocks()
   var fold = Fold.start(edit store, :fast)
-  expect not fold.step(edit store)
+  expect not fold.copy_a_page(edit store)
   write_block(edit store, :dense, [0, 1], 2)
   expect store.ledger.stale_blocks() == 0
 }
@@ -66,7 +69,24 @@ test "thinned blocks are topped up from the next, which keeps its turn for the r
   var fold = Fold.start(edit store, :fast)
   fold.run(edit store)
   expect block_of(store, 6) == fold.target and block_of(store, 7) == fourth
-  expect store.take_source(:fast) == fourth
+  expect store.take_source(:cold) == fourth
+}
+
+test "hot blocks follow the cold ones as far as allowed, and what's left of one is still hot" {
+  var store = small_store(8)
+  for first in [u32(0), 2, 4] {
+    block = store.open(:fast)
+    for sector in [first, first + 1] { store.write(block, sector, [1]) }
+    store.close_as_hot(block)
+  }
+
+  cold = write_block(edit store, :fast, [6], 1)
+  (hot_blocks, copied, still_hot) = each((0, 1, 3), (2, 5, 1), (3, 6, 1))
+  var fold = Fold.start(edit store, :fast)
+  expect fold.step(edit store, 6, hot_blocks)
+  expect fold.sources[0] == cold and fold.sources.size == 1 + hot_blocks
+  expect store.chip.usage().fast_reads == copied
+  expect store.ledger.hot_blocks() == still_hot and store.ledger.cold_blocks() == 0
 }
 
 test "compacting takes the emptiest dense blocks, and never a full one" {

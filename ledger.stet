@@ -17,10 +17,18 @@ const stale_queue: u32 = 1
 // Closed fast blocks, in the order that they should be folded.
 const cold_queue: u32 = 2
 
-// Closed fast blocks whose data is likely to be overwritten, oldest first. Folds don't take these.
+// Closed fast blocks whose data is likely to be overwritten, oldest first. controller/hot.stet says
+// when one is folded.
 const hot_queue: u32 = 3
 
 const queue_count: u32 = 4
+
+// The lines in which closed blocks wait for a fold to take them.
+pub table Line | mode: Mode {
+  cold         | :fast
+  hot          | :fast
+  dense        | :dense
+}
 
 // A `source` is being read by a fold. A closed block is `cold` or `hot` if it's fast.
 pub spec type Role = erased | stale | open(Mode) | cold | hot | dense | source(Mode)
@@ -67,6 +75,8 @@ pub type Ledger {
   pub readonly fast_blocks: Int = 0,
   pub readonly census: Census,
   queues: Queues,
+  // Where a fold's latest source came from. That's the only one that it can leave with live pages.
+  source_line: Line = :cold,
   // What the other fields say of each block.
   pub readonly blocks: ProofOnly<List<Status>>,
 }
@@ -227,7 +237,7 @@ pub fn Ledger.close(edit self, block: u32, mode: Mode) {
   @blocks = proof_only(@blocks.with_item_at(block, @blocks[block].closed()))
 }
 
-// Closes a fast block that has live pages, and keeps it from being folded until it's cooled.
+// Closes a fast block that has live pages, and puts it in the hot line.
 pub fn Ledger.close_as_hot(edit self, block: u32) {
   proved require @has(block, :open(:fast)) and @blocks[block].live > 0
 
@@ -238,7 +248,7 @@ pub fn Ledger.close_as_hot(edit self, block: u32) {
   @blocks = proof_only((old self).with_role(block, :hot))
 }
 
-// Puts the oldest hot block in line to be folded.
+// Moves the oldest hot block to the end of the cold line, for good.
 pub fn Ledger.cool_oldest(edit self) {
   proved require @count_of(:hot) > 0
 
@@ -251,44 +261,56 @@ pub fn Ledger.cool_oldest(edit self) {
   @blocks = proof_only((old self).with_role(block, :cold))
 }
 
-// Takes the next block to fold out of its queue: the oldest fast one, or the dense one with the
-// fewest live pages. A dense block that's all live is never taken, since moving it gains nothing.
-pub fn Ledger.take_source(edit self, mode: Mode, dense_pages: Int) -> u32? {
+// Takes the next block of a line for a fold: the oldest fast one, or the dense one with the fewest
+// live pages. A dense block that's all live is never taken, since moving it gains nothing.
+pub fn Ledger.take_source(edit self, line: Line, dense_pages: Int) -> u32? {
   proved require dense_pages < 0xffff_ffff
 
   claim if result is some(block) {
     block < @blocks.size
-      and (old @blocks)[block].is_worth_folding(mode, dense_pages)
-      and @blocks == (old self).with_role(block, :source(mode))
-      and (mode is :fast or @blocks[block].live <= (old self).fewest_dense())
+      and (old @blocks)[block].waits_in(line, dense_pages)
+      and @blocks == (old self).with_role(block, :source(line.mode))
+      and (line is not :dense or @blocks[block].live <= (old self).fewest_dense())
+      and @source_line == line
   } else {
-    @blocks == old @blocks
-      and every status in @blocks { not status.is_worth_folding(mode, dense_pages) }
+    @blocks == old @blocks and every status in @blocks { not status.waits_in(line, dense_pages) }
   }
 
-  block = try if mode is :fast { @queues.pop(cold_queue) } else { @census.emptiest(:dense) }
-  if mode is :dense and @census.live(block) >= dense_pages { return none }
+  block = try match line {
+    :cold => @queues.pop(cold_queue)
+    :hot => @queues.pop(hot_queue)
+    :dense => @census.emptiest(:dense)
+  }
+
+  if line is :dense and @census.live(block) >= dense_pages { return none }
   @census.unrank(block)
-  @blocks = proof_only((old self).with_role(block, :source(mode)))
+  @source_line = line
+  @blocks = proof_only((old self).with_role(block, :source(line.mode)))
   block
+}
+
+spec fn Status.waits_in(self, line: Line, dense_pages: Int) -> Bool {
+  if line is :hot { @role == :hot } else { @is_worth_folding(line.mode, dense_pages) }
 }
 
 pub spec fn Status.is_worth_folding(self, mode: Mode, dense_pages: Int) -> Bool {
   if mode is :fast { @role == :cold } else { @role == :dense and @live < dense_pages }
 }
 
-// Gives back a block that a fold has finished with. A fast one that still has live pages keeps its
-// turn, among the hot blocks or the cold ones.
-pub fn Ledger.return_source(edit self, block: u32, mode: Mode, is_hot: Bool) {
+// Gives back a block that a fold has finished with. A fast one that still has live pages goes back
+// to the front of the line that it came from.
+pub fn Ledger.return_source(edit self, block: u32, mode: Mode) {
   proved require @has(block, :source(mode))
 
   spec role = (old @blocks)[block].closed().role
-  claim @blocks == (old self).with_role(block, if is_hot and role == :cold { :hot } else { role })
+  claim @blocks
+    == (old self).with_role(block, if @source_line is :hot and role == :cold { :hot } else { role })
 
   if mode is :fast and @census.live(block) > 0 {
     @census.rank(block, :fast)
-    @queues.push_front(if is_hot { hot_queue } else { cold_queue }, block)
-    @blocks = proof_only((old self).with_role(block, if is_hot { :hot } else { :cold }))
+    @queues.push_front(if @source_line is :hot { hot_queue } else { cold_queue }, block)
+    @blocks =
+      proof_only((old self).with_role(block, if @source_line is :hot { :hot } else { :cold }))
   } else {
     @close(block, mode)
   }

@@ -8,7 +8,7 @@ part proofs/store
 
 import ./chip { Chip, Geometry, Mode, Timing, max_pages }
 import ./counters { count_up }
-import ./ledger { Ledger, Status, with_more_live }
+import ./ledger { Ledger, Line, Status, with_more_live }
 import ./mapping { SectorMap }
 import ./proofs/lists {
   are_distinct, last_page, last_page_after_run, last_page_is_latest, piece, with_pieces, with_range,
@@ -260,7 +260,7 @@ pub fn Store.close(edit self, block: u32) {
   proof @ledger.gets_no_worse(old @ledger)
 }
 
-// Closes a fast block that has live pages, and keeps it from being folded until it's cooled.
+// Closes a fast block that has live pages, and puts it in the hot line.
 pub fn Store.close_as_hot(edit self, block: u32) {
   proved require @is_settled() and @has_room(block, 0)
   proved require @openings()[block]?.mode == Mode.fast and @ledger.blocks[block].live > 0
@@ -273,7 +273,7 @@ pub fn Store.close_as_hot(edit self, block: u32) {
   proof @ledger.gets_no_worse(old @ledger)
 }
 
-// Puts the oldest hot block in line to be folded.
+// Moves the oldest hot block to the end of the cold line, for good.
 pub fn Store.cool_oldest(edit self) {
   proved require @is_settled() and @ledger.count_of(:hot) > 0
 
@@ -501,8 +501,9 @@ pub fn Store.open_target(edit self, mode: Mode) -> u32 {
   target
 }
 
-// Takes the next block to fold, once all of the last one has been looked at.
-pub fn Store.take_source(edit self, mode: Mode) -> u32? {
+// Takes a line's next block to fold, once all of the last one has been looked at.
+pub fn Store.take_source(edit self, line: Line) -> u32? {
+  spec mode = line.mode
   proved require @is_settled()
   proved require @folding is some(folding)
     and folding.mode == mode
@@ -511,8 +512,9 @@ pub fn Store.take_source(edit self, mode: Mode) -> u32? {
   spec before = (old self).fold()
   claim never panics
   claim @openings() == (old self).openings() and @has_counts_of(old self)
-  claim @foldable(mode) == (old self).foldable(mode) - Int(result is not none)
-  claim @ledger.count_of(:hot) == (old self).ledger.count_of(:hot)
+  claim @foldable(mode) == (old self).foldable(mode) - Int(line is not :hot and result is not none)
+  claim @ledger.count_of(:hot)
+    == (old self).ledger.count_of(:hot) - Int(line is :hot and result is not none)
   claim @has_lost_no_copy() == (old self).has_lost_no_copy()
   claim if result is some(source) {
     source < @ledger.blocks.size
@@ -524,7 +526,7 @@ pub fn Store.take_source(edit self, mode: Mode) -> u32? {
         end_page: @chip.end_of(source),
       })
   } else {
-    @folding == old @folding and @foldable(mode) == 0
+    @folding == old @folding and (line is :hot or @foldable(mode) == 0)
   }
 
   // A compaction takes the emptiest block.
@@ -537,7 +539,10 @@ pub fn Store.take_source(edit self, mode: Mode) -> u32? {
       <= if mode is :fast { @chip.geometry.fast_pages } else { (old self).ledger.fewest_dense() }
   }
 
-  source = try @ledger.take_source(mode, @chip.geometry.dense_pages())
+  source = try @ledger.take_source(line, @chip.geometry.dense_pages())
+  prove (old self).ledger.blocks[source].is_closed()
+    and (old self).ledger.blocks[source].mode() == mode
+  prove @chip.fills()[source].mode == mode and @chip.kept_in(source) > 0
   proof @chip.unprogrammed_pages_are_free(source)
   proof @chip.kept_pages_are_counted(source)
   proof @chip.keeps_all_in(source, @chip.start_of(source), @chip.end_of(source))
@@ -626,7 +631,7 @@ pub fn Store.switch_to_copies(
 
 // Gives back a fold's first source, once its copies have taken over. It's freed, unless it's the
 // last one and had more live pages than there was room for.
-pub fn Store.return_source(edit self, block: u32, is_hot: Bool) {
+pub fn Store.return_source(edit self, block: u32) {
   spec before = (old self).fold()
   proved require @is_settled() and @folding is not none
   proved require before.originals.is_empty() and before.sources.first() == block
@@ -656,7 +661,7 @@ pub fn Store.return_source(edit self, block: u32, is_hot: Bool) {
   proof @chip.kept_pages_are_counted(block)
   prove not is_drained or @chip.kept_in(block) == 0
   proof if not is_drained { @chip.keeps_all_in(block, before.next_page, before.end_page) }
-  @ledger.return_source(block, @chip.mode(block), is_hot)
+  @ledger.return_source(block, @chip.mode(block))
   @folding = proof_only(some(after))
 }
 

@@ -66,7 +66,7 @@ fn Controller.do_urgent_work(edit self, pacing: Pacing) {
   claim @store.time_since(old @store) <= @store.chip.timing.most_to_fold(pacing.pages)
 
   mode = @urgent_fold() else return
-  if @gather_sources(mode) { @step_fold(mode, pacing.pages) }
+  if @gather_sources(mode) { @step_fold(mode, pacing.pages, hot_blocks: 0) }
   proof @making_room_keeps_up(old self, pacing.pages)
 }
 
@@ -133,12 +133,12 @@ fn Controller.finish_fold(edit self, source_mode: Mode) {
     @can_free_a_block(0)
   }
 
-  @step_fold(source_mode, @store.chip.geometry.dense_pages())
+  @step_fold(source_mode, @store.chip.geometry.dense_pages(), hot_blocks: 0)
 }
 
-// Copies at most that many pages for the fold that's under way, or for a new one. Only a quiet
-// spell gives a `hot_limit`.
-fn Controller.step_fold(edit self, source_mode: Mode, pages: Int, hot_limit: Size? = none) {
+// Copies at most that many pages for the fold that's under way, or for a new one. It may take that
+// many hot blocks, as hot.stet describes.
+fn Controller.step_fold(edit self, source_mode: Mode, pages: Int, hot_blocks: Int) {
   proved require @is_settled() and pages > 0
 
   claim @has_folded(old self, source_mode)
@@ -159,5 +159,5 @@ fn Controller.step_fold(edit self, source_mode: Mode, pages: Int, hot_limit: Siz
   edit fold = @fold else panic("a fold has been started")
   prove (old self).shortfall()
     == if old @fold is none { shortfall_of(old @store) } else { fold.shortfall(@store) }
-  if fold.step(edit @store, pages, hot_limit) { @fold = none }
+  if fold.step(edit @store, pages, hot_blocks) { @fold = none }
 }

@@ -1,9 +1,13 @@
-// When hot blocks stop being put off.
+// When a hot block is folded. It's put off, since its data will probably be overwritten, until one
+// of the three functions here gives it up. Each gives up the oldest first.
+//
+// The first two cool a block for good, so what a fold leaves of it counts as cold. The third cools
+// nothing, and only tells a quiet spell's fold how many hot blocks it may take.
 
 part of controller
 
-// Stops putting off the hot blocks whose data wasn't overwritten after all.
-fn Controller.cool_hot_blocks(edit self) {
+// Cools the blocks that have outlived the hot window, whose data wasn't overwritten after all.
+fn Controller.cool_outlived_blocks(edit self) {
   proved require @is_settled()
 
   claim @store.ledger.fast_blocks == old @store.ledger.fast_blocks and @is_no_worse(old self)
@@ -32,6 +36,13 @@ fn Controller.cool_blocks_to_make_room(edit self) {
   }
 }
 
-// The most hot blocks that a quiet spell puts off, so that a burst still finds room. Any others
-// stay hot until a fold takes them, since there may be room for them by then.
-fn Controller.hot_limit(self) -> Size { @fast_limit() / 2 }
+// A quiet spell leaves at most half of the fast limit to hot blocks, so that a burst finds room.
+// Its fold takes the excess once the cold blocks have run out, and what it leaves of one is still
+// hot.
+//
+// This is counted afresh for each step of a fold, since there may be room for them by then. So if
+// the excess has gone, or a write or a lower share carries the fold on, it ends with the blocks
+// that it has and any cold ones, even if its dense block is only part full.
+fn Controller.excess_hot_blocks(self) -> Int {
+  max(@store.ledger.hot_blocks() - @fast_limit() / 2, 0)
+}

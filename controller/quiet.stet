@@ -30,7 +30,7 @@ fn Controller.do_chore(edit self, left: Duration) -> Bool {
   claim if (old self).is_on_schedule() { @is_on_schedule() }
 
   // Each chore does this, since a fold may give back a hot block that has cooled.
-  @cool_hot_blocks()
+  @cool_outlived_blocks()
 
   // Erasing comes first, so that starting a fold below never has to wait for it.
   if @store.ledger.stale_blocks() > 0 {
@@ -46,14 +46,17 @@ fn Controller.do_chore(edit self, left: Duration) -> Bool {
   if pages == 0 { return false }
 
   has_sources = if urgent is some(mode) { @gather_sources(mode) } else { true }
-  if has_sources { @step_fold(source_mode, pages, @hot_limit()) }
+  if has_sources {
+    @step_fold(source_mode, pages, hot_blocks: @excess_hot_blocks())
+  }
+
   proof if urgent is not none { @making_room_keeps_up(cooled, pages) }
   true
 }
 
 // The kind of block whose folding would help the next burst. Unlike an urgent fold, it could wait.
 fn Controller.helpful_fold(self) -> Mode? {
-  ready = @store.ledger.cold_blocks() + max(@store.ledger.hot_blocks() - @hot_limit(), 0)
+  ready = @store.ledger.cold_blocks() + @excess_hot_blocks()
   if ready >= blocks_per_fold or (ready > 0 and not @may_grow_by(@store.counts(), 1)) {
     return :fast
   }
