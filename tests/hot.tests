@@ -2,9 +2,8 @@
 
 import burstfold { Config, Drive, Geometry }
 import random
-import ./share { any_share }
-import ./stamped { Stamped, standard }
-import ./wait { least_limit }
+import ./settings { any_share, least_limit, standard }
+import ./stamped { Stamped }
 
 fn folded_sectors(drive: Drive) -> Int { drive.usage().fast_reads }
 

@@ -2,8 +2,7 @@
 
 import burstfold { Config, Drive, Geometry, Mode, Percent, RecoverySectors }
 import random
-import ./share { any_share }
-import ./wait { least_limit }
+import ./settings { any_share, least_limit }
 
 type Blocks = Int where 5 <= it <= 24
 type FastPages = Int where 1 <= it <= 4

@@ -1,6 +1,7 @@
 // What a read costs, in a designer's worked cases.
 
-import ./stamped { Stamped, standard }
+import ./settings { standard }
+import ./stamped { Stamped }
 
 test "a read's time goes by where its sectors are" {
   var stamped = Stamped(standard)

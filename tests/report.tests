@@ -1,25 +1,18 @@
 // Where the report shows falls, recoveries and the longest waits, in a designer's worked cases.
 
-import burstfold { Config, Drive, Geometry, Pace, Receipt, RecoverySectors }
-import ./stamped { Stamped, standard }
+import burstfold { Config, Drive, Pace, Receipt, RecoverySectors }
+import ./settings { standard }
+import ./stamped { Stamped }
 
 // The default setting for this drive is 256.
-fn new_drive(recovery_sectors: RecoverySectors? = none) -> Drive {
-  Drive(Config { geometry: Geometry { blocks: 256, fast_pages: 16 }, recovery_sectors })
+fn new_drive(recovery_sectors: RecoverySectors? = none) -> Stamped {
+  Stamped(Config { ..standard, recovery_sectors })
 }
 
-fn write(edit drive: Drive, first: Int, count: Int = 1) {
-  drive.write(first, List.filled(count * drive.sector_size, u8(7)))
-}
-
-fn write_even_sectors(edit drive: Drive, first: Int, count: Int) {
-  for at in 0..count { write(edit drive, first + at * 2) }
-}
-
-fn after_stream(recovery_sectors: RecoverySectors? = none) -> Drive {
-  var drive = new_drive(recovery_sectors)
-  write(edit drive, 0, 1024)
-  drive
+fn after_stream(recovery_sectors: RecoverySectors? = none) -> Stamped {
+  var stamped = new_drive(recovery_sectors)
+  stamped.write(0, 1024)
+  stamped
 }
 
 // Each stretch's pace, start, sectors in use, sectors and microseconds.
@@ -28,37 +21,38 @@ fn rows(drive: Drive) -> List<(Pace, Int, Int, Int, Int)> {
 }
 
 test "a recovery shows from where it began, once its last sector is written" {
-  var drive = after_stream()
-  write_even_sectors(edit drive, 2000, 255)
-  expect rows(drive) == [(:streaming, 0, 0, 1279, 217_550)]
-  write(edit drive, 2510)
-  expect rows(drive) == [(:streaming, 0, 0, 1024, 204_800), (:fast, 1024, 1024, 256, 12_800)]
+  var stamped = after_stream()
+  stamped.write_even_sectors(2000, 2508)
+  expect rows(stamped.drive) == [(:streaming, 0, 0, 1279, 217_550)]
+  stamped.write(2510)
+  expect rows(stamped.drive)
+    == [(:streaming, 0, 0, 1024, 204_800), (:fast, 1024, 1024, 256, 12_800)]
 }
 
 test "an early stream doesn't hide later waits for erases" {
-  var drive = after_stream()
-  for _ in 0..40_000 { write(edit drive, 0) }
-  expect rows(drive) == [
+  var stamped = after_stream()
+  for _ in 0..40_000 { stamped.write(0) }
+  expect rows(stamped.drive) == [
     (:streaming, 0, 0, 1024, 204_800),
     (:fast, 1024, 1024, 3729, 186_450),
     (:erasing, 4753, 1024, 36_271, 8_614_550),
   ]
 
-  expect drive.report.first_falloff()?.pace == :streaming
+  expect stamped.drive.report.first_falloff()?.pace == :streaming
 }
 
-fn after_two_bursts(recovery_sectors: RecoverySectors? = none) -> Drive {
-  var drive = new_drive(recovery_sectors)
-  write_even_sectors(edit drive, 0, 2000)
-  expect rows(drive) == [(:fast, 0, 0, 1728, 86_400), (:folding, 1728, 1728, 272, 70_240)]
-  drive.idle(1s)
-  write_even_sectors(edit drive, 4000, 2000)
-  drive
+fn after_two_bursts(recovery_sectors: RecoverySectors? = none) -> Stamped {
+  var stamped = new_drive(recovery_sectors)
+  stamped.write_even_sectors(0, 3998)
+  expect rows(stamped.drive) == [(:fast, 0, 0, 1728, 86_400), (:folding, 1728, 1728, 272, 70_240)]
+  stamped.drive.idle(1s)
+  stamped.write_even_sectors(4000, 7998)
+  stamped
 }
 
 test "a second burst's fall shows, and so does one among the sectors of a recovery" {
-  drive = after_two_bursts()
-  expect rows(drive) == [
+  stamped = after_two_bursts()
+  expect rows(stamped.drive) == [
     (:fast, 0, 0, 1728, 86_400),
     (:folding, 1728, 1728, 193, 59_240),
     (:fast, 1921, 1921, 32, 1600),
@@ -68,75 +62,75 @@ test "a second burst's fall shows, and so does one among the sectors of a recove
     (:folding, 3456, 3456, 544, 140_480),
   ]
 
-  expect drive.report.first_falloff()?.start == 1728
+  expect stamped.drive.report.first_falloff()?.start == 1728
 }
 
 test "a setting longer than the trace shows no recovery" {
-  expect rows(after_two_bursts(each(100_000, Int.max_value())))
+  expect rows(after_two_bursts(each(100_000, Int.max_value())).drive)
     == [(:fast, 0, 0, 1728, 86_400), (:folding, 1728, 1728, 2272, 285_920)]
 }
 
 test "a setting of 1 gives a single slow sector a row" {
-  var drive = new_drive(1)
-  write_even_sectors(edit drive, 0, 1735)
-  expect rows(drive)
+  var stamped = new_drive(1)
+  stamped.write_even_sectors(0, 3468)
+  expect rows(stamped.drive)
     == [(:fast, 0, 0, 1728, 86_400), (:folding, 1728, 1728, 1, 10_280), (:fast, 1729, 1729, 6, 300)]
 }
 
 test "the sectors of a recovery needn't share a pace" {
-  var drive = after_stream(5000)
-  for _ in 0..4999 { write(edit drive, 0) }
-  expect rows(drive) == [(:streaming, 0, 0, 6023, 694_750)]
-  write(edit drive, 0)
-  expect rows(drive) == [
+  var stamped = after_stream(5000)
+  for _ in 0..4999 { stamped.write(0) }
+  expect rows(stamped.drive) == [(:streaming, 0, 0, 6023, 694_750)]
+  stamped.write(0)
+  expect rows(stamped.drive) == [
     (:streaming, 0, 0, 1024, 204_800),
     (:fast, 1024, 1024, 3729, 186_450),
     (:erasing, 4753, 1024, 1271, 303_550),
   ]
 }
 
-fn with_unfinished_row(recovery_sectors: RecoverySectors? = none) -> Drive {
-  var drive = after_stream(recovery_sectors), bytes = [u8(0); 4096]
-  write(edit drive, 2000, 200)
-  drive.read(0, edit bytes)
-  drive.trim(0, 24)
-  drive.idle(1s)
-  drive
+fn with_unfinished_row(recovery_sectors: RecoverySectors? = none) -> Stamped {
+  var stamped = after_stream(recovery_sectors)
+  stamped.write(2000, 200)
+  stamped.read(0)
+  stamped.trim(0, 24)
+  stamped.drive.idle(1s)
+  stamped
 }
 
 test "a read, a trim and a quiet spell don't break a row" {
-  var drive = with_unfinished_row()
-  write(edit drive, 3000, 100)
-  expect rows(drive) == [(:streaming, 0, 0, 1024, 204_800), (:fast, 1024, 1024, 300, 15_000)]
+  var stamped = with_unfinished_row()
+  stamped.write(3000, 100)
+  expect rows(stamped.drive)
+    == [(:streaming, 0, 0, 1024, 204_800), (:fast, 1024, 1024, 300, 15_000)]
 }
 
 test "a read, a trim and a quiet spell don't count toward a row" {
-  expect rows(with_unfinished_row(201)) == [(:streaming, 0, 0, 1224, 214_800)]
+  expect rows(with_unfinished_row(201).drive) == [(:streaming, 0, 0, 1224, 214_800)]
 }
 
 test "a restart forgets an unfinished row" {
-  var drive = with_unfinished_row()
-  drive.restart_report()
-  write(edit drive, 3000, 100)
-  expect rows(drive) == [(:fast, 0, 1200, 100, 5000)]
+  var stamped = with_unfinished_row()
+  stamped.drive.restart_report()
+  stamped.write(3000, 100)
+  expect rows(stamped.drive) == [(:fast, 0, 1200, 100, 5000)]
 }
 
 test "a restart keeps the setting" {
-  var drive = new_drive(3)
-  drive.restart_report()
-  write(edit drive, 0, 1024)
-  write(edit drive, 2000, 2)
-  expect rows(drive) == [(:streaming, 0, 0, 1026, 204_900)]
-  write(edit drive, 3000)
-  expect rows(drive) == [(:streaming, 0, 0, 1024, 204_800), (:fast, 1024, 1024, 3, 150)]
+  var stamped = new_drive(3)
+  stamped.drive.restart_report()
+  stamped.write(0, 1024)
+  stamped.write(2000, 2)
+  expect rows(stamped.drive) == [(:streaming, 0, 0, 1026, 204_900)]
+  stamped.write(3000)
+  expect rows(stamped.drive) == [(:streaming, 0, 0, 1024, 204_800), (:fast, 1024, 1024, 3, 150)]
 }
 
 test "a receipt has the time of its longest sector, which is 0 if it has none" {
-  var drive = new_drive()
-  write_even_sectors(edit drive, 0, 1726)
-  expect drive.write(5000, List.filled(5 * 4096, u8(7)))
-    == Receipt { time: 10_480us, pace: :folding, longest: 10_280us }
-  expect drive.write(0, []).longest == 0us
+  var stamped = new_drive()
+  stamped.write_even_sectors(0, 3450)
+  expect stamped.write(5000, 5) == Receipt { time: 10_480us, pace: :folding, longest: 10_280us }
+  expect stamped.write(0, 0).longest == 0us
 }
 
 fn longest_micros(drive: Drive) -> List<Int> {
@@ -144,17 +138,17 @@ fn longest_micros(drive: Drive) -> List<Int> {
 }
 
 test "each stretch has its longest sector's time, and the table shows it" {
-  drive = after_two_bursts()
-  expect longest_micros(drive) == [50, 10_280, 50, 200, 50, 200, 10_280]
-  expect "{drive.report}".lines()[2].contains("306.9      10,280")
+  stamped = after_two_bursts()
+  expect longest_micros(stamped.drive) == [50, 10_280, 50, 200, 50, 200, 10_280]
+  expect "{stamped.drive.report}".lines()[2].contains("306.9      10,280")
 }
 
 test "when a recovery splits a stretch, each part has the longest of its own sectors" {
-  var drive = after_stream(5000)
-  for _ in 0..4999 { write(edit drive, 0) }
-  expect longest_micros(drive) == [3050]
-  write(edit drive, 0)
-  expect longest_micros(drive) == [200, 50, 3050]
+  var stamped = after_stream(5000)
+  for _ in 0..4999 { stamped.write(0) }
+  expect longest_micros(stamped.drive) == [3050]
+  stamped.write(0)
+  expect longest_micros(stamped.drive) == [200, 50, 3050]
 }
 
 test "a stream's fall shows where it starts to wait for erases" {
@@ -189,13 +183,14 @@ test "an overflow sector that waits for all or part of an erase gets its own str
 }
 
 test "a forecast burst fits in fast blocks, but may wait for them to be erased" {
-  var drive = new_drive()
+  var stamped = new_drive()
   for _ in 0..2 {
-    write_even_sectors(edit drive, 0, 1728)
-    drive.trim(0, drive.capacity)
+    stamped.write_even_sectors(0, 3454)
+    stamped.trim(0, stamped.drive.capacity)
   }
 
-  drive.restart_report()
-  write_even_sectors(edit drive, 0, drive.burst_room())
-  expect rows(drive) == [(:fast, 0, 0, 640, 32_000), (:erasing, 640, 640, 1088, 258_400)]
+  stamped.drive.restart_report()
+  expect stamped.drive.burst_room() == 1728
+  stamped.write_even_sectors(0, 3454)
+  expect rows(stamped.drive) == [(:fast, 0, 0, 640, 32_000), (:erasing, 640, 640, 1088, 258_400)]
 }

@@ -1,7 +1,8 @@
 // What a quiet spell does and leaves alone, in a designer's worked cases.
 
 import burstfold { Config, Drive, Receipt }
-import ./stamped { Stamped, standard }
+import ./settings { standard }
+import ./stamped { Stamped }
 
 // Writes 9,000 sectors, and overwrites them in a scattered order with a rest after each 100.
 fn overwrite_with_rests(config: Config, check: fn(Drive, Receipt)) {

@@ -3,8 +3,7 @@
 import burstfold { Config, Drive, Geometry, Percent, Timing }
 import random
 import ./plain { PlainDrive }
-import ./share { any_share }
-import ./wait { least_limit }
+import ./settings { any_share, least_limit }
 
 type Twins { drive: Drive, plain: PlainDrive, rng: random.Rng }
 

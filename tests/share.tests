@@ -1,46 +1,8 @@
 // Changing the fast share of a drive that's in use, in a designer's worked cases.
 
-import burstfold { Config, Drive, Geometry, Pace, Percent, Receipt }
-import random
-import ./stamped as worked
-import ./wait { least_limit }
-
-const standard = Config { geometry: Geometry { blocks: 256, fast_pages: 16 } }
-
-// A share for a generated history, which is often an extreme or next to the current one.
-pub fn any_share(current: Percent, edit rng: random.Rng) -> Percent {
-  match rng.below(6) {
-    0 => 0
-    1 => 100
-    2 => rng.between(max(current - 1, 0), min(current + 1, 100))
-    else => rng.between(0, 100)
-  }
-}
-
-// No two sectors get the same bytes, and none gets zeros.
-fn bytes_for(sector: Int) -> List<u8> {
-  var bytes = List.filled(4096, u8(7))
-  bytes.store_le32(4, u32(sector))
-  bytes
-}
-
-// Returns the longest time that one took.
-fn write_even_sectors(edit drive: Drive, first: Int, last: Int) -> ignorable Duration {
-  var longest = 0us
-  for sector in first..=last by 2 {
-    longest = max(longest, drive.write(sector, bytes_for(sector)).time)
-  }
-
-  longest
-}
-
-fn check_even_sectors(edit drive: Drive, last: Int) {
-  var bytes = List.filled(4096, u8(0))
-  for sector in 0..=last by 2 {
-    drive.read(sector, edit bytes)
-    expect bytes == bytes_for(sector)
-  }
-}
+import burstfold { Config, Drive, Pace, Receipt }
+import ./settings { least_limit, standard }
+import ./stamped { Stamped }
 
 // The fast blocks, their limit and the forecast.
 fn fast_area(drive: Drive) -> (Int, Int, Int) {
@@ -53,59 +15,59 @@ fn rows(drive: Drive) -> List<(Pace, Int, Int, Duration)> {
 }
 
 test "a new drive's limit and forecast go by its current share" {
-  var drive = Drive(standard)
-  expect drive.fast_share() == 50 and fast_area(drive) == (0, 126, 1728)
+  var stamped = Stamped(standard)
+  expect stamped.drive.fast_share() == 50 and fast_area(stamped.drive) == (0, 126, 1728)
   for (share, limit, room) in [(25, 63, 928), (100, 252, 3024), (0, 0, 0)] {
-    expect drive.set_fast_share(share) == 0us
-    expect drive.fast_share() == share and fast_area(drive) == (0, limit, room)
-    expect drive.capacity == 11_250
+    expect stamped.drive.set_fast_share(share) == 0us
+    expect stamped.drive.fast_share() == share and fast_area(stamped.drive) == (0, limit, room)
+    expect stamped.drive.capacity == 11_250
   }
 }
 
 test "a higher share lets a burst that has filled the fast area go on" {
-  var drive = Drive(standard)
-  write_even_sectors(edit drive, 0, 3454)
-  expect fast_area(drive) == (108, 108, 0)
-  expect drive.set_fast_share(100) == 0us
-  expect fast_area(drive) == (108, 216, 1296)
-  expect write_even_sectors(edit drive, 3456, 6046) == 50us
-  expect rows(drive) == [(:fast, 0, 3024, 151_200us)]
-  check_even_sectors(edit drive, 6046)
+  var stamped = Stamped(standard)
+  stamped.write_even_sectors(0, 3454)
+  expect fast_area(stamped.drive) == (108, 108, 0)
+  expect stamped.drive.set_fast_share(100) == 0us
+  expect fast_area(stamped.drive) == (108, 216, 1296)
+  expect stamped.write_even_sectors(3456, 6046) == 50us
+  expect rows(stamped.drive) == [(:fast, 0, 3024, 151_200us)]
+  stamped.check_data()
 }
 
 test "a lower share that has room for the fast blocks moves nothing" {
-  var drive = Drive(standard)
-  write_even_sectors(edit drive, 0, 318)
-  expect fast_area(drive) == (10, 124, 1568)
+  var stamped = Stamped(standard)
+  stamped.write_even_sectors(0, 318)
+  expect fast_area(stamped.drive) == (10, 124, 1568)
 
-  before = copy drive
-  expect drive.set_fast_share(25) == 0us
-  expect fast_area(drive) == (10, 62, 768)
-  expect drive.usage() == before.usage() and drive.report.stretches == before.report.stretches
-  for sector in 0..drive.capacity { expect drive.locate(sector) == before.locate(sector) }
+  before = copy stamped.drive
+  expect stamped.drive.set_fast_share(25) == 0us
+  expect fast_area(stamped.drive) == (10, 62, 768)
+  expect stamped.drive.usage() == before.usage()
+    and stamped.drive.report.stretches == before.report.stretches
+  for sector in 0..before.capacity { expect stamped.drive.locate(sector) == before.locate(sector) }
 }
 
 test "a share of 0 turns the fast area off, and a higher one brings it back" {
-  var drive = Drive(standard)
-  expect drive.write(0, List.filled(6000 * 4096, u8(7))).pace == :streaming
-  expect drive.set_fast_share(0) == 0us
-  expect drive.write(8000, bytes_for(8000))
-    == Receipt { time: 200us, pace: :overflow, longest: 200us }
-  expect drive.set_fast_share(50) == 0us
-  expect fast_area(drive) == (0, 63, 864)
-  expect drive.write(8002, bytes_for(8002)) == Receipt { time: 50us, pace: :fast, longest: 50us }
+  var stamped = Stamped(standard)
+  expect stamped.write(0, 6000).pace == :streaming
+  expect stamped.drive.set_fast_share(0) == 0us
+  expect stamped.write(8000) == Receipt { time: 200us, pace: :overflow, longest: 200us }
+  expect stamped.drive.set_fast_share(50) == 0us
+  expect fast_area(stamped.drive) == (0, 63, 864)
+  expect stamped.write(8002) == Receipt { time: 50us, pace: :fast, longest: 50us }
 }
 
 test "a change of share neither counts toward a recovery nor breaks one" {
-  var drive = Drive(Config { ..standard, fast_share: 0, recovery_sectors: 4 })
-  drive.write(0, bytes_for(0))
-  expect drive.set_fast_share(50) == 0us
-  write_even_sectors(edit drive, 2, 4)
-  expect drive.set_fast_share(100) == 0us
-  drive.write(6, bytes_for(6))
-  expect rows(drive) == [(:overflow, 0, 4, 350us)]
-  drive.write(8, bytes_for(8))
-  expect rows(drive) == [(:overflow, 0, 1, 200us), (:fast, 1, 4, 200us)]
+  var stamped = Stamped(Config { ..standard, fast_share: 0, recovery_sectors: 4 })
+  stamped.write(0)
+  expect stamped.drive.set_fast_share(50) == 0us
+  stamped.write_even_sectors(2, 4)
+  expect stamped.drive.set_fast_share(100) == 0us
+  stamped.write(6)
+  expect rows(stamped.drive) == [(:overflow, 0, 4, 350us)]
+  stamped.write(8)
+  expect rows(stamped.drive) == [(:overflow, 0, 1, 200us), (:fast, 1, 4, 200us)]
 }
 
 // Runs README.md's first example, and expects what's shown there.
@@ -140,45 +102,46 @@ test "a drive that's set to a share before any write is like one that's made wit
 }
 
 test "a lower share folds the fast blocks that it has no room for, in its own time" {
-  var drive = Drive(standard)
-  write_even_sectors(edit drive, 0, 3454)
-  expect drive.set_fast_share(25) == 210us * 16 * 54
-  expect fast_area(drive) == (54, 54, 0)
-  expect drive.set_fast_share(0) == 210us * 16 * 54
-  expect fast_area(drive) == (0, 0, 0) and rows(drive) == [(:fast, 0, 1728, 86_400us)]
-  check_even_sectors(edit drive, 3454)
+  var stamped = Stamped(standard)
+  stamped.write_even_sectors(0, 3454)
+  expect stamped.drive.set_fast_share(25) == 210us * 16 * 54
+  expect fast_area(stamped.drive) == (54, 54, 0)
+  expect stamped.drive.set_fast_share(0) == 210us * 16 * 54
+  expect fast_area(stamped.drive) == (0, 0, 0)
+    and rows(stamped.drive) == [(:fast, 0, 1728, 86_400us)]
+  stamped.check_data()
 }
 
 test "a share of 0 finishes a fold, and takes hot and open blocks too" {
-  var drive = Drive(Config { ..standard, max_wait: each(none, some(12ms)) })
-  write_even_sectors(edit drive, 0, 200)
-  drive.idle(1ms)
-  write_even_sectors(edit drive, 0, 40)
-  expect drive.is_folding() and drive.fast_blocks() == 9
+  var stamped = Stamped(Config { ..standard, max_wait: each(none, some(12ms)) })
+  stamped.write_even_sectors(0, 200)
+  stamped.drive.idle(1ms)
+  stamped.write_even_sectors(0, 40)
+  expect stamped.drive.is_folding() and stamped.drive.fast_blocks() == 9
 
-  drive.set_fast_share(0)
-  expect not drive.is_folding() and fast_area(drive) == (0, 0, 0)
-  expect drive.write(202, bytes_for(202)).pace == :overflow
-  for sector in 0..=202 by 2 { expect drive.locate(sector)?.mode == :dense }
-  check_even_sectors(edit drive, 202)
+  stamped.drive.set_fast_share(0)
+  expect not stamped.drive.is_folding() and fast_area(stamped.drive) == (0, 0, 0)
+  expect stamped.write(202).pace == :overflow
+  for sector in 0..=202 by 2 { expect stamped.drive.locate(sector)?.mode == :dense }
+  stamped.check_data()
 }
 
 test "with a limit on the wait, a lower share leaves no fold that the next sector would wait for" {
   limit = least_limit(standard)
-  var unlimited = Drive(standard), limited = Drive(Config { ..standard, max_wait: limit })
+  var unlimited = Stamped(standard), limited = Stamped(Config { ..standard, max_wait: limit })
 
   // A share of 15 has just room for these 36 blocks, until one more sector holds data.
-  write_even_sectors(edit unlimited, 0, 1150)
-  expect unlimited.set_fast_share(15) == 0us and fast_area(unlimited) == (36, 36, 0)
-  expect write_even_sectors(edit unlimited, 1152, 2000) > limit
+  unlimited.write_even_sectors(0, 1150)
+  expect unlimited.drive.set_fast_share(15) == 0us and fast_area(unlimited.drive) == (36, 36, 0)
+  expect unlimited.write_even_sectors(1152, 2000) > limit
 
-  write_even_sectors(edit limited, 0, 1150)
-  expect limited.set_fast_share(15) == 210us * 48
-  expect write_even_sectors(edit limited, 1152, 2000) <= limit
+  limited.write_even_sectors(0, 1150)
+  expect limited.drive.set_fast_share(15) == 210us * 48
+  expect limited.write_even_sectors(1152, 2000) <= limit
 }
 
 test "a limit on the wait doesn't bound turning the buffer off" {
-  var stamped = worked.Stamped(Config { ..worked.standard, max_wait: 12ms })
+  var stamped = Stamped(Config { ..standard, max_wait: 12ms })
   stamped.write_even_sectors(0, 3422)
   expect stamped.drive.fast_blocks() == 107
   expect stamped.drive.set_fast_share(0) == 359_520us and stamped.drive.fast_blocks() == 0
@@ -187,7 +150,7 @@ test "a limit on the wait doesn't bound turning the buffer off" {
 }
 
 test "raising the share frees no block until a rest compacts" {
-  var stamped = worked.Stamped(Config { ..worked.standard, fast_share: 0 })
+  var stamped = Stamped(Config { ..standard, fast_share: 0 })
   stamped.write(0, 11_250)
   for sector in 0..11_250 by 2 { stamped.trim(sector, 1) }
   expect stamped.drive.set_fast_share(50) == 0us and fast_area(stamped.drive) == (0, 67, 320)

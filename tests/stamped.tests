@@ -1,24 +1,26 @@
-// A drive for worked cases, which remembers what each of its sectors should hold.
+// A drive for worked cases, which remembers what each of its sectors should hold. This file has no
+// cases of its own.
 
-import burstfold { Config, Drive, Geometry, Receipt }
+import burstfold { Config, Drive, Receipt }
 
-// A sector's size changes no time, and these are just large enough to tell every write apart.
-pub const standard = Config { geometry: Geometry { blocks: 256, fast_pages: 16, sector_size: 4 } }
-
+// Each write of a sector begins it with a new 4-byte stamp, so no old copy can pass for the newest.
 pub type Stamped { pub drive: Drive, expected: List<u8>, stamp: u32 = 0 }
 
 pub fn Stamped.new(config: Config) -> Stamped {
   drive = Drive(config)
-  Stamped { expected: List.filled(4 * drive.capacity, u8(0)), drive }
+  Stamped { expected: List.filled(drive.capacity * drive.sector_size, u8(0)), drive }
 }
 
 pub fn Stamped.write(edit self, first: Int, count: Int = 1) -> ignorable Receipt {
-  for sector in first..first + count {
+  size = @drive.sector_size
+  edit bytes = @expected[first * size..][..count * size]
+  bytes.fill(7)
+  for at in 0..count {
     @stamp += 1
-    @expected.store_le32(4 * sector, @stamp)
+    bytes.store_le32(at * size, @stamp)
   }
 
-  @drive.write(first, @expected[4 * first..][..4 * count])
+  @drive.write(first, bytes)
 }
 
 // Writes every other sector from `first` to `last` singly, and returns the longest that one took.
@@ -29,16 +31,22 @@ pub fn Stamped.write_even_sectors(edit self, first: Int, last: Int) -> ignorable
 }
 
 pub fn Stamped.trim(edit self, first: Int, count: Int) {
-  @expected[4 * first..][..4 * count].fill(0)
+  size = @drive.sector_size
+  @expected[first * size..][..count * size].fill(0)
   @drive.trim(first, count)
 }
 
 // Checks some sectors in one read, and returns its time.
-pub fn Stamped.read(edit self, first: Int, count: Int) -> ignorable Duration {
-  var bytes = List.filled(4 * count, u8(99))
+pub fn Stamped.read(edit self, first: Int, count: Int = 1) -> ignorable Duration {
+  size = @drive.sector_size
+  var bytes = List.filled(count * size, u8(99))
   time = @drive.read(first, edit bytes)
-  expect bytes == @expected[4 * first..][..4 * count]
+  expect bytes == @expected[first * size..][..count * size]
   time
 }
 
-pub fn Stamped.check_data(edit self) { @read(0, @drive.capacity) }
+// Reads every sector singly, and then all of them at once, since those take different paths.
+pub fn Stamped.check_data(edit self) {
+  for sector in 0..@drive.capacity { @read(sector) }
+  @read(0, @drive.capacity)
+}

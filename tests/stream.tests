@@ -1,7 +1,8 @@
 // The limits of what counts as a stream, as README.md gives them.
 
 import burstfold { Pace }
-import ./stamped { Stamped, standard }
+import ./settings { standard }
+import ./stamped { Stamped }
 
 // Makes 200 writes of 32 sectors, and returns how many had the streaming pace.
 fn streamed_writes(first_sector: fn(Int) -> Int) -> Int {

@@ -1,28 +1,25 @@
 // A limit on each sector's time, in a designer's worked cases.
 
 import burstfold { Config, ConfigError, Drive, Geometry, Receipt }
+import ./settings { least_limit, standard }
+import ./stamped { Stamped }
 
-// A sector's size changes no time, and these are just large enough to tell every write apart.
-const small = Config { geometry: Geometry { blocks: 256, fast_pages: 16, sector_size: 4 } }
+// A sector's size changes no time, and these are just large enough for a stamp.
 const large = Config { geometry: Geometry { blocks: 1024, fast_pages: 64, sector_size: 4 } }
-
-pub fn least_limit(config: Config) -> Duration {
-  _ = Drive(Config { ..config, max_wait: 0us }) catch :max_wait_below(least) { return least }
-  panic("a limit of 0 was accepted")
-}
 
 // Writes the given part of a pass by `step`, and returns its time and its longest sector's.
 fn write_pass(
-  edit drive: Drive,
+  edit stamped: Stamped,
   step: Int,
   from: Int = 0,
   to: Int? = none,
 ) -> (Duration, Duration) {
   var time = 0us, longest = 0us
-  for at in from..(to else drive.capacity) {
-    sector = at * step % drive.capacity
-    receipt = drive.write(sector, u32(sector + step).le_bytes())
-    expect receipt.longest == receipt.time and drive.fast_blocks() <= drive.fast_limit()
+  capacity = stamped.drive.capacity
+  for at in from..(to else capacity) {
+    receipt = stamped.write(at * step % capacity)
+    expect receipt.longest == receipt.time
+    expect stamped.drive.fast_blocks() <= stamped.drive.fast_limit()
     (time, longest) = (time + receipt.time, max(longest, receipt.time))
   }
 
@@ -31,10 +28,10 @@ fn write_pass(
 
 test "the least limit is accepted and kept, and a shorter one is refused" {
   config = each(
-    small,
-    Config { ..small, fast_share: 0 },
-    Config { ..small, fast_share: 100 },
-    Config { ..small, capacity: 12_096 },
+    standard,
+    Config { ..standard, fast_share: 0 },
+    Config { ..standard, fast_share: 100 },
+    Config { ..standard, capacity: 12_096 },
   )
   least = least_limit(config)
   expect least <= 12ms or config.capacity == 12_096
@@ -42,42 +39,39 @@ test "the least limit is accepted and kept, and a shorter one is refused" {
     expect Drive(Config { ..config, max_wait }) fails :max_wait_below(given) and given == least
   }
 
-  var drive = Drive(Config { ..config, max_wait: least }), bytes = [u8(0); 4]
-  for step in [7919, 104_729] { expect write_pass(edit drive, step).1 <= least }
-  for sector in 0..drive.capacity {
-    drive.read(sector, edit bytes)
-    expect bytes.load_le32(0) == sector + 104_729
-  }
+  var stamped = Stamped(Config { ..config, max_wait: least })
+  for step in [7919, 104_729] { expect write_pass(edit stamped, step).1 <= least }
+  stamped.check_data()
 }
 
 test "with no limit, a sector of a full drive waits for several whole compactions" {
   set_time_limit(120s)
-  var drive = Drive(large)
-  expect write_pass(edit drive, 7919) == (44_188_390us, 46_520us)
-  expect write_pass(edit drive, 104_729) == (160_140_910us, 455_600us)
+  var stamped = Stamped(large)
+  expect write_pass(edit stamped, 7919) == (44_188_390us, 46_520us)
+  expect write_pass(edit stamped, 104_729) == (160_140_910us, 455_600us)
 }
 
 test "a limit of 12 ms costs little in average speed or burst room" {
   set_time_limit(120s)
-  var drive = Drive(Config { ..large, max_wait: 12ms })
-  room = drive.burst_room()
-  expect room >= 27_000 and write_pass(edit drive, 7919, to: room) == (50us * room, 50us)
+  var stamped = Stamped(Config { ..large, max_wait: 12ms })
+  room = stamped.drive.burst_room()
+  expect room >= 27_000 and write_pass(edit stamped, 7919, to: room) == (50us * room, 50us)
 
-  (first, second) = (write_pass(edit drive, 7919, from: room), write_pass(edit drive, 104_729))
+  (first, second) = (write_pass(edit stamped, 7919, from: room), write_pass(edit stamped, 104_729))
   expect 50us * room + first.0 <= 51s and first.1 <= 12ms
   expect second.0 <= 184s and second.1 <= 12ms
-  drive.idle(1000s)
-  expect drive.burst_room() >= 1800
+  stamped.drive.idle(1000s)
+  expect stamped.drive.burst_room() >= 1800
 }
 
 test "with a limit, one write of the whole capacity copies nothing" {
-  var drive = Drive(Config { ..large, max_wait: 12ms })
-  expect drive.write(0, List.filled(4 * 182_132, u8(1)))
+  var stamped = Stamped(Config { ..large, max_wait: 12ms })
+  expect stamped.write(0, 182_132)
     == Receipt { time: 36_426_400us, pace: :streaming, longest: 200us }
 }
 
 test "the other errors come before the limit's" {
-  config = Config { ..small, max_wait: 0us }
+  config = Config { ..standard, max_wait: 0us }
   (few, huge) =
     (Geometry { blocks: 4, fast_pages: 16 }, Geometry { blocks: 1 << 24, fast_pages: 256 })
   expect Drive(Config { ..config, geometry: few }) fails :too_few_blocks

@@ -2,7 +2,7 @@
 
 import burstfold { Config, Drive, Geometry, Timing }
 import random
-import ./wait { least_limit }
+import ./settings { least_limit, standard }
 
 // Erases take next to no time and both reads take the same, so one page too many breaks the limit.
 const timing = Timing { erase: 1us, fast_read: 20us }
@@ -94,7 +94,7 @@ test "no change of share breaks the least limit" (seed: u32) {
 
 test "a full drive that's thinned evenly keeps its least limit" {
   set_time_limit(120s)
-  geometry = Geometry { blocks: 256, fast_pages: 16, sector_size: 1 }
+  geometry = Geometry { ..standard.geometry, sector_size: 1 }
 
   // The first is the largest capacity that has the default one's least limit.
   var attack = Attack(Config { geometry, timing, capacity: each(11_384, 12_096) }, 1)
