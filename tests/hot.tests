@@ -36,8 +36,51 @@ test "neither time nor a stream cools hot data, but a window of other writes doe
   stamped.check_data()
 }
 
+// All of its data is hot, and has 96 fast blocks of a limit of 110.
+fn crowded_with_hot_data() -> Stamped {
+  var stamped = Stamped(standard)
+  for _ in 0..3 { stamped.write_even_sectors(0, 2998) }
+  stamped
+}
+
+test "hot data that a higher share has made room for isn't folded, even after a brief spell" {
+  var stamped = crowded_with_hot_data()
+  brief = each(1ms, 0us)
+  stamped.drive.idle(brief)
+  stamped.drive.set_fast_share(100)
+  expect stamped.drive.idle(1h) == 480ms - brief
+  expect folded_sectors(stamped.drive) == 0 and stamped.fast_area() == (96, 220, 1500)
+  stamped.check_data()
+}
+
+test "hot data that a trim has made room for isn't folded, even after a brief spell" {
+  var stamped = crowded_with_hot_data()
+  stamped.drive.idle(1ms)
+  stamped.trim(1200, 1800)
+  expect stamped.drive.idle(1h) == 644ms
+  expect folded_sectors(stamped.drive) == 0 and stamped.fast_area() == (41, 119, 1084)
+  stamped.check_data()
+}
+
+test "once hot data has room, a fold that has begun finishes and no other begins" {
+  var stamped = crowded_with_hot_data()
+  stamped.drive.idle(481ms)
+  expect stamped.drive.is_folding()
+  stamped.drive.set_fast_share(100)
+  stamped.drive.idle(1h)
+  expect not stamped.drive.is_folding() and folded_sectors(stamped.drive) <= 48
+  stamped.check_data()
+}
+
+test "hot data that has over half of the limit is folded down to about half" {
+  var stamped = crowded_with_hot_data()
+  stamped.drive.idle(1h)
+  expect folded_sectors(stamped.drive) == 612 and stamped.fast_area() == (57, 110, 732)
+  stamped.check_data()
+}
+
 // No history here is long enough to make a stream, or for hot data to cool.
-fn new_drive(blocks: Int, fast_pages: Int) -> Drive {
+fn small_drive(blocks: Int, fast_pages: Int) -> Drive {
   config = Config { geometry: Geometry { blocks, fast_pages, sector_size: 1 }, fast_share: 20 }
   Drive(Config { ..config, max_wait: each(none, some(least_limit(config))) })
 }
@@ -51,7 +94,7 @@ fn fast_sectors_below(drive: Drive, end: Int) -> Int {
 test "after any spells, hot data that's given room is left out of later folds" (seed: u32) {
   var rng = random.new(seed)
   fast_pages = rng.between(1, 6)
-  var drive = new_drive(104, fast_pages)
+  var drive = small_drive(104, fast_pages)
 
   // These blocks are all hot, and have over half of a limit of 18 or 19.
   hot = List.filled(rng.between(10, 16) * fast_pages, u8(1))
@@ -74,7 +117,7 @@ test "after any spells, hot data that's given room is left out of later folds" (
 
 test "spells that are too short to copy a page don't change what's folded later" (seed: u32) {
   var rng = random.new(seed)
-  drive = new_drive(rng.between(8, 40), rng.between(1, 4))
+  drive = small_drive(rng.between(8, 40), rng.between(1, 4))
   var drives = [copy drive, copy drive]
   for _ in 0..300 {
     drives[0].idle(1us * rng.between(-50, 209))

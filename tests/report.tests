@@ -1,6 +1,6 @@
 // Where the report shows falls, recoveries and the longest waits, in a designer's worked cases.
 
-import burstfold { Config, Drive, Pace, Receipt, RecoverySectors }
+import burstfold { Config, Drive, Receipt, RecoverySectors }
 import ./settings { standard }
 import ./stamped { Stamped }
 
@@ -15,24 +15,18 @@ fn after_stream(recovery_sectors: RecoverySectors? = none) -> Stamped {
   stamped
 }
 
-// Each stretch's pace, start, sectors in use, sectors and microseconds.
-fn rows(drive: Drive) -> List<(Pace, Int, Int, Int, Int)> {
-  drive.report.stretches.map(row => (row.pace, row.start, row.used, row.sectors, row.time.micros()))
-}
-
 test "a recovery shows from where it began, once its last sector is written" {
   var stamped = after_stream()
   stamped.write_even_sectors(2000, 2508)
-  expect rows(stamped.drive) == [(:streaming, 0, 0, 1279, 217_550)]
+  expect stamped.rows() == [(:streaming, 0, 0, 1279, 217_550)]
   stamped.write(2510)
-  expect rows(stamped.drive)
-    == [(:streaming, 0, 0, 1024, 204_800), (:fast, 1024, 1024, 256, 12_800)]
+  expect stamped.rows() == [(:streaming, 0, 0, 1024, 204_800), (:fast, 1024, 1024, 256, 12_800)]
 }
 
 test "an early stream doesn't hide later waits for erases" {
   var stamped = after_stream()
   for _ in 0..40_000 { stamped.write(0) }
-  expect rows(stamped.drive) == [
+  expect stamped.rows() == [
     (:streaming, 0, 0, 1024, 204_800),
     (:fast, 1024, 1024, 3729, 186_450),
     (:erasing, 4753, 1024, 36_271, 8_614_550),
@@ -44,7 +38,7 @@ test "an early stream doesn't hide later waits for erases" {
 fn after_two_bursts(recovery_sectors: RecoverySectors? = none) -> Stamped {
   var stamped = new_drive(recovery_sectors)
   stamped.write_even_sectors(0, 3998)
-  expect rows(stamped.drive) == [(:fast, 0, 0, 1728, 86_400), (:folding, 1728, 1728, 272, 70_240)]
+  expect stamped.rows() == [(:fast, 0, 0, 1728, 86_400), (:folding, 1728, 1728, 272, 70_240)]
   stamped.drive.idle(1s)
   stamped.write_even_sectors(4000, 7998)
   stamped
@@ -52,7 +46,7 @@ fn after_two_bursts(recovery_sectors: RecoverySectors? = none) -> Stamped {
 
 test "a second burst's fall shows, and so does one among the sectors of a recovery" {
   stamped = after_two_bursts()
-  expect rows(stamped.drive) == [
+  expect stamped.rows() == [
     (:fast, 0, 0, 1728, 86_400),
     (:folding, 1728, 1728, 193, 59_240),
     (:fast, 1921, 1921, 32, 1600),
@@ -66,23 +60,23 @@ test "a second burst's fall shows, and so does one among the sectors of a recove
 }
 
 test "a setting longer than the trace shows no recovery" {
-  expect rows(after_two_bursts(each(100_000, Int.max_value())).drive)
+  expect after_two_bursts(each(100_000, Int.max_value())).rows()
     == [(:fast, 0, 0, 1728, 86_400), (:folding, 1728, 1728, 2272, 285_920)]
 }
 
 test "a setting of 1 gives a single slow sector a row" {
   var stamped = new_drive(1)
   stamped.write_even_sectors(0, 3468)
-  expect rows(stamped.drive)
+  expect stamped.rows()
     == [(:fast, 0, 0, 1728, 86_400), (:folding, 1728, 1728, 1, 10_280), (:fast, 1729, 1729, 6, 300)]
 }
 
 test "the sectors of a recovery needn't share a pace" {
   var stamped = after_stream(5000)
   for _ in 0..4999 { stamped.write(0) }
-  expect rows(stamped.drive) == [(:streaming, 0, 0, 6023, 694_750)]
+  expect stamped.rows() == [(:streaming, 0, 0, 6023, 694_750)]
   stamped.write(0)
-  expect rows(stamped.drive) == [
+  expect stamped.rows() == [
     (:streaming, 0, 0, 1024, 204_800),
     (:fast, 1024, 1024, 3729, 186_450),
     (:erasing, 4753, 1024, 1271, 303_550),
@@ -101,19 +95,18 @@ fn with_unfinished_row(recovery_sectors: RecoverySectors? = none) -> Stamped {
 test "a read, a trim and a quiet spell don't break a row" {
   var stamped = with_unfinished_row()
   stamped.write(3000, 100)
-  expect rows(stamped.drive)
-    == [(:streaming, 0, 0, 1024, 204_800), (:fast, 1024, 1024, 300, 15_000)]
+  expect stamped.rows() == [(:streaming, 0, 0, 1024, 204_800), (:fast, 1024, 1024, 300, 15_000)]
 }
 
 test "a read, a trim and a quiet spell don't count toward a row" {
-  expect rows(with_unfinished_row(201).drive) == [(:streaming, 0, 0, 1224, 214_800)]
+  expect with_unfinished_row(201).rows() == [(:streaming, 0, 0, 1224, 214_800)]
 }
 
 test "a restart forgets an unfinished row" {
   var stamped = with_unfinished_row()
   stamped.drive.restart_report()
   stamped.write(3000, 100)
-  expect rows(stamped.drive) == [(:fast, 0, 1200, 100, 5000)]
+  expect stamped.rows() == [(:fast, 0, 1200, 100, 5000)]
 }
 
 test "a restart keeps the setting" {
@@ -121,9 +114,9 @@ test "a restart keeps the setting" {
   stamped.drive.restart_report()
   stamped.write(0, 1024)
   stamped.write(2000, 2)
-  expect rows(stamped.drive) == [(:streaming, 0, 0, 1026, 204_900)]
+  expect stamped.rows() == [(:streaming, 0, 0, 1026, 204_900)]
   stamped.write(3000)
-  expect rows(stamped.drive) == [(:streaming, 0, 0, 1024, 204_800), (:fast, 1024, 1024, 3, 150)]
+  expect stamped.rows() == [(:streaming, 0, 0, 1024, 204_800), (:fast, 1024, 1024, 3, 150)]
 }
 
 test "a receipt has the time of its longest sector, which is 0 if it has none" {
@@ -158,7 +151,7 @@ test "a stream's fall shows where it starts to wait for erases" {
     expect stamped.write(0, 11_250) == Receipt { time, pace: :dense_erasing, longest: 3200us }
   }
 
-  expect rows(stamped.drive)
+  expect stamped.rows()
     == [(:streaming, 0, 0, 12_288, 2_457_600), (:dense_erasing, 12_288, 11_250, 21_462, 5_636_400)]
   expect longest_micros(stamped.drive) == [200, 3200]
   expect "{stamped.drive.report}".lines()[2].ends_with("waiting for a dense block to be erased")
@@ -177,7 +170,7 @@ test "an overflow sector that waits for all or part of an erase gets its own str
   wait = 3200us - rest
   expect stamped.write(5000) == Receipt { time: wait, pace: :dense_erasing, longest: wait }
   expect stamped.write(5002) == Receipt { time: 200us, pace: :overflow, longest: 200us }
-  expect rows(stamped.drive)
+  expect stamped.rows()
     == [(:dense_erasing, 0, 11_250, 1, wait.micros()), (:overflow, 1, 11_250, 1, 200)]
   stamped.check_data()
 }
@@ -192,5 +185,5 @@ test "a forecast burst fits in fast blocks, but may wait for them to be erased" 
   stamped.drive.restart_report()
   expect stamped.drive.burst_room() == 1728
   stamped.write_even_sectors(0, 3454)
-  expect rows(stamped.drive) == [(:fast, 0, 0, 640, 32_000), (:erasing, 640, 640, 1088, 258_400)]
+  expect stamped.rows() == [(:fast, 0, 0, 640, 32_000), (:erasing, 640, 640, 1088, 258_400)]
 }

@@ -1,25 +1,15 @@
 // Changing the fast share of a drive that's in use, in a designer's worked cases.
 
-import burstfold { Config, Drive, Pace, Receipt }
+import burstfold { Config, Drive, Receipt }
 import ./settings { least_limit, standard }
 import ./stamped { Stamped }
 
-// The fast blocks, their limit and the forecast.
-fn fast_area(drive: Drive) -> (Int, Int, Int) {
-  (drive.fast_blocks(), drive.fast_limit(), drive.burst_room())
-}
-
-// Each stretch's pace, start, sectors and time.
-fn rows(drive: Drive) -> List<(Pace, Int, Int, Duration)> {
-  drive.report.stretches.map(row => (row.pace, row.start, row.sectors, row.time))
-}
-
 test "a new drive's limit and forecast go by its current share" {
   var stamped = Stamped(standard)
-  expect stamped.drive.fast_share() == 50 and fast_area(stamped.drive) == (0, 126, 1728)
+  expect stamped.drive.fast_share() == 50 and stamped.fast_area() == (0, 126, 1728)
   for (share, limit, room) in [(25, 63, 928), (100, 252, 3024), (0, 0, 0)] {
     expect stamped.drive.set_fast_share(share) == 0us
-    expect stamped.drive.fast_share() == share and fast_area(stamped.drive) == (0, limit, room)
+    expect stamped.drive.fast_share() == share and stamped.fast_area() == (0, limit, room)
     expect stamped.drive.capacity == 11_250
   }
 }
@@ -27,22 +17,22 @@ test "a new drive's limit and forecast go by its current share" {
 test "a higher share lets a burst that has filled the fast area go on" {
   var stamped = Stamped(standard)
   stamped.write_even_sectors(0, 3454)
-  expect fast_area(stamped.drive) == (108, 108, 0)
+  expect stamped.fast_area() == (108, 108, 0)
   expect stamped.drive.set_fast_share(100) == 0us
-  expect fast_area(stamped.drive) == (108, 216, 1296)
+  expect stamped.fast_area() == (108, 216, 1296)
   expect stamped.write_even_sectors(3456, 6046) == 50us
-  expect rows(stamped.drive) == [(:fast, 0, 3024, 151_200us)]
+  expect stamped.rows() == [(:fast, 0, 0, 3024, 151_200)]
   stamped.check_data()
 }
 
 test "a lower share that has room for the fast blocks moves nothing" {
   var stamped = Stamped(standard)
   stamped.write_even_sectors(0, 318)
-  expect fast_area(stamped.drive) == (10, 124, 1568)
+  expect stamped.fast_area() == (10, 124, 1568)
 
   before = copy stamped.drive
   expect stamped.drive.set_fast_share(25) == 0us
-  expect fast_area(stamped.drive) == (10, 62, 768)
+  expect stamped.fast_area() == (10, 62, 768)
   expect stamped.drive.usage() == before.usage()
     and stamped.drive.report.stretches == before.report.stretches
   for sector in 0..before.capacity { expect stamped.drive.locate(sector) == before.locate(sector) }
@@ -54,7 +44,7 @@ test "a share of 0 turns the fast area off, and a higher one brings it back" {
   expect stamped.drive.set_fast_share(0) == 0us
   expect stamped.write(8000) == Receipt { time: 200us, pace: :overflow, longest: 200us }
   expect stamped.drive.set_fast_share(50) == 0us
-  expect fast_area(stamped.drive) == (0, 63, 864)
+  expect stamped.fast_area() == (0, 63, 864)
   expect stamped.write(8002) == Receipt { time: 50us, pace: :fast, longest: 50us }
 }
 
@@ -65,9 +55,9 @@ test "a change of share neither counts toward a recovery nor breaks one" {
   stamped.write_even_sectors(2, 4)
   expect stamped.drive.set_fast_share(100) == 0us
   stamped.write(6)
-  expect rows(stamped.drive) == [(:overflow, 0, 4, 350us)]
+  expect stamped.rows() == [(:overflow, 0, 0, 4, 350)]
   stamped.write(8)
-  expect rows(stamped.drive) == [(:overflow, 0, 1, 200us), (:fast, 1, 4, 200us)]
+  expect stamped.rows() == [(:overflow, 0, 0, 1, 200), (:fast, 1, 1, 4, 200)]
 }
 
 // Runs README.md's first example, and expects what's shown there.
@@ -105,10 +95,9 @@ test "a lower share folds the fast blocks that it has no room for, in its own ti
   var stamped = Stamped(standard)
   stamped.write_even_sectors(0, 3454)
   expect stamped.drive.set_fast_share(25) == 210us * 16 * 54
-  expect fast_area(stamped.drive) == (54, 54, 0)
+  expect stamped.fast_area() == (54, 54, 0)
   expect stamped.drive.set_fast_share(0) == 210us * 16 * 54
-  expect fast_area(stamped.drive) == (0, 0, 0)
-    and rows(stamped.drive) == [(:fast, 0, 1728, 86_400us)]
+  expect stamped.fast_area() == (0, 0, 0) and stamped.rows() == [(:fast, 0, 0, 1728, 86_400)]
   stamped.check_data()
 }
 
@@ -120,7 +109,7 @@ test "a share of 0 finishes a fold, and takes hot and open blocks too" {
   expect stamped.drive.is_folding() and stamped.drive.fast_blocks() == 9
 
   stamped.drive.set_fast_share(0)
-  expect not stamped.drive.is_folding() and fast_area(stamped.drive) == (0, 0, 0)
+  expect not stamped.drive.is_folding() and stamped.fast_area() == (0, 0, 0)
   expect stamped.write(202).pace == :overflow
   for sector in 0..=202 by 2 { expect stamped.drive.locate(sector)?.mode == :dense }
   stamped.check_data()
@@ -132,7 +121,7 @@ test "with a limit on the wait, a lower share leaves no fold that the next secto
 
   // A share of 15 has just room for these 36 blocks, until one more sector holds data.
   unlimited.write_even_sectors(0, 1150)
-  expect unlimited.drive.set_fast_share(15) == 0us and fast_area(unlimited.drive) == (36, 36, 0)
+  expect unlimited.drive.set_fast_share(15) == 0us and unlimited.fast_area() == (36, 36, 0)
   expect unlimited.write_even_sectors(1152, 2000) > limit
 
   limited.write_even_sectors(0, 1150)
@@ -153,7 +142,7 @@ test "raising the share frees no block until a rest compacts" {
   var stamped = Stamped(Config { ..standard, fast_share: 0 })
   stamped.write(0, 11_250)
   for sector in 0..11_250 by 2 { stamped.trim(sector, 1) }
-  expect stamped.drive.set_fast_share(50) == 0us and fast_area(stamped.drive) == (0, 67, 320)
+  expect stamped.drive.set_fast_share(50) == 0us and stamped.fast_area() == (0, 67, 320)
   expect stamped.drive.idle(1h) == 778_320us and stamped.drive.burst_room() == 912
   expect stamped.drive.usage().dense_reads == 2256 and stamped.drive.usage().erases == 94
   stamped.check_data()

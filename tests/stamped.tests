@@ -1,7 +1,7 @@
 // A drive for worked cases, which remembers what each of its sectors should hold. This file has no
 // cases of its own.
 
-import burstfold { Config, Drive, Receipt }
+import burstfold { Config, Drive, Pace, Receipt }
 
 // Each write of a sector begins it with a new 4-byte stamp, so no old copy can pass for the newest.
 pub type Stamped { pub drive: Drive, expected: List<u8>, stamp: u32 = 0 }
@@ -49,4 +49,16 @@ pub fn Stamped.read(edit self, first: Int, count: Int = 1) -> ignorable Duration
 pub fn Stamped.check_data(edit self) {
   for sector in 0..@drive.capacity { @read(sector) }
   @read(0, @drive.capacity)
+}
+
+// The fast blocks, their limit and the forecast.
+pub fn Stamped.fast_area(self) -> (Int, Int, Int) {
+  (@drive.fast_blocks(), @drive.fast_limit(), @drive.burst_room())
+}
+
+// Each stretch's pace, start, sectors in use, sectors and microseconds.
+pub fn Stamped.rows(self) -> List<(Pace, Int, Int, Int, Int)> {
+  @drive.report.stretches.map(
+    row => (row.pace, row.start, row.used, row.sectors, row.time.micros())
+  )
 }

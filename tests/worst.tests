@@ -43,7 +43,7 @@ fn Attack.fill(edit self, piece: Int) {
   }
 }
 
-fn any_config(edit rng: random.Rng) -> Config {
+fn any_tight_config(edit rng: random.Rng) -> Config {
   geometry = Geometry { blocks: rng.between(5, 30), fast_pages: rng.between(1, 8), sector_size: 1 }
   most = (geometry.blocks - 4) * 3 * geometry.fast_pages
   capacity = most - rng.below(most.ceil_div(each(2, 10, 1000)))
@@ -53,7 +53,7 @@ fn any_config(edit rng: random.Rng) -> Config {
 test "no order of writes, trims and brief spells breaks the least limit" (seed: u32) {
   set_time_limit(120s)
   var rng = random.new(seed)
-  var attack = Attack(any_config(edit rng), seed)
+  var attack = Attack(any_tight_config(edit rng), seed)
   for _ in 0..4 {
     attack.fill(rng.between(1, 4))
     for _ in 0..rng.below(12) { attack.thin_evenly() }
@@ -79,7 +79,7 @@ fn Attack.squeeze(edit self) {
 test "no change of share breaks the least limit" (seed: u32) {
   set_time_limit(120s)
   var rng = random.new(seed)
-  var attack = Attack(any_config(edit rng), seed)
+  var attack = Attack(any_tight_config(edit rng), seed)
   for sector in reverse 0..attack.drive.capacity {
     attack.write(sector)
     match attack.rng.below(12) {
