@@ -1,13 +1,14 @@
 #!/bin/sh
 # Checks that writes take no more work under a long report than under one that's just been restarted.
-# The work is counted by `stet eval --cost`, so it doesn't depend on the machine or its load.
 set -e
 
-# Prints the work for a stream and 50,000 rewrites, an optional restart, and some more rewrites.
+. test/helpers/work.sh
+
+# Writes a stream and 50,000 rewrites, may restart the report, and makes some more rewrites.
 # Every other rewrite waits for an erase. So a setting of 1 gives a stretch for nearly each, and a
 # very long one leaves them all in an unfinished row.
-work() {
-  stet eval burstfold.stet --cost <<END | sed -n 's/.*: \([0-9]*\) units of work.*/\1/p'
+program() {
+  cat <<END
 fn run(recovery_sectors: Int, restarts: Bool, writes: Int) -> Int {
   geometry = Geometry { blocks: 16, fast_pages: 2, sector_size: 1 }
   var drive = Drive(Config { geometry, stream_sectors: 4, recovery_sectors })
@@ -21,16 +22,8 @@ run($1, $2, $3)
 END
 }
 
-work_of_writes() {
-  with=$(work "$@" 1000)
-  without=$(work "$@" 0)
-  test "$with" -gt "$without"
-  echo $((with - without))
-}
-
 for setting in 1 1000000; do
-  short=$(work_of_writes $setting true)
-  long=$(work_of_writes $setting false)
-  echo "a setting of $setting: $long, against $short"
-  test "$long" -le $((short * 101 / 100))
+  short=$(added_work $setting true)
+  long=$(added_work $setting false)
+  check_no_more_work "a setting of $setting" "$long" "$short"
 done
