@@ -304,7 +304,7 @@ pub fn Drive.fast_limit(self) -> Int {
   spec geometry = @controller.store.chip.geometry
   spec used = min(@used(), @capacity)
   claim result == sizing.fast_limit(geometry, @fast_share(), used)
-  claim (geometry.blocks - sizing.working_blocks - result) * 3 * geometry.fast_pages >= used
+  claim (geometry.blocks - sizing.working_blocks - result) * geometry.pages_when_dense() >= used
 
   @controller.fast_limit()
 }

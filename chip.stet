@@ -29,6 +29,10 @@ pub data Geometry { blocks: Count, fast_pages: Count, sector_size: Count = 4096 
 
 pub fn Geometry.dense_pages(self) -> Int { 3 * @fast_pages }
 
+// `dense_pages`, for claims. They don't call the code's version, so that a slip in it can't change
+// both the code and what it's checked against.
+internal spec fn Geometry.pages_when_dense(self) -> Int { 3 * @fast_pages }
+
 // Whether every page can be numbered, and every byte stored.
 pub fn Geometry.is_addressable(self) -> Bool {
   pages = @blocks.checked_mul(@dense_pages()) else return false
@@ -126,7 +130,7 @@ pub type Chip {
   programs: [Int; 2] = [0; 2],
   erases: Int = 0,
 }
-  claim @dense_pages == 3 * @geometry.fast_pages and @blank_page == @start_of(@geometry.blocks)
+  claim @dense_pages == @geometry.pages_when_dense() and @blank_page == @start_of(@geometry.blocks)
   claim @blocks.size == @geometry.blocks + 1
     and @blocks[@geometry.blocks].end_page == @blank_page + 1
   claim @cells.kept.size == @blank_page + 1 and @cells.size == @geometry.sector_size

@@ -53,6 +53,7 @@ pub ConfigError is Shown {
 }
 
 // The chip has blocks to spare and isn't too large, and it can hold any capacity that's asked for.
+// This and `has_possible_wait` spell out their numbers, so that they check the package's own terms.
 pub spec fn Config.is_possible(self) -> Bool {
   Geometry { blocks, fast_pages, sector_size } = @geometry
   pages = blocks * 3 * fast_pages

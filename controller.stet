@@ -14,8 +14,8 @@ import ./ledger { Status }
 import ./pacing { Pacing }
 import ./proofs/lists { one_piece_is_enough, piece, with_pieces, with_range }
 import ./sizing {
-  Percent, each_block_allows_a_dense_one, fewer_blocks_allow_more, higher_share_allows_more,
-  most_allowed, working_blocks,
+  Percent, each_block_allows_a_dense_one, fewer_blocks_allow_more, fits_on_chip,
+  higher_share_allows_more, most_allowed, working_blocks,
 }
 import ./speed { Pace, Run }
 import ./staging { max_staged }
@@ -36,9 +36,7 @@ pub type Controller {
   open_dense: u32? = none,
   plan: Plan = Plan {},
 }
-  claim 0
-    < @store.contents.size
-    <= (@store.chip.geometry.blocks - working_blocks) * 3 * @store.chip.geometry.fast_pages
+  claim fits_on_chip(@store.chip.geometry, @store.contents.size)
   claim @heat.covers(@store.contents.size) and @closed_at.size == @store.chip.geometry.blocks
   claim are_open(@open_fast, @open_dense, @store.openings())
   claim every planned in @plan.blocks {
@@ -52,7 +50,7 @@ pub type Controller {
   claim every pub method {
     if (old self).is_within_limit() { @is_within_limit() }
   }
-  claim if @fold is some(fold) { 0 < fold.copied() < 3 * @store.chip.geometry.fast_pages }
+  claim if @fold is some(fold) { 0 < fold.copied() < @store.chip.geometry.pages_when_dense() }
   claim every method { @store.time_since(old @store) >= 0 }
   claim if @pacing is some(pacing) { pacing.keeps_up(@store.chip.geometry, @store.contents.size) }
   claim every pub method {
@@ -65,9 +63,7 @@ pub spec fn Controller.is_within_limit(self) -> Bool {
 }
 
 pub fn Controller.new(config: Config, capacity: u32, pacing: Pacing?) -> Controller {
-  proved require 0
-    < capacity
-    <= (config.geometry.blocks - working_blocks) * 3 * config.geometry.fast_pages
+  proved require fits_on_chip(config.geometry, capacity)
   proved require if pacing is some(given) { given.keeps_up(config.geometry, capacity) }
 
   claim result.is_on_schedule()

@@ -9,7 +9,7 @@ part proofs/fold
 import ./chip { Mode }
 import ./counters { count_up }
 import ./ledger { Line }
-import ./sizing { sure_gain, working_blocks }
+import ./sizing { fits_on_chip, sure_gain }
 import ./store { Folding, Store }
 
 pub type Fold {
@@ -36,7 +36,7 @@ pub spec fn Fold.is_under_way(self, store: Store) -> Bool {
     end_page: @end_page,
     originals: @originals,
     first_copy: store.chip.start_of(@target),
-  }) and @is_in_order(3 * store.chip.geometry.fast_pages)
+  }) and @is_in_order(store.chip.geometry.pages_when_dense())
 }
 
 // The originals are in the order of their sources, and no more have come from the first than have
@@ -71,7 +71,7 @@ spec fn Fold.has_gone_on(self, store: Store, before: Fold, old_store: Store) -> 
     and store.has_counts_of(old_store)
     and store.openings() == old_store.openings()
     and (store.has_lost_no_copy() or not old_store.has_lost_no_copy())
-    and (not fits_on_chip(store) or @shortfall(store) <= before.shortfall(old_store))
+    and (not capacity_fits(store) or @shortfall(store) <= before.shortfall(old_store))
 }
 
 // The fold is over, and has freed a block. Given fast blocks, it has left fewer. Given dense ones
@@ -131,12 +131,13 @@ pub fn Fold.step(edit self, edit store: Store, most: Int, hot_blocks: Int) -> Bo
 
   claim if result { (old self).has_ended(store, old store) }
   claim result
-    or (@copied() == (old self).copied() + most and @copied() < 3 * store.chip.geometry.fast_pages)
-  claim if result and fits_on_chip(store) {
+    or (@copied() == (old self).copied() + most
+      and @copied() < store.chip.geometry.pages_when_dense())
+  claim if result and capacity_fits(store) {
     store.ledger.free_blocks() > 1 or shortfall_of(store) <= (old self).shortfall(old store)
   }
 
-  claim result or most < 3 * store.chip.geometry.fast_pages
+  claim result or most < store.chip.geometry.pages_when_dense()
   claim 0 <= store.time_since(old store) <= store.chip.timing.most_to_copy(most)
   claim terminates
 
@@ -214,7 +215,7 @@ fn Fold.copy_from_source(edit self, edit store: Store, most: Int) -> Int {
 
   // The new originals are the last source's, and were all counted as left to copy.
   proof {
-    @stays_in_order(old self, 3 * store.chip.geometry.fast_pages)
+    @stays_in_order(old self, store.chip.geometry.pages_when_dense())
     prove @is_under_way(store)
     prove @shortfall(store) <= (old self).shortfall(old store)
   }
@@ -226,11 +227,11 @@ fn Fold.finish(self, edit store: Store) {
   proved require store.is_settled() and @is_under_way(store)
 
   // The copy is complete: the target is full, or there's nothing left to put in it.
-  proved require @originals.size == 3 * store.chip.geometry.fast_pages
+  proved require @originals.size == store.chip.geometry.pages_when_dense()
     or (@next_page >= @end_page and store.foldable(@source_mode) == 0)
 
   claim @has_ended(store, old store)
-  claim if fits_on_chip(store) {
+  claim if capacity_fits(store) {
     store.ledger.free_blocks() > 1 or shortfall_of(store) <= @shortfall(old store)
   }
 

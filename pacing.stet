@@ -53,11 +53,11 @@ fn copy_time(timing: Timing) -> Duration {
 fn least_pages(geometry: Geometry, capacity: Int) -> Int {
   require 1 <= capacity <= max_capacity(geometry)
 
-  claim result == pages_needed(3 * geometry.fast_pages, sure_gain(geometry, capacity))
+  claim result == pages_needed(geometry.pages_when_dense(), sure_gain(geometry, capacity))
 
   dense_pages = geometry.dense_pages()
   folds = dense_pages.ceil_div(least_gain(geometry, capacity))
-  proof no_divisor_is_zero(3 * geometry.fast_pages, sure_gain(geometry, capacity), folds)
+  proof no_divisor_is_zero(geometry.pages_when_dense(), sure_gain(geometry, capacity), folds)
   dense_pages.ceil_div(dense_pages / folds)
 }
 
@@ -68,5 +68,5 @@ pub proof fn large_drives_accept_12_ms(geometry: Geometry) {
   most = max_capacity(geometry)
   claim least_wait(geometry, Timing {}, most - most * 7 / 100) <= 12ms
 
-  twenty_pages_are_enough(3 * geometry.fast_pages, sure_gain(geometry, most - most * 7 / 100))
+  twenty_pages_are_enough(geometry.pages_when_dense(), sure_gain(geometry, most - most * 7 / 100))
 }

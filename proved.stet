@@ -74,9 +74,9 @@ pub fn set_share_of_new_drive(settings: Config, share: Percent) -> (Drive, Drive
   claim if succeeds { identical(result.0, result.1) }
 
   var changed = Drive(settings)
+  changed.set_fast_share(share)
   made = Drive(Config { ..settings, fast_share: share })
   prove changed.capacity == made.capacity
-  changed.set_fast_share(share)
   (changed, made)
 }
 

@@ -10,9 +10,19 @@ pub type Percent = Int where 0 <= it <= 100
 
 // The most sectors that a chip can advertise. It isn't positive if the chip has too few blocks.
 pub fn max_capacity(geometry: Geometry) -> Int {
-  claim result == (geometry.blocks - working_blocks) * 3 * geometry.fast_pages
+  claim result == largest_capacity(geometry)
 
   (geometry.blocks - working_blocks) * geometry.dense_pages()
+}
+
+// `max_capacity`, for proofs.
+spec fn largest_capacity(geometry: Geometry) -> Int {
+  (geometry.blocks - working_blocks) * geometry.pages_when_dense()
+}
+
+// A chip can advertise that many sectors.
+pub spec fn fits_on_chip(geometry: Geometry, capacity: Int) -> Bool {
+  1 <= capacity <= largest_capacity(geometry)
 }
 
 // The pages that each compaction is sure to win, when there's no spare block and no fast one. All
@@ -30,13 +40,16 @@ pub fn least_gain(geometry: Geometry, capacity: Int) -> Int {
 pub spec fn sure_gain(geometry: Geometry, capacity: Int) -> Int {
   opaque
 
-  spec dense_pages = 3 * geometry.fast_pages
+  spec dense_pages = geometry.pages_when_dense()
   claim 1 <= result <= geometry.fast_pages
-  claim if 1 <= capacity <= (geometry.blocks - working_blocks) * dense_pages {
+  claim if fits_on_chip(geometry, capacity) {
     capacity < (geometry.blocks - 3) * (dense_pages - result + 1)
   }
 
-  (3 * geometry.fast_pages - capacity / max(geometry.blocks - 3, 1)).clamp(1, geometry.fast_pages)
+  (geometry.pages_when_dense() - capacity / max(geometry.blocks - 3, 1)).clamp(
+    1,
+    geometry.fast_pages,
+  )
 }
 
 // The most blocks that may be in the fast mode while `used` sectors hold data. That's a share of
@@ -44,14 +57,14 @@ pub spec fn sure_gain(geometry: Geometry, capacity: Int) -> Int {
 pub fn fast_limit(geometry: Geometry, share: Percent, used: Int) -> Int {
   require 0 <= used <= max_capacity(geometry)
 
-  spec spare = geometry.blocks - working_blocks - used.ceil_div(3 * geometry.fast_pages)
+  spec spare = geometry.blocks - working_blocks - used.ceil_div(geometry.pages_when_dense())
 
   // The fast area gets its whole share, rounded down.
   claim result * 100 <= spare * share < (result + 1) * 100
 
   // It never takes a block that the data will need, even if none of that data is dense yet.
   claim result >= 0
-  claim (geometry.blocks - working_blocks - result) * 3 * geometry.fast_pages >= used
+  claim (geometry.blocks - working_blocks - result) * geometry.pages_when_dense() >= used
 
   claim every blocks in 0..=geometry.blocks {
     (blocks <= result) == (used <= most_allowed(geometry, share, blocks))
@@ -79,12 +92,12 @@ pub fn most_used(geometry: Geometry, share: Percent, fast_blocks: Int) -> Int {
 pub spec fn most_allowed(geometry: Geometry, share: Percent, fast_blocks: Int) -> Int {
   opaque
 
-  all = (geometry.blocks - working_blocks) * 3 * geometry.fast_pages
+  all = largest_capacity(geometry)
   if fast_blocks <= 0 { return all }
   if share == 0 {
     -1
   } else {
-    all - (fast_blocks * 100).ceil_div(share) * 3 * geometry.fast_pages
+    all - (fast_blocks * 100).ceil_div(share) * geometry.pages_when_dense()
   }
 }
 
@@ -116,7 +129,7 @@ pub proof fn each_block_allows_a_dense_one(
 ) {
   claim if 0 <= fewer < more and most_allowed(geometry, share, more) >= 0 {
     most_allowed(geometry, share, fewer)
-      >= most_allowed(geometry, share, more) + 3 * geometry.fast_pages
+      >= most_allowed(geometry, share, more) + geometry.pages_when_dense()
   }
 }
 

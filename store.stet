@@ -33,7 +33,7 @@ pub type Store {
   pub readonly folding: ProofOnly<Folding?> = proof_only(none),
 }
   claim @map.blank_page() == @chip.blank_page and @contents.size == @map.entries().size
-  claim agree(@chip, @ledger) and 3 * @chip.geometry.fast_pages < max_pages
+  claim agree(@chip, @ledger) and @chip.geometry.pages_when_dense() < max_pages
   // The chip keeps just the pages that are mapped or staged.
   claim every page in 0..@chip.blank_page {
     @chip.keeps(page) == (@map.is_live(page) or @staging.pages().has(u32(page)))
@@ -533,7 +533,7 @@ pub fn Store.take_source(edit self, line: Line) -> u32? {
   claim @ledger.count_of(:dense)
     == (old self).ledger.count_of(:dense) - Int(mode is :dense and result is not none)
   claim if result is none {
-    mode is :fast or (old self).ledger.fewest_dense() >= 3 * @chip.geometry.fast_pages
+    mode is :fast or (old self).ledger.fewest_dense() >= @chip.geometry.pages_when_dense()
   } else {
     @left_to_copy()
       <= if mode is :fast { @chip.geometry.fast_pages } else { (old self).ledger.fewest_dense() }
@@ -618,7 +618,13 @@ pub fn Store.switch_to_copies(
   @chip.hand_over(source, originals, target, first_copy)
   proof @chip.kept_pages_are_counted(source)
   @ledger.move_pages(source, target, moved)
-  proof @ledger.keeps_its_counts(old @ledger, source, target, moved, 3 * @chip.geometry.fast_pages)
+  proof @ledger.keeps_its_counts(
+    old @ledger,
+    source,
+    target,
+    moved,
+    @chip.geometry.pages_when_dense(),
+  )
 
   // Every sector and the rest of the fold are as they were.
   proof {
@@ -672,7 +678,8 @@ pub fn Store.close_target(edit self, block: u32) {
   proved require before.target == block and before.sources.is_empty()
 
   spec copies = before.first_copy - (old self).chip.start_of(block)
-  spec is_all_live = (old self).has_lost_no_copy() and copies == 3 * old @chip.geometry.fast_pages
+  spec is_all_live =
+    (old self).has_lost_no_copy() and copies == (old @chip.geometry).pages_when_dense()
   claim never panics except [count_up]
   claim @folding is none and @openings() == (old self).openings() and @has_only_freed(old self)
   claim @foldable(:dense) <= (old self).foldable(:dense) + Int(not is_all_live)

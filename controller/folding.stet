@@ -142,7 +142,7 @@ fn Controller.step_fold(edit self, source_mode: Mode, pages: Int, hot_blocks: In
   proved require @is_settled() and pages > 0
 
   claim @has_folded(old self, source_mode)
-  claim @fold is none or pages < 3 * @store.chip.geometry.fast_pages
+  claim @fold is none or pages < @store.chip.geometry.pages_when_dense()
   claim @has_stepped(old self, source_mode, pages)
   claim if old @fold is not none or (old self).is_ready_for(source_mode) {
     @has_gained(old self, source_mode)

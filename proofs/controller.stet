@@ -150,7 +150,7 @@ spec fn is_at(open: u32?, at: Int) -> Bool { open is some(block) and block == at
 proof fn Controller.capacity_leaves_a_block(self) {
   require @is_settled(), @fold is none, @open_dense is none
 
-  (ledger, dense_pages) = (@store.ledger, 3 * @store.chip.geometry.fast_pages)
+  (ledger, dense_pages) = (@store.ledger, @store.chip.geometry.pages_when_dense())
   claim ledger.fast_blocks > 2 or @store.foldable(:dense) > 1 or ledger.free_blocks() > 1
 
   prove every block, status in ledger.blocks {

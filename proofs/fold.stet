@@ -9,7 +9,7 @@ part of fold
 pub spec fn gain_of(store: Store) -> Int { sure_gain(store.chip.geometry, store.contents.size) }
 
 pub spec fn worst_shortfall(store: Store) -> Int {
-  3 * store.chip.geometry.fast_pages - gain_of(store)
+  store.chip.geometry.pages_when_dense() - gain_of(store)
 }
 
 // This is for when no fold is under way.
@@ -37,7 +37,7 @@ pub spec fn Fold.shortfall(self, store: Store) -> Int {
 
   if taken > 2 { return 0 }
   to_come = if taken == 0 { shortfall_of(store) + worst } else if taken == 1 { worst } else { 0 }
-  max(min(load + to_come - 3 * fast_pages, worst), 0)
+  max(min(load + to_come - store.chip.geometry.pages_when_dense(), worst), 0)
 }
 
 pub spec fn shortfall_with(fold: Fold?, store: Store) -> Int {
@@ -84,21 +84,19 @@ pub spec fn is_sure_to_gain(store: Store, mode: Mode) -> Bool {
 
 pub spec fn Fold.copied(self) -> Int { @originals.size }
 
-pub spec fn fits_on_chip(store: Store) -> Bool {
-  1
-    <= store.contents.size
-    <= (store.chip.geometry.blocks - working_blocks) * 3 * store.chip.geometry.fast_pages
+pub spec fn capacity_fits(store: Store) -> Bool {
+  fits_on_chip(store.chip.geometry, store.contents.size)
 }
 
 proof fn some_block_is_worth_compacting(store: Store) {
   require store.is_settled()
 
   (ledger, choices) = (store.ledger, store.chip.geometry.blocks - 3)
-  claim if fits_on_chip(store) and ledger.count_of(:dense) >= choices {
+  claim if capacity_fits(store) and ledger.count_of(:dense) >= choices {
     ledger.fewest_dense() <= worst_shortfall(store) and store.foldable(:dense) > 0
   }
 
-  if fits_on_chip(store) {
+  if capacity_fits(store) {
     ledger.emptiest_is_at_most_average()
     prove ledger.live_pages() <= store.contents.size
   }
@@ -110,7 +108,7 @@ proof fn Fold.room_is_whats_left(self, store: Store) {
 
   claim @target < store.chip.geometry.blocks
   claim store.chip.room(@target) == store.chip.fills()[@target].room
-  claim store.chip.fills()[@target].room == 3 * store.chip.geometry.fast_pages - @copied()
+  claim store.chip.fills()[@target].room == store.chip.geometry.pages_when_dense() - @copied()
 }
 
 proof fn Fold.next_pages_are_the_last_sources(self, store: Store) {
@@ -118,7 +116,7 @@ proof fn Fold.next_pages_are_the_last_sources(self, store: Store) {
 
   claim @sources.size > 0
   claim every page in @next_page..@end_page {
-    page / (3 * store.chip.geometry.fast_pages) == @sources[@sources.size - 1]
+    page / (store.chip.geometry.pages_when_dense()) == @sources[@sources.size - 1]
   }
 }
 

@@ -21,7 +21,7 @@ pub spec fn Pacing.sectors_to_win(self, pages: Int, gain: Int) -> Int {
 
 // A dense block's sectors are enough to finish a fold, and then either do another or free a block.
 pub spec fn Pacing.keeps_up(self, geometry: Geometry, capacity: Int) -> Bool {
-  (dense_pages, gain) = (3 * geometry.fast_pages, sure_gain(geometry, capacity))
+  (dense_pages, gain) = (geometry.pages_when_dense(), sure_gain(geometry, capacity))
   @sectors == @sectors_to_copy(dense_pages)
     and @sectors + @sectors_to_win(dense_pages - gain, gain) <= dense_pages
 }

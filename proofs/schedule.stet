@@ -55,7 +55,7 @@ spec fn Controller.dense_room(self) -> Int {
 
 // The most pages that the fold under way has yet to copy.
 spec fn Controller.pages_left(self) -> Int {
-  if @fold is some(fold) { 3 * @store.chip.geometry.fast_pages - fold.copied() } else { 0 }
+  if @fold is some(fold) { @store.chip.geometry.pages_when_dense() - fold.copied() } else { 0 }
 }
 
 spec fn Controller.shortfall(self) -> Int { shortfall_with(@fold, @store) }
@@ -73,7 +73,12 @@ spec fn Controller.is_ready_for(self, mode: Mode) -> Bool {
 
 // A fold has copied that many more pages, or has ended.
 spec fn Controller.has_stepped(self, before: Controller, mode: Mode, pages: Int) -> Bool {
-  left = if before.fold is none { 3 * @store.chip.geometry.fast_pages } else { before.pages_left() }
+  left = if before.fold is none {
+    @store.chip.geometry.pages_when_dense()
+  } else {
+    before.pages_left()
+  }
+
   @spare() >= before.spare()
     and @dense_room() == before.dense_room()
     and @store.ledger.fast_blocks <= before.store.ledger.fast_blocks
@@ -133,7 +138,7 @@ proof fn Controller.writing_keeps_up(self, before: Controller) {
   may_be_fast =
     fast <= before.store.ledger.fast_blocks or @allows(fast, before.store.used + @lead())
   may_be_freed = @spare() > 0
-    or @dense_room() + 1 >= 3 * @store.chip.geometry.fast_pages
+    or @dense_room() + 1 >= @store.chip.geometry.pages_when_dense()
     or (@store.is_no_worse(before.store) and @dense_room() + 1 >= before.dense_room())
   claim if before.is_on_schedule()
       and identical(@fold, before.fold)
@@ -160,7 +165,7 @@ proof fn Controller.making_room_keeps_up(self, before: Controller, pages: Int) {
     each_block_allows_a_dense_one(@store.chip.geometry, @fast_share, fast, earlier)
 
     // If a fast block has gone, there's time for two more folds.
-    prove @sectors_to_shrink(pacing) <= 3 * @store.chip.geometry.fast_pages
+    prove @sectors_to_shrink(pacing) <= @store.chip.geometry.pages_when_dense()
 
     // Otherwise, less is left to do before one goes.
     prove fast == 0

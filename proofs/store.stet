@@ -388,7 +388,7 @@ pub spec fn Store.has_lost_no_copy(self) -> Bool {
 
 // The number of blocks that a fold could take.
 pub spec fn Store.foldable(self, mode: Mode) -> Int {
-  @ledger.blocks.count(status => status.is_worth_folding(mode, 3 * @chip.geometry.fast_pages))
+  @ledger.blocks.count(status => status.is_worth_folding(mode, @chip.geometry.pages_when_dense()))
 }
 
 pub spec fn Store.has_sources_of(self, before: Store) -> Bool {
