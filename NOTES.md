@@ -37,7 +37,7 @@ None.
 - `burst_room()` never forecasts too much, and is exact for new data while no fold is under way. A burst that fits may still wait for erases.
 - With `max_wait`, a fold begins while there are still enough writes for two folds before the fast area would be over its limit.
 - With `max_wait`, the drive keeps one more free block, which the fast area can't take. Once a dense write has taken it, the drive wins one back by folding its fast blocks, even hot or open ones, or by compacting if it has none.
-- While either of those is due, every written sector copies pages, the forecast is 0, and a quiet spell does that work before any other fold. At other times a write copies nothing, even if a fold is under way.
+- While either of those is needed, every written sector copies pages, the forecast is 0, and a quiet spell does that work before any other fold. At other times a write copies nothing, even if a fold is under way.
 - With `max_wait`, a sector copies as many pages as the limit allows beside two erases, up to one whole fold. A write never splits an erase.
 - Without `max_wait`, a write that takes the fast area over its limit waits for a whole fold.
 - Lowering the share does whole folds until the fast area is within its new limit, and none if it already is. It first finishes any fold or compaction that's under way, and then takes cold blocks before hot or open ones. It erases only the blocks that it copies into.

@@ -254,6 +254,8 @@ pub fn Drive.set_fast_share(edit self, share: Percent) -> ignorable Duration {
 pub fn Drive.restart_report(edit self) {
   claim @report.paces.is_empty()
 
+  // The next run begins a stretch, which needs the exact number of sectors in use. Only the first
+  // run of a plan has that, so this drops the plan.
   @controller.settle()
   speed.restart(edit @report)
 }

@@ -7,7 +7,7 @@ import ./speed { RecoverySectors }
 
 // The share of the largest possible capacity that a drive holds back by default. With none held
 // back, overwriting a full drive still works, but is very slow.
-const default_spare_percent = 7
+const default_held_back_percent = 7
 
 // By default, a recovery has to last for this many fast blocks' worth of sectors.
 const default_recovery_blocks = 16
@@ -52,7 +52,7 @@ pub ConfigError is Shown {
   }
 }
 
-// The chip has blocks to spare and isn't too large, and it can hold any capacity that's asked for.
+// The chip has enough blocks and isn't too large, and it can hold any capacity that's asked for.
 // This and `has_possible_wait` spell out their numbers, so that they check the package's own terms.
 pub spec fn Config.is_possible(self) -> Bool {
   Geometry { blocks, fast_pages, sector_size } = @geometry
@@ -81,7 +81,7 @@ pub fn advertised_capacity(config: Config) -> Int fails ConfigError {
   if config.geometry.blocks <= working_blocks { fail :too_few_blocks }
   if not config.geometry.is_addressable() { fail :chip_too_large }
   most = max_capacity(config.geometry)
-  capacity = config.capacity else (most - most * default_spare_percent / 100)
+  capacity = config.capacity else (most - most * default_held_back_percent / 100)
   if not 1 <= capacity <= most { fail :capacity_not_within(most) }
   capacity
 }

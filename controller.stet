@@ -59,7 +59,7 @@ pub type Controller {
 
 // The fast area is within its limit, and still will be if all that's staged or planned is new data.
 pub spec fn Controller.is_within_limit(self) -> Bool {
-  @allows(@store.ledger.fast_blocks, @store.most_used() + max(@plan.sectors, 0))
+  @allows(@store.ledger.fast_blocks, @store.used_upper_bound() + max(@plan.sectors, 0))
 }
 
 pub fn Controller.new(config: Config, capacity: u32, pacing: Pacing?) -> Controller {

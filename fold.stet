@@ -143,10 +143,10 @@ pub fn Fold.step(edit self, edit store: Store, most: Int, hot_blocks: Int) -> Bo
 
   proof @room_is_whats_left(store)
   var left = min(most, store.chip.room(@target)), hot_left = hot_blocks
-  spec spare = store.chip.fills()[@target].room - left
+  spec room_at_end = store.chip.fills()[@target].room - left
   while left > 0 and (@next_page < @end_page or @take_source(edit store, edit hot_left)) {
     invariant @has_gone_on(store, old self, old store)
-    invariant left >= 0 and store.chip.fills()[@target].room == left + spare
+    invariant left >= 0 and store.chip.fills()[@target].room == left + room_at_end
     invariant 0 <= store.time_since(old store) <= store.chip.timing.most_to_copy(most - left)
     invariant every block, fill in store.chip.fills() {
       block == @target or fill == (old store).chip.fills()[block]

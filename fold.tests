@@ -43,7 +43,7 @@ test "any sector that's overwritten or trimmed at any point of a fold stays that
 
   changed = u32(each(0..6))
   is_trimmed = each(false, true)
-  if is_trimmed { store.trim(changed) } else { write_block(edit store, :dense, [changed], 2) }
+  if is_trimmed { store.trim(changed, 1) } else { write_block(edit store, :dense, [changed], 2) }
   fold.run(edit store)
 
   expect store.ledger.stale_blocks() == 3
@@ -65,7 +65,7 @@ test "thinned blocks are topped up from the next, which keeps its turn for the r
   var store = three_fast_blocks()
   fourth = write_block(edit store, :fast, [6, 7], 1)
   write_block(edit store, :fast, [8, 9], 1)
-  store.trim(0)
+  store.trim(0, 1)
   var fold = Fold.start(edit store, :fast)
   fold.run(edit store)
   expect block_of(store, 6) == fold.target and block_of(store, 7) == fourth

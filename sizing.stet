@@ -53,14 +53,14 @@ pub spec fn sure_gain(geometry: Geometry, capacity: Int) -> Int {
 }
 
 // The most blocks that may be in the fast mode while `used` sectors hold data. That's a share of
-// the blocks that would be spare if all the data were dense.
+// the blocks that the data wouldn't need if it were all dense.
 pub fn fast_limit(geometry: Geometry, share: Percent, used: Int) -> Int {
   require 0 <= used <= max_capacity(geometry)
 
-  spec spare = geometry.blocks - working_blocks - used.ceil_div(geometry.pages_when_dense())
+  spec unneeded = geometry.blocks - working_blocks - used.ceil_div(geometry.pages_when_dense())
 
   // The fast area gets its whole share, rounded down.
-  claim result * 100 <= spare * share < (result + 1) * 100
+  claim result * 100 <= unneeded * share < (result + 1) * 100
 
   // It never takes a block that the data will need, even if none of that data is dense yet.
   claim result >= 0
@@ -70,13 +70,13 @@ pub fn fast_limit(geometry: Geometry, share: Percent, used: Int) -> Int {
     (blocks <= result) == (used <= most_allowed(geometry, share, blocks))
   }
 
-  spare_blocks = (max_capacity(geometry) - used) / geometry.dense_pages()
-  spare_blocks * share / 100
+  unneeded_blocks = (max_capacity(geometry) - used) / geometry.dense_pages()
+  unneeded_blocks * share / 100
 }
 
 // The most sectors that can hold data while that many blocks are within the fast limit. It's
 // negative if even an empty drive doesn't allow them.
-pub fn most_used(geometry: Geometry, share: Percent, fast_blocks: Int) -> Int {
+pub fn sectors_allowed(geometry: Geometry, share: Percent, fast_blocks: Int) -> Int {
   require fast_blocks >= 0
 
   claim result == most_allowed(geometry, share, fast_blocks)
@@ -88,7 +88,7 @@ pub fn most_used(geometry: Geometry, share: Percent, fast_blocks: Int) -> Int {
   max_capacity(geometry) - (fast_blocks * 100).ceil_div(share) * geometry.dense_pages()
 }
 
-// `most_used`, for proofs. The last claim of `fast_limit` says that it's exact.
+// `sectors_allowed`, for proofs. The last claim of `fast_limit` says that it's exact.
 pub spec fn most_allowed(geometry: Geometry, share: Percent, fast_blocks: Int) -> Int {
   opaque
 
@@ -141,10 +141,15 @@ pub proof fn fast_limit_shrinks(geometry: Geometry, share: Percent, less: Int, m
   claim fast_limit(geometry, share, max_capacity(geometry)) == 0
 }
 
-// A run of writes that stops at `most_used` can't take the fast area over its limit.
-pub proof fn most_used_is_exact(geometry: Geometry, share: Percent, fast_blocks: u32, used: Int) {
+// A run of writes that stops at `sectors_allowed` can't take the fast area over its limit.
+pub proof fn sectors_allowed_is_exact(
+  geometry: Geometry,
+  share: Percent,
+  fast_blocks: u32,
+  used: Int,
+) {
   require 0 <= used <= max_capacity(geometry)
 
   claim (fast_blocks <= fast_limit(geometry, share, used))
-    == (used <= most_used(geometry, share, fast_blocks))
+    == (used <= sectors_allowed(geometry, share, fast_blocks))
 }

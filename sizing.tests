@@ -13,11 +13,11 @@ test fast_limit {
   geometry, 100, 2971 => 0
 }
 
-test "most_used is the last count at which the limit allows the blocks" (
+test "sectors_allowed is the last count at which the limit allows the blocks" (
   share: Percent,
   blocks: u8,
 ) {
-  most = most_used(geometry, share, blocks)
+  most = sectors_allowed(geometry, share, blocks)
   for used in 0..=max_capacity(geometry) {
     expect (blocks <= fast_limit(geometry, share, used)) == (used <= most)
   }

@@ -21,7 +21,7 @@ pub fn Staging.sectors(self) -> [u32] { @all_sectors[..@size] }
 pub fn Staging.pages(self) -> [u32] { @all_pages[..@size] }
 
 // Adds some sectors in a row, whose pages are in a row too.
-pub inline fn Staging.push(edit self, first: u32, first_page: u32, count: u32 = 1) {
+pub inline fn Staging.push(edit self, first: u32, first_page: u32, count: u32) {
   require @size + count <= max_staged
   proved require first + count <= 1 << 32 and first_page + count <= 1 << 32
 

@@ -82,8 +82,8 @@ pub spec fn Store.has_room(self, block: Int, count: Int) -> Bool {
   0 <= block < @ledger.blocks.size and @openings()[block] is some(opening) and count <= opening.room
 }
 
-// The most sectors that can hold data once the staged writes are settled.
-pub spec fn Store.most_used(self) -> Int { @used + @staging.size }
+// No more sectors than this hold data, even if all of the staged writes are new data.
+pub spec fn Store.used_upper_bound(self) -> Int { @used + @staging.size }
 
 // Blocks may have been freed, and none has been taken.
 pub spec fn Store.has_only_freed(self, before: Store) -> Bool {
@@ -101,7 +101,7 @@ pub spec fn Store.has_written(
   bytes: [u8],
 ) -> Bool {
   @contents == with_pieces(before.contents, first, count, bytes, @chip.geometry.sector_size)
-    and @most_used() <= before.most_used() + count
+    and @used_upper_bound() <= before.used_upper_bound() + count
     and @has_only_freed(before)
     and 0 <= block < before.ledger.blocks.size
     and before.openings()[block] is some(opening)
@@ -112,7 +112,7 @@ pub spec fn Store.has_written(
 // The staged writes have been settled.
 pub spec fn Store.has_settled(self, before: Store) -> Bool {
   @staging.size == 0
-    and @used <= before.most_used()
+    and @used <= before.used_upper_bound()
     and @has_only_freed(before)
     and @openings() == before.openings()
 }
@@ -120,7 +120,9 @@ pub spec fn Store.has_settled(self, before: Store) -> Bool {
 pub fn Store.new(geometry: Geometry, timing: Timing, capacity: u32) -> Store {
   require geometry.dense_pages() < max_pages
 
-  claim result.chip.geometry == geometry and result.folding is none and result.most_used() == 0
+  claim result.chip.geometry == geometry
+    and result.folding is none
+    and result.used_upper_bound() == 0
   claim result.chip.timing == timing
   claim result.ledger.fast_blocks == 0 and result.ledger.free_blocks() == geometry.blocks
   claim result.openings().all(opening => opening is none)
@@ -165,7 +167,7 @@ pub inline fn Store.counts(self) -> Counts {
 pub fn Store.fast_blocks_with_staged(self) -> Int { @ledger.fast_blocks - @blocks_to_be_freed().0 }
 
 pub fn Store.used_with_staged(self) -> Int {
-  claim @used <= result <= @most_used()
+  claim @used <= result <= @used_upper_bound()
 
   if @is_settled() { return @used }
   var used = @used
@@ -471,7 +473,7 @@ pub fn Store.write_all(edit self, block: u32, first: u32, count: u32, bytes: [u8
   time
 }
 
-pub fn Store.trim(edit self, first: Int, count: Int = 1) {
+pub fn Store.trim(edit self, first: Int, count: Int) {
   proved require @is_settled() and 0 <= first <= first + count <= @contents.size
 
   spec zeros = repeated_byte(0, old @chip.geometry.sector_size)

@@ -27,8 +27,8 @@ test "a block goes stale when its last live sector is overwritten or trimmed" {
   expect store.used == 2 and store.ledger.stale_blocks() == 0
   expect store.ledger.fast_blocks == Int(mode is :fast)
     and store.ledger.cold_blocks() == store.ledger.fast_blocks
-  store.trim(1)
-  store.trim(1)
+  store.trim(1, 1)
+  store.trim(1, 1)
   expect store.used == 1 and store.ledger.stale_blocks() == 1 and store.ledger.fast_blocks == 0
   expect value_of(edit store, 0) == 8 and value_of(edit store, 1) == 0
 }
@@ -37,7 +37,7 @@ test "an open block isn't freed, even if nothing in it is live" {
   var store = small_store(1)
   block = store.open(:fast)
   store.write(block, 0, [1])
-  store.trim(0)
+  store.trim(0, 1)
   expect store.ledger.stale_blocks() == 0
   store.close(block)
   expect store.ledger.stale_blocks() == 1

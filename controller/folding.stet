@@ -2,23 +2,24 @@
 //
 // - A write has to open a dense block, and none is spare: `fold_until_a_block_is_spare`.
 // - A write or a lower share has left too many fast blocks: `fold_down_to_goal`.
-// - A `max_wait` has to keep writes from ever needing those two: `do_urgent_work`.
+// - A `max_wait` needs folds to begin before a write could meet either of those: `do_urgent_work`.
 //
-// The folds that could wait are quiet.stet's. Every fold is started and carried on by `step_fold`.
+// Only that last kind is called *urgent*. A quiet spell does it too, and then the *helpful* folds,
+// which could wait. Every fold is started and carried on by `step_fold`.
 
 part of controller
 
 // The number of full fast blocks that fill a dense one.
 const blocks_per_fold = 3
 
-// Fast blocks go first, since they free the most for each page
-// that's copied. Once they're gone, each compaction leaves fewer blocks that have dead pages, and
-// by the time that there's just one of those, the capacity leaves a block spare.
+// Fast blocks go first, since they free the most for each page that's copied. Once they're gone,
+// each compaction leaves fewer blocks that have dead pages, and by the time that there's just one
+// of those, the capacity leaves a block spare.
 fn Controller.fold_until_a_block_is_spare(edit self) {
   proved require @is_settled() and @open_dense is none
 
   claim @store.ledger.free_blocks() > Int(@fold is none)
-  claim if (old self).spare() > 0 { identical(self, old self) }
+  claim if (old self).spare_in_ledger() > 0 { identical(self, old self) }
   claim terminates
 
   while @spare_blocks() == 0 {
@@ -57,7 +58,7 @@ fn Controller.fold_down_to_goal(edit self) {
   proof @goal_leaves_time_to_shrink()
 }
 
-// Copies a written sector's share of the urgent fold, if there is one.
+// Copies a written sector's part of the urgent fold, if there is one.
 fn Controller.do_urgent_work(edit self, pacing: Pacing) {
   proved require @is_settled() and @pacing == pacing
 
@@ -78,7 +79,8 @@ fn Controller.urgent_fold(self) -> Mode? {
   claim if result is some(mode) {
     (mode is :fast) == (@store.ledger.fast_blocks > 0)
   } else {
-    @pacing is none or (@spare() > 0 and @allows(@store.ledger.fast_blocks, @store.used + @lead()))
+    @pacing is none
+      or (@spare_in_ledger() > 0 and @allows(@store.ledger.fast_blocks, @store.used + @lead()))
   }
 
   if @pacing is none or (@spare_blocks() >= @reserve() and not @is_over_goal()) { return none }
@@ -110,7 +112,7 @@ fn Controller.gather_sources(edit self, mode: Mode) -> Bool {
   @store.ledger.fast_blocks > 0
 }
 
-// Closes the fast block for cold or for hot data, if it's open.
+// Closes the fast block for cold or for hot data, if it's open. Either goes in the cold line.
 fn Controller.close_fast(edit self, temperature: Temperature) {
   proved require @is_settled()
 
@@ -136,8 +138,8 @@ fn Controller.finish_fold(edit self, source_mode: Mode) {
   @step_fold(source_mode, @store.chip.geometry.dense_pages(), hot_blocks: 0)
 }
 
-// Copies at most that many pages for the fold that's under way, or for a new one. It may take that
-// many hot blocks, as hot.stet describes.
+// Copies at most that many pages for the fold that's under way, or for a new one. It may take up to
+// `hot_blocks` from the hot line, as hot.stet describes.
 fn Controller.step_fold(edit self, source_mode: Mode, pages: Int, hot_blocks: Int) {
   proved require @is_settled() and pages > 0
 
@@ -151,7 +153,7 @@ fn Controller.step_fold(edit self, source_mode: Mode, pages: Int, hot_blocks: In
   claim @store.time_since(old @store) <= @store.chip.timing.most_to_fold(pages)
 
   proof @other_blocks_are_dense()
-  prove if @fold is none and @spare() == 0 and @is_ready_for(source_mode) {
+  prove if @fold is none and @spare_in_ledger() == 0 and @is_ready_for(source_mode) {
     is_sure_to_gain(@store, source_mode)
   }
 

@@ -6,8 +6,8 @@ part of controller
 // It doesn't count on a fold that has nothing left to copy, since the burst may give that more.
 pub fn Controller.burst_room(self) -> Int {
   (counts, open_room) = (@store.counts(), @open_fast_room())
-  spare = @spare_among(counts) - @reserve()
-  if spare < 0 { return 0 }
+  available = counts.free_blocks - @kept_for_fold() - @reserve()
+  if available < 0 { return 0 }
   if not @may_grow_by(counts, 0) {
     // Dense writes have lowered the limit, so that filling the open blocks would force a fold.
     return last_passing(
@@ -16,7 +16,7 @@ pub fn Controller.burst_room(self) -> Int {
     )
   }
 
-  blocks = last_passing(spare, count => @may_grow_by(counts, count))
+  blocks = last_passing(available, count => @may_grow_by(counts, count))
   open_room + blocks * @store.chip.geometry.fast_pages
 }
 

@@ -67,6 +67,6 @@ fn Controller.make_plan(edit self) {
   } else if @spare_blocks() > @reserve() {
     // Overwrites use up the shared block's room and add no data, which also lets the area grow.
     wanted = @store.used + @open_fast_room() + @store.chip.geometry.fast_pages + @lead()
-    @plan.sectors = min(@plan.sectors, wanted - @most_used(@store.ledger.fast_blocks + 1))
+    @plan.sectors = min(@plan.sectors, wanted - @sectors_allowed(@store.ledger.fast_blocks + 1))
   }
 }

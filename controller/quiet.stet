@@ -1,5 +1,5 @@
-// What the drive does in a quiet spell: it erases, then does the folds that can't wait, and then
-// those that would help the next burst.
+// What the drive does in a quiet spell: it erases, then does any urgent folds, and then those that
+// would help the next burst.
 
 part of controller
 

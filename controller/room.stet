@@ -1,5 +1,8 @@
 // How large the fast area may be, and which free blocks a write may take. Nothing here changes the
 // drive.
+//
+// A block is *free* if it's erased or stale, and *spare* if it's free and isn't kept for a fold.
+// The fast area may take any spare block but the *reserve*.
 
 part of controller
 
@@ -36,14 +39,15 @@ fn Controller.is_over_goal(self) -> Bool {
 // under way, and then do one more.
 fn Controller.lead(self) -> Int { 2 * (@pacing?.sectors else 0) }
 
-fn Controller.most_used(self, fast_blocks: Int) -> Int {
+// The most sectors that can hold data while that many blocks are within the fast limit.
+fn Controller.sectors_allowed(self, fast_blocks: Int) -> Int {
   proved require 0 <= fast_blocks <= @store.chip.geometry.blocks + 1
 
   claim result == most_allowed(@store.chip.geometry, @fast_share, fast_blocks)
   claim -(1 << 48) <= result <= 1 << 32
   claim never panics
 
-  sizing.most_used(@store.chip.geometry, @fast_share, fast_blocks)
+  sizing.sectors_allowed(@store.chip.geometry, @fast_share, fast_blocks)
 }
 
 // The number of sectors that can be written before one might have to wait for a fold.
@@ -52,24 +56,25 @@ fn Controller.room_for_new_data(self) -> Int {
 
   claim result >= 0 and @allows(@store.ledger.fast_blocks, @store.used + result)
   claim result == 0
-    or (@spare() >= @reserve()
+    or (@spare_in_ledger() >= @reserve()
       and @allows(@store.ledger.fast_blocks, @store.used + result + @lead()))
 
   if @spare_blocks() < @reserve() { return 0 }
-  most = @most_used(@store.ledger.fast_blocks)
+  most = @sectors_allowed(@store.ledger.fast_blocks)
   if most >= @store.map.sector_count() { return Int.max_value() }
   max(most - @store.used - @lead(), 0)
 }
 
-// The free blocks that writes may take. One is kept back so that a fold can always start. A fold
-// that has started already has its block, and gives at least one back when it ends.
+// The free blocks that writes may take, with any that staged writes are about to free.
 fn Controller.spare_blocks(self) -> Int {
-  claim if @is_settled() { result == @store.ledger.free_blocks() - Int(@fold is none) }
+  claim if @is_settled() { result == @spare_in_ledger() }
 
-  @spare_among(@store.counts())
+  @store.counts().free_blocks - @kept_for_fold()
 }
 
-fn Controller.spare_among(self, counts: Counts) -> Int { counts.free_blocks - Int(@fold is none) }
+// One free block is kept back so that a fold can always start. A fold that has started already has
+// its block, and gives at least one back when it ends.
+fn Controller.kept_for_fold(self) -> Int { Int(@fold is none) }
 
 // The spare blocks that the fast area can't take. With a `max_wait`, dense writes go on in this one
 // while folds win another.
@@ -77,7 +82,8 @@ fn Controller.reserve(self) -> Int { Int(@pacing is not none) }
 
 fn Controller.may_open_fast(self) -> Bool {
   claim if result and @is_settled() {
-    @spare() > @reserve() and @allows(@store.ledger.fast_blocks + 1, @store.used + @lead())
+    @spare_in_ledger() > @reserve()
+      and @allows(@store.ledger.fast_blocks + 1, @store.used + @lead())
   }
 
   @spare_blocks() > @reserve() and @may_grow_by(@store.counts(), 1)

@@ -10,15 +10,15 @@ pub spec fn Controller.is_on_schedule(self) -> Bool { @can_meet_deadlines(0) }
 // `owed` is 1 if a sector has just been written and has yet to copy its pages, and otherwise 0.
 spec fn Controller.can_meet_deadlines(self, owed: Int) -> Bool {
   pacing = @pacing else return true
-  most_used = @store.most_used() + max(@plan.sectors, 0)
-  @allows(@store.ledger.fast_blocks, most_used + @sectors_to_shrink(pacing) - owed)
+  used = @store.used_upper_bound() + max(@plan.sectors, 0)
+  @allows(@store.ledger.fast_blocks, used + @sectors_to_shrink(pacing) - owed)
     and @can_free_a_block(owed)
 }
 
 // This is the second deadline, which doesn't depend on the fast share.
 spec fn Controller.can_free_a_block(self, owed: Int) -> Bool {
   pacing = @pacing else return true
-  @spare() > 0 or (@is_settled() and @sectors_to_free(pacing) <= @dense_room() + owed)
+  @spare_in_ledger() > 0 or (@is_settled() and @sectors_to_free(pacing) <= @dense_room() + owed)
 }
 
 // That many microseconds are no longer than a sector may take.
@@ -46,7 +46,8 @@ spec fn Controller.sectors_to_free(self, pacing: Pacing) -> Int {
   pacing.sectors_to_copy(@pages_left()) + pacing.sectors_to_win(@shortfall(), gain_of(@store))
 }
 
-spec fn Controller.spare(self) -> Int { @store.ledger.free_blocks() - Int(@fold is none) }
+// `spare_blocks`, for proofs. It leaves out any blocks that staged writes are about to free.
+spec fn Controller.spare_in_ledger(self) -> Int { @store.ledger.free_blocks() - Int(@fold is none) }
 
 spec fn Controller.dense_room(self) -> Int {
   block = @open_dense else return 0
@@ -79,7 +80,7 @@ spec fn Controller.has_stepped(self, before: Controller, mode: Mode, pages: Int)
     before.pages_left()
   }
 
-  @spare() >= before.spare()
+  @spare_in_ledger() >= before.spare_in_ledger()
     and @dense_room() == before.dense_room()
     and @store.ledger.fast_blocks <= before.store.ledger.fast_blocks
     and (@fold is none
@@ -90,7 +91,7 @@ spec fn Controller.has_stepped(self, before: Controller, mode: Mode, pages: Int)
 // A step of that kind has brought both deadlines' work as much nearer to its end as was counted on.
 spec fn Controller.has_gained(self, before: Controller, mode: Mode) -> Bool {
   gain = if before.fold is none { gain_of(@store) } else { 0 }
-  (@spare() > 0 or @shortfall() <= max(before.shortfall() - gain, 0))
+  (@spare_in_ledger() > 0 or @shortfall() <= max(before.shortfall() - gain, 0))
     and (@fold is not none
       or (before.fold?.source_mode else mode) is :dense
       or @store.ledger.fast_blocks < before.store.ledger.fast_blocks)
@@ -122,7 +123,8 @@ spec fn Controller.has_settings_of(self, before: Controller) -> Bool {
 // A plan has already counted its sectors as new data, so staging some puts nothing at risk.
 proof fn Controller.staging_keeps_up(self, before: Controller) {
   require 0 <= @plan.sectors < before.plan.sectors, @store.has_only_freed(before.store)
-  require @store.most_used() + @plan.sectors <= before.store.most_used() + before.plan.sectors
+  require @store.used_upper_bound() + @plan.sectors
+    <= before.store.used_upper_bound() + before.plan.sectors
   require @has_settings_of(before), identical(@fold, before.fold)
 
   claim if before.is_within_limit() { @is_within_limit() }
@@ -137,7 +139,7 @@ proof fn Controller.writing_keeps_up(self, before: Controller) {
   fast = @store.ledger.fast_blocks
   may_be_fast =
     fast <= before.store.ledger.fast_blocks or @allows(fast, before.store.used + @lead())
-  may_be_freed = @spare() > 0
+  may_be_freed = @spare_in_ledger() > 0
     or @dense_room() + 1 >= @store.chip.geometry.pages_when_dense()
     or (@store.is_no_worse(before.store) and @dense_room() + 1 >= before.dense_room())
   claim if before.is_on_schedule()
@@ -173,7 +175,8 @@ proof fn Controller.making_room_keeps_up(self, before: Controller, pages: Int) {
       or @sectors_to_shrink(pacing) <= before.sectors_to_shrink(pacing) - owed
 
     // And a block is spare, or less is left to do before one is.
-    prove @spare() > 0 or @sectors_to_free(pacing) <= before.sectors_to_free(pacing) - owed
+    prove @spare_in_ledger() > 0
+      or @sectors_to_free(pacing) <= before.sectors_to_free(pacing) - owed
   }
 }
 

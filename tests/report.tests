@@ -109,6 +109,14 @@ test "a restart forgets an unfinished row" {
   expect stamped.rows() == [(:fast, 0, 1200, 100, 5000)]
 }
 
+test "a restarted report counts even the latest sectors as in use" {
+  var stamped = new_drive()
+  stamped.write_even_sectors(0, 8)
+  stamped.drive.restart_report()
+  stamped.write(10)
+  expect stamped.rows() == [(:fast, 0, 5, 1, 50)]
+}
+
 test "a restart keeps the setting" {
   var stamped = new_drive(3)
   stamped.drive.restart_report()
