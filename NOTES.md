@@ -23,8 +23,6 @@ None.
 17. If my own code is sound, a program of mine that imports the package can be proved and released, with no special option and no edit to its copy.
 
 ## Other rules
-- Sectors are in a row for a recovery across any number of writes. Reads, trims, quiet spells and changes of share neither count nor break the row. `restart_report()` forgets an unfinished row, and keeps the setting.
-- A burst that outlasts the fast area goes straight to dense blocks.
 - A fold may take more or fewer than three blocks. If overwrites have thinned them, it tops the dense block up from the next ones in line. If the fast area has to shrink or is full, and has fewer than three to give, it folds those.
 - Streamed sectors don't count toward `hot_window`, and don't make a sector hot.
 - A hot block is put off until `hot_window` sectors have been written since it filled. Time alone doesn't cool it. It's folded sooner if a quiet spell finds that hot blocks have over half of the fast limit, or if a write, a lower share or `max_wait` needs the room. What's left of one that was taken to make room counts as cold.
@@ -34,15 +32,14 @@ None.
 - A quiet spell needn't leave room for a burst when the fast limit is down to a few blocks, since it doesn't fold an open block or one that's put off as hot.
 - A quiet spell compacts dense blocks only until the fast area has the free blocks to reach its limit, or the limit that a share of 25 would give if that's higher.
 - An erase can be split over quiet spells, but a page's copy can't. A spell that's shorter than one read and one dense program folds nothing.
-- `burst_room()` never forecasts too much, and is exact for new data while no fold is under way. A burst that fits may still wait for erases.
+- `burst_room()` is exact for new data while no fold is under way.
 - With `max_wait`, a fold begins while there are still enough writes for two folds before the fast area would be over its limit.
-- With `max_wait`, the drive keeps one more free block, which the fast area can't take. Once a dense write has taken it, the drive wins one back by folding its fast blocks, even hot or open ones, or by compacting if it has none.
+- With `max_wait`, the fast area can't take the reserve block. Once a dense write has taken it, the drive wins one back by folding its fast blocks, even hot or open ones, or by compacting if it has none.
 - While either of those is needed, every written sector copies pages, the forecast is 0, and a quiet spell does that work before any other fold. At other times a write copies nothing, even if a fold is under way.
 - With `max_wait`, a sector copies as many pages as the limit allows beside two erases, up to one whole fold. A write never splits an erase.
-- Without `max_wait`, a write that takes the fast area over its limit waits for a whole fold.
 - Lowering the share does whole folds until the fast area is within its new limit, and none if it already is. It first finishes any fold or compaction that's under way, and then takes cold blocks before hot or open ones. It erases only the blocks that it copies into.
 - With `max_wait`, lowering the share goes on until there are enough writes for two folds before the fast area would be over its new limit. So it may fold an area that's only just within that limit.
-- Raising the share takes no time and frees no block. If dead pages have the room, the forecast rises only once they've been compacted, as in a quiet spell.
+- Raising the share frees no block. If dead pages have the room, the forecast rises only once they've been compacted, as in a quiet spell.
 - A trim and a lookup take no simulated time, and nor does reading a sector with no data.
 - With no capacity held back, overwriting a full drive at random works, but may copy much of the drive for each block that it frees.
 - The simulated clock stops at 2^60 µs, about 36,000 years. From then on, reads, writes and changes of share take no time, and a quiet spell does nothing. So no least `max_wait` is longer than that.

@@ -1,11 +1,25 @@
 # burstfold
 
-A flash translation layer on a simulated chip. It lands bursts of writes in fast one-bit blocks, folds
-three of those into one dense three-bit block during quiet spells, and shrinks the fast area as the
-drive fills. It puts off folding data that keeps being rewritten, sends long streams straight to dense
-blocks, and reports where write speed falls off. It can also keep every sector's wait within a limit.
+This package lets a drive designer try out a fast write buffer on a simulated flash chip. You give it writes, reads
+and rests, and it tells you how long each took, and where and why the write speed fell. It stores real bytes, and
+every time that it gives is simulated.
 
-Add it with `stet add DIR flash/burstfold`, where DIR is this folder.
+Each block of the chip can run in a *fast* mode, with one bit in a cell, or in a slower *dense* mode that holds three
+times as much. The drive lands bursts of writes in fast blocks, and moves them to dense ones later. It uses fewer
+fast blocks as it fills, so that its whole capacity can always be written.
+
+## A first run
+
+Make a program, and add the package to it. Here DIR is this folder.
+
+```sh
+stet new burst tool empty
+cd burst
+stet add DIR flash/burstfold
+```
+
+Put this in src/main.stet, and run it with `stet run src/main.stet`. It writes a burst that's too long for the fast
+blocks, prints where the speed fell, and then lets the drive rest.
 
 ```stet
 import flash/burstfold { Config, Drive, Geometry }
@@ -32,9 +46,30 @@ from sector  in use  µs each  longest µs  MB/s  slowest pace
 sector 0 holds 7, and there's room for 1440 again
 ```
 
-For a longer tour, run `stet build demo/main.stet -o tmp/demo && tmp/demo`.
+The first 1,728 sectors took 50 µs each. The others averaged 258 µs, since the drive had to make room for them. For a
+longer tour, run `stet build demo/main.stet -o tmp/demo && tmp/demo` in this folder.
+
+## Terms
+
+- A **sector** is the unit that you read and write, and a **page** is a place in a block that holds one. Filling a
+  page is called **programming** it, and it can't be programmed again until its whole block has been **erased**. So
+  an overwrite goes to a new page, and leaves the old one **dead**. A **trim** discards a sector's data.
+- The **fast area** is the blocks that are in the fast mode. The **fast limit** is the most blocks that it may
+  have, which is a percentage, called the **share**, of the blocks that the data doesn't need yet.
+- To **fold** is to copy the data of fast blocks, usually three, into one dense block, which frees them.
+- To **compact** is to do the same with dense blocks that have dead pages, which wins that room back.
+- A **quiet spell**, or rest, is time that you give the drive with `idle`. It erases, folds and compacts then, so
+  that later writes don't have to wait for that work.
+- Data is **hot** if it was rewritten lately, and otherwise it's **cold**. The drive puts off folding hot data, since
+  it will probably be overwritten again.
+- A **stream** is a long run of sequential writes. It goes straight to dense blocks.
+- The **forecast** is the number of sectors that the fast area can take now.
+- A written sector's **pace** says where it went and what it waited for. The drive's **report** lists where the
+  pace got slower, which is a **fall**, and where it got quicker for long enough, which is a **recovery**.
 
 ## The drive
+
+These are the calls on a `Drive`.
 
 | Call | What it does |
 |-|-|
@@ -49,6 +84,8 @@ For a longer tour, run `stet build demo/main.stet -o tmp/demo && tmp/demo`.
 | `report`, `restart_report()` | Lists where write speed fell and recovered, why, and the average speed and longest wait from there. |
 | `used()`, `fast_blocks()`, `fast_limit()`, `is_folding()`, `usage()` | Show the drive's state, and the chip's counts of reads, programs and erases. |
 
+These are the settings in a `Config`. Only the geometry has to be given.
+
 | Setting | Default | Meaning |
 |-|-|-|
 | `geometry` | 4,096-byte sectors | The blocks, and the sectors in a fast block. The data is held in memory, with about 12 more bytes for each sector, and a chip that doesn't fit ends the program. To model a large drive, use a small `sector_size`, and read the report's µs in place of its MB/s. |
@@ -56,9 +93,18 @@ For a longer tour, run `stet build demo/main.stet -o tmp/demo && tmp/demo`.
 | `capacity` | 7% under the most | The sectors to advertise. The most is all but four blocks, dense. |
 | `fast_share` | 50 | The percentage of the blocks that the data doesn't need yet which may be fast. `set_fast_share` changes it later. |
 | `stream_sectors` | 1,024 | The length at which a sequential run is a [stream](#streams), and skips the fast area. |
-| `hot_window` | 16,384 | A sector that's rewritten within this many sector writes is hot, and waits to be folded. A quiet spell folds hot blocks early while it finds them with over half of the fast limit. |
+| `hot_window` | 16,384 | A sector that's rewritten within this many sector writes is hot. With 0, nothing is. |
 | `recovery_sectors` | 16 times the sectors in a fast block | How many quicker sectors in a row the report takes for a recovery, from 1 up. It changes only the report. |
 | `max_wait` | none | The longest simulated time that any one written sector may take. |
+
+Two costs are easy to miss:
+
+- **A high share wears the chip, and only `usage()` shows it.** Quiet spells have to compact much more to keep a large
+  fast area free, so they erase more blocks. The receipts and the report cover only writes, which may be just as
+  quick. In one trace of overwrites and rests, every write took 50 µs at shares of both 50 and 100, but there were
+  7,446 and 37,493 erases. So compare `usage().erases` too when you compare shares.
+- **A copy of a drive takes the whole chip's memory,** even if the drive is nearly empty and takes little itself. To
+  try a large drive with other settings, make a new one and give it the same calls.
 
 ## Streams
 
@@ -73,10 +119,17 @@ whole, and so do those that continue it. The run's earlier writes stay where the
 
 ## The report
 
-Each written sector has a pace. From the quickest, they're fast, erasing, streaming, overflow, `dense_erasing`,
-folding and compacting, whatever the timing. A fast, streaming or overflow sector takes just one program. One that
-waits for all or part of an erase, and copies no page, is erasing if it goes to a fast block, and `dense_erasing`
-if it goes to a dense one, streamed or not.
+These are the paces, from the quickest. They count as being in this order whatever the timing.
+
+| Pace | What happened to the sector |
+|-|-|
+| `fast` | It went to a fast block, and took just one program. |
+| `erasing` | It went to a fast block, after waiting for all or part of an erase. |
+| `streaming` | It was part of a stream, and took just one dense program. |
+| `overflow` | The fast area had no room for it, so it took just one dense program. |
+| `dense_erasing` | It went to a dense block, streamed or not, after waiting for all or part of an erase. |
+| `folding` | It waited for at least one page of a fast block to be copied. |
+| `compacting` | It waited for at least one page of a dense block to be copied. |
 
 The report divides the sectors into stretches, and prints a row for each.
 Its first sector begins a stretch, and so does each later one that:
@@ -87,7 +140,8 @@ Its first sector begins a stretch, and so does each later one that:
 
 A stretch takes its first sector's pace, and the rules go on from the very next sector. A recovery's sectors
 count in the old stretch until the last of them is written, and then it's shown from where it began.
-`restart_report()` forgets an unfinished row. `first_falloff()` gives the first stretch that isn't fast.
+`restart_report()` forgets an unfinished row, and keeps the setting.
+`first_falloff()` gives the first stretch that isn't fast.
 
 A sector's time is all that the chip does while it's written, with any copies and erases. A stretch's `longest`
 is the greatest time of one of its own sectors, so a recovery that splits a stretch may lower it.
@@ -101,7 +155,7 @@ bytes a stretch, but writes don't slow down as it does.
 
 With no `max_wait`, a write folds only when it can't go on, so one sector may wait for many whole folds. With
 one, the drive keeps a free block in reserve and starts to shrink its fast area a few sectors early. When a
-fold is due, each written sector copies as many of its pages as the limit allows.
+fold can't be put off any longer, each written sector copies as many of its pages as the limit allows.
 
 Here's what that costs, from the demo. A drive of 1,024 blocks and 64 fast pages has each of its 182,132
 sectors written in a scattered order, and then again in another with no rest. "Burst" is the forecast when it's
@@ -149,81 +203,75 @@ keep to their `max_wait`, and for that a lower share may fold a little more than
 
 ## What's proved
 
-These hold for every drive that can be made, after any calls. The main claims are on `Drive` in burstfold.stet,
-and proved.stet has those about several calls.
+In short, it's proved that the drive keeps your data and stays within its limits. How fast it is, and whether its
+times and forecasts are right, is only tested. These hold for every drive that can be made, after any calls:
 
-- **A read gives what was last written** to each sector, byte for byte, or zeros if it was never written or
-  has been trimmed. No other call changes what a sector holds. So a sector that's overwritten during a fold
-  keeps its newer value.
-- **A fold's sources stay readable.** Until its copy is complete, no read is sent to the copy, and no source
-  is freed or erased. No block is ever erased while it has a sector's newest data.
+- **A read gives what was last written** to each sector, or zeros if it was never written or has been trimmed. So a
+  sector that's overwritten during a fold keeps its newer value.
+- **A fold's sources stay readable** until its copy is complete. No block is erased while it has a sector's newest data.
 - **No two sectors share a page,** and a page that `locate` gives has that sector's data.
-- **The whole capacity can always be written,** in any order and with no quiet spell. Every valid write
-  ends and succeeds, with or without a `max_wait`.
-- **The fast area is within its limit after every call.** The limit goes by the current share, and 0 allows no
-  fast block. It leaves enough blocks for `used()` sectors to be dense, and never rises as the drive fills.
-  That `used()` and `fast_blocks()` are exact is only tested.
-- **A change of share keeps every sector's data,** the report, the capacity and any `max_wait`. It always ends,
-  and takes no time unless it lowers the share. Setting the same share changes nothing, and a new drive that's
-  set to a share is identical to one made with it.
-- **A quiet spell with a budget of 0 or less changes nothing,** and takes no time.
-- **With a `max_wait`, no sector takes longer.** That's proved for a write of one sector. A write of n sectors is
-  proved to take at most n times the limit, and to have a `longest` that's within it. That this `longest`
-  really is its slowest sector's time is only tested.
-- **The report has each fall and recovery, at its sector, and no others,** provided that each sector's pace is
-  right. Every sector written since it began is in exactly one stretch. Only a write or a restart changes it,
-  and a restart empties it. The paces, and each stretch's time, `longest` and sectors in use, are only tested.
-- **A read, write or trim is refused just when it's out of range or has part of a sector,** and then it
-  changes nothing.
-- **A configuration is refused just when** its chip has too few blocks, is too large to address or can't hold
-  its capacity, or its `max_wait` is under the least. Otherwise the drive has the geometry and any capacity that
-  was asked for. With the default timing and capacity, 256 or more blocks and 16 or more fast pages, the least
-  is at most 12 ms. That it's just what the table above gives is only tested.
+- **The whole capacity can always be written,** in any order and with no quiet spell.
+- **The fast area is within its limit after every call.** The limit leaves enough blocks for `used()` sectors to be
+  dense, never rises as the drive fills, and is 0 with a share of 0.
+- **With a `max_wait`, a write of one sector takes no longer,** by the chip's clock. A write of n sectors takes at most
+  n times as long, and its receipt's `longest` is within the limit.
+- **The time that a write or a change of share returns** is all that the chip's clock moved by.
+- **A change of share ends, and keeps the data, the report, the capacity and any `max_wait`.** It takes no time
+  unless it lowers the share. Setting the same share changes nothing, and a new drive that's set to a share is
+  identical to one made with it.
+- **A quiet spell with a budget of 0 or less changes nothing.**
+- **The report has just the falls and recoveries in the paces that the drive recorded,** each at its sector. Every
+  sector written since it began is in exactly one stretch. Only a write changes it, or a restart, which empties it.
+- **A read, write or trim is refused just when it's out of range or has part of a sector,** and then it changes nothing.
+- **A configuration is refused just when** its chip has too few blocks, is too large to address or can't hold its
+  capacity, or its `max_wait` is under the least limit. Otherwise the drive has the geometry and any capacity that
+  was asked for. With the default timing and capacity, 256 or more blocks and 16 or more fast pages, 12 ms is accepted.
 - **No write, read, trim, quiet spell, change of share or lookup panics,** unless a 64-bit counter overflows or
   memory runs out.
 
-The proofs leave out two large things, which are only tested:
+## What's only tested
 
-- **That the times are right.** The time of a write or a change of share is proved to be all that the chip's
-  clock moved by, and `max_wait` is proved by that clock. It isn't proved that each read, program and erase
-  adds its full `timing` to the clock.
-- **That the drive is fast.** It isn't proved that bursts land in fast blocks, that a quiet spell folds them
-  or compacts far enough, that streams skip them or hot data waits, that a lower share folds no more than it
-  needs to, or that `burst_room()` is right.
+- **The times.** It's only tested that each read, program and erase adds its full `timing` to the chip's clock, that
+  each `longest` is its slowest sector's time, and that the least limit is what the table above gives.
+- **The figures that the drive reports.** Those are each sector's pace, each stretch's time and sectors in use,
+  `used()`, `fast_blocks()` and the forecast. So is the rule that `recovery_sectors` changes only the report.
+- **The choices that make it fast.** It's only tested that bursts land in fast blocks, streams skip them, hot data
+  waits, and a lower share folds no more than it needs to. The same goes for what a `max_wait` costs in speed.
+- **Quiet spells.** It's only tested that each one ends, keeps to its budget, and folds and compacts far enough.
+- **The simulator's own work.** It's only tested that a lookup takes constant time, and that writes don't slow down
+  as the report grows.
+- **Importing.** It's only tested that a program which imports the package can be proved and released.
 
-The proofs take about a minute on four cores. In a program that imports the package, `stet prove` and
-`stet release` repeat those that its calls rest on, and `stet prove deps` repeats them all.
+The main test compares every answer with that of a plain version of the drive, on generated drives and histories.
 
-## What's tested, or checked as it runs
+## The files
 
-- Every answer, with its simulated time and each sector's place, is compared with that of a plain version
-  of the drive, which works a page at a time (tests/plain.tests). It keeps each sector's pace and time, works the
-  whole report out afresh at each look, and uses `recovery_sectors` for nothing else. So this tests that the
-  stretches' times add up to the receipts', that each `longest` is its slowest sector's, and that
-  `recovery_sectors` changes only the report. It runs with and without a `max_wait`, and with and without
-  changes of share.
-- With no `max_wait`, two long traces have to match recorded checksums of their data, places, times, paces and
-  forecasts (test/large.sh).
-- What a limit costs in speed and burst room is only tested. tests/worst.tests also tries to break the least limit
-  with the worst orders of writes, trims, brief quiet spells and changes of share.
-- The speed report agrees with what happened, a burst of `burst_room()` sectors fits, and `idle` ends and
-  keeps to its budget. These are tested on generated drives and histories, beside a plain list of sectors. A
-  script also fills and checks a drive of 12 million sectors.
-- Those histories also test that a streaming or overflow sector takes just one dense program, which sectors are
-  `dense_erasing`, and that a share under 25 compacts as far as 25 does.
-- Spotting streams and hot data is tested against examples and plain versions. tests/hot.tests checks on
-  generated drives that hot data with room to wait isn't folded, whatever spells came before.
-- That a lookup takes constant time is tested, and not proved. test/lookup.sh compares its counted work on a
-  small drive with that on empty, half full and full drives of 250 times the size.
-- That writes don't slow down as the report grows is tested in the same way. test/report.sh compares their
-  work after 50,000 stretches, or an unfinished row that long, with their work under a new report.
-- That a program which imports the package can be proved and released is tested, with no proofs kept from an
-  earlier run. test/importer.sh releases the first example above as a new program. slow/importers.sh, which is
-  run by hand, adds one with a `max_wait`, two that set the share, two with claims of their own, and one that
-  can make every call. Each program searches for the proofs afresh, and may lose one that only just passes
-  here. So test/short_proofs.sh fails if `stet prove` has saved any in proofs/found/ for taking a long search.
-- The chip also checks as it runs that a page is programmed before it's read, and that a block is erased
-  before it's reused. The drive is proved never to fail those checks.
+| Files | What's in them |
+|-|-|
+| burstfold.stet, config.stet | These have the calls and the settings that users see, and the main claims. |
+| controller.stet, controller/ | These decide where each sector goes and when to fold, with a file for each job. |
+| heat.stet, streams.stet, speed.stet | These spot hot data and streams, and keep the report. |
+| sizing.stet, pacing.stet | These work out the capacity, the fast limit and the least `max_wait`. |
+| fold.stet | This carries out one fold, a few pages at a time. |
+| store.stet | This keeps the chip in step with the map of sectors (mapping.stet, staging.stet) and the state of each block (ledger.stet, census.stet, queues.stet). |
+| chip.stet, cells.stet, counters.stet | These simulate the chip, hold its bytes and count what it does. |
+| proved.stet, proofs/ | The first has the claims about several calls, and the folder has the proofs' terms and lemmas. |
+| demo/, bench/ | These are the longer tour, and two programs that time the simulator. |
+| NOTES.md | This has the rules that must always hold, and the details that this page leaves out. |
+
+The tests are in four places:
+
+- **Each x.tests** tests the module x.stet beside it.
+- **tests/** has Stet tests of a whole drive, as a user sees it. Most files have the cases for one subject.
+  same.tests compares the drive with the plain version in plain.tests, and model.tests with a plain list of sectors.
+  settings.tests and stamped.tests are shared helpers.
+- **test/** has shell scripts. They check large drives against recorded checksums, count the work of lookups and
+  writes, and release the first example above as a new program.
+- **slow/** has a script that releases six more such programs. It takes several minutes, so it's run by hand.
+
+Before a change lands, run `stet prove --thorough` and then `stet test --thorough --scripts`, which covers all but
+slow/. Each takes about two minutes on four cores. A program that imports the package searches for the proofs afresh,
+and may lose one that only just passes here. So test/short_proofs.sh fails if any proof took a long search.
 
 ## Speed of the simulator
 
