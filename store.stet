@@ -613,8 +613,12 @@ pub fn Store.switch_to_copies(
   claim @has_lost_no_copy() or not (old self).has_lost_no_copy()
   claim @left_to_copy() <= (old self).left_to_copy()
 
-  proof @chip.unprogrammed_pages_are_free(target)
-  proof @chip.kept_pages_are_counted(target)
+  // The copies are within the target, so its count of live pages can't overflow.
+  proof {
+    @chip.unprogrammed_pages_are_free(target)
+    @chip.kept_pages_are_counted(target)
+  }
+
   moved = u32(@map.relocate_all(originals, first_copy))
   prove moved == originals.count(page => @chip.keeps(page))
   @chip.hand_over(source, originals, target, first_copy)

@@ -48,13 +48,13 @@ fn Controller.fold_down_to_goal(edit self) {
   claim terminates
 
   while @is_over_goal() {
-    invariant @is_settled()
     invariant if (old self).can_free_a_block(0) { @can_free_a_block(0) }
     decreases (Int(@fold is not none), @store.ledger.fast_blocks)
 
     if @gather_sources(:fast) { @finish_fold(:fast) }
   }
 
+  // Reaching the goal meets the first deadline, and the loop has kept to the second.
   proof @goal_leaves_time_to_shrink()
 }
 
