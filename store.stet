@@ -542,20 +542,8 @@ pub fn Store.take_source(edit self, line: Line) -> u32? {
   }
 
   source = try @ledger.take_source(line, @chip.geometry.dense_pages())
-  prove (old self).ledger.blocks[source].is_closed()
-    and (old self).ledger.blocks[source].mode() == mode
-  prove @chip.fills()[source].mode == mode and @chip.kept_in(source) > 0
-  proof @chip.unprogrammed_pages_are_free(source)
-  proof @chip.kept_pages_are_counted(source)
-  proof @chip.keeps_all_in(source, @chip.start_of(source), @chip.end_of(source))
-  @folding = proof_only(
-    some(Folding {
-      ..before,
-      sources: before.sources + [source],
-      next_page: @chip.start_of(source),
-      end_page: @chip.end_of(source),
-    })
-  )
+  proof { (old self).gains_a_source(@ledger, source) }
+  @folding = proof_only(some(before.with_source(@chip, source)))
   source
 }
 

@@ -87,6 +87,43 @@ pub spec fn Folding.without_first(self, count: Int) -> Folding {
   Folding { ..self, originals: @originals[count..], first_copy: @first_copy + count }
 }
 
+// The fold, once it has taken another block and has yet to look at any of its pages.
+spec fn Folding.with_source(self, chip: Chip, source: u32) -> Folding {
+  require source < chip.geometry.blocks
+
+  Folding {
+    ..self,
+    sources: @sources + [source],
+    next_page: chip.start_of(source),
+    end_page: chip.end_of(source),
+  }
+}
+
+// Whichever line a closed block waited in, taking it leaves the fold sound and the openings alone.
+proof fn Store.gains_a_source(self, ledger: Ledger, source: u32) {
+  fold = @fold()
+
+  require @is_settled(), @folding is not none, fold.next_page >= fold.end_page
+  require source < @ledger.blocks.size,
+    @ledger.blocks[source].is_closed(),
+    @ledger.blocks[source].mode() == fold.mode
+  require ledger.blocks == @ledger.with_role(source, :source(fold.mode))
+
+  after = fold.with_source(@chip, source)
+  claim agree(@chip, ledger) and after.has_blocks(@chip, ledger) and after.has_copies(@chip, ledger)
+  claim openings_of(@chip, ledger, after) == @openings()
+  claim ledger.fast_blocks == @ledger.fast_blocks and ledger.free_blocks() == @ledger.free_blocks()
+
+  // All of its live pages are left to copy.
+  claim @chip.kept_from(after.next_page, after.end_page) == @ledger.blocks[source].live
+  claim 0 < @ledger.blocks[source].live <= @chip.fills()[source].pages
+  claim @chip.fills()[source].pages <= fold.mode.bits * @chip.geometry.fast_pages
+
+  @chip.unprogrammed_pages_are_free(source)
+  @chip.kept_pages_are_counted(source)
+  @chip.keeps_all_in(source, @chip.start_of(source), @chip.end_of(source))
+}
+
 // When a fold's first copies take over, the others are as true and as live as they were.
 proof fn Folding.keeps_other_copies(
   self,
